@@ -1,0 +1,110 @@
+// The river as a network, in whole numbers. Columns count downstream, from the offices to the
+// beach. Lanes count across from the north bank, and each side channel is one more lane after
+// those. A stroke takes a swimmer from one column to the next.
+
+// A stroke crosses at most one lane, so this is also how many lanes can be crossed in a block.
+pub const columns_per_block = 3
+pub const beach_column = 20 * columns_per_block
+pub const river_lanes = 14
+pub const lane_count = river_lanes + Channel.all.size
+
+pub type Column = Int where 0 <= it <= beach_column
+pub type Lane = Int where 0 <= it < lane_count
+pub data Spot { column: Column, lane: Lane }
+
+// An island parts `north_lane` from the next lane, between the columns of its two tips.
+pub table Island | north_lane: Int | first: Int | last: Int {
+  heron          | 2               | 27         | 45
+  minster        | 6               | 15         | 36
+  lantern        | 9               | 39         | 55
+}
+
+// A side channel leaves the river's `from_lane` at column `first`, and joins `to_lane` at `last`.
+pub table Channel | title: Str       | first: Int | from_lane: Int | last: Int | to_lane: Int {
+  mill_race       | "Mill Race"      | 11         | 0              | 31        | 0
+  dyers_leat      | "Dyers' Leat"    | 14         | 13             | 37        | 13
+  monks_cut       | "Monks' Cut"     | 25         | 6              | 32        | 7
+  orchard_brook   | "Orchard Brook"  | 38         | 0              | 56        | 0
+  ropewalk_canal  | "Ropewalk Canal" | 39         | 13             | 57        | 13
+}
+
+// How many ticks a stroke takes. A tick is a second of the city's time.
+pub table Pace | ticks: Int {
+  slow         | 72
+  steady       | 50
+  fast         | 36
+}
+
+pub fn Channel.lane(self) -> Lane { river_lanes + Int(self) }
+
+pub fn Spot.channel(self) -> Channel? {
+  if @lane < river_lanes { none } else { Channel.all[@lane - river_lanes] }
+}
+
+pub fn Spot.is_water(self) -> Bool {
+  channel = @channel() else return true
+  channel.first < @column < channel.last
+}
+
+// Whether there's land just south of a lane, on the way from this column to the next.
+fn has_shore_south(column: Int, lane: Int) -> Bool {
+  lane < 0
+    or lane >= river_lanes - 1
+    or Island.all.any(island => island.north_lane == lane and island.first <= column < island.last)
+}
+
+// The water drags along every shore, and runs fastest far from them.
+pub fn Spot.pace(self) -> Pace {
+  if @channel() is not none { return :steady }
+  if has_shore_south(@column, @lane - 1) or has_shore_south(@column, @lane) { return :slow }
+  if has_shore_south(@column, @lane - 2) or has_shore_south(@column, @lane + 1) { return :steady }
+  :fast
+}
+
+// Whether one stroke leads from here to `lane` of the next column. A channel's gate is at its
+// inlet, so shutting it traps nobody.
+pub fn Spot.leads_to(self, lane: Lane, open: [Channel]) -> Bool {
+  if @column == beach_column or not @is_water() { return false }
+  if @channel() is some(channel) {
+    return lane == (if @column + 1 == channel.last { channel.to_lane } else { @lane })
+  }
+
+  if @next(lane).channel() is some(channel) {
+    return @column == channel.first and @lane == channel.from_lane and open.has(channel)
+  }
+
+  lane == @lane or ((lane - @lane).abs() == 1 and not has_shore_south(@column, min(lane, @lane)))
+}
+
+pub fn Spot.next(self, lane: Lane) -> Spot {
+  require @column < beach_column
+
+  Spot { column: @column + 1, lane }
+}
+
+// The lane that the current takes a swimmer to. There's always one, so the river has no dead end.
+pub spec fn drift(spot: Spot) -> Lane {
+  if spot.channel() is some(channel) and spot.column + 1 == channel.last { return channel.to_lane }
+  spot.lane
+}
+
+pub proof fn has_no_dead_end(spot: Spot, open: [Channel]) {
+  claim if spot.is_water() and spot.column < beach_column { spot.leads_to(drift(spot), open) }
+}
+
+pub proof fn strokes_are_safe(from: Spot, lane: Lane, open: [Channel]) {
+  require from.leads_to(lane, open)
+
+  // No stroke ends on dry land, skips a lane, passes through an island or gets by a shut gate.
+  claim from.next(lane).is_water()
+  claim if from.lane < river_lanes and lane < river_lanes { -1 <= lane - from.lane <= 1 }
+  claim every island: Island {
+    if island.first <= from.column < island.last and max(from.lane, lane) < river_lanes {
+      (from.lane <= island.north_lane) == (lane <= island.north_lane)
+    }
+  }
+
+  claim every channel: Channel {
+    if lane == channel.lane() and from.lane != lane { open.has(channel) }
+  }
+}
