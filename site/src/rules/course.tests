@@ -1,0 +1,30 @@
+fn at(column: river.Column, lane: Lane) -> Spot { Spot { column, lane } }
+
+fn lanes_swum(course: Course, from: Spot, favorite: Lane) -> List<Int> {
+  var spot = from, lanes = List<Int>()
+  while not course.exit.is_at(spot) {
+    spot = course.stroke_from(spot, favorite)
+    lanes.push(spot.lane)
+  }
+
+  lanes
+}
+
+test "a swimmer goes out to the fast water, and edges back just in time" {
+  course = Course(:steps(at(10, 0)), [])
+  expect lanes_swum(course, at(2, 0), 0) == [1, 2, 2, 2, 2, 2, 1, 0]
+  expect lanes_swum(course, at(2, 0), 9) == [1, 2, 3, 4, 3, 2, 1, 0]
+  expect course.ticks_from(at(2, 0)) == 72 + 50 + 5 * 36 + 50
+}
+
+test "steps are out of reach from downstream, from too far across, and from behind an island" {
+  course = Course(:steps(at(26, 0)), [])
+  expect course.ticks_from(each(at(27, 0), at(23, 4), at(15, 7))) is none
+  expect course.ticks_from(each(at(26, 0), at(23, 3), at(14, 7))) is not none
+}
+
+test "Monks' Cut leads through the island to the other arm" {
+  exit = Exit.steps(at(33, 7))
+  expect Course(exit, []).ticks_from(at(20, 3)) is none
+  expect Course(exit, [:monks_cut]).ticks_from(at(20, 3)) is not none
+}
