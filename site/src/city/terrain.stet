@@ -1,0 +1,122 @@
+// Where the river's columns and lanes lie. On the *chart*, the valley is straight: x runs
+// downstream, and y runs south from midstream. The *map* bends the chart into a meander.
+import math { pi }
+import shading { Vec2, cos, mix, saturate, sin, smoothstep, sqrt, vec2 }
+import ../rules/river { Channel, Island, Spot }
+
+pub const column_length: F32 = 30
+pub const lane_width: F32 = 16
+pub const half_width = lane_width * F32(river.river_lanes) / 2
+pub const beach_along = column_length * F32(river.beach_column)
+
+// How far the middle of a quay is from the water, and then from the next street.
+pub const quay_setback: F32 = 10
+const row_spacing: F32 = 72
+
+const meander_height: F32 = 62
+const meander_rate: F32 = 1.0 / 205.0
+
+fn meander_angle(x: F32) -> F32 { x * meander_rate + 0.9 }
+
+// Columns lean so as to cross the river squarely. Far inland they lean no more, or they would meet.
+fn lean(across: F32) -> F32 {
+  meander_height * meander_rate * across / sqrt(1 + across * across / 44_000)
+}
+
+pub fn to_chart(at: Vec2) -> Vec2 {
+  across = at.y - meander_height * sin(meander_angle(at.x))
+  vec2(at.x + lean(across) * cos(meander_angle(at.x)), across)
+}
+
+// This undoes to_chart by Newton's method.
+pub fn to_map(chart: Vec2) -> Vec2 {
+  shift = lean(chart.y)
+  var x = chart.x
+  for _ in 0..3 {
+    angle = meander_angle(x)
+    x -= (x + shift * cos(angle) - chart.x) / (1 - shift * meander_rate * sin(angle))
+  }
+
+  vec2(x, chart.y + meander_height * sin(meander_angle(x)))
+}
+
+pub fn along_of(column: Int) -> F32 { F32(column) * column_length }
+
+// An island's outline. It opens at `parting`, which is counted in lanes from the north bank, and
+// pushes the water on its two sides apart.
+pub data Lens { parting: F32, start: F32, length: F32, width: F32, northward: F32 }
+
+pub fn lens_of(island: Island) -> Lens {
+  (width, northward): (F32, F32) = match island {
+    :heron => (92, 0.8)
+    :minster => (160, 0.5)
+    :lantern => (92, 0.8)
+  }
+
+  (start, length) = (along_of(island.first), along_of(island.last - island.first))
+  Lens { parting: F32(island.north_lane + 1), start, length, width, northward }
+}
+
+// These go from north to south.
+pub const lenses = [lens_of(:heron), lens_of(:minster), lens_of(:lantern)]
+
+pub fn Lens.width_at(self, along: F32) -> F32 {
+  swell = sin(saturate((along - @start) / @length) * pi)
+  @width * swell * mix(0.6, 1, swell)
+}
+
+// The y on the chart of a place that's a number of lanes from the north bank.
+pub fn across_of(along: F32, lanes: F32) -> F32 {
+  var across = lanes * lane_width - half_width
+  for lens in lenses {
+    across += lens.width_at(along) * ((if lanes > lens.parting { 1 } else { 0 }) - lens.northward)
+  }
+
+  across
+}
+
+// How far each bank has drawn back, where the river opens round the beach and into the sea.
+pub fn flare(along: F32) -> F32 { max(along - beach_along + 110, 0).powi(2) * 0.0036 }
+
+// The y of the north shore if `side` is -1, and of the south shore if it's 1.
+pub fn shore(along: F32, side: F32) -> F32 {
+  across_of(along, if side < 0 { 0 } else { F32(river.river_lanes) }) + side * flare(along)
+}
+
+// The y of a street that runs along the valley. Row 0 is the quay, and each one behind it follows
+// the shore less closely.
+pub fn row_across(along: F32, side: F32, row: F32) -> F32 {
+  gentle = half_width + 85 * smoothstep(150, 750, along) - 30 * smoothstep(1000, 1700, along)
+  mix(shore(along, side), side * gentle, saturate(row / 4))
+    + side * (quay_setback + row * row_spacing)
+}
+
+// A channel that leaves a bank turns inland over some columns, and then runs between two rows.
+pub data Detour { side: F32, row: F32, turn_columns: Int }
+
+pub table detour_of(channel: Channel) -> Detour? {
+  :mill_race      => Detour { side: -1, row: 2.5, turn_columns: 6 }
+  :dyers_leat     => Detour { side: 1, row: 2.5, turn_columns: 7 }
+  :monks_cut      => none
+  :orchard_brook  => Detour { side: -1, row: 2.5, turn_columns: 6 }
+  :ropewalk_canal => Detour { side: 1, row: 1.5, turn_columns: 5 }
+}
+
+pub fn channel_across(channel: Channel, along: F32) -> F32 {
+  (start, end) = (along_of(channel.first), along_of(channel.last))
+  from = across_of(along, F32(channel.from_lane) + 0.5)
+  detour = detour_of(channel) else return mix(
+    from,
+    across_of(along, F32(channel.to_lane) + 0.5),
+    smoothstep(start, end, along),
+  )
+
+  inland = smoothstep(0, along_of(detour.turn_columns), min(along - start, end - along))
+  mix(from, row_across(along, detour.side, detour.row), inland)
+}
+
+pub fn place_of(spot: Spot) -> Vec2 {
+  along = along_of(spot.column)
+  if spot.channel() is some(channel) { return to_map(vec2(along, channel_across(channel, along))) }
+  to_map(vec2(along, across_of(along, F32(spot.lane) + 0.5)))
+}
