@@ -21,9 +21,10 @@ pub data Street { from: CornerId, to: CornerId, surface: Surface = :road }
 pub data Site { spot: Spot, corner: CornerId }
 
 pub const corners = long_streets().flat_map(street => street) + [beach_hut()]
+pub const corner_ids: List<CornerId> = List.filled_by(corners.size, id => id)
 pub const beach_corner: CornerId = corners.size - 1
 pub const all = along_streets() + cross_streets() + boardwalks()
-pub const sites = List.filled_by(corners.size, id => id).filter_map(site_at)
+pub const sites = corner_ids.filter_map(site_at)
 
 // Each bridge is named by its column, and the land at its north end.
 const bridges: List<(Int, Land)> = [

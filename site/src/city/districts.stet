@@ -1,0 +1,56 @@
+// Where people work, where they get into the river, and where they live.
+import ../rules/river
+import ./streets { Corner, CornerId, Site, corners }
+
+// A district's people carry bags of its color.
+pub table District | title: Str       | color: u32 {
+  millside         | "Millside"       | 0xff4f42
+  saffron_hill     | "Saffron Hill"   | 0xffd02e
+  orchards         | "The Orchards"   | 0xa6e83a
+  dyers_quarter    | "Dyers' Quarter" | 0xa970ff
+  rosemarket       | "Rosemarket"     | 0xff6fb8
+  ropewalk         | "Ropewalk"       | 0xff8f24
+  isles            | "The Isles"      | 0xf4f8ff
+}
+
+// Everything upstream of this column is offices.
+pub const first_home_column = 15
+
+pub fn district_of(corner: Corner) -> District? {
+  if corner.column < first_home_column { return none }
+  match (corner.land, corner.column) {
+    (:north, 0..=30) => :millside
+    (:north, 31..=45) => :saffron_hill
+    (:north, _) => :orchards
+    (:south, 0..=30) => :dyers_quarter
+    (:south, 31..=45) => :rosemarket
+    (:south, _) => :ropewalk
+    (:island(_), _) => :isles
+    (:sandbar, _) => none
+  }
+}
+
+// One address stands for all the houses along one block of a street.
+pub data Address { corner: CornerId, district: District }
+
+// A position in `addresses`.
+pub type AddressId = Size
+
+pub const addresses = streets.corner_ids.filter_map(address_at)
+pub const offices = streets.corner_ids.filter(id => 1 <= corners[id].column <= 11)
+
+// The slipways, where people wade in.
+pub const slipways = streets.corner_ids.filter_map(slipway_at)
+
+fn address_at(id: CornerId) -> Address? {
+  if corners[id].column % river.columns_per_block != 1 { return none }
+  Address { corner: id, district: try district_of(corners[id]) }
+}
+
+fn slipway_at(id: CornerId) -> Site? {
+  spot = river.Spot { lane: try corners[id].waterside, column: corners[id].column }
+  if spot.column is 4 | 7 { Site { spot, corner: id } } else { none }
+}
+
+expect slipways.size == 4
+expect District.all.all(district => addresses.count(address => address.district == district) >= 20)

@@ -1,0 +1,47 @@
+fn corner_of(choice: u16) -> CornerId { Int(choice) % corners.size }
+
+// The slow way to the same times, which goes over every leg until nothing improves.
+fn relaxed_ticks(network: Network, goal: CornerId) -> List<Int> {
+  var ticks = List.filled_by(corners.size, id => if id == goal { 0 } else { unreached })
+  loop {
+    before = ticks.sum()
+    for legs in network.legs_into {
+      for leg in legs {
+        ticks[leg.from] = min(ticks[leg.from], ticks[leg.to] + leg.ticks)
+      }
+    }
+
+    if ticks.sum() == before { return ticks }
+  }
+}
+
+test "signposts lead from everywhere to the goal, by the quickest walk" (
+  to: u16,
+  ends: [(u16, u16)],
+) {
+  paths =
+    ends.filter_map(((a, b)) => some(Footpath.between(corner_of(a), corner_of(b))) catch _ { none })
+  (network, goal) = (Network(paths), corner_of(to))
+  signs = network.signposts_to(goal)
+  for corner, best in relaxed_ticks(network, goal) {
+    expect signs.ticks_from(corner) == best
+    if signs.leg_from(corner) is some(leg) {
+      expect leg.from == corner and leg.ticks + signs.ticks_from(leg.to) == best
+    } else {
+      expect corner == goal
+    }
+  }
+}
+
+// The first corners are those of the north quay, one for each column.
+test "a footpath shortens the walk upstream, and not the walk back" {
+  (plain, improved) = (Network([]), Network([Footpath.between(48, 56)]))
+  expect 2 * improved.signposts_to(48).ticks_from(56) < plain.signposts_to(48).ticks_from(56)
+  expect improved.signposts_to(56).ticks_from(48) == plain.signposts_to(56).ticks_from(48)
+}
+
+test "a footpath has to gain ground upstream, and can't be too long" {
+  expect Footpath.between(20, 20 + 61) fails :not_upstream
+  expect Footpath.between(20, 40) fails :too_long
+  expect Footpath.between(20, 25) == Footpath.between(25, 20)
+}
