@@ -1,0 +1,23 @@
+test "building costs coins, and taking away gives them back" {
+  var works = Works(8)
+  (site, path) = (streets.sites[3], Footpath.between(50, 56))
+  works.toggle(:steps(site))
+  works.toggle(:channel(:mill_race))
+  works.toggle(:footpath(path))
+  expect works.coins == 0
+  expect works.steps() == [site]
+    and works.channels() == [:mill_race]
+    and works.footpaths() == [path]
+
+  works.toggle(:channel(:mill_race))
+  expect works.coins == 4
+  expect works.steps() == [site] and works.channels() == [] and works.footpaths() == [path]
+}
+
+test "nothing is built on credit" {
+  var works = Works(3)
+  expect works.toggle(:channel(:monks_cut)) fails TooDear { price: 4 }
+  works.grant(1)
+  works.toggle(:channel(:monks_cut))
+  expect works.channels() == [:monks_cut]
+}
