@@ -1,0 +1,100 @@
+// What every commuter knows: where the exits are, and how long each takes to get them home. Nobody
+// can see a queue until they reach it.
+import ../city/districts { AddressId }
+import ../city/streets { CornerId, Site }
+import ../city/walking { Footpath, Leg, Signposts }
+import ./course { Course, Exit }
+import ./river { Channel, Spot }
+
+// An exit, with the swim that leads to it and the corner that it leads up to.
+pub data Landing { course: Course, corner: CornerId }
+
+pub fn climb_ticks(exit: Exit) -> Size {
+  if exit == :beach { 240 } else { 70 }
+}
+
+// The first landing is always the beach.
+pub type Guide {
+  pub readonly landings: List<Landing>,
+  pub readonly open: List<Channel>,
+  walks: List<Signposts>,
+}
+  claim @landings.size >= 1 and @landings[0].course.exit == :beach
+  claim every landing in @landings { landing.course.open == @open }
+
+pub fn Guide.new(steps: [Site], open: [Channel], footpaths: [Footpath]) -> Guide {
+  // No steps are left out.
+  claim result.open == open and result.landings.size == 1 + steps.size
+  claim every k in 0..steps.size { result.landings[k + 1].course.exit == :steps(steps[k].spot) }
+
+  beach = Landing { course: Course(:beach, open), corner: streets.beach_corner }
+  others =
+    steps.map(site => Landing { course: Course(:steps(site.spot), open), corner: site.corner })
+  Guide { landings: [beach] + others, open, walks: walks_home(footpaths) }
+}
+
+fn walks_home(footpaths: [Footpath]) -> List<Signposts> {
+  network = walking.Network(footpaths)
+  districts.addresses.map(address => network.signposts_to(address.corner))
+}
+
+pub fn Guide.leg_home(self, from: CornerId, home: AddressId) -> Leg? { @walks[home].leg_from(from) }
+
+// The swim, the climb and the walk together, or none if the landing is out of reach.
+pub fn Guide.ticks_home(self, from: Spot, landing: Size, home: AddressId) -> Int? {
+  way = @landings[landing]
+  swim = try way.course.ticks_from(from)
+  swim + climb_ticks(way.course.exit) + @walks[home].ticks_from(way.corner)
+}
+
+pub spec fn Guide.can_reach(self, from: Spot, landing: Size) -> Bool {
+  landing < @landings.size and @landings[landing].course.ticks_from(from) is not none
+}
+
+// The landing that gets a swimmer home soonest. One who `must_pass` can't get out at this spot.
+pub fn Guide.choose(self, from: Spot, home: AddressId, must_pass: Bool = false) -> Size {
+  require from.is_water() and not (must_pass and from.column == river.beach_column)
+  claim @is_soonest(result, from, home, must_pass)
+
+  proof course.beach_is_in_reach(@landings[0].course, from)
+  var best = 0
+  var least = @ticks_home(from, 0, home) else panic("the beach is always in reach")
+  for landing in 1..@landings.size {
+    invariant best >= 0
+      and @is_option(best, from, must_pass)
+      and least == @journey(from, best, home)
+    invariant every other in 0..landing {
+      if @is_option(other, from, must_pass) { least <= @journey(from, other, home) }
+    }
+
+    if must_pass and @landings[landing].course.exit.is_at(from) { continue }
+    if @ticks_home(from, landing, home) is some(ticks) and ticks < least {
+      (best, least) = (landing, ticks)
+    }
+  }
+
+  best
+}
+
+pub spec fn Guide.is_soonest(
+  self,
+  chosen: Size,
+  from: Spot,
+  home: AddressId,
+  must_pass: Bool,
+) -> Bool {
+  @is_option(chosen, from, must_pass) and every other in 0..@landings.size {
+    if @is_option(other, from, must_pass) {
+      @journey(from, chosen, home) <= @journey(from, other, home)
+    }
+  }
+}
+
+spec fn Guide.is_option(self, landing: Size, from: Spot, must_pass: Bool) -> Bool {
+  @can_reach(from, landing) and not (must_pass and @landings[landing].course.exit.is_at(from))
+}
+
+spec fn Guide.journey(self, from: Spot, landing: Size, home: AddressId) -> Int {
+  Landing { course: swim, corner } = @landings[landing]
+  (swim.ticks_from(from) else 0) + climb_ticks(swim.exit) + @walks[home].ticks_from(corner)
+}

@@ -1,0 +1,13 @@
+import ../city/districts { AddressId }
+import ../city/streets { Site }
+import ./river { Column, Lane, Spot }
+
+pub fn site(column: Column, lane: Lane) -> Site {
+  streets.sites.first_where(it => it.spot == Spot { column, lane })
+    else panic("there's no such site")
+}
+
+pub fn north_quay_home(column: Column) -> AddressId {
+  // The first corners are those of the north quay, one for each column.
+  districts.addresses.find_where(it => it.corner == column) else panic("nobody lives there")
+}
