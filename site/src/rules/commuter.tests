@@ -1,0 +1,40 @@
+import ./helpers { north_quay_home, site }
+
+// Takes someone from an office on the north quay all the way home.
+fn commute(guide: Guide, take lines: Queues) -> Commuter {
+  habits = Habits {
+    office: 2,
+    leaves_at: 0,
+    slipway: 0,
+    favorite_lane: 3,
+    home: north_quay_home(19),
+  }
+
+  signs = walking.Network([]).signposts_to(districts.slipways[0].corner)
+  var person = Commuter { habits, until: 0 }
+  while person.stage != :home { person.move_on(person.until, guide, signs, edit lines) }
+  person
+}
+
+test "a commuter walks to the slipway, swims to the best steps and walks home" {
+  guide = Guide([site(18, 0), site(26, 0)], [], [])
+  person = commute(guide, Queues())
+  expect person.trail.map(spot => spot.lane) == [0, 1, 2, 3, 3, 3, 3, 3, 3, 3, 3, 3, 2, 1, 0]
+  expect person.trail.last() == site(18, 0).spot and person.times_sent_on == 0
+
+  // The trip takes just as long as the guide said, after the walk down and the wade in.
+  walk_down = walking.Network([]).signposts_to(4).ticks_from(2)
+  expect guide.ticks_home(person.trail[0], 1, person.habits.home) == person.since - walk_down - 72
+}
+
+test "crowded steps send a latecomer on to the next, and in the end to the beach" {
+  guide = Guide([site(18, 0), site(26, 0)], [], [])
+  var lines = Queues()
+  _ = lines.join(:steps(site(18, 0).spot), 9000)
+  once = commute(guide, lines)
+  expect once.trail.last() == site(26, 0).spot and once.times_sent_on == 1
+
+  _ = lines.join(:steps(site(26, 0).spot), 9000)
+  twice = commute(guide, lines)
+  expect twice.trail.last()?.column == river.beach_column and twice.times_sent_on == 2
+}

@@ -1,0 +1,28 @@
+// Steps let people out one at a time, and only a few can hold on to the wall while they wait.
+import ./course { Exit }
+import ./river { Spot }
+
+pub const ticks_per_climber = 30
+pub const longest_wait = 8 * ticks_per_climber
+
+// For each flight of steps, the tick at which it can take its next climber.
+pub type Queues { free_at: Map<Spot, Int> }
+
+pub fn Queues.new() -> Queues { Queues { free_at: Map() } }
+
+pub fn Queues.wait_at(self, steps: Spot, now: Int) -> Int {
+  max((@free_at.get(steps) else now) - now, 0)
+}
+
+// Returns how long a swimmer has to wait for their turn, or none if they're sent on.
+pub fn Queues.join(edit self, exit: Exit, now: Int) -> Int? {
+  claim if exit == :beach { result == 0 }
+  claim if exit is :steps(spot) { (result is none) == (old @wait_at(spot, now) > longest_wait) }
+  claim if result is some(wait) { 0 <= wait <= longest_wait }
+
+  :steps(spot) = exit else return 0
+  wait = @wait_at(spot, now)
+  if wait > longest_wait { return none }
+  @free_at[spot] = now + wait + ticks_per_climber
+  wait
+}
