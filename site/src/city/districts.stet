@@ -34,9 +34,10 @@ pub fn district_of(corner: Corner) -> District? {
 pub data Address { corner: CornerId, district: District }
 
 // A position in `addresses`.
-pub type AddressId = Size
+pub type AddressId = Int where 0 <= it < address_count
 
 pub const addresses = streets.corner_ids.filter_map(address_at)
+pub const address_count = addresses.size
 pub const offices = streets.corner_ids.filter(id => 1 <= corners[id].column <= 11)
 
 // The slipways, where people wade in.

@@ -12,7 +12,7 @@ pub type Land = north | south | island(Island) | sandbar
 pub data Corner { at: Vec2, column: Int, land: Land, waterside: river.Lane? }
 
 // A position in `corners`.
-pub type CornerId = Size
+pub type CornerId = Int where 0 <= it < corner_count
 
 pub type Surface = road | bridge | boardwalk
 pub data Street { from: CornerId, to: CornerId, surface: Surface = :road }
@@ -21,7 +21,8 @@ pub data Street { from: CornerId, to: CornerId, surface: Surface = :road }
 pub data Site { spot: Spot, corner: CornerId }
 
 pub const corners = long_streets().flat_map(street => street) + [beach_hut()]
-pub const corner_ids: List<CornerId> = List.filled_by(corners.size, id => id)
+pub const corner_count = corners.size
+pub const corner_ids: List<CornerId> = List.filled_by(corner_count, id => id)
 pub const beach_corner: CornerId = corners.size - 1
 pub const all = along_streets() + cross_streets() + boardwalks()
 pub const sites = corner_ids.filter_map(site_at)

@@ -50,7 +50,7 @@ pub fn Network.new(footpaths: [Footpath]) -> Network {
 }
 
 // The way to one goal: how far it is from each corner, and which leg to take from there.
-pub type Signposts { ticks: List<Size>, legs: List<Leg?> }
+pub type Signposts { ticks: List<Size>, legs: List<Leg?> } where ticks.size == streets.corner_count
 
 const unreached = 1_000_000
 

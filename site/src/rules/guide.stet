@@ -18,7 +18,7 @@ pub type Guide {
   pub readonly landings: List<Landing>,
   pub readonly open: List<Channel>,
   walks: List<Signposts>,
-}
+} where walks.size == districts.address_count
   claim @landings.size >= 1 and @landings[0].course.exit == :beach
   claim every landing in @landings { landing.course.open == @open }
 
@@ -95,6 +95,8 @@ spec fn Guide.is_option(self, landing: Size, from: Spot, must_pass: Bool) -> Boo
 }
 
 spec fn Guide.journey(self, from: Spot, landing: Size, home: AddressId) -> Int {
+  require landing < @landings.size
+
   Landing { course: swim, corner } = @landings[landing]
   (swim.ticks_from(from) else 0) + climb_ticks(swim.exit) + @walks[home].ticks_from(corner)
 }

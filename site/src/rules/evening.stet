@@ -1,0 +1,84 @@
+// The whole city on its way home, a tick at a time.
+import ../city/districts
+import ../city/walking { Signposts }
+import ./commuter { Commuter, has_thought_again, has_way_out, is_fair_move, status_of }
+import ./crowd
+import ./guide { Guide }
+import ./queues { Queues }
+
+pub const population = 2400
+
+// `now` counts ticks from five o'clock.
+pub type Evening {
+  pub readonly now: Int = 0,
+  pub readonly people: List<Commuter>,
+  pub readonly guide: Guide,
+  pub readonly queues: Queues,
+  to_slipways: List<Signposts>,
+}
+  claim @people.size == population
+  // Nobody is ever in the water without an exit that they can reach.
+  claim every person in @people { has_way_out(person.stage, @guide) }
+
+pub fn Evening.new(take guide: Guide) -> Evening {
+  people = List.filled_by(population, person => {
+    habits = crowd.habits_of(person)
+    Commuter { habits, until: habits.leaves_at }
+  })
+
+  network = walking.Network([])
+  to_slipways = districts.slipways.map(site => network.signposts_to(site.corner))
+  Evening { people, guide, queues: Queues(), to_slipways }
+}
+
+pub fn Evening.tick(edit self) {
+  claim @now == old @now + 1 and identical(@guide, old @guide)
+  claim every k in 0..population { has_had_turn((old @people)[k], @people[k], @now, @guide) }
+
+  @now += 1
+  for k in 0..population {
+    invariant @people.size == population
+    invariant every j in 0..population { has_way_out(@people[j].stage, @guide) }
+    invariant every j in 0..k { has_had_turn((old @people)[j], @people[j], @now, @guide) }
+    invariant every j in k..population { @people[j] == (old @people)[j] }
+
+    if @people[k].until > @now or @people[k].stage is :home { continue }
+    edit person = @people[k]
+    person.move_on(@now, @guide, @to_slipways[person.habits.slipway], edit @queues)
+  }
+}
+
+spec fn has_had_turn(before: Commuter, after: Commuter, now: Int, guide: Guide) -> Bool {
+  if before.until > now { after == before } else { is_fair_move(before, after, guide) }
+}
+
+// Changes the exits, channels and footpaths. Nobody moves, and every swimmer chooses again.
+pub fn Evening.follow(edit self, take guide: Guide) {
+  claim every k in 0..population { has_thought_again((old @people)[k], @people[k], @guide) }
+
+  @guide = guide
+  for edit person in @people { person.think_again(@guide) }
+}
+
+pub data Census { walking: Int, swimming: Int, home: Int }
+
+pub fn Evening.census(self) -> Census {
+  claim result.walking + result.swimming + result.home == population
+  claim result.swimming == @people.count(person => status_of(person.stage) == :swimming)
+  claim result.home == @people.count(person => person.stage == :home)
+
+  var census = Census { walking: 0, swimming: 0, home: 0 }
+  for k, person in @people {
+    invariant census.walking + census.swimming + census.home == k
+
+    match status_of(person.stage) {
+      :walking => census.walking += 1
+      :swimming => census.swimming += 1
+      :home => census.home += 1
+    }
+  }
+
+  census
+}
+
+pub fn Evening.is_over(self) -> Bool { @people.all(person => person.stage is :home) }
