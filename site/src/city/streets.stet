@@ -2,9 +2,7 @@
 // at the end of every block.
 import shading { Vec2, vec2 }
 import ../rules/river { Channel, Island, Spot, beach_column, columns_per_block }
-import ./terrain { along_of, quay_setback }
-
-pub const rows_per_bank = 5
+import ./terrain { along_of, quay_setback, rows_per_bank }
 
 pub type Land = north | south | island(Island) | sandbar
 

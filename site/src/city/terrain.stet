@@ -5,13 +5,15 @@ import shading { Vec2, cos, mix, saturate, sin, smoothstep, sqrt, vec2 }
 import ../rules/river { Channel, Island, Spot }
 
 pub const column_length: F32 = 30
-pub const lane_width: F32 = 16
+pub const lane_width: F32 = 19
 pub const half_width = lane_width * F32(river.river_lanes) / 2
 pub const beach_along = column_length * F32(river.beach_column)
 
 // How far the middle of a quay is from the water, and then from the next street.
 pub const quay_setback: F32 = 10
 const row_spacing: F32 = 72
+pub const rows_per_bank = 5
+const last_row = F32(rows_per_bank - 1)
 
 const meander_height: F32 = 62
 const meander_rate: F32 = 1.0 / 205.0
@@ -83,11 +85,17 @@ pub fn shore(along: F32, side: F32) -> F32 {
   across_of(along, if side < 0 { 0 } else { F32(river.river_lanes) }) + side * flare(along)
 }
 
+// A shore with its bulges smoothed away, which the outermost streets follow.
+fn gentle_shore(along: F32) -> F32 {
+  half_width + 85 * smoothstep(150, 750, along) - 30 * smoothstep(1000, 1700, along)
+}
+
+pub fn town_edge(along: F32) -> F32 { gentle_shore(along) + quay_setback + last_row * row_spacing }
+
 // The y of a street that runs along the valley. Row 0 is the quay, and each one behind it follows
 // the shore less closely.
 pub fn row_across(along: F32, side: F32, row: F32) -> F32 {
-  gentle = half_width + 85 * smoothstep(150, 750, along) - 30 * smoothstep(1000, 1700, along)
-  mix(shore(along, side), side * gentle, saturate(row / 4))
+  mix(shore(along, side), side * gentle_shore(along), saturate(row / last_row))
     + side * (quay_setback + row * row_spacing)
 }
 

@@ -1,0 +1,57 @@
+import test_tabs { BrowserTab, TestColor, css, open_blank_tab, open_tab, wait }
+import ./city/terrain
+import ./rules/river { Column, Lane, Spot }
+
+with test_tabs
+
+const width = 1020
+const height = 640
+
+fn open_city() -> BrowserTab {
+  tab = open_blank_tab()
+  tab.add_gpu()
+  tab.resize(width, height)
+  tab.set_gpu_drawing(false)
+  tab.visit("/")
+  paint(tab)
+  tab
+}
+
+// The tests' GPU is slow, so it draws only when there's something to look at.
+fn paint(tab: BrowserTab) {
+  tab.set_gpu_drawing(true)
+  wait(40ms)
+  tab.set_gpu_drawing(false)
+}
+
+fn pixel_of(place: Vec2) -> (F64, F64) {
+  var whole_city = Camera()
+  whole_city.resize(vec2(F32(width), F32(height)))
+  pixel = whole_city.to_window(place)
+  (F64(pixel.x), F64(pixel.y))
+}
+
+fn color_of(tab: BrowserTab, place: Vec2) -> TestColor {
+  (x, y) = pixel_of(place)
+  tab.color_at(css("canvas"), x, y)
+}
+
+fn water_at(column: Column, lane: Lane) -> Vec2 { terrain.place_of(Spot { column, lane }) }
+
+fn is_water(color: TestColor) -> Bool { color.b > color.r + 50 and color.g > color.r + 40 }
+
+test "without a GPU, the page says what it needs" {
+  tab = open_tab("/")
+  wait(50ms)
+  expect tab.is_visible("This page needs a browser that has WebGPU.")
+}
+
+test "fast water is darker than slow water, and the river ends at a beach" {
+  set_time_limit(3m)
+  tab = open_city()
+  (slow, fast) = (color_of(tab, water_at(2, 0)), color_of(tab, water_at(2, 6)))
+  expect is_water(slow) and is_water(fast) and fast.g + 25 < slow.g
+
+  sand = color_of(tab, terrain.to_map(vec2(terrain.beach_along + 82, 0)))
+  expect sand.r > 220 and sand.g > 200 and sand.b < 190
+}
