@@ -40,6 +40,8 @@ fn water_at(column: Column, lane: Lane) -> Vec2 { terrain.place_of(Spot { column
 
 fn is_water(color: TestColor) -> Bool { color.b > color.r + 50 and color.g > color.r + 40 }
 
+fn is_paving(color: TestColor) -> Bool { color.r > 215 and color.g > 200 and color.b > 170 }
+
 test "without a GPU, the page says what it needs" {
   tab = open_tab("/")
   wait(50ms)
@@ -54,4 +56,14 @@ test "fast water is darker than slow water, and the river ends at a beach" {
 
   sand = color_of(tab, terrain.to_map(vec2(terrain.beach_along + 82, 0)))
   expect sand.r > 220 and sand.g > 200 and sand.b < 190
+}
+
+test "a bridge crosses the river, and is drawn again after the GPU is lost" {
+  set_time_limit(3m)
+  tab = open_city()
+  expect is_paving(color_of(tab, water_at(9, 6)))
+  tab.lose_gpu(missing_for: 1s)
+  wait(3s)
+  paint(tab)
+  expect is_paving(color_of(tab, water_at(9, 6))) and is_water(color_of(tab, water_at(2, 6)))
 }

@@ -15,6 +15,9 @@ pub type CornerId = Int where 0 <= it < corner_count
 pub type Surface = road | bridge | boardwalk
 pub data Street { from: CornerId, to: CornerId, surface: Surface = :road }
 
+pub fn Street.start(self) -> Vec2 { corners[@from].at }
+pub fn Street.end(self) -> Vec2 { corners[@to].at }
+
 // A place where steps can be built.
 pub data Site { spot: Spot, corner: CornerId }
 

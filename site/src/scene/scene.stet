@@ -6,12 +6,16 @@ import shading { black, transparent }
 import ../camera { Camera }
 import ./ground
 import ./light { Light }
+import ./paving
+import ./shapes { Shape }
 import ./water { Current }
 
 // What stays on the GPU from frame to frame. None of it is lost for good if the GPU is.
-pub type Scene { flow: gpu.Buffer<Current> }
+pub type Scene { flow: gpu.Buffer<Current>, paving: gpu.Buffer<Shape> }
 
-pub fn Scene.new() -> Scene { Scene { flow: gpu.Buffer.of(water.currents()) } }
+pub fn Scene.new() -> Scene {
+  Scene { flow: gpu.Buffer.of(water.currents()), paving: gpu.Buffer.of(paving.all()) }
+}
 
 pub fn Scene.draw(self, canvas: HTMLCanvasElement, camera: Camera, ticks: F32) {
   var frame = Frame(canvas)
@@ -34,4 +38,5 @@ pub fn Scene.draw(self, canvas: HTMLCanvasElement, camera: Camera, ticks: F32) {
 
 fn Scene.draw_city(self, edit pass: RenderPass, light: Light) {
   pass.fill(pixel => ground.color_at(pixel.position_2d(), @flow, light))
+  shapes.draw(edit pass, @paving, light)
 }
