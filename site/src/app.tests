@@ -1,5 +1,7 @@
 import test_tabs { BrowserTab, TestColor, css, open_blank_tab, open_tab, wait }
 import ./city/terrain
+import ./scene/props { Kind }
+import ./scene/townscape
 import ./rules/river { Column, Lane, Spot }
 
 with test_tabs
@@ -66,4 +68,22 @@ test "a bridge crosses the river, and is drawn again after the GPU is lost" {
   wait(3s)
   paint(tab)
   expect is_paving(color_of(tab, water_at(9, 6))) and is_water(color_of(tab, water_at(2, 6)))
+}
+
+test "houses have their district's color, offices are gray and trees are green" {
+  set_time_limit(3m)
+  tab = open_city()
+  town = townscape.all()
+  millside = terrain.to_map(vec2(700, -300))
+  nearest = [Kind.house, Kind.office, Kind.tree].filter_map(kind => {
+    town
+      .filter(prop => prop.kind == kind)
+      .min_by(prop => (prop.outline.center - millside).length().to_int_clamped())
+  })
+
+  [house, office, tree] =
+    nearest.map(prop => color_of(tab, prop.outline.center)) else panic("three")
+  expect house.r > house.g + 50
+  expect office.b > office.r
+  expect tree.g > tree.r + 20 and tree.r < 135
 }

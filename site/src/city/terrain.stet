@@ -123,6 +123,16 @@ pub fn channel_across(channel: Channel, along: F32) -> F32 {
   mix(from, row_across(along, detour.side, detour.row), inland)
 }
 
+pub const points_per_column = 5
+
+// Points down the middle of a channel, from its inlet to its outlet.
+pub fn channel_line(channel: Channel) -> List<Vec2> {
+  List.filled_by((channel.last - channel.first) * points_per_column + 1, k => {
+    along = along_of(channel.first) + along_of(k) / F32(points_per_column)
+    to_map(vec2(along, channel_across(channel, along)))
+  })
+}
+
 pub fn place_of(spot: Spot) -> Vec2 {
   along = along_of(spot.column)
   if spot.channel() is some(channel) { return to_map(vec2(along, channel_across(channel, along))) }

@@ -6,10 +6,10 @@ import ../city/terrain { beach_along, lane_width }
 import ./light { Light }
 import ./water { Current }
 
-const lawn = srgb(0x9dbb78)
-const wheat = srgb(0xc6c486)
-const pasture = srgb(0x8cb072)
-const hedge = srgb(0x5c8a58)
+const lawn = srgb(0x84ab7c)
+const wheat = srgb(0xb3ba82)
+const pasture = srgb(0x76a276)
+const hedge = srgb(0x4f8060)
 const plaza = srgb(0xc9c4b8)
 const sand = srgb(0xf7e2a8)
 const wet_sand = srgb(0xd8bd85)

@@ -19,7 +19,7 @@ pub fn Light.lamps(self) -> F32 { smoothstep(0.62, 0.92, @dusk) }
 pub fn Light.sunshine(self) -> F32 { smoothstep(0.85, 0.6, @dusk) }
 
 // The shadow of something one unit tall. It lengthens and swings round as the sun goes down.
-pub fn Light.shadow(self) -> Vec2 { direction(mix(0.85, 0.35, @dusk)) * mix(0.7, 2.3, @dusk) }
+pub fn Light.shadow(self) -> Vec2 { direction(mix(0.85, 0.35, @dusk)) * mix(1, 2.6, @dusk) }
 
 // The color to paint something so that it shines as `color`, however dark the sky is.
 pub fn Light.glowing(self, color: Rgb) -> Rgb { color / @sky }

@@ -3,6 +3,7 @@ import shading { Vec2, black, srgb, vec2 }
 import ../city/districts
 import ../city/streets { Site, Street, corners }
 import ../city/terrain
+import ../rules/river { river_lanes }
 import ./shapes { Shape, line, plank }
 
 pub const road_radius: F32 = 4.6
@@ -22,7 +23,8 @@ pub fn all() -> List<Shape> {
 
 // A quay is a broad promenade.
 fn radius_of(street: Street) -> F32 {
-  is_quay = [street.from, street.to].all(id => corners[id].waterside is not none)
+  is_quay =
+    [street.from, street.to].all(id => corners[id].waterside is some(lane) and lane < river_lanes)
   if is_quay { 6.5 } else { road_radius }
 }
 

@@ -51,7 +51,7 @@ pub fn running_color(stroke_ticks: F32, arrival: F32, lanes: F32, light: Light) 
   ripple = smoothstep(0.72, 0.92, noise(vec2(drift * 1.4, lanes * 7 + swell * 2)))
   midlane = smoothstep(0.5, 0.3, abs(fract(lanes) - 0.5))
   color = swift_water.mix(slack_water, slackness * 0.85) * (1 + (swell - 0.5) * 0.2 * midlane)
-  color.mix(foam, ripple * midlane * 0.16)
+  color.mix(slack_water * 1.4, ripple * midlane * 0.4)
 }
 
 // `depth` is the distance to the nearest shore, toward which the waves roll in.
