@@ -82,3 +82,26 @@ pub fn Evening.census(self) -> Census {
 }
 
 pub fn Evening.is_over(self) -> Bool { @people.all(person => person.stage is :home) }
+
+// `trip_ticks` adds up the trips, door to door, of those who are home.
+pub data Tally { people: Int = 0, home: Int = 0, sent_on: Int = 0, trip_ticks: Int = 0 }
+
+pub fn Tally.average_trip(self) -> Int? {
+  if @home == 0 { none } else { @trip_ticks / @home }
+}
+
+// How the evening is going for one district, or else for the whole city.
+pub fn Evening.tally(self, district: districts.District? = none) -> Tally {
+  var tally = Tally {}
+  for person in @people {
+    if district is some(only) and person.district() != only { continue }
+    tally.people += 1
+    if person.times_sent_on > 0 { tally.sent_on += 1 }
+    if person.stage is :home {
+      tally.home += 1
+      tally.trip_ticks += person.since - person.habits.leaves_at
+    }
+  }
+
+  tally
+}

@@ -1,0 +1,55 @@
+// The game: one evening after another, with a little more to spend on each.
+import ../city/streets
+import ./evening { Evening }
+import ./guide { Guide }
+import ./river { Spot }
+import ./works { Work, Works }
+
+const first_grant = 24
+const nightly_grant = 8
+const greatest_grant = 80
+
+// The city starts with a few steps, which aren't nearly enough.
+const first_steps = [
+  Spot { column: 24, lane: 0 },
+  Spot { column: 30, lane: 13 },
+  Spot { column: 44, lane: 0 },
+  Spot { column: 50, lane: 13 },
+]
+
+// `scores` has the average trip of each evening that's gone by, in ticks.
+pub type Summer {
+  pub readonly works: Works,
+  pub readonly evening: Evening,
+  pub readonly scores: List<Int> = [],
+}
+
+pub fn Summer.new() -> Summer {
+  var built = Works(first_grant)
+  for site in streets.sites {
+    if not first_steps.has(site.spot) { continue }
+    built.toggle(:steps(site)) catch _ { panic("the first grant covers the first steps") }
+  }
+
+  Summer { works: built, evening: Evening(guide_to(built)) }
+}
+
+fn guide_to(built: Works) -> Guide { Guide(built.steps(), built.channels(), built.footpaths()) }
+
+pub fn Summer.tick(edit self) { @evening.tick() }
+
+pub fn Summer.toggle(edit self, work: Work) {
+  @works.toggle(work)
+  @evening.follow(guide_to(@works))
+}
+
+// The coins that tomorrow will bring.
+pub fn Summer.next_grant(self) -> Size { (greatest_grant - @works.granted).clamp(0, nightly_grant) }
+
+// Does nothing until everyone is home.
+pub fn Summer.start_next_evening(edit self) {
+  if not @evening.is_over() { return }
+  @scores.push(@evening.tally().average_trip() else panic("everyone is home"))
+  @works.grant(@next_grant())
+  @evening = Evening(@evening.guide)
+}

@@ -1,0 +1,81 @@
+import random { Rng }
+import ../city/districts { District }
+import ../city/walking { Footpath }
+import ./helpers { site }
+import ./river { Channel }
+
+fn Summer.play_evening(edit self) {
+  while not @evening.is_over() {
+    expect @evening.now < 30_000
+    @tick()
+  }
+
+  @start_next_evening()
+}
+
+test "the score is the average of the trips, timed from door to door" {
+  var summer = Summer(), ticks_on_the_way = 0
+  while not summer.evening.is_over() {
+    ticks_on_the_way += summer.evening.people.count(person => {
+      person.habits.leaves_at <= summer.evening.now and person.stage is not :home
+    })
+
+    summer.tick()
+  }
+
+  expect District.all.sum(it => summer.evening.tally(district: it).trip_ticks) == ticks_on_the_way
+  summer.start_next_evening()
+  expect summer.scores == [ticks_on_the_way / 2400]
+}
+
+test "each evening waits for the last to end, keeps what was built and brings coins up to a limit" {
+  var summer = Summer()
+  summer.start_next_evening()
+  expect summer.scores == [] and summer.works.coins == 16
+  for coins in [24, 32, 40, 48, 56, 64, 72, 72] {
+    summer.play_evening()
+    expect summer.works.coins == coins and summer.evening.now == 0
+  }
+
+  expect summer.scores.min() == summer.scores.max()
+}
+
+test "steps, a channel and a footpath each get the city home sooner" {
+  var summer = Summer()
+  summer.toggle(:steps(site(22, Channel.mill_race.lane())))
+  summer.play_evening()
+  path = Footpath.between(streets.beach_corner, 50)
+  for work in [Work.steps(site(20, 13)), Work.channel(:mill_race), Work.footpath(path)] {
+    summer.toggle(work)
+    summer.play_evening()
+  }
+
+  for k in 1..4 { expect summer.scores[k] < summer.scores[k - 1] }
+}
+
+// Something to build or to take away, if the dice come up with anything.
+fn whim(edit rng: Rng, built: [Work]) -> Work? {
+  corner = rng.below(streets.corner_count - 70)
+  match rng.below(4) {
+    0 => Work.steps(try rng.choice(streets.sites))
+    1 => Work.channel(try rng.choice(Channel.all))
+    2 => some(Work.footpath(Footpath.between(corner, corner + rng.between(62, 70)))) catch _ {
+      none
+    }
+    else => rng.choice(built)
+  }
+}
+
+test "everyone gets home, whatever the player does in the rush hour" {
+  var summer = Summer(), rng = random.new(each(0..12))
+  summer.works.grant(30)
+  for _ in 0..40 {
+    for _ in 0..rng.below(500) { summer.tick() }
+    if whim(edit rng, summer.works.built) is some(work) {
+      summer.toggle(work) catch _ {}
+    }
+  }
+
+  summer.play_evening()
+  expect summer.scores.size == 1
+}
