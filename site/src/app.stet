@@ -4,13 +4,13 @@ import gpu
 import graphics
 import shading { Vec2, vec2 }
 import extra/gestures
-import ./camera { Camera }
 import ./scene/scene { Scene }
+import ./world { World }
 
 var screen: HTMLCanvasElement? = none
 var has_gpu: Bool? = none
 var pointers = gestures.Pointers.new()
-var lookout = Camera()
+var city = World()
 
 // A browser may take its GPU away, as after a long sleep, and then have none for a while.
 task find_gpu {
@@ -29,18 +29,23 @@ task play {
   run while @has_gpu == true and @screen is some(canvas)
 
   stage = Scene()
+  var last_frame = await Window.next_frame()
   loop {
     now = await Window.next_frame()
     graphics.resize_to_display(canvas)
-    @lookout.resize(vec2(F32(canvas.client_width), F32(canvas.client_height)))
-    stage.draw(canvas, @lookout, F32(now * 0.06))
+    @city.camera.resize(vec2(F32(canvas.client_width), F32(canvas.client_height)))
+
+    // A hidden tab gets no frames, so the gap is limited.
+    @city.advance(min(now - last_frame, 250.0) / 1000.0)
+    last_frame = now
+    stage.draw(canvas, @city)
   }
 }
 
 fn pixels(x: F64, y: F64) -> Vec2 { vec2(F32(x), F32(y)) }
 
 fn move_camera(motion: gestures.Motion) {
-  @lookout.move(pixels(motion.dx, motion.dy), pixels(motion.x, motion.y), F32(motion.scale))
+  @city.camera.move(pixels(motion.dx, motion.dy), pixels(motion.x, motion.y), F32(motion.scale))
 }
 
 view Page() {

@@ -1,7 +1,11 @@
 import test_tabs { BrowserTab, TestColor, css, open_blank_tab, open_tab, wait }
+import ./camera { Camera }
 import ./city/terrain
+import ./scene/poses
+import ./scene/trails
 import ./scene/props { Kind }
 import ./scene/townscape
+import ./rules/commuter { Status, status_of }
 import ./rules/river { Column, Lane, Spot }
 
 with test_tabs
@@ -86,4 +90,42 @@ test "houses have their district's color, offices are gray and trees are green" 
   expect house.r > house.g + 50
   expect office.b > office.r
   expect tree.g > tree.r + 20 and tree.r < 135
+}
+
+fn is_like(seen: TestColor, hex: u32) -> Bool {
+  (r, g, b) = (Int(hex >> 16), Int((hex >> 8) & 255), Int(hex & 255))
+  (Int(seen.r) - r).abs() + (Int(seen.g) - g).abs() + (Int(seen.b) - b).abs() < 120
+}
+
+// In a crowd, some are hidden by others or by a bridge.
+test "swimmers and walkers show where they are, with bags of their district's color" {
+  set_time_limit(3m)
+  (tab, same_world) = (open_city(), World())
+  for status in [Status.swimming, Status.walking] {
+    var sightings = List<Bool>()
+    for id, person in same_world.summer.evening.people {
+      if id % 4 != 0 or status_of(person.stage) != status { continue }
+      pose = poses.pose_of(person, id, same_world.now()) else continue
+      bag = pose.at + pose.heading * (if status == :swimming { 1.5 } else { -1.5 })
+      sightings.push(is_like(color_of(tab, bag), person.district().color))
+    }
+
+    expect sightings.size > 50 and 2 * sightings.count(is_seen => is_seen) > sightings.size
+  }
+}
+
+test "latecomers trail ribbons all the way from the steps that they missed" {
+  set_time_limit(3m)
+  (tab, same_world) = (open_city(), World())
+  var redness = List<Int>()
+  for id, person in same_world.summer.evening.people {
+    if person.stage is :afloat(_)
+        and person.first_sent_on_at is some(at)
+        and at + 5 < person.trail.size {
+      redness.push(color_of(tab, trails.bend_of(person, id, at + 1).at(0.5)).r)
+    }
+  }
+
+  // Bare water has hardly any red in it.
+  expect redness.size > 10 and redness.all(red => red > 90)
 }

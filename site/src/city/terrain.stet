@@ -133,7 +133,14 @@ pub fn channel_line(channel: Channel) -> List<Vec2> {
   })
 }
 
-pub fn place_of(spot: Spot) -> Vec2 {
+// Every swimmer and ribbon needs these on every frame, so they're worked out once.
+const places = List.filled_by(river.beach_column + 1, column => {
+  List.filled_by(river.lane_count, lane => survey(Spot { column, lane }))
+})
+
+pub fn place_of(spot: Spot) -> Vec2 { places[spot.column][spot.lane] }
+
+fn survey(spot: Spot) -> Vec2 {
   along = along_of(spot.column)
   if spot.channel() is some(channel) { return to_map(vec2(along, channel_across(channel, along))) }
   to_map(vec2(along, across_of(along, F32(spot.lane) + 0.5)))

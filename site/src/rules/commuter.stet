@@ -45,6 +45,7 @@ pub data Commuter {
   until: Int,
   trail: List<Spot> = [],
   times_sent_on: Int = 0,
+  first_sent_on_at: Size? = none,  // This counts strokes along the trail.
 }
 
 pub fn Commuter.district(self) -> districts.District { districts.addresses[@habits.home].district }
@@ -143,6 +144,7 @@ fn Commuter.swim_on(edit self, now: Int, swim: Swim, guide: Guide, edit lines: Q
     @begin(:queueing(way.course.exit, way.corner), now, wait)
   } else {
     @times_sent_on += 1
+    @first_sent_on_at = @first_sent_on_at else @trail.size
     @stage =
       :afloat(Swim { ..swim, landing: guide.choose(swim.spot, @habits.home, must_pass: true) })
   }

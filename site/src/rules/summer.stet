@@ -5,14 +5,15 @@ import ./guide { Guide }
 import ./river { Spot }
 import ./works { Work, Works }
 
-const first_grant = 24
+const first_grant = 26
 const nightly_grant = 8
-const greatest_grant = 80
+const greatest_grant = 82
 
 // The city starts with a few steps, which aren't nearly enough.
 const first_steps = [
   Spot { column: 24, lane: 0 },
   Spot { column: 30, lane: 13 },
+  Spot { column: 35, lane: 3 },
   Spot { column: 44, lane: 0 },
   Spot { column: 50, lane: 13 },
 ]

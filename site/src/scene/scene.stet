@@ -4,12 +4,15 @@ import gpu
 import graphics { Extent, Frame, RenderPass, Texture }
 import shading { black, rgb, transparent, white }
 import ../camera { Camera }
+import ../world { World }
 import ./ground
 import ./light { Light }
 import ./paving
+import ./people { Throng }
 import ./props { Prop }
 import ./shapes { Shape }
 import ./townscape
+import ./trails
 import ./water { Current }
 
 const shade = rgb(0.5, 0.54, 0.72)
@@ -25,10 +28,12 @@ pub fn Scene.new() -> Scene {
   }
 }
 
-pub fn Scene.draw(self, canvas: HTMLCanvasElement, camera: Camera, ticks: F32) {
+pub fn Scene.draw(self, canvas: HTMLCanvasElement, world: World) {
+  camera = world.camera
+  throng = Throng(world.summer.evening.people, world.now())
   var frame = Frame(canvas)
   (width, height) = layer_size(frame, camera)
-  light = Light(ticks, 0.1, camera.in_sight().size.x / F32(width))
+  light = Light(world.now(), 0.1, camera.in_sight().size.x / F32(width), camera.zoom)
   shadows = frame.render_to_texture(width, height, transparent, format: :r8, (edit pass) => {
     pass.camera = camera.in_sight()
     props.draw_shadows(edit pass, @props, light)
@@ -36,7 +41,7 @@ pub fn Scene.draw(self, canvas: HTMLCanvasElement, camera: Camera, ticks: F32) {
 
   city = frame.render_to_texture(width, height, transparent, (edit pass) => {
     pass.camera = camera.in_sight()
-    @draw_city(edit pass, shadows, light)
+    @draw_city(edit pass, throng, shadows, light)
   })
 
   frame.render_to_screen(black, (edit pass) => pass.fill(pixel => {
@@ -49,12 +54,16 @@ fn layer_size(frame: Frame, camera: Camera) -> (Extent, Extent) {
   if camera.is_upright() { (frame.height, frame.width) } else { (frame.width, frame.height) }
 }
 
-fn Scene.draw_city(self, edit pass: RenderPass, shadows: Texture, light: Light) {
+fn Scene.draw_city(self, edit pass: RenderPass, throng: Throng, shadows: Texture, light: Light) {
   pass.fill(pixel => ground.color_at(pixel.position_2d(), @flow, light))
+  trails.draw(edit pass, throng.ribbons, light)
+  people.draw(edit pass, throng.in_water, light)
   shapes.draw(edit pass, @paving, light)
   pass.fill_with_alpha(:multiply, pixel => {
     white.mix(shade, pixel.sample(shadows, pixel.uv).r * (0.3 + 0.7 * light.sunshine())).opaque()
   })
 
+  people.draw(edit pass, throng.on_streets, light)
   props.draw(edit pass, @props, light)
+  people.draw(edit pass, throng.on_footpaths, light)
 }

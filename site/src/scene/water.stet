@@ -5,8 +5,8 @@ import ../city/terrain { column_length, lane_width }
 import ../rules/river { Pace, Spot, beach_column, river_lanes }
 import ./light { Light }
 
-const slack_water = srgb(0x3cc4bc)
-const swift_water = srgb(0x0b7c9e)
+const slack_water = srgb(0x35b9b8)
+const swift_water = srgb(0x08668f)
 const open_sea = srgb(0x136f9c)
 pub const foam = srgb(0xe4fbf4)
 

@@ -1,0 +1,52 @@
+// Where each person is on the map, between one move of the rules and the next.
+import math { pi }
+import shading { Vec2, saturate, sin, smoothstep }
+import ../city/streets { CornerId, corners }
+import ../rules/commuter { Commuter }
+import ../rules/queues
+import ./trails { pavement }
+
+// `wetness` is 0 on foot and 1 afloat.
+pub data Pose { at: Vec2, heading: Vec2, wetness: F32 = 0, is_on_footpath: Bool = false }
+
+// How much of their present stage someone has done, from 0 to 1.
+pub fn progress(person: Commuter, now: F32) -> F32 {
+  saturate((now - F32(person.since)) / F32(max(person.until - person.since, 1)))
+}
+
+// This is none for anyone who's indoors.
+pub fn pose_of(person: Commuter, id: Int, now: F32) -> Pose? {
+  t = progress(person, now)
+  match person.stage {
+    :leaving_work | :home => none
+    :to_river(leg) | :to_home(leg) => Pose {
+      ..walk(pavement(leg.from, id), pavement(leg.to, id), t),
+      is_on_footpath: leg.is_footpath,
+    }
+    :afloat(_) => swim(person, id, t)
+    :queueing(_, corner) => queue(person, id, corner, t)
+    :climbing(_, corner) => Pose {
+      ..walk(swim(person, id, 1).at, pavement(corner, id), t),
+      wetness: smoothstep(50, 25, now - F32(person.since)),
+    }
+  }
+}
+
+fn walk(from: Vec2, to: Vec2, t: F32) -> Pose {
+  Pose { at: from.mix(to, t), heading: (to - from).normalize_or_zero() }
+}
+
+fn swim(person: Commuter, id: Int, t: F32) -> Pose {
+  bend = trails.bend_of(person, id, person.trail.size - 1)
+  wetness = if person.trail.size == 1 { smoothstep(0.6, 1, t) } else { 1 }
+  Pose { at: bend.at(t), heading: bend.heading(max(t, 0.01)), wetness }
+}
+
+// Those who have longest to wait swing furthest out into the stream, and back as their turn comes.
+fn queue(person: Commuter, id: Int, corner: CornerId, t: F32) -> Pose {
+  arrival = swim(person, id, 1)
+  to_steps = (corners[corner].at - arrival.at).normalize_or_zero()
+  swing = sin(t * pi) * F32(person.until - person.since) / F32(queues.longest_wait)
+  heading = arrival.heading.mix(to_steps, t).normalize_or_zero()
+  Pose { ..arrival, at: arrival.at + (arrival.heading * 1.2 - to_steps) * swing * 12, heading }
+}

@@ -1,0 +1,29 @@
+// The game as it's watched: the rules, run against real time, and a camera on them.
+import ./camera { Camera }
+import ./rules/summer { Summer }
+
+// A minute of the evening passes in each second.
+const ticks_per_second = 60.0
+
+// The first evening is joined at ten to six, when the river is already busy.
+const head_start = 50 * 60
+
+// `spare` is the fraction of a tick that has passed since the last whole one.
+pub type World { pub readonly summer: Summer, pub camera: Camera, spare: F64 = 0.0 }
+
+pub fn World.new() -> World {
+  var summer = Summer()
+  for _ in 0..head_start { summer.tick() }
+  World { summer, camera: Camera() }
+}
+
+pub fn World.advance(edit self, seconds: F64) {
+  @spare += seconds * ticks_per_second
+  while @spare >= 1.0 {
+    @summer.tick()
+    @spare -= 1.0
+  }
+}
+
+// The evening's time in ticks, which moves smoothly.
+pub fn World.now(self) -> F32 { F32(@summer.evening.now) + F32(@spare) }
