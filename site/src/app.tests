@@ -1,3 +1,4 @@
+import shading { Vec2 }
 import test_tabs { BrowserTab, TestColor, css, open_blank_tab, open_tab, wait }
 import ./camera { Camera }
 import ./city/terrain
@@ -7,6 +8,8 @@ import ./scene/props { Kind }
 import ./scene/townscape
 import ./rules/commuter { Status, status_of }
 import ./rules/river { Column, Lane, Spot }
+
+import ./world { World }
 
 with test_tabs
 
@@ -128,4 +131,30 @@ test "latecomers trail ribbons all the way from the steps that they missed" {
 
   // Bare water has hardly any red in it.
   expect redness.size > 10 and redness.all(red => red > 90)
+}
+
+fn counts(tab: BrowserTab) -> List<Int> {
+  tab.texts(css(".headcount dd")).filter_map(text => text.replace(",", "").to_int())
+}
+
+test "the page counts everyone, and its clock can be paused and hurried" {
+  set_time_limit(3m)
+  (tab, same_world) = (open_city(), World())
+  census = same_world.summer.evening.census()
+  [walking, swimming, home] = counts(tab) else panic("there are three counts")
+  expect tab.texts(css(".headcount dt")) == ["walking", "swimming", "home"]
+  expect walking + swimming + home == 2400
+
+  // The page is a tick or two ahead.
+  expect (swimming - census.swimming).abs() <= 3 and (home - census.home).abs() <= 3
+  expect tab.texts(css("time")) == ["5:50 pm"]
+
+  tab.set_frame_rate(4)
+  tab.click("Pause")
+  wait(3s)
+  expect tab.texts(css("time")) == ["5:50 pm"]
+  tab.press("h")
+  wait(5s)
+  expect tab.texts(css("time")) == ["6:10 pm"]
+  expect counts(tab).sum() == 2400 and counts(tab)[2] > home + 50
 }

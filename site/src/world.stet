@@ -2,14 +2,23 @@
 import ./camera { Camera }
 import ./rules/summer { Summer }
 
-// A minute of the evening passes in each second.
-const ticks_per_second = 60.0
+// At the normal speed, a minute of the evening passes in each second.
+pub table Speed | ticks_per_second: F64 {
+  paused        | 0.0
+  normal        | 60.0
+  hurried       | 240.0
+}
 
 // The first evening is joined at ten to six, when the river is already busy.
 const head_start = 50 * 60
 
 // `spare` is the fraction of a tick that has passed since the last whole one.
-pub type World { pub readonly summer: Summer, pub camera: Camera, spare: F64 = 0.0 }
+pub type World {
+  pub readonly summer: Summer,
+  pub camera: Camera,
+  pub speed: Speed = :normal,
+  spare: F64 = 0.0,
+}
 
 pub fn World.new() -> World {
   var summer = Summer()
@@ -18,7 +27,7 @@ pub fn World.new() -> World {
 }
 
 pub fn World.advance(edit self, seconds: F64) {
-  @spare += seconds * ticks_per_second
+  @spare += seconds * @speed.ticks_per_second
   while @spare >= 1.0 {
     @summer.tick()
     @spare -= 1.0

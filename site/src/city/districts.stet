@@ -1,6 +1,8 @@
 // Where people work, where they get into the river, and where they live.
+import shading { Vec2, vec2 }
 import ../rules/river
 import ./streets { Corner, CornerId, Site, corners }
+import ./terrain
 
 // A district's people carry bags of its color.
 pub table District | title: Str       | color: u32 {
@@ -11,6 +13,21 @@ pub table District | title: Str       | color: u32 {
   rosemarket       | "Rosemarket"     | 0xff6fb8
   ropewalk         | "Ropewalk"       | 0xff8f24
   isles            | "The Isles"      | 0xf4f8ff
+}
+
+// A district's name is shown where it hides the least.
+pub fn District.label_place(self) -> Vec2 {
+  (along, side): (F32, F32) = match self {
+    :millside => (730, -1)
+    :saffron_hill => (1150, -1)
+    :orchards => (1540, -1)
+    :dyers_quarter => (690, 1)
+    :rosemarket => (1150, 1)
+    :ropewalk => (1600, 1)
+    :isles => return terrain.to_map(vec2(885, 8))
+  }
+
+  terrain.to_map(vec2(along, side * (terrain.town_edge(along) + 24)))
 }
 
 // Everything upstream of this column is offices.
