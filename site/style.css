@@ -44,9 +44,12 @@ canvas { position: fixed; inset: 0; width: 100%; height: 100%; touch-action: non
 }
 .district b { font: 600 0.72rem var(--font-sans); color: var(--gold); }
 
-.toolbar { position: fixed; left: 0.6rem; bottom: 0.6rem; padding: 0.35rem; }
-.toolbar .buttons { display: flex; align-items: center; gap: 0.15rem; }
+.bottom { position: fixed; inset: auto 0.6rem 0.6rem; display: flex; flex-wrap: wrap-reverse; justify-content: space-between; align-items: flex-start; gap: 0.3rem; pointer-events: none; }
+.hint { margin: 0; padding: 0.3rem 0.8rem; font-size: 0.85rem; }
+.purse { display: flex; align-items: center; gap: 0.35rem; padding: 0 0.5rem; font-weight: 700; white-space: nowrap; color: var(--gold); }
+.toolbar { display: flex; align-items: center; gap: 0.1rem; padding: 0.3rem; pointer-events: auto; }
 .toolbar button { color: var(--paper); }
 .toolbar button[aria-pressed="true"] { color: var(--ink); background: var(--paper); }
 
 .no-gpu { position: fixed; top: 40%; left: 50%; translate: -50%; }
+.toasts { --toasts-inset: auto 0.6rem 4.5rem auto; }

@@ -4,6 +4,7 @@ import gpu
 import graphics
 import shading { vec2 }
 import extra/gestures
+import widgets/toasts
 import widgets/tooltips
 import ./city/districts { District }
 import ./page/scoreboard { DistrictLabel, Headcount, Score }
@@ -58,6 +59,7 @@ view Page() {
       <p class="panel no-gpu">"This page needs a browser that has WebGPU."</p>
     }
     <tooltips.Tooltips/>
+    <toasts.ToastList/>
   </main>
 }
 
@@ -67,8 +69,12 @@ view CityMap() {
     aria-label="A city seen from above, whose people float home down its river."
     on.mount={@screen = element}
     on.pointerdown={if event.button == 0 { @pointers.press(event) }}
-    on.pointermove={if @pointers.move(event) is some(motion) { state.move_camera(motion) }}
-    on.pointerup={@pointers.lift(event)}
+    on.pointermove={
+      state.point(event)
+      if @pointers.move(event) is some(motion) { state.move_camera(motion) }
+    }
+    on.pointerup={if @pointers.lift(event) { state.click(event) }}
+    on.pointerleave={state.stop_pointing()}
     on.pointercancel={@pointers.cancel(event)}
     on.wheel.prevent={state.move_camera(gestures.wheel(event, always_zooms: true))}
   ></canvas>

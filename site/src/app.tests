@@ -7,6 +7,8 @@ import ./scene/trails
 import ./scene/props { Kind }
 import ./scene/townscape
 import ./rules/commuter { Status, status_of }
+import ./rules/helpers { site }
+import ./scene/fixtures
 import ./rules/river { Column, Lane, Spot }
 
 import ./world { World }
@@ -43,6 +45,17 @@ fn pixel_of(place: Vec2) -> (F64, F64) {
 fn color_of(tab: BrowserTab, place: Vec2) -> TestColor {
   (x, y) = pixel_of(place)
   tab.color_at(css("canvas"), x, y)
+}
+
+fn point_to(tab: BrowserTab, place: Vec2) {
+  (x, y) = pixel_of(place)
+  tab.point_at(css("canvas"), x, y)
+}
+
+fn click_on(tab: BrowserTab, place: Vec2) {
+  point_to(tab, place)
+  tab.pointer_down()
+  tab.pointer_up()
 }
 
 fn water_at(column: Column, lane: Lane) -> Vec2 { terrain.place_of(Spot { column, lane }) }
@@ -157,4 +170,35 @@ test "the page counts everyone, and its clock can be paused and hurried" {
   wait(5s)
   expect tab.texts(css("time")) == ["6:10 pm"]
   expect counts(tab).sum() == 2400 and counts(tab)[2] > home + 50
+}
+
+test "a click builds steps with a green lamp, and another takes them away" {
+  set_time_limit(3m)
+  (tab, spare) = (open_city(), site(18, 13))
+  point_to(tab, spare.waterline())
+  expect tab.texts(css(".hint")) == ["Build steps here for 2 coins."]
+  click_on(tab, spare.waterline())
+  paint(tab)
+  expect tab.texts(css(".purse")) == ["14 coins"]
+  expect is_like(color_of(tab, fixtures.signal_place(spare)), 0x3fe08a)
+  expect color_of(tab, spare.waterline().mix(water_at(18, 13), 0.3)).r > 190
+  expect is_like(color_of(tab, fixtures.signal_place(site(24, 0))), 0xff3b30)
+
+  point_to(tab, spare.waterline() + 2)
+  expect tab.texts(css(".hint")) == ["Take these steps away, and get 2 coins back."]
+  click_on(tab, spare.waterline())
+  paint(tab)
+  expect tab.texts(css(".purse")) == ["16 coins"]
+  expect not is_like(color_of(tab, fixtures.signal_place(spare)), 0x3fe08a)
+}
+
+test "with an empty purse, the page says why nothing was built" {
+  set_time_limit(3m)
+  tab = open_city()
+  for column in 42..=52 {
+    if column != 48 and column != 50 { click_on(tab, site(column, 13).waterline()) }
+  }
+
+  expect tab.texts(css(".purse")) == ["0 coins"]
+  expect tab.is_visible("That takes 2 coins. Take something away to get its coins back.")
 }

@@ -1,5 +1,7 @@
 // The game as it's watched: the rules, run against real time, and a camera on them.
+import shading { Vec2 }
 import ./camera { Camera }
+import ./hand { Aim, Hand }
 import ./rules/summer { Summer }
 
 // At the normal speed, a minute of the evening passes in each second.
@@ -12,10 +14,15 @@ pub table Speed | ticks_per_second: F64 {
 // The first evening is joined at ten to six, when the river is already busy.
 const head_start = 50 * 60
 
-// `spare` is the fraction of a tick that has passed since the last whole one.
+const reach_in_pixels: F32 = 18
+
+// `pointer` is in the page's pixels. `spare` is the fraction of a tick that has passed since the
+// last whole one.
 pub type World {
   pub readonly summer: Summer,
   pub camera: Camera,
+  pub hand: Hand = Hand {},
+  pub pointer: Vec2? = none,
   pub speed: Speed = :normal,
   spare: F64 = 0.0,
 }
@@ -36,3 +43,15 @@ pub fn World.advance(edit self, seconds: F64) {
 
 // The evening's time in ticks, which moves smoothly.
 pub fn World.now(self) -> F32 { F32(@summer.evening.now) + F32(@spare) }
+
+pub fn World.aim(self) -> Aim {
+  pixel = @pointer else return :nothing
+  @hand.aim(@camera.to_map(pixel), 12 + reach_in_pixels / @camera.scale(), @summer.works)
+}
+
+pub fn World.click(edit self) {
+  match @aim() {
+    :nothing => {}
+    :toggle(work) => @summer.toggle(work)
+  }
+}

@@ -21,6 +21,8 @@ pub fn Street.end(self) -> Vec2 { corners[@to].at }
 // A place where steps can be built.
 pub data Site { spot: Spot, corner: CornerId }
 
+pub fn Site.waterline(self) -> Vec2 { corners[@corner].at.mix(terrain.place_of(@spot), 0.5) }
+
 pub const corners = long_streets().flat_map(street => street) + [beach_hut()]
 pub const corner_count = corners.size
 pub const corner_ids: List<CornerId> = List.filled_by(corner_count, id => id)

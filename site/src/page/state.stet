@@ -1,11 +1,14 @@
 // The page's world, and the ways in which the page changes it.
 import shading { Vec2, vec2 }
 import extra/gestures { Motion }
+import widgets/toasts
+import ../hand { Hand, Tool }
 import ../world { Speed, World }
+import ./hints
 
 pub var game = World()
 
-pub fn pixels(x: F64, y: F64) -> Vec2 { vec2(F32(x), F32(y)) }
+fn pixels(x: F64, y: F64) -> Vec2 { vec2(F32(x), F32(y)) }
 
 pub fn advance(seconds: F64, window: Vec2) {
   @game.camera.resize(window)
@@ -17,3 +20,22 @@ pub fn move_camera(motion: Motion) {
 }
 
 pub fn set_speed(speed: Speed) { @game.speed = speed }
+
+pub fn pick_up(tool: Tool) { @game.hand = Hand { tool } }
+
+pub fn point(event: PointerEvent) { @game.pointer = pixels(event.x, event.y) }
+
+pub fn stop_pointing() { @game.pointer = none }
+
+pub fn click(event: PointerEvent) {
+  point(event)
+  @game.click() catch refusal {
+    toasts.show(
+      "That takes {hints.coins(refusal.price)}. Take something away to get its coins back.",
+      kind: :warning,
+    )
+  }
+
+  // What's just been built shouldn't be marked for removal before the pointer has moved.
+  stop_pointing()
+}

@@ -1,12 +1,15 @@
 // The buttons along the bottom, and the keys that do the same things.
 import icons { Icon }
 import widgets/shortcuts { Command }
+import ../hand { Tool }
 import ../world { Speed }
+import ./hints
 import ./state
 
-type Order = pause | hurry
+type Order = pick_up(Tool) | pause | hurry
 
 const commands = [
+  Command { id: Order.pick_up(:steps), label: "Steps", keys: "1" },
   Command { id: Order.pause, label: "Pause", keys: "p" },
   Command { id: Order.hurry, label: "Hurry", keys: "h" },
 ]
@@ -19,6 +22,7 @@ pub fn press(key: KeyEvent) {
 
 fn obey(order: Order) {
   match order {
+    :pick_up(tool) => state.pick_up(tool)
     :pause => toggle_speed(:paused)
     :hurry => toggle_speed(:hurried)
   }
@@ -29,8 +33,12 @@ fn toggle_speed(speed: Speed) {
 }
 
 pub view Toolbar() {
-  <footer class="panel toolbar">
-    <div class="buttons">
+  <footer class="bottom">
+    <div class="panel toolbar">
+      <span class="purse">
+        <Icon name={icons.coins}/>{hints.coins(state.game.summer.works.coins)}
+      </span>
+      <ToolButton tool={:steps} label="Steps"><Icon name={icons.waves_ladder}/></ToolButton>
       <IconButton label="Pause" aria-pressed={state.game.speed == :paused} on.click={obey(:pause)}>
         <Icon name={icons.pause}/>
       </IconButton>
@@ -38,7 +46,20 @@ pub view Toolbar() {
         <Icon name={icons.fast_forward}/>
       </IconButton>
     </div>
+    <p class="panel hint">{hints.hint(state.game)}</p>
   </footer>
+}
+
+view ToolButton(tool: Tool, label: Str, children: view()) {
+  <button
+    class="ghost"
+    aria-label={label}
+    aria-pressed={state.game.hand.tool == tool}
+    on.click={state.pick_up(tool)}
+  >
+    children()
+    <span class="wide-only">{label}</span>
+  </button>
 }
 
 view IconButton(label: Str, children: view(), ...button) {

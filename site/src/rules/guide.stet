@@ -23,6 +23,15 @@ pub type Guide {
   claim every landing in @landings { landing.course.open == @open }
 
 pub fn Guide.new(steps: [Site], open: [Channel], footpaths: [Footpath]) -> Guide {
+  assemble(steps, open, walks_home(footpaths))
+}
+
+// The walks take much the longest to work out, so a change in the river keeps them.
+pub fn Guide.with_river(self, steps: [Site], open: [Channel]) -> Guide {
+  assemble(steps, open, @walks)
+}
+
+fn assemble(steps: [Site], open: [Channel], take walks: List<Signposts>) -> Guide {
   // No steps are left out.
   claim result.open == open and result.landings.size == 1 + steps.size
   claim every k in 0..steps.size { result.landings[k + 1].course.exit == :steps(steps[k].spot) }
@@ -30,7 +39,7 @@ pub fn Guide.new(steps: [Site], open: [Channel], footpaths: [Footpath]) -> Guide
   beach = Landing { course: Course(:beach, open), corner: streets.beach_corner }
   others =
     steps.map(site => Landing { course: Course(:steps(site.spot), open), corner: site.corner })
-  Guide { landings: [beach] + others, open, walks: walks_home(footpaths) }
+  Guide { landings: [beach] + others, open, walks }
 }
 
 fn walks_home(footpaths: [Footpath]) -> List<Signposts> {

@@ -41,7 +41,12 @@ pub fn Summer.tick(edit self) { @evening.tick() }
 
 pub fn Summer.toggle(edit self, work: Work) {
   @works.toggle(work)
-  @evening.follow(guide_to(@works))
+  updated = match work {
+    :footpath(_) => guide_to(@works)
+    else => @evening.guide.with_river(@works.steps(), @works.channels())
+  }
+
+  @evening.follow(updated)
 }
 
 // The coins that tomorrow will bring.

@@ -5,6 +5,8 @@ import graphics { Extent, Frame, RenderPass, Texture }
 import shading { black, rgb, transparent, white }
 import ../camera { Camera }
 import ../world { World }
+import ./cues
+import ./fixtures
 import ./ground
 import ./light { Light }
 import ./paving
@@ -41,7 +43,7 @@ pub fn Scene.draw(self, canvas: HTMLCanvasElement, world: World) {
 
   city = frame.render_to_texture(width, height, transparent, (edit pass) => {
     pass.camera = camera.in_sight()
-    @draw_city(edit pass, throng, shadows, light)
+    @draw_city(edit pass, world, throng, shadows, light)
   })
 
   frame.render_to_screen(black, (edit pass) => pass.fill(pixel => {
@@ -54,7 +56,14 @@ fn layer_size(frame: Frame, camera: Camera) -> (Extent, Extent) {
   if camera.is_upright() { (frame.height, frame.width) } else { (frame.width, frame.height) }
 }
 
-fn Scene.draw_city(self, edit pass: RenderPass, throng: Throng, shadows: Texture, light: Light) {
+fn Scene.draw_city(
+  self,
+  edit pass: RenderPass,
+  world: World,
+  throng: Throng,
+  shadows: Texture,
+  light: Light,
+) {
   pass.fill(pixel => ground.color_at(pixel.position_2d(), @flow, light))
   trails.draw(edit pass, throng.ribbons, light)
   people.draw(edit pass, throng.in_water, light)
@@ -63,7 +72,9 @@ fn Scene.draw_city(self, edit pass: RenderPass, throng: Throng, shadows: Texture
     white.mix(shade, pixel.sample(shadows, pixel.uv).r * (0.3 + 0.7 * light.sunshine())).opaque()
   })
 
-  people.draw(edit pass, throng.on_streets, light)
   props.draw(edit pass, @props, light)
+  shapes.draw(edit pass, gpu.Buffer.of(fixtures.all_steps(world.summer, light)), light)
+  people.draw(edit pass, throng.on_streets, light)
   people.draw(edit pass, throng.on_footpaths, light)
+  shapes.draw(edit pass, gpu.Buffer.of(cues.all(world).map(cue => cue.glowing(light))), light)
 }

@@ -29,6 +29,10 @@ pub fn Outline.quad(self, margin: F32) -> Quad {
 // A shape with a `blur` fades away over that distance outside its outline.
 pub data Shape { outline: Outline, color: Rgba, blur: F32 = 0 }
 
+pub fn Shape.glowing(self, light: Light) -> Shape {
+  Shape { ..self, color: light.glowing(@color.rgb()).with_alpha(@color.a) }
+}
+
 pub fn box(center: Vec2, axis: Vec2, half: Vec2, color: Rgba) -> Shape {
   Shape { outline: Outline { center, axis, half }, color }
 }

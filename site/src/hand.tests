@@ -1,0 +1,19 @@
+import ./rules/helpers { site }
+import ./rules/river { Channel }
+
+test "a click near a quay takes the nearest site, and one in midstream takes none" {
+  near = site(18, 0).waterline() + 6
+  expect Hand {}.aim(near, 40, Works(0)) == :toggle(:steps(site(18, 0)))
+  expect Hand {}.aim(near + shading.vec2(-200, 200), 40, Works(0)) == :nothing
+}
+
+test "a channel's sites are offered while it's open, or while steps stand there" {
+  var built = Works(20)
+  inland = site(22, Channel.mill_race.lane())
+  expect not open_sites(built).has(inland)
+  built.toggle(:channel(:mill_race))
+  expect open_sites(built).has(inland)
+  built.toggle(:steps(inland))
+  built.toggle(:channel(:mill_race))
+  expect open_sites(built).has(inland)
+}

@@ -1,0 +1,58 @@
+// Marks over the city that show what the tool can do, and what a click would do.
+import shading { white }
+import ../city/streets { Site }
+import ../city/terrain
+import ../hand
+import ../rules/course { Course }
+import ../rules/river { Spot }
+import ../rules/works { Work, Works }
+import ../world { World }
+import ./fixtures
+import ./shapes { Shape, disc, line }
+
+const funnel_columns = 12
+
+pub fn all(world: World) -> List<Shape> {
+  built = world.summer.works
+  offers(world.hand.tool, built) + match world.aim() {
+    :nothing => []
+    :toggle(work) => if built.built.has(work) { removal(work) } else { preview(work, built) }
+  }
+}
+
+fn offers(tool: hand.Tool, built: Works) -> List<Shape> {
+  match tool {
+    :steps => hand.open_sites(built).map(site => disc(site.waterline(), 1.9, white.with_alpha(0.7)))
+  }
+}
+
+fn preview(work: Work, built: Works) -> List<Shape> {
+  match work {
+    :steps(site) => funnel(site, built) + fixtures.flight(site, 0.75)
+    else => []
+  }
+}
+
+fn removal(work: Work) -> List<Shape> {
+  red = fixtures.full.with_alpha(0.55)
+  match work {
+    :steps(site) => [disc(site.waterline(), 17, red)]
+    else => []
+  }
+}
+
+// Dots on the water from which a swimmer could still cross to these steps in time.
+fn funnel(site: Site, built: Works) -> List<Shape> {
+  course = Course(:steps(site.spot), built.channels())
+  var dots = List<Shape>()
+  for column in max(site.spot.column - funnel_columns, 0)..site.spot.column {
+    nearness = 1 - F32(site.spot.column - column) / F32(funnel_columns + 1)
+    for lane in 0..river.lane_count {
+      spot = Spot { column, lane }
+      if course.ticks_from(spot) is none { continue }
+      dots.push(disc(terrain.place_of(spot), 2.6, white.with_alpha(nearness * 0.8)))
+    }
+  }
+
+  dots
+}

@@ -1,0 +1,51 @@
+// What the player has built, as shapes.
+import shading { sin, srgb, vec2, white }
+import ../city/streets { Site, corners }
+import ../rules/queues { longest_wait, ticks_per_climber }
+import ../rules/summer { Summer }
+import ./light { Light }
+import ./shapes { Shape, box, disc }
+
+const stone = srgb(0xfffaf0)
+const ink = srgb(0x12283c)
+const clear = srgb(0x3fe08a)
+const busy = srgb(0xffc23a)
+pub const full = srgb(0xff3b30)
+
+pub fn all_steps(summer: Summer, light: Light) -> List<Shape> {
+  summer.works.steps().flat_map(site => {
+    flight(site, 1)
+      + signal(site, summer.evening.queues.wait_at(site.spot, summer.evening.now), light)
+  })
+}
+
+// The treads fan out as they go down to the water.
+pub fn flight(site: Site, alpha: F32) -> List<Shape> {
+  down = (site.waterline() - corners[site.corner].at).normalize_or_zero()
+  var treads = List<Shape>()
+  for k in reverse 0..4 {
+    (center, half) = (site.waterline() + down * (F32(k) * 3.2 - 4), vec2(1.7, 9 + F32(k) * 2))
+    treads.push(box(center, down, half + 0.7, ink.with_alpha(0.7 * alpha)))
+    treads.push(box(center, down, half, (stone * (1 - F32(k) * 0.08)).with_alpha(alpha)))
+  }
+
+  treads
+}
+
+// A lamp at the top shows how long the queue is, and throbs while people are being sent on.
+fn signal(site: Site, wait: Int, light: Light) -> List<Shape> {
+  at = signal_place(site)
+  is_full = wait > longest_wait - ticks_per_climber
+  color = light.glowing(if is_full { full } else { clear.mix(busy, F32(wait) / F32(longest_wait)) })
+  throb = if is_full { 12 + sin(light.ticks * 0.1) * 2.5 } else { 0 }
+  [
+    disc(at, throb, color.with_alpha(0.4)),
+    disc(at, 8, ink.opaque()),
+    disc(at, 6.6, white.opaque()),
+    disc(at, 5.4, color.opaque()),
+  ]
+}
+
+pub fn signal_place(site: Site) -> shading.Vec2 {
+  site.waterline().mix(corners[site.corner].at, 2.4)
+}
