@@ -9,7 +9,7 @@ import ./scene/townscape
 import ./rules/commuter { Status, status_of }
 import ./rules/helpers { site }
 import ./scene/fixtures
-import ./rules/river { Column, Lane, Spot }
+import ./rules/river { Channel, Column, Lane, Spot }
 
 import ./world { World }
 
@@ -201,4 +201,18 @@ test "with an empty purse, the page says why nothing was built" {
 
   expect tab.texts(css(".purse")) == ["0 coins"]
   expect tab.is_visible("That takes 2 coins. Take something away to get its coins back.")
+}
+
+test "a channel is dry until it's opened, and then fills with water" {
+  set_time_limit(3m)
+  tab = open_city()
+  (race, leat) = (water_at(22, Channel.mill_race.lane()), water_at(22, Channel.dyers_leat.lane()))
+  expect not is_water(color_of(tab, race))
+  tab.click("Channel")
+  point_to(tab, race)
+  expect tab.texts(css(".hint")) == ["Open Mill Race for 4 coins."]
+  click_on(tab, race)
+  wait(2s)
+  paint(tab)
+  expect is_water(color_of(tab, race)) and not is_water(color_of(tab, leat))
 }

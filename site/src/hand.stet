@@ -1,9 +1,11 @@
 // The player's tool, and what a click with it would do.
 import shading { Vec2 }
 import ./city/streets { Site }
+import ./city/terrain
+import ./rules/river { Channel }
 import ./rules/works { Work, Works }
 
-pub type Tool = steps
+pub type Tool = steps | channel
 
 pub data Hand { tool: Tool = :steps }
 
@@ -13,6 +15,7 @@ pub type Aim = nothing | toggle(Work)
 pub fn Hand.aim(self, at: Vec2, reach: F32, built: Works) -> Aim {
   match @tool {
     :steps => aim_steps(at, reach, built)
+    :channel => aim_channel(at, reach)
   }
 }
 
@@ -29,6 +32,12 @@ fn aim_steps(at: Vec2, reach: F32, built: Works) -> Aim {
   site =
     nearest(open_sites(built), reach, it => (it.waterline() - at).length()) else return :nothing
   :toggle(:steps(site))
+}
+
+fn aim_channel(at: Vec2, reach: F32) -> Aim {
+  points = Channel.all.flat_map(it => terrain.channel_line(it).map(point => (it, point)))
+  (channel, _) = nearest(points, reach, ((_, point)) => (point - at).length()) else return :nothing
+  :toggle(:channel(channel))
 }
 
 fn nearest<T: Copy>(choices: [T], reach: F32, distance: fn(T) -> F32) -> T? {

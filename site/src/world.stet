@@ -1,7 +1,8 @@
 // The game as it's watched: the rules, run against real time, and a camera on them.
-import shading { Vec2 }
+import shading { Vec2, saturate }
 import ./camera { Camera }
 import ./hand { Aim, Hand }
+import ./rules/river { Channel }
 import ./rules/summer { Summer }
 
 // At the normal speed, a minute of the evening passes in each second.
@@ -14,23 +15,24 @@ pub table Speed | ticks_per_second: F64 {
 // The first evening is joined at ten to six, when the river is already busy.
 const head_start = 50 * 60
 
-const reach_in_pixels: F32 = 18
+const reach_in_pixels: F32 = 14
 
-// `pointer` is in the page's pixels. `spare` is the fraction of a tick that has passed since the
-// last whole one.
+// `pointer` is in the page's pixels. `levels` says how full each channel is, from 0 to 1. `spare`
+// is the fraction of a tick that has passed since the last whole one.
 pub type World {
   pub readonly summer: Summer,
   pub camera: Camera,
   pub hand: Hand = Hand {},
   pub pointer: Vec2? = none,
   pub speed: Speed = :normal,
+  pub readonly levels: List<F32>,
   spare: F64 = 0.0,
 }
 
 pub fn World.new() -> World {
   var summer = Summer()
   for _ in 0..head_start { summer.tick() }
-  World { summer, camera: Camera() }
+  World { summer, camera: Camera(), levels: List.filled(Channel.all.size, 0) }
 }
 
 pub fn World.advance(edit self, seconds: F64) {
@@ -39,6 +41,18 @@ pub fn World.advance(edit self, seconds: F64) {
     @summer.tick()
     @spare -= 1.0
   }
+
+  @move_water(F32(seconds))
+}
+
+// A channel that's been shut keeps its water until the last swimmer is out.
+fn World.move_water(edit self, seconds: F32) {
+  for channel in Channel.all {
+    level = @levels[Int(channel)]
+    is_wet = @summer.works.channels().has(channel)
+      or (level > 0 and @summer.evening.has_swimmer_in(channel))
+    @levels[Int(channel)] = saturate(level + seconds * (if is_wet { 0.7 } else { -0.7 }))
+  }
 }
 
 // The evening's time in ticks, which moves smoothly.
@@ -46,7 +60,7 @@ pub fn World.now(self) -> F32 { F32(@summer.evening.now) + F32(@spare) }
 
 pub fn World.aim(self) -> Aim {
   pixel = @pointer else return :nothing
-  @hand.aim(@camera.to_map(pixel), 12 + reach_in_pixels / @camera.scale(), @summer.works)
+  @hand.aim(@camera.to_map(pixel), 20 + reach_in_pixels / @camera.scale(), @summer.works)
 }
 
 pub fn World.click(edit self) {

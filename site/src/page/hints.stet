@@ -17,6 +17,7 @@ pub fn coins(count: Int) -> Text { count.with_noun("coin", "coins") }
 fn instructions(held: Hand) -> Text {
   match held.tool {
     :steps => "Click a bank to build steps. A red lamp means that people are being sent on."
+    :channel => "Click a dry channel to open it, and then build steps along its towpath."
   }
 }
 

@@ -10,6 +10,7 @@ type Order = pick_up(Tool) | pause | hurry
 
 const commands = [
   Command { id: Order.pick_up(:steps), label: "Steps", keys: "1" },
+  Command { id: Order.pick_up(:channel), label: "Channel", keys: "2" },
   Command { id: Order.pause, label: "Pause", keys: "p" },
   Command { id: Order.hurry, label: "Hurry", keys: "h" },
 ]
@@ -39,6 +40,7 @@ pub view Toolbar() {
         <Icon name={icons.coins}/>{hints.coins(state.game.summer.works.coins)}
       </span>
       <ToolButton tool={:steps} label="Steps"><Icon name={icons.waves_ladder}/></ToolButton>
+      <ToolButton tool={:channel} label="Channel"><Icon name={icons.split}/></ToolButton>
       <IconButton label="Pause" aria-pressed={state.game.speed == :paused} on.click={obey(:pause)}>
         <Icon name={icons.pause}/>
       </IconButton>

@@ -5,6 +5,7 @@ import ./commuter { Commuter, has_thought_again, has_way_out, is_fair_move, stat
 import ./crowd
 import ./guide { Guide }
 import ./queues { Queues }
+import ./river { Channel }
 
 pub const population = 2400
 
@@ -79,6 +80,12 @@ pub fn Evening.census(self) -> Census {
   }
 
   census
+}
+
+pub fn Evening.has_swimmer_in(self, channel: Channel) -> Bool {
+  @people.any(
+    person => status_of(person.stage) == :swimming and person.trail.last()?.lane == channel.lane()
+  )
 }
 
 pub fn Evening.is_over(self) -> Bool { @people.all(person => person.stage is :home) }

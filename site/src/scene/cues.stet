@@ -1,16 +1,17 @@
 // Marks over the city that show what the tool can do, and what a click would do.
-import shading { white }
+import shading { Rgba, srgb, white }
 import ../city/streets { Site }
 import ../city/terrain
 import ../hand
 import ../rules/course { Course }
-import ../rules/river { Spot }
+import ../rules/river { Channel, Spot }
 import ../rules/works { Work, Works }
 import ../world { World }
 import ./fixtures
 import ./shapes { Shape, disc, line }
 
 const funnel_columns = 12
+const aqua = srgb(0x5fe6ea)
 
 pub fn all(world: World) -> List<Shape> {
   built = world.summer.works
@@ -23,12 +24,16 @@ pub fn all(world: World) -> List<Shape> {
 fn offers(tool: hand.Tool, built: Works) -> List<Shape> {
   match tool {
     :steps => hand.open_sites(built).map(site => disc(site.waterline(), 1.9, white.with_alpha(0.7)))
+    :channel => Channel.all
+      .filter(it => not built.channels().has(it))
+      .flat_map(it => dotted(it, 1.8, white.with_alpha(0.9)))
   }
 }
 
 fn preview(work: Work, built: Works) -> List<Shape> {
   match work {
     :steps(site) => funnel(site, built) + fixtures.flight(site, 0.75)
+    :channel(channel) => dotted(channel, 11, aqua.with_alpha(0.3))
     else => []
   }
 }
@@ -37,8 +42,13 @@ fn removal(work: Work) -> List<Shape> {
   red = fixtures.full.with_alpha(0.55)
   match work {
     :steps(site) => [disc(site.waterline(), 17, red)]
+    :channel(channel) => dotted(channel, 4, red)
     else => []
   }
+}
+
+fn dotted(channel: Channel, radius: F32, color: Rgba) -> List<Shape> {
+  terrain.channel_line(channel).map(at => disc(at, radius, color))
 }
 
 // Dots on the water from which a swimmer could still cross to these steps in time.

@@ -3,6 +3,8 @@ import shading { sin, srgb, vec2, white }
 import ../city/streets { Site, corners }
 import ../rules/queues { longest_wait, ticks_per_climber }
 import ../rules/summer { Summer }
+import ../rules/works { Works }
+import ./channels
 import ./light { Light }
 import ./shapes { Shape, box, disc }
 
@@ -12,10 +14,13 @@ const clear = srgb(0x3fe08a)
 const busy = srgb(0xffc23a)
 pub const full = srgb(0xff3b30)
 
-pub fn all_steps(summer: Summer, light: Light) -> List<Shape> {
+pub fn underfoot(built: Works) -> List<Shape> {
+  built.steps().flat_map(site => flight(site, 1)) + channels.shut_gates(built.channels())
+}
+
+pub fn signals(summer: Summer, light: Light) -> List<Shape> {
   summer.works.steps().flat_map(site => {
-    flight(site, 1)
-      + signal(site, summer.evening.queues.wait_at(site.spot, summer.evening.now), light)
+    signal(site, summer.evening.queues.wait_at(site.spot, summer.evening.now), light)
   })
 }
 
@@ -36,13 +41,14 @@ pub fn flight(site: Site, alpha: F32) -> List<Shape> {
 fn signal(site: Site, wait: Int, light: Light) -> List<Shape> {
   at = signal_place(site)
   is_full = wait > longest_wait - ticks_per_climber
-  color = light.glowing(if is_full { full } else { clear.mix(busy, F32(wait) / F32(longest_wait)) })
-  throb = if is_full { 12 + sin(light.ticks * 0.1) * 2.5 } else { 0 }
+  color = if is_full { full } else { clear.mix(busy, F32(wait) / F32(longest_wait)) }
+  radius = 11 / light.zoom.sqrt()
+  throb = if is_full { radius * (1.6 + sin(light.ticks * 0.1) * 0.3) } else { 0 }
   [
     disc(at, throb, color.with_alpha(0.4)),
-    disc(at, 8, ink.opaque()),
-    disc(at, 6.6, white.opaque()),
-    disc(at, 5.4, color.opaque()),
+    disc(at, radius, ink.opaque()),
+    disc(at, radius * 0.82, white.opaque()),
+    disc(at, radius * 0.66, color.opaque()),
   ]
 }
 

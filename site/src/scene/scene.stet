@@ -5,6 +5,7 @@ import graphics { Extent, Frame, RenderPass, Texture }
 import shading { black, rgb, transparent, white }
 import ../camera { Camera }
 import ../world { World }
+import ./channels
 import ./cues
 import ./fixtures
 import ./ground
@@ -65,6 +66,7 @@ fn Scene.draw_city(
   light: Light,
 ) {
   pass.fill(pixel => ground.color_at(pixel.position_2d(), @flow, light))
+  channels.draw(edit pass, world.levels, light)
   trails.draw(edit pass, throng.ribbons, light)
   people.draw(edit pass, throng.in_water, light)
   shapes.draw(edit pass, @paving, light)
@@ -73,8 +75,9 @@ fn Scene.draw_city(
   })
 
   props.draw(edit pass, @props, light)
-  shapes.draw(edit pass, gpu.Buffer.of(fixtures.all_steps(world.summer, light)), light)
+  shapes.draw(edit pass, gpu.Buffer.of(fixtures.underfoot(world.summer.works)), light)
   people.draw(edit pass, throng.on_streets, light)
   people.draw(edit pass, throng.on_footpaths, light)
-  shapes.draw(edit pass, gpu.Buffer.of(cues.all(world).map(cue => cue.glowing(light))), light)
+  marks = fixtures.signals(world.summer, light) + cues.all(world)
+  shapes.draw(edit pass, gpu.Buffer.of(marks.map(mark => mark.glowing(light))), light)
 }

@@ -46,9 +46,13 @@ pub fn glow(center: Vec2, radius: F32, color: Rgba) -> Shape {
 }
 
 pub fn line(from: Vec2, to: Vec2, radius: F32, color: Rgba) -> Shape {
+  Shape { outline: capsule(from, to, radius), color }
+}
+
+pub fn capsule(from: Vec2, to: Vec2, radius: F32) -> Outline {
   axis = (to - from).normalize() else vec2(1, 0)
   half = vec2((to - from).length() / 2 + radius, radius)
-  Shape { outline: Outline { center: from.mix(to, 0.5), axis, half, rounding: radius }, color }
+  Outline { center: from.mix(to, 0.5), axis, half, rounding: radius }
 }
 
 // A line with square ends.
