@@ -1,6 +1,7 @@
 import shading { Vec2 }
 import test_tabs { BrowserTab, TestColor, css, open_blank_tab, open_tab, wait }
 import ./camera { Camera }
+import ./city/streets { corners }
 import ./city/terrain
 import ./scene/poses
 import ./scene/trails
@@ -215,4 +216,22 @@ test "a channel is dry until it's opened, and then fills with water" {
   wait(2s)
   paint(tab)
   expect is_water(color_of(tab, race)) and not is_water(color_of(tab, leat))
+}
+
+test "two clicks lay a footpath over the water, and one on its middle takes it away" {
+  set_time_limit(3m)
+  tab = open_city()
+  (beach, quay) = (corners[streets.beach_corner].at, corners[site(52, 0).corner].at)
+  midway = beach.mix(quay, 0.5)
+  tab.press("3")
+  click_on(tab, beach)
+  point_to(tab, corners[site(33, 0).corner].at)
+  expect tab.texts(css(".hint")) == ["That's too far for one footpath."]
+  click_on(tab, quay)
+  paint(tab)
+  expect tab.texts(css(".purse")) == ["13 coins"] and color_of(tab, midway).r > 150
+
+  click_on(tab, midway)
+  paint(tab)
+  expect tab.texts(css(".purse")) == ["16 coins"] and is_water(color_of(tab, midway))
 }

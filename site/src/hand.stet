@@ -1,21 +1,32 @@
 // The player's tool, and what a click with it would do.
-import shading { Vec2 }
-import ./city/streets { Site }
+import shading { Vec2, clamp }
+import ./city/streets { CornerId, Site, corners }
 import ./city/terrain
+import ./city/walking { BadFootpath, Footpath }
 import ./rules/river { Channel }
 import ./rules/works { Work, Works }
 
-pub type Tool = steps | channel
+pub type Tool = steps | channel | footpath
 
-pub data Hand { tool: Tool = :steps }
+// `anchor` is the first end of a footpath, while the other is being chosen.
+pub data Hand { tool: Tool = :steps, anchor: CornerId? = none }
 
-pub type Aim = nothing | toggle(Work)
+pub type Aim =
+  | nothing
+  | toggle(Work)
+  | anchor(CornerId)
+  | bad_footpath(end: CornerId, why: BadFootpath)
 
 // `reach` is how far from the pointer a click can take hold of something.
 pub fn Hand.aim(self, at: Vec2, reach: F32, built: Works) -> Aim {
   match @tool {
     :steps => aim_steps(at, reach, built)
     :channel => aim_channel(at, reach)
+    :footpath => if @anchor is some(start) {
+      aim_far_end(at, start)
+    } else {
+      aim_footpath(at, reach, built)
+    }
   }
 }
 
@@ -38,6 +49,31 @@ fn aim_channel(at: Vec2, reach: F32) -> Aim {
   points = Channel.all.flat_map(it => terrain.channel_line(it).map(point => (it, point)))
   (channel, _) = nearest(points, reach, ((_, point)) => (point - at).length()) else return :nothing
   :toggle(:channel(channel))
+}
+
+// The middle of a footpath takes it away. Its ends are left free, for joining another on.
+fn aim_footpath(at: Vec2, reach: F32, built: Works) -> Aim {
+  if nearest(built.footpaths(), reach / 2, it => to_middle_half(it, at)) is some(path) {
+    return :toggle(:footpath(path))
+  }
+
+  :anchor(corner_near(at) else return :nothing)
+}
+
+fn to_middle_half(path: Footpath, at: Vec2) -> F32 {
+  (from, span) = (corners[path.from].at, corners[path.to].at - corners[path.from].at)
+  (from + span * clamp((at - from).dot(span) / span.length_squared(), 0.25, 0.75) - at).length()
+}
+
+fn aim_far_end(at: Vec2, start: CornerId) -> Aim {
+  end = corner_near(at) else return :nothing
+  if end == start { return :nothing }
+  Aim.toggle(:footpath(Footpath.between(start, end))) catch why { :bad_footpath(end, why) }
+}
+
+// This reaches far enough to find the beach's one corner from anywhere on its sand.
+fn corner_near(at: Vec2) -> CornerId? {
+  nearest(streets.corner_ids, 120, id => (corners[id].at - at).length())
 }
 
 fn nearest<T: Copy>(choices: [T], reach: F32, distance: fn(T) -> F32) -> T? {

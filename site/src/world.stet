@@ -64,8 +64,12 @@ pub fn World.aim(self) -> Aim {
 }
 
 pub fn World.click(edit self) {
-  match @aim() {
+  aim = @aim()
+  @hand.anchor = none
+  match aim {
     :nothing => {}
+    :anchor(corner) => @hand.anchor = corner
+    :bad_footpath(_, why) => fail why
     :toggle(work) => @summer.toggle(work)
   }
 }

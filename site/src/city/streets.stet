@@ -39,15 +39,6 @@ const bridges: List<(Int, Land)> = [
   (48, :island(:lantern)),
 ]
 
-pub fn nearest_corner(at: Vec2) -> CornerId {
-  var best = 0
-  for id, corner in corners {
-    if (corner.at - at).length_squared() < (corners[best].at - at).length_squared() { best = id }
-  }
-
-  best
-}
-
 fn corner_at(column: Int, across: F32, land: Land, waterside: river.Lane?) -> Corner {
   Corner { at: terrain.to_map(vec2(along_of(column), across)), column, land, waterside }
 }

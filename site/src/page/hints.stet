@@ -1,11 +1,13 @@
 // What the page says about the tool in hand.
+import ../city/walking { BadFootpath }
 import ../hand { Hand }
 import ../rules/works { Work }
 import ../world { World }
 
 pub fn hint(world: World) -> Text {
   match world.aim() {
-    :nothing => instructions(world.hand)
+    :nothing | :anchor(_) => instructions(world.hand)
+    :bad_footpath(_, why) => objection(why)
     :toggle(work) if world.summer.works.built.has(work) =>
       "{undoing(work)}, and get {coins(work.price())} back."
     :toggle(work) => "{doing(work)} for {coins(work.price())}."
@@ -14,10 +16,24 @@ pub fn hint(world: World) -> Text {
 
 pub fn coins(count: Int) -> Text { count.with_noun("coin", "coins") }
 
+pub fn too_dear(price: Int) -> Text {
+  "That takes {coins(price)}. Take something away to get its coins back."
+}
+
+pub fn objection(why: BadFootpath) -> Text {
+  match why {
+    :not_upstream => "One end of a footpath has to be further upstream."
+    :too_long => "That's too far for one footpath."
+  }
+}
+
 fn instructions(held: Hand) -> Text {
   match held.tool {
     :steps => "Click a bank to build steps. A red lamp means that people are being sent on."
     :channel => "Click a dry channel to open it, and then build steps along its towpath."
+    :footpath if held.anchor is none =>
+      "Click both ends of a quick path back upstream. It can cross water."
+    :footpath => "Now click its other end."
   }
 }
 

@@ -2,7 +2,9 @@
 import shading { Vec2, vec2 }
 import extra/gestures { Motion }
 import widgets/toasts
+import ../city/walking { BadFootpath }
 import ../hand { Hand, Tool }
+import ../rules/works { TooDear }
 import ../world { Speed, World }
 import ./hints
 
@@ -30,10 +32,12 @@ pub fn stop_pointing() { @game.pointer = none }
 pub fn click(event: PointerEvent) {
   point(event)
   @game.click() catch refusal {
-    toasts.show(
-      "That takes {hints.coins(refusal.price)}. Take something away to get its coins back.",
-      kind: :warning,
-    )
+    words = match refusal {
+      TooDear(dear) => hints.too_dear(dear.price)
+      BadFootpath(why) => hints.objection(why)
+    }
+
+    toasts.show(words, kind: :warning)
   }
 
   // What's just been built shouldn't be marked for removal before the pointer has moved.

@@ -6,11 +6,13 @@ import ../world { Speed }
 import ./hints
 import ./state
 
-type Order = pick_up(Tool) | pause | hurry
+type Order = pick_up(Tool) | let_go | pause | hurry
 
 const commands = [
   Command { id: Order.pick_up(:steps), label: "Steps", keys: "1" },
   Command { id: Order.pick_up(:channel), label: "Channel", keys: "2" },
+  Command { id: Order.pick_up(:footpath), label: "Footpath", keys: "3" },
+  Command { id: Order.let_go, label: "Let go", keys: "escape" },
   Command { id: Order.pause, label: "Pause", keys: "p" },
   Command { id: Order.hurry, label: "Hurry", keys: "h" },
 ]
@@ -24,6 +26,7 @@ pub fn press(key: KeyEvent) {
 fn obey(order: Order) {
   match order {
     :pick_up(tool) => state.pick_up(tool)
+    :let_go => state.pick_up(state.game.hand.tool)
     :pause => toggle_speed(:paused)
     :hurry => toggle_speed(:hurried)
   }
@@ -41,6 +44,7 @@ pub view Toolbar() {
       </span>
       <ToolButton tool={:steps} label="Steps"><Icon name={icons.waves_ladder}/></ToolButton>
       <ToolButton tool={:channel} label="Channel"><Icon name={icons.split}/></ToolButton>
+      <ToolButton tool={:footpath} label="Footpath"><Icon name={icons.footprints}/></ToolButton>
       <IconButton label="Pause" aria-pressed={state.game.speed == :paused} on.click={obey(:pause)}>
         <Icon name={icons.pause}/>
       </IconButton>

@@ -1,6 +1,6 @@
 // Marks over the city that show what the tool can do, and what a click would do.
 import shading { Rgba, srgb, white }
-import ../city/streets { Site }
+import ../city/streets { Site, corners }
 import ../city/terrain
 import ../hand
 import ../rules/course { Course }
@@ -11,18 +11,26 @@ import ./fixtures
 import ./shapes { Shape, disc, line }
 
 const funnel_columns = 12
+const red = fixtures.full.with_alpha(0.55)
 const aqua = srgb(0x5fe6ea)
 
 pub fn all(world: World) -> List<Shape> {
   built = world.summer.works
-  offers(world.hand.tool, built) + match world.aim() {
+  offers(world.hand, built) + match world.aim() {
     :nothing => []
+    :anchor(corner) => [disc(corners[corner].at, 8, aqua.with_alpha(0.8))]
+    :bad_footpath(end, _) => [line(corners[world.hand.anchor else end].at, corners[end].at, 2, red)]
     :toggle(work) => if built.built.has(work) { removal(work) } else { preview(work, built) }
   }
 }
 
-fn offers(tool: hand.Tool, built: Works) -> List<Shape> {
-  match tool {
+fn offers(held: hand.Hand, built: Works) -> List<Shape> {
+  match held.tool {
+    :footpath => if held.anchor is some(start) {
+      [disc(corners[start].at, 8, aqua.opaque())]
+    } else {
+      []
+    }
     :steps => hand.open_sites(built).map(site => disc(site.waterline(), 1.9, white.with_alpha(0.7)))
     :channel => Channel.all
       .filter(it => not built.channels().has(it))
@@ -34,16 +42,15 @@ fn preview(work: Work, built: Works) -> List<Shape> {
   match work {
     :steps(site) => funnel(site, built) + fixtures.flight(site, 0.75)
     :channel(channel) => dotted(channel, 11, aqua.with_alpha(0.3))
-    else => []
+    :footpath(path) => fixtures.footpath(path.from, path.to, 0.7)
   }
 }
 
 fn removal(work: Work) -> List<Shape> {
-  red = fixtures.full.with_alpha(0.55)
   match work {
     :steps(site) => [disc(site.waterline(), 17, red)]
     :channel(channel) => dotted(channel, 4, red)
-    else => []
+    :footpath(path) => [line(corners[path.from].at, corners[path.to].at, 7, red)]
   }
 }
 

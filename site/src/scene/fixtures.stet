@@ -1,11 +1,13 @@
 // What the player has built, as shapes.
 import shading { sin, srgb, vec2, white }
-import ../city/streets { Site, corners }
+import ../city/streets { CornerId, Site, corners }
+import ../city/walking { Footpath }
 import ../rules/queues { longest_wait, ticks_per_climber }
 import ../rules/summer { Summer }
 import ../rules/works { Works }
 import ./channels
 import ./light { Light }
+import ./paving
 import ./shapes { Shape, box, disc }
 
 const stone = srgb(0xfffaf0)
@@ -22,6 +24,34 @@ pub fn signals(summer: Summer, light: Light) -> List<Shape> {
   summer.works.steps().flat_map(site => {
     signal(site, summer.evening.queues.wait_at(site.spot, summer.evening.now), light)
   })
+}
+
+// One that's been taken away lingers, faintly, under those who were already on it.
+pub fn footpaths(built: Works, in_use: Set<(CornerId, CornerId)>) -> List<Shape> {
+  standing = built.footpaths().map(path => (path.from, path.to))
+  var found = standing.flat_map(((from, to)) => footpath(from, to, 1))
+  for (from, to) in in_use {
+    if not standing.has((from, to)) { found.append(footpath(from, to, 0.3)) }
+  }
+
+  found
+}
+
+// A raised boardwalk, with arrows that point the way upstream.
+pub fn footpath(start: CornerId, end: CornerId, alpha: F32) -> List<Shape> {
+  (from, to) = (corners[start].at, corners[end].at)
+  back = (from - to).normalize_or_zero() * 3
+  arrows = shapes.beads(from, to, 26).flat_map(tip => {
+    [back + back.perpendicular(), back - back.perpendicular()].map(
+      wing => shapes.line(tip, tip + wing, 0.8, stone.with_alpha(alpha))
+    )
+  })
+
+  landings = [from, to].flat_map(at => [
+    disc(at, 8, paving.railing.with_alpha(alpha)),
+    disc(at, 6.6, paving.decking.with_alpha(alpha)),
+  ])
+  paving.boardwalk(from, to, alpha) + arrows + landings
 }
 
 // The treads fan out as they go down to the water.

@@ -10,8 +10,8 @@ pub const road_radius: F32 = 4.6
 const curb = srgb(0xb5ab98).opaque()
 const road = srgb(0xe9dfca).opaque()
 const parapet = srgb(0xa8927a).opaque()
-const railing = srgb(0x74482a)
-const decking = srgb(0xe3b277)
+pub const railing = srgb(0x74482a)
+pub const decking = srgb(0xe3b277)
 
 pub fn all() -> List<Shape> {
   roads = streets.all.filter(street => street.surface == :road)

@@ -3,6 +3,7 @@ import gpu
 import graphics { RenderPass }
 import shading { Quad, Rgb, Rgba, Vec2, abs, cos, floor, mix, random, sin, smoothstep, srgb, vec2 }
 import ../city/districts { District }
+import ../city/streets { CornerId }
 import ../rules/commuter { Commuter }
 import ./light { Light }
 import ./poses { Pose }
@@ -23,6 +24,7 @@ pub data Throng {
   in_water: List<Figure> = [],
   on_streets: List<Figure> = [],
   on_footpaths: List<Figure> = [],
+  footpaths_in_use: Set<(CornerId, CornerId)> = Set(),
 }
 
 pub fn Throng.new(people: [Commuter], now: F32) -> Throng {
@@ -43,7 +45,8 @@ fn Throng.add_figure(edit self, pose: Pose, bag: Rgb, quirk: F32) {
   figure = Figure { at: pose.at, heading: pose.heading, wetness: pose.wetness, bag, quirk }
   if pose.wetness == 1 {
     @in_water.push(figure)
-  } else if pose.is_on_footpath {
+  } else if pose.footpath is some(leg) {
+    _ = @footpaths_in_use.add((leg.from, leg.to))
     @on_footpaths.push(figure)
   } else {
     @on_streets.push(figure)

@@ -2,12 +2,13 @@
 import math { pi }
 import shading { Vec2, saturate, sin, smoothstep }
 import ../city/streets { CornerId, corners }
+import ../city/walking { Leg }
 import ../rules/commuter { Commuter }
 import ../rules/queues
 import ./trails { pavement }
 
 // `wetness` is 0 on foot and 1 afloat.
-pub data Pose { at: Vec2, heading: Vec2, wetness: F32 = 0, is_on_footpath: Bool = false }
+pub data Pose { at: Vec2, heading: Vec2, wetness: F32 = 0, footpath: Leg? = none }
 
 // How much of their present stage someone has done, from 0 to 1.
 pub fn progress(person: Commuter, now: F32) -> F32 {
@@ -21,7 +22,7 @@ pub fn pose_of(person: Commuter, id: Int, now: F32) -> Pose? {
     :leaving_work | :home => none
     :to_river(leg) | :to_home(leg) => Pose {
       ..walk(pavement(leg.from, id), pavement(leg.to, id), t),
-      is_on_footpath: leg.is_footpath,
+      footpath: if leg.is_footpath { leg } else { none },
     }
     :afloat(_) => swim(person, id, t)
     :queueing(_, corner) => queue(person, id, corner, t)

@@ -77,6 +77,8 @@ fn Scene.draw_city(
   props.draw(edit pass, @props, light)
   shapes.draw(edit pass, gpu.Buffer.of(fixtures.underfoot(world.summer.works)), light)
   people.draw(edit pass, throng.on_streets, light)
+  footpaths = fixtures.footpaths(world.summer.works, throng.footpaths_in_use)
+  shapes.draw(edit pass, gpu.Buffer.of(footpaths), light)
   people.draw(edit pass, throng.on_footpaths, light)
   marks = fixtures.signals(world.summer, light) + cues.all(world)
   shapes.draw(edit pass, gpu.Buffer.of(marks.map(mark => mark.glowing(light))), light)
