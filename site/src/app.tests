@@ -157,20 +157,20 @@ test "the page counts everyone, and its clock can be paused and hurried" {
   census = same_world.summer.evening.census()
   [walking, swimming, home] = counts(tab) else panic("there are three counts")
   expect tab.texts(css(".headcount dt")) == ["walking", "swimming", "home"]
-  expect walking + swimming + home == 2400
+  expect walking + swimming + home == 3000
 
   // The page is a tick or two ahead.
   expect (swimming - census.swimming).abs() <= 3 and (home - census.home).abs() <= 3
-  expect tab.texts(css("time")) == ["5:50 pm"]
+  expect tab.texts(css("time")) == ["6:50 pm"]
 
   tab.set_frame_rate(4)
   tab.click("Pause")
   wait(3s)
-  expect tab.texts(css("time")) == ["5:50 pm"]
+  expect tab.texts(css("time")) == ["6:50 pm"]
   tab.press("h")
   wait(5s)
-  expect tab.texts(css("time")) == ["6:10 pm"]
-  expect counts(tab).sum() == 2400 and counts(tab)[2] > home + 50
+  expect tab.texts(css("time")) == ["7:10 pm"]
+  expect counts(tab).sum() == 3000 and counts(tab)[2] > home + 50
 }
 
 test "a click builds steps with a green lamp, and another takes them away" {
@@ -234,4 +234,29 @@ test "two clicks lay a footpath over the water, and one on its middle takes it a
   click_on(tab, midway)
   paint(tab)
   expect tab.texts(css(".purse")) == ["16 coins"] and is_water(color_of(tab, midway))
+}
+
+fn hurry(tab: BrowserTab, time: Duration) {
+  tab.set_frame_rate(4)
+  tab.click("Hurry")
+  wait(time)
+  tab.click("Hurry")
+  tab.set_frame_rate(60)
+  wait(300ms)
+}
+
+fn brightness(color: TestColor) -> Int { Int(color.r) + Int(color.g) + Int(color.b) }
+
+test "at night the fields are dark, and the street lamps and houses are lit" {
+  set_time_limit(3m)
+  tab = open_city()
+  field = terrain.to_map(vec2(1400, -610))
+  expect brightness(color_of(tab, field)) > 300
+  hurry(tab, 32s)
+  paint(tab)
+  expect brightness(color_of(tab, field)) < 200
+  expect color_of(tab, corners[2 * 61 + 12].at).r > 150
+
+  houses = townscape.all().filter(prop => prop.kind == :house)[..100].map(it => it.outline.center)
+  expect houses.count(at => color_of(tab, at).r > 150) > 60
 }

@@ -12,9 +12,10 @@ pub table Speed | ticks_per_second: F64 {
   hurried       | 240.0
 }
 
-// The first evening is joined at ten to six, when the river is already busy.
+// The first evening is joined at ten to seven, when the river is already busy.
 const head_start = 50 * 60
 
+const nightfall: F32 = 165 * 60
 const reach_in_pixels: F32 = 14
 
 // `pointer` is in the page's pixels. `levels` says how full each channel is, from 0 to 1. `spare`
@@ -26,13 +27,19 @@ pub type World {
   pub pointer: Vec2? = none,
   pub speed: Speed = :normal,
   pub readonly levels: List<F32>,
+  pub readonly dusk: F32,
   spare: F64 = 0.0,
 }
 
 pub fn World.new() -> World {
   var summer = Summer()
   for _ in 0..head_start { summer.tick() }
-  World { summer, camera: Camera(), levels: List.filled(Channel.all.size, 0) }
+  World {
+    summer,
+    camera: Camera(),
+    levels: List.filled(Channel.all.size, 0),
+    dusk: F32(head_start) / nightfall,
+  }
 }
 
 pub fn World.advance(edit self, seconds: F64) {
@@ -43,6 +50,7 @@ pub fn World.advance(edit self, seconds: F64) {
   }
 
   @move_water(F32(seconds))
+  @dusk = saturate(@now() / nightfall)
 }
 
 // A channel that's been shut keeps its water until the last swimmer is out.

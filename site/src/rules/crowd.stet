@@ -5,8 +5,8 @@ import ../city/streets { CornerId, corners }
 import ./commuter { Habits }
 import ./river
 
-// Most offices empty at five, at half past or at six. These are in minutes after five.
-const closing_times = [0, 0, 25, 30, 30, 55, 60, 60, 85, 100]
+// The offices empty in waves, and the last swim home in the dark. These are in minutes after six.
+const closing_times = [0, 0, 25, 30, 55, 60, 85, 100, 120, 125]
 
 pub fn habits_of(person: Int) -> Habits {
   var rng = random.stream(7, person)

@@ -7,9 +7,9 @@ import ./guide { Guide }
 import ./queues { Queues }
 import ./river { Channel }
 
-pub const population = 2400
+pub const population = 3000
 
-// `now` counts ticks from five o'clock.
+// `now` counts ticks from six o'clock.
 pub type Evening {
   pub readonly now: Int = 0,
   pub readonly people: List<Commuter>,

@@ -25,7 +25,7 @@ test "the score is the average of the trips, timed from door to door" {
 
   expect District.all.sum(it => summer.evening.tally(district: it).trip_ticks) == ticks_on_the_way
   summer.start_next_evening()
-  expect summer.scores == [ticks_on_the_way / 2400]
+  expect summer.scores == [ticks_on_the_way / 3000]
 }
 
 test "each evening waits for the last to end, keeps what was built and brings coins up to a limit" {

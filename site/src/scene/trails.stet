@@ -78,7 +78,8 @@ pub fn draw(edit pass: RenderPass, ribbons: [Piece], light: Light) {
       radius = mix(0.2, 0.85, freshness)
       aside = (F32(vertex % 2) * 2 - 1) * (radius + light.pixel)
       at = piece.bend.at(t) + piece.bend.heading(t).perpendicular() * aside
-      color = piece.color.rgb().with_alpha(piece.color.a * smoothstep(0, 0.7, freshness))
+      tint = piece.color.rgb().mix(light.glowing(piece.color.rgb()) * 0.7, light.lamps())
+      color = tint.with_alpha(piece.color.a * smoothstep(0, 0.7, freshness))
       (camera.project(at), (color, aside, radius))
     },
     (_, (color, aside, radius), _) => color.rgb()

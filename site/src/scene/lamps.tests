@@ -1,0 +1,11 @@
+import ../rules/summer { Summer }
+import ./townscape
+
+test "the offices are lit at first, and the houses in the end" {
+  var summer = Summer()
+  town = townscape.all()
+  buildings = buildings_in(town)
+  expect lit_windows(buildings, summer.evening.people).size == town.count(it => it.kind == :office)
+  while not summer.evening.is_over() { summer.tick() }
+  expect lit_windows(buildings, summer.evening.people).size == town.count(it => it.kind == :house)
+}
