@@ -139,12 +139,14 @@ test "latecomers trail ribbons all the way from the steps that they missed" {
     if person.stage is :afloat(_)
         and person.first_sent_on_at is some(at)
         and at + 5 < person.trail.size {
-      redness.push(color_of(tab, trails.bend_of(person, id, at + 1).at(0.5)).r)
+      // A ribbon is thinner than a pixel here, and may straddle two rows of them.
+      place = trails.bend_of(person, id, at + 1).at(0.5)
+      redness.push(max(color_of(tab, place - vec2(0, 1)).r, color_of(tab, place + vec2(0, 1)).r))
     }
   }
 
   // Bare water has hardly any red in it.
-  expect redness.size > 10 and redness.all(red => red > 90)
+  expect redness.size > 10 and redness.filter(red => red <= 90) == []
 }
 
 fn counts(tab: BrowserTab) -> List<Int> {
@@ -180,7 +182,7 @@ test "a click builds steps with a green lamp, and another takes them away" {
   expect tab.texts(css(".hint")) == ["Build steps here for 2 coins."]
   click_on(tab, spare.waterline())
   paint(tab)
-  expect tab.texts(css(".purse")) == ["14 coins"]
+  expect tab.texts(css(".purse")) == ["10 coins"]
   expect is_like(color_of(tab, fixtures.signal_place(spare)), 0x3fe08a)
   expect color_of(tab, spare.waterline().mix(water_at(18, 13), 0.3)).r > 190
   expect is_like(color_of(tab, fixtures.signal_place(site(24, 0))), 0xff3b30)
@@ -189,7 +191,7 @@ test "a click builds steps with a green lamp, and another takes them away" {
   expect tab.texts(css(".hint")) == ["Take these steps away, and get 2 coins back."]
   click_on(tab, spare.waterline())
   paint(tab)
-  expect tab.texts(css(".purse")) == ["16 coins"]
+  expect tab.texts(css(".purse")) == ["12 coins"]
   expect not is_like(color_of(tab, fixtures.signal_place(spare)), 0x3fe08a)
 }
 
@@ -211,7 +213,7 @@ test "a channel is dry until it's opened, and then fills with water" {
   expect not is_water(color_of(tab, race))
   tab.click("Channel")
   point_to(tab, race)
-  expect tab.texts(css(".hint")) == ["Open Mill Race for 4 coins."]
+  expect tab.texts(css(".hint")) == ["Open Mill Race for 3 coins."]
   click_on(tab, race)
   wait(2s)
   paint(tab)
@@ -229,11 +231,11 @@ test "two clicks lay a footpath over the water, and one on its middle takes it a
   expect tab.texts(css(".hint")) == ["That's too far for one footpath."]
   click_on(tab, quay)
   paint(tab)
-  expect tab.texts(css(".purse")) == ["13 coins"] and color_of(tab, midway).r > 150
+  expect tab.texts(css(".purse")) == ["9 coins"] and color_of(tab, midway).r > 150
 
   click_on(tab, midway)
   paint(tab)
-  expect tab.texts(css(".purse")) == ["16 coins"] and is_water(color_of(tab, midway))
+  expect tab.texts(css(".purse")) == ["12 coins"] and is_water(color_of(tab, midway))
 }
 
 fn hurry(tab: BrowserTab, time: Duration) {

@@ -11,7 +11,7 @@ test "a shut channel drains only when its last swimmer has left" {
   world.watch(15)
   world.summer.toggle(:channel(:mill_race))
   world.watch(5)
-  expect world.levels == [1, 0, 0, 0, 0]
+  expect world.levels == [1, 0, 0, 0]
   world.watch(20)
-  expect world.levels == [0, 0, 0, 0, 0]
+  expect world.levels == [0, 0, 0, 0]
 }

@@ -50,7 +50,7 @@ fn long_streets() -> List<List<Corner>> {
     + List.filled_by(rows_per_bank, row => bank_street(:south, row))
     + Island.all.map(island => island_quay(island, island.north_lane))
     + Island.all.map(island => island_quay(island, island.north_lane + 1))
-    + Channel.all.filter_map(towpath)
+    + Channel.all.map(towpath)
 }
 
 fn bank_street(land: Land, row: Int) -> List<Corner> {
@@ -77,12 +77,12 @@ fn island_quay(island: Island, lane: river.Lane) -> List<Corner> {
   })
 }
 
-fn towpath(channel: Channel) -> List<Corner>? {
-  detour = try terrain.detour_of(channel)
-  (first, last) = (channel.first + detour.turn_columns, channel.last - detour.turn_columns)
-  land: Land = if detour.side < 0 { :north } else { :south }
+fn towpath(channel: Channel) -> List<Corner> {
+  side = terrain.side_of(channel)
+  (first, last) = (channel.first + terrain.turn_columns, channel.last - terrain.turn_columns)
+  land: Land = if side < 0 { :north } else { :south }
   List.filled_by(last - first + 1, k => {
-    across = terrain.channel_across(channel, along_of(first + k)) + detour.side * 19
+    across = terrain.channel_across(channel, along_of(first + k)) + side * 19
     corner_at(first + k, across, land, channel.lane())
   })
 }
@@ -143,6 +143,6 @@ fn site_at(id: CornerId) -> Site? {
 }
 
 fn is_in_mouth(spot: Spot, channel: Channel) -> Bool {
-  (spot.lane == channel.from_lane and 1 <= spot.column - channel.first <= 2)
-    or (spot.lane == channel.to_lane and 1 <= channel.last - spot.column <= 2)
+  spot.lane == channel.bank_lane
+    and 1 <= min(spot.column - channel.first, channel.last - spot.column) <= 2
 }

@@ -99,28 +99,19 @@ pub fn row_across(along: F32, side: F32, row: F32) -> F32 {
     + side * (quay_setback + row * row_spacing)
 }
 
-// A channel that leaves a bank turns inland over some columns, and then runs between two rows.
-pub data Detour { side: F32, row: F32, turn_columns: Int }
+// A channel turns inland over this many columns, and then runs between two rows.
+pub const turn_columns = 6
+const channel_row: F32 = 2.5
 
-pub table detour_of(channel: Channel) -> Detour? {
-  :mill_race      => Detour { side: -1, row: 2.5, turn_columns: 6 }
-  :dyers_leat     => Detour { side: 1, row: 2.5, turn_columns: 7 }
-  :monks_cut      => none
-  :orchard_brook  => Detour { side: -1, row: 2.5, turn_columns: 6 }
-  :ropewalk_canal => Detour { side: 1, row: 1.5, turn_columns: 5 }
+pub fn side_of(channel: Channel) -> F32 {
+  if channel.bank_lane == 0 { -1 } else { 1 }
 }
 
 pub fn channel_across(channel: Channel, along: F32) -> F32 {
-  (start, end) = (along_of(channel.first), along_of(channel.last))
-  from = across_of(along, F32(channel.from_lane) + 0.5)
-  detour = detour_of(channel) else return mix(
-    from,
-    across_of(along, F32(channel.to_lane) + 0.5),
-    smoothstep(start, end, along),
-  )
-
-  inland = smoothstep(0, along_of(detour.turn_columns), min(along - start, end - along))
-  mix(from, row_across(along, detour.side, detour.row), inland)
+  to_mouth = min(along - along_of(channel.first), along_of(channel.last) - along)
+  inland = smoothstep(0, along_of(turn_columns), to_mouth)
+  bank = across_of(along, F32(channel.bank_lane) + 0.5)
+  mix(bank, row_across(along, side_of(channel), channel_row), inland)
 }
 
 pub const points_per_column = 5

@@ -2,7 +2,7 @@
 import ./streets { CornerId, corners }
 
 // How many ticks it takes to walk one unit of the map. A footpath has no traffic to wait for.
-const street_pace: F32 = 3.4
+const street_pace: F32 = 4.4
 const footpath_pace: F32 = 1.4
 pub const longest_footpath: F32 = 400
 

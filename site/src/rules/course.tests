@@ -23,8 +23,9 @@ test "steps are out of reach from downstream, from too far across, and from behi
   expect course.ticks_from(each(at(26, 0), at(23, 3), at(14, 7))) is not none
 }
 
-test "Monks' Cut leads through the island to the other arm" {
-  exit = Exit.steps(at(33, 7))
-  expect Course(exit, []).ticks_from(at(20, 3)) is none
-  expect Course(exit, [:monks_cut]).ticks_from(at(20, 3)) is not none
+test "an open channel is a way round the bank's slow water" {
+  exit = Exit.steps(at(31, 0))
+  race = Channel.mill_race.lane()
+  expect lanes_swum(Course(exit, [:mill_race]), at(11, 0), 0) == List.filled(19, race) + [0]
+  expect not lanes_swum(Course(exit, []), at(11, 0), 0).has(race)
 }

@@ -19,13 +19,12 @@ pub table Island | north_lane: Int | first: Int | last: Int {
   lantern        | 9               | 39         | 55
 }
 
-// A side channel leaves the river's `from_lane` at column `first`, and joins `to_lane` at `last`.
-pub table Channel | title: Str       | first: Int | from_lane: Int | last: Int | to_lane: Int {
-  mill_race       | "Mill Race"      | 11         | 0              | 31        | 0
-  dyers_leat      | "Dyers' Leat"    | 14         | 13             | 37        | 13
-  monks_cut       | "Monks' Cut"     | 25         | 6              | 32        | 7
-  orchard_brook   | "Orchard Brook"  | 38         | 0              | 56        | 0
-  ropewalk_canal  | "Ropewalk Canal" | 39         | 13             | 57        | 13
+// A side channel leaves the river's `bank_lane` at column `first`, and rejoins it at `last`.
+pub table Channel | title: Str       | bank_lane: Int | first: Int | last: Int {
+  mill_race       | "Mill Race"      | 0              | 11         | 31
+  dyers_leat      | "Dyers' Leat"    | 13             | 14         | 37
+  orchard_brook   | "Orchard Brook"  | 0              | 38         | 56
+  ropewalk_canal  | "Ropewalk Canal" | 13             | 39         | 57
 }
 
 // How many ticks a stroke takes. A tick is a second of the city's time.
@@ -53,9 +52,9 @@ fn has_shore_south(column: Int, lane: Int) -> Bool {
     or Island.all.any(island => island.north_lane == lane and island.first <= column < island.last)
 }
 
-// The water drags along every shore, and runs fastest far from them.
+// The water drags along every shore, and runs fastest far from them, or in a smooth-walled channel.
 pub fn Spot.pace(self) -> Pace {
-  if @channel() is not none { return :steady }
+  if @channel() is not none { return :fast }
   if has_shore_south(@column, @lane - 1) or has_shore_south(@column, @lane) { return :slow }
   if has_shore_south(@column, @lane - 2) or has_shore_south(@column, @lane + 1) { return :steady }
   :fast
@@ -66,11 +65,11 @@ pub fn Spot.pace(self) -> Pace {
 pub fn Spot.leads_to(self, lane: Lane, open: [Channel]) -> Bool {
   if @column == beach_column or not @is_water() { return false }
   if @channel() is some(channel) {
-    return lane == (if @column + 1 == channel.last { channel.to_lane } else { @lane })
+    return lane == (if @column + 1 == channel.last { channel.bank_lane } else { @lane })
   }
 
   if @next(lane).channel() is some(channel) {
-    return @column == channel.first and @lane == channel.from_lane and open.has(channel)
+    return @column == channel.first and @lane == channel.bank_lane and open.has(channel)
   }
 
   lane == @lane or ((lane - @lane).abs() == 1 and not has_shore_south(@column, min(lane, @lane)))
@@ -84,7 +83,10 @@ pub fn Spot.next(self, lane: Lane) -> Spot {
 
 // The lane that the current takes a swimmer to. There's always one, so the river has no dead end.
 pub spec fn drift(spot: Spot) -> Lane {
-  if spot.channel() is some(channel) and spot.column + 1 == channel.last { return channel.to_lane }
+  if spot.channel() is some(channel) and spot.column + 1 == channel.last {
+    return channel.bank_lane
+  }
+
   spot.lane
 }
 

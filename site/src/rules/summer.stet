@@ -5,9 +5,9 @@ import ./guide { Guide }
 import ./river { Spot }
 import ./works { Work, Works }
 
-const first_grant = 26
-const nightly_grant = 8
-const greatest_grant = 82
+const first_grant = 22
+const nightly_grant = 6
+const greatest_grant = 64
 
 // The city starts with a few steps, which aren't nearly enough.
 const first_steps = [

@@ -31,8 +31,8 @@ test "the score is the average of the trips, timed from door to door" {
 test "each evening waits for the last to end, keeps what was built and brings coins up to a limit" {
   var summer = Summer()
   summer.start_next_evening()
-  expect summer.scores == [] and summer.works.coins == 16
-  for coins in [24, 32, 40, 48, 56, 64, 72, 72] {
+  expect summer.scores == [] and summer.works.coins == 12
+  for coins in [18, 24, 30, 36, 42, 48, 54, 54] {
     summer.play_evening()
     expect summer.works.coins == coins and summer.evening.now == 0
   }

@@ -6,8 +6,8 @@ import ./river { Channel }
 pub type Work = steps(Site) | channel(Channel) | footpath(Footpath)
 pub data TooDear { price: Size }
 
-pub const steps_price = 2
-pub const channel_price = 4
+const steps_price = 2
+const channel_price = 3
 const footpath_length_per_coin = 140
 
 pub fn Work.price(self) -> Size {

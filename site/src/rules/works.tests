@@ -1,5 +1,5 @@
 test "building costs coins, and taking away gives them back" {
-  var works = Works(8)
+  var works = Works(7)
   (site, path) = (streets.sites[3], Footpath.between(50, 56))
   works.toggle(:steps(site))
   works.toggle(:channel(:mill_race))
@@ -10,14 +10,14 @@ test "building costs coins, and taking away gives them back" {
     and works.footpaths() == [path]
 
   works.toggle(:channel(:mill_race))
-  expect works.coins == 4
+  expect works.coins == 3
   expect works.steps() == [site] and works.channels() == [] and works.footpaths() == [path]
 }
 
 test "nothing is built on credit" {
-  var works = Works(3)
-  expect works.toggle(:channel(:monks_cut)) fails TooDear { price: 4 }
+  var works = Works(2)
+  expect works.toggle(:channel(:dyers_leat)) fails TooDear { price: 3 }
   works.grant(1)
-  works.toggle(:channel(:monks_cut))
-  expect works.channels() == [:monks_cut]
+  works.toggle(:channel(:dyers_leat))
+  expect works.channels() == [:dyers_leat]
 }

@@ -56,7 +56,7 @@ fn Reach.color_at(self, at: Vec2, light: Light) -> Rgba {
     return bed.with_alpha(light.cover(max(distance, river_depth)))
   }
 
-  ticks = F32(Pace.steady.ticks)
+  ticks = F32(Pace.fast.ticks)
   froth =
     max(smoothstep(1, 0, @front - columns), smoothstep(radius - 2, radius, abs(local.y)) * 0.3)
   color = water.running_color(ticks, columns * ticks, 0.5 + local.y / radius / 2.1, light)
