@@ -53,3 +53,8 @@ canvas { position: fixed; inset: 0; width: 100%; height: 100%; touch-action: non
 
 .no-gpu { position: fixed; top: 40%; left: 50%; translate: -50%; }
 .toasts { --toasts-inset: auto 0.6rem 4.5rem auto; }
+
+.score p { margin: 0.3rem 0 0; font-size: 0.75rem; color: var(--faint); }
+.verdict { position: fixed; left: 50%; bottom: 7.5rem; translate: -50%; width: max-content; max-width: 92%; padding: 1rem 1.6rem; text-align: center; pointer-events: none; }
+.verdict h2 { font-size: 1.6rem; color: var(--gold); }
+.verdict p { margin: 0.2rem 0 0; }

@@ -7,7 +7,7 @@ import extra/gestures
 import widgets/toasts
 import widgets/tooltips
 import ./city/districts { District }
-import ./page/scoreboard { DistrictLabel, Headcount, Score }
+import ./page/scoreboard { DistrictLabel, Headcount, Score, Verdict }
 import ./page/state
 import ./page/toolbar { Toolbar }
 import ./scene/scene { Scene }
@@ -55,6 +55,7 @@ view Page() {
       for district in District.all { <DistrictLabel district={district}/> }
       <div class="top"><Headcount/><Score/></div>
       <Toolbar/>
+      if state.game.party_seconds > 0 { <Verdict/> }
     } else if @has_gpu == false {
       <p class="panel no-gpu">"This page needs a browser that has WebGPU."</p>
     }

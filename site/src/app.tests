@@ -1,8 +1,10 @@
 import shading { Vec2 }
-import test_tabs { BrowserTab, TestColor, css, open_blank_tab, open_tab, wait }
+import test_tabs { BrowserTab, TestColor, becomes_true, css, open_blank_tab, open_tab, wait }
 import ./camera { Camera }
 import ./city/streets { corners }
+import ./city/districts { District }
 import ./city/terrain
+import ./rules/summer { Summer }
 import ./scene/poses
 import ./scene/trails
 import ./scene/props { Kind }
@@ -261,4 +263,38 @@ test "at night the fields are dark, and the street lamps and houses are lit" {
 
   houses = townscape.all().filter(prop => prop.kind == :house)[..100].map(it => it.outline.center)
   expect houses.count(at => color_of(tab, at).r > 150) > 60
+}
+
+test "the evening ends with its figures and fireworks, and the next begins with more coins" {
+  set_time_limit(5m)
+  var same = Summer()
+  while not same.evening.is_over() { same.tick() }
+  trips = District.all.map(it => same.evening.people.filter(person => person.district() == it))
+  sent_on = same.evening.people.count(person => person.times_sent_on > 0)
+  score = average_minutes(same.evening.people)
+
+  tab = open_city()
+  tab.set_frame_rate(4)
+  tab.click("Hurry")
+  expect becomes_true(90s, () => tab.is_visible("Everyone's home"))
+  expect counts(tab) == [0, 0, 3000] and tab.is_visible("The average trip took {score} min.")
+  expect tab.texts(css(".score dd")) == ["{score} min", sent_on.with_commas()]
+  expect tab.texts(css(".district b")) == trips.map(people => "{average_minutes(people)} min")
+
+  // Only a spark is bright red over the dark, empty river.
+  wait(3s)
+  tab.set_frame_rate(60)
+  wait(300ms)
+  paint(tab)
+  fast_water = List.filled_by(16 * 5, k => water_at(40 + k / 5, 4 + k % 5))
+  expect fast_water.any(at => color_of(tab, at).r > 90)
+
+  tab.set_frame_rate(4)
+  wait(10s)
+  expect tab.texts(css(".score p")) == ["Evening 2 · best {score} min"]
+  expect tab.texts(css(".purse")) == ["18 coins"] and not tab.is_visible("Everyone's home")
+}
+
+fn average_minutes(people: [commuter.Commuter]) -> Int {
+  (people.sum(person => person.since - person.habits.leaves_at) / people.size + 30) / 60
 }

@@ -15,7 +15,8 @@ pub table Speed | ticks_per_second: F64 {
 // The first evening is joined at ten to seven, when the river is already busy.
 const head_start = 50 * 60
 
-const nightfall: F32 = 165 * 60
+const nightfall: F32 = 175 * 60
+const party_length: F32 = 12
 const reach_in_pixels: F32 = 14
 
 // `pointer` is in the page's pixels. `levels` says how full each channel is, from 0 to 1. `spare`
@@ -28,6 +29,7 @@ pub type World {
   pub speed: Speed = :normal,
   pub readonly levels: List<F32>,
   pub readonly dusk: F32,
+  pub readonly party_seconds: F32 = 0,
   spare: F64 = 0.0,
 }
 
@@ -43,14 +45,29 @@ pub fn World.new() -> World {
 }
 
 pub fn World.advance(edit self, seconds: F64) {
-  @spare += seconds * @speed.ticks_per_second
+  @spare += seconds * @pace().ticks_per_second
   while @spare >= 1.0 {
     @summer.tick()
     @spare -= 1.0
   }
 
   @move_water(F32(seconds))
-  @dusk = saturate(@now() / nightfall)
+  if @speed != :paused and @summer.evening.is_over() { @celebrate(F32(seconds)) }
+
+  // Between two evenings, the night lifts over a few seconds.
+  @dusk = max(saturate(@now() / nightfall), @dusk - F32(seconds) / 4)
+}
+
+// Once the last swimmer is out, there's nothing left to decide, so the walk home is hurried.
+fn World.pace(self) -> Speed {
+  if @speed == :normal and @summer.evening.has_only_stragglers() { :hurried } else { @speed }
+}
+
+fn World.celebrate(edit self, seconds: F32) {
+  @party_seconds += seconds
+  if @party_seconds < party_length { return }
+  @party_seconds = 0
+  @summer.start_next_evening()
 }
 
 // A channel that's been shut keeps its water until the last swimmer is out.

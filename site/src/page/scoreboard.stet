@@ -33,6 +33,10 @@ pub view Score() {
       <div><dt>"average trip"</dt><dd>{average_of(@tally)}</dd></div>
       <div class="sent-on"><dt>"sent on"</dt><dd>{@tally.sent_on.with_commas()}</dd></div>
     </dl>
+    <p>
+      "Evening {state.game.summer.scores.size + 1}"
+      if state.game.summer.scores.min() is some(best) { " · best {words.minutes(best)}" }
+    </p>
   </section>
 }
 
@@ -48,4 +52,18 @@ pub view DistrictLabel(district: District) {
 
 fn average_of(tally: Tally) -> Text {
   tally.average_trip().map(ticks => words.minutes(ticks)) else "–"
+}
+
+pub view Verdict() {
+  summer = state.game.summer
+
+  <section class="panel verdict" role="status">
+    <h2>"Everyone's home"</h2>
+    if summer.evening.tally().average_trip() is some(trip) {
+      <p>{words.verdict(trip, summer.scores.last())}</p>
+    }
+    if summer.next_grant() > 0 {
+      <p>"Tomorrow you'll have {summer.next_grant()} more coins."</p>
+    }
+  </section>
 }

@@ -88,6 +88,10 @@ pub fn Evening.has_swimmer_in(self, channel: Channel) -> Bool {
   )
 }
 
+pub fn Evening.has_only_stragglers(self) -> Bool {
+  @people.all(person => person.stage is :to_home(_) | :home) and not @is_over()
+}
+
 pub fn Evening.is_over(self) -> Bool { @people.all(person => person.stage is :home) }
 
 // `trip_ticks` adds up the trips, door to door, of those who are home.

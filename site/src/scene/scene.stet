@@ -7,6 +7,7 @@ import ../camera { Camera }
 import ../world { World }
 import ./channels
 import ./cues
+import ./fireworks
 import ./fixtures
 import ./ground
 import ./lamps { Building }
@@ -115,7 +116,8 @@ fn Scene.draw_above_ground(
   shapes.draw(edit pass, gpu.Buffer.of(fixtures.footpaths(built, throng.footpaths_in_use)), light)
   people.draw(edit pass, throng.on_footpaths, light)
 
-  marks = fixtures.signals(world.summer, light) + cues.all(world)
+  marks =
+    fixtures.signals(world.summer, light) + cues.all(world) + fireworks.sparks(world.party_seconds)
   shapes.draw(edit pass, gpu.Buffer.of(marks.map(mark => mark.glowing(light))), light)
 }
 
