@@ -58,3 +58,8 @@ canvas { position: fixed; inset: 0; width: 100%; height: 100%; touch-action: non
 .verdict { position: fixed; left: 50%; bottom: 7.5rem; translate: -50%; width: max-content; max-width: 92%; padding: 1rem 1.6rem; text-align: center; pointer-events: none; }
 .verdict h2 { font-size: 1.6rem; color: var(--gold); }
 .verdict p { margin: 0.2rem 0 0; }
+
+.side { display: flex; flex-direction: column; align-items: end; gap: 0.4rem; }
+.biography { width: 16rem; }
+.biography p { margin: 0.1rem 0 0; font-size: 0.85rem; color: var(--tone); }
+.zoom { position: fixed; right: 0.1rem; bottom: 2.8rem; width: 10rem; height: 0; }

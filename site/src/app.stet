@@ -4,8 +4,11 @@ import gpu
 import graphics
 import shading { vec2 }
 import extra/gestures
+import extra/zoomable/buttons
 import widgets/toasts
 import widgets/tooltips
+import ./camera
+import ./page/biography { Biography }
 import ./city/districts { District }
 import ./page/scoreboard { DistrictLabel, Headcount, Score, Verdict }
 import ./page/state
@@ -53,7 +56,20 @@ view Page() {
     <CityMap/>
     if @has_gpu == true {
       for district in District.all { <DistrictLabel district={district}/> }
-      <div class="top"><Headcount/><Score/></div>
+      <div class="top">
+        <Headcount/>
+        <div class="side">
+          <Score/>
+          if state.game.followed is some(id) { <Biography id={id}/> }
+        </div>
+      </div>
+      <div class="zoom">
+        <buttons.Buttons
+          can_zoom_in={state.game.camera.zoom < camera.closest_zoom}
+          can_zoom_out={state.game.camera.zoom > 1}
+          on.zoom={state.zoom_by(value)}
+        />
+      </div>
       <Toolbar/>
       if state.game.party_seconds > 0 { <Verdict/> }
     } else if @has_gpu == false {
@@ -68,6 +84,8 @@ view CityMap() {
   <canvas
     role="img"
     aria-label="A city seen from above, whose people float home down its river."
+    tabindex="0"
+    on.keydown={state.steer(event)}
     on.mount={@screen = element}
     on.pointerdown={if event.button == 0 { @pointers.press(event) }}
     on.pointermove={

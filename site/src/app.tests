@@ -298,3 +298,37 @@ test "the evening ends with its figures and fireworks, and the next begins with 
 fn average_minutes(people: [commuter.Commuter]) -> Int {
   (people.sum(person => person.since - person.habits.leaves_at) / people.size + 30) / 60
 }
+
+fn is_alone(world: World, id: Size) -> Bool {
+  here = world.place_of(id) else return false
+  List
+      .filled_by(3000, k => world.place_of(k))
+      .count(it => it is some(at) and (at - here).length() < 12)
+    == 1
+}
+
+test "following someone zooms in on them, and tells how they're getting on" {
+  set_time_limit(3m)
+  tab = open_city()
+  tab.click("Pause")
+  same_world = World()
+  people = same_world.summer.evening.people
+  id = List.filled_by(people.size, k => k).first_where(k => {
+    people[k].stage is :afloat(_) and people[k].times_sent_on == 1 and is_alone(same_world, k)
+  }) else panic("no latecomer is clear of the crowd")
+
+  tab.click("Follow")
+  click_on(tab, same_world.place_of(id) else panic("a swimmer is out of doors"))
+  expect tab.has_text(css(".biography h2"), people[id].district().title)
+  expect tab.has_text(css(".biography"), "and hoping to be home at ")
+  expect tab.is_visible("Sent on from 1 flight of steps.")
+
+  wait(3s)
+  paint(tab)
+  expect is_like(
+    tab.color_at(css("canvas"), F64(width / 2 + 2), F64(height / 2)),
+    people[id].district().color,
+  )
+  tab.press("escape")
+  expect not tab.is_visible(css(".biography"))
+}

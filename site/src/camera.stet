@@ -4,7 +4,8 @@ import shading { Camera2d, Vec2, clamp, vec2 }
 
 const city_center = vec2(1010, 0)
 const city_size = vec2(2040, 1300)
-const closest_zoom: F32 = 6
+const chase_zoom: F32 = 3
+pub const closest_zoom: F32 = 6
 
 // `window` is in the page's pixels. At a zoom of 1, the river's whole length is in sight.
 pub type Camera {
@@ -34,13 +35,23 @@ pub fn Camera.in_sight(self) -> Camera2d {
   Camera2d { top_left: @center - size / 2, size }
 }
 
-pub fn Camera.resize(edit self, window: Vec2) { @window = window.max(vec2(1, 1)) }
+pub fn Camera.resize(edit self, window: Vec2) {
+  @window = window.max(vec2(1, 1))
+  @look_at(copy @center)
+}
 
 // Drags the map by `shift` pixels, and then magnifies it about the pixel `around`.
 pub fn Camera.move(edit self, shift: Vec2, around: Vec2, growth: F32) {
   held = @to_map(around - shift)
   @zoom = clamp(@zoom * growth, 1, closest_zoom)
   @look_at(@center + held - @to_map(around))
+}
+
+// Eases in toward something that's moving.
+pub fn Camera.chase(edit self, quarry: Vec2, seconds: F32) {
+  ease = min(seconds * 3, 1)
+  @zoom += (max(@zoom, chase_zoom) - @zoom) * ease
+  @look_at(@center.mix(quarry, ease))
 }
 
 // The camera stops at the city's edge.

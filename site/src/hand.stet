@@ -6,7 +6,7 @@ import ./city/walking { BadFootpath, Footpath }
 import ./rules/river { Channel }
 import ./rules/works { Work, Works }
 
-pub type Tool = steps | channel | footpath
+pub type Tool = steps | channel | footpath | follow
 
 // `anchor` is the first end of a footpath, while the other is being chosen.
 pub data Hand { tool: Tool = :steps, anchor: CornerId? = none }
@@ -22,6 +22,7 @@ pub fn Hand.aim(self, at: Vec2, reach: F32, built: Works) -> Aim {
   match @tool {
     :steps => aim_steps(at, reach, built)
     :channel => aim_channel(at, reach)
+    :follow => :nothing
     :footpath => if @anchor is some(start) {
       aim_far_end(at, start)
     } else {
@@ -76,7 +77,7 @@ fn corner_near(at: Vec2) -> CornerId? {
   nearest(streets.corner_ids, 120, id => (corners[id].at - at).length())
 }
 
-fn nearest<T: Copy>(choices: [T], reach: F32, distance: fn(T) -> F32) -> T? {
+pub fn nearest<T: Copy>(choices: [T], reach: F32, distance: fn(T) -> F32) -> T? {
   var best: T? = none, least = reach
   for choice in choices {
     apart = distance(choice)

@@ -1,9 +1,10 @@
 // The game as it's watched: the rules, run against real time, and a camera on them.
 import shading { Vec2, saturate }
 import ./camera { Camera }
-import ./hand { Aim, Hand }
+import ./hand { Aim, Hand, Tool }
 import ./rules/river { Channel }
 import ./rules/summer { Summer }
+import ./scene/poses
 
 // At the normal speed, a minute of the evening passes in each second.
 pub table Speed | ticks_per_second: F64 {
@@ -24,12 +25,14 @@ const reach_in_pixels: F32 = 14
 pub type World {
   pub readonly summer: Summer,
   pub camera: Camera,
-  pub hand: Hand = Hand {},
+  pub readonly hand: Hand = Hand {},
   pub pointer: Vec2? = none,
   pub speed: Speed = :normal,
   pub readonly levels: List<F32>,
   pub readonly dusk: F32,
   pub readonly party_seconds: F32 = 0,
+  pub readonly followed: Size? = none,
+  pub is_chasing: Bool = false,
   spare: F64 = 0.0,
 }
 
@@ -49,6 +52,10 @@ pub fn World.advance(edit self, seconds: F64) {
   while @spare >= 1.0 {
     @summer.tick()
     @spare -= 1.0
+  }
+
+  if @is_chasing and @followed is some(id) and @place_of(id) is some(at) {
+    @camera.chase(at, F32(seconds))
   }
 
   @move_water(F32(seconds))
@@ -85,10 +92,27 @@ pub fn World.now(self) -> F32 { F32(@summer.evening.now) + F32(@spare) }
 
 pub fn World.aim(self) -> Aim {
   pixel = @pointer else return :nothing
-  @hand.aim(@camera.to_map(pixel), 20 + reach_in_pixels / @camera.scale(), @summer.works)
+  @hand.aim(@camera.to_map(pixel), @reach(), @summer.works)
 }
 
+pub fn World.pick_up(edit self, tool: Tool) { (@hand, @followed) = (Hand { tool }, none) }
+
+// This is none for someone who's indoors.
+pub fn World.place_of(self, id: Size) -> Vec2? {
+  poses.pose_of(@summer.evening.people[id], id, @now())?.at
+}
+
+fn World.person_nearest_pointer(self) -> Size? {
+  at = @camera.to_map(try @pointer)
+  ids: List<Size> = List.filled_by(@summer.evening.people.size, id => id)
+  hand.nearest(ids, @reach(), id => @place_of(id).map(place => (place - at).length()) else @reach())
+}
+
+fn World.reach(self) -> F32 { 20 + reach_in_pixels / @camera.scale() }
+
 pub fn World.click(edit self) {
+  if @hand.tool == :follow { (@followed, @is_chasing) = (@person_nearest_pointer(), true) }
+
   aim = @aim()
   @hand.anchor = none
   match aim {

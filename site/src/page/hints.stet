@@ -34,6 +34,7 @@ fn instructions(held: Hand) -> Text {
     :footpath if held.anchor is none =>
       "Click both ends of a quick path back upstream. It can cross water."
     :footpath => "Now click its other end."
+    :follow => "Click anyone to follow them home."
   }
 }
 

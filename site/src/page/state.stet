@@ -18,12 +18,23 @@ pub fn advance(seconds: F64, window: Vec2) {
 }
 
 pub fn move_camera(motion: Motion) {
+  @game.is_chasing = false
   @game.camera.move(pixels(motion.dx, motion.dy), pixels(motion.x, motion.y), F32(motion.scale))
+}
+
+pub fn zoom_by(scale: F64) {
+  middle = @game.camera.window.to_f64() / 2
+  move_camera(Motion { x: middle.x, y: middle.y, scale })
+}
+
+pub fn steer(key: KeyEvent) {
+  window = @game.camera.window.to_f64()
+  if gestures.key(key, window.x, window.y) is some(motion) { move_camera(motion) }
 }
 
 pub fn set_speed(speed: Speed) { @game.speed = speed }
 
-pub fn pick_up(tool: Tool) { @game.hand = Hand { tool } }
+pub fn pick_up(tool: Tool) { @game.pick_up(tool) }
 
 pub fn point(event: PointerEvent) { @game.pointer = pixels(event.x, event.y) }
 

@@ -12,6 +12,7 @@ const commands = [
   Command { id: Order.pick_up(:steps), label: "Steps", keys: "1" },
   Command { id: Order.pick_up(:channel), label: "Channel", keys: "2" },
   Command { id: Order.pick_up(:footpath), label: "Footpath", keys: "3" },
+  Command { id: Order.pick_up(:follow), label: "Follow", keys: "4" },
   Command { id: Order.let_go, label: "Let go", keys: "escape" },
   Command { id: Order.pause, label: "Pause", keys: "p" },
   Command { id: Order.hurry, label: "Hurry", keys: "h" },
@@ -45,6 +46,7 @@ pub view Toolbar() {
       <ToolButton tool={:steps} label="Steps"><Icon name={icons.waves_ladder}/></ToolButton>
       <ToolButton tool={:channel} label="Channel"><Icon name={icons.split}/></ToolButton>
       <ToolButton tool={:footpath} label="Footpath"><Icon name={icons.footprints}/></ToolButton>
+      <ToolButton tool={:follow} label="Follow"><Icon name={icons.binoculars}/></ToolButton>
       <IconButton label="Pause" aria-pressed={state.game.speed == :paused} on.click={obey(:pause)}>
         <Icon name={icons.pause}/>
       </IconButton>

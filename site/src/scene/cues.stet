@@ -1,9 +1,12 @@
 // Marks over the city that show what the tool can do, and what a click would do.
-import shading { Rgba, srgb, white }
+import math { tau }
+import shading { Rgba, Vec2, direction, srgb, white }
+import ../city/districts
 import ../city/streets { Site, corners }
 import ../city/terrain
 import ../hand
 import ../rules/course { Course }
+import ../rules/itinerary { Itinerary }
 import ../rules/river { Channel, Spot }
 import ../rules/works { Work, Works }
 import ../world { World }
@@ -16,7 +19,7 @@ const aqua = srgb(0x5fe6ea)
 
 pub fn all(world: World) -> List<Shape> {
   built = world.summer.works
-  offers(world.hand, built) + match world.aim() {
+  way_ahead(world) + offers(world.hand, built) + match world.aim() {
     :nothing => []
     :anchor(corner) => [disc(corners[corner].at, 8, aqua.with_alpha(0.8))]
     :bad_footpath(end, _) => [line(corners[world.hand.anchor else end].at, corners[end].at, 2, red)]
@@ -26,6 +29,7 @@ pub fn all(world: World) -> List<Shape> {
 
 fn offers(held: hand.Hand, built: Works) -> List<Shape> {
   match held.tool {
+    :follow => []
     :footpath => if held.anchor is some(start) {
       [disc(corners[start].at, 8, aqua.opaque())]
     } else {
@@ -56,6 +60,23 @@ fn removal(work: Work) -> List<Shape> {
 
 fn dotted(channel: Channel, radius: F32, color: Rgba) -> List<Shape> {
   terrain.channel_line(channel).map(at => disc(at, radius, color))
+}
+
+// A ring round the person who's being followed, and a dotted line from them to their door.
+fn way_ahead(world: World) -> List<Shape> {
+  id = world.followed else return []
+  here = world.place_of(id) else return []
+  person = world.summer.evening.people[id]
+  Itinerary { swim, walk } = Itinerary(person, world.summer.evening.guide)
+  way = swim.map(spot => terrain.place_of(spot)) + walk.map(corner => corners[corner].at)
+
+  var dots = ring(here) + ring(corners[districts.addresses[person.habits.home].corner].at)
+  for k in 1..way.size { dots.append(shapes.beads(way[k - 1], way[k], 7)) }
+  dots.flat_map(at => [disc(at, 1.7, fixtures.ink.with_alpha(0.8)), disc(at, 1.1, white.opaque())])
+}
+
+fn ring(center: Vec2) -> List<Vec2> {
+  List.filled_by(16, k => center + direction(F32(k) * tau / 16) * 11)
 }
 
 // Dots on the water from which a swimmer could still cross to these steps in time.

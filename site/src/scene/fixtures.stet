@@ -11,7 +11,7 @@ import ./paving
 import ./shapes { Shape, box, disc }
 
 const stone = srgb(0xfffaf0)
-const ink = srgb(0x12283c)
+pub const ink = srgb(0x12283c)
 const clear = srgb(0x3fe08a)
 const busy = srgb(0xffc23a)
 pub const full = srgb(0xff3b30)
