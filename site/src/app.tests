@@ -8,6 +8,7 @@ import ./rules/summer { Summer }
 import ./scene/poses
 import ./scene/trails
 import ./scene/props { Kind }
+import ./scene/sights
 import ./scene/townscape
 import ./rules/commuter { Status, status_of }
 import ./rules/helpers { site }
@@ -251,7 +252,7 @@ fn hurry(tab: BrowserTab, time: Duration) {
 
 fn brightness(color: TestColor) -> Int { Int(color.r) + Int(color.g) + Int(color.b) }
 
-test "at night the fields are dark, and the street lamps and houses are lit" {
+test "at night the fields are dark, and the lamps, bonfires and houses are lit" {
   set_time_limit(3m)
   tab = open_city()
   field = terrain.to_map(vec2(1400, -610))
@@ -260,6 +261,7 @@ test "at night the fields are dark, and the street lamps and houses are lit" {
   paint(tab)
   expect brightness(color_of(tab, field)) < 200
   expect color_of(tab, corners[2 * 61 + 12].at).r > 150
+  expect sights.bonfires.all(at => color_of(tab, at + 8).r > 200)
 
   houses = townscape.all().filter(prop => prop.kind == :house)[..100].map(it => it.outline.center)
   expect houses.count(at => color_of(tab, at).r > 150) > 60

@@ -16,6 +16,7 @@ import ./paving
 import ./people { Throng }
 import ./props { Prop }
 import ./shapes { Shape }
+import ./sights
 import ./townscape
 import ./trails
 import ./water { Current }
@@ -115,6 +116,7 @@ fn Scene.draw_above_ground(
   people.draw(edit pass, throng.on_streets, light)
   shapes.draw(edit pass, gpu.Buffer.of(fixtures.footpaths(built, throng.footpaths_in_use)), light)
   people.draw(edit pass, throng.on_footpaths, light)
+  shapes.draw(edit pass, gpu.Buffer.of(sights.all(light)), light)
 
   marks =
     fixtures.signals(world.summer, light) + cues.all(world) + fireworks.sparks(world.party_seconds)
@@ -123,6 +125,7 @@ fn Scene.draw_above_ground(
 
 fn Scene.draw_lamplight(self, edit pass: RenderPass, world: World, throng: Throng, light: Light) {
   glows = lamps.lit_windows(@buildings, world.summer.evening.people)
+    + sights.firelight(light)
     + lamps.on_works(world.summer.works)
     + throng.in_water.map(swimmer => shapes.glow(swimmer.at, 26, swimmer.bag.with_alpha(0.5)))
   shapes.draw(edit pass, @street_lamps, light, blend: :add)
