@@ -6,6 +6,7 @@
 html, body { height: 100%; overflow: hidden; background: var(--ink); }
 main { user-select: none; font-variant-numeric: tabular-nums; }
 canvas { position: fixed; inset: 0; width: 100%; height: 100%; touch-action: none; cursor: crosshair; }
+canvas:focus-visible { outline: 2px solid var(--ink); outline-offset: -2px; }
 
 .panel {
   padding: 0.6rem 0.9rem;
@@ -22,7 +23,7 @@ canvas { position: fixed; inset: 0; width: 100%; height: 100%; touch-action: non
 
 .top { position: fixed; inset: 0.6rem 0.6rem auto; display: flex; justify-content: space-between; align-items: start; gap: 0.4rem; pointer-events: none; }
 .headcount header { display: flex; justify-content: space-between; align-items: baseline; gap: 1rem; }
-.headcount time { font-size: 0.85rem; color: var(--faint); }
+.headcount time { white-space: nowrap; font-size: 0.85rem; color: var(--faint); }
 .shares { display: flex; height: 5px; margin: 0.4rem 0; border-radius: 3px; overflow: hidden; }
 .shares > div { background: var(--tone); }
 .walking { --tone: var(--paper); }
@@ -63,3 +64,11 @@ canvas { position: fixed; inset: 0; width: 100%; height: 100%; touch-action: non
 .biography { width: 16rem; }
 .biography p { margin: 0.1rem 0 0; font-size: 0.85rem; color: var(--tone); }
 .zoom { position: fixed; right: 0.1rem; bottom: 2.8rem; width: 10rem; height: 0; }
+
+@media (max-width: 640px), (max-height: 480px) {
+  .top .panel { padding: 0.35rem 0.6rem; }
+  .top h1, .top h2, .panel dd { font-size: 0.85rem; }
+  .headcount header, .panel dl { gap: 0.6rem; }
+  .headcount time, .panel dt, .score p, .hint { font-size: 0.7rem; }
+  .district, .zoom { display: none; }
+}

@@ -8,8 +8,8 @@ import extra/zoomable/buttons
 import widgets/toasts
 import widgets/tooltips
 import ./camera
-import ./page/biography { Biography }
 import ./city/districts { District }
+import ./page/biography { Biography }
 import ./page/scoreboard { DistrictLabel, Headcount, Score, Verdict }
 import ./page/state
 import ./page/toolbar { Toolbar }

@@ -1,20 +1,19 @@
 import shading { Vec2 }
 import test_tabs { BrowserTab, TestColor, becomes_true, css, open_blank_tab, open_tab, wait }
 import ./camera { Camera }
-import ./city/streets { corners }
 import ./city/districts { District }
+import ./city/streets { corners }
 import ./city/terrain
+import ./rules/commuter { Status, status_of }
+import ./rules/helpers { site }
+import ./rules/river { Channel, Column, Lane, Spot }
 import ./rules/summer { Summer }
+import ./scene/fixtures
 import ./scene/poses
-import ./scene/trails
 import ./scene/props { Kind }
 import ./scene/sights
 import ./scene/townscape
-import ./rules/commuter { Status, status_of }
-import ./rules/helpers { site }
-import ./scene/fixtures
-import ./rules/river { Channel, Column, Lane, Spot }
-
+import ./scene/trails
 import ./world { World }
 
 with test_tabs
@@ -333,4 +332,23 @@ test "following someone zooms in on them, and tells how they're getting on" {
   )
   tab.press("escape")
   expect not tab.is_visible(css(".biography"))
+}
+
+test "on a phone the river runs down the screen, and the toolbar fits" {
+  set_time_limit(3m)
+  tab = open_city()
+  tab.resize(390, 800)
+  paint(tab)
+  var upright = Camera()
+  upright.resize(vec2(390, 800))
+  [source, beach] = [water_at(2, 6), terrain.to_map(vec2(terrain.beach_along + 82, 0))].map(
+    place => {
+      pixel = upright.to_window(place).to_f64()
+      tab.color_at(css("canvas"), pixel.x, pixel.y)
+    }
+  ) else panic("there are two places")
+
+  expect is_water(source) and beach.r > 220 and beach.g > 200
+  toolbar_box = tab.bounding_box(css(".toolbar"))
+  expect toolbar_box.x + toolbar_box.width <= 390.0
 }

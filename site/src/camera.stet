@@ -3,11 +3,11 @@
 import shading { Camera2d, Vec2, clamp, vec2 }
 
 const city_center = vec2(1010, 0)
-const city_size = vec2(2040, 1300)
+const city_size = vec2(2040, 1275)
 const chase_zoom: F32 = 3
 pub const closest_zoom: F32 = 6
 
-// `window` is in the page's pixels. At a zoom of 1, the river's whole length is in sight.
+// `window` is in the page's pixels. At a zoom of 1, the whole city is in sight.
 pub type Camera {
   pub readonly window: Vec2 = vec2(960, 600),
   pub readonly zoom: F32 = 1,
@@ -24,7 +24,10 @@ pub fn Camera.turn(self, v: Vec2) -> Vec2 {
 }
 
 // How many of the page's pixels one unit of the map takes.
-pub fn Camera.scale(self) -> F32 { @zoom * @turn(@window).x / city_size.x }
+pub fn Camera.scale(self) -> F32 {
+  fit = @turn(@window) / city_size
+  @zoom * min(fit.x, fit.y)
+}
 
 pub fn Camera.to_map(self, pixel: Vec2) -> Vec2 { @center + @turn(pixel - @window / 2) / @scale() }
 

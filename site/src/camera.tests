@@ -18,6 +18,6 @@ test "the city can't be dragged or zoomed out of sight" {
 
 test "in a tall window the river runs down the screen" {
   var camera = Camera()
-  camera.resize(vec2(400, 816))
-  expect (camera.to_window(city_center + vec2(500, 0)) - vec2(200, 608)).length() < 0.01
+  camera.resize(vec2(510, 900))
+  expect (camera.to_window(city_center + vec2(500, 0)) - vec2(255, 650)).length() < 0.01
 }

@@ -30,7 +30,7 @@ pub view Score() {
 
   <section class="panel score">
     <dl>
-      <div><dt>"average trip"</dt><dd>{average_of(@tally)}</dd></div>
+      <div><dt>"average so far"</dt><dd>{average_of(@tally)}</dd></div>
       <div class="sent-on"><dt>"sent on"</dt><dd>{@tally.sent_on.with_commas()}</dd></div>
     </dl>
     <p>

@@ -59,7 +59,10 @@ fn Reach.color_at(self, at: Vec2, light: Light) -> Rgba {
   ticks = F32(Pace.fast.ticks)
   froth =
     max(smoothstep(1, 0, @front - columns), smoothstep(radius - 2, radius, abs(local.y)) * 0.3)
-  color = water.running_color(ticks, columns * ticks, 0.5 + local.y / radius / 2.1, light)
+
+  // At each mouth it takes on the color of the slow water by the bank.
+  look = shading.mix(ticks, F32(Pace.slow.ticks), smoothstep(-90, 0, river_depth) * 0.7 + 0.3)
+  color = water.running_color(look, columns * ticks, 0.5 + local.y / radius / 2.1, light)
   color.mix(water.foam, froth).with_alpha(light.cover(distance) * smoothstep(6, 1, river_depth))
 }
 

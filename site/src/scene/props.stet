@@ -41,12 +41,7 @@ pub fn draw_shadows(edit pass: RenderPass, props: gpu.Buffer<Prop>, light: Light
       prop.outline.half.length() + 2,
     ),
     (pixel, prop) => {
-      (at, sweep) = (pixel.position_2d(), cast * prop.height)
-      var distance: F32 = 999
-      for k in 0..=6 {
-        distance = min(distance, prop.outline.distance(at - sweep * (F32(k) / 6)))
-      }
-
+      distance = prop.outline.swept_distance(pixel.position_2d(), cast * prop.height)
       white.opaque() * saturate(0.5 - distance / (1.5 + light.pixel))
     },
   )

@@ -21,6 +21,16 @@ pub fn Outline.distance(self, at: Vec2) -> F32 {
   beyond.max(Vec2.zero()).length() + min(max(beyond.x, beyond.y), 0) - @rounding
 }
 
+// The distance to all that the outline covers as it slides by `sweep`. That's a larger box, with
+// two corners cut off by the band that it slides along.
+pub fn Outline.swept_distance(self, at: Vec2, sweep: Vec2) -> F32 {
+  slide = @local(@center + sweep)
+  around = Outline { ..self, center: @center + sweep / 2, half: @half + slide.abs() / 2 }
+  aside = slide.normalize_or_zero().perpendicular()
+  band = (@half - @rounding).dot(aside.abs()) + @rounding
+  max(around.distance(at), @local(at).dot(aside).abs() - band)
+}
+
 pub fn Outline.quad(self, margin: F32) -> Quad {
   reach = @half + margin
   Quad { center: @center, across: @axis * reach.x, down: @axis.perpendicular() * reach.y }

@@ -27,7 +27,7 @@ pub fn all() -> List<Prop> {
     planner.line_block(id, 1)
   }
 
-  for _ in 0..9000 { planner.plant_tree() }
+  for _ in 0..11_000 { planner.plant_tree() }
   planner.placed
 }
 
@@ -91,9 +91,9 @@ fn minster() -> List<Prop> {
 fn is_wooded(at: Vec2) -> Bool { noise(at * 0.009 + 4) > 0.78 }
 
 fn Planner.plant_tree(edit self) {
-  chart = vec2(@roll() * (terrain.beach_along + 20) - 60, @roll() * 1600 - 800)
+  chart = vec2(@roll() * (terrain.beach_along + 460) - 500, @roll() * 1600 - 800)
   center = terrain.to_map(chart)
-  is_in_town = chart.y.abs() < terrain.town_edge(chart.x) + 50
+  is_in_town = chart.x > -50 and chart.y.abs() < terrain.town_edge(chart.x) + 50
   if not is_wooded(center) and @roll() > (if is_in_town { 0.6 } else { 0.04 }) { return }
 
   quirk = @roll()

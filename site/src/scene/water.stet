@@ -61,5 +61,7 @@ pub fn sea_color(at: Vec2, depth: F32, light: Light) -> Rgb {
   glints = noise(vec2(at.x * 0.3, at.y * 0.07) + light.ticks * 0.006)
     * noise(at * 0.11 - light.ticks * 0.005)
   color = slack_water.mix(open_sea, smoothstep(-20, 120, depth + swell * 24))
-  color.mix(foam, breaker * smoothstep(42, 0, depth) * 0.4 + smoothstep(0.58, 0.8, glints) * 0.3)
+  color
+    .mix(slack_water * 1.4, smoothstep(0.45, 0.8, glints) * 0.45)
+    .mix(foam, breaker * smoothstep(42, 0, depth) * 0.4)
 }
