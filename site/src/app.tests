@@ -139,7 +139,7 @@ test "latecomers trail ribbons all the way from the steps that they missed" {
   var redness = List<Int>()
   for id, person in same_world.summer.evening.people {
     if person.stage is :afloat(_)
-        and person.first_sent_on_at is some(at)
+        and person.sent_on_at.first() is some(at)
         and at + 5 < person.trail.size {
       // A ribbon is thinner than a pixel here, and may straddle two rows of them.
       place = trails.bend_of(person, id, at + 1).at(0.5)
@@ -271,7 +271,7 @@ test "the evening ends with its figures and fireworks, and the next begins with 
   var same = Summer()
   while not same.evening.is_over() { same.tick() }
   trips = District.all.map(it => same.evening.people.filter(person => person.district() == it))
-  sent_on = same.evening.people.count(person => person.times_sent_on > 0)
+  sent_on = same.evening.people.count(person => person.times_sent_on() > 0)
   score = average_minutes(same.evening.people)
 
   tab = open_city()
@@ -315,7 +315,7 @@ test "following someone zooms in on them, and tells how they're getting on" {
   same_world = World()
   people = same_world.summer.evening.people
   id = List.filled_by(people.size, k => k).first_where(k => {
-    people[k].stage is :afloat(_) and people[k].times_sent_on == 1 and is_alone(same_world, k)
+    people[k].stage is :afloat(_) and people[k].times_sent_on() == 1 and is_alone(same_world, k)
   }) else panic("no latecomer is clear of the crowd")
 
   tab.click("Follow")

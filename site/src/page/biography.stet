@@ -21,9 +21,9 @@ pub view Biography(id: Size) {
   <section class="panel biography">
     <h2>"{name_of(id)}, {person.district().title}"</h2>
     <p>{story(person, evening.guide)}</p>
-    if person.times_sent_on > 0 {
+    if person.times_sent_on() > 0 {
       <p class="sent-on">
-        "Sent on from {person.times_sent_on.with_noun("flight", "flights")} of steps."
+        "Sent on from {person.times_sent_on().with_noun("flight", "flights")} of steps."
       </p>
     }
   </section>

@@ -44,11 +44,12 @@ pub data Commuter {
   since: Int = 0,
   until: Int,
   trail: List<Spot> = [],
-  times_sent_on: Int = 0,
-  first_sent_on_at: Size? = none,  // This counts strokes along the trail.
+  sent_on_at: List<Size> = [],  // These count strokes along the trail.
 }
 
 pub fn Commuter.district(self) -> districts.District { districts.addresses[@habits.home].district }
+
+pub fn Commuter.times_sent_on(self) -> Size { @sent_on_at.size }
 
 pub spec fn has_way_out(stage: Stage, guide: Guide) -> Bool {
   if stage is :afloat(swim) {
@@ -143,8 +144,8 @@ fn Commuter.swim_on(edit self, now: Int, swim: Swim, guide: Guide, edit lines: Q
   } else if lines.join(way.course.exit, now) is some(wait) {
     @begin(:queueing(way.course.exit, way.corner), now, wait)
   } else {
-    @times_sent_on += 1
-    @first_sent_on_at = @first_sent_on_at else @trail.size
+    // Someone who thinks again just after being sent on may try the same steps twice.
+    if not @sent_on_at.has(@trail.size) { @sent_on_at.push(@trail.size) }
     @stage =
       :afloat(Swim { ..swim, landing: guide.choose(swim.spot, @habits.home, must_pass: true) })
   }

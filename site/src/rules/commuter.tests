@@ -20,7 +20,7 @@ test "a commuter walks to the slipway, swims to the best steps and walks home" {
   guide = Guide([site(18, 0), site(26, 0)], [], [])
   person = commute(guide, Queues())
   expect person.trail.map(spot => spot.lane) == [0, 1, 2, 3, 3, 3, 3, 3, 3, 3, 3, 3, 2, 1, 0]
-  expect person.trail.last() == site(18, 0).spot and person.times_sent_on == 0
+  expect person.trail.last() == site(18, 0).spot and person.times_sent_on() == 0
 
   // The trip takes just as long as the guide said, after the walk down and the wade in.
   walk_down = walking.Network([]).signposts_to(4).ticks_from(2)
@@ -32,9 +32,27 @@ test "crowded steps send a latecomer on to the next, and in the end to the beach
   var lines = Queues()
   _ = lines.join(:steps(site(18, 0).spot), 9000)
   once = commute(guide, lines)
-  expect once.trail.last() == site(26, 0).spot and once.times_sent_on == 1
+  expect once.trail.last() == site(26, 0).spot and once.times_sent_on() == 1
 
   _ = lines.join(:steps(site(26, 0).spot), 9000)
   twice = commute(guide, lines)
-  expect twice.trail.last()?.column == river.beach_column and twice.times_sent_on == 2
+  expect twice.trail.last()?.column == river.beach_column and twice.times_sent_on() == 2
+}
+
+test "building something just as a swimmer is sent on doesn't count them twice" {
+  steps = site(18, 0)
+  guide = Guide([steps], [], [])
+  var lines = Queues()
+  _ = lines.join(:steps(steps.spot), 9000)
+  var person = Commuter {
+    ..commute(guide, Queues()),
+    stage: :afloat(Swim { spot: steps.spot, landing: 1 }),
+  }
+
+  for now in 0..2 {
+    person.move_on(now, guide, walking.Network([]).signposts_to(0), edit lines)
+    person.think_again(guide)
+  }
+
+  expect person.times_sent_on() == 1
 }

@@ -107,7 +107,7 @@ pub fn Evening.tally(self, district: districts.District? = none) -> Tally {
   for person in @people {
     if district is some(only) and person.district() != only { continue }
     tally.people += 1
-    if person.times_sent_on > 0 { tally.sent_on += 1 }
+    if person.times_sent_on() > 0 { tally.sent_on += 1 }
     if person.stage is :home {
       tally.home += 1
       tally.trip_ticks += person.since - person.habits.leaves_at

@@ -12,7 +12,7 @@ test "with nothing built, the beach takes everyone, and they all get home" {
   expect evening.census() == Census { walking: population, swimming: 0, home: 0 }
   evening.run(25_000)
   expect evening.is_over() and evening.census().home == population
-  expect evening.people.all(person => last_column(person) == 60 and person.times_sent_on == 0)
+  expect evening.people.all(person => last_column(person) == 60 and person.times_sent_on() == 0)
 }
 
 test "one flight of steps for the whole city sends many on" {
@@ -20,7 +20,7 @@ test "one flight of steps for the whole city sends many on" {
   evening.run(25_000)
   expect evening.is_over()
   expect 200 < evening.people.count(person => last_column(person) == 26) < 400
-  expect evening.people.count(person => person.times_sent_on == 1) > 500
+  expect evening.people.count(person => person.times_sent_on() == 1) > 500
 }
 
 test "shutting a channel and taking its steps away strands nobody who's in it" {

@@ -9,7 +9,7 @@ test "a swimmer who isn't sent on swims just the way that was foreseen" {
   var checked = 0
   for id, person in summer.evening.people {
     Itinerary { swim, walk } = plans[id]
-    if swim.is_empty() or person.times_sent_on > 0 { continue }
+    if swim.is_empty() or person.times_sent_on() > 0 { continue }
     expect person.trail[person.trail.size - swim.size..] == swim
     expect walk.last() == districts.addresses[person.habits.home].corner
     checked += 1

@@ -63,7 +63,7 @@ fn Throng.add_ribbon(edit self, person: Commuter, id: Int, progress: F32) {
   }
 
   color = (bag_color(person) * 0.8).with_alpha(
-    strength * (if person.times_sent_on > 0 { 0.6 } else { 0.5 })
+    strength * (if person.times_sent_on() > 0 { 0.6 } else { 0.5 })
   )
   trails.add_ribbon(edit @ribbons, person, id, F32(person.trail.size) - to_go, color)
 }

@@ -51,7 +51,7 @@ pub data Piece { bend: Bend, color: Rgba, tail: F32, head: F32 }
 
 // `head` is how many strokes the person has swum.
 pub fn add_ribbon(edit pieces: List<Piece>, person: Commuter, id: Int, head: F32, color: Rgba) {
-  missed_at = if person.first_sent_on_at is some(stroke) { F32(stroke) } else { head }
+  missed_at = if person.sent_on_at.first() is some(stroke) { F32(stroke) } else { head }
   tail = max(missed_at - usual_length, head - greatest_length)
   for stroke in max(tail, 1).to_int_clamped()..person.trail.size {
     start = F32(stroke)
