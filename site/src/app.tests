@@ -9,6 +9,7 @@ import ./rules/helpers { site }
 import ./rules/river { Channel, Column, Lane, Spot }
 import ./rules/summer { Summer }
 import ./scene/fixtures
+import ./scene/light { Light }
 import ./scene/poses
 import ./scene/props { Kind }
 import ./scene/sights
@@ -351,4 +352,27 @@ test "on a phone the river runs down the screen, and the toolbar fits" {
   expect is_water(source) and beach.r > 220 and beach.g > 200
   toolbar_box = tab.bounding_box(css(".toolbar"))
   expect toolbar_box.x + toolbar_box.width <= 390.0
+}
+
+test "pointing at a bank dots the water from which steps there could be reached" {
+  set_time_limit(3m)
+  tab = open_city()
+  (in_time, too_late) = (water_at(53, 3), water_at(53, 4))
+  expect is_water(color_of(tab, in_time))
+  point_to(tab, site(56, 0).waterline())
+  paint(tab)
+  expect color_of(tab, in_time).r > 150 and is_water(color_of(tab, too_late))
+}
+
+test "there are sails on the sea and parasols on the sand" {
+  set_time_limit(3m)
+  (tab, same_world) = (open_city(), World())
+  solid = sights.all(Light(same_world.now(), same_world.dusk, 2, 1))
+    .filter(shape => shape.color.a == 1 and 1750 < shape.outline.center.x < 2020)
+    .map(shape => shape.outline)
+  sails = solid.filter(it => it.rounding == 1.7).map(it => color_of(tab, it.center))
+  expect sails.size > 0 and sails.all(color => color.r > 150)
+
+  parasols = solid.filter(it => it.rounding == 7).map(it => color_of(tab, it.center + 3))
+  expect parasols.size == 13 and parasols.count(color => color.g < 205) >= 4
 }

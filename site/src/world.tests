@@ -15,3 +15,15 @@ test "a shut channel drains only when its last swimmer has left" {
   world.watch(20)
   expect world.levels == [0, 0, 0, 0]
 }
+
+test "the stragglers are hurried home, and daylight comes back for the next evening" {
+  var world = World()
+  while not world.summer.evening.has_only_stragglers() { world.watch(1) }
+  before = world.now()
+  world.watch(1)
+  expect (world.now() - before - 240).abs() < 0.1 and world.dusk == 1
+
+  while world.summer.scores.is_empty() { world.watch(1) }
+  world.watch(5)
+  expect world.dusk < 0.05 and world.party_seconds == 0
+}
