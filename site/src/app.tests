@@ -12,6 +12,7 @@ import ./scene/fixtures
 import ./scene/light { Light }
 import ./scene/poses
 import ./scene/props { Kind }
+import ./scene/shapes
 import ./scene/sights
 import ./scene/townscape
 import ./scene/trails
@@ -331,6 +332,9 @@ test "following someone zooms in on them, and tells how they're getting on" {
     tab.color_at(css("canvas"), F64(width / 2 + 2), F64(height / 2)),
     people[id].district().color,
   )
+  ring =
+    List.filled_by(3, k => tab.color_at(css("canvas"), F64(width / 2), F64(height / 2 + 15 + k)))
+  expect ring.any(color => brightness(color) > 700)
   tab.press("escape")
   expect not tab.is_visible(css(".biography"))
 }
@@ -375,4 +379,26 @@ test "there are sails on the sea and parasols on the sand" {
 
   parasols = solid.filter(it => it.rounding == 7).map(it => color_of(tab, it.center + 3))
   expect parasols.size == 13 and parasols.count(color => color.g < 205) >= 4
+}
+
+test "people are seen to swim down an opened channel, and to walk along a new footpath" {
+  set_time_limit(3m)
+  tab = open_city()
+  leat = Channel.dyers_leat.lane()
+  (from, to) = (corners[site(30, 13).corner].at, corners[7 * 61 + 21].at)
+  tab.press("2")
+  click_on(tab, water_at(28, leat))
+  tab.press("1")
+  click_on(tab, site(28, leat).waterline())
+  tab.press("3")
+  click_on(tab, from)
+  click_on(tab, to)
+  hurry(tab, 6s)
+  paint(tab)
+
+  // Both lead to the Dyers' Quarter, whose bags are violet.
+  for (start, end) in [(from, to), (water_at(22, leat), water_at(26, leat))] {
+    expect shapes.beads(start, end, 2)
+      .any(at => is_like(color_of(tab, at), District.dyers_quarter.color))
+  }
 }
