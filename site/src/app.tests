@@ -135,22 +135,30 @@ test "swimmers and walkers show where they are, with bags of their district's co
   }
 }
 
+fn people_near(world: World, place: Vec2) -> Int {
+  List
+    .filled_by(3000, id => world.place_of(id))
+    .count(it => it is some(at) and (at - place).length() < 12)
+}
+
 test "latecomers trail ribbons all the way from the steps that they missed" {
   set_time_limit(3m)
   (tab, same_world) = (open_city(), World())
-  var redness = List<Int>()
+  var far_behind = List<Vec2>()
   for id, person in same_world.summer.evening.people {
-    if person.stage is :afloat(_)
-        and person.sent_on_at.first() is some(at)
-        and at + 5 < person.trail.size {
-      // A ribbon is thinner than a pixel here, and may straddle two rows of them.
-      place = trails.bend_of(person, id, at + 1).at(0.5)
-      redness.push(max(color_of(tab, place - vec2(0, 1)).r, color_of(tab, place + vec2(0, 1)).r))
+    if person.stage is not :afloat(_) { continue }
+    missed = person.sent_on_at.first() else continue
+    for stroke in missed..person.trail.size - 5 {
+      far_behind.push(trails.bend_of(person, id, stroke).at(0.5))
     }
   }
 
-  // Bare water has hardly any red in it.
-  expect redness.size > 10 and redness.filter(red => red <= 90) == []
+  // Bare water has hardly any red in it. A ribbon may straddle two rows of pixels.
+  clear_of_bags = far_behind.filter(place => people_near(same_world, place) == 0)
+  expect clear_of_bags.size > 10
+  for place in clear_of_bags {
+    expect max(color_of(tab, place - vec2(0, 1)).r, color_of(tab, place + vec2(0, 1)).r) > 90
+  }
 }
 
 fn counts(tab: BrowserTab) -> List<Int> {
@@ -303,11 +311,7 @@ fn average_minutes(people: [commuter.Commuter]) -> Int {
 }
 
 fn is_alone(world: World, id: Size) -> Bool {
-  here = world.place_of(id) else return false
-  List
-      .filled_by(3000, k => world.place_of(k))
-      .count(it => it is some(at) and (at - here).length() < 12)
-    == 1
+  world.place_of(id) is some(here) and people_near(world, here) == 1
 }
 
 test "following someone zooms in on them, and tells how they're getting on" {
