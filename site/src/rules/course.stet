@@ -47,7 +47,6 @@ pub fn Course.new(exit: Exit, open: [Channel]) -> Course {
 
   var rows = List.filled(beach_column + 1, out_of_reach())
   for column in reverse 0..=beach_column {
-    invariant rows.size == beach_column + 1
     invariant every spot: Spot {
       if spot.column > column { is_settled(rows, exit, open, spot) }
     }
@@ -89,6 +88,7 @@ pub fn Course.stroke_from(self, spot: Spot, favorite: Lane) -> Spot {
   claim result.column == spot.column + 1 and @is_on_course(spot, result.lane)
 
   lanes = every_lane.filter(lane => @is_on_course(spot, lane))
+  prove not lanes.is_empty()  // So the panic below can't happen.
   spot.next(lanes.min_by(lane => (lane - favorite).abs()) else panic("a settled spot has a stroke"))
 }
 
@@ -124,6 +124,7 @@ pub proof fn beach_is_in_reach(course: Course, from: Spot) {
   claim course.ticks_from(from) is not none
   decreases beach_column - from.column
 
+  // Just drifting gets there, a column at a time.
   if from.column < beach_column {
     river.has_no_dead_end(from, course.open)
     beach_is_in_reach(course, from.next(river.drift(from)))

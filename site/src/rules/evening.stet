@@ -38,11 +38,6 @@ pub fn Evening.tick(edit self) {
 
   @now += 1
   for k in 0..population {
-    invariant @people.size == population
-    invariant every j in 0..population { has_way_out(@people[j].stage, @guide) }
-    invariant every j in 0..k { has_had_turn((old @people)[j], @people[j], @now, @guide) }
-    invariant every j in k..population { @people[j] == (old @people)[j] }
-
     if @people[k].until > @now or @people[k].stage is :home { continue }
     edit person = @people[k]
     person.move_on(@now, @guide, @to_slipways[person.habits.slipway], edit @queues)

@@ -65,7 +65,9 @@ pub fn Guide.choose(self, from: Spot, home: AddressId, must_pass: Bool = false) 
   require from.is_water() and not (must_pass and from.column == river.beach_column)
   claim @is_soonest(result, from, home, must_pass)
 
+  // There's always something to choose, so the panic below can't happen.
   proof course.beach_is_in_reach(@landings[0].course, from)
+  prove @can_reach(from, 0)
   var best = 0
   var least = @ticks_home(from, 0, home) else panic("the beach is always in reach")
   for landing in 1..@landings.size {
