@@ -35,7 +35,9 @@ pub fn draw(edit pass: RenderPass, levels: [F32], light: Light) {
 
 fn reaches_of(channel: Channel, level: F32, is_wall: Bool) -> List<Reach> {
   points = terrain.channel_line(channel)
-  front = level * F32(channel.last - channel.first + 1)
+
+  // The froth at the front starts and ends out of sight, beyond the channel's mouths.
+  front = shading.mix(-1, F32(channel.last - channel.first + 2), level)
   List.filled_by(points.size - 1, k => {
     outline = shapes.capsule(points[k], points[k + 1], radius)
     Reach { outline, start: F32(k) / F32(points_per_column), front, is_wall }
