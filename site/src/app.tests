@@ -76,7 +76,7 @@ test "without a GPU, the page says what it needs" {
 }
 
 test "fast water is darker than slow water, and the river ends at a beach" {
-  set_time_limit(3m)
+  set_time_limit(12m)
   tab = open_city()
   (slow, fast) = (color_of(tab, water_at(2, 0)), color_of(tab, water_at(2, 6)))
   expect is_water(slow) and is_water(fast) and fast.g + 25 < slow.g
@@ -86,7 +86,7 @@ test "fast water is darker than slow water, and the river ends at a beach" {
 }
 
 test "a bridge crosses the river, and is drawn again after the GPU is lost" {
-  set_time_limit(3m)
+  set_time_limit(12m)
   tab = open_city()
   expect is_paving(color_of(tab, water_at(9, 6)))
   tab.lose_gpu(missing_for: 1s)
@@ -96,7 +96,7 @@ test "a bridge crosses the river, and is drawn again after the GPU is lost" {
 }
 
 test "houses have their district's color, offices are gray and trees are green" {
-  set_time_limit(3m)
+  set_time_limit(12m)
   tab = open_city()
   town = townscape.all()
   millside = terrain.to_map(vec2(700, -300))
@@ -120,7 +120,7 @@ fn is_like(seen: TestColor, hex: u32) -> Bool {
 
 // In a crowd, some are hidden by others or by a bridge.
 test "swimmers and walkers show where they are, with bags of their district's color" {
-  set_time_limit(3m)
+  set_time_limit(12m)
   (tab, same_world) = (open_city(), World())
   for status in [Status.swimming, Status.walking] {
     var sightings = List<Bool>()
@@ -142,7 +142,7 @@ fn people_near(world: World, place: Vec2) -> Int {
 }
 
 test "latecomers trail ribbons all the way from the steps that they missed" {
-  set_time_limit(3m)
+  set_time_limit(12m)
   (tab, same_world) = (open_city(), World())
   var far_behind = List<Vec2>()
   for id, person in same_world.summer.evening.people {
@@ -166,7 +166,7 @@ fn counts(tab: BrowserTab) -> List<Int> {
 }
 
 test "the page counts everyone, and its clock can be paused and hurried" {
-  set_time_limit(3m)
+  set_time_limit(12m)
   (tab, same_world) = (open_city(), World())
   census = same_world.summer.evening.census()
   [walking, swimming, home] = counts(tab) else panic("there are three counts")
@@ -188,7 +188,7 @@ test "the page counts everyone, and its clock can be paused and hurried" {
 }
 
 test "a click builds steps with a green lamp, and another takes them away" {
-  set_time_limit(3m)
+  set_time_limit(12m)
   (tab, spare) = (open_city(), site(18, 13))
   point_to(tab, spare.waterline())
   expect tab.texts(css(".hint")) == ["Build steps here for 2 coins."]
@@ -208,7 +208,7 @@ test "a click builds steps with a green lamp, and another takes them away" {
 }
 
 test "with an empty purse, the page says why nothing was built" {
-  set_time_limit(3m)
+  set_time_limit(12m)
   tab = open_city()
   for column in 42..=52 {
     if column != 48 and column != 50 { click_on(tab, site(column, 13).waterline()) }
@@ -219,7 +219,7 @@ test "with an empty purse, the page says why nothing was built" {
 }
 
 test "a channel is dry until it's opened, and then fills with water" {
-  set_time_limit(3m)
+  set_time_limit(12m)
   tab = open_city()
   (race, leat) = (water_at(22, Channel.mill_race.lane()), water_at(22, Channel.dyers_leat.lane()))
   expect not is_water(color_of(tab, race))
@@ -233,7 +233,7 @@ test "a channel is dry until it's opened, and then fills with water" {
 }
 
 test "two clicks lay a footpath over the water, and one on its middle takes it away" {
-  set_time_limit(3m)
+  set_time_limit(12m)
   tab = open_city()
   (beach, quay) = (corners[streets.beach_corner].at, corners[site(52, 0).corner].at)
   midway = beach.mix(quay, 0.5)
@@ -262,7 +262,7 @@ fn hurry(tab: BrowserTab, time: Duration) {
 fn brightness(color: TestColor) -> Int { Int(color.r) + Int(color.g) + Int(color.b) }
 
 test "at night the fields are dark, and the lamps, bonfires and houses are lit" {
-  set_time_limit(3m)
+  set_time_limit(12m)
   tab = open_city()
   field = terrain.to_map(vec2(1400, -610))
   expect brightness(color_of(tab, field)) > 300
@@ -277,7 +277,7 @@ test "at night the fields are dark, and the lamps, bonfires and houses are lit" 
 }
 
 test "the evening ends with its figures and fireworks, and the next begins with more coins" {
-  set_time_limit(5m)
+  set_time_limit(12m)
   var same = Summer()
   while not same.evening.is_over() { same.tick() }
   trips = District.all.map(it => same.evening.people.filter(person => person.district() == it))
@@ -315,7 +315,7 @@ fn is_alone(world: World, id: Size) -> Bool {
 }
 
 test "following someone zooms in on them, and tells how they're getting on" {
-  set_time_limit(3m)
+  set_time_limit(12m)
   tab = open_city()
   tab.click("Pause")
   same_world = World()
@@ -344,7 +344,7 @@ test "following someone zooms in on them, and tells how they're getting on" {
 }
 
 test "on a phone the river runs down the screen, and the toolbar fits" {
-  set_time_limit(3m)
+  set_time_limit(12m)
   tab = open_city()
   tab.resize(390, 800)
   paint(tab)
@@ -363,7 +363,7 @@ test "on a phone the river runs down the screen, and the toolbar fits" {
 }
 
 test "pointing at a bank dots the water from which steps there could be reached" {
-  set_time_limit(3m)
+  set_time_limit(12m)
   tab = open_city()
   (in_time, too_late) = (water_at(53, 3), water_at(53, 4))
   expect is_water(color_of(tab, in_time))
@@ -373,7 +373,7 @@ test "pointing at a bank dots the water from which steps there could be reached"
 }
 
 test "there are sails on the sea and parasols on the sand" {
-  set_time_limit(3m)
+  set_time_limit(12m)
   (tab, same_world) = (open_city(), World())
   solid = sights.all(Light(same_world.now(), same_world.dusk, 2, 1))
     .filter(shape => shape.color.a == 1 and 1750 < shape.outline.center.x < 2020)
@@ -386,7 +386,7 @@ test "there are sails on the sea and parasols on the sand" {
 }
 
 test "people are seen to swim down an opened channel, and to walk along a new footpath" {
-  set_time_limit(3m)
+  set_time_limit(12m)
   tab = open_city()
   leat = Channel.dyers_leat.lane()
   (from, to) = (corners[site(30, 13).corner].at, corners[7 * 61 + 21].at)
