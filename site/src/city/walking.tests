@@ -45,3 +45,26 @@ test "a footpath has to gain ground upstream, and can't be too long" {
   expect Footpath.between(20, 40) fails :too_long
   expect Footpath.between(20, 25) == Footpath.between(25, 20)
 }
+
+// A footpath can only shorten a walk, so no search can fail its check on `longest_walk`.
+test "the streets alone lead from every corner to every other" {
+  network = Network([])
+  for goal in streets.corner_ids {
+    expect network.signposts_to(goal).ticks.all(walk => walk <= longest_walk)
+  }
+}
+
+// This takes its legs from the map, and not from a Network.
+test "each street is walked both ways, and a footpath one way at about three times the speed" {
+  path = Footpath.between(48, 56)
+  legs = Network([path]).legs_into.flat_map(into => into)
+  expect legs.size == 2 * streets.all.size + 1
+  for street in streets.all {
+    ticks = ((street.end() - street.start()).length() * 4.4).to_int_clamped(1, 9999)
+    expect legs.has(Leg { from: street.from, to: street.to, ticks, is_footpath: false })
+    expect legs.has(Leg { from: street.to, to: street.from, ticks, is_footpath: false })
+  }
+
+  [leg] = legs.filter(it => it.is_footpath) else panic("there's one footpath")
+  expect (leg.from, leg.to) == (56, 48) and (leg.ticks - path.length * 14 / 10).abs() <= 2
+}
