@@ -22,6 +22,9 @@ pub type Evening {
   claim every person in @people { has_way_out(person.stage, @guide) }
 
 pub fn Evening.new(take guide: Guide) -> Evening {
+  claim identical(result.guide, guide) and result.now == 0
+  claim every person in result.people { person.stage == :leaving_work }
+
   people = List.filled_by(population, person => {
     habits = crowd.habits_of(person)
     Commuter { habits, until: habits.leaves_at }
@@ -50,6 +53,7 @@ spec fn has_had_turn(before: Commuter, after: Commuter, now: Int, guide: Guide) 
 
 // Changes the exits, channels and footpaths. Nobody moves, and every swimmer chooses again.
 pub fn Evening.follow(edit self, take guide: Guide) {
+  claim identical(@guide, guide) and @now == old @now and identical(@queues, old @queues)
   claim every k in 0..population { has_thought_again((old @people)[k], @people[k], @guide) }
 
   @guide = guide

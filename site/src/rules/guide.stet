@@ -13,36 +13,60 @@ pub fn climb_ticks(exit: Exit) -> Size {
   if exit == :beach { 240 } else { 70 }
 }
 
-// The first landing is always the beach.
+// The first landing is always the beach, and then there's one for each flight of steps.
 pub type Guide {
-  pub readonly landings: List<Landing>,
+  pub readonly steps: List<Site>,
   pub readonly open: List<Channel>,
+  pub readonly footpaths: List<Footpath>,
+  pub readonly landings: List<Landing>,
   walks: List<Signposts>,
 } where walks.size == districts.address_count
-  claim @landings.size >= 1 and @landings[0].course.exit == :beach
+  claim @landings.size == 1 + @steps.size
+  claim @landings[0].course.exit == :beach and @landings[0].corner == streets.beach_corner
+  claim every k, site in @steps {
+    @landings[k + 1].course.exit == :steps(site.spot) and @landings[k + 1].corner == site.corner
+  }
   claim every landing in @landings { landing.course.open == @open }
+  claim lead_home(@walks, @footpaths)
+
+// Each address has signposts to its own door, by way of just these footpaths.
+spec fn lead_home(walks: [Signposts], footpaths: [Footpath]) -> Bool {
+  walks.size == districts.address_count and every home: AddressId {
+    walks[home].goal == districts.addresses[home].corner and walks[home].footpaths == footpaths
+  }
+}
 
 pub fn Guide.new(steps: [Site], open: [Channel], footpaths: [Footpath]) -> Guide {
-  assemble(steps, open, walks_home(footpaths))
+  claim result.steps == steps and result.open == open and result.footpaths == footpaths
+
+  assemble(steps, open, footpaths, walks_home(footpaths))
 }
 
 // The walks take much the longest to work out, so a change in the river keeps them.
 pub fn Guide.with_river(self, steps: [Site], open: [Channel]) -> Guide {
-  assemble(steps, open, @walks)
+  claim result.steps == steps and result.open == open and result.footpaths == @footpaths
+
+  assemble(steps, open, @footpaths, @walks)
 }
 
-fn assemble(steps: [Site], open: [Channel], take walks: List<Signposts>) -> Guide {
-  // No steps are left out.
-  claim result.open == open and result.landings.size == 1 + steps.size
-  claim every k in 0..steps.size { result.landings[k + 1].course.exit == :steps(steps[k].spot) }
+fn assemble(
+  steps: [Site],
+  open: [Channel],
+  footpaths: [Footpath],
+  take walks: List<Signposts>,
+) -> Guide {
+  proved require lead_home(walks, footpaths)
+  claim result.steps == steps and result.open == open and result.footpaths == footpaths
 
   beach = Landing { course: Course(:beach, open), corner: streets.beach_corner }
   others =
     steps.map(site => Landing { course: Course(:steps(site.spot), open), corner: site.corner })
-  Guide { landings: [beach] + others, open, walks }
+  Guide { steps, open, footpaths, landings: [beach] + others, walks }
 }
 
 fn walks_home(footpaths: [Footpath]) -> List<Signposts> {
+  claim lead_home(result, footpaths)
+
   network = walking.Network(footpaths)
   districts.addresses.map(address => network.signposts_to(address.corner))
 }

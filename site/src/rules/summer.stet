@@ -24,6 +24,16 @@ pub type Summer {
   pub readonly evening: Evening,
   pub readonly scores: List<Int> = [],
 }
+  // People are told of everything that stands, and of nothing else.
+  claim every work: Work { @works.built.has(work) == is_shown(work, @evening.guide) }
+
+spec fn is_shown(work: Work, guide: Guide) -> Bool {
+  match work {
+    :steps(site) => guide.steps.has(site)
+    :channel(channel) => guide.open.has(channel)
+    :footpath(path) => guide.footpaths.has(path)
+  }
+}
 
 pub fn Summer.new() -> Summer {
   var built = Works(first_grant)
@@ -40,6 +50,13 @@ fn guide_to(built: Works) -> Guide { Guide(built.steps(), built.channels(), buil
 pub fn Summer.tick(edit self) { @evening.tick() }
 
 pub fn Summer.toggle(edit self, work: Work) {
+  spec was_built = (old @works).built.has(work)
+  claim fails == (not was_built and work.price() > old @works.coins)
+  claim if fails { identical(self, old self) } else { @works.built.has(work) == not was_built }
+  claim every other: Work {
+    other == work or @works.built.has(other) == (old @works).built.has(other)
+  }
+
   @works.toggle(work)
   updated = match work {
     :footpath(_) => guide_to(@works)

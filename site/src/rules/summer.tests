@@ -1,7 +1,7 @@
 import random { Rng }
 import ../city/districts { District }
 import ../city/walking { Footpath }
-import ./helpers { site }
+import ./helpers { north_quay_home, site }
 import ./river { Channel }
 
 fn Summer.play_evening(edit self) {
@@ -51,6 +51,16 @@ test "steps, a channel and a footpath each get the city home sooner" {
   }
 
   for k in 1..4 { expect summer.scores[k] < summer.scores[k - 1] }
+}
+
+test "a footpath is used until it's taken away, whatever else is built" {
+  var summer = Summer()
+  (path, home) = (Work.footpath(Footpath.between(44, 34)), north_quay_home(34))
+  summer.toggle(path)
+  summer.toggle(each(Work.steps(site(20, 13)), Work.channel(:mill_race)))
+  expect summer.evening.guide.leg_home(44, home)?.to == 34
+  summer.toggle(path)
+  expect summer.evening.guide.leg_home(44, home)?.to == 43
 }
 
 // Something to build or to take away, if the dice come up with anything.

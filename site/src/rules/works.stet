@@ -27,6 +27,10 @@ pub type Works {
 }
   // Every coin that the city has granted is either in the purse or in something that stands.
   claim @coins + @built.sum(work => work.price()) == @granted
+  // Nothing is built twice.
+  claim every later in 0..@built.size {
+    every earlier in 0..later { @built[earlier] != @built[later] }
+  }
 
 pub fn Works.new(coins: Size) -> Works { Works { built: [], coins, granted: coins } }
 
@@ -47,6 +51,10 @@ pub fn Works.toggle(edit self, work: Work) {
   }
 
   claim @granted == old @granted
+  claim if succeeds { @built.has(work) == not was_built }
+  claim every other: Work {
+    other == work or @built.has(other) == (old @built).has(other)
+  }
 
   if @built.find(work) is some(position) {
     _ = @built.remove(position)
@@ -60,13 +68,19 @@ pub fn Works.toggle(edit self, work: Work) {
 }
 
 pub fn Works.steps(self) -> List<Site> {
+  claim every site: Site { result.has(site) == @built.has(:steps(site)) }
+
   @built.filter_map(work => if work is :steps(site) { some(site) } else { none })
 }
 
 pub fn Works.channels(self) -> List<Channel> {
+  claim every channel: Channel { result.has(channel) == @built.has(:channel(channel)) }
+
   @built.filter_map(work => if work is :channel(channel) { some(channel) } else { none })
 }
 
 pub fn Works.footpaths(self) -> List<Footpath> {
+  claim every path: Footpath { result.has(path) == @built.has(:footpath(path)) }
+
   @built.filter_map(work => if work is :footpath(path) { some(path) } else { none })
 }
