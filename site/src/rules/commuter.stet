@@ -70,24 +70,28 @@ pub spec fn is_fair_move(before: Commuter, after: Commuter, guide: Guide) -> Boo
   }
 }
 
-// A swimmer keeps on course, one column downstream, until they reach their exit. There they queue,
-// unless it's steps that send them on to the best of the exits below.
+// A swimmer keeps on course, one column downstream, until they reach their exit. There they get
+// out, unless it's steps that send them on to the best of the exits below.
 pub spec fn is_fair_swim(was: Swim, after: Stage, home: AddressId, guide: Guide) -> Bool {
   way = guide.landings[was.landing]
   if not way.course.exit.is_at(was.spot) {
     return after is :afloat(swim)
       and swim.landing == was.landing
-      and swim.spot.column == was.spot.column + 1
-      and way.course.is_on_course(was.spot, swim.spot.lane)
+      and is_stroke(was.spot, swim, guide)
   }
 
   if after is :afloat(swim) {
     return way.course.exit != :beach
-      and swim.spot == was.spot
-      and guide.is_soonest(swim.landing, swim.spot, home, true)
+      and guide.is_soonest(swim.landing, was.spot, home, true)
+      and is_stroke(was.spot, swim, guide)
   }
 
-  after == :queueing(way.course.exit, way.corner)
+  after == :queueing(way.course.exit, way.corner) or after == :climbing(way.course.exit, way.corner)
+}
+
+spec fn is_stroke(from: Spot, swim: Swim, guide: Guide) -> Bool {
+  swim.spot.column == from.column + 1
+    and guide.landings[swim.landing].course.is_on_course(from, swim.spot.lane)
 }
 
 // Goes on from a stage that has run its time. `to_slipway` is the walk to this person's slipway.
@@ -136,19 +140,24 @@ fn Commuter.walk_to_river(edit self, now: Int, from: CornerId, guide: Guide, sig
   @stroke(Swim { spot, landing: guide.choose(spot, @habits.home) }, now, spot.pace())
 }
 
+// Nobody loses a tick at an exit. They climb, queue or are carried on as soon as they arrive.
 fn Commuter.swim_on(edit self, now: Int, swim: Swim, guide: Guide, edit lines: Queues) {
   way = guide.landings[swim.landing]
-  if not way.course.exit.is_at(swim.spot) {
-    spot = way.course.stroke_from(swim.spot, @habits.favorite_lane)
-    @stroke(Swim { ..swim, spot }, now, swim.spot.pace())
-  } else if lines.join(way.course.exit, now) is some(wait) {
-    @begin(:queueing(way.course.exit, way.corner), now, wait)
-  } else {
-    // Someone who thinks again just after being sent on may try the same steps twice.
-    if not @sent_on_at.has(@trail.size) { @sent_on_at.push(@trail.size) }
-    @stage =
-      :afloat(Swim { ..swim, landing: guide.choose(swim.spot, @habits.home, must_pass: true) })
+  exit = way.course.exit
+  if not exit.is_at(swim.spot) { return @make_for(swim.landing, swim.spot, now, guide) }
+  match lines.join(exit, now) {
+    some(0) => @begin(:climbing(exit, way.corner), now, climb_ticks(exit))
+    some(wait) => @begin(:queueing(exit, way.corner), now, wait)
+    none => {
+      @sent_on_at.push(@trail.size)
+      @make_for(guide.choose(swim.spot, @habits.home, must_pass: true), swim.spot, now, guide)
+    }
   }
+}
+
+fn Commuter.make_for(edit self, landing: Size, from: Spot, now: Int, guide: Guide) {
+  spot = guide.landings[landing].course.stroke_from(from, @habits.favorite_lane)
+  @stroke(Swim { spot, landing }, now, from.pace())
 }
 
 fn Commuter.walk_home(edit self, now: Int, from: CornerId, guide: Guide) {

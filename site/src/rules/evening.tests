@@ -35,3 +35,37 @@ test "shutting a channel and taking its steps away strands nobody who's in it" {
   evening.run(22_000)
   expect evening.is_over() and last_column(evening.people[inside]) == 60
 }
+
+fn crowded_evening() -> Evening { Evening(Guide([site(26, 0), site(44, 0)], [], [])) }
+
+test "crowded steps take one climber every half minute, and never two any closer" {
+  var evening = crowded_evening(), climbs = List<Int>()
+  steps = site(each(26, 44), 0)
+  while not evening.is_over() {
+    evening.tick()
+    for person in evening.people {
+      is_climbing = person.stage == :climbing(:steps(steps.spot), steps.corner)
+      if is_climbing and person.since == evening.now { climbs.push(evening.now) }
+    }
+  }
+
+  gaps = List.filled_by(climbs.size - 1, k => climbs[k + 1] - climbs[k])
+  expect gaps.min() == 30 and gaps.count(gap => gap == 30) > 200
+}
+
+test "a swimmer is home at the time that they last hoped for, plus their wait in the queue" {
+  var evening = crowded_evening(), due = List.filled(population, 0)
+  while not evening.is_over() {
+    evening.tick()
+    for id, person in evening.people {
+      if person.stage is :afloat(swim) {
+        due[id] =
+          person.until + try evening.guide.ticks_home(swim.spot, swim.landing, person.habits.home)
+      } else if person.stage is :queueing(_, _) and person.until > evening.now {
+        due[id] += 1
+      }
+    }
+  }
+
+  for id, person in evening.people { expect person.since == due[id] }
+}
