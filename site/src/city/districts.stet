@@ -59,6 +59,10 @@ pub const offices = streets.corner_ids.filter(id => 1 <= corners[id].column <= 1
 
 // The slipways, where people wade in.
 pub const slipways = streets.corner_ids.filter_map(slipway_at)
+pub const slipway_count = slipways.size
+
+// A position in `slipways`.
+pub type SlipwayId = Int where 0 <= it < slipway_count
 
 fn address_at(id: CornerId) -> Address? {
   if corners[id].column % river.columns_per_block != 1 { return none }

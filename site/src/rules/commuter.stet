@@ -1,9 +1,10 @@
 // One person's way home.
-import ../city/districts { AddressId }
+import ../city/districts { AddressId, SlipwayId }
 import ../city/streets { CornerId }
 import ../city/walking { Leg, Signposts }
 import ./course { Exit }
 import ./guide { Guide, climb_ticks }
+import ./moves { has_met_wait, is_fair_move, steps_reached }
 import ./queues { Queues }
 import ./river { Lane, Spot }
 
@@ -32,7 +33,7 @@ pub table status_of(stage: Stage) -> Status {
 pub data Habits {
   office: CornerId,
   leaves_at: Int,
-  slipway: Size,
+  slipway: SlipwayId,
   favorite_lane: Lane,
   home: AddressId,
 }
@@ -57,43 +58,6 @@ pub spec fn has_way_out(stage: Stage, guide: Guide) -> Bool {
   }
 }
 
-// All that may happen to one person in one move, as far as the river is concerned.
-pub spec fn is_fair_move(before: Commuter, after: Commuter, guide: Guide) -> Bool {
-  home = before.habits.home
-  after.habits == before.habits and match (before.stage, after.stage) {
-    (:afloat(was), _) => is_fair_swim(was, after.stage, home, guide)
-    (:home, _) => after.stage == :home
-    (:leaving_work | :to_river(_), :afloat(swim)) =>
-      guide.is_soonest(swim.landing, swim.spot, home, false)
-    (:leaving_work | :to_river(_), _) => after.stage is :to_river(_)
-    else => after.stage is :climbing(_, _) | :to_home(_) | :home
-  }
-}
-
-// A swimmer keeps on course, one column downstream, until they reach their exit. There they get
-// out, unless it's steps that send them on to the best of the exits below.
-pub spec fn is_fair_swim(was: Swim, after: Stage, home: AddressId, guide: Guide) -> Bool {
-  way = guide.landings[was.landing]
-  if not way.course.exit.is_at(was.spot) {
-    return after is :afloat(swim)
-      and swim.landing == was.landing
-      and is_stroke(was.spot, swim, guide)
-  }
-
-  if after is :afloat(swim) {
-    return way.course.exit != :beach
-      and guide.is_soonest(swim.landing, was.spot, home, true)
-      and is_stroke(was.spot, swim, guide)
-  }
-
-  after == :queueing(way.course.exit, way.corner) or after == :climbing(way.course.exit, way.corner)
-}
-
-spec fn is_stroke(from: Spot, swim: Swim, guide: Guide) -> Bool {
-  swim.spot.column == from.column + 1
-    and guide.landings[swim.landing].course.is_on_course(from, swim.spot.lane)
-}
-
 // Goes on from a stage that has run its time. `to_slipway` is the walk to this person's slipway.
 pub fn Commuter.move_on(
   edit self,
@@ -103,8 +67,12 @@ pub fn Commuter.move_on(
   edit lines: Queues,
 ) {
   proved require has_way_out(@stage, guide)
+  proved require to_slipway.goal == districts.slipways[@habits.slipway].corner
   claim has_way_out(@stage, guide)
-  claim is_fair_move(old self, self, guide)
+  claim is_fair_move(old self, self, now, guide, to_slipway)
+  claim if steps_reached(old @stage, guide) is some(steps) {
+    has_met_wait(self, (old lines).ticks_till_free(steps, now))
+  }
 
   match copy @stage {
     :leaving_work => @walk_to_river(now, @habits.office, guide, to_slipway)

@@ -56,3 +56,37 @@ test "building something just as a swimmer is sent on doesn't count them twice" 
 
   expect person.times_sent_on() == 1
 }
+
+// Someone who has just reached the steps at column 18, and found a wait of this many ticks.
+fn after_finding(wait: Int) -> Commuter {
+  steps = site(18, 0)
+  guide = Guide([steps], [], [])
+  var lines = Queues()
+  _ = lines.join(:steps(steps.spot), wait - 30)
+  var person = Commuter {
+    ..commute(guide, Queues()),
+    stage: :afloat(Swim { spot: steps.spot, landing: 1 }),
+  }
+
+  person.move_on(0, guide, walking.Network([]).signposts_to(4), edit lines)
+  person
+}
+
+test "a swimmer climbs free steps at once, waits up to four minutes, and is sent on after that" {
+  expect after_finding(0).stage is :climbing(_, _) and after_finding(0).until == 70
+  wait = each(1, 200, 240)
+  expect after_finding(wait).stage is :queueing(_, _) and after_finding(wait).until == wait
+  expect after_finding(241).stage is :afloat(swim) and swim.spot.column == 19
+}
+
+test "the beach has no queue, but its climb takes four minutes" {
+  guide = Guide([], [], [])
+  var lines = Queues()
+  var person = Commuter {
+    ..commute(guide, Queues()),
+    stage: :afloat(Swim { spot: Spot { column: river.beach_column, lane: 5 }, landing: 0 }),
+  }
+
+  person.move_on(100, guide, walking.Network([]).signposts_to(4), edit lines)
+  expect person.stage == :climbing(:beach, streets.beach_corner) and person.until == 340
+}

@@ -1,6 +1,6 @@
 // The city's people. They keep the same habits every evening, so evenings can be compared.
 import random { Rng }
-import ../city/districts
+import ../city/districts { SlipwayId }
 import ../city/streets { CornerId, corners }
 import ./commuter { Habits }
 import ./river
@@ -24,7 +24,7 @@ fn leaving_time(edit rng: Rng) -> Int {
   closing_times[rng.below(closing_times.size)] * 60 + rng.below(1800)
 }
 
-fn nearest_slipway(office: CornerId) -> Size {
+fn nearest_slipway(office: CornerId) -> SlipwayId {
   distances =
     districts.slipways.map(site => (corners[site.corner].at - corners[office].at).length())
   distances.find_where(one => distances.all(other => one <= other)) else panic("there are slipways")

@@ -1,9 +1,10 @@
 // The whole city on its way home, a tick at a time.
 import ../city/districts
 import ../city/walking { Signposts }
-import ./commuter { Commuter, has_thought_again, has_way_out, is_fair_move, status_of }
+import ./commuter { Commuter, has_thought_again, has_way_out, status_of }
 import ./crowd
 import ./guide { Guide }
+import ./moves { is_fair_move }
 import ./queues { Queues }
 import ./river { Channel }
 
@@ -16,8 +17,11 @@ pub type Evening {
   pub readonly guide: Guide,
   pub readonly queues: Queues,
   to_slipways: List<Signposts>,
-}
+} where to_slipways.size == districts.slipway_count
   claim @people.size == population
+  claim every k, signs in @to_slipways {
+    signs.goal == districts.slipways[k].corner and signs.footpaths == []
+  }
   // Nobody is ever in the water without an exit that they can reach.
   claim every person in @people { has_way_out(person.stage, @guide) }
 
@@ -37,7 +41,9 @@ pub fn Evening.new(take guide: Guide) -> Evening {
 
 pub fn Evening.tick(edit self) {
   claim @now == old @now + 1 and identical(@guide, old @guide)
-  claim every k in 0..population { has_had_turn((old @people)[k], @people[k], @now, @guide) }
+  claim every k in 0..population {
+    has_had_turn((old @people)[k], @people[k], @now, @guide, @to_slipways)
+  }
 
   @now += 1
   for k in 0..population {
@@ -47,8 +53,17 @@ pub fn Evening.tick(edit self) {
   }
 }
 
-spec fn has_had_turn(before: Commuter, after: Commuter, now: Int, guide: Guide) -> Bool {
-  if before.until > now { after == before } else { is_fair_move(before, after, guide) }
+spec fn has_had_turn(
+  before: Commuter,
+  after: Commuter,
+  now: Int,
+  guide: Guide,
+  to_slipways: [Signposts],
+) -> Bool {
+  require to_slipways.size == districts.slipway_count
+
+  if before.until > now { return after == before }
+  is_fair_move(before, after, now, guide, to_slipways[before.habits.slipway])
 }
 
 // Changes the exits, channels and footpaths. Nobody moves, and every swimmer chooses again.

@@ -10,15 +10,24 @@ pub type Queues { free_at: Map<Spot, Int> }
 
 pub fn Queues.new() -> Queues { Queues { free_at: Map() } }
 
+pub spec fn Queues.ticks_till_free(self, steps: Spot, now: Int) -> Int {
+  if @free_at.get(steps) is some(free) and free > now { free - now } else { 0 }
+}
+
 pub fn Queues.wait_at(self, steps: Spot, now: Int) -> Int {
+  claim result == @ticks_till_free(steps, now)
+
   max((@free_at.get(steps) else now) - now, 0)
 }
 
 // Returns how long a swimmer has to wait for their turn, or none if they're sent on.
 pub fn Queues.join(edit self, exit: Exit, now: Int) -> Int? {
   claim if exit == :beach { result == 0 }
-  claim if exit is :steps(spot) { (result is none) == (old @wait_at(spot, now) > longest_wait) }
-  claim if result is some(wait) { 0 <= wait <= longest_wait }
+  claim if exit is :steps(spot) {
+    (result is none) == ((old self).ticks_till_free(spot, now) > 4 * 60)
+  }
+
+  claim if result is some(wait) { 0 <= wait <= 4 * 60 }
 
   :steps(spot) = exit else return 0
   wait = @wait_at(spot, now)

@@ -1,0 +1,123 @@
+// All that may happen to one person in one move. None of this runs: it's what commuter.stet is
+// proved against, so it writes out the times that the README gives, and doesn't share the code's.
+import ../city/districts { AddressId }
+import ../city/streets { CornerId }
+import ../city/walking { Signposts }
+import ./commuter { Commuter, Habits, Stage, Swim }
+import ./guide { Guide }
+import ./river { Spot }
+
+pub spec fn is_fair_move(
+  before: Commuter,
+  after: Commuter,
+  now: Int,
+  guide: Guide,
+  to_slipway: Signposts,
+) -> Bool {
+  if before.stage == :home { return after == before }
+  after.habits == before.habits
+    and is_next_stage(before.stage, after.stage, before.habits, guide, to_slipway)
+    and after.since == now
+    and is_fair_time(before.stage, after.stage, after.until - now)
+    and after.trail == before.trail + (if after.stage is :afloat(swim) { [swim.spot] } else { [] })
+    and after.sent_on_at
+      == before.sent_on_at
+        + (if is_sent_on(before.stage, after.stage, guide) { [before.trail.size] } else { [] })
+}
+
+// Each stage begins where the last one ended.
+spec fn is_next_stage(
+  before: Stage,
+  after: Stage,
+  habits: Habits,
+  guide: Guide,
+  to_slipway: Signposts,
+) -> Bool {
+  match before {
+    :leaving_work => goes_to_river(habits.office, after, habits, guide, to_slipway)
+    :to_river(leg) => goes_to_river(leg.to, after, habits, guide, to_slipway)
+    :afloat(was) => is_fair_swim(was, after, habits.home, guide)
+    :queueing(exit, corner) => after == :climbing(exit, corner)
+    :climbing(_, corner) => goes_home(corner, after, habits.home, guide)
+    :to_home(leg) => goes_home(leg.to, after, habits.home, guide)
+    :home => false
+  }
+}
+
+// People wade in only at their own slipway, and choose their exit as they do.
+spec fn goes_to_river(
+  from: CornerId,
+  after: Stage,
+  habits: Habits,
+  guide: Guide,
+  to_slipway: Signposts,
+) -> Bool {
+  slipway = districts.slipways[habits.slipway]
+  if from != slipway.corner {
+    return after is :to_river(leg) and to_slipway.leg_from(from) == leg
+  }
+
+  after is :afloat(swim)
+    and swim.spot == slipway.spot
+    and guide.is_soonest(swim.landing, swim.spot, habits.home, false)
+}
+
+// A swimmer keeps on course, one column downstream, until they reach their exit. There they get
+// out, unless it's steps that send them on to the best of the exits below.
+spec fn is_fair_swim(was: Swim, after: Stage, home: AddressId, guide: Guide) -> Bool {
+  way = guide.landings.get(was.landing) else return false
+  if not way.course.exit.is_at(was.spot) {
+    return after is :afloat(swim)
+      and swim.landing == was.landing
+      and is_stroke(was.spot, swim, guide)
+  }
+
+  if after is :afloat(swim) {
+    return way.course.exit != :beach
+      and guide.is_soonest(swim.landing, was.spot, home, true)
+      and is_stroke(was.spot, swim, guide)
+  }
+
+  after == :climbing(way.course.exit, way.corner)
+    or (way.course.exit != :beach and after == :queueing(way.course.exit, way.corner))
+}
+
+spec fn is_stroke(from: Spot, swim: Swim, guide: Guide) -> Bool {
+  way = guide.landings.get(swim.landing) else return false
+  swim.spot.column == from.column + 1 and way.course.is_on_course(from, swim.spot.lane)
+}
+
+// Nobody is home until they're at their own door.
+spec fn goes_home(from: CornerId, after: Stage, home: AddressId, guide: Guide) -> Bool {
+  if from == districts.addresses[home].corner { return after == :home }
+  after is :to_home(leg) and guide.leg_home(from, home) == leg
+}
+
+spec fn is_fair_time(before: Stage, after: Stage, ticks: Int) -> Bool {
+  match after {
+    :to_river(leg) | :to_home(leg) => ticks == leg.ticks
+    :afloat(swim) =>
+      ticks == (if before is :afloat(was) { was.spot } else { swim.spot }).pace().ticks
+    :queueing(_, _) => 0 < ticks <= 4 * 60
+    :climbing(exit, _) => ticks == (if exit == :beach { 4 * 60 } else { 70 })
+    :leaving_work | :home => ticks == 0
+  }
+}
+
+// The steps that a swimmer has come to, if they mean to get out there.
+pub spec fn steps_reached(stage: Stage, guide: Guide) -> Spot? {
+  :afloat(swim) = stage else return none
+  way = try guide.landings.get(swim.landing)
+  if way.course.exit == :steps(swim.spot) { swim.spot } else { none }
+}
+
+pub spec fn is_sent_on(before: Stage, after: Stage, guide: Guide) -> Bool {
+  steps_reached(before, guide) is not none and after is :afloat(_)
+}
+
+// What becomes of someone who finds a wait of this many ticks at their steps.
+pub spec fn has_met_wait(after: Commuter, wait: Int) -> Bool {
+  if wait > 4 * 60 { return after.stage is :afloat(_) }
+  if wait == 0 { return after.stage is :climbing(_, _) }
+  after.stage is :queueing(_, _) and after.until - after.since == wait
+}
