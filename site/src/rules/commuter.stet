@@ -4,7 +4,7 @@ import ../city/streets { CornerId }
 import ../city/walking { Leg, Signposts }
 import ./course { Exit }
 import ./guide { Guide, climb_ticks }
-import ./moves { has_met_wait, is_fair_move, steps_reached }
+import ./moves { has_met_wait, is_fair_move, keeps_promise, steps_reached }
 import ./queues { Queues }
 import ./river { Lane, Spot }
 
@@ -70,6 +70,7 @@ pub fn Commuter.move_on(
   proved require to_slipway.goal == districts.slipways[@habits.slipway].corner
   claim has_way_out(@stage, guide)
   claim is_fair_move(old self, self, now, guide, to_slipway)
+  claim if now == old @until { keeps_promise(old self, self, guide) }
   claim if steps_reached(old @stage, guide) is some(steps) {
     has_met_wait(self, (old lines).ticks_till_free(steps, now))
   }

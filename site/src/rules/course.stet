@@ -103,7 +103,7 @@ pub fn Course.is_on_course(self, spot: Spot, lane: Lane) -> Bool {
 }
 
 // How long it takes to swim through `lanes` in turn, if that's allowed and ends at the exit.
-spec fn swim_time(from: Spot, lanes: [Lane], exit: Exit, open: [Channel]) -> Int? {
+pub spec fn swim_time(from: Spot, lanes: [Lane], exit: Exit, open: [Channel]) -> Int? {
   if exit.is_at(from) { return 0 }
   if lanes.is_empty() or not from.leads_to(lanes[0], open) { return none }
   from.pace().ticks + try swim_time(from.next(lanes[0]), lanes[1..], exit, open)

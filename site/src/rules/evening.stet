@@ -4,7 +4,7 @@ import ../city/walking { Signposts }
 import ./commuter { Commuter, has_thought_again, has_way_out, status_of }
 import ./crowd
 import ./guide { Guide }
-import ./moves { is_fair_move }
+import ./moves { is_fair_move, is_on_time, keeps_promise }
 import ./queues { Queues }
 import ./river { Channel }
 
@@ -24,6 +24,7 @@ pub type Evening {
   }
   // Nobody is ever in the water without an exit that they can reach.
   claim every person in @people { has_way_out(person.stage, @guide) }
+  claim every person in @people { is_on_time(person, @now) }
 
 pub fn Evening.new(take guide: Guide) -> Evening {
   claim identical(result.guide, guide) and result.now == 0
@@ -44,6 +45,8 @@ pub fn Evening.tick(edit self) {
   claim every k in 0..population {
     has_had_turn((old @people)[k], @people[k], @now, @guide, @to_slipways)
   }
+
+  claim every k in 0..population { keeps_promise((old @people)[k], @people[k], @guide) }
 
   @now += 1
   for k in 0..population {

@@ -4,7 +4,7 @@ import ../city/districts { AddressId }
 import ../city/streets { CornerId, Site }
 import ../city/walking { Footpath, Leg, Signposts }
 import ./course { Course, Exit }
-import ./river { Channel, Spot }
+import ./river { Channel, Lane, Spot }
 
 // An exit, with the swim that leads to it and the corner that it leads up to.
 pub data Landing { course: Course, corner: CornerId }
@@ -71,10 +71,26 @@ fn walks_home(footpaths: [Footpath]) -> List<Signposts> {
   districts.addresses.map(address => network.signposts_to(address.corner))
 }
 
-pub fn Guide.leg_home(self, from: CornerId, home: AddressId) -> Leg? { @walks[home].leg_from(from) }
+pub fn Guide.leg_home(self, from: CornerId, home: AddressId) -> Leg? {
+  claim (result is none) == (from == districts.addresses[home].corner)
+  claim if result is some(leg) {
+    leg.from == from
+      and walking.can_walk(leg, @footpaths)
+      and leg.ticks + @walk_ticks(leg.to, home) == @walk_ticks(from, home)
+  }
+
+  @walks[home].leg_from(from)
+}
+
+pub spec fn Guide.walk_ticks(self, from: CornerId, home: AddressId) -> Int {
+  @walks[home].ticks_from(from)
+}
 
 // The swim, the climb and the walk together, or none if the landing is out of reach.
 pub fn Guide.ticks_home(self, from: Spot, landing: Size, home: AddressId) -> Int? {
+  claim (result is not none) == @can_reach(from, landing)
+  claim if result is some(ticks) { ticks == @journey(from, landing, home) }
+
   way = @landings[landing]
   swim = try way.course.ticks_from(from)
   swim + climb_ticks(way.course.exit) + @walks[home].ticks_from(way.corner)
@@ -129,9 +145,33 @@ spec fn Guide.is_option(self, landing: Size, from: Spot, must_pass: Bool) -> Boo
   @can_reach(from, landing) and not (must_pass and @landings[landing].course.exit.is_at(from))
 }
 
-spec fn Guide.journey(self, from: Spot, landing: Size, home: AddressId) -> Int {
+pub spec fn Guide.journey(self, from: Spot, landing: Size, home: AddressId) -> Int {
   require landing < @landings.size
 
   Landing { course: swim, corner } = @landings[landing]
   (swim.ticks_from(from) else 0) + climb_ticks(swim.exit) + @walks[home].ticks_from(corner)
+}
+
+// No way home is quicker than the one that a swimmer chooses, whichever exit it uses, whichever
+// lanes it swims through, and whichever streets and footpaths it follows.
+pub proof fn no_way_home_is_quicker(
+  guide: Guide,
+  from: Spot,
+  home: AddressId,
+  must_pass: Bool,
+  chosen: Size,
+  other: Landing,
+  lanes: [Lane],
+  legs: [Leg],
+) {
+  require guide.is_soonest(chosen, from, home, must_pass)
+  require guide.landings.has(other) and not (must_pass and other.course.exit.is_at(from))
+  claim if course.swim_time(from, lanes, other.course.exit, guide.open) is some(swim)
+      and walking.walk_time(other.corner, legs, districts.addresses[home].corner, guide.footpaths)
+        is some(walk) {
+    guide.journey(from, chosen, home) <= swim + climb_ticks(other.course.exit) + walk
+  }
+
+  course.no_swim_is_quicker(other.course, from, lanes)
+  walking.no_walk_is_quicker(guide.walks[home], other.corner, legs)
 }

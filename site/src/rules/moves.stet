@@ -4,7 +4,7 @@ import ../city/districts { AddressId }
 import ../city/streets { CornerId }
 import ../city/walking { Signposts }
 import ./commuter { Commuter, Habits, Stage, Swim }
-import ./guide { Guide }
+import ./guide { Guide, climb_ticks }
 import ./river { Spot }
 
 pub spec fn is_fair_move(
@@ -120,4 +120,37 @@ pub spec fn has_met_wait(after: Commuter, wait: Int) -> Bool {
   if wait > 4 * 60 { return after.stage is :afloat(_) }
   if wait == 0 { return after.stage is :climbing(_, _) }
   after.stage is :queueing(_, _) and after.until - after.since == wait
+}
+
+// The tick at which someone will be home, unless a queue holds them up, steps send them on or the
+// player changes something. Nobody is promised a time until they're in the water.
+pub spec fn due_home(person: Commuter, guide: Guide) -> Int? {
+  home = person.habits.home
+  person.until + match person.stage {
+    :leaving_work | :to_river(_) => return none
+    :afloat(swim) if guide.can_reach(swim.spot, swim.landing) =>
+      guide.journey(swim.spot, swim.landing, home)
+    :afloat(_) => return none
+    :queueing(exit, corner) => climb_ticks(exit) + guide.walk_ticks(corner, home)
+    :climbing(_, corner) => guide.walk_ticks(corner, home)
+    :to_home(leg) => guide.walk_ticks(leg.to, home)
+    :home => 0
+  }
+}
+
+// A move puts that time back by the wait in a queue, and by nothing else.
+pub spec fn keeps_promise(before: Commuter, after: Commuter, guide: Guide) -> Bool {
+  promised = due_home(before, guide) else return true
+  if is_sent_on(before.stage, after.stage, guide) { return true }
+  is_joining = before.stage is :afloat(_) and after.stage is :queueing(_, _)
+  due_home(after, guide) == promised + (if is_joining { after.until - after.since } else { 0 })
+}
+
+// No move is ever overdue, once someone has left the office.
+pub spec fn is_on_time(person: Commuter, now: Int) -> Bool {
+  match person.stage {
+    :leaving_work => true
+    :home => person.since == person.until <= now
+    else => person.since <= now < person.until
+  }
 }
