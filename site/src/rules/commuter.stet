@@ -4,9 +4,10 @@ import ../city/streets { CornerId }
 import ../city/walking { Leg, Signposts }
 import ./course { Exit }
 import ./guide { Guide, climb_ticks }
-import ./moves { has_met_wait, is_fair_move, keeps_promise, steps_reached }
+import ./moves { has_met_wait, is_fair_move, is_on_time, keeps_promise, steps_reached }
 import ./queues { Queues }
 import ./river { Lane, Spot }
+import ./turns { is_fair_turn }
 
 // A swimmer is on the way to `spot`, and means to get out at one of the guide's landings.
 pub data Swim { spot: Spot, landing: Size }
@@ -70,6 +71,14 @@ pub fn Commuter.move_on(
   proved require to_slipway.goal == districts.slipways[@habits.slipway].corner
   claim has_way_out(@stage, guide)
   claim is_fair_move(old self, self, now, guide, to_slipway)
+  claim if old @until <= now and is_on_time(old self, now - 1) {
+    every steps: Spot { is_fair_turn(old self, self, old lines, lines, steps, now) }
+  }
+
+  claim every steps: Spot {
+    lines.ticks_till_free(steps, now) >= (old lines).ticks_till_free(steps, now)
+  }
+
   claim if now == old @until { keeps_promise(old self, self, guide) }
   claim if steps_reached(old @stage, guide) is some(steps) {
     has_met_wait(self, (old lines).ticks_till_free(steps, now))

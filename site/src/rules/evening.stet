@@ -4,9 +4,10 @@ import ../city/walking { Signposts }
 import ./commuter { Commuter, has_thought_again, has_way_out, status_of }
 import ./crowd
 import ./guide { Guide }
-import ./moves { is_fair_move, is_on_time, keeps_promise }
+import ./moves { is_fair_move, is_on_time, keeps_promise, steps_reached }
 import ./queues { Queues }
-import ./river { Channel }
+import ./river { Channel, Spot }
+import ./turns { are_orderly }
 
 pub const population = 3000
 
@@ -25,6 +26,7 @@ pub type Evening {
   // Nobody is ever in the water without an exit that they can reach.
   claim every person in @people { has_way_out(person.stage, @guide) }
   claim every person in @people { is_on_time(person, @now) }
+  claim every steps: Spot { are_orderly(@queues, @people, steps, @now) }
 
 pub fn Evening.new(take guide: Guide) -> Evening {
   claim identical(result.guide, guide) and result.now == 0
@@ -47,12 +49,29 @@ pub fn Evening.tick(edit self) {
   }
 
   claim every k in 0..population { keeps_promise((old @people)[k], @people[k], @guide) }
+  claim every k in 0..population {
+    is_sent_on_only_if_full((old @people)[k], @people[k], @guide, @queues, @now)
+  }
+
+  prove every steps: Spot { are_orderly(@queues, @people, steps, @now + 1) } by {
+    turns.time_keeps_order(@queues, @people, steps, @now)
+  }
 
   @now += 1
   for k in 0..population {
+    invariant every steps: Spot { are_orderly(@queues, @people, steps, @now) }
+    invariant every j in 0..k {
+      is_sent_on_only_if_full((old @people)[j], @people[j], @guide, @queues, @now)
+    }
+
     if @people[k].until > @now or @people[k].stage is :home { continue }
+    spec (people_before, queues_before) = (@people, @queues)
     edit person = @people[k]
     person.move_on(@now, @guide, @to_slipways[person.habits.slipway], edit @queues)
+    prove is_sent_on_only_if_full((old @people)[k], @people[k], @guide, @queues, @now)
+    prove every steps: Spot { are_orderly(@queues, @people, steps, @now) } by {
+      turns.a_fair_turn_keeps_order(people_before, @people, k, queues_before, @queues, steps, @now)
+    }
   }
 }
 
@@ -67,6 +86,19 @@ spec fn has_had_turn(
 
   if before.until > now { return after == before }
   is_fair_move(before, after, now, guide, to_slipways[before.habits.slipway])
+}
+
+spec fn is_sent_on_only_if_full(
+  before: Commuter,
+  after: Commuter,
+  guide: Guide,
+  lines: Queues,
+  now: Int,
+) -> Bool {
+  steps = steps_reached(before.stage, guide) else return true
+  if before.until <= now and after.stage is :afloat(_) {
+    lines.ticks_till_free(steps, now) > 4 * 60
+  }
 }
 
 // Changes the exits, channels and footpaths. Nobody moves, and every swimmer chooses again.

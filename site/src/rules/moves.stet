@@ -14,6 +14,8 @@ pub spec fn is_fair_move(
   guide: Guide,
   to_slipway: Signposts,
 ) -> Bool {
+  opaque
+
   if before.stage == :home { return after == before }
   after.habits == before.habits
     and is_next_stage(before.stage, after.stage, before.habits, guide, to_slipway)
@@ -140,6 +142,8 @@ pub spec fn due_home(person: Commuter, guide: Guide) -> Int? {
 
 // A move puts that time back by the wait in a queue, and by nothing else.
 pub spec fn keeps_promise(before: Commuter, after: Commuter, guide: Guide) -> Bool {
+  opaque
+
   promised = due_home(before, guide) else return true
   if is_sent_on(before.stage, after.stage, guide) { return true }
   is_joining = before.stage is :afloat(_) and after.stage is :queueing(_, _)
@@ -151,6 +155,8 @@ pub spec fn is_on_time(person: Commuter, now: Int) -> Bool {
   match person.stage {
     :leaving_work => true
     :home => person.since == person.until <= now
+    :climbing(exit, _) =>
+      person.since <= now < person.until and person.until == person.since + climb_ticks(exit)
     else => person.since <= now < person.until
   }
 }

@@ -8,7 +8,11 @@ pub const longest_wait = 8 * ticks_per_climber
 // For each flight of steps, the tick at which it can take its next climber.
 pub type Queues { free_at: Map<Spot, Int> }
 
-pub fn Queues.new() -> Queues { Queues { free_at: Map() } }
+pub fn Queues.new() -> Queues {
+  claim every steps: Spot { result.ticks_till_free(steps, 0) == 0 }
+
+  Queues { free_at: Map() }
+}
 
 pub spec fn Queues.ticks_till_free(self, steps: Spot, now: Int) -> Int {
   if @free_at.get(steps) is some(free) and free > now { free - now } else { 0 }

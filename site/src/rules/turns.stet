@@ -1,0 +1,95 @@
+// How people take turns on the steps. None of this runs: it's what evening.stet is proved against.
+import ./commuter { Commuter }
+import ./queues { Queues }
+import ./river { Spot }
+
+const half_a_minute = 30
+
+// The tick at which someone started up these steps, or will, if they're on them or in their queue.
+pub spec fn turn_at(steps: Spot, person: Commuter) -> Int? {
+  match person.stage {
+    :queueing(:steps(spot), _) if spot == steps => person.until
+    :climbing(:steps(spot), _) if spot == steps => person.since
+    else => none
+  }
+}
+
+// No two people start up one flight of steps within half a minute of each other.
+pub spec fn are_spaced(people: [Commuter], steps: Spot) -> Bool {
+  every j, one in people {
+    every k, other in people {
+      if j != k and turn_at(steps, one) is some(a) and turn_at(steps, other) is some(b) {
+        a + half_a_minute <= b or b + half_a_minute <= a
+      }
+    }
+  }
+}
+
+// Nobody waits for steps that are free: their turn is half a minute after someone else's.
+pub spec fn are_kept_busy(people: [Commuter], steps: Spot, now: Int) -> Bool {
+  every person in people {
+    if turn_at(steps, person) is some(turn) and turn > now { follows_someone(turn, people, steps) }
+  }
+}
+
+// The wait that a newcomer finds is the real one: it ends half a minute after the last turn.
+pub spec fn is_true_wait(lines: Queues, people: [Commuter], steps: Spot, now: Int) -> Bool {
+  wait = lines.ticks_till_free(steps, now)
+  (wait == 0 or follows_someone(now + wait, people, steps)) and every person in people {
+    if turn_at(steps, person) is some(turn) { turn + half_a_minute <= now + wait }
+  }
+}
+
+spec fn follows_someone(turn: Int, people: [Commuter], steps: Spot) -> Bool {
+  any ahead in people { turn_at(steps, ahead) == turn - half_a_minute }
+}
+
+pub spec fn are_orderly(lines: Queues, people: [Commuter], steps: Spot, now: Int) -> Bool {
+  are_spaced(people, steps)
+    and are_kept_busy(people, steps, now)
+    and is_true_wait(lines, people, steps, now)
+}
+
+// All that one person's move may do to one flight of steps and its queue.
+pub spec fn is_fair_turn(
+  before: Commuter,
+  after: Commuter,
+  was: Queues,
+  lines: Queues,
+  steps: Spot,
+  now: Int,
+) -> Bool {
+  wait = was.ticks_till_free(steps, now)
+  if turn_at(steps, before) is none and turn_at(steps, after) is some(turn) {
+    return turn == now + wait and lines.ticks_till_free(steps, now) == wait + half_a_minute
+  }
+
+  lines.ticks_till_free(steps, now) == wait
+    and (turn_at(steps, after) == turn_at(steps, before)
+      or (turn_at(steps, after) is none
+        and turn_at(steps, before) is some(turn)
+        and turn + half_a_minute <= now))
+}
+
+pub proof fn a_fair_turn_keeps_order(
+  people: [Commuter],
+  after: [Commuter],
+  mover: Size,
+  was: Queues,
+  lines: Queues,
+  steps: Spot,
+  now: Int,
+) {
+  require mover < people.size and after.size == people.size
+  require every k in 0..people.size { k == mover or after[k] == people[k] }
+  require is_fair_turn(people[mover], after[mover], was, lines, steps, now)
+  require are_orderly(was, people, steps, now)
+  claim are_spaced(after, steps)
+  claim are_kept_busy(after, steps, now)
+  claim is_true_wait(lines, after, steps, now)
+}
+
+pub proof fn time_keeps_order(lines: Queues, people: [Commuter], steps: Spot, now: Int) {
+  require are_orderly(lines, people, steps, now)
+  claim are_orderly(lines, people, steps, now + 1)
+}
