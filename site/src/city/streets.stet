@@ -18,8 +18,8 @@ pub data Street { from: CornerId, to: CornerId, surface: Surface = :road }
 pub fn Street.start(self) -> Vec2 { corners[@from].at }
 pub fn Street.end(self) -> Vec2 { corners[@to].at }
 
-// A place where steps can be built.
-pub data Site { spot: Spot, corner: CornerId }
+// A place where steps can be built. It's above the beach, so there's somewhere to be sent on to.
+pub data Site { spot: Spot, corner: CornerId } where spot.column < beach_column
 
 pub fn Site.waterline(self) -> Vec2 { corners[@corner].at.mix(terrain.place_of(@spot), 0.5) }
 

@@ -6,7 +6,7 @@ test "the time that a swimmer's card gives is the time at which they get home" {
   for _ in 0..3000 { evening.tick() }
   swimmers = List.filled_by(3000, id => id).filter(id => evening.people[id].stage is :afloat(_))
   stories = swimmers.map(id => story(evening.people[id], evening.guide))
-  while not evening.is_over() { evening.tick() }
+  evening.run_to_end()
 
   expect swimmers.size > 100
   for k, id in swimmers {

@@ -62,7 +62,7 @@ pub spec fn has_way_out(stage: Stage, guide: Guide) -> Bool {
 // Goes on from a stage that has run its time. `to_slipway` is the walk to this person's slipway.
 pub fn Commuter.move_on(
   edit self,
-  now: Int,
+  now: Size,
   guide: Guide,
   to_slipway: Signposts,
   edit lines: Queues,
@@ -112,14 +112,14 @@ pub spec fn has_thought_again(before: Commuter, after: Commuter, guide: Guide) -
     and guide.is_soonest(swim.landing, swim.spot, before.habits.home, false)
 }
 
-fn Commuter.walk_to_river(edit self, now: Int, from: CornerId, guide: Guide, signs: Signposts) {
+fn Commuter.walk_to_river(edit self, now: Size, from: CornerId, guide: Guide, signs: Signposts) {
   if signs.leg_from(from) is some(leg) { return @begin(:to_river(leg), now, leg.ticks) }
   spot = districts.slipways[@habits.slipway].spot
   @stroke(Swim { spot, landing: guide.choose(spot, @habits.home) }, now, spot.pace())
 }
 
 // Nobody loses a tick at an exit. They climb, queue or are carried on as soon as they arrive.
-fn Commuter.swim_on(edit self, now: Int, swim: Swim, guide: Guide, edit lines: Queues) {
+inline fn Commuter.swim_on(edit self, now: Size, swim: Swim, guide: Guide, edit lines: Queues) {
   way = guide.landings[swim.landing]
   exit = way.course.exit
   if not exit.is_at(swim.spot) { return @make_for(swim.landing, swim.spot, now, guide) }
@@ -133,21 +133,21 @@ fn Commuter.swim_on(edit self, now: Int, swim: Swim, guide: Guide, edit lines: Q
   }
 }
 
-fn Commuter.make_for(edit self, landing: Size, from: Spot, now: Int, guide: Guide) {
+inline fn Commuter.make_for(edit self, landing: Size, from: Spot, now: Size, guide: Guide) {
   spot = guide.landings[landing].course.stroke_from(from, @habits.favorite_lane)
   @stroke(Swim { spot, landing }, now, from.pace())
 }
 
-fn Commuter.walk_home(edit self, now: Int, from: CornerId, guide: Guide) {
+fn Commuter.walk_home(edit self, now: Size, from: CornerId, guide: Guide) {
   leg = guide.leg_home(from, @habits.home) else return @begin(:home, now, 0)
   @begin(:to_home(leg), now, leg.ticks)
 }
 
-fn Commuter.stroke(edit self, swim: Swim, now: Int, pace: river.Pace) {
+fn Commuter.stroke(edit self, swim: Swim, now: Size, pace: river.Pace) {
   @trail.push(swim.spot)
   @begin(:afloat(swim), now, pace.ticks)
 }
 
-fn Commuter.begin(edit self, stage: Stage, now: Int, ticks: Int) {
+fn Commuter.begin(edit self, stage: Stage, now: Size, ticks: Size) {
   (@stage, @since, @until) = (stage, now, now + ticks)
 }

@@ -57,25 +57,26 @@ test "building something just as a swimmer is sent on doesn't count them twice" 
   expect person.times_sent_on() == 1
 }
 
-// Someone who has just reached the steps at column 18, and found a wait of this many ticks.
+// Someone who has just reached the steps at column 18, at tick 1000, and found a wait of this many
+// ticks.
 fn after_finding(wait: Int) -> Commuter {
   steps = site(18, 0)
   guide = Guide([steps], [], [])
   var lines = Queues()
-  _ = lines.join(:steps(steps.spot), wait - 30)
+  _ = lines.join(:steps(steps.spot), 1000 + wait - 30)
   var person = Commuter {
     ..commute(guide, Queues()),
     stage: :afloat(Swim { spot: steps.spot, landing: 1 }),
   }
 
-  person.move_on(0, guide, walking.Network([]).signposts_to(4), edit lines)
+  person.move_on(1000, guide, walking.Network([]).signposts_to(4), edit lines)
   person
 }
 
 test "a swimmer climbs free steps at once, waits up to four minutes, and is sent on after that" {
-  expect after_finding(0).stage is :climbing(_, _) and after_finding(0).until == 70
+  expect after_finding(0).stage is :climbing(_, _) and after_finding(0).until == 1070
   wait = each(1, 200, 240)
-  expect after_finding(wait).stage is :queueing(_, _) and after_finding(wait).until == wait
+  expect after_finding(wait).stage is :queueing(_, _) and after_finding(wait).until == 1000 + wait
   expect after_finding(241).stage is :afloat(swim) and swim.spot.column == 19
 }
 

@@ -9,6 +9,8 @@ import ./river
 const closing_times = [0, 0, 25, 30, 55, 60, 85, 100, 120, 125]
 
 pub fn habits_of(person: Int) -> Habits {
+  claim 0 <= result.leaves_at < 3 * 3600
+
   var rng = random.stream(7, person)
   office = districts.offices[rng.below(districts.offices.size)]
   Habits {

@@ -4,6 +4,7 @@ import ../city/walking { Signposts }
 import ./commuter { Commuter, has_thought_again, has_way_out, status_of }
 import ./crowd
 import ./guide { Guide }
+import ./homecoming { longest_evening, most_ticks_left }
 import ./moves { is_fair_move, is_on_time, keeps_promise, steps_reached }
 import ./queues { Queues }
 import ./river { Channel, Spot }
@@ -13,7 +14,7 @@ pub const population = 3000
 
 // `now` counts ticks from six o'clock.
 pub type Evening {
-  pub readonly now: Int = 0,
+  pub readonly now: Size = 0,
   pub readonly people: List<Commuter>,
   pub readonly guide: Guide,
   pub readonly queues: Queues,
@@ -44,6 +45,7 @@ pub fn Evening.new(take guide: Guide) -> Evening {
 
 pub fn Evening.tick(edit self) {
   claim @now == old @now + 1 and identical(@guide, old @guide)
+  claim identical(@to_slipways, old @to_slipways)
   claim every k in 0..population {
     has_had_turn((old @people)[k], @people[k], @now, @guide, @to_slipways)
   }
@@ -105,6 +107,7 @@ spec fn is_sent_on_only_if_full(
 pub fn Evening.follow(edit self, take guide: Guide) {
   claim identical(@guide, guide) and @now == old @now and identical(@queues, old @queues)
   claim every k in 0..population { has_thought_again((old @people)[k], @people[k], @guide) }
+  claim never panics
 
   @guide = guide
   for edit person in @people { person.think_again(@guide) }
@@ -164,4 +167,40 @@ pub fn Evening.tally(self, district: districts.District? = none) -> Tally {
   }
 
   tally
+}
+
+// Whatever the player has done so far, everyone gets home once they leave the evening to run.
+pub fn Evening.run_to_end(edit self) {
+  require @now < 1 << 50  // Otherwise the clock could overflow.
+  claim @is_over()
+
+  claim never panics
+  claim terminates
+
+  for gone in 0..longest_evening {
+    invariant every k in 0..population {
+      @people[k].stage == :home or @ticks_left(k) <= longest_evening - gone
+    }
+
+    if @is_over() { return }
+    spec before = self
+    @tick()
+    prove every k in 0..population {
+      @people[k].stage == :home or @ticks_left(k) < before.ticks_left(k)
+    } by {
+      homecoming.each_turn_gains(
+        before.people[k],
+        @people[k],
+        @now,
+        @guide,
+        @to_slipways[before.people[k].habits.slipway],
+      )
+    }
+  }
+}
+
+spec fn Evening.ticks_left(self, k: Size) -> Int {
+  require k < @people.size
+
+  most_ticks_left(@people[k], @now, @guide, @to_slipways[@people[k].habits.slipway])
 }

@@ -150,9 +150,11 @@ pub spec fn keeps_promise(before: Commuter, after: Commuter, guide: Guide) -> Bo
   due_home(after, guide) == promised + (if is_joining { after.until - after.since } else { 0 })
 }
 
-// No move is ever overdue, once someone has left the office.
+pub const longest_stage = 3 * 3600
+
+// No move is put off for good, and none is overdue once someone has left the office.
 pub spec fn is_on_time(person: Commuter, now: Int) -> Bool {
-  match person.stage {
+  person.until <= now + longest_stage and match person.stage {
     :leaving_work => true
     :home => person.since == person.until <= now
     :climbing(exit, _) =>

@@ -18,14 +18,14 @@ pub spec fn Queues.ticks_till_free(self, steps: Spot, now: Int) -> Int {
   if @free_at.get(steps) is some(free) and free > now { free - now } else { 0 }
 }
 
-pub fn Queues.wait_at(self, steps: Spot, now: Int) -> Int {
+pub fn Queues.wait_at(self, steps: Spot, now: Size) -> Int {
   claim result == @ticks_till_free(steps, now)
 
-  max((@free_at.get(steps) else now) - now, 0)
+  max(@free_at.get(steps) else now, now) - now
 }
 
 // Returns how long a swimmer has to wait for their turn, or none if they're sent on.
-pub fn Queues.join(edit self, exit: Exit, now: Int) -> Int? {
+pub fn Queues.join(edit self, exit: Exit, now: Size) -> Int? {
   claim if exit == :beach { result == 0 }
   claim if exit is :steps(spot) {
     (result is none) == ((old self).ticks_till_free(spot, now) > 4 * 60)
