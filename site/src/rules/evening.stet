@@ -117,7 +117,7 @@ pub data Census { walking: Int, swimming: Int, home: Int }
 
 pub fn Evening.census(self) -> Census {
   claim result.walking + result.swimming + result.home == population
-  claim result.swimming == @people.count(person => status_of(person.stage) == :swimming)
+  claim result.swimming == @people.count(person => person.stage is :afloat(_) | :queueing(_, _))
   claim result.home == @people.count(person => person.stage == :home)
 
   var census = Census { walking: 0, swimming: 0, home: 0 }
@@ -155,6 +155,12 @@ pub fn Tally.average_trip(self) -> Int? {
 
 // How the evening is going for one district, or else for the whole city.
 pub fn Evening.tally(self, district: districts.District? = none) -> Tally {
+  spec counted = @people.filter(person => district is none or district == person.district())
+  spec arrived = counted.filter(person => person.stage == :home)
+  claim result.people == counted.size and result.home == arrived.size
+  claim result.sent_on == counted.count(person => not person.sent_on_at.is_empty())
+  claim result.trip_ticks == arrived.sum(person => person.since - person.habits.leaves_at)
+
   var tally = Tally {}
   for person in @people {
     if district is some(only) and person.district() != only { continue }

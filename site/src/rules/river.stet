@@ -109,4 +109,17 @@ pub proof fn strokes_are_safe(from: Spot, lane: Lane, open: [Channel]) {
   claim every channel: Channel {
     if lane == channel.lane() and from.lane != lane { open.has(channel) }
   }
+
+  // A channel is entered only at its inlet and left only at its outlet, both beside its own bank.
+  claim every channel: Channel {
+    if lane == channel.lane() and from.lane != lane {
+      from == Spot { column: channel.first, lane: channel.bank_lane }
+    }
+  }
+
+  claim every channel: Channel {
+    if from.lane == channel.lane() and from.lane != lane {
+      from.column + 1 == channel.last and lane == channel.bank_lane
+    }
+  }
 }

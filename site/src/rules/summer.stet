@@ -1,6 +1,7 @@
 // The game: one evening after another, with a little more to spend on each.
 import ../city/streets
-import ./evening { Evening }
+import ./commuter { has_thought_again }
+import ./evening { Evening, population }
 import ./guide { Guide }
 import ./river { Spot }
 import ./works { Work, Works }
@@ -47,7 +48,12 @@ pub fn Summer.new() -> Summer {
 
 fn guide_to(built: Works) -> Guide { Guide(built.steps(), built.channels(), built.footpaths()) }
 
-pub fn Summer.tick(edit self) { @evening.tick() }
+pub fn Summer.tick(edit self) {
+  claim @evening.now == old @evening.now + 1
+  claim identical(self, Summer { ..old self, evening: @evening })
+
+  @evening.tick()
+}
 
 pub fn Summer.toggle(edit self, work: Work) {
   spec was_built = (old @works).built.has(work)
@@ -55,6 +61,14 @@ pub fn Summer.toggle(edit self, work: Work) {
   claim if fails { identical(self, old self) } else { @works.built.has(work) == not was_built }
   claim every other: Work {
     other == work or @works.built.has(other) == (old @works).built.has(other)
+  }
+
+  // Building moves nobody, and every swimmer chooses again.
+  claim @evening.now == old @evening.now and @scores == old @scores
+  claim if succeeds {
+    every k in 0..population {
+      has_thought_again((old @evening).people[k], @evening.people[k], @evening.guide)
+    }
   }
 
   @works.toggle(work)
@@ -71,6 +85,16 @@ pub fn Summer.next_grant(self) -> Size { (greatest_grant - @works.granted).clamp
 
 // Does nothing until everyone is home.
 pub fn Summer.start_next_evening(edit self) {
+  spec people = (old @evening).people
+  spec is_over = every person in people { person.stage == :home }
+  claim if not is_over { identical(self, old self) }
+  claim if is_over {
+    @scores
+      == old @scores + [people.sum(person => person.since - person.habits.leaves_at) / population]
+  }
+
+  claim @works.built == old @works.built
+
   if not @evening.is_over() { return }
   @scores.push(@evening.tally().average_trip() else panic("everyone is home"))
   @works.grant(@next_grant())
