@@ -68,7 +68,12 @@ spec fn goes_to_river(
 // out, unless it's steps that send them on to the best of the exits below.
 spec fn is_fair_swim(was: Swim, after: Stage, home: AddressId, guide: Guide) -> Bool {
   way = guide.landings.get(was.landing) else return false
-  if not way.course.exit.is_at(was.spot) {
+  is_at_exit = match way.course.exit {
+    :steps(spot) => was.spot == spot
+    :beach => was.spot.column == river.beach_column
+  }
+
+  if not is_at_exit {
     return after is :afloat(swim)
       and swim.landing == was.landing
       and is_stroke(was.spot, swim, guide)
@@ -86,7 +91,9 @@ spec fn is_fair_swim(was: Swim, after: Stage, home: AddressId, guide: Guide) -> 
 
 spec fn is_stroke(from: Spot, swim: Swim, guide: Guide) -> Bool {
   way = guide.landings.get(swim.landing) else return false
-  swim.spot.column == from.column + 1 and way.course.is_on_course(from, swim.spot.lane)
+  swim.spot.column == from.column + 1
+    and from.leads_to(swim.spot.lane, guide.open)
+    and way.course.is_on_course(from, swim.spot.lane)
 }
 
 // Nobody is home until they're at their own door.
