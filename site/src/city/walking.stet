@@ -66,7 +66,6 @@ pub fn Network.new(footpaths: [Footpath]) -> Network {
 
   var legs_into = List.filled(corners.size, List<Leg>())
   for k, leg in street_legs {
-    invariant legs_into.size == corner_count
     invariant every j in 0..k {
       is_listed(street_legs[j], legs_into) and is_listed(street_legs[j].reversed(), legs_into)
     }
@@ -75,17 +74,7 @@ pub fn Network.new(footpaths: [Footpath]) -> Network {
     legs_into[leg.from].push(leg.reversed())
   }
 
-  for k, path in footpaths {
-    invariant legs_into.size == corner_count
-    invariant every leg in street_legs {
-      is_listed(leg, legs_into) and is_listed(leg.reversed(), legs_into)
-    }
-
-    invariant every j in 0..k { is_listed(footpaths[j].leg(), legs_into) }
-
-    legs_into[path.to].push(path.leg())
-  }
-
+  for path in footpaths { legs_into[path.to].push(path.leg()) }
   Network { footpaths, legs_into }
 }
 
@@ -149,10 +138,10 @@ pub fn Network.signposts_to(self, goal: CornerId) -> Signposts {
   frontier.push((0, goal), is_nearer)
   while frontier.pop(is_nearer) is some((so_far, corner)) {
     decreases (ticks.sum(), frontier.size)
-    invariant ticks.size == corner_count and legs.size == corner_count
-    invariant ticks[goal] == 0 and legs[goal] is none
     invariant every id: CornerId { is_signed(id, goal, @footpaths, ticks, legs) }
     invariant every entry in frontier.items() { ticks[entry.1] <= entry.0 }
+
+    // A corner is either waiting in the frontier, or has had all of its legs tried.
     invariant every id: CornerId {
       frontier.items().has((ticks[id], id))
         or every leg in @legs_into[id] { is_no_short_cut(leg, ticks) }
@@ -163,10 +152,8 @@ pub fn Network.signposts_to(self, goal: CornerId) -> Signposts {
     for k, leg in @legs_into[corner] {
       invariant ticks.sum() < sum_before
         or (ticks.sum() == sum_before and frontier.size == size_before)
-      invariant ticks.size == corner_count and legs.size == corner_count
       invariant ticks[goal] == 0 and legs[goal] is none and ticks[corner] == so_far
       invariant every id: CornerId { is_signed(id, goal, @footpaths, ticks, legs) }
-      invariant every entry in frontier.items() { ticks[entry.1] <= entry.0 }
       invariant every id: CornerId {
         id == corner
           or frontier.items().has((ticks[id], id))

@@ -27,6 +27,7 @@ pub type Evening {
   // Nobody is ever in the water without an exit that they can reach.
   claim every person in @people { has_way_out(person.stage, @guide) }
   claim every person in @people { is_on_time(person, @now) }
+  // People take turns on each flight of steps, half a minute apart.
   claim every steps: Spot { are_orderly(@queues, @people, steps, @now) }
 
 pub fn Evening.new(take guide: Guide) -> Evening {
@@ -55,25 +56,13 @@ pub fn Evening.tick(edit self) {
     is_sent_on_only_if_full((old @people)[k], @people[k], @guide, @queues, @now)
   }
 
-  prove every steps: Spot { are_orderly(@queues, @people, steps, @now + 1) } by {
-    turns.time_keeps_order(@queues, @people, steps, @now)
-  }
-
   @now += 1
   for k in 0..population {
-    invariant every steps: Spot { are_orderly(@queues, @people, steps, @now) }
-    invariant every j in 0..k {
-      is_sent_on_only_if_full((old @people)[j], @people[j], @guide, @queues, @now)
-    }
-
     if @people[k].until > @now or @people[k].stage is :home { continue }
-    spec (people_before, queues_before) = (@people, @queues)
     edit person = @people[k]
     person.move_on(@now, @guide, @to_slipways[person.habits.slipway], edit @queues)
     prove is_sent_on_only_if_full((old @people)[k], @people[k], @guide, @queues, @now)
-    prove every steps: Spot { are_orderly(@queues, @people, steps, @now) } by {
-      turns.a_fair_turn_keeps_order(people_before, @people, k, queues_before, @queues, steps, @now)
-    }
+    prove every steps: Spot { are_orderly(@queues, @people, steps, @now) }
   }
 }
 
@@ -179,7 +168,6 @@ pub fn Evening.tally(self, district: districts.District? = none) -> Tally {
 pub fn Evening.run_to_end(edit self) {
   require @now < 1 << 50  // Otherwise the clock could overflow.
   claim @is_over()
-
   claim never panics
   claim terminates
 

@@ -107,13 +107,14 @@ pub fn Guide.choose(self, from: Spot, home: AddressId, must_pass: Bool = false) 
 
   // There's always something to choose, so the panic below can't happen.
   proof course.beach_is_in_reach(@landings[0].course, from)
-  prove @can_reach(from, 0)
   var best = 0
   var least = @ticks_home(from, 0, home) else panic("the beach is always in reach")
   for landing in 1..@landings.size {
     invariant best >= 0
       and @is_option(best, from, must_pass)
       and least == @journey(from, best, home)
+
+    // No landing so far beats the best.
     invariant every other in 0..landing {
       if @is_option(other, from, must_pass) { least <= @journey(from, other, home) }
     }

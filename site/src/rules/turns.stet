@@ -70,26 +70,3 @@ pub spec fn is_fair_turn(
         and turn_at(steps, before) is some(turn)
         and turn + half_a_minute <= now))
 }
-
-pub proof fn a_fair_turn_keeps_order(
-  people: [Commuter],
-  after: [Commuter],
-  mover: Size,
-  was: Queues,
-  lines: Queues,
-  steps: Spot,
-  now: Int,
-) {
-  require mover < people.size and after.size == people.size
-  require every k in 0..people.size { k == mover or after[k] == people[k] }
-  require is_fair_turn(people[mover], after[mover], was, lines, steps, now)
-  require are_orderly(was, people, steps, now)
-  claim are_spaced(after, steps)
-  claim are_kept_busy(after, steps, now)
-  claim is_true_wait(lines, after, steps, now)
-}
-
-pub proof fn time_keeps_order(lines: Queues, people: [Commuter], steps: Spot, now: Int) {
-  require are_orderly(lines, people, steps, now)
-  claim are_orderly(lines, people, steps, now + 1)
-}
