@@ -32,7 +32,9 @@ pub type Evening {
 
 pub fn Evening.new(take guide: Guide) -> Evening {
   claim identical(result.guide, guide) and result.now == 0
-  claim every person in result.people { person.stage == :leaving_work }
+  claim every person in result.people {
+    person.stage == :leaving_work and person.until == person.habits.leaves_at
+  }
 
   people = List.filled_by(population, person => {
     habits = crowd.habits_of(person)
