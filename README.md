@@ -26,28 +26,54 @@ look around. P pauses, H hurries, and Escape lets go. Nothing is saved when the 
 
 ## The rules
 
-These are **proved**, in site/src/rules, for whatever is built or taken away, and whenever:
+A tick is a second of the city's time, and the times below are the city's.
+
+These are **proved**, in site/src/rules and site/src/city/walking.stet, for whatever is built or
+taken away, and whenever:
 
 - **Nobody swims against the current.** Each stroke goes one column downstream, and crosses at most
-  one lane, which makes three lanes to a block. None passes through an island or a shut gate.
-- **Nobody is afloat without an exit that they can reach,** from the moment that they wade in. They
-  get out only at that exit.
-- **The beach takes everyone.** It can be reached from all of the water, and sends nobody on.
+  one lane, which makes three lanes to a block. None passes through an island or a shut gate, and a
+  channel is entered and left only at its two ends.
+- **Nobody is afloat without an exit that they can reach,** from the moment that they wade in at
+  their slipway. They get out only at that exit.
+- **The beach takes everyone.** It can be reached from all of the water, has no queue, and sends
+  nobody on.
 - **Swimmers choose the exit that gets them home soonest,** counting the swim, the climb and the
-  walk. They choose as they wade in, when they're sent on, and when the exits change, and no swim to
-  that exit is quicker than theirs. They can't foresee queues. That the walking times are the
-  shortest is only tested.
+  walk. They choose as they wade in, when they're sent on, and when the player changes anything. No
+  other exit, lanes, streets or footpaths would be quicker. They can't foresee queues, and one who's
+  sent on leaves those steps out.
+- **They get home at the tick that they reckoned on,** plus their wait in a queue, unless they're
+  sent on or the player changes something. Each stroke takes the time of the water that it starts
+  in. The climb takes 70 seconds at steps and four minutes at the beach, and ends at that exit's own
+  corner. From there they walk the quickest way to their own door.
+- **Steps take one climber every half minute.** No two people start up one flight any closer
+  together, and nobody waits for steps that are free. Steps send a swimmer on just when the wait
+  behind those who are really there would be over four minutes.
+- **People are told of everything that's built, and of nothing else.** A footpath is walked only
+  upstream, and only on the way home: the walk down to the river keeps to the streets. Building
+  moves nobody, so whoever is already on a footpath, in a channel or in a queue when it's taken away
+  goes on to its end.
+- **Everyone gets home,** without a panic, once the player stops changing things. A player who kept
+  moving footpaths could keep a walker going back and forth.
 - **The numbers walking, swimming and home add up to 3,000.** Those who have yet to leave the office
   count as walking, and those in a queue as swimming.
-- Steps send a swimmer on just when the wait would be over four minutes of the city's time.
+- An evening is scored only when everyone is home, and its score is their average trip, counted from
+  when each was due to leave work.
 - Every coin is either in the purse or in something that's built, and nothing is bought on credit.
 
-These are **only tested**:
+One rule is **checked at run time**, whenever walks are worked out: every corner has to be within
+four hours' walk of the goal, or else that panics. The proofs about walks rest on it. A test tries
+every pair of corners on this map.
 
-- Everyone gets home in the end, without a panic, even while things are built and taken away at random.
-- What the player builds is what swimmers are told about, and steps take one climber every half minute.
-- Walkers take the quickest way, and use a footpath only upstream.
-- The scores, and the figures and hints that the page shows.
+The proofs take the map as it's given, and stop at the rules' edge. These are **only tested**:
+
+- The map: which water is fast or slow, how long a street or a footpath takes to walk, and that each
+  site's corner is beside its water.
+- What things cost, and the coins that each evening brings.
+- That building doesn't panic, with things built and taken away at random in the rush hour.
+- That a click builds what it points at, and that the page runs the clock at the right speed.
+- The figures and hints that the page shows, the time on a swimmer's card, and the way that's dotted
+  ahead of them.
 - People are drawn where the rules put them, and never jump. Tests with a GPU find the lanes,
   swimmers, walkers, ribbons, steps, channels, footpaths, buildings, lamps and fireworks in the picture.
 
@@ -56,7 +82,8 @@ It has only been run on Chromium's software GPU, so its frame rate on a real one
 ## The code
 
 It's all in site/src. rules/ is the game, city/ is the map and its streets, scene/ draws, and page/
-has the panels. world.stet runs the rules against real time, and app.stet is the page.
+has the panels. world.stet runs the rules against real time, and app.stet is the page. In rules/,
+moves.stet, turns.stet and homecoming.stet never run: they state what the game is proved to do.
 
 The page uses Stet's look, icons, toasts, tooltips, shortcuts, gestures and zoom buttons. It leaves
 out extra/zoomable's frame, which magnifies finished markup, because the GPU draws the map afresh at
