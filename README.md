@@ -52,7 +52,7 @@ taken away, and whenever:
 - **People are told of everything that's built, and of nothing else.** A footpath is walked only
   upstream, and only on the way home: the walk down to the river keeps to the streets. Building
   moves nobody, so whoever is already on a footpath, in a channel or in a queue when it's taken away
-  goes on to its end.
+  isn't turned out of it.
 - **Everyone gets home,** without a panic, once the player stops changing things. A player who kept
   moving footpaths could keep a walker going back and forth.
 - **The numbers walking, swimming and home add up to 3,000.** Those who have yet to leave the office
