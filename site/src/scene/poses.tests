@@ -1,6 +1,11 @@
 import ../city/terrain
+import ../rules/evening { Evening }
+import ../rules/guide { Guide }
+import ../rules/helpers { site }
+import ../rules/river { Channel }
 import ../rules/summer { Summer }
 import ./ground
+import ./helpers as scene_helpers { is_in_water }
 
 test "people never jump, and a swimmer is drawn in the water, going down to their next spot" {
   var summer = Summer(), last_seen = Map<Int, Vec2>()
@@ -23,4 +28,32 @@ test "people never jump, and a swimmer is drawn in the water, going down to thei
   }
 
   expect last_seen.size == 60
+}
+
+// Where each person who joins a busy queue is drawn, halfway through their wait and at its end.
+fn places_in_queue(steps: streets.Site) -> List<(Vec2, Vec2)> {
+  var evening = Evening(Guide([steps], Channel.all, [])), places = List<(Vec2, Vec2)>()
+  while places.size < 50 {
+    evening.tick()
+    for id, person in evening.people {
+      if person.stage is not :queueing(_, _) or person.since < evening.now { continue }
+      halfway = pose_of(person, id, F32(person.since + person.until) / 2)
+      end = pose_of(person, id, F32(person.until))
+      places.push((halfway?.at else panic("it's outdoors"), end?.at else panic("it's outdoors")))
+    }
+  }
+
+  places
+}
+
+test "nobody in a queue swims back upstream for their turn" {
+  for (halfway, end) in places_in_queue(site(24, 0)) {
+    expect terrain.to_chart(end).x > terrain.to_chart(halfway).x - 0.5
+  }
+}
+
+test "a queue in a side channel stays between its walls" {
+  for (halfway, _) in places_in_queue(site(28, Channel.dyers_leat.lane())) {
+    expect is_in_water(halfway, [:dyers_leat])
+  }
 }
