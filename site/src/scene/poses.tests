@@ -1,11 +1,15 @@
 import ../city/terrain
+import ../rules/commuter { Swim }
+import ../rules/crowd
 import ../rules/evening { Evening }
 import ../rules/guide { Guide }
 import ../rules/helpers { site }
+import ../rules/queues { Queues }
 import ../rules/river { Channel }
 import ../rules/summer { Summer }
 import ./ground
 import ./helpers as scene_helpers { is_in_water }
+import ../city/districts
 
 test "people never jump, and a swimmer is drawn in the water, going down to their next spot" {
   var summer = Summer(), last_seen = Map<Int, Vec2>()
@@ -55,5 +59,43 @@ test "nobody in a queue swims back upstream for their turn" {
 test "a queue in a side channel stays between its walls" {
   for (halfway, _) in places_in_queue(site(28, Channel.dyers_leat.lane())) {
     expect is_in_water(halfway, [:dyers_leat])
+  }
+}
+
+// Someone who has just waded in and is making for the guide's first steps, if those are in reach.
+fn making_for_steps(id: Int, guide: Guide) -> Commuter? {
+  habits = crowd.habits_of(id)
+  spot = districts.slipways[habits.slipway].spot
+  _ = try guide.landings[1].course.ticks_from(spot)
+  Commuter { habits, stage: :afloat(Swim { spot, landing: 1 }), until: 0, trail: [spot] }
+}
+
+test "at every site, whoever looks afloat is in the water and never goes against the current" {
+  set_time_limit(2m)
+  (base, signs) = (Guide([], [], []), walking.Network([]).signposts_to(0))
+  for k, steps in streets.sites {
+    guide = base.with_river([steps], Channel.all)
+    for id in 12 * k..12 * (k + 1) {
+      var person = making_for_steps(id, guide) else continue
+      var lines = Queues(), furthest: F32 = 0
+
+      // Each finds a different wait, from none to the longest.
+      arrival = guide.landings[1].course.ticks_from(person.trail[0]) else panic("it's in reach")
+      _ = lines.join(:steps(steps.spot), arrival + id % 9 * 30 - 30)
+      while person.stage is :afloat(_) | :queueing(_, _) {
+        person.move_on(person.until, guide, signs, edit lines)
+        for now in person.since..person.until by 12 {
+          pose = pose_of(person, id, F32(now)) else panic("it's outdoors")
+          if pose.wetness < 1 { continue }
+          along = terrain.to_chart(pose.at).x
+          expect along > furthest - 0.5
+          furthest = max(furthest, along)
+
+          // The first two strokes are the wade out from the slipway.
+          is_on_shore = person.trail.size <= 2 or person.stage is :climbing(_, _)
+          expect is_on_shore or is_in_water(pose.at, Channel.all)
+        }
+      }
+    }
   }
 }
