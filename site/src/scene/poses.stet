@@ -1,7 +1,8 @@
 // Where each person is on the map, between one move of the rules and the next.
 import math { pi }
-import shading { Vec2, saturate, sin, smoothstep }
+import shading { Vec2, saturate, sign, sin, smoothstep, vec2 }
 import ../city/streets { CornerId, corners }
+import ../city/terrain
 import ../city/walking { Leg }
 import ../rules/commuter { Commuter }
 import ../rules/queues
@@ -43,11 +44,15 @@ fn swim(person: Commuter, id: Int, t: F32) -> Pose {
   Pose { at: bend.at(t), heading: bend.heading(max(t, 0.01)), wetness }
 }
 
-// Those who have longest to wait swing furthest out into the stream, and back as their turn comes.
+// Those who have longest to wait swing furthest out, and back as their turn comes. They go straight
+// across the current, since they couldn't come back against it. A channel has no room to swing in.
 fn queue(person: Commuter, id: Int, corner: CornerId, t: F32) -> Pose {
   arrival = swim(person, id, 1)
   to_steps = (corners[corner].at - arrival.at).normalize_or_zero()
-  swing = sin(t * pi) * F32(person.until - person.since) / F32(queues.longest_wait)
+  room: F32 = if person.trail.last()?.channel() is none { 12 } else { 0 }
+  swing = sin(t * pi) * room * F32(person.until - person.since) / F32(queues.longest_wait)
+  chart = terrain.to_chart(arrival.at)
+  outward = vec2(0, sign(chart.y - terrain.to_chart(corners[corner].at).y))
   heading = arrival.heading.mix(to_steps, t).normalize_or_zero()
-  Pose { ..arrival, at: arrival.at + (arrival.heading * 1.2 - to_steps) * swing * 12, heading }
+  Pose { ..arrival, at: terrain.to_map(chart + outward * swing), heading }
 }
