@@ -1,5 +1,6 @@
 import ./rules/helpers { site }
 import ./rules/river { Channel }
+import ./scene/fixtures
 
 test "a click near a quay takes the nearest site, and one in midstream takes none" {
   near = site(18, 0).waterline() + 6
@@ -16,4 +17,17 @@ test "a channel's sites are offered while it's open, or while steps stand there"
   built.toggle(:steps(inland))
   built.toggle(:channel(:mill_race))
   expect open_sites(built).has(inland)
+}
+
+test "a click on the end of a short footpath starts another there, and leaves it standing" {
+  var built = Works(9)
+  built.toggle(:footpath(Footpath.between(50, 53)))
+  expect Hand { tool: :footpath }.aim(corners[50].at, 48, built) == :anchor(50)
+}
+
+test "a click on the lamp of steps at an island's narrow end takes those steps away" {
+  var built = Works(9)
+  steps = site(30, 2)
+  built.toggle(:steps(steps))
+  expect Hand {}.aim(fixtures.signal_place(steps), 48, built) == :toggle(:steps(steps))
 }
