@@ -31,3 +31,38 @@ test "a click on the lamp of steps at an island's narrow end takes those steps a
   built.toggle(:steps(steps))
   expect Hand {}.aim(fixtures.signal_place(steps), 48, built) == :toggle(:steps(steps))
 }
+
+// A click reaches least when it's zoomed right in, and furthest on a small phone.
+const reaches: List<F32> = [22, 48, 80]
+
+test "at any zoom, a footpath's ends start another and its middle takes it away" (
+  start: u16,
+  rows: u8,
+  columns: u8,
+) {
+  one = Int(start) % (corners.size - 140)
+  path = Footpath.between(one, one + Int(rows) % 3 * 61 + 1 + Int(columns) % 12) catch _ { return }
+  var built = Works(9)
+  built.toggle(:footpath(path))
+  (held, from, to) = (Hand { tool: :footpath }, corners[path.from].at, corners[path.to].at)
+  for reach in reaches {
+    expect held.aim(from, reach, built) == :anchor(path.from)
+    expect held.aim(to, reach, built) == :anchor(path.to)
+    expect held.aim(from.mix(to, 0.5), reach, built) == :toggle(:footpath(path))
+  }
+}
+
+test "at any zoom, steps are taken away by their foot or their lamp, and hide no other site" {
+  for steps in streets.sites {
+    var built = Works(99)
+    for channel in Channel.all { built.toggle(:channel(channel)) }
+    built.toggle(:steps(steps))
+    nearby = streets.sites.filter(it => (it.waterline() - steps.waterline()).length() < 80)
+    for reach in reaches {
+      expect Hand {}.aim(fixtures.signal_place(steps), reach, built) == :toggle(:steps(steps))
+      for other in nearby {
+        expect Hand {}.aim(other.waterline(), reach, built) == :toggle(:steps(other))
+      }
+    }
+  }
+}
