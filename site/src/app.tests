@@ -8,7 +8,6 @@ import ./rules/commuter { Status, status_of }
 import ./rules/helpers { site }
 import ./rules/river { Channel, Column, Lane, Spot }
 import ./rules/summer { Summer }
-import ./scene/fixtures
 import ./scene/light { Light }
 import ./scene/poses
 import ./scene/props { Kind }
@@ -195,16 +194,16 @@ test "a click builds steps with a green lamp, and another takes them away" {
   click_on(tab, spare.waterline())
   paint(tab)
   expect tab.texts(css(".purse")) == ["10 coins"]
-  expect is_like(color_of(tab, fixtures.signal_place(spare)), 0x3fe08a)
+  expect is_like(color_of(tab, spare.lamp()), 0x3fe08a)
   expect color_of(tab, spare.waterline().mix(water_at(18, 13), 0.3)).r > 190
-  expect is_like(color_of(tab, fixtures.signal_place(site(24, 0))), 0xff3b30)
+  expect is_like(color_of(tab, site(24, 0).lamp()), 0xff3b30)
 
   point_to(tab, spare.waterline() + 2)
   expect tab.texts(css(".hint")) == ["Take these steps away, and get 2 coins back."]
   click_on(tab, spare.waterline())
   paint(tab)
   expect tab.texts(css(".purse")) == ["12 coins"]
-  expect not is_like(color_of(tab, fixtures.signal_place(spare)), 0x3fe08a)
+  expect not is_like(color_of(tab, spare.lamp()), 0x3fe08a)
 }
 
 test "with an empty purse, the page says why nothing was built" {

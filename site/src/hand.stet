@@ -40,9 +40,11 @@ pub fn open_sites(built: Works) -> List<Site> {
   })
 }
 
+// Steps that stand can be taken by their lamp as well as their foot.
 fn aim_steps(at: Vec2, reach: F32, built: Works) -> Aim {
-  site =
-    nearest(open_sites(built), reach, it => (it.waterline() - at).length()) else return :nothing
+  points =
+    open_sites(built).map(it => (it, it.waterline())) + built.steps().map(it => (it, it.lamp()))
+  (site, _) = nearest(points, reach, ((_, point)) => (point - at).length()) else return :nothing
   :toggle(:steps(site))
 }
 
@@ -54,11 +56,16 @@ fn aim_channel(at: Vec2, reach: F32) -> Aim {
 
 // The middle of a footpath takes it away. Its ends are left free, for joining another on.
 fn aim_footpath(at: Vec2, reach: F32, built: Works) -> Aim {
-  if nearest(built.footpaths(), reach / 2, it => to_middle_half(it, at)) is some(path) {
+  paths = built.footpaths().filter(it => to_middle_half(it, at) < to_an_end(it, at))
+  if nearest(paths, reach / 2, it => to_middle_half(it, at)) is some(path) {
     return :toggle(:footpath(path))
   }
 
   :anchor(corner_near(at) else return :nothing)
+}
+
+fn to_an_end(path: Footpath, at: Vec2) -> F32 {
+  min((corners[path.from].at - at).length(), (corners[path.to].at - at).length())
 }
 
 fn to_middle_half(path: Footpath, at: Vec2) -> F32 {

@@ -1,6 +1,5 @@
 import ./rules/helpers { site }
 import ./rules/river { Channel }
-import ./scene/fixtures
 
 test "a click near a quay takes the nearest site, and one in midstream takes none" {
   near = site(18, 0).waterline() + 6
@@ -29,7 +28,7 @@ test "a click on the lamp of steps at an island's narrow end takes those steps a
   var built = Works(9)
   steps = site(30, 2)
   built.toggle(:steps(steps))
-  expect Hand {}.aim(fixtures.signal_place(steps), 48, built) == :toggle(:steps(steps))
+  expect Hand {}.aim(steps.lamp(), 48, built) == :toggle(:steps(steps))
 }
 
 // A click reaches least when it's zoomed right in, and furthest on a small phone.
@@ -59,7 +58,7 @@ test "at any zoom, steps are taken away by their foot or their lamp, and hide no
     built.toggle(:steps(steps))
     nearby = streets.sites.filter(it => (it.waterline() - steps.waterline()).length() < 80)
     for reach in reaches {
-      expect Hand {}.aim(fixtures.signal_place(steps), reach, built) == :toggle(:steps(steps))
+      expect Hand {}.aim(steps.lamp(), reach, built) == :toggle(:steps(steps))
       for other in nearby {
         expect Hand {}.aim(other.waterline(), reach, built) == :toggle(:steps(other))
       }

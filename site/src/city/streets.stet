@@ -22,6 +22,7 @@ pub fn Street.end(self) -> Vec2 { corners[@to].at }
 pub data Site { spot: Spot, corner: CornerId } where spot.column < beach_column
 
 pub fn Site.waterline(self) -> Vec2 { corners[@corner].at.mix(terrain.place_of(@spot), 0.5) }
+pub fn Site.lamp(self) -> Vec2 { @waterline().mix(corners[@corner].at, 2.4) }
 
 pub const corners = long_streets().flat_map(street => street) + [beach_hut()]
 pub const corner_count = corners.size

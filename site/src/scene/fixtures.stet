@@ -69,7 +69,7 @@ pub fn flight(site: Site, alpha: F32) -> List<Shape> {
 
 // A lamp at the top shows how long the queue is, and throbs while people are being sent on.
 fn signal(site: Site, wait: Int, light: Light) -> List<Shape> {
-  at = signal_place(site)
+  at = site.lamp()
   is_full = wait > longest_wait - ticks_per_climber
   color = if is_full { full } else { clear.mix(busy, F32(wait) / F32(longest_wait)) }
   radius = 11 / light.zoom.sqrt()
@@ -80,8 +80,4 @@ fn signal(site: Site, wait: Int, light: Light) -> List<Shape> {
     disc(at, radius * 0.82, white.opaque()),
     disc(at, radius * 0.66, color.opaque()),
   ]
-}
-
-pub fn signal_place(site: Site) -> shading.Vec2 {
-  site.waterline().mix(corners[site.corner].at, 2.4)
 }
