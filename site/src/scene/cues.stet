@@ -87,7 +87,8 @@ fn funnel(site: Site, built: Works) -> List<Shape> {
     nearness = 1 - F32(site.spot.column - column) / F32(funnel_columns + 1)
     for lane in 0..river.lane_count {
       spot = Spot { column, lane }
-      if course.ticks_from(spot) is none { continue }
+      is_dry = spot.channel() is some(channel) and not course.open.has(channel)
+      if is_dry or course.ticks_from(spot) is none { continue }
       dots.push(disc(terrain.place_of(spot), 2.6, white.with_alpha(nearness * 0.8)))
     }
   }
