@@ -1,5 +1,5 @@
 import ../rules/helpers { site }
-import ./helpers as scene_helpers { is_in_water }
+import ./helpers as scene_helpers { click_with, is_in_water }
 
 test "the dots for steps below Mill Race stay out of it while it's dry" {
   expect funnel(site(33, 0), Works(0)).all(dot => is_in_water(dot.outline.center, []))
@@ -30,4 +30,29 @@ test "the dots are on just the water from which steps could be reached, whicheve
   dots = funnel(steps, built).map(dot => dot.outline.center)
   expect dots.size == wet.size and wet.all(spot => dots.has(terrain.place_of(spot)))
   expect dots.all(at => is_in_water(at, open))
+}
+
+// A world in which people have taken to a long footpath back from the steps at column 24.
+fn world_with_footpath() -> World {
+  var world = World()
+  click_with(edit world, :footpath, [corners[24].at, corners[16].at])
+  world.advance(15.0)
+  world
+}
+
+fn dots_ahead(edit world: World, id: Size) -> List<Vec2> {
+  click_with(edit world, :follow, [world.place_of(id) else panic("they're indoors")])
+  expect world.followed == id
+  way_ahead(world).map(dot => dot.outline.center)
+}
+
+test "the way ahead of someone on a footpath is dotted along it" {
+  var world = world_with_footpath()
+  now = world.summer.evening.now
+  id = world.summer.evening.people.find_where(person => {
+    person.stage is :to_home(leg) and leg.is_footpath and person.until - now > leg.ticks / 2
+  }) else panic("nobody is on the footpath's first half")
+
+  further_on = corners[24].at.mix(corners[16].at, 0.75)
+  expect dots_ahead(edit world, id).any(at => (at - further_on).length() < 10)
 }
