@@ -56,3 +56,22 @@ test "the way ahead of someone on a footpath is dotted along it" {
   further_on = corners[24].at.mix(corners[16].at, 0.75)
   expect dots_ahead(edit world, id).any(at => (at - further_on).length() < 10)
 }
+
+test "wherever someone goes next was dotted ahead of them, unless they're sent on" {
+  var world = world_with_footpath(), plans = Map<Size, (Size, List<Vec2>)>()
+  for id in 0..600 {
+    person = copy world.summer.evening.people[id]
+    if person.stage is :leaving_work | :to_river(_) | :home { continue }
+    plans[id] = (person.times_sent_on(), dots_ahead(edit world, id))
+  }
+
+  expect plans.size > 100
+  while not plans.is_empty() {
+    world.advance(1.0)
+    people = world.summer.evening.people
+    plans.retain((id, plan) => people[id].stage != :home and people[id].times_sent_on() == plan.0)
+    for id, (_, dots) in plans {
+      expect world.place_of(id) is some(here) and dots.any(at => (at - here).length() < 25)
+    }
+  }
+}
