@@ -68,7 +68,7 @@ fn way_ahead(world: World) -> List<Shape> {
   here = world.place_of(id) else return []
   person = world.summer.evening.people[id]
   Itinerary { swim, walk } = Itinerary(person, world.summer.evening.guide)
-  way = swim.map(spot => terrain.place_of(spot)) + walk.map(corner => corners[corner].at)
+  way = [here] + swim.map(spot => terrain.place_of(spot)) + walk.map(corner => corners[corner].at)
 
   var dots = ring(here) + ring(corners[districts.addresses[person.habits.home].corner].at)
   for k in 1..way.size { dots.append(shapes.beads(way[k - 1], way[k], 7)) }
