@@ -1,0 +1,56 @@
+import ../rules/helpers { site }
+import ../world { World }
+import ./helpers as scene_helpers { click_with, is_in_water }
+import ./poses
+
+fn click_gate(edit world: World, channel: Channel) {
+  click_with(edit world, :channel, [terrain.channel_line(channel)[40]])
+}
+
+// Swimmers have been using a channel, and steps this far down it, until it was shut just now.
+fn just_shut(channel: Channel, columns: Int, seconds_open: Int) -> World {
+  var world = World()
+  click_gate(edit world, channel)
+  click_with(edit world, :steps, [site(channel.first + columns, channel.lane()).waterline()])
+  for _ in 0..seconds_open { world.advance(1.0) }
+  click_gate(edit world, channel)
+  world
+}
+
+// Where those who have been down a channel are drawn, if they still look afloat.
+fn swimmers_from(channel: Channel, world: World) -> List<Vec2> {
+  var places = List<Vec2>()
+  for id, person in world.summer.evening.people {
+    pose = poses.pose_of(person, id, world.now()) else continue
+    if pose.wetness < 1 or not person.trail.any(spot => spot.lane == channel.lane()) { continue }
+    places.push(pose.at)
+  }
+
+  places
+}
+
+fn is_at_shut_gate(at: Vec2, world: World) -> Bool {
+  shut_gates(world.summer.works.channels()).any(bar => bar.outline.distance(at) < 0)
+}
+
+fn is_on_dry_bed(at: Vec2, channel: Channel, world: World) -> Bool {
+  reaches = reaches_of(channel, world.levels[Int(channel)], false)
+  not is_in_water(at, [])
+    and reaches.all(reach => reach.start > reach.front or reach.outline.distance(at) > 4)
+}
+
+test "nobody is seen to swim through a gate that has just been shut" {
+  var world = just_shut(:dyers_leat, 14, 15)
+  for _ in 0..200 {
+    world.advance(1.0 / 60.0)
+    expect not swimmers_from(:dyers_leat, world).any(at => is_at_shut_gate(at, world))
+  }
+}
+
+test "a pause doesn't leave a shut channel's last swimmer on its dry bed" {
+  var world = just_shut(:dyers_leat, 14, 15)
+  while world.levels[Int(Channel.dyers_leat)] == 1 { world.advance(1.0 / 60.0) }
+  world.speed = :paused
+  world.advance(2.0)
+  expect not swimmers_from(:dyers_leat, world).any(at => is_on_dry_bed(at, :dyers_leat, world))
+}
