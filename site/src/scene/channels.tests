@@ -54,3 +54,24 @@ test "a pause doesn't leave a shut channel's last swimmer on its dry bed" {
   world.advance(2.0)
   expect not swimmers_from(:dyers_leat, world).any(at => is_on_dry_bed(at, :dyers_leat, world))
 }
+
+test "any channel keeps its water and its gate open for those inside, and then shuts and drains" {
+  set_time_limit(2m)
+  channel = Channel.all[each(0..4)]
+  var world = just_shut(channel, 10, each(20, 31))
+  expect not swimmers_from(channel, world).is_empty()
+
+  // Without its steps, they leave by the outlet.
+  if each(false, true) {
+    click_with(edit world, :steps, [site(channel.first + 10, channel.lane()).waterline()])
+  }
+
+  for _ in 0..15 * 30 {
+    world.advance(1.0 / 30.0)
+    for at in swimmers_from(channel, world) {
+      expect not is_at_shut_gate(at, world) and not is_on_dry_bed(at, channel, world)
+    }
+  }
+
+  expect world.levels == [0, 0, 0, 0] and shut_gates(world.summer.works.channels()).size == 4
+}
