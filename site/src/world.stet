@@ -5,6 +5,7 @@ import ./hand { Aim, Hand, Tool }
 import ./rules/river { Channel }
 import ./rules/summer { Summer }
 import ./scene/poses
+import ./scene/trails
 
 // At the normal speed, a minute of the evening passes in each second.
 pub table Speed | ticks_per_second: F64 {
@@ -82,7 +83,7 @@ fn World.move_water(edit self, seconds: F32) {
   for channel in Channel.all {
     level = @levels[Int(channel)]
     is_wet = @summer.works.channels().has(channel)
-      or (level > 0 and @summer.evening.has_swimmer_in(channel))
+      or (level > 0 and trails.is_anyone_in(channel, @summer.evening.people, channel.last))
     @levels[Int(channel)] = saturate(level + seconds * (if is_wet { 0.7 } else { -0.7 }))
   }
 }

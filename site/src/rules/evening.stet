@@ -7,7 +7,7 @@ import ./guide { Guide }
 import ./homecoming { longest_evening, most_ticks_left }
 import ./moves { is_fair_move, is_on_time, keeps_promise, steps_reached }
 import ./queues { Queues }
-import ./river { Channel, Spot }
+import ./river { Spot }
 import ./turns { are_orderly }
 
 pub const population = 3000
@@ -123,12 +123,6 @@ pub fn Evening.census(self) -> Census {
   }
 
   census
-}
-
-pub fn Evening.has_swimmer_in(self, channel: Channel) -> Bool {
-  @people.any(
-    person => status_of(person.stage) == :swimming and person.trail.last()?.lane == channel.lane()
-  )
 }
 
 pub fn Evening.has_only_stragglers(self) -> Bool {

@@ -4,9 +4,11 @@ import graphics { RenderPass }
 import shading { Rgba, Vec2, abs, noise, smoothstep, srgb }
 import ../city/terrain { points_per_column }
 import ../rules/river { Channel, Pace }
+import ../rules/summer { Summer }
 import ./ground
 import ./light { Light }
 import ./shapes { Outline, Shape }
+import ./trails
 import ./water
 
 const radius: F32 = 11
@@ -68,10 +70,14 @@ fn Reach.color_at(self, at: Vec2, light: Light) -> Rgba {
   color.mix(water.foam, froth).with_alpha(light.cover(distance) * smoothstep(6, 1, river_depth))
 }
 
-pub fn shut_gates(open: [Channel]) -> List<Shape> {
+// A gate stands a little way in, and waits for those who were already past the inlet.
+pub fn shut_gates(summer: Summer) -> List<Shape> {
+  open = summer.works.channels()
   Channel.all.filter(channel => not open.has(channel)).filter_map(channel => {
     points = terrain.channel_line(channel)
     k = try points.find_where(at => ground.sound(terrain.to_chart(at)).depth < -38)
+    column = channel.first + k / points_per_column
+    if trails.is_anyone_in(channel, summer.evening.people, column) { return none }
     across = (points[k + 1] - points[k]).normalize_or_zero().perpendicular() * (radius + wall_width)
     some(shapes.line(points[k] - across, points[k] + across, 2, gate.opaque()))
   })

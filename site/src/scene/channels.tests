@@ -30,7 +30,7 @@ fn swimmers_from(channel: Channel, world: World) -> List<Vec2> {
 }
 
 fn is_at_shut_gate(at: Vec2, world: World) -> Bool {
-  shut_gates(world.summer.works.channels()).any(bar => bar.outline.distance(at) < 0)
+  shut_gates(world.summer).any(bar => bar.outline.distance(at) < 0)
 }
 
 fn is_on_dry_bed(at: Vec2, channel: Channel, world: World) -> Bool {
@@ -66,12 +66,13 @@ test "any channel keeps its water and its gate open for those inside, and then s
     click_with(edit world, :steps, [site(channel.first + 10, channel.lane()).waterline()])
   }
 
-  for _ in 0..15 * 30 {
+  // The longest takes 14 seconds to swim, about two to get clear of, and under two to drain.
+  for _ in 0..19 * 30 {
     world.advance(1.0 / 30.0)
     for at in swimmers_from(channel, world) {
       expect not is_at_shut_gate(at, world) and not is_on_dry_bed(at, channel, world)
     }
   }
 
-  expect world.levels == [0, 0, 0, 0] and shut_gates(world.summer.works.channels()).size == 4
+  expect world.levels == [0, 0, 0, 0] and shut_gates(world.summer).size == 4
 }

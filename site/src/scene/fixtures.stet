@@ -16,8 +16,8 @@ const clear = srgb(0x3fe08a)
 const busy = srgb(0xffc23a)
 pub const full = srgb(0xff3b30)
 
-pub fn underfoot(built: Works) -> List<Shape> {
-  built.steps().flat_map(site => flight(site, 1)) + channels.shut_gates(built.channels())
+pub fn underfoot(summer: Summer) -> List<Shape> {
+  summer.works.steps().flat_map(site => flight(site, 1)) + channels.shut_gates(summer)
 }
 
 pub fn signals(summer: Summer, light: Light) -> List<Shape> {

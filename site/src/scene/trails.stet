@@ -7,6 +7,7 @@ import ../city/districts
 import ../city/streets { CornerId, corners }
 import ../city/terrain
 import ../rules/commuter { Commuter }
+import ../rules/river { Channel }
 import ./light { Light }
 
 // These are in strokes. Someone who's been sent on trails a ribbon from the steps that they missed.
@@ -34,6 +35,17 @@ pub fn bend_of(person: Commuter, id: Int, stroke: Int) -> Bend {
   via = waypoint(person, id, stroke - 1, offset)
   after = waypoint(person, id, stroke, offset)
   Bend { from: via.mix(before, 0.5), via, to: via.mix(after, 0.5) }
+}
+
+// Whether anyone is still drawn in a channel, at this column or above it. Each is drawn among their
+// last three spots, and so is there for a little longer than the rules have them.
+pub fn is_anyone_in(channel: Channel, people: [Commuter], down_to: Int) -> Bool {
+  people.any(person => {
+    person.stage is :afloat(_) | :queueing(_, _) | :climbing(_, _)
+      and person.trail[max(person.trail.size - 3, 0)..].any(
+        spot => spot.lane == channel.lane() and spot.column <= down_to
+      )
+  })
 }
 
 fn waypoint(person: Commuter, id: Int, stroke: Int, offset: Vec2) -> Vec2 {
