@@ -22,12 +22,18 @@ with test_tabs
 const width = 1020
 const height = 640
 
-fn open_city() -> BrowserTab {
+// This is much quicker, for a test that doesn't look at the picture.
+fn open_unpainted() -> BrowserTab {
   tab = open_blank_tab()
   tab.add_gpu()
   tab.resize(width, height)
   tab.set_gpu_drawing(false)
   tab.visit("/")
+  tab
+}
+
+fn open_city() -> BrowserTab {
+  tab = open_unpainted()
   paint(tab)
   tab
 }
@@ -404,4 +410,22 @@ test "people are seen to swim down an opened channel, and to walk along a new fo
     expect shapes.beads(start, end, 2)
       .any(at => is_like(color_of(tab, at), District.dyers_quarter.color))
   }
+}
+
+// The middle of the river, just below the offices, always has someone in it.
+fn open_following() -> BrowserTab {
+  tab = open_unpainted()
+  wait(40ms)
+  tab.click("Pause")
+  tab.click("Follow")
+  click_on(tab, water_at(12, 6))
+  tab
+}
+
+test "on a phone, the card of someone who's being followed fits on the screen" {
+  set_time_limit(12m)
+  tab = open_following()
+  tab.resize(390, 800)
+  card = tab.bounding_box(css(".biography"))
+  expect card.x + card.width <= 390.0
 }
