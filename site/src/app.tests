@@ -1,5 +1,7 @@
 import shading { Vec2 }
-import test_tabs { BrowserTab, TestColor, becomes_true, css, open_blank_tab, open_tab, wait }
+import test_tabs {
+  BoundingBox, BrowserTab, TestColor, becomes_true, css, open_blank_tab, open_tab, wait,
+}
 import ./camera { Camera }
 import ./city/districts { District }
 import ./city/streets { corners }
@@ -428,4 +430,24 @@ test "on a phone, the card of someone who's being followed fits on the screen" {
   tab.resize(390, 800)
   card = tab.bounding_box(css(".biography"))
   expect card.x + card.width <= 390.0
+}
+
+test "in windows of every shape, each panel is on the screen, whole and clear of the others" {
+  set_time_limit(12m)
+  tab = open_following()
+  for (across, down) in [(320, 568), (390, 800), (568, 320), (650, 500), (844, 390), (1920, 1080)] {
+    tab.resize(across, down)
+    expect not tab.overflows_horizontally(css(".panel"))
+    panels = tab.bounding_boxes(css(".panel"))
+    expect panels.size == 5
+    for k, one in panels {
+      expect 0.0 <= one.x and one.x + one.width <= F64(across)
+      expect 0.0 <= one.y and one.y + one.height <= F64(down)
+      expect panels[..k].all(other => are_apart(one, other) or are_apart(other, one))
+    }
+  }
+}
+
+fn are_apart(first: BoundingBox, second: BoundingBox) -> Bool {
+  first.x + first.width <= second.x or first.y + first.height <= second.y
 }
