@@ -60,8 +60,8 @@ canvas:focus-visible { outline: 2px solid var(--ink); outline-offset: -2px; }
 .verdict h2 { font-size: 1.6rem; color: var(--gold); }
 .verdict p { margin: 0.2rem 0 0; }
 
-.side { display: flex; flex-direction: column; align-items: end; gap: 0.4rem; }
-.biography { width: 16rem; }
+.side { min-width: 0; display: flex; flex-direction: column; align-items: end; gap: 0.4rem; }
+.biography { width: 16rem; max-width: 100%; }
 .biography p { margin: 0.1rem 0 0; font-size: 0.85rem; color: var(--tone); }
 .zoom { position: fixed; right: 0.1rem; bottom: 2.8rem; width: 10rem; height: 0; }
 
@@ -71,4 +71,8 @@ canvas:focus-visible { outline: 2px solid var(--ink); outline-offset: -2px; }
   .headcount header, .panel dl { gap: 0.6rem; }
   .headcount time, .panel dt, .score p, .hint { font-size: 0.7rem; }
   .district, .zoom { display: none; }
+}
+
+@media (max-width: 350px) {
+  .toolbar button { padding-inline: 0.5rem; }
 }
