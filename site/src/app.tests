@@ -451,3 +451,32 @@ test "in windows of every shape, each panel is on the screen, whole and clear of
 fn are_apart(first: BoundingBox, second: BoundingBox) -> Bool {
   first.x + first.width <= second.x or first.y + first.height <= second.y
 }
+
+// A click at a place in the window, which goes to whatever is on top there.
+fn click_at(tab: BrowserTab, x: F64, y: F64) {
+  tab.point_at(css("canvas"), x, y)
+  tab.pointer_down()
+  tab.pointer_up()
+}
+
+test "a click on the blank screen that a lost GPU leaves takes nothing away" {
+  set_time_limit(12m)
+  tab = open_unpainted()
+  wait(40ms)
+  tab.lose_gpu(missing_for: 1s)
+  wait(500ms)
+  click_on(tab, site(24, 0).waterline())
+  wait(3s)
+  expect tab.texts(css(".purse")) == ["12 coins"]
+}
+
+test "a click on the headcount doesn't buy a footpath to a corner that's hidden under it" {
+  set_time_limit(12m)
+  tab = open_unpainted()
+  wait(40ms)
+  tab.click("Footpath")
+  click_on(tab, corners[3 * 61 + 18].at)
+  click_at(tab, 200.0, 100.0)
+  expect tab.bounding_box(css(".headcount")).height > 95.0
+  expect tab.texts(css(".purse")) == ["12 coins"]
+}
