@@ -480,3 +480,32 @@ test "a click on the headcount doesn't buy a footpath to a corner that's hidden 
   expect tab.bounding_box(css(".headcount")).height > 95.0
   expect tab.texts(css(".purse")) == ["12 coins"]
 }
+
+fn is_anchored(tab: BrowserTab) -> Bool { tab.texts(css(".hint")) == ["Now click its other end."] }
+
+// Zoomed in, there's a corner for a footpath to start from under every part of the window.
+test "a click reaches the map only where the map can be seen" {
+  set_time_limit(12m)
+  tab = open_unpainted()
+  tab.set_frame_rate(4)
+  wait(500ms)
+  tab.click("Hurry")
+  expect becomes_true(90s, () => tab.is_visible("Everyone's home"))
+  tab.click("Pause")
+  for key in ["+", "+", "+", "3"] { tab.press_in(css("canvas"), key) }
+
+  panels = tab.bounding_boxes(css(".panel"))
+  expect panels.size == 5
+  for panel in panels {
+    click_at(tab, panel.x + 20.0, panel.y + 3.0)
+    expect not is_anchored(tab)
+  }
+
+  tab.lose_gpu(missing_for: 1s)
+  wait(500ms)
+  click_at(tab, 500.0, 300.0)
+  wait(3s)
+  expect not is_anchored(tab)
+  click_at(tab, 500.0, 300.0)
+  expect is_anchored(tab)
+}
