@@ -14,6 +14,7 @@ canvas:focus-visible { outline: 2px solid var(--ink); outline-offset: -2px; }
   color: var(--paper);
   background: #12283ceb;
   box-shadow: 0 2px 12px #0004;
+  pointer-events: auto;
 }
 .panel h1, .panel h2 { margin: 0; font: italic 600 1.1rem/1.3 Georgia, serif; }
 .panel dl { display: flex; justify-content: space-between; gap: 1.2rem; margin: 0; }
@@ -48,7 +49,7 @@ canvas:focus-visible { outline: 2px solid var(--ink); outline-offset: -2px; }
 .bottom { position: fixed; inset: auto 0.6rem 0.6rem; display: flex; flex-wrap: wrap-reverse; justify-content: space-between; align-items: flex-start; gap: 0.3rem; pointer-events: none; }
 .hint { margin: 0; padding: 0.3rem 0.8rem; font-size: 0.85rem; }
 .purse { display: flex; align-items: center; gap: 0.35rem; padding: 0 0.5rem; font-weight: 700; white-space: nowrap; color: var(--gold); }
-.toolbar { display: flex; align-items: center; gap: 0.1rem; padding: 0.3rem; pointer-events: auto; }
+.toolbar { display: flex; align-items: center; gap: 0.1rem; padding: 0.3rem; }
 .toolbar button { color: var(--paper); }
 .toolbar button[aria-pressed="true"] { color: var(--ink); background: var(--paper); }
 
@@ -56,7 +57,7 @@ canvas:focus-visible { outline: 2px solid var(--ink); outline-offset: -2px; }
 .toasts { --toasts-inset: auto 0.6rem 4.5rem auto; }
 
 .score p { margin: 0.3rem 0 0; font-size: 0.75rem; color: var(--faint); }
-.verdict { position: fixed; left: 50%; bottom: 7.5rem; translate: -50%; width: max-content; max-width: 92%; padding: 1rem 1.6rem; text-align: center; pointer-events: none; }
+.verdict { position: fixed; left: 50%; bottom: 7.5rem; translate: -50%; width: max-content; max-width: 92%; padding: 1rem 1.6rem; text-align: center; }
 .verdict h2 { font-size: 1.6rem; color: var(--gold); }
 .verdict p { margin: 0.2rem 0 0; }
 

@@ -92,7 +92,7 @@ view CityMap() {
       state.point(event)
       if @pointers.move(event) is some(motion) { state.move_camera(motion) }
     }
-    on.pointerup={if @pointers.lift(event) { state.click(event) }}
+    on.pointerup={if @pointers.lift(event) and @has_gpu == true { state.click(event) }}
     on.pointerleave={state.stop_pointing()}
     on.pointercancel={@pointers.cancel(event)}
     on.wheel.prevent={state.move_camera(gestures.wheel(event, always_zooms: true))}

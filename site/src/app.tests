@@ -454,7 +454,7 @@ fn are_apart(first: BoundingBox, second: BoundingBox) -> Bool {
 
 // A click at a place in the window, which goes to whatever is on top there.
 fn click_at(tab: BrowserTab, x: F64, y: F64) {
-  tab.point_at(css("canvas"), x, y)
+  tab.point_at(css("html"), x, y)
   tab.pointer_down()
   tab.pointer_up()
 }
