@@ -509,3 +509,33 @@ test "a click reaches the map only where the map can be seen" {
   click_at(tab, 500.0, 300.0)
   expect is_anchored(tab)
 }
+
+// The arrow keys aim ten pixels at a time, starting from the middle of the window.
+fn aim_by_keys(tab: BrowserTab, edit aimed: (Int, Int), place: Vec2) {
+  (x, y) = pixel_of(place)
+  goal = (
+    ((x - F64(width / 2)) / 10.0).round().to_int_clamped(),
+    ((y - F64(height / 2)) / 10.0).round().to_int_clamped(),
+  )
+
+  for _ in 0..(goal.0 - aimed.0).abs() {
+    tab.press(if goal.0 > aimed.0 { "right" } else { "left" })
+  }
+
+  for _ in 0..(goal.1 - aimed.1).abs() {
+    tab.press(if goal.1 > aimed.1 { "down" } else { "up" })
+  }
+
+  aimed = goal
+}
+
+test "steps can be built with the keyboard alone" {
+  set_time_limit(12m)
+  tab = open_unpainted()
+  wait(40ms)
+  var aimed = (0, 0)
+  tab.press("tab")
+  aim_by_keys(tab, edit aimed, site(34, 13).waterline())
+  tab.press("enter")
+  expect tab.texts(css(".purse")) == ["10 coins"]
+}
