@@ -539,3 +539,54 @@ test "steps can be built with the keyboard alone" {
   tab.press("enter")
   expect tab.texts(css(".purse")) == ["10 coins"]
 }
+
+// All that the page says before and after each tool is used, at places that build, take away, are
+// refused and follow someone.
+fn use_each_tool(is_by_keys: Bool) -> List<Text> {
+  tab = open_unpainted()
+  wait(40ms)
+  for key in ["p", "tab"] { tab.press(key) }
+  var aimed = (0, 0), said = List<Text>()
+  for (key, place) in [
+    ("1", site(34, 13).waterline()),
+    ("1", site(30, 13).waterline()),
+    ("2", water_at(28, Channel.dyers_leat.lane())),
+    ("3", corners[7 * 61 + 33].at),
+    ("", corners[7 * 61 + 37].at),
+    ("", corners[7 * 61 + 35].at),
+    ("", corners[7 * 61 + 33].at),
+    ("", corners[8 * 61 + 33].at),
+    ("4", water_at(30, 11)),
+  ] {
+    if key != "" { tab.press(key) }
+    (x, y) = pixel_of(place)
+    if is_by_keys {
+      aim_by_keys(tab, edit aimed, place)
+    } else {
+      tab.point_at(css("canvas"), (x / 10.0).round() * 10.0, (y / 10.0).round() * 10.0)
+    }
+
+    said.append(tab.texts(css(".hint, .purse")))
+    if is_by_keys {
+      tab.press("enter")
+    } else {
+      tab.pointer_down()
+      tab.pointer_up()
+    }
+
+    said.append(tab.texts(css(".hint, .purse, .biography, .toasts")))
+  }
+
+  tab.close()
+  said
+}
+
+test "the keyboard does and finds out all that the pointer does, with every tool" {
+  set_time_limit(12m)
+  by_pointer = use_each_tool(false)
+  for words in ["Take these", "Open Dyers'", "Take this footpath", "further upstream", "hoping"] {
+    expect by_pointer.any(text => text.contains(words))
+  }
+
+  expect use_each_tool(true) == by_pointer
+}
