@@ -64,6 +64,8 @@ canvas:focus-visible { outline: 2px solid var(--ink); outline-offset: -2px; }
 .side { min-width: 0; display: flex; flex-direction: column; align-items: end; gap: 0.4rem; }
 .biography { width: 16rem; max-width: 100%; }
 .biography p { margin: 0.1rem 0 0; font-size: 0.85rem; color: var(--tone); }
+.crosshair { position: fixed; width: 18px; height: 18px; translate: -50% -50%; border: 2px solid var(--paper); border-radius: 50%; box-shadow: 0 0 0 2px var(--ink), inset 0 0 0 1px var(--ink); pointer-events: none; }
+.crosshair p { position: absolute; top: 22px; left: 50%; translate: -50%; margin: 0; padding: 0.1rem 0.6rem; border-radius: 1rem; font-size: 0.8rem; white-space: nowrap; color: var(--paper); background: var(--ink); }
 .zoom { position: fixed; right: 0.1rem; bottom: 2.8rem; width: 10rem; height: 0; }
 
 @media (max-width: 640px), (max-height: 480px) {

@@ -10,6 +10,7 @@ import widgets/tooltips
 import ./camera
 import ./city/districts { District }
 import ./page/biography { Biography }
+import ./page/crosshair { Crosshair }
 import ./page/scoreboard { DistrictLabel, Headcount, Score, Verdict }
 import ./page/state
 import ./page/toolbar { Toolbar }
@@ -72,6 +73,7 @@ view Page() {
       </div>
       <Toolbar/>
       if state.game.party_seconds > 0 { <Verdict/> }
+      <Crosshair/>
     } else if @has_gpu == false {
       <p class="panel no-gpu">"This page needs a browser that has WebGPU."</p>
     }
@@ -85,14 +87,19 @@ view CityMap() {
     role="img"
     aria-label="A city seen from above, whose people float home down its river."
     tabindex="0"
-    on.keydown={state.steer(event)}
+    on.keydown={if @has_gpu == true { crosshair.press(event) }}
+    on.keyup={if event.key == "Tab" { crosshair.show() }}
+    on.blur={crosshair.hide()}
     on.mount={@screen = element}
     on.pointerdown={if event.button == 0 { @pointers.press(event) }}
     on.pointermove={
-      state.point(event)
+      crosshair.hide()
+      state.point(state.pixels(event.x, event.y))
       if @pointers.move(event) is some(motion) { state.move_camera(motion) }
     }
-    on.pointerup={if @pointers.lift(event) and @has_gpu == true { state.click(event) }}
+    on.pointerup={
+      if @pointers.lift(event) and @has_gpu == true { state.click(state.pixels(event.x, event.y)) }
+    }
     on.pointerleave={state.stop_pointing()}
     on.pointercancel={@pointers.cancel(event)}
     on.wheel.prevent={state.move_camera(gestures.wheel(event, always_zooms: true))}

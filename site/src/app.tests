@@ -590,3 +590,48 @@ test "the keyboard does and finds out all that the pointer does, with every tool
 
   expect use_each_tool(true) == by_pointer
 }
+
+fn crosshair_x(tab: BrowserTab) -> F64 {
+  ring = tab.bounding_box(css(".crosshair"))
+  ring.x + ring.width / 2.0
+}
+
+test "the crosshair comes with Tab, stays in the window, and gives way to the pointer" {
+  set_time_limit(12m)
+  tab = open_unpainted()
+  wait(40ms)
+  expect not tab.is_visible(css(".crosshair"))
+  tab.press("tab")
+  expect tab.is_visible("Arrow keys aim, and Enter clicks.") and crosshair_x(tab) == 510.0
+  for _ in 0..55 { tab.press("left") }
+  tab.press("right")
+  expect crosshair_x(tab) == 10.0
+
+  // With Shift, the arrows move the map instead.
+  tab.press("+")
+  before = tab.bounding_boxes(css(".district"))[0].x
+  tab.press("shift+left")
+  expect tab.bounding_boxes(css(".district"))[0].x > before + 50.0 and crosshair_x(tab) == 10.0
+
+  tab.point_at(css("canvas"), 500.0, 300.0)
+  expect not tab.is_visible(css(".crosshair"))
+}
+
+test "Enter clicks once however long it's held, and not at all while the GPU is lost" {
+  set_time_limit(12m)
+  tab = open_unpainted()
+  wait(40ms)
+  var aimed = (0, 0)
+  tab.press("tab")
+  aim_by_keys(tab, edit aimed, site(34, 13).waterline())
+  tab.key_down("enter")
+  tab.key_repeat("enter")
+  tab.key_up("enter")
+  expect tab.texts(css(".purse")) == ["10 coins"]
+
+  tab.lose_gpu(missing_for: 1s)
+  wait(500ms)
+  tab.press("enter")
+  wait(3s)
+  expect tab.texts(css(".purse")) == ["10 coins"]
+}

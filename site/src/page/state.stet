@@ -10,7 +10,7 @@ import ./hints
 
 pub var game = World()
 
-fn pixels(x: F64, y: F64) -> Vec2 { vec2(F32(x), F32(y)) }
+pub fn pixels(x: F64, y: F64) -> Vec2 { vec2(F32(x), F32(y)) }
 
 pub fn advance(seconds: F64, window: Vec2) {
   @game.camera.resize(window)
@@ -36,12 +36,12 @@ pub fn set_speed(speed: Speed) { @game.speed = speed }
 
 pub fn pick_up(tool: Tool) { @game.pick_up(tool) }
 
-pub fn point(event: PointerEvent) { @game.pointer = pixels(event.x, event.y) }
+pub fn point(pixel: Vec2) { @game.pointer = pixel }
 
 pub fn stop_pointing() { @game.pointer = none }
 
-pub fn click(event: PointerEvent) {
-  point(event)
+pub fn click(pixel: Vec2) {
+  point(pixel)
   @game.click() catch refusal {
     words = match refusal {
       TooDear(dear) => hints.too_dear(dear.price)
