@@ -18,6 +18,10 @@ pub type BadFootpath = not_upstream | too_long
 
 // The two ends may be given in either order.
 pub fn Footpath.between(one: CornerId, other: CornerId) -> Footpath {
+  claim if succeeds {
+    (result.from, result.to) == (one, other) or (result.from, result.to) == (other, one)
+  }
+
   if corners[one].column == corners[other].column { fail BadFootpath.not_upstream }
   if distance(one, other) > longest_footpath { fail BadFootpath.too_long }
   (from, to) = if corners[one].column > corners[other].column { (one, other) } else { (other, one) }

@@ -31,10 +31,7 @@ pub type Evening {
   claim every steps: Spot { are_orderly(@queues, @people, steps, @now) }
 
 pub fn Evening.new(take guide: Guide) -> Evening {
-  claim identical(result.guide, guide) and result.now == 0
-  claim every person in result.people {
-    person.stage == :leaving_work and person.until == person.habits.leaves_at
-  }
+  claim identical(result.guide, guide) and result.is_fresh()
 
   people = List.filled_by(population, person => {
     habits = crowd.habits_of(person)
@@ -44,6 +41,17 @@ pub fn Evening.new(take guide: Guide) -> Evening {
   network = walking.Network([])
   to_slipways = districts.slipways.map(site => network.signposts_to(site.corner))
   Evening { people, guide, queues: Queues(), to_slipways }
+}
+
+// It's six o'clock, and the usual people are at work, with nothing left over from yesterday.
+pub spec fn Evening.is_fresh(self) -> Bool {
+  @now == 0 and every k, person in @people {
+    person.habits == crowd.habits_of(k)
+      and person.stage == :leaving_work
+      and person.until == person.habits.leaves_at
+      and person.trail.is_empty()
+      and person.sent_on_at.is_empty()
+  }
 }
 
 pub fn Evening.tick(edit self) {
@@ -140,7 +148,9 @@ pub fn Tally.average_trip(self) -> Int? {
 
 // How the evening is going for one district, or else for the whole city.
 pub fn Evening.tally(self, district: districts.District? = none) -> Tally {
-  spec counted = @people.filter(person => district is none or district == person.district())
+  spec counted = @people.filter(
+    person => district is none or district == districts.addresses[person.habits.home].district
+  )
   spec arrived = counted.filter(person => person.stage == :home)
   claim result.people == counted.size and result.home == arrived.size
   claim result.sent_on == counted.count(person => not person.sent_on_at.is_empty())

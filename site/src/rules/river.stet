@@ -123,3 +123,21 @@ pub proof fn strokes_are_safe(from: Spot, lane: Lane, open: [Channel]) {
     }
   }
 }
+
+// A river that allowed too little would be safe, and the quickest way would be of the ways left.
+pub proof fn no_stroke_is_withheld(from: Spot, lane: Lane, open: [Channel]) {
+  // Only an island keeps a swimmer from the next lane.
+  claim if from.column < beach_column
+      and max(from.lane, lane) < river_lanes
+      and -1 <= lane - from.lane <= 1 {
+    from.leads_to(lane, open) or any island: Island {
+      island.first <= from.column < island.last
+        and min(from.lane, lane) <= island.north_lane < max(from.lane, lane)
+    }
+  }
+
+  // An open channel lets in whoever is at its inlet.
+  claim every channel in open {
+    Spot { column: channel.first, lane: channel.bank_lane }.leads_to(channel.lane(), open)
+  }
+}

@@ -49,6 +49,8 @@ pub fn Summer.new() -> Summer {
 fn guide_to(built: Works) -> Guide { Guide(built.steps(), built.channels(), built.footpaths()) }
 
 pub fn Summer.tick(edit self) {
+  require @evening.now < 1 << 50  // Otherwise the clock could overflow.
+  claim never panics
   claim @evening.now == old @evening.now + 1
   claim identical(self, Summer { ..old self, evening: @evening })
 
@@ -62,6 +64,8 @@ pub fn Summer.toggle(edit self, work: Work) {
   claim every other: Work {
     other == work or @works.built.has(other) == (old @works).built.has(other)
   }
+
+  claim @works.granted == old @works.granted
 
   // Building moves nobody, and every swimmer chooses again.
   claim @evening.now == old @evening.now and @scores == old @scores
@@ -94,6 +98,12 @@ pub fn Summer.start_next_evening(edit self) {
   }
 
   claim @works.built == old @works.built
+  claim if is_over { @evening.is_fresh() }
+
+  // Each evening brings six coins, until 64 have been granted.
+  claim if is_over and old @works.granted <= 64 {
+    @works.granted == min(old @works.granted + 6, 64)
+  }
 
   if not @evening.is_over() { return }
   @scores.push(@evening.tally().average_trip() else panic("everyone is home"))
