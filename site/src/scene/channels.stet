@@ -4,7 +4,7 @@ import graphics { RenderPass }
 import shading { Rgba, Vec2, abs, noise, smoothstep, srgb }
 import ../city/terrain { points_per_column }
 import ../rules/river { Channel, Pace }
-import ../rules/summer { Summer }
+import ../world { World }
 import ./ground
 import ./light { Light }
 import ./shapes { Outline, Shape }
@@ -71,13 +71,16 @@ fn Reach.color_at(self, at: Vec2, light: Light) -> Rgba {
 }
 
 // A gate stands a little way in, and waits for those who were already past the inlet.
-pub fn shut_gates(summer: Summer) -> List<Shape> {
-  open = summer.works.channels()
+pub fn shut_gates(world: World) -> List<Shape> {
+  (open, people) = (world.summer.works.channels(), world.summer.evening.people)
   Channel.all.filter(channel => not open.has(channel)).filter_map(channel => {
     points = terrain.channel_line(channel)
     k = try points.find_where(at => ground.sound(terrain.to_chart(at)).depth < -38)
     column = channel.first + k / points_per_column
-    if trails.is_anyone_in(channel, summer.evening.people, column) { return none }
+    if world.levels[Int(channel)] > 0 and trails.is_anyone_in(channel, people, column) {
+      return none
+    }
+
     across = (points[k + 1] - points[k]).normalize_or_zero().perpendicular() * (radius + wall_width)
     some(shapes.line(points[k] - across, points[k] + across, 2, gate.opaque()))
   })

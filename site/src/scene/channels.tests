@@ -1,5 +1,4 @@
 import ../rules/helpers { site }
-import ../world { World }
 import ./helpers as scene_helpers { click_with, is_in_water }
 import ./poses
 
@@ -30,7 +29,7 @@ fn swimmers_from(channel: Channel, world: World) -> List<Vec2> {
 }
 
 fn is_at_shut_gate(at: Vec2, world: World) -> Bool {
-  shut_gates(world.summer).any(bar => bar.outline.distance(at) < 0)
+  shut_gates(world).any(bar => bar.outline.distance(at) < 0)
 }
 
 fn is_on_dry_bed(at: Vec2, channel: Channel, world: World) -> Bool {
@@ -74,5 +73,5 @@ test "any channel keeps its water and its gate open for those inside, and then s
     }
   }
 
-  expect world.levels == [0, 0, 0, 0] and shut_gates(world.summer).size == 4
+  expect world.levels == [0, 0, 0, 0] and shut_gates(world).size == 4
 }

@@ -5,6 +5,7 @@ import ../city/walking { Footpath }
 import ../rules/queues { longest_wait, ticks_per_climber }
 import ../rules/summer { Summer }
 import ../rules/works { Works }
+import ../world { World }
 import ./channels
 import ./light { Light }
 import ./paving
@@ -16,8 +17,8 @@ const clear = srgb(0x3fe08a)
 const busy = srgb(0xffc23a)
 pub const full = srgb(0xff3b30)
 
-pub fn underfoot(summer: Summer) -> List<Shape> {
-  summer.works.steps().flat_map(site => flight(site, 1)) + channels.shut_gates(summer)
+pub fn underfoot(world: World) -> List<Shape> {
+  world.summer.works.steps().flat_map(site => flight(site, 1)) + channels.shut_gates(world)
 }
 
 pub fn signals(summer: Summer, light: Light) -> List<Shape> {

@@ -112,7 +112,7 @@ fn Scene.draw_above_ground(
 ) {
   built = world.summer.works
   props.draw(edit pass, @props, light)
-  shapes.draw(edit pass, gpu.Buffer.of(fixtures.underfoot(world.summer)), light)
+  shapes.draw(edit pass, gpu.Buffer.of(fixtures.underfoot(world)), light)
   people.draw(edit pass, throng.on_streets, light)
   shapes.draw(edit pass, gpu.Buffer.of(fixtures.footpaths(built, throng.footpaths_in_use)), light)
   people.draw(edit pass, throng.on_footpaths, light)
