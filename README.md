@@ -9,6 +9,23 @@ each house glows as its people come in.
 
     stet run    # serves it at http://127.0.0.1:8080, for a browser that has WebGPU
 
+## Open questions for the owner
+
+The spec doesn't settle these.
+
+1. **Should a summer outlast a reload?** Nothing is saved, so a reload loses all that was built, the
+   coins and the scores, and a week takes about half an hour to play. Saving them would also need a
+   button to start over.
+2. **Should people take footpaths on the way down to the river?** They keep to the streets, though a
+   footpath can be bought among the offices. One there would save 401 people about ten minutes each.
+   The alternatives are to let them use it, or to refuse to sell it.
+3. **Should "soonest" count the queues?** Swimmers don't foresee them, and wait up to four minutes
+   even when the next steps would be quicker. With eleven flights, some of them side by side, 147 of
+   the 2,364 who queued lost by it, by about half a minute each.
+4. **Should a walker keep to their way when footpaths change?** They think again at each corner, so
+   a player who keeps building and removing one can walk someone to and fro, and the evening won't
+   end till the player stops. Keeping to a way would mean using footpaths that have gone.
+
 ## What you can do
 
 Get the city home sooner. An evening takes about four minutes, and its score is the average trip.
@@ -16,13 +33,17 @@ The same people come back the next evening, and for a week you get six more coin
 
 | Key | Tool | |
 |-|-|-|
-| 1 | Steps, 2 coins | Click a bank. Dots show the water from which they could be reached. Their lamp turns red when they're full. |
+| 1 | Steps, 2 coins | Click a bank. Dots show the water from which they could be reached. Their lamp turns red when the queue has one place left, or none. |
 | 2 | Channel, 3 coins | Click a dry channel to let fast water into a district, and then build steps on its towpath. |
 | 3 | Footpath, 1 to 3 coins | Click both ends. It leads back upstream, is three times as quick as a street, and can cross water. |
-| 4 | Follow | Click anyone to see who they are and the way that they mean to go. |
+| 4 | Follow | Click anyone to see who they are, and once they've waded in, the way that they mean to go. |
 
 Click something again with its tool to take it away and get its coins back. Drag, scroll or pinch to
-look around. P pauses, H hurries, and Escape lets go. Nothing is saved when the page is reloaded.
+look around. P pauses, H hurries, and Escape lets go. Once the last swimmer is out, the rest of the
+evening hurries by itself.
+
+With a keyboard, Tab to the map. The arrow keys then move a crosshair, and Enter or Space clicks.
+Shift with an arrow moves the map, and + and - zoom.
 
 ## The rules
 
@@ -33,7 +54,8 @@ taken away, and whenever:
 
 - **Nobody swims against the current.** Each stroke goes one column downstream, and crosses at most
   one lane, which makes three lanes to a block. None passes through an island or a shut gate, and a
-  channel is entered and left only at its two ends.
+  channel is entered and left only at its two ends. Only an island keeps a swimmer from the river's
+  next lane, and an open channel can always be entered.
 - **Nobody is afloat without an exit that they can reach,** from the moment that they wade in at
   their slipway. They get out only at that exit.
 - **The beach takes everyone.** It can be reached from all of the water, has no queue, and sends
@@ -53,13 +75,13 @@ taken away, and whenever:
   upstream, and only on the way home: the walk down to the river keeps to the streets. Building
   moves nobody, so whoever is already on a footpath, in a channel or in a queue when it's taken away
   isn't turned out of it.
-- **Everyone gets home,** without a panic, once the player stops changing things. A player who kept
-  moving footpaths could keep a walker going back and forth.
+- **Everyone gets home,** without a panic, once the player stops changing things.
 - **The numbers walking, swimming and home add up to 3,000.** Those who have yet to leave the office
   count as walking, and those in a queue as swimming.
 - An evening is scored only when everyone is home, and its score is their average trip, counted from
-  when each was due to leave work.
+  when each was due to leave work. The next then starts afresh, with the same people.
 - Every coin is either in the purse or in something that's built, and nothing is bought on credit.
+  Building makes no coins, and each evening brings six until there are 64 in all.
 
 One rule is **checked at run time**, whenever walks are worked out: every corner has to be within
 four hours' walk of the goal, or else that panics. The proofs about walks rest on it. A test tries
@@ -69,13 +91,16 @@ The proofs take the map as it's given, and stop at the rules' edge. These are **
 
 - The map: which water is fast or slow, how long a street or a footpath takes to walk, and that each
   site's corner is beside its water.
-- What things cost, and the coins that each evening brings.
+- What things cost.
 - That building doesn't panic, with things built and taken away at random in the rush hour.
-- That a click builds what it points at, and that the page runs the clock at the right speed.
-- The figures and hints that the page shows, the time on a swimmer's card, and the way that's dotted
-  ahead of them.
-- People are drawn where the rules put them, and never jump. Tests with a GPU find the lanes,
-  swimmers, walkers, ribbons, steps, channels, footpaths, buildings, lamps and fireworks in the picture.
+- That a click builds what it points at, and nothing through a panel or on a blank screen. That the
+  keyboard can do the same, and that the page runs the clock at the right speed.
+- The figures and hints that the page shows, the time on a swimmer's card, the way that's dotted
+  ahead of them, the dots for new steps, and that the panels fit the window.
+- People are drawn where the rules put them, and never jump. A swimmer, even in a queue, is never
+  drawn going upstream, or through a shut gate, or out of the water between wading in and climbing
+  out. Tests with a GPU find the lanes, swimmers, walkers, ribbons, steps, channels, footpaths,
+  buildings, lamps and fireworks in the picture.
 
 It has only been run on Chromium's software GPU, so its frame rate on a real one isn't known.
 
