@@ -9,23 +9,6 @@ each house glows as its people come in.
 
     stet run    # serves it at http://127.0.0.1:8080, for a browser that has WebGPU
 
-## Open questions for the owner
-
-The spec doesn't settle these.
-
-1. **Should a summer outlast a reload?** Nothing is saved, so a reload loses all that was built, the
-   coins and the scores, and a week takes about half an hour to play. Saving them would also need a
-   button to start over.
-2. **Should people take footpaths on the way down to the river?** They keep to the streets, though a
-   footpath can be bought among the offices. One there would save 401 people about ten minutes each.
-   The alternatives are to let them use it, or to refuse to sell it.
-3. **Should "soonest" count the queues?** Swimmers don't foresee them, and wait up to four minutes
-   even when the next steps would be quicker. With eleven flights, some of them side by side, 147 of
-   the 2,364 who queued lost by it, by about half a minute each.
-4. **Should a walker keep to their way when footpaths change?** They think again at each corner, so
-   a player who keeps building and removing one can walk someone to and fro, and the evening won't
-   end till the player stops. Keeping to a way would mean using footpaths that have gone.
-
 ## What you can do
 
 Get the city home sooner. An evening takes about four minutes, and its score is the average trip.
@@ -35,7 +18,7 @@ The same people come back the next evening, and for a week you get six more coin
 |-|-|-|
 | 1 | Steps, 2 coins | Click a bank. Dots show the water from which they could be reached. Their lamp turns red when the queue has one place left, or none. |
 | 2 | Channel, 3 coins | Click a dry channel to let fast water into a district, and then build steps on its towpath. |
-| 3 | Footpath, 1 to 3 coins | Click both ends. It leads back upstream, is three times as quick as a street, and can cross water. |
+| 3 | Footpath, 1 to 3 coins | Click both ends. It's at most 400 units long, where a block is 90. It leads back upstream, is three times as quick as a street, and can cross water. People take it to the river as well as home. |
 | 4 | Follow | Click anyone to see who they are, and once they've waded in, the way that they mean to go. |
 
 Click something again with its tool to take it away and get its coins back. Drag, scroll or pinch to
@@ -44,6 +27,20 @@ evening hurries by itself.
 
 With a keyboard, Tab to the map. The arrow keys then move a crosshair, and Enter or Space clicks.
 Shift with an arrow moves the map, and + and - zoom.
+
+## Your summer is kept
+
+- The browser keeps what's built, the purse and every evening's score, from the moment that they
+  change. A reload never makes or loses a coin, a work or a finished evening's score.
+- After a reload, an unfinished evening starts again, with what was standing there from six o'clock.
+  The first evening is joined at 6:50 pm, and later ones at six.
+- An evening is finished as soon as its last person is home, so a reload during the fireworks opens
+  the next, with that score and the new coins.
+- "Start over" asks first, and then gives the summer that a new player gets.
+- If what's saved can't be read, or couldn't have come from play, the page says so and starts a new
+  summer. If the browser won't save, the game goes on, and the page says so once.
+- Each tab plays on undisturbed. What's kept is the whole summer of the tab that last built, took
+  away, finished an evening or started over. Just opening a tab saves nothing.
 
 ## The rules
 
@@ -71,10 +68,11 @@ taken away, and whenever:
 - **Steps take one climber every half minute.** No two people start up one flight any closer
   together, and nobody waits for steps that are free. Steps send a swimmer on just when the wait
   behind those who are really there would be over four minutes.
+- **Everyone takes the quickest walk to their own slipway,** by streets and footpaths. Walkers think
+  again at each corner, on the way to the river as on the way home.
 - **People are told of everything that's built, and of nothing else.** A footpath is walked only
-  upstream, and only on the way home: the walk down to the river keeps to the streets. Building
-  moves nobody, so whoever is already on a footpath, in a channel or in a queue when it's taken away
-  isn't turned out of it.
+  upstream. Building moves nobody, so whoever is already on a footpath, in a channel or in a queue
+  when it's taken away isn't turned out of it.
 - **Everyone gets home,** without a panic, once the player stops changing things.
 - **The numbers walking, swimming and home add up to 3,000.** Those who have yet to leave the office
   count as walking, and those in a queue as swimming.
