@@ -13,6 +13,8 @@ pub type Footpath {
   pub readonly length: Size,
 }
   claim corners[@to].column < corners[@from].column
+  // README.md gives this limit, so it's written out here, and isn't the code's own constant.
+  claim @length <= 400
 
 pub type BadFootpath = not_upstream | too_long
 
@@ -23,8 +25,8 @@ pub fn Footpath.between(one: CornerId, other: CornerId) -> Footpath {
   }
 
   if corners[one].column == corners[other].column { fail BadFootpath.not_upstream }
-  if distance(one, other) > longest_footpath { fail BadFootpath.too_long }
   (from, to) = if corners[one].column > corners[other].column { (one, other) } else { (other, one) }
+  if distance(from, to) > longest_footpath { fail BadFootpath.too_long }
   Footpath { from, to, length: distance(from, to).to_int_clamped(0, 9999) }
 }
 

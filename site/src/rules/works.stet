@@ -11,7 +11,7 @@ const channel_price = 3
 const footpath_length_per_coin = 140
 
 pub fn Work.price(self) -> Size {
-  claim result >= 1
+  claim 1 <= result <= 3
 
   match self {
     :steps(_) => steps_price

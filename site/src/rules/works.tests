@@ -21,3 +21,25 @@ test "nothing is built on credit" {
   works.toggle(:channel(:dyers_leat))
   expect works.channels() == [:dyers_leat]
 }
+
+// The first two corners are 399.9 apart, and the other two 400.2.
+test "the longest footpath costs three coins, and a longer one is refused" {
+  var works = Works(12)
+  works.toggle(:footpath(Footpath.between(50, 35)))
+  expect works.coins == 9
+  expect Footpath.between(21, 8) fails :too_long
+}
+
+test "a footpath is sold between any two columns within 400 units, for one to three coins" {
+  var prices = Set<Int>()
+  for one, start in streets.corners {
+    for other, end in streets.corners {
+      price = some(Work.footpath(Footpath.between(one, other)).price()) catch _ { none }
+      expect (price is not none)
+        == (start.column != end.column and (end.at - start.at).length() <= 400)
+      if price is some(coins) { _ = prices.add(coins) }
+    }
+  }
+
+  expect prices.size == 3 and [1, 2, 3].all(coins => prices.has(coins))
+}
