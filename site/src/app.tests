@@ -414,6 +414,30 @@ test "people are seen to swim down an opened channel, and to walk along a new fo
   }
 }
 
+// The footpath's planks are brown, and its arrows are white.
+test "people are seen to walk down to the river along a footpath" {
+  set_time_limit(12m)
+  tab = open_unpainted()
+  wait(40ms)
+  for key in ["p", "3"] { tab.press(key) }
+  (from, to) = (corners[497].at, corners[312].at)
+  click_on(tab, from)
+  click_on(tab, to)
+  paint(tab)
+  planks = shapes.beads(from.mix(to, 0.1), from.mix(to, 0.9), 2)
+  expect bags_among(tab, planks) == 0
+
+  tab.press("p")
+  hurry(tab, 3s)
+  paint(tab)
+  expect bags_among(tab, planks) > 3
+}
+
+fn bags_among(tab: BrowserTab, places: [Vec2]) -> Int {
+  colors = [District.orchards.color, District.dyers_quarter.color, District.millside.color]
+  places.map(at => color_of(tab, at)).count(seen => colors.any(color => is_like(seen, color)))
+}
+
 // The middle of the river, just below the offices, always has someone in it.
 fn open_following() -> BrowserTab {
   tab = open_unpainted()

@@ -36,7 +36,11 @@ fn name_of(id: Size) -> Text {
 fn story(person: Commuter, guide: Guide) -> Text {
   match person.stage {
     :leaving_work => "Leaves work at {words.time_of_day(person.habits.leaves_at)}."
-    :to_river(_) => "Walking down to the river."
+    :to_river(leg) => if leg.is_footpath {
+      "Taking the footpath to the river."
+    } else {
+      "Walking down to the river."
+    }
     :afloat(swim) => {
       exit = if guide.landings[swim.landing].course.exit == :beach { "beach" } else { "steps" }
       left =

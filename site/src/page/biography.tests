@@ -1,3 +1,4 @@
+import ../city/walking { Footpath }
 import ../rules/evening { Evening }
 
 // The beach has no queue, so nothing holds these people up.
@@ -13,4 +14,21 @@ test "the time that a swimmer's card gives is the time at which they get home" {
     arrival = words.time_of_day(evening.people[id].since)
     expect stories[k] == "Making for the beach, and hoping to be home at {arrival}."
   }
+}
+
+test "a walker's card says whether they're on a footpath, and which way they're going" {
+  var evening = Evening(Guide([], [], [Footpath.between(497, 312), Footpath.between(58, 48)]))
+  for _ in 0..5000 { evening.tick() }
+  var told = Set<(Bool, Bool, Text)>()
+  for person in evening.people {
+    if person.stage is :to_river(leg) | :to_home(leg) {
+      _ = told.add((person.trail.is_empty(), leg.is_footpath, story(person, evening.guide)))
+    }
+  }
+
+  expect told.size == 4
+  expect told.has((true, true, "Taking the footpath to the river."))
+  expect told.has((true, false, "Walking down to the river."))
+  expect told.has((false, true, "Taking the footpath upstream."))
+  expect told.has((false, false, "Dripping along the street."))
 }

@@ -1,7 +1,7 @@
 // One person's way home.
 import ../city/districts { AddressId, SlipwayId }
 import ../city/streets { CornerId }
-import ../city/walking { Leg, Signposts }
+import ../city/walking { Leg }
 import ./course { Exit }
 import ./guide { Guide, climb_ticks }
 import ./moves { has_met_wait, is_fair_move, is_on_time, keeps_promise, steps_reached }
@@ -59,18 +59,11 @@ pub spec fn has_way_out(stage: Stage, guide: Guide) -> Bool {
   }
 }
 
-// Goes on from a stage that has run its time. `to_slipway` is the walk to this person's slipway.
-pub fn Commuter.move_on(
-  edit self,
-  now: Size,
-  guide: Guide,
-  to_slipway: Signposts,
-  edit lines: Queues,
-) {
+// Goes on from a stage that has run its time.
+pub fn Commuter.move_on(edit self, now: Size, guide: Guide, edit lines: Queues) {
   proved require has_way_out(@stage, guide)
-  proved require to_slipway.goal == districts.slipways[@habits.slipway].corner
   claim has_way_out(@stage, guide)
-  claim is_fair_move(old self, self, now, guide, to_slipway)
+  claim is_fair_move(old self, self, now, guide)
   claim if old @until <= now and is_on_time(old self, now - 1) {
     every steps: Spot { is_fair_turn(old self, self, old lines, lines, steps, now) }
   }
@@ -85,8 +78,8 @@ pub fn Commuter.move_on(
   }
 
   match copy @stage {
-    :leaving_work => @walk_to_river(now, @habits.office, guide, to_slipway)
-    :to_river(leg) => @walk_to_river(now, leg.to, guide, to_slipway)
+    :leaving_work => @walk_to_river(now, @habits.office, guide)
+    :to_river(leg) => @walk_to_river(now, leg.to, guide)
     :afloat(swim) => @swim_on(now, swim, guide, edit lines)
     :queueing(exit, corner) => @begin(:climbing(exit, corner), now, climb_ticks(exit))
     :climbing(_, corner) => @walk_home(now, corner, guide)
@@ -112,8 +105,11 @@ pub spec fn has_thought_again(before: Commuter, after: Commuter, guide: Guide) -
     and guide.is_soonest(swim.landing, swim.spot, before.habits.home, false)
 }
 
-fn Commuter.walk_to_river(edit self, now: Size, from: CornerId, guide: Guide, signs: Signposts) {
-  if signs.leg_from(from) is some(leg) { return @begin(:to_river(leg), now, leg.ticks) }
+fn Commuter.walk_to_river(edit self, now: Size, from: CornerId, guide: Guide) {
+  if guide.leg_to_river(from, @habits.slipway) is some(leg) {
+    return @begin(:to_river(leg), now, leg.ticks)
+  }
+
   spot = districts.slipways[@habits.slipway].spot
   @stroke(Swim { spot, landing: guide.choose(spot, @habits.home) }, now, spot.pace())
 }

@@ -10,9 +10,8 @@ fn commute(guide: Guide, take lines: Queues) -> Commuter {
     home: north_quay_home(19),
   }
 
-  signs = walking.Network([]).signposts_to(districts.slipways[0].corner)
   var person = Commuter { habits, until: 0 }
-  while person.stage != :home { person.move_on(person.until, guide, signs, edit lines) }
+  while person.stage != :home { person.move_on(person.until, guide, edit lines) }
   person
 }
 
@@ -50,7 +49,7 @@ test "building something just as a swimmer is sent on doesn't count them twice" 
   }
 
   for now in 0..2 {
-    person.move_on(now, guide, walking.Network([]).signposts_to(0), edit lines)
+    person.move_on(now, guide, edit lines)
     person.think_again(guide)
   }
 
@@ -69,7 +68,7 @@ fn after_finding(wait: Int) -> Commuter {
     stage: :afloat(Swim { spot: steps.spot, landing: 1 }),
   }
 
-  person.move_on(1000, guide, walking.Network([]).signposts_to(4), edit lines)
+  person.move_on(1000, guide, edit lines)
   person
 }
 
@@ -88,6 +87,6 @@ test "the beach has no queue, but its climb takes four minutes" {
     stage: :afloat(Swim { spot: Spot { column: river.beach_column, lane: 5 }, landing: 0 }),
   }
 
-  person.move_on(100, guide, walking.Network([]).signposts_to(4), edit lines)
+  person.move_on(100, guide, edit lines)
   expect person.stage == :climbing(:beach, streets.beach_corner) and person.until == 340
 }

@@ -1,6 +1,5 @@
 // The whole city on its way home, a tick at a time.
 import ../city/districts
-import ../city/walking { Signposts }
 import ./commuter { Commuter, has_thought_again, has_way_out, status_of }
 import ./crowd
 import ./guide { Guide }
@@ -18,12 +17,8 @@ pub type Evening {
   pub readonly people: List<Commuter>,
   pub readonly guide: Guide,
   pub readonly queues: Queues,
-  to_slipways: List<Signposts>,
-} where to_slipways.size == districts.slipway_count
+}
   claim @people.size == population
-  claim every k, signs in @to_slipways {
-    signs.goal == districts.slipways[k].corner and signs.footpaths == []
-  }
   // Nobody is ever in the water without an exit that they can reach.
   claim every person in @people { has_way_out(person.stage, @guide) }
   claim every person in @people { is_on_time(person, @now) }
@@ -38,9 +33,7 @@ pub fn Evening.new(take guide: Guide) -> Evening {
     Commuter { habits, until: habits.leaves_at }
   })
 
-  network = walking.Network([])
-  to_slipways = districts.slipways.map(site => network.signposts_to(site.corner))
-  Evening { people, guide, queues: Queues(), to_slipways }
+  Evening { people, guide, queues: Queues() }
 }
 
 // It's six o'clock, and the usual people are at work, with nothing left over from yesterday.
@@ -56,11 +49,7 @@ pub spec fn Evening.is_fresh(self) -> Bool {
 
 pub fn Evening.tick(edit self) {
   claim @now == old @now + 1 and identical(@guide, old @guide)
-  claim identical(@to_slipways, old @to_slipways)
-  claim every k in 0..population {
-    has_had_turn((old @people)[k], @people[k], @now, @guide, @to_slipways)
-  }
-
+  claim every k in 0..population { has_had_turn((old @people)[k], @people[k], @now, @guide) }
   claim every k in 0..population { keeps_promise((old @people)[k], @people[k], @guide) }
   claim every k in 0..population {
     is_sent_on_only_if_full((old @people)[k], @people[k], @guide, @queues, @now)
@@ -70,23 +59,15 @@ pub fn Evening.tick(edit self) {
   for k in 0..population {
     if @people[k].until > @now or @people[k].stage is :home { continue }
     edit person = @people[k]
-    person.move_on(@now, @guide, @to_slipways[person.habits.slipway], edit @queues)
+    person.move_on(@now, @guide, edit @queues)
     prove is_sent_on_only_if_full((old @people)[k], @people[k], @guide, @queues, @now)
     prove every steps: Spot { are_orderly(@queues, @people, steps, @now) }
   }
 }
 
-spec fn has_had_turn(
-  before: Commuter,
-  after: Commuter,
-  now: Int,
-  guide: Guide,
-  to_slipways: [Signposts],
-) -> Bool {
-  require to_slipways.size == districts.slipway_count
-
+spec fn has_had_turn(before: Commuter, after: Commuter, now: Int, guide: Guide) -> Bool {
   if before.until > now { return after == before }
-  is_fair_move(before, after, now, guide, to_slipways[before.habits.slipway])
+  is_fair_move(before, after, now, guide)
 }
 
 spec fn is_sent_on_only_if_full(
@@ -188,13 +169,7 @@ pub fn Evening.run_to_end(edit self) {
     prove every k in 0..population {
       @people[k].stage == :home or @ticks_left(k) < before.ticks_left(k)
     } by {
-      homecoming.each_turn_gains(
-        before.people[k],
-        @people[k],
-        @now,
-        @guide,
-        @to_slipways[before.people[k].habits.slipway],
-      )
+      homecoming.each_turn_gains(before.people[k], @people[k], @now, @guide)
     }
   }
 }
@@ -202,5 +177,5 @@ pub fn Evening.run_to_end(edit self) {
 spec fn Evening.ticks_left(self, k: Size) -> Int {
   require k < @people.size
 
-  most_ticks_left(@people[k], @now, @guide, @to_slipways[@people[k].habits.slipway])
+  most_ticks_left(@people[k], @now, @guide)
 }

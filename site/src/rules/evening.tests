@@ -1,3 +1,4 @@
+import ../city/walking { Footpath }
 import ./helpers { site }
 import ./river { Channel }
 
@@ -68,4 +69,56 @@ test "a swimmer is home at the time that they last hoped for, plus their wait in
   }
 
   for id, person in evening.people { expect person.since == due[id] }
+}
+
+// How long each person takes from leaving work to wading in.
+fn walks_to_river(footpaths: [Footpath]) -> List<Int> {
+  var evening = Evening(Guide([], [], footpaths)), walks = List.filled(population, 0)
+  while evening.people.any(person => person.trail.is_empty()) {
+    evening.tick()
+    for id, person in evening.people {
+      if person.stage is :to_river(_) { walks[id] += 1 }
+    }
+  }
+
+  expect evening.people.all(it => it.trail[0] == districts.slipways[it.habits.slipway].spot)
+  walks
+}
+
+test "a footpath among the offices gets 440 people to their slipways sooner, and nobody later" {
+  (before, after) = (walks_to_river([]), walks_to_river([Footpath.between(497, 312)]))
+  everyone = List.filled_by(population, id => id)
+  at_its_start = everyone.filter(id => crowd.habits_of(id).office == 497)
+  expect at_its_start.map(id => (before[id], after[id])) == List.filled(19, (1277, 314))
+  expect everyone.count(id => after[id] < before[id]) == 440
+  expect everyone.all(id => after[id] <= before[id])
+}
+
+// The footpath leads from the slipway at 312 back to the offices at 494, whose slipway that is.
+test "nobody takes a footpath downstream to the river" {
+  expect walks_to_river([Footpath.between(494, 312)]) == walks_to_river([])
+}
+
+fn is_on_footpath(person: Commuter) -> Bool { person.stage is :to_river(leg) and leg.is_footpath }
+
+test "walkers turn for a new footpath at the next corner, and finish one that's taken away" {
+  var evening = Evening(Guide([], [], []))
+  evening.run(1000)
+  on_the_way = evening.people.map(person => person.stage is :to_river(_))
+  evening.follow(Guide([], [], [Footpath.between(497, 312)]))
+  evening.run(200)
+  id = List
+      .filled_by(population, k => k)
+      .first_where(k => on_the_way[k] and is_on_footpath(evening.people[k]))
+    else panic("nobody turned for it")
+
+  (walker, taken_at) = (copy evening.people[id], copy evening.now)
+  evening.follow(Guide([], [], []))
+  while evening.now < walker.until {
+    expect evening.people[id] == walker
+    evening.tick()
+    expect evening.people.all(person => not is_on_footpath(person) or person.since <= taken_at)
+  }
+
+  expect evening.people[id].trail == [districts.slipways[walker.habits.slipway].spot]
 }

@@ -1,6 +1,6 @@
-// What every commuter knows: where the exits are, and how long each takes to get them home. Nobody
-// can see a queue until they reach it.
-import ../city/districts { AddressId }
+// What every commuter knows: the way to the river, where the exits are, and how long each takes to
+// get them home. Nobody can see a queue until they reach it.
+import ../city/districts { AddressId, SlipwayId }
 import ../city/streets { CornerId, Site }
 import ../city/walking { Footpath, Leg, Signposts }
 import ./course { Course, Exit }
@@ -20,7 +20,8 @@ pub type Guide {
   pub readonly footpaths: List<Footpath>,
   pub readonly landings: List<Landing>,
   walks: List<Signposts>,
-} where walks.size == districts.address_count
+  to_slipways: List<Signposts>,
+} where walks.size == districts.address_count and to_slipways.size == districts.slipway_count
   claim @landings.size == 1 + @steps.size
   claim @landings[0].course.exit == :beach and @landings[0].corner == streets.beach_corner
   claim every k, site in @steps {
@@ -28,6 +29,7 @@ pub type Guide {
   }
   claim every landing in @landings { landing.course.open == @open }
   claim lead_home(@walks, @footpaths)
+  claim lead_to_river(@to_slipways, @footpaths)
 
 // Each address has signposts to its own door, by way of just these footpaths.
 spec fn lead_home(walks: [Signposts], footpaths: [Footpath]) -> Bool {
@@ -36,17 +38,24 @@ spec fn lead_home(walks: [Signposts], footpaths: [Footpath]) -> Bool {
   }
 }
 
+spec fn lead_to_river(walks: [Signposts], footpaths: [Footpath]) -> Bool {
+  walks.size == districts.slipway_count and every slipway: SlipwayId {
+    walks[slipway].goal == districts.slipways[slipway].corner
+      and walks[slipway].footpaths == footpaths
+  }
+}
+
 pub fn Guide.new(steps: [Site], open: [Channel], footpaths: [Footpath]) -> Guide {
   claim result.steps == steps and result.open == open and result.footpaths == footpaths
 
-  assemble(steps, open, footpaths, walks_home(footpaths))
+  assemble(steps, open, footpaths, walks_home(footpaths), walks_to_river(footpaths))
 }
 
 // The walks take much the longest to work out, so a change in the river keeps them.
 pub fn Guide.with_river(self, steps: [Site], open: [Channel]) -> Guide {
   claim result.steps == steps and result.open == open and result.footpaths == @footpaths
 
-  assemble(steps, open, @footpaths, @walks)
+  assemble(steps, open, @footpaths, @walks, @to_slipways)
 }
 
 fn assemble(
@@ -54,14 +63,15 @@ fn assemble(
   open: [Channel],
   footpaths: [Footpath],
   take walks: List<Signposts>,
+  take to_slipways: List<Signposts>,
 ) -> Guide {
-  proved require lead_home(walks, footpaths)
+  proved require lead_home(walks, footpaths) and lead_to_river(to_slipways, footpaths)
   claim result.steps == steps and result.open == open and result.footpaths == footpaths
 
   beach = Landing { course: Course(:beach, open), corner: streets.beach_corner }
   others =
     steps.map(site => Landing { course: Course(:steps(site.spot), open), corner: site.corner })
-  Guide { steps, open, footpaths, landings: [beach] + others, walks }
+  Guide { steps, open, footpaths, landings: [beach] + others, walks, to_slipways }
 }
 
 fn walks_home(footpaths: [Footpath]) -> List<Signposts> {
@@ -69,6 +79,28 @@ fn walks_home(footpaths: [Footpath]) -> List<Signposts> {
 
   network = walking.Network(footpaths)
   districts.addresses.map(address => network.signposts_to(address.corner))
+}
+
+fn walks_to_river(footpaths: [Footpath]) -> List<Signposts> {
+  claim lead_to_river(result, footpaths)
+
+  network = walking.Network(footpaths)
+  districts.slipways.map(site => network.signposts_to(site.corner))
+}
+
+pub fn Guide.leg_to_river(self, from: CornerId, slipway: SlipwayId) -> Leg? {
+  claim (result is none) == (from == districts.slipways[slipway].corner)
+  claim if result is some(leg) {
+    leg.from == from
+      and walking.can_walk(leg, @footpaths)
+      and leg.ticks + @ticks_to_river(leg.to, slipway) == @ticks_to_river(from, slipway)
+  }
+
+  @to_slipways[slipway].leg_from(from)
+}
+
+pub spec fn Guide.ticks_to_river(self, from: CornerId, slipway: SlipwayId) -> Int {
+  @to_slipways[slipway].ticks_from(from)
 }
 
 pub fn Guide.leg_home(self, from: CornerId, home: AddressId) -> Leg? {
@@ -175,4 +207,20 @@ pub proof fn no_way_home_is_quicker(
 
   course.no_swim_is_quicker(other.course, from, lanes)
   walking.no_walk_is_quicker(guide.walks[home], other.corner, legs)
+}
+
+// No walk to a slipway is quicker than the guide's, whichever streets and footpaths it follows.
+pub proof fn no_way_to_river_is_quicker(
+  guide: Guide,
+  from: CornerId,
+  slipway: SlipwayId,
+  legs: [Leg],
+) {
+  claim guide.ticks_to_river(districts.slipways[slipway].corner, slipway) == 0
+  claim if walking.walk_time(from, legs, districts.slipways[slipway].corner, guide.footpaths)
+      is some(walk) {
+    guide.ticks_to_river(from, slipway) <= walk
+  }
+
+  walking.no_walk_is_quicker(guide.to_slipways[slipway], from, legs)
 }

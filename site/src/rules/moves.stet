@@ -2,23 +2,16 @@
 // proved against, so it writes out the times that the README gives, and doesn't share the code's.
 import ../city/districts { AddressId }
 import ../city/streets { CornerId }
-import ../city/walking { Signposts }
 import ./commuter { Commuter, Habits, Stage, Swim }
 import ./guide { Guide, climb_ticks }
 import ./river { Spot }
 
-pub spec fn is_fair_move(
-  before: Commuter,
-  after: Commuter,
-  now: Int,
-  guide: Guide,
-  to_slipway: Signposts,
-) -> Bool {
+pub spec fn is_fair_move(before: Commuter, after: Commuter, now: Int, guide: Guide) -> Bool {
   opaque
 
   if before.stage == :home { return after == before }
   after.habits == before.habits
-    and is_next_stage(before.stage, after.stage, before.habits, guide, to_slipway)
+    and is_next_stage(before.stage, after.stage, before.habits, guide)
     and after.since == now
     and is_fair_time(before.stage, after.stage, after.until - now)
     and after.trail == before.trail + (if after.stage is :afloat(swim) { [swim.spot] } else { [] })
@@ -28,16 +21,10 @@ pub spec fn is_fair_move(
 }
 
 // Each stage begins where the last one ended.
-spec fn is_next_stage(
-  before: Stage,
-  after: Stage,
-  habits: Habits,
-  guide: Guide,
-  to_slipway: Signposts,
-) -> Bool {
+spec fn is_next_stage(before: Stage, after: Stage, habits: Habits, guide: Guide) -> Bool {
   match before {
-    :leaving_work => goes_to_river(habits.office, after, habits, guide, to_slipway)
-    :to_river(leg) => goes_to_river(leg.to, after, habits, guide, to_slipway)
+    :leaving_work => goes_to_river(habits.office, after, habits, guide)
+    :to_river(leg) => goes_to_river(leg.to, after, habits, guide)
     :afloat(was) => is_fair_swim(was, after, habits.home, guide)
     :queueing(exit, corner) => after == :climbing(exit, corner)
     :climbing(_, corner) => goes_home(corner, after, habits.home, guide)
@@ -47,16 +34,10 @@ spec fn is_next_stage(
 }
 
 // People wade in only at their own slipway, and choose their exit as they do.
-spec fn goes_to_river(
-  from: CornerId,
-  after: Stage,
-  habits: Habits,
-  guide: Guide,
-  to_slipway: Signposts,
-) -> Bool {
+spec fn goes_to_river(from: CornerId, after: Stage, habits: Habits, guide: Guide) -> Bool {
   slipway = districts.slipways[habits.slipway]
   if from != slipway.corner {
-    return after is :to_river(leg) and to_slipway.leg_from(from) == leg
+    return after is :to_river(leg) and guide.leg_to_river(from, habits.slipway) == leg
   }
 
   after is :afloat(swim)

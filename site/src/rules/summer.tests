@@ -53,6 +53,14 @@ test "steps, a channel and a footpath each get the city home sooner" {
   for k in 1..4 { expect summer.scores[k] < summer.scores[k - 1] }
 }
 
+test "a footpath among the offices takes 72 ticks off the score" {
+  var summer = Summer()
+  summer.play_evening()
+  summer.toggle(:footpath(Footpath.between(497, 312)))
+  summer.play_evening()
+  expect summer.scores == [5936, 5864]
+}
+
 test "a footpath is used until it's taken away, whatever else is built" {
   var summer = Summer()
   (path, home) = (Work.footpath(Footpath.between(44, 34)), north_quay_home(34))

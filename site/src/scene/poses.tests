@@ -72,7 +72,7 @@ fn making_for_steps(id: Int, guide: Guide) -> Commuter? {
 
 test "at every site, whoever looks afloat is in the water and never goes against the current" {
   set_time_limit(2m)
-  (base, signs) = (Guide([], [], []), walking.Network([]).signposts_to(0))
+  base = Guide([], [], [])
   for k, steps in streets.sites {
     guide = base.with_river([steps], Channel.all)
     for id in 12 * k..12 * (k + 1) {
@@ -83,7 +83,7 @@ test "at every site, whoever looks afloat is in the water and never goes against
       arrival = guide.landings[1].course.ticks_from(person.trail[0]) else panic("it's in reach")
       _ = lines.join(:steps(steps.spot), arrival + id % 9 * 30 - 30)
       while person.stage is :afloat(_) | :queueing(_, _) {
-        person.move_on(person.until, guide, signs, edit lines)
+        person.move_on(person.until, guide, edit lines)
         for now in person.since..person.until by 12 {
           pose = pose_of(person, id, F32(now)) else panic("it's outdoors")
           if pose.wetness < 1 { continue }
