@@ -1,4 +1,5 @@
 // The quickest walks through the streets and along the player's footpaths.
+import json { Json }
 import ./streets { CornerId, Street, corner_count, corners }
 
 // How many ticks it takes to walk one unit of the map. A footpath has no traffic to wait for.
@@ -14,7 +15,10 @@ pub type Footpath {
 }
   claim corners[@to].column < corners[@from].column
   // README.md gives this limit, so it's written out here, and isn't the code's own constant.
-  claim @length <= 400
+  claim distance(@from, @to) <= 400 and @length <= 400
+  claim @length == whole_distance(@from, @to)
+
+pub Footpath is Json
 
 pub type BadFootpath = not_upstream | too_long
 
@@ -26,8 +30,8 @@ pub fn Footpath.between(one: CornerId, other: CornerId) -> Footpath {
 
   if corners[one].column == corners[other].column { fail BadFootpath.not_upstream }
   (from, to) = if corners[one].column > corners[other].column { (one, other) } else { (other, one) }
-  if distance(from, to) > longest_footpath { fail BadFootpath.too_long }
-  Footpath { from, to, length: distance(from, to).to_int_clamped(0, 9999) }
+  if not (distance(from, to) <= longest_footpath) { fail BadFootpath.too_long }
+  Footpath { from, to, length: whole_distance(from, to) }
 }
 
 pub type LegTicks = Int where 1 <= it <= 9999
@@ -41,6 +45,10 @@ fn Leg.new(from: CornerId, to: CornerId, is_footpath: Bool = false) -> Leg {
 fn Leg.reversed(self) -> Leg { Leg { ..self, from: @to, to: @from } }
 
 fn distance(from: CornerId, to: CornerId) -> F32 { (corners[to].at - corners[from].at).length() }
+
+fn whole_distance(from: CornerId, to: CornerId) -> Size {
+  distance(from, to).to_int_clamped(0, 9999)
+}
 
 const street_legs: List<Leg> = streets.all.map(street => Leg(street.from, street.to))
 

@@ -1,5 +1,6 @@
 import ../city/districts { AddressId }
 import ../city/streets { Site }
+import ./progress { Progress }
 import ./river { Column, Lane, Spot }
 
 pub fn site(column: Column, lane: Lane) -> Site {
@@ -10,4 +11,11 @@ pub fn site(column: Column, lane: Lane) -> Site {
 pub fn north_quay_home(column: Column) -> AddressId {
   // The first corners are those of the north quay, one for each column.
   districts.addresses.find_where(it => it.corner == column) else panic("nobody lives there")
+}
+
+// A summer in which nothing has been built, and each evening took 99 minutes.
+pub fn after_evenings(count: Int) -> Progress {
+  var kept = Progress()
+  for _ in 0..count { kept.add_evening(5936) }
+  kept
 }

@@ -1,30 +1,17 @@
 // The game: one evening after another, with a little more to spend on each.
-import ../city/streets
 import ./commuter { has_thought_again }
 import ./evening { Evening, population }
 import ./guide { Guide }
-import ./river { Spot }
+import ./progress { Progress, Score, has_earned }
 import ./works { Work, Works }
-
-const first_grant = 22
-const nightly_grant = 6
-const greatest_grant = 64
-
-// The city starts with a few steps, which aren't nearly enough.
-const first_steps = [
-  Spot { column: 24, lane: 0 },
-  Spot { column: 30, lane: 13 },
-  Spot { column: 35, lane: 3 },
-  Spot { column: 44, lane: 0 },
-  Spot { column: 50, lane: 13 },
-]
 
 // `scores` has the average trip of each evening that's gone by, in ticks.
 pub type Summer {
   pub readonly works: Works,
   pub readonly evening: Evening,
-  pub readonly scores: List<Int> = [],
+  pub readonly scores: List<Score>,
 }
+  claim has_earned(@works, @scores)
   // People are told of everything that stands, and of nothing else.
   claim every work: Work { @works.built.has(work) == is_shown(work, @evening.guide) }
 
@@ -36,14 +23,14 @@ spec fn is_shown(work: Work, guide: Guide) -> Bool {
   }
 }
 
-pub fn Summer.new() -> Summer {
-  var built = Works(first_grant)
-  for site in streets.sites {
-    if not first_steps.has(site.spot) { continue }
-    built.toggle(:steps(site)) catch _ { panic("the first grant covers the first steps") }
-  }
+pub fn Summer.new() -> Summer { Summer.resume(Progress()) }
 
-  Summer { works: built, evening: Evening(guide_to(built)) }
+// It's six o'clock on the first evening that hasn't been scored.
+pub fn Summer.resume(kept: Progress) -> Summer {
+  claim result.works == kept.works and result.scores == kept.scores and result.evening.is_fresh()
+  claim if result.progress() returns again { again == kept }
+
+  Summer { works: kept.works, evening: Evening(guide_to(kept.works)), scores: kept.scores }
 }
 
 fn guide_to(built: Works) -> Guide { Guide(built.steps(), built.channels(), built.footpaths()) }
@@ -58,6 +45,7 @@ pub fn Summer.tick(edit self) {
 }
 
 pub fn Summer.toggle(edit self, work: Work) {
+  require work.is_on_map()
   spec was_built = (old @works).built.has(work)
   claim fails == (not was_built and work.price() > old @works.coins)
   claim if fails { identical(self, old self) } else { @works.built.has(work) == not was_built }
@@ -85,7 +73,27 @@ pub fn Summer.toggle(edit self, work: Work) {
 }
 
 // The coins that tomorrow will bring.
-pub fn Summer.next_grant(self) -> Size { (greatest_grant - @works.granted).clamp(0, nightly_grant) }
+pub fn Summer.next_grant(self) -> Size { progress.next_grant(@works) }
+
+// An evening counts as soon as its last person is home, though the next has yet to start.
+pub fn Summer.progress(self) -> Progress {
+  spec people = @evening.people
+  claim result.works.built == @works.built
+  claim if every person in people { person.stage == :home } {
+    result.scores
+        == @scores + [people.sum(person => person.since - person.habits.leaves_at) / population]
+      and result.works.coins == @works.coins + min(6, 64 - @works.granted)
+  } else {
+    result.scores == @scores and result.works == @works
+  }
+
+  var kept = Progress.of(@works, @scores)
+  if @evening.is_over() {
+    kept.add_evening(@evening.tally().average_trip() else panic("everyone is home"))
+  }
+
+  kept
+}
 
 // Does nothing until everyone is home.
 pub fn Summer.start_next_evening(edit self) {
@@ -105,8 +113,10 @@ pub fn Summer.start_next_evening(edit self) {
     @works.granted == min(old @works.granted + 6, 64)
   }
 
+  // So it makes no difference whether a reload comes before this or after it.
+  claim @progress() == (old self).progress()
+
   if not @evening.is_over() { return }
-  @scores.push(@evening.tally().average_trip() else panic("everyone is home"))
-  @works.grant(@next_grant())
-  @evening = Evening(@evening.guide)
+  kept = @progress()
+  self = Summer { works: kept.works, evening: Evening(@evening.guide), scores: kept.scores }
 }

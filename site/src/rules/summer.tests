@@ -1,8 +1,9 @@
 import random { Rng }
 import ../city/districts { District }
 import ../city/walking { Footpath }
-import ./helpers { north_quay_home, site }
+import ./helpers { after_evenings, north_quay_home, site }
 import ./river { Channel }
+import ../city/streets
 
 fn Summer.play_evening(edit self) {
   while not @evening.is_over() {
@@ -85,8 +86,7 @@ fn whim(edit rng: Rng, built: [Work]) -> Work? {
 }
 
 test "everyone gets home, whatever the player does in the rush hour" {
-  var summer = Summer(), rng = random.new(each(0..12))
-  summer.works.grant(30)
+  var summer = Summer.resume(after_evenings(5)), rng = random.new(each(0..12))
   for _ in 0..40 {
     for _ in 0..rng.below(500) { summer.tick() }
     if whim(edit rng, summer.works.built) is some(work) {
@@ -95,5 +95,39 @@ test "everyone gets home, whatever the player does in the rush hour" {
   }
 
   summer.play_evening()
-  expect summer.scores.size == 1
+  expect summer.scores.size == 6
+}
+
+fn Summer.reloaded(self) -> Summer {
+  Summer.resume(Progress.from_text(@progress().to_text()) else panic("it was refused"))
+}
+
+test "a reload keeps whatever was built, in order, with the purse and the scores" {
+  var summer = Summer.resume(after_evenings(each(0, 3, 9))), rng = random.new(5)
+  for _ in 0..30 {
+    for _ in 0..50 { summer.tick() }
+    if whim(edit rng, summer.works.built) is some(work) {
+      summer.toggle(work) catch _ {}
+    }
+
+    again = summer.reloaded()
+    expect again.works == summer.works and again.scores == summer.scores and again.evening.now == 0
+  }
+}
+
+test "an evening is kept from the tick that its last person is home, and only once" {
+  var summer = Summer()
+  while not summer.evening.is_over() {
+    expect summer.progress() == Progress()
+    summer.tick()
+  }
+
+  again = summer.reloaded().reloaded()
+  expect again.scores == [5936] and again.works.coins == 18
+
+  // What's built during the fireworks is paid for out of today's purse.
+  summer.toggle(:channel(:mill_race))
+  expect summer.works.coins == 9 and summer.reloaded().works.coins == 15
+  summer.start_next_evening()
+  expect summer.reloaded().scores == [5936] and summer.reloaded().works.coins == 15
 }

@@ -1,4 +1,5 @@
 // What the player has built, and the coins that are left to build with.
+import json { Json }
 import ../city/streets { Site }
 import ../city/walking { Footpath }
 import ./river { Channel }
@@ -20,6 +21,11 @@ pub fn Work.price(self) -> Size {
   }
 }
 
+pub fn Work.is_on_map(self) -> Bool {
+  :steps(site) = self else return true
+  streets.sites.has(site)
+}
+
 pub type Works {
   pub readonly built: List<Work>,
   pub readonly coins: Size,
@@ -28,9 +34,13 @@ pub type Works {
   // Every coin that the city has granted is either in the purse or in something that stands.
   claim @coins + @built.sum(work => work.price()) == @granted
   // Nothing is built twice.
+  // allow(slow-guard): a summer's coins buy at most 64 works.
   claim every later in 0..@built.size {
     every earlier in 0..later { @built[earlier] != @built[later] }
   }
+  claim every work in @built { work.is_on_map() }
+
+pub Works is Json
 
 pub fn Works.new(coins: Size) -> Works { Works { built: [], coins, granted: coins } }
 
@@ -43,6 +53,7 @@ pub fn Works.grant(edit self, coins: Size) {
 
 // Builds something, or takes it away for a full refund if it's there already.
 pub fn Works.toggle(edit self, work: Work) {
+  require work.is_on_map()
   spec was_built = (old @built).has(work)
   claim fails == (not was_built and work.price() > old @coins)
   claim if fails { identical(self, old self) }
