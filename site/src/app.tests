@@ -7,7 +7,8 @@ import ./city/districts { District }
 import ./city/streets { corners }
 import ./city/terrain
 import ./rules/commuter { Status, status_of }
-import ./rules/helpers { site }
+import ./rules/helpers { after_evenings, site }
+import ./rules/progress { Progress }
 import ./rules/river { Channel, Column, Lane, Spot }
 import ./rules/summer { Summer }
 import ./scene/light { Light }
@@ -658,4 +659,173 @@ test "Enter clicks once however long it's held, and not at all while the GPU is 
   tab.press("enter")
   wait(3s)
   expect tab.texts(css(".purse")) == ["10 coins"]
+}
+
+// The clock is stopped, and slow frames make the waits cheap.
+fn pause(tab: BrowserTab) {
+  tab.set_frame_rate(4)
+  wait(300ms)
+  tab.click("Pause")
+}
+
+fn open_paused() -> BrowserTab {
+  tab = open_unpainted()
+  pause(tab)
+  tab
+}
+
+fn reload(tab: BrowserTab) {
+  tab.reload()
+  pause(tab)
+}
+
+fn use_tool(tab: BrowserTab, tool: Str, places: [Vec2]) {
+  tab.click(tool)
+  for place in places { click_on(tab, place) }
+}
+
+fn hint_at(tab: BrowserTab, tool: Str, place: Vec2) -> Text {
+  tab.click(tool)
+  point_to(tab, place)
+  tab.texts(css(".hint")).join("")
+}
+
+fn standing(tab: BrowserTab) -> List<Text> { tab.texts(css("time, .score p, .purse")) }
+
+fn notices(tab: BrowserTab) -> Int { tab.count(css(".toast")) }
+
+fn first_flights() -> List<Vec2> { Summer().works.steps().map(it => it.waterline()) }
+
+fn has_steps(tab: BrowserTab, place: Vec2) -> Bool {
+  hint_at(tab, "Steps", place) == "Take these steps away, and get 2 coins back."
+}
+
+const mill_race = water_at(22, Channel.mill_race.lane())
+
+test "what's built outlasts a reload, even steps on a channel that's been shut" {
+  set_time_limit(12m)
+  tab = open_paused()
+  (bank, towpath) = (site(20, 13).waterline(), site(22, Channel.mill_race.lane()).waterline())
+  (from, to) = (corners[497].at, corners[312].at)
+  use_tool(tab, "Steps", [bank])
+  use_tool(tab, "Channel", [mill_race])
+  use_tool(tab, "Steps", [towpath])
+  use_tool(tab, "Channel", [mill_race])
+  use_tool(tab, "Footpath", [from, to])
+  expect tab.texts(css(".purse")) == ["6 coins"]
+
+  reload(tab)
+  expect standing(tab) == ["6:50 pm", "Evening 1", "6 coins"] and notices(tab) == 0
+  expect (first_flights() + [bank, towpath]).all(place => has_steps(tab, place))
+  expect hint_at(tab, "Footpath", from.mix(to, 0.5))
+    == "Take this footpath away, and get 2 coins back."
+  expect hint_at(tab, "Channel", mill_race) == "Open Mill Race for 3 coins."
+  tab.click("Steps")
+  paint_slowly(tab)
+  expect not is_water(color_of(tab, mill_race))
+  use_tool(tab, "Steps", [towpath])
+  expect tab.texts(css(".purse")) == ["8 coins"]
+}
+
+fn paint_slowly(tab: BrowserTab) {
+  tab.set_frame_rate(60)
+  wait(300ms)
+  paint(tab)
+}
+
+test "a city with no steps left still has none after a reload" {
+  set_time_limit(12m)
+  tab = open_paused()
+  use_tool(tab, "Steps", first_flights())
+  reload(tab)
+  expect tab.texts(css(".purse")) == ["22 coins"]
+  expect not first_flights().any(place => has_steps(tab, place))
+}
+
+// This hurries a paused evening, and stops the clock again as the fireworks start.
+fn finish_evening(tab: BrowserTab) {
+  tab.click("Hurry")
+  expect becomes_true(90s, () => tab.is_visible("Everyone's home"))
+  tab.click("Pause")
+}
+
+const second_evening: List<Text> = ["6:00 pm", "Evening 2 · best 99 min", "18 coins"]
+
+test "a reload during the fireworks opens the next evening, with its score and coins once" {
+  set_time_limit(12m)
+  tab = open_paused()
+  finish_evening(tab)
+  for _ in 0..3 {
+    reload(tab)
+    expect standing(tab) == second_evening
+  }
+}
+
+test "tabs play on undisturbed, and the whole summer of the last to build is kept" {
+  set_time_limit(12m)
+  (first, second) = (open_paused(), open_paused())
+  expect first.stored_keys(:local) == []
+  use_tool(first, "Steps", [site(20, 13).waterline()])
+  use_tool(second, "Channel", [mill_race])
+  wait(1s)
+  expect first.texts(css(".purse")) == ["10 coins"] and second.texts(css(".purse")) == ["9 coins"]
+
+  // A click that builds nothing saves nothing.
+  use_tool(first, "Footpath", [corners[21].at, corners[8].at])
+  expect first.is_visible("That's too far for one footpath.")
+  reload(first)
+  expect first.texts(css(".purse")) == ["9 coins"]
+    and not has_steps(first, site(20, 13).waterline())
+  expect hint_at(first, "Channel", mill_race) == "Shut Mill Race, and get 3 coins back."
+}
+
+test "finishing an evening saves that tab's summer, and the end of its fireworks doesn't" {
+  set_time_limit(12m)
+  (first, second) = (open_paused(), open_paused())
+  use_tool(second, "Channel", [mill_race])
+  finish_evening(first)
+  expect Progress.from_text(first.stored(:local, "summer") else "") == after_evenings(1)
+
+  use_tool(second, "Steps", [site(20, 13).waterline()])
+  first.click("Pause")
+  wait(14s)
+  expect first.texts(css(".score p, .purse")) == second_evening[1..]
+  reload(first)
+  expect standing(first) == ["6:50 pm", "Evening 1", "7 coins"]
+}
+
+test "a saved summer that's damaged or impossible is reported, and a new one starts" {
+  set_time_limit(12m)
+  tab = open_paused()
+  too_rich = after_evenings(1).to_text().replace(`"coins":18`, `"coins":19`)
+  for text in [`{"oops`, too_rich] {
+    tab.store(:local, "summer", text)
+    reload(tab)
+    expect tab.is_visible("The saved summer couldn't be read, so this is a new one.")
+    expect standing(tab) == ["6:50 pm", "Evening 1", "12 coins"]
+    expect tab.stored(:local, "summer") == text
+  }
+
+  use_tool(tab, "Steps", [site(20, 13).waterline()])
+  reload(tab)
+  expect tab.texts(css(".purse")) == ["10 coins"] and notices(tab) == 0
+}
+
+test "with the browser's storage full, the game goes on, and says once that it isn't saved" {
+  set_time_limit(12m)
+  tab = open_paused()
+  tab.set_storage_full(true)
+  use_tool(tab, "Steps", [site(20, 13).waterline()])
+  expect tab.texts(css(".purse")) == ["10 coins"] and notices(tab) == 1
+  expect tab.is_visible("This browser won't save, so your summer isn't being saved.")
+  tab.click("Dismiss")
+  wait(1s)
+  use_tool(tab, "Steps", [site(18, 13).waterline()])
+  expect tab.texts(css(".purse")) == ["8 coins"] and notices(tab) == 0
+
+  // Once there's room, the next change saves it all.
+  tab.set_storage_full(false)
+  use_tool(tab, "Channel", [mill_race])
+  reload(tab)
+  expect tab.texts(css(".purse")) == ["5 coins"]
 }

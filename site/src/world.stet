@@ -2,6 +2,7 @@
 import shading { Vec2, saturate }
 import ./camera { Camera }
 import ./hand { Aim, Hand, Tool }
+import ./rules/progress { Progress }
 import ./rules/river { Channel }
 import ./rules/summer { Summer }
 import ./scene/poses
@@ -37,14 +38,19 @@ pub type World {
   spare: F64 = 0.0,
 }
 
-pub fn World.new() -> World {
-  var summer = Summer()
-  for _ in 0..head_start { summer.tick() }
+pub fn World.new() -> World { World.resume(Progress()) }
+
+pub fn World.resume(kept: Progress) -> World {
+  var summer = Summer.resume(kept)
+  if kept.scores.is_empty() {
+    for _ in 0..head_start { summer.tick() }
+  }
+
   World {
     summer,
     camera: Camera(),
-    levels: List.filled(Channel.all.size, 0),
-    dusk: F32(head_start) / nightfall,
+    levels: Channel.all.map(channel => if kept.works.channels().has(channel) { 1 } else { 0 }),
+    dusk: F32(summer.evening.now) / nightfall,
   }
 }
 

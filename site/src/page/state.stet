@@ -4,17 +4,38 @@ import extra/gestures { Motion }
 import widgets/toasts
 import ../city/walking { BadFootpath }
 import ../hand { Hand, Tool }
+import ../rules/progress { Progress }
 import ../rules/works { TooDear }
 import ../world { Speed, World }
 import ./hints
+import ./keeping
 
-pub var game = World()
+var found = keeping.load()
+
+// This tab's progress when it opened or last saved, whatever other tabs have saved since.
+var kept = @found else Progress()
+
+pub var game = World.resume(@kept)
+
+task report_unreadable {
+  if @found is none {
+    keeping.warn("The saved summer couldn't be read, so this is a new one.")
+  }
+}
+
+fn keep_any_change() {
+  latest = @game.summer.progress()
+  if latest == @kept { return }
+  keeping.save(latest)
+  @kept = latest
+}
 
 pub fn pixels(x: F64, y: F64) -> Vec2 { vec2(F32(x), F32(y)) }
 
 pub fn advance(seconds: F64, window: Vec2) {
   @game.camera.resize(window)
   @game.advance(seconds)
+  keep_any_change()
 }
 
 pub fn move_camera(motion: Motion) {
@@ -50,6 +71,8 @@ pub fn click(pixel: Vec2) {
 
     toasts.show(words, kind: :warning)
   }
+
+  keep_any_change()
 
   // What's just been built shouldn't be marked for removal before the pointer has moved.
   stop_pointing()
