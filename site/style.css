@@ -57,6 +57,7 @@ canvas:focus-visible { outline: 2px solid var(--ink); outline-offset: -2px; }
 .toasts { --toasts-inset: auto 0.6rem 4.5rem auto; }
 
 .score p { margin: 0.3rem 0 0; font-size: 0.75rem; color: var(--faint); }
+.score button { margin-top: 0.3rem; color: var(--paper); }
 .verdict { position: fixed; left: 50%; bottom: 7.5rem; translate: -50%; width: max-content; max-width: 92%; padding: 1rem 1.6rem; text-align: center; }
 .verdict h2 { font-size: 1.6rem; color: var(--gold); }
 .verdict p { margin: 0.2rem 0 0; }

@@ -5,16 +5,22 @@ import graphics
 import shading { vec2 }
 import extra/gestures
 import extra/zoomable/buttons
+import widgets/dialog
 import widgets/toasts
 import widgets/tooltips
 import ./camera
 import ./city/districts { District }
 import ./page/biography { Biography }
 import ./page/crosshair { Crosshair }
+import ./page/keeping
 import ./page/scoreboard { DistrictLabel, Headcount, Score, Verdict }
 import ./page/state
 import ./page/toolbar { Toolbar }
 import ./scene/scene { Scene }
+
+// The saved summer is erased only after a yes, and nothing but a whole summer is saved.
+claim before keeping.forget() { dialog.confirm returned true }
+claim never uses Storage.set except [keeping.save, keeping.forget]
 
 // A hidden tab gets no frames, and the evening shouldn't leap ahead when it's shown again.
 const longest_frame_ms = 250.0
@@ -79,6 +85,7 @@ view Page() {
     }
     <tooltips.Tooltips/>
     <toasts.ToastList/>
+    <dialog.ConfirmDialog/>
   </main>
 }
 

@@ -829,3 +829,64 @@ test "with the browser's storage full, the game goes on, and says once that it i
   reload(tab)
   expect tab.texts(css(".purse")) == ["5 coins"]
 }
+
+const first_evening: List<Text> = ["6:50 pm", "Evening 1", "12 coins"]
+
+fn open_second_evening() -> BrowserTab {
+  tab = open_unpainted()
+  tab.store(:local, "summer", after_evenings(1).to_text())
+  reload(tab)
+  tab
+}
+
+test "starting over asks first, and only a yes gives a new player's summer, which lasts" {
+  set_time_limit(12m)
+  tab = open_second_evening()
+  saved = tab.stored(:local, "summer")
+  tab.click("Start over")
+  tab.click("No, keep playing")
+  wait(1s)
+  expect standing(tab) == second_evening and tab.stored(:local, "summer") == saved
+
+  use_tool(tab, "Steps", [site(24, 0).waterline(), site(20, 13).waterline()])
+  tab.click("Start over")
+  tab.click("Yes, start over")
+  pause(tab)
+  for _ in 0..2 {
+    expect standing(tab) == first_evening and notices(tab) == 0
+    expect first_flights().all(place => has_steps(tab, place))
+    reload(tab)
+  }
+}
+
+// This tab has nothing of its own to lose, and there's no room to save anything.
+test "starting over replaces another tab's saved summer, even when the storage is full" {
+  set_time_limit(12m)
+  tab = open_paused()
+  tab.store(:local, "summer", after_evenings(1).to_text())
+  tab.set_storage_full(true)
+  tab.click("Start over")
+  tab.click("Yes, start over")
+  reload(tab)
+  expect standing(tab) == first_evening
+}
+
+test "starting over works by keyboard, and fits on the smallest phones" {
+  set_time_limit(12m)
+  tab = open_second_evening()
+  tab.focus(css("canvas"))
+  for key in ["tab", "enter"] { tab.press(key) }
+  for (across, down) in [(320, 568), (568, 320)] {
+    tab.resize(across, down)
+    for box in tab.bounding_boxes(css(".score button, dialog, dialog button")) {
+      expect 0.0 <= box.x and box.x + box.width <= F64(across)
+      expect 0.0 <= box.y and box.y + box.height <= F64(down)
+    }
+  }
+
+  // Escape says no, and so does a second Enter.
+  for key in ["escape", "enter", "enter"] { tab.press(key) }
+  expect standing(tab) == second_evening and tab.is_focused("Start over")
+  for key in ["enter", "tab", "enter"] { tab.press(key) }
+  expect standing(tab) == first_evening
+}

@@ -12,8 +12,13 @@ pub fn load() -> Progress? {
 }
 
 // It's all under one key, so two tabs can't leave a mixture.
-pub fn save(kept: Progress) {
-  if Storage.set(:local, key, kept.to_text()) or @has_warned { return }
+pub fn save(kept: Progress) { store(kept.to_text()) }
+
+// With nothing saved, the summer is a new player's. This works even when the storage is full.
+pub fn forget() { store(none) }
+
+fn store(text: Str?) {
+  if Storage.set(:local, key, text) or @has_warned { return }
   @has_warned = true
   warn("This browser won't save, so your summer isn't being saved.")
 }

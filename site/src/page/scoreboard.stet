@@ -37,6 +37,7 @@ pub view Score() {
       "Evening {state.game.summer.scores.size + 1}"
       if state.game.summer.scores.min() is some(best) { " · best {words.minutes(best)}" }
     </p>
+    <button class="small" on.click={state.start_over()}>"Start over"</button>
   </section>
 }
 

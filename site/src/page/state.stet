@@ -1,6 +1,7 @@
 // The page's world, and the ways in which the page changes it.
 import shading { Vec2, vec2 }
 import extra/gestures { Motion }
+import widgets/dialog
 import widgets/toasts
 import ../city/walking { BadFootpath }
 import ../hand { Hand, Tool }
@@ -28,6 +29,22 @@ fn keep_any_change() {
   if latest == @kept { return }
   keeping.save(latest)
   @kept = latest
+}
+
+pub action start_over() {
+  skip if running
+
+  is_sure = await dialog.confirm(
+    "Start a new summer?",
+    detail: "You'll lose what you've built, the coins that you've earned and your scores.",
+    accept: "Yes, start over",
+    decline: "No, keep playing",
+    is_destructive: true,
+  )
+  if not is_sure { return }
+  keeping.forget()
+  @kept = Progress()
+  @game = World.resume(@kept)
 }
 
 pub fn pixels(x: F64, y: F64) -> Vec2 { vec2(F32(x), F32(y)) }
