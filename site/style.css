@@ -56,8 +56,8 @@ canvas:focus-visible { outline: 2px solid var(--ink); outline-offset: -2px; }
 .no-gpu { position: fixed; top: 40%; left: 50%; translate: -50%; }
 .toasts { --toasts-inset: auto 0.6rem 4.5rem auto; }
 
-.score p { margin: 0.3rem 0 0; font-size: 0.75rem; color: var(--faint); }
-.score button { margin-top: 0.3rem; color: var(--paper); }
+.headcount p, .score p { margin: 0.3rem 0 0; font-size: 0.75rem; color: var(--faint); }
+.score button { margin-top: 0.3rem; color: var(--paper); background: #ffffff20; }
 .verdict { position: fixed; left: 50%; bottom: 7.5rem; translate: -50%; width: max-content; max-width: 92%; padding: 1rem 1.6rem; text-align: center; }
 .verdict h2 { font-size: 1.6rem; color: var(--gold); }
 .verdict p { margin: 0.2rem 0 0; }
@@ -73,7 +73,7 @@ canvas:focus-visible { outline: 2px solid var(--ink); outline-offset: -2px; }
   .top .panel { padding: 0.35rem 0.6rem; }
   .top h1, .top h2, .panel dd { font-size: 0.85rem; }
   .headcount header, .panel dl { gap: 0.6rem; }
-  .headcount time, .panel dt, .score p, .hint { font-size: 0.7rem; }
+  .headcount time, .headcount p, .panel dt, .score p, .hint { font-size: 0.7rem; }
   .district, .zoom { display: none; }
 }
 

@@ -180,6 +180,7 @@ test "the page counts everyone, and its clock can be paused and hurried" {
   [walking, swimming, home] = counts(tab) else panic("there are three counts")
   expect tab.texts(css(".headcount dt")) == ["walking", "swimming", "home"]
   expect walking + swimming + home == 3000
+  expect tab.is_visible("Walking includes those still at work.")
 
   // The page is a tick or two ahead.
   expect (swimming - census.swimming).abs() <= 3 and (home - census.home).abs() <= 3

@@ -22,6 +22,7 @@ pub view Headcount() {
       <div class="swimming"><dt>"swimming"</dt><dd>{@census.swimming.with_commas()}</dd></div>
       <div class="home"><dt>"home"</dt><dd>{@census.home.with_commas()}</dd></div>
     </dl>
+    <p>"Walking includes those still at work."</p>
   </section>
 }
 
