@@ -891,3 +891,10 @@ test "starting over works by keyboard, and fits on the smallest phones" {
   for key in ["enter", "tab", "enter"] { tab.press(key) }
   expect standing(tab) == first_evening
 }
+
+test "in a window of 1020 by 640, the toolbar is clear of Rosemarket's label" {
+  set_time_limit(12m)
+  tab = open_paused()
+  label = tab.bounding_box(css(".district", showing: "Rosemarket"))
+  expect not tab.bounding_box(css(".toolbar")).overlaps(label)
+}
