@@ -898,3 +898,33 @@ test "in a window of 1020 by 640, the toolbar is clear of Rosemarket's label" {
   label = tab.bounding_box(css(".district", showing: "Rosemarket"))
   expect not tab.bounding_box(css(".toolbar")).overlaps(label)
 }
+
+// Labels and panels are at their widest late in a summer, once every district has a long time.
+test "with the whole city showing, no panel covers a label, in any window from 1020 by 640 up" {
+  set_time_limit(12m)
+  tab = open_unpainted()
+  tab.store(:local, "summer", after_evenings(11).to_text())
+  reload(tab)
+  use_tool(tab, "Steps", first_flights()[1..])
+  finish_evening(tab)
+  var covered = Set<Text>()
+  for across in [1020, 1060, 1120, 1200, 1366, 1920, 2560] {
+    for down in [640, 680, 768, 1080, 1640] {
+      tab.resize(across, down)
+      wait(300ms)
+      (names, labels) = (tab.texts(css(".district")), tab.bounding_boxes(css(".district")))
+      expect labels.size == 7 and labels.all(it => 0.0 <= it.y and it.y + it.height <= F64(down))
+
+      // Each tool has its own hint. Only the verdict isn't always up.
+      for key in ["1", "2", "3", "4"] {
+        tab.press(key)
+        panels = tab.bounding_boxes(css(".panel:not(.verdict), .zoom button"))
+        for k, label in labels {
+          if panels.any(panel => panel.overlaps(label)) { _ = covered.add(names[k]) }
+        }
+      }
+    }
+  }
+
+  expect covered == Set()
+}
