@@ -69,6 +69,13 @@ canvas:focus-visible { outline: 2px solid var(--ink); outline-offset: -2px; }
 .crosshair p { position: absolute; top: 22px; left: 50%; translate: -50%; margin: 0; padding: 0.1rem 0.6rem; border-radius: 1rem; font-size: 0.8rem; white-space: nowrap; color: var(--paper); background: var(--ink); }
 .zoom { position: fixed; right: 0.1rem; bottom: 2.8rem; width: 10rem; height: 0; }
 
+/* Above the toolbar, the hint would cover the districts' labels. Beside it, two lines fit. */
+@media (min-width: 900px) {
+  .bottom { flex-wrap: nowrap; align-items: flex-end; }
+  .toolbar { flex: none; }
+  .hint { line-height: 1.2; }
+}
+
 @media (max-width: 640px), (max-height: 480px) {
   .top .panel { padding: 0.35rem 0.6rem; }
   .top h1, .top h2, .panel dd { font-size: 0.85rem; }

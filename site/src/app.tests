@@ -461,7 +461,9 @@ test "on a phone, the card of someone who's being followed fits on the screen" {
 test "in windows of every shape, each panel is on the screen, whole and clear of the others" {
   set_time_limit(12m)
   tab = open_following()
-  for (across, down) in [(320, 568), (390, 800), (568, 320), (650, 500), (844, 390), (1920, 1080)] {
+  for (across, down) in [
+    (320, 568), (390, 800), (568, 320), (650, 500), (844, 390), (900, 600), (1920, 1080),
+  ] {
     tab.resize(across, down)
     expect not tab.overflows_horizontally(css(".panel"))
     panels = tab.bounding_boxes(css(".panel"))

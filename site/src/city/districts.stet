@@ -15,19 +15,20 @@ pub table District | title: Str       | color: u32 {
   isles            | "The Isles"      | 0xf4f8ff
 }
 
-// A district's name is shown where it hides the least.
+// A district's name is shown where it hides the least. That's just outside the town, except where
+// the town comes down to the panels at the bottom of the window.
 pub fn District.label_place(self) -> Vec2 {
-  (along, side): (F32, F32) = match self {
-    :millside => (730, -1)
-    :saffron_hill => (1150, -1)
-    :orchards => (1540, -1)
-    :dyers_quarter => (690, 1)
-    :rosemarket => (1150, 1)
-    :ropewalk => (1600, 1)
+  (along, side, outside): (F32, F32, F32) = match self {
+    :millside => (730, -1, 24)
+    :saffron_hill => (1150, -1, 24)
+    :orchards => (1540, -1, 24)
+    :dyers_quarter => (690, 1, 24)
+    :rosemarket => (1150, 1, -10)
+    :ropewalk => (1600, 1, -16)
     :isles => return terrain.to_map(vec2(885, 8))
   }
 
-  terrain.to_map(vec2(along, side * (terrain.town_edge(along) + 24)))
+  terrain.to_map(vec2(along, side * (terrain.town_edge(along) + outside)))
 }
 
 // Everything upstream of this column is offices.
