@@ -458,6 +458,13 @@ test "on a phone, the card of someone who's being followed fits on the screen" {
   expect card.x + card.width <= 390.0
 }
 
+test "on the smallest phone, with nobody followed, the score is clear of the headcount" {
+  set_time_limit(12m)
+  tab = open_paused()
+  tab.resize(320, 568)
+  expect not tab.bounding_box(css(".score")).overlaps(tab.bounding_box(css(".headcount")))
+}
+
 test "in windows of every shape, each panel is on the screen, whole and clear of the others" {
   set_time_limit(12m)
   tab = open_following()
