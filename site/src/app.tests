@@ -467,14 +467,26 @@ test "on the smallest phone, with nobody followed, the score is clear of the hea
 
 test "in windows of every shape, each panel is on the screen, whole and clear of the others" {
   set_time_limit(12m)
-  tab = open_following()
+  (is_late, is_following) = (each(false, true), each(false, true))
+  tab = open_unpainted()
+  if is_late { tab.store(:local, "summer", after_evenings(11).to_text()) }
+  reload(tab)
+
+  // A later evening has to fill the river first.
+  if is_late {
+    tab.click("Hurry")
+    wait(12s)
+    tab.click("Pause")
+  }
+
+  if is_following { use_tool(tab, "Follow", [water_at(12, 6)]) }
   for (across, down) in [
     (320, 568), (390, 800), (568, 320), (650, 500), (844, 390), (900, 600), (1920, 1080),
   ] {
     tab.resize(across, down)
     expect not tab.overflows_horizontally(css(".panel"))
     panels = tab.bounding_boxes(css(".panel"))
-    expect panels.size == 5
+    expect panels.size == (if is_following { 5 } else { 4 })
     for k, one in panels {
       expect 0.0 <= one.x and one.x + one.width <= F64(across)
       expect 0.0 <= one.y and one.y + one.height <= F64(down)
