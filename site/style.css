@@ -23,6 +23,7 @@ canvas:focus-visible { outline: 2px solid var(--ink); outline-offset: -2px; }
 .panel dd { margin: 0; font-size: 1.2rem; font-weight: 700; line-height: 1.2; color: var(--tone); white-space: nowrap; }
 
 .top { position: fixed; inset: 0.6rem 0.6rem auto; display: flex; justify-content: space-between; align-items: start; gap: 0.4rem; pointer-events: none; }
+.headcount { flex-shrink: 100; }
 .headcount header { display: flex; justify-content: space-between; align-items: baseline; gap: 1rem; }
 .headcount time { white-space: nowrap; font-size: 0.85rem; color: var(--faint); }
 .shares { display: flex; height: 5px; margin: 0.4rem 0; border-radius: 3px; overflow: hidden; }
