@@ -19,6 +19,7 @@ import ./scene/sights
 import ./scene/townscape
 import ./scene/trails
 import ./world { World }
+import ./city/walking
 
 with test_tabs
 
@@ -840,6 +841,8 @@ test "with the browser's storage full, the game goes on, and says once that it i
   use_tool(tab, "Steps", [site(20, 13).waterline()])
   expect tab.texts(css(".purse")) == ["10 coins"] and notices(tab) == 1
   expect tab.is_visible("This browser won't save, so your summer isn't being saved.")
+  notice = tab.bounding_box(css(".toast"))
+  expect not tab.bounding_boxes(css(".panel, .zoom button")).any(it => it.overlaps(notice))
   tab.click("Dismiss")
   wait(1s)
   use_tool(tab, "Steps", [site(18, 13).waterline()])
@@ -948,4 +951,21 @@ test "with the whole city showing, no panel covers a label, in any window from 1
   }
 
   expect covered == Set()
+}
+
+test "the fullest summer opens, with 64 footpaths and a thousand evenings" {
+  set_time_limit(12m)
+  var summer = Summer.resume(after_evenings(1000))
+  for work in copy summer.works.built { summer.toggle(work) }
+  for corner in 0..67 {
+    if corners[corner].column % 60 != 0 and summer.works.coins > 0 {
+      summer.toggle(:footpath(walking.Footpath.between(corner, corner - 1)))
+    }
+  }
+
+  expect summer.works.built.size == 64
+  tab = open_unpainted()
+  tab.store(:local, "summer", summer.progress().to_text())
+  reload(tab)
+  expect standing(tab) == ["6:00 pm", "Evening 1001 · best 99 min", "0 coins"]
 }
