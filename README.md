@@ -38,9 +38,16 @@ Shift with an arrow moves the map, and + and - zoom.
   the next, with that score and the new coins.
 - "Start over" asks first, and then gives the summer that a new player gets.
 - If what's saved can't be read, or couldn't have come from play, the page says so and starts a new
-  summer. If the browser won't save, the game goes on, and the page says so once.
+  summer. If the browser won't save, the game goes on, and the page says so once. Both notices stay
+  until they're dismissed.
 - Each tab plays on undisturbed. What's kept is the whole summer of the tab that last built, took
   away, finished an evening or started over. Just opening a tab saves nothing.
+
+A saved summer is refused if its works aren't for sale or stand twice, if they and the purse don't
+add up to the coins that its evenings brought, or if a score is quicker than the fast water could
+carry everyone down to their doors, which is about 18 minutes. Scores aren't replayed, so a made-up
+one above that is believed. It's kept in the browser's local storage, where a browser that's killed
+can lose the last minute's changes.
 
 ## The rules
 
@@ -80,21 +87,33 @@ taken away, and whenever:
   when each was due to leave work. The next then starts afresh, with the same people.
 - Every coin is either in the purse or in something that's built, and nothing is bought on credit.
   Building makes no coins, and each evening brings six until there are 64 in all.
+- A footpath is at most 400 units long, and nothing costs less than one coin or more than three.
+- **A summer that's written out and read back has the same works, purse and scores,** at six o'clock
+  on its first unfinished evening. An evening whose last person is home is counted once, with its
+  score and its coins, whether or not the next had started.
+- The page erases the saved summer only after a yes.
 
-One rule is **checked at run time**, whenever walks are worked out: every corner has to be within
-four hours' walk of the goal, or else that panics. The proofs about walks rest on it. A test tries
-every pair of corners on this map.
+Three rules are **checked at run time**, and panic if they're broken. The proofs rest on them.
+
+- Whenever walks are worked out, every corner has to be within four hours' walk of the goal. A test
+  tries every pair of corners on this map.
+- An evening's score has to be one that a saved summer may have. A test finds no street or water
+  that's quick enough to break that.
+- Steps have to be built at one of the map's sites, which are all that a click offers.
 
 The proofs take the map as it's given, and stop at the rules' edge. These are **only tested**:
 
 - The map: which water is fast or slow, how long a street or a footpath takes to walk, and that each
   site's corner is beside its water.
-- What things cost.
+- Just what each thing costs, and that every footpath within the limit is for sale.
+- That the page saves when it should and only then, and opens what it saved, with one tab or two.
+  That an impossible summer is refused, the two notices, and what "Start over" gives.
 - That building doesn't panic, with things built and taken away at random in the rush hour.
 - That a click builds what it points at, and nothing through a panel or on a blank screen. That the
   keyboard can do the same, and that the page runs the clock at the right speed.
 - The figures and hints that the page shows, the time on a swimmer's card, the way that's dotted
-  ahead of them, the dots for new steps, and that the panels fit the window.
+  ahead of them, the dots for new steps, and that the panels fit the window. With the whole city
+  showing, in a window of 1020 by 640 or more, no panel that's always up covers a district's label.
 - People are drawn where the rules put them, and never jump. A swimmer, even in a queue, is never
   drawn going upstream, or through a shut gate, or out of the water between wading in and climbing
   out. Tests with a GPU find the lanes, swimmers, walkers, ribbons, steps, channels, footpaths,
@@ -108,7 +127,10 @@ It's all in site/src. rules/ is the game, city/ is the map and its streets, scen
 has the panels. world.stet runs the rules against real time, and app.stet is the page. In rules/,
 moves.stet, turns.stet and homecoming.stet never run: they state what the game is proved to do.
 
-The page uses Stet's look, icons, toasts, tooltips, shortcuts, gestures and zoom buttons. It leaves
-out extra/zoomable's frame, which magnifies finished markup, because the GPU draws the map afresh at
-each zoom. The end of an evening is a plain panel and not a dialog, since a dialog would stop you
-building.
+rules/progress.stet has what's saved, and page/keeping.stet stores it. A saved summer names corners
+and sites, so saved/ records the map with its types, and `stet check` compares any change with that.
+
+The page uses Stet's look, icons, dialog, toasts, tooltips, shortcuts, gestures and zoom buttons. It
+leaves out extra/zoomable's frame, which magnifies finished markup, because the GPU draws the map
+afresh at each zoom, and storage.slot, which would make each tab follow the others. The end of an
+evening is a plain panel and not a dialog, since a dialog would stop you building.
