@@ -55,7 +55,7 @@ canvas:focus-visible { outline: 2px solid var(--ink); outline-offset: -2px; }
 .toolbar button[aria-pressed="true"] { color: var(--ink); background: var(--paper); }
 
 .no-gpu { position: fixed; top: 40%; left: 50%; translate: -50%; }
-.toasts { --toasts-inset: auto 0.6rem 6.5rem auto; }
+.toasts { --toasts-inset: auto 0.6rem 4.5rem auto; }
 
 .headcount p, .score p { margin: 0.3rem 0 0; font-size: 0.75rem; color: var(--faint); }
 .score button { margin-top: 0.3rem; color: var(--paper); background: #ffffff20; }

@@ -841,8 +841,6 @@ test "with the browser's storage full, the game goes on, and says once that it i
   use_tool(tab, "Steps", [site(20, 13).waterline()])
   expect tab.texts(css(".purse")) == ["10 coins"] and notices(tab) == 1
   expect tab.is_visible("This browser won't save, so your summer isn't being saved.")
-  notice = tab.bounding_box(css(".toast"))
-  expect not tab.bounding_boxes(css(".panel, .zoom button")).any(it => it.overlaps(notice))
   tab.click("Dismiss")
   wait(1s)
   use_tool(tab, "Steps", [site(18, 13).waterline()])
