@@ -18,7 +18,7 @@ canvas:focus-visible { outline: 2px solid var(--ink); outline-offset: -2px; }
 }
 .panel h1, .panel h2 { margin: 0; font: italic 600 1.1rem/1.3 Georgia, serif; }
 .panel dl { display: flex; justify-content: space-between; gap: 1.2rem; margin: 0; }
-.panel dl > div { display: flex; flex-direction: column-reverse; }
+.panel dl > div { display: flex; flex-direction: column-reverse; justify-content: flex-end; }
 .panel dt { font-size: 0.75rem; color: var(--faint); white-space: nowrap; }
 .panel dd { margin: 0; font-size: 1.2rem; font-weight: 700; line-height: 1.2; color: var(--tone); white-space: nowrap; }
 
@@ -57,7 +57,7 @@ canvas:focus-visible { outline: 2px solid var(--ink); outline-offset: -2px; }
 .no-gpu { position: fixed; top: 40%; left: 50%; translate: -50%; }
 .toasts { --toasts-inset: auto 0.6rem 4.5rem auto; }
 
-.headcount p, .score p { margin: 0.3rem 0 0; font-size: 0.75rem; color: var(--faint); }
+.score p { margin: 0.3rem 0 0; font-size: 0.75rem; color: var(--faint); }
 .score button { margin-top: 0.3rem; color: var(--paper); background: #ffffff20; }
 .verdict { position: fixed; left: 50%; bottom: 7.5rem; translate: -50%; width: max-content; max-width: 92%; padding: 1rem 1.6rem; text-align: center; }
 .verdict h2 { font-size: 1.6rem; color: var(--gold); }
@@ -81,7 +81,8 @@ canvas:focus-visible { outline: 2px solid var(--ink); outline-offset: -2px; }
   .top .panel { padding: 0.35rem 0.6rem; }
   .top h1, .top h2, .panel dd { font-size: 0.85rem; }
   .headcount header, .panel dl { gap: 0.6rem; }
-  .headcount time, .headcount p, .panel dt, .score p, .hint { font-size: 0.7rem; }
+  .headcount time, .panel dt, .score p, .hint { font-size: 0.7rem; }
+  .headcount dt { white-space: normal; }
   .district, .zoom { display: none; }
 }
 

@@ -179,9 +179,8 @@ test "the page counts everyone, and its clock can be paused and hurried" {
   (tab, same_world) = (open_city(), World())
   census = same_world.summer.evening.census()
   [walking, swimming, home] = counts(tab) else panic("there are three counts")
-  expect tab.texts(css(".headcount dt")) == ["walking", "swimming", "home"]
+  expect tab.texts(css(".headcount dt")) == ["walking or at work", "swimming", "home"]
   expect walking + swimming + home == 3000
-  expect tab.is_visible("Walking includes those still at work.")
 
   // The page is a tick or two ahead.
   expect (swimming - census.swimming).abs() <= 3 and (home - census.home).abs() <= 3

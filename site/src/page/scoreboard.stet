@@ -18,11 +18,12 @@ pub view Headcount() {
       <div class="home" style.flex-grow={@census.home}></div>
     </div>
     <dl>
-      <div class="walking"><dt>"walking"</dt><dd>{@census.walking.with_commas()}</dd></div>
+      <div class="walking">
+        <dt>"walking or at work"</dt><dd>{@census.walking.with_commas()}</dd>
+      </div>
       <div class="swimming"><dt>"swimming"</dt><dd>{@census.swimming.with_commas()}</dd></div>
       <div class="home"><dt>"home"</dt><dd>{@census.home.with_commas()}</dd></div>
     </dl>
-    <p>"Walking includes those still at work."</p>
   </section>
 }
 
