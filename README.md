@@ -111,7 +111,7 @@ The proofs take the map as it's given, and stop at the rules' edge. These are **
 - That building doesn't panic, with things built and taken away at random in the rush hour.
 - That a click builds what it points at, and nothing through a panel or on a blank screen. That the
   keyboard can do the same, and that the page runs the clock at the right speed.
-- The figures and hints that the page shows, the time on a swimmer's card, the way that's dotted
+- The figures and hints that the page shows, what someone's card says, the way that's dotted
   ahead of them, the dots for new steps, and that the panels fit the window. With the whole city
   showing, in a window of 1020 by 640 or more, no panel that's always up covers a district's label.
 - People are drawn where the rules put them, and never jump. A swimmer, even in a queue, is never

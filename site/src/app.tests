@@ -624,6 +624,8 @@ fn use_each_tool(is_by_keys: Bool) -> List<Text> {
     said.append(tab.texts(css(".hint, .purse, .biography, .toasts")))
   }
 
+  // The next tab is to be a new player's too.
+  tab.store(:local, "summer", none)
   tab.close()
   said
 }
