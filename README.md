@@ -12,11 +12,11 @@ each house glows as its people come in.
 ## What you can do
 
 Get the city home sooner. An evening takes about four minutes, and its score is the average trip.
-The same people come back the next evening, and for a week you get six more coins each time.
+The same people come back the next evening, and you get six more coins each time, seven times in all.
 
 | Key | Tool | |
 |-|-|-|
-| 1 | Steps, 2 coins | Click a bank. Dots show the water from which they could be reached. Their lamp turns red when the queue has one place left, or none. |
+| 1 | Steps, 2 coins | Click a bank. Dots show the water from which they could be reached. Their lamp turns into a red square with a cross when the queue has one place left, or none. |
 | 2 | Channel, 3 coins | Click a dry channel to let fast water into a district, and then build steps on its towpath. |
 | 3 | Footpath, 1 to 3 coins | Click both ends. It's at most 400 units long, where a block is 90. It leads back upstream, is three times as quick as a street, and can cross water. People take it to the river as well as home. |
 | 4 | Follow | Click anyone to see who they are, and once they've waded in, the way that they mean to go. |
@@ -28,14 +28,35 @@ evening hurries by itself.
 With a keyboard, Tab to the map. The arrow keys then move a crosshair, and Enter or Space clicks.
 Shift with an arrow moves the map, and + and - zoom.
 
+## The week
+
+The days run from Monday to Friday, and then repeat. Each differs from Monday only as given here.
+
+| Day | What's different | Minutes for one, two and three stars |
+|-|-|-|
+| Monday | Nothing. | 80, 65, 50 |
+| Tuesday, street party | Every second person, starting with the first, stays with friends in Dyers' Quarter, and they take its addresses in turn. That's their home for the evening, for their bag and the districts' times too. | 70, 55, 45 |
+| Wednesday, low water | Steps on the river and its islands take one climber a minute. Those on a towpath still take one every half minute. | 85, 70, 50 |
+| Thursday, high water | Wading in and every stroke take half as long, in channels too. Swimmers cross only one lane to a block, on the stroke that starts in column 0, 3, 6 and so on. Channels are entered and left as ever. | 65, 55, 45 |
+| Friday, early closing | Everyone is due to leave work after a third of their usual time past six, rounded down to a tick. | 75, 65, 55 |
+
+- An evening earns a star for each target that it meets or beats, going by the whole minutes that
+  the page shows. A day holds the stars of its best evening. Stars buy nothing.
+- The evening that brings the fifteenth star wins the summer, and play goes on.
+- Every evening but the summer's first waits at six o'clock until you press "Start the evening",
+  which sets it going at normal speed. Pause and Hurry don't start it. Meanwhile the map has
+  tonight's water, and you can build, take away and look around.
+
 ## Your summer is kept
 
-- The browser keeps what's built, the purse and every evening's score, from the moment that they
-  change. A reload never makes or loses a coin, a work or a finished evening's score.
+- The browser keeps what's built, the purse and every evening's day and score, from the moment that
+  they change. A reload never makes or loses a coin, a work, a star or a finished evening's score.
 - After a reload, an unfinished evening starts again, with what was standing there from six o'clock.
-  The first evening is joined at 6:50 pm, and later ones at six.
+  The first evening is joined at 6:50 pm, and later ones wait at six.
 - An evening is finished as soon as its last person is home, so a reload during the fireworks opens
   the next, with that score and the new coins.
+- In a summer that was saved before there were days, every finished evening counts as a Monday. So
+  if it has any, Tuesday is next.
 - "Start over" asks first, and then gives the summer that a new player gets.
 - If what's saved can't be read, or couldn't have come from play, the page says so and starts a new
   summer. If the browser won't save, the game goes on, and the page says so once. Both notices stay
