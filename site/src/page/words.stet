@@ -1,4 +1,5 @@
 // Times as the page says them.
+import ../rules/week { whole_minutes }
 
 pub fn time_of_day(ticks: Int) -> Text {
   since_midnight = (18 * 60 + ticks / 60) % (24 * 60)
@@ -7,8 +8,6 @@ pub fn time_of_day(ticks: Int) -> Text {
 }
 
 pub fn minutes(ticks: Int) -> Text { "{whole_minutes(ticks)} min" }
-
-fn whole_minutes(ticks: Int) -> Int { (ticks + 30) / 60 }
 
 expect time_of_day(59) == "6:00 pm"
 expect time_of_day(125 * 60) == "8:05 pm"
