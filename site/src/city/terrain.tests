@@ -14,7 +14,7 @@ test "every stroke is a short way, and downstream" {
     for lane in 0..river.lane_count {
       for next in 0..river.lane_count {
         spot = Spot { column, lane }
-        if not spot.leads_to(next, Channel.all) { continue }
+        if not spot.leads_to(next, Channel.all, :monday) { continue }
         way = place_of(spot.next(next)) - place_of(spot)
         expect way.x > 0 and way.length() < 85
       }

@@ -3,7 +3,7 @@ import ../rules/evening { Evening }
 
 // The beach has no queue, so nothing holds these people up.
 test "the time that a swimmer's card gives is the time at which they get home" {
-  var evening = Evening(Guide([], [], []))
+  var evening = Evening(Guide([], [], [], :monday))
   for _ in 0..3000 { evening.tick() }
   swimmers = List.filled_by(3000, id => id).filter(id => evening.people[id].stage is :afloat(_))
   stories = swimmers.map(id => story(evening.people[id], evening.guide))
@@ -17,7 +17,8 @@ test "the time that a swimmer's card gives is the time at which they get home" {
 }
 
 test "a walker's card says whether they're on a footpath, and which way they're going" {
-  var evening = Evening(Guide([], [], [Footpath.between(497, 312), Footpath.between(58, 48)]))
+  var evening =
+    Evening(Guide([], [], [Footpath.between(497, 312), Footpath.between(58, 48)], :monday))
   for _ in 0..5000 { evening.tick() }
   var told = Set<(Bool, Bool, Text)>()
   for person in evening.people {

@@ -111,7 +111,11 @@ fn Commuter.walk_to_river(edit self, now: Size, from: CornerId, guide: Guide) {
   }
 
   spot = districts.slipways[@habits.slipway].spot
-  @stroke(Swim { spot, landing: guide.choose(spot, @habits.home) }, now, spot.pace())
+  @stroke(
+    Swim { spot, landing: guide.choose(spot, @habits.home) },
+    now,
+    spot.stroke_ticks(guide.day),
+  )
 }
 
 // Nobody loses a tick at an exit. They climb, queue or are carried on as soon as they arrive.
@@ -131,7 +135,7 @@ inline fn Commuter.swim_on(edit self, now: Size, swim: Swim, guide: Guide, edit 
 
 inline fn Commuter.make_for(edit self, landing: Size, from: Spot, now: Size, guide: Guide) {
   spot = guide.landings[landing].course.stroke_from(from, @habits.favorite_lane)
-  @stroke(Swim { spot, landing }, now, from.pace())
+  @stroke(Swim { spot, landing }, now, from.stroke_ticks(guide.day))
 }
 
 fn Commuter.walk_home(edit self, now: Size, from: CornerId, guide: Guide) {
@@ -139,9 +143,9 @@ fn Commuter.walk_home(edit self, now: Size, from: CornerId, guide: Guide) {
   @begin(:to_home(leg), now, leg.ticks)
 }
 
-fn Commuter.stroke(edit self, swim: Swim, now: Size, pace: river.Pace) {
+fn Commuter.stroke(edit self, swim: Swim, now: Size, ticks: Size) {
   @trail.push(swim.spot)
-  @begin(:afloat(swim), now, pace.ticks)
+  @begin(:afloat(swim), now, ticks)
 }
 
 fn Commuter.begin(edit self, stage: Stage, now: Size, ticks: Size) {

@@ -16,7 +16,7 @@ fn commute(guide: Guide, take lines: Queues) -> Commuter {
 }
 
 test "a commuter walks to the slipway, swims to the best steps and walks home" {
-  guide = Guide([site(18, 0), site(26, 0)], [], [])
+  guide = Guide([site(18, 0), site(26, 0)], [], [], :monday)
   person = commute(guide, Queues())
   expect person.trail.map(spot => spot.lane) == [0, 1, 2, 3, 3, 3, 3, 3, 3, 3, 3, 3, 2, 1, 0]
   expect person.trail.last() == site(18, 0).spot and person.times_sent_on() == 0
@@ -27,7 +27,7 @@ test "a commuter walks to the slipway, swims to the best steps and walks home" {
 }
 
 test "crowded steps send a latecomer on to the next, and in the end to the beach" {
-  guide = Guide([site(18, 0), site(26, 0)], [], [])
+  guide = Guide([site(18, 0), site(26, 0)], [], [], :monday)
   var lines = Queues()
   _ = lines.join(:steps(site(18, 0).spot), 9000)
   once = commute(guide, lines)
@@ -40,7 +40,7 @@ test "crowded steps send a latecomer on to the next, and in the end to the beach
 
 test "building something just as a swimmer is sent on doesn't count them twice" {
   steps = site(18, 0)
-  guide = Guide([steps], [], [])
+  guide = Guide([steps], [], [], :monday)
   var lines = Queues()
   _ = lines.join(:steps(steps.spot), 9000)
   var person = Commuter {
@@ -60,7 +60,7 @@ test "building something just as a swimmer is sent on doesn't count them twice" 
 // ticks.
 fn after_finding(wait: Int) -> Commuter {
   steps = site(18, 0)
-  guide = Guide([steps], [], [])
+  guide = Guide([steps], [], [], :monday)
   var lines = Queues()
   _ = lines.join(:steps(steps.spot), 1000 + wait - 30)
   var person = Commuter {
@@ -80,7 +80,7 @@ test "a swimmer climbs free steps at once, waits up to four minutes, and is sent
 }
 
 test "the beach has no queue, but its climb takes four minutes" {
-  guide = Guide([], [], [])
+  guide = Guide([], [], [], :monday)
   var lines = Queues()
   var person = Commuter {
     ..commute(guide, Queues()),

@@ -8,10 +8,11 @@ import ./moves { is_fair_move, is_on_time, keeps_promise, steps_reached }
 import ./queues { Queues }
 import ./river { Spot }
 import ./turns { are_orderly }
+import ./week { Day }
 
 pub const population = 3000
 
-// `now` counts ticks from six o'clock.
+// `now` counts ticks from six o'clock. The guide says which day it is.
 pub type Evening {
   pub readonly now: Size = 0,
   pub readonly people: List<Commuter>,
@@ -35,6 +36,8 @@ pub fn Evening.new(take guide: Guide) -> Evening {
 
   Evening { people, guide, queues: Queues() }
 }
+
+pub fn Evening.day(self) -> Day { @guide.day }
 
 // It's six o'clock, and the usual people are at work, with nothing left over from yesterday.
 pub spec fn Evening.is_fresh(self) -> Bool {
@@ -85,6 +88,7 @@ spec fn is_sent_on_only_if_full(
 
 // Changes the exits, channels and footpaths. Nobody moves, and every swimmer chooses again.
 pub fn Evening.follow(edit self, take guide: Guide) {
+  proved require guide.day == @guide.day
   claim identical(@guide, guide) and @now == old @now and identical(@queues, old @queues)
   claim every k in 0..population { has_thought_again((old @people)[k], @people[k], @guide) }
   claim never panics

@@ -9,15 +9,22 @@ fn Evening.run(edit self, ticks: Int) {
 fn last_column(person: Commuter) -> Int? { person.trail.last()?.column }
 
 test "with nothing built, the beach takes everyone, and they all get home" {
-  var evening = Evening(Guide([], [], []))
+  var evening = Evening(Guide([], [], [], :monday))
   expect evening.census() == Census { walking: population, swimming: 0, home: 0 }
   evening.run(25_000)
   expect evening.is_over() and evening.census().home == population
   expect evening.people.all(person => last_column(person) == 60 and person.times_sent_on() == 0)
 }
 
+test "with no steps at all, Thursday scores 7,045, and all 3,000 get out at the beach" {
+  var evening = Evening(Guide([], [], [], :thursday))
+  evening.run_to_end()
+  expect evening.tally().average_trip() == 7045
+  expect evening.people.count(person => last_column(person) == 60) == 3000
+}
+
 test "one flight of steps for the whole city sends many on" {
-  var evening = Evening(Guide([site(26, 0)], [], []))
+  var evening = Evening(Guide([site(26, 0)], [], [], :monday))
   evening.run(25_000)
   expect evening.is_over()
   expect 200 < evening.people.count(person => last_column(person) == 26) < 400
@@ -26,18 +33,18 @@ test "one flight of steps for the whole city sends many on" {
 
 test "shutting a channel and taking its steps away strands nobody who's in it" {
   race = Channel.mill_race.lane()
-  var evening = Evening(Guide([site(22, race)], [:mill_race], []))
+  var evening = Evening(Guide([site(22, race)], [:mill_race], [], :monday))
   evening.run(3000)
   inside = evening.people.find_where(person => {
     person.stage is :afloat(swim) and swim.spot.lane == race and swim.spot.column < 20
   }) else panic("the race is empty")
 
-  evening.follow(Guide([], [], []))
+  evening.follow(Guide([], [], [], :monday))
   evening.run(22_000)
   expect evening.is_over() and last_column(evening.people[inside]) == 60
 }
 
-fn crowded_evening() -> Evening { Evening(Guide([site(26, 0), site(44, 0)], [], [])) }
+fn crowded_evening() -> Evening { Evening(Guide([site(26, 0), site(44, 0)], [], [], :monday)) }
 
 test "crowded steps take one climber every half minute, and never two any closer" {
   var evening = crowded_evening(), climbs = List<Int>()
@@ -73,7 +80,7 @@ test "a swimmer is home at the time that they last hoped for, plus their wait in
 
 // How long each person takes from leaving work to wading in.
 fn walks_to_river(footpaths: [Footpath]) -> List<Int> {
-  var evening = Evening(Guide([], [], footpaths)), walks = List.filled(population, 0)
+  var evening = Evening(Guide([], [], footpaths, :monday)), walks = List.filled(population, 0)
   while evening.people.any(person => person.trail.is_empty()) {
     evening.tick()
     for id, person in evening.people {
@@ -102,10 +109,10 @@ test "nobody takes a footpath downstream to the river" {
 fn is_on_footpath(person: Commuter) -> Bool { person.stage is :to_river(leg) and leg.is_footpath }
 
 test "walkers turn for a new footpath at the next corner, and finish one that's taken away" {
-  var evening = Evening(Guide([], [], []))
+  var evening = Evening(Guide([], [], [], :monday))
   evening.run(1000)
   on_the_way = evening.people.map(person => person.stage is :to_river(_))
-  evening.follow(Guide([], [], [Footpath.between(497, 312)]))
+  evening.follow(Guide([], [], [Footpath.between(497, 312)], :monday))
   evening.run(200)
   id = List
       .filled_by(population, k => k)
@@ -113,7 +120,7 @@ test "walkers turn for a new footpath at the next corner, and finish one that's 
     else panic("nobody turned for it")
 
   (walker, taken_at) = (copy evening.people[id], copy evening.now)
-  evening.follow(Guide([], [], []))
+  evening.follow(Guide([], [], [], :monday))
   while evening.now < walker.until {
     expect evening.people[id] == walker
     evening.tick()

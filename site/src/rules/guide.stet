@@ -5,6 +5,7 @@ import ../city/streets { CornerId, Site }
 import ../city/walking { Footpath, Leg, Signposts }
 import ./course { Course, Exit }
 import ./river { Channel, Lane, Spot }
+import ./week { Day }
 
 // An exit, with the swim that leads to it and the corner that it leads up to.
 pub data Landing { course: Course, corner: CornerId }
@@ -15,6 +16,7 @@ pub fn climb_ticks(exit: Exit) -> Size {
 
 // The first landing is always the beach, and then there's one for each flight of steps.
 pub type Guide {
+  pub readonly day: Day,
   pub readonly steps: List<Site>,
   pub readonly open: List<Channel>,
   pub readonly footpaths: List<Footpath>,
@@ -27,7 +29,7 @@ pub type Guide {
   claim every k, site in @steps {
     @landings[k + 1].course.exit == :steps(site.spot) and @landings[k + 1].corner == site.corner
   }
-  claim every landing in @landings { landing.course.open == @open }
+  claim every landing in @landings { landing.course.open == @open and landing.course.day == @day }
   claim lead_home(@walks, @footpaths)
   claim lead_to_river(@to_slipways, @footpaths)
 
@@ -45,33 +47,37 @@ spec fn lead_to_river(walks: [Signposts], footpaths: [Footpath]) -> Bool {
   }
 }
 
-pub fn Guide.new(steps: [Site], open: [Channel], footpaths: [Footpath]) -> Guide {
+pub fn Guide.new(steps: [Site], open: [Channel], footpaths: [Footpath], day: Day) -> Guide {
   claim result.steps == steps and result.open == open and result.footpaths == footpaths
+  claim result.day == day
 
-  assemble(steps, open, footpaths, walks_home(footpaths), walks_to_river(footpaths))
+  assemble(steps, open, footpaths, day, walks_home(footpaths), walks_to_river(footpaths))
 }
 
 // The walks take much the longest to work out, so a change in the river keeps them.
-pub fn Guide.with_river(self, steps: [Site], open: [Channel]) -> Guide {
+pub fn Guide.with_river(self, steps: [Site], open: [Channel], day: Day) -> Guide {
   claim result.steps == steps and result.open == open and result.footpaths == @footpaths
+  claim result.day == day
 
-  assemble(steps, open, @footpaths, @walks, @to_slipways)
+  assemble(steps, open, @footpaths, day, @walks, @to_slipways)
 }
 
 fn assemble(
   steps: [Site],
   open: [Channel],
   footpaths: [Footpath],
+  day: Day,
   take walks: List<Signposts>,
   take to_slipways: List<Signposts>,
 ) -> Guide {
   proved require lead_home(walks, footpaths) and lead_to_river(to_slipways, footpaths)
   claim result.steps == steps and result.open == open and result.footpaths == footpaths
+  claim result.day == day
 
-  beach = Landing { course: Course(:beach, open), corner: streets.beach_corner }
+  beach = Landing { course: Course(:beach, open, day), corner: streets.beach_corner }
   others =
-    steps.map(site => Landing { course: Course(:steps(site.spot), open), corner: site.corner })
-  Guide { steps, open, footpaths, landings: [beach] + others, walks, to_slipways }
+    steps.map(site => Landing { course: Course(:steps(site.spot), open, day), corner: site.corner })
+  Guide { day, steps, open, footpaths, landings: [beach] + others, walks, to_slipways }
 }
 
 fn walks_home(footpaths: [Footpath]) -> List<Signposts> {
@@ -199,7 +205,7 @@ pub proof fn no_way_home_is_quicker(
 ) {
   require guide.is_soonest(chosen, from, home, must_pass)
   require guide.landings.has(other) and not (must_pass and other.course.exit.is_at(from))
-  claim if course.swim_time(from, lanes, other.course.exit, guide.open) is some(swim)
+  claim if course.swim_time(from, lanes, other.course.exit, guide.open, guide.day) is some(swim)
       and walking.walk_time(other.corner, legs, districts.addresses[home].corner, guide.footpaths)
         is some(walk) {
     guide.journey(from, chosen, home) <= swim + climb_ticks(other.course.exit) + walk

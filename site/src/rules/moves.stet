@@ -5,6 +5,7 @@ import ../city/streets { CornerId }
 import ./commuter { Commuter, Habits, Stage, Swim }
 import ./guide { Guide, climb_ticks }
 import ./river { Spot }
+import ./week { Day }
 
 pub spec fn is_fair_move(before: Commuter, after: Commuter, now: Int, guide: Guide) -> Bool {
   opaque
@@ -13,7 +14,7 @@ pub spec fn is_fair_move(before: Commuter, after: Commuter, now: Int, guide: Gui
   after.habits == before.habits
     and is_next_stage(before.stage, after.stage, before.habits, guide)
     and after.since == now
-    and is_fair_time(before.stage, after.stage, after.until - now)
+    and is_fair_time(before.stage, after.stage, after.until - now, guide.day)
     and after.trail == before.trail + (if after.stage is :afloat(swim) { [swim.spot] } else { [] })
     and after.sent_on_at
       == before.sent_on_at
@@ -73,7 +74,7 @@ spec fn is_fair_swim(was: Swim, after: Stage, home: AddressId, guide: Guide) -> 
 spec fn is_stroke(from: Spot, swim: Swim, guide: Guide) -> Bool {
   way = guide.landings.get(swim.landing) else return false
   swim.spot.column == from.column + 1
-    and from.leads_to(swim.spot.lane, guide.open)
+    and from.leads_to(swim.spot.lane, guide.open, guide.day)
     and way.course.is_on_course(from, swim.spot.lane)
 }
 
@@ -83,11 +84,13 @@ spec fn goes_home(from: CornerId, after: Stage, home: AddressId, guide: Guide) -
   after is :to_home(leg) and guide.leg_home(from, home) == leg
 }
 
-spec fn is_fair_time(before: Stage, after: Stage, ticks: Int) -> Bool {
+spec fn is_fair_time(before: Stage, after: Stage, ticks: Int, day: Day) -> Bool {
   match after {
     :to_river(leg) | :to_home(leg) => ticks == leg.ticks
-    :afloat(swim) =>
-      ticks == (if before is :afloat(was) { was.spot } else { swim.spot }).pace().ticks
+    :afloat(swim) => {
+      usual = (if before is :afloat(was) { was.spot } else { swim.spot }).pace().ticks
+      if day == :thursday { 2 * ticks == usual } else { ticks == usual }
+    }
     :queueing(_, _) => 0 < ticks <= 4 * 60
     :climbing(exit, _) => ticks == (if exit == :beach { 4 * 60 } else { 70 })
     :leaving_work | :home => ticks == 0

@@ -1,8 +1,9 @@
 // The river as a network, in whole numbers. Columns count downstream, from the offices to the
 // beach. Lanes count across from the north bank, and each side channel is one more lane after
 // those. A stroke takes a swimmer from one column to the next.
+import ./week { Day }
 
-// A stroke crosses at most one lane, so this is also how many lanes can be crossed in a block.
+// A stroke crosses at most one lane, so this is also the most lanes that can be crossed in a block.
 pub const columns_per_block = 3
 pub const beach_column = 20 * columns_per_block
 pub const river_lanes = 14
@@ -27,7 +28,7 @@ pub table Channel | title: Str       | bank_lane: Int | first: Int | last: Int {
   ropewalk_canal  | "Ropewalk Canal" | 13             | 39         | 57
 }
 
-// How many ticks a stroke takes. A tick is a second of the city's time.
+// How many ticks a stroke usually takes. A tick is a second of the city's time.
 pub table Pace | ticks: Int {
   slow         | 72
   steady       | 50
@@ -60,9 +61,11 @@ pub fn Spot.pace(self) -> Pace {
   :fast
 }
 
+pub fn Spot.stroke_ticks(self, day: Day) -> Size { @pace().ticks / day.current() }
+
 // Whether one stroke leads from here to `lane` of the next column. A channel's gate is at its
 // inlet, so shutting it traps nobody.
-pub fn Spot.leads_to(self, lane: Lane, open: [Channel]) -> Bool {
+pub fn Spot.leads_to(self, lane: Lane, open: [Channel], day: Day) -> Bool {
   if @column == beach_column or not @is_water() { return false }
   if @channel() is some(channel) {
     return lane == (if @column + 1 == channel.last { channel.bank_lane } else { @lane })
@@ -72,7 +75,9 @@ pub fn Spot.leads_to(self, lane: Lane, open: [Channel]) -> Bool {
     return @column == channel.first and @lane == channel.bank_lane and open.has(channel)
   }
 
-  lane == @lane or ((lane - @lane).abs() == 1 and not has_shore_south(@column, min(lane, @lane)))
+  if lane == @lane { return true }
+  if day.has_high_water() and @column % columns_per_block != 0 { return false }
+  (lane - @lane).abs() == 1 and not has_shore_south(@column, min(lane, @lane))
 }
 
 pub fn Spot.next(self, lane: Lane) -> Spot {
@@ -90,12 +95,12 @@ pub spec fn drift(spot: Spot) -> Lane {
   spot.lane
 }
 
-pub proof fn has_no_dead_end(spot: Spot, open: [Channel]) {
-  claim if spot.is_water() and spot.column < beach_column { spot.leads_to(drift(spot), open) }
+pub proof fn has_no_dead_end(spot: Spot, open: [Channel], day: Day) {
+  claim if spot.is_water() and spot.column < beach_column { spot.leads_to(drift(spot), open, day) }
 }
 
-pub proof fn strokes_are_safe(from: Spot, lane: Lane, open: [Channel]) {
-  require from.leads_to(lane, open)
+pub proof fn strokes_are_safe(from: Spot, lane: Lane, open: [Channel], day: Day) {
+  require from.leads_to(lane, open, day)
 
   // No stroke ends on dry land, skips a lane, passes through an island or gets by a shut gate.
   claim from.next(lane).is_water()
@@ -108,6 +113,11 @@ pub proof fn strokes_are_safe(from: Spot, lane: Lane, open: [Channel]) {
 
   claim every channel: Channel {
     if lane == channel.lane() and from.lane != lane { open.has(channel) }
+  }
+
+  // On Thursday, only the first stroke of a block crosses a lane.
+  claim if day == :thursday and max(from.lane, lane) < river_lanes and from.column % 3 != 0 {
+    lane == from.lane
   }
 
   // A channel is entered only at its inlet and left only at its outlet, both beside its own bank.
@@ -125,12 +135,13 @@ pub proof fn strokes_are_safe(from: Spot, lane: Lane, open: [Channel]) {
 }
 
 // A river that allowed too little would be safe, and the quickest way would be of the ways left.
-pub proof fn no_stroke_is_withheld(from: Spot, lane: Lane, open: [Channel]) {
-  // Only an island keeps a swimmer from the next lane.
+pub proof fn no_stroke_is_withheld(from: Spot, lane: Lane, open: [Channel], day: Day) {
+  // Only an island or Thursday's high water keeps a swimmer from the next lane.
   claim if from.column < beach_column
       and max(from.lane, lane) < river_lanes
-      and -1 <= lane - from.lane <= 1 {
-    from.leads_to(lane, open) or any island: Island {
+      and -1 <= lane - from.lane <= 1
+      and (day != :thursday or from.column % 3 == 0 or lane == from.lane) {
+    from.leads_to(lane, open, day) or any island: Island {
       island.first <= from.column < island.last
         and min(from.lane, lane) <= island.north_lane < max(from.lane, lane)
     }
@@ -138,6 +149,6 @@ pub proof fn no_stroke_is_withheld(from: Spot, lane: Lane, open: [Channel]) {
 
   // An open channel lets in whoever is at its inlet.
   claim every channel in open {
-    Spot { column: channel.first, lane: channel.bank_lane }.leads_to(channel.lane(), open)
+    Spot { column: channel.first, lane: channel.bank_lane }.leads_to(channel.lane(), open, day)
   }
 }

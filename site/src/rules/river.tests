@@ -1,5 +1,5 @@
-fn lanes_after(column: Column, lane: Lane, open: [Channel]) -> List<Int> {
-  List.filled_by(lane_count, k => k).filter(next => Spot { column, lane }.leads_to(next, open))
+fn lanes_after(column: Column, lane: Lane, open: [Channel], day: Day = :monday) -> List<Int> {
+  List.filled_by(lane_count, k => k).filter(next => Spot { column, lane }.leads_to(next, open, day))
 }
 
 test "a stroke goes straight on, or one lane to either side" {
@@ -27,4 +27,23 @@ test "a side channel is entered only while it's open, and can always be left" {
 test "the water is slow by each shore and fast in midstream" {
   arm: List<Pace> = [:slow, :steady, :fast, :fast, :fast, :steady, :slow]
   expect List.filled_by(river_lanes, lane => Spot { column: 20, lane }.pace()) == arm + arm
+}
+
+test "at high water a lane is crossed only on the first stroke of a block" {
+  expect lanes_after(each(0, 3, 6, 57), 6, [], day: :thursday) == [5, 6, 7]
+  expect lanes_after(each(1, 2, 4, 59), 6, [], day: :thursday) == [6]
+  expect lanes_after(15, 6, [], day: :thursday) == [5, 6]
+}
+
+test "at high water a channel is entered and left as ever" {
+  race = Channel.mill_race.lane()
+  expect lanes_after(11, 0, [:mill_race], day: :thursday) == [0, race]
+  expect lanes_after(55, Channel.orchard_brook.lane(), [], day: :thursday) == [0]
+}
+
+test "a stroke takes half as long on Thursday, in a channel too" {
+  day = each(Day.monday, Day.tuesday, Day.wednesday, Day.thursday, Day.friday)
+  ticks =
+    [0, 1, 2, Channel.mill_race.lane()].map(lane => Spot { column: 20, lane }.stroke_ticks(day))
+  expect ticks == (if day == :thursday { [36, 25, 18, 18] } else { [72, 50, 36, 36] })
 }

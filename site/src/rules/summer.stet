@@ -3,6 +3,7 @@ import ./commuter { has_thought_again }
 import ./evening { Evening, population }
 import ./guide { Guide }
 import ./progress { Progress, Score, has_earned }
+import ./week { Day }
 import ./works { Work, Works }
 
 // `scores` has the average trip of each evening that's gone by, in ticks.
@@ -30,10 +31,12 @@ pub fn Summer.resume(kept: Progress) -> Summer {
   claim result.works == kept.works and result.scores == kept.scores and result.evening.is_fresh()
   claim if result.progress() returns again { again == kept }
 
-  Summer { works: kept.works, evening: Evening(guide_to(kept.works)), scores: kept.scores }
+  Summer { works: kept.works, evening: Evening(guide_to(kept.works, :monday)), scores: kept.scores }
 }
 
-fn guide_to(built: Works) -> Guide { Guide(built.steps(), built.channels(), built.footpaths()) }
+fn guide_to(built: Works, day: Day) -> Guide {
+  Guide(built.steps(), built.channels(), built.footpaths(), day)
+}
 
 pub fn Summer.tick(edit self) {
   require @evening.now < 1 << 50  // Otherwise the clock could overflow.
@@ -65,8 +68,8 @@ pub fn Summer.toggle(edit self, work: Work) {
 
   @works.toggle(work)
   updated = match work {
-    :footpath(_) => guide_to(@works)
-    else => @evening.guide.with_river(@works.steps(), @works.channels())
+    :footpath(_) => guide_to(@works, @evening.day())
+    else => @evening.guide.with_river(@works.steps(), @works.channels(), @evening.day())
   }
 
   @evening.follow(updated)

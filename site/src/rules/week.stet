@@ -13,6 +13,13 @@ pub type Stars = Int where 0 <= it <= 3
 
 pub fn Day.next(self) -> Day { Day.all[(Int(self) + 1) % Day.all.size] }
 
+pub fn Day.has_high_water(self) -> Bool { self == :thursday }
+
+// How many times as fast as usual the water runs.
+pub fn Day.current(self) -> Int {
+  if @has_high_water() { 2 } else { 1 }
+}
+
 // The easiest comes first.
 pub fn Day.targets(self) -> List<Int> { [@one_star, @two_stars, @three_stars] }
 

@@ -8,6 +8,7 @@ import ../hand
 import ../rules/course { Course }
 import ../rules/itinerary { Itinerary }
 import ../rules/river { Channel, Spot }
+import ../rules/week { Day }
 import ../rules/works { Work, Works }
 import ../world { World }
 import ./fixtures
@@ -18,12 +19,12 @@ const red = fixtures.full.with_alpha(0.55)
 const aqua = srgb(0x5fe6ea)
 
 pub fn all(world: World) -> List<Shape> {
-  built = world.summer.works
+  (built, day) = (world.summer.works, world.summer.evening.day())
   way_ahead(world) + offers(world.hand, built) + match world.aim() {
     :nothing => []
     :anchor(corner) => [disc(corners[corner].at, 8, aqua.with_alpha(0.8))]
     :bad_footpath(end, _) => [line(corners[world.hand.anchor else end].at, corners[end].at, 2, red)]
-    :toggle(work) => if built.built.has(work) { removal(work) } else { preview(work, built) }
+    :toggle(work) => if built.built.has(work) { removal(work) } else { preview(work, built, day) }
   }
 }
 
@@ -42,9 +43,9 @@ fn offers(held: hand.Hand, built: Works) -> List<Shape> {
   }
 }
 
-fn preview(work: Work, built: Works) -> List<Shape> {
+fn preview(work: Work, built: Works, day: Day) -> List<Shape> {
   match work {
-    :steps(site) => funnel(site, built) + fixtures.flight(site, 0.75)
+    :steps(site) => funnel(site, built, day) + fixtures.flight(site, 0.75)
     :channel(channel) => dotted(channel, 11, aqua.with_alpha(0.3))
     :footpath(path) => fixtures.footpath(path.from, path.to, 0.7)
   }
@@ -80,8 +81,8 @@ fn ring(center: Vec2) -> List<Vec2> {
 }
 
 // Dots on the water from which a swimmer could still cross to these steps in time.
-fn funnel(site: Site, built: Works) -> List<Shape> {
-  course = Course(:steps(site.spot), built.channels())
+fn funnel(site: Site, built: Works, day: Day) -> List<Shape> {
+  course = Course(:steps(site.spot), built.channels(), day)
   var dots = List<Shape>()
   for column in max(site.spot.column - funnel_columns, 0)..site.spot.column {
     nearness = 1 - F32(site.spot.column - column) / F32(funnel_columns + 1)

@@ -2,7 +2,7 @@ import ../rules/helpers { site }
 import ./helpers as scene_helpers { click_with, is_in_water }
 
 test "the dots for steps below Mill Race stay out of it while it's dry" {
-  expect funnel(site(33, 0), Works(0)).all(dot => is_in_water(dot.outline.center, []))
+  expect funnel(site(33, 0), Works(0), :monday).all(dot => is_in_water(dot.outline.center, []))
 }
 
 // The spots from which strokes lead to this one, found by working back a column at a time.
@@ -11,7 +11,7 @@ fn spots_above(steps: Spot, open: [Channel]) -> List<Spot> {
   for column in reverse max(steps.column - 12, 0)..steps.column {
     below = List
       .filled_by(river.lane_count, lane => Spot { column, lane })
-      .filter(spot => below.any(next => spot.leads_to(next.lane, open)))
+      .filter(spot => below.any(next => spot.leads_to(next.lane, open, :monday)))
     found.extend(below)
   }
 
@@ -27,7 +27,7 @@ test "the dots are on just the water from which steps could be reached, whicheve
   (steps, open) = (streets.sites[Int(choice) % streets.sites.size], built.channels())
   wet = spots_above(steps.spot, open)
     .filter(spot => spot.channel().map(channel => open.has(channel)) else true)
-  dots = funnel(steps, built).map(dot => dot.outline.center)
+  dots = funnel(steps, built, :monday).map(dot => dot.outline.center)
   expect dots.size == wet.size and wet.all(spot => dots.has(terrain.place_of(spot)))
   expect dots.all(at => is_in_water(at, open))
 }

@@ -36,7 +36,7 @@ test "people never jump, and a swimmer is drawn in the water, going down to thei
 
 // Where each person who joins a busy queue is drawn, halfway through their wait and at its end.
 fn places_in_queue(steps: streets.Site) -> List<(Vec2, Vec2)> {
-  var evening = Evening(Guide([steps], Channel.all, [])), places = List<(Vec2, Vec2)>()
+  var evening = Evening(Guide([steps], Channel.all, [], :monday)), places = List<(Vec2, Vec2)>()
   while places.size < 50 {
     evening.tick()
     for id, person in evening.people {
@@ -72,9 +72,9 @@ fn making_for_steps(id: Int, guide: Guide) -> Commuter? {
 
 test "at every site, whoever looks afloat is in the water and never goes against the current" {
   set_time_limit(2m)
-  base = Guide([], [], [])
+  base = Guide([], [], [], :monday)
   for k, steps in streets.sites {
-    guide = base.with_river([steps], Channel.all)
+    guide = base.with_river([steps], Channel.all, :monday)
     for id in 12 * k..12 * (k + 1) {
       var person = making_for_steps(id, guide) else continue
       var lines = Queues(), furthest: F32 = 0
