@@ -65,7 +65,9 @@ pub fn Commuter.move_on(edit self, now: Size, guide: Guide, edit lines: Queues) 
   claim has_way_out(@stage, guide)
   claim is_fair_move(old self, self, now, guide)
   claim if old @until <= now and is_on_time(old self, now - 1) {
-    every steps: Spot { is_fair_turn(old self, self, old lines, lines, steps, now) }
+    every steps: Spot {
+      is_fair_turn(old self, self, old lines, lines, steps, now, guide.day)
+    }
   }
 
   claim every steps: Spot {
@@ -123,7 +125,7 @@ inline fn Commuter.swim_on(edit self, now: Size, swim: Swim, guide: Guide, edit 
   way = guide.landings[swim.landing]
   exit = way.course.exit
   if not exit.is_at(swim.spot) { return @make_for(swim.landing, swim.spot, now, guide) }
-  match lines.join(exit, now) {
+  match lines.join(exit, now, guide.day) {
     some(0) => @begin(:climbing(exit, way.corner), now, climb_ticks(exit))
     some(wait) => @begin(:queueing(exit, way.corner), now, wait)
     none => {

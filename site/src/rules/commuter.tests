@@ -29,11 +29,11 @@ test "a commuter walks to the slipway, swims to the best steps and walks home" {
 test "crowded steps send a latecomer on to the next, and in the end to the beach" {
   guide = Guide([site(18, 0), site(26, 0)], [], [], :monday)
   var lines = Queues()
-  _ = lines.join(:steps(site(18, 0).spot), 9000)
+  _ = lines.join(:steps(site(18, 0).spot), 9000, :monday)
   once = commute(guide, lines)
   expect once.trail.last() == site(26, 0).spot and once.times_sent_on() == 1
 
-  _ = lines.join(:steps(site(26, 0).spot), 9000)
+  _ = lines.join(:steps(site(26, 0).spot), 9000, :monday)
   twice = commute(guide, lines)
   expect twice.trail.last()?.column == river.beach_column and twice.times_sent_on() == 2
 }
@@ -42,7 +42,7 @@ test "building something just as a swimmer is sent on doesn't count them twice" 
   steps = site(18, 0)
   guide = Guide([steps], [], [], :monday)
   var lines = Queues()
-  _ = lines.join(:steps(steps.spot), 9000)
+  _ = lines.join(:steps(steps.spot), 9000, :monday)
   var person = Commuter {
     ..commute(guide, Queues()),
     stage: :afloat(Swim { spot: steps.spot, landing: 1 }),
@@ -62,7 +62,7 @@ fn after_finding(wait: Int) -> Commuter {
   steps = site(18, 0)
   guide = Guide([steps], [], [], :monday)
   var lines = Queues()
-  _ = lines.join(:steps(steps.spot), 1000 + wait - 30)
+  _ = lines.join(:steps(steps.spot), 1000 + wait - 30, :monday)
   var person = Commuter {
     ..commute(guide, Queues()),
     stage: :afloat(Swim { spot: steps.spot, landing: 1 }),

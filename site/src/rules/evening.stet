@@ -23,8 +23,8 @@ pub type Evening {
   // Nobody is ever in the water without an exit that they can reach.
   claim every person in @people { has_way_out(person.stage, @guide) }
   claim every person in @people { is_on_time(person, @now) }
-  // People take turns on each flight of steps, half a minute apart.
-  claim every steps: Spot { are_orderly(@queues, @people, steps, @now) }
+  // People take turns on each flight of steps, as far apart as the day's water makes them.
+  claim every steps: Spot { are_orderly(@queues, @people, steps, @now, @guide.day) }
 
 pub fn Evening.new(take guide: Guide) -> Evening {
   claim identical(result.guide, guide) and result.is_fresh()
@@ -64,7 +64,7 @@ pub fn Evening.tick(edit self) {
     edit person = @people[k]
     person.move_on(@now, @guide, edit @queues)
     prove is_sent_on_only_if_full((old @people)[k], @people[k], @guide, @queues, @now)
-    prove every steps: Spot { are_orderly(@queues, @people, steps, @now) }
+    prove every steps: Spot { are_orderly(@queues, @people, steps, @now, @guide.day) }
   }
 }
 

@@ -61,6 +61,27 @@ test "crowded steps take one climber every half minute, and never two any closer
   expect gaps.min() == 30 and gaps.count(gap => gap == 30) > 200
 }
 
+test "on Wednesday, queues go up a towpath's flights 30 ticks apart, and up the river's 60 apart" {
+  leat = Channel.dyers_leat.lane()
+  on_river = [site(24, 0), site(30, 13), site(35, 3), site(44, 0), site(50, 13)]
+  flights = on_river[..] + [site(22, leat), site(25, leat), site(28, leat)]
+  var evening = Evening(Guide(flights, [:dyers_leat], [], :wednesday))
+  var last_start = Map<Spot, Int>(), has_queued = Set<Int>(), gaps = Set<(Spot, Int)>()
+  while not evening.is_over() {
+    evening.tick()
+    for id, person in evening.people {
+      if person.since != evening.now { continue }
+      if person.stage is :queueing(_, _) { _ = has_queued.add(id) }
+      :climbing(:steps(spot), _) = person.stage else continue
+      if has_queued.has(id) { _ = gaps.add((spot, evening.now - try last_start.get(spot))) }
+      last_start[spot] = evening.now
+    }
+  }
+
+  expect gaps.size == 8
+  expect flights.all(it => gaps.has((it.spot, if on_river.has(it) { 60 } else { 30 })))
+}
+
 test "a swimmer is home at the time that they last hoped for, plus their wait in the queue" {
   var evening = crowded_evening(), due = List.filled(population, 0)
   while not evening.is_over() {

@@ -1,9 +1,14 @@
 // Steps let people out one at a time, and only a few can hold on to the wall while they wait.
 import ./course { Exit }
 import ./river { Spot }
+import ./week { Day }
 
-pub const ticks_per_climber = 30
-pub const longest_wait = 8 * ticks_per_climber
+pub const longest_wait = 4 * 60
+
+// Low water leaves a longer climb out of the river, and doesn't affect the channels.
+pub fn ticks_per_climber(steps: Spot, day: Day) -> Size {
+  if day.has_low_water() and steps.channel() is none { 60 } else { 30 }
+}
 
 // For each flight of steps, the tick at which it can take its next climber.
 pub type Queues { free_at: Map<Spot, Int> }
@@ -25,7 +30,7 @@ pub fn Queues.wait_at(self, steps: Spot, now: Size) -> Int {
 }
 
 // Returns how long a swimmer has to wait for their turn, or none if they're sent on.
-pub fn Queues.join(edit self, exit: Exit, now: Size) -> Int? {
+pub fn Queues.join(edit self, exit: Exit, now: Size, day: Day) -> Int? {
   claim if exit == :beach { result == 0 }
   claim if exit is :steps(spot) {
     (result is none) == ((old self).ticks_till_free(spot, now) > 4 * 60)
@@ -36,6 +41,6 @@ pub fn Queues.join(edit self, exit: Exit, now: Size) -> Int? {
   :steps(spot) = exit else return 0
   wait = @wait_at(spot, now)
   if wait > longest_wait { return none }
-  @free_at[spot] = now + wait + ticks_per_climber
+  @free_at[spot] = now + wait + ticks_per_climber(spot, day)
   wait
 }

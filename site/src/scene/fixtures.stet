@@ -4,6 +4,7 @@ import ../city/streets { CornerId, Site, corners }
 import ../city/walking { Footpath }
 import ../rules/queues { longest_wait, ticks_per_climber }
 import ../rules/summer { Summer }
+import ../rules/week { Day }
 import ../rules/works { Works }
 import ../world { World }
 import ./channels
@@ -23,7 +24,12 @@ pub fn underfoot(world: World) -> List<Shape> {
 
 pub fn signals(summer: Summer, light: Light) -> List<Shape> {
   summer.works.steps().flat_map(site => {
-    signal(site, summer.evening.queues.wait_at(site.spot, summer.evening.now), light)
+    signal(
+      site,
+      summer.evening.queues.wait_at(site.spot, summer.evening.now),
+      summer.evening.day(),
+      light,
+    )
   })
 }
 
@@ -69,9 +75,9 @@ pub fn flight(site: Site, alpha: F32) -> List<Shape> {
 }
 
 // A lamp at the top shows how long the queue is, and throbs while people are being sent on.
-fn signal(site: Site, wait: Int, light: Light) -> List<Shape> {
+fn signal(site: Site, wait: Int, day: Day, light: Light) -> List<Shape> {
   at = site.lamp()
-  is_full = wait > longest_wait - ticks_per_climber
+  is_full = wait > longest_wait - ticks_per_climber(site.spot, day)
   color = if is_full { full } else { clear.mix(busy, F32(wait) / F32(longest_wait)) }
   radius = 11 / light.zoom.sqrt()
   throb = if is_full { radius * (1.6 + sin(light.ticks * 0.1) * 0.3) } else { 0 }

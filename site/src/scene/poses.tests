@@ -81,7 +81,7 @@ test "at every site, whoever looks afloat is in the water and never goes against
 
       // Each finds a different wait, from none to the longest.
       arrival = guide.landings[1].course.ticks_from(person.trail[0]) else panic("it's in reach")
-      _ = lines.join(:steps(steps.spot), arrival + id % 9 * 30 - 30)
+      _ = lines.join(:steps(steps.spot), arrival + id % 9 * 30 - 30, :monday)
       while person.stage is :afloat(_) | :queueing(_, _) {
         person.move_on(person.until, guide, edit lines)
         for now in person.since..person.until by 12 {
