@@ -30,7 +30,7 @@ pub table status_of(stage: Stage) -> Status {
   :home                          => :home
 }
 
-// The things about a person that are the same every evening.
+// The things about a person that stay the same all evening.
 pub data Habits {
   office: CornerId,
   leaves_at: Int,

@@ -1,13 +1,40 @@
-// The city's people. They keep the same habits every evening, so evenings can be compared.
+// The city's people. They keep the same habits every week, so a day's evenings can be compared.
 import random { Rng }
-import ../city/districts { SlipwayId }
+import ../city/districts { AddressId, SlipwayId }
 import ../city/streets { CornerId, corners }
 import ./commuter { Habits }
 import ./river
+import ./week { Day }
 
 // The offices empty in waves, and the last swim home in the dark. These are in minutes after six.
 const closing_times = [0, 0, 25, 30, 55, 60, 85, 100, 120, 125]
 
+const address_ids: List<AddressId> = List.filled_by(districts.address_count, id => id)
+const party_addresses = address_ids.filter(id => districts.addresses[id].district == :dyers_quarter)
+
+// Whether someone is staying with friends tonight.
+pub fn is_guest(person: Size, day: Day) -> Bool { day.has_party() and person % 2 == 0 }
+
+pub fn habits_on(day: Day, person: Size) -> Habits {
+  spec usual = habits_of(person)
+  claim result == Habits { ..usual, home: result.home, leaves_at: result.leaves_at }
+  claim result.leaves_at == (if day == :friday { usual.leaves_at / 3 } else { usual.leaves_at })
+  claim if day == :tuesday and person % 2 == 0 {
+    districts.addresses[result.home].district == :dyers_quarter
+  } else {
+    result.home == usual.home
+  }
+
+  var habits = habits_of(person)
+  if is_guest(person, day) {
+    habits.home = party_addresses[person / 2 % party_addresses.size]
+  }
+
+  if day.closes_early() { habits.leaves_at /= 3 }
+  habits
+}
+
+// What someone does on an ordinary evening.
 pub fn habits_of(person: Int) -> Habits {
   claim 0 <= result.leaves_at < 3 * 3600
 

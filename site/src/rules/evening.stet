@@ -20,6 +20,8 @@ pub type Evening {
   pub readonly queues: Queues,
 }
   claim @people.size == population
+  // Everyone keeps to the day's habits, all evening.
+  claim every k, person in @people { person.habits == crowd.habits_on(@guide.day, k) }
   // Nobody is ever in the water without an exit that they can reach.
   claim every person in @people { has_way_out(person.stage, @guide) }
   claim every person in @people { is_on_time(person, @now) }
@@ -30,7 +32,7 @@ pub fn Evening.new(take guide: Guide) -> Evening {
   claim identical(result.guide, guide) and result.is_fresh()
 
   people = List.filled_by(population, person => {
-    habits = crowd.habits_of(person)
+    habits = crowd.habits_on(guide.day, person)
     Commuter { habits, until: habits.leaves_at }
   })
 
@@ -42,7 +44,7 @@ pub fn Evening.day(self) -> Day { @guide.day }
 // It's six o'clock, and the usual people are at work, with nothing left over from yesterday.
 pub spec fn Evening.is_fresh(self) -> Bool {
   @now == 0 and every k, person in @people {
-    person.habits == crowd.habits_of(k)
+    person.habits == crowd.habits_on(@guide.day, k)
       and person.stage == :leaving_work
       and person.until == person.habits.leaves_at
       and person.trail.is_empty()

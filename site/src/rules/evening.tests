@@ -23,6 +23,10 @@ test "with no steps at all, Thursday scores 7,045, and all 3,000 get out at the 
   expect evening.people.count(person => last_column(person) == 60) == 3000
 }
 
+test "on Tuesday, Dyers' Quarter counts its guests" {
+  expect Evening(Guide([], [], [], :tuesday)).tally(district: :dyers_quarter).people == 1743
+}
+
 test "one flight of steps for the whole city sends many on" {
   var evening = Evening(Guide([site(26, 0)], [], [], :monday))
   evening.run(25_000)

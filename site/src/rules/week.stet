@@ -13,9 +13,13 @@ pub type Stars = Int where 0 <= it <= 3
 
 pub fn Day.next(self) -> Day { Day.all[(Int(self) + 1) % Day.all.size] }
 
+pub fn Day.has_party(self) -> Bool { self == :tuesday }
+
 pub fn Day.has_low_water(self) -> Bool { self == :wednesday }
 
 pub fn Day.has_high_water(self) -> Bool { self == :thursday }
+
+pub fn Day.closes_early(self) -> Bool { self == :friday }
 
 // How many times as fast as usual the water runs.
 pub fn Day.current(self) -> Int {
