@@ -37,7 +37,9 @@ pub view Score() {
     </dl>
     <p>
       "Evening {state.game.summer.scores.size + 1}"
-      if state.game.summer.scores.min() is some(best) { " · best {words.minutes(best)}" }
+      if state.game.summer.scores.map(it => it.ticks).min() is some(best) {
+        " · best {words.minutes(best)}"
+      }
     </p>
     <button class="small" on.click={state.start_over()}>"Start over"</button>
   </section>
@@ -63,7 +65,7 @@ pub view Verdict() {
   <section class="panel verdict" role="status">
     <h2>"Everyone's home"</h2>
     if summer.evening.tally().average_trip() is some(trip) {
-      <p>{words.verdict(trip, summer.scores.last())}</p>
+      <p>{words.verdict(trip, summer.scores.last()?.ticks)}</p>
     }
     if summer.next_grant() > 0 {
       <p>"Tomorrow you'll have {summer.next_grant()} more coins."</p>

@@ -1,12 +1,9 @@
 // What lasts from one evening to the next, and so what the browser keeps. Reading JSON checks every
 // rule on these types and on their parts, which refuses a summer that couldn't have come from play.
 import json { Json }
-import ../city/districts
-import ../city/streets { corners }
-import ./commuter { Habits }
-import ./crowd
-import ./evening { population }
-import ./river { Pace, Spot }
+import ../city/streets
+import ./river { Spot }
+import ./scores { Score, day_after, follow_the_week, least_scores }
 import ./works { Works }
 
 const first_grant = 22
@@ -22,26 +19,30 @@ const first_steps = [
   Spot { column: 50, lane: 13 },
 ]
 
-// An evening's average trip, in ticks. The clock stops at 1 << 50.
-pub type Score = Int where least_score <= it <= 1 << 50
+pub type Progress { pub readonly works: Works, pub readonly scores: List<Score> }
+  claim has_earned(@works, @scores.size)
+  claim follow_the_week(@scores)
 
-const least_score =
-  List.filled_by(population, k => least_trip(crowd.habits_of(k))).sum() / population
+pub Progress is Json {
+  is_saved = true
+  version = 2
 
-// Nothing gets anyone downstream more quickly than the fast water.
-fn least_trip(habits: Habits) -> Int {
-  door = corners[districts.addresses[habits.home].corner]
-  (door.column - districts.slipways[habits.slipway].spot.column) * Pace.fast.ticks
+  fn upgrade(take old: ProgressV1) -> Progress {
+    Progress { works: old.works, scores: old.scores.map(ticks => Score { day: :monday, ticks }) }
+  }
 }
 
-pub type Progress { pub readonly works: Works, pub readonly scores: List<Score> }
-  claim has_earned(@works, @scores)
+// This is what was saved before there were days, when every evening was what's now a Monday.
+type ProgressV1 { works: Works, scores: List<ScoreV1> }
+  claim has_earned(@works, @scores.size)
 
-pub Progress is Json { is_saved = true }
+type ScoreV1 = Int where least_scores[0] <= it <= 1 << 50
+
+pub ProgressV1 is Json
 
 // A summer starts with 22 coins, and each evening brings six until there are 64.
-pub fn has_earned(built: Works, scores: [Score]) -> Bool {
-  built.granted == min(22 + 6 * scores.size, 64)
+pub fn has_earned(built: Works, evenings: Size) -> Bool {
+  built.granted == min(22 + 6 * evenings, 64)
 }
 
 pub fn Progress.new() -> Progress {
@@ -57,17 +58,21 @@ pub fn Progress.new() -> Progress {
 }
 
 pub fn Progress.of(take built: Works, take scores: List<Score>) -> Progress {
-  proved require has_earned(built, scores)
+  proved require has_earned(built, scores.size) and follow_the_week(scores)
 
   Progress { works: built, scores }
 }
 
 pub fn next_grant(built: Works) -> Size { (greatest_grant - built.granted).clamp(0, nightly_grant) }
 
-pub fn Progress.add_evening(edit self, score: Score) {
-  claim @scores == old @scores + [score] and @works.built == old @works.built
+pub fn Progress.add_evening(edit self, ticks: Size) {
+  claim @scores.size == (old @scores).size + 1 and @scores[..@scores.size - 1] == old @scores
+  claim @scores.last() is some(score)
+    and score.day == day_after(old @scores)
+    and score.ticks == ticks
+  claim @works.built == old @works.built
 
-  @scores.push(score)
+  @scores.push(Score { day: day_after(@scores), ticks })
   @works.grant(next_grant(@works))
 }
 

@@ -1,8 +1,7 @@
 import ../city/walking { Footpath }
 import ./helpers { after_evenings, site }
-import ./summer { Summer }
 
-// Players' browsers hold text like this, so it has to go on being read.
+// Players' browsers hold text like this from before there were days, so it has to go on being read.
 const second_evening = `{"works":{"built":[{"steps":{"spot":{"column":24,"lane":0},"corner":24}},`
   + `{"channel":"mill_race"},{"footpath":{"from":497,"to":312,"length":224}}],`
   + `"coins":21,"granted":28},"scores":[5936]}`
@@ -11,7 +10,7 @@ test "a saved summer is read with its works, its purse and its scores" {
   kept = Progress.from_text(second_evening) else panic("it was refused")
   expect kept.works.built
     == [:steps(site(24, 0)), :channel(:mill_race), :footpath(Footpath.between(497, 312))]
-  expect kept.works.coins == 21 and kept.scores == [5936]
+  expect kept.works.coins == 21 and kept.scores == [Score { day: :monday, ticks: 5936 }]
 }
 
 test "text that isn't a whole summer is refused" {
@@ -58,19 +57,53 @@ test "a summer that has bought more than its coins could is refused, even if it 
   for channel in river.Channel.all { kept.works.toggle(:channel(channel)) }
   kept.works.toggle(:steps(site(20, 13)))
   kept.works.toggle(:steps(site(18, 13)))
-  text = kept.to_text().replace(`"granted":28},"scores":[5936]`, `"granted":22},"scores":[]`)
+  text = kept.to_text().replace(`28},"scores":[{"day":"monday","ticks":5936}]`, `22},"scores":[]`)
+  expect text.contains(`"coins":2,"granted":22},"scores":[]`)
   expect Progress.from_text(text.replace(`"coins":2,`, each(`"coins":0,`, `"coins":-4,`))) is none
 }
 
-// So no score that's really made is below the least. A footpath only leads upstream.
-test "no street and no water takes anyone down a column more quickly than the fast water" {
-  expect Pace.all.all(pace => pace.ticks >= Pace.fast.ticks)
-  for street in streets.all {
-    columns = (corners[street.to].column - corners[street.from].column).abs()
-    expect (street.end() - street.start()).length() * 4.4 > F32(columns * Pace.fast.ticks)
+test "an older summer's evenings are all Mondays, and its week goes on from Tuesday" {
+  older = `{"works":{"built":[{"steps":{"spot":{"column":24,"lane":0},"corner":24}}],`
+    + `"coins":32,"granted":34},"scores":[5936,3400]}`
+  var kept = Progress.from_text(older) else panic("it was refused")
+  for _ in 0..5 {
+    kept.add_evening(6000)
+    expect Progress.from_text(kept.to_text()) == kept
   }
 
-  var summer = Summer()
-  while not summer.evening.is_over() { summer.tick() }
-  expect summer.evening.people.all(it => it.since - it.habits.leaves_at > least_trip(it.habits))
+  expect kept.scores.map(score => score.day)
+    == [:monday, :monday, :tuesday, :wednesday, :thursday, :friday, :monday]
+}
+
+test "an older summer may have just the scores that it could before" {
+  expect Progress.from_text(second_evening.replace("5936", each("1108", "{1 << 50}"))) is not none
+  expect Progress.from_text(second_evening.replace("5936", "1107")) is none
+}
+
+test "an older summer with no finished evening is still on its first Monday" {
+  kept = Progress.from_text(`{"works":{"built":[],"coins":22,"granted":22},"scores":[]}`)
+  expect kept is some(it) and day_after(it.scores) == :monday
+}
+
+// Players' browsers hold text like this too.
+const first_friday = `{"stet_version":2,"works":{"built":[],"coins":46,"granted":46},"scores":[`
+  + `{"day":"monday","ticks":5936},{"day":"tuesday","ticks":7056},`
+  + `{"day":"wednesday","ticks":7049},{"day":"thursday","ticks":600}]}`
+
+test "a summer is refused if its days are out of order, or a score is too quick for its day" {
+  expect Progress.from_text(first_friday)?.to_text() == first_friday
+  (truth, lie) = each(
+    ("monday", "friday"),
+    ("wednesday", "monday"),
+    ("wednesday", "tuesday"),
+    ("wednesday", "sunday"),
+    ("5936", "600"),
+    ("7056", "600"),
+    ("7049", "600"),
+    ("600", "500"),
+    ("600", "9007199254740991"),
+    (`"coins":46,"granted":46`, `"coins":52,"granted":52`),
+  )
+
+  expect Progress.from_text(first_friday.replace(truth, lie)) is none
 }

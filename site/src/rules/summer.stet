@@ -2,17 +2,21 @@
 import ./commuter { has_thought_again }
 import ./evening { Evening, population }
 import ./guide { Guide }
-import ./progress { Progress, Score, has_earned }
+import ./progress { Progress, has_earned }
+import ./scores { Score, day_after, follow_the_week }
 import ./week { Day }
 import ./works { Work, Works }
 
-// `scores` has the average trip of each evening that's gone by, in ticks.
+// `scores` has the day and the average trip of each evening that's gone by.
 pub type Summer {
   pub readonly works: Works,
   pub readonly evening: Evening,
   pub readonly scores: List<Score>,
 }
-  claim has_earned(@works, @scores)
+  claim has_earned(@works, @scores.size)
+  claim follow_the_week(@scores)
+  // Whatever is built meanwhile, an evening is played by its own day's rules.
+  claim @evening.day() == day_after(@scores)
   // People are told of everything that stands, and of nothing else.
   claim every work: Work { @works.built.has(work) == is_shown(work, @evening.guide) }
 
@@ -31,7 +35,8 @@ pub fn Summer.resume(kept: Progress) -> Summer {
   claim result.works == kept.works and result.scores == kept.scores and result.evening.is_fresh()
   claim if result.progress() returns again { again == kept }
 
-  Summer { works: kept.works, evening: Evening(guide_to(kept.works, :monday)), scores: kept.scores }
+  tonight = Evening(guide_to(kept.works, day_after(kept.scores)))
+  Summer { works: kept.works, evening: tonight, scores: kept.scores }
 }
 
 fn guide_to(built: Works, day: Day) -> Guide {
@@ -83,8 +88,7 @@ pub fn Summer.progress(self) -> Progress {
   spec people = @evening.people
   claim result.works.built == @works.built
   claim if every person in people { person.stage == :home } {
-    result.scores
-        == @scores + [people.sum(person => person.since - person.habits.leaves_at) / population]
+    is_scored(@evening, @scores, result.scores)
       and result.works.coins == @works.coins + min(6, 64 - @works.granted)
   } else {
     result.scores == @scores and result.works == @works
@@ -98,18 +102,26 @@ pub fn Summer.progress(self) -> Progress {
   kept
 }
 
+// The scores have gained just this evening's, with its day and its average trip.
+spec fn is_scored(finished: Evening, before: [Score], after: [Score]) -> Bool {
+  trips = finished.people.sum(person => person.since - person.habits.leaves_at)
+  after.last() is some(score)
+    and after == before + [score]
+    and score.day == finished.day()
+    and score.ticks == trips / population
+}
+
 // Does nothing until everyone is home.
 pub fn Summer.start_next_evening(edit self) {
   spec people = (old @evening).people
   spec is_over = every person in people { person.stage == :home }
   claim if not is_over { identical(self, old self) }
-  claim if is_over {
-    @scores
-      == old @scores + [people.sum(person => person.since - person.habits.leaves_at) / population]
-  }
+  claim if is_over { is_scored(old @evening, old @scores, @scores) }
 
   claim @works.built == old @works.built
-  claim if is_over { @evening.is_fresh() }
+  claim if is_over {
+    @evening.is_fresh() and @evening.day() == (old @evening).day().next()
+  }
 
   // Each evening brings six coins, until 64 have been granted.
   claim if is_over and old @works.granted <= 64 {
@@ -121,5 +133,6 @@ pub fn Summer.start_next_evening(edit self) {
 
   if not @evening.is_over() { return }
   kept = @progress()
-  self = Summer { works: kept.works, evening: Evening(@evening.guide), scores: kept.scores }
+  tomorrow = @evening.guide.with_river(@works.steps(), @works.channels(), day_after(kept.scores))
+  self = Summer { works: kept.works, evening: Evening(tomorrow), scores: kept.scores }
 }

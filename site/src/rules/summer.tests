@@ -14,6 +14,53 @@ fn Summer.play_evening(edit self) {
   @start_next_evening()
 }
 
+// The score of a Monday, with the works that stand now.
+fn Summer.monday_score(self) -> Int {
+  var monday = Summer.resume(Progress.of(@works, []))
+  monday.play_evening()
+  monday.scores[0].ticks
+}
+
+fn Summer.ticks(self) -> List<Int> { @scores.map(score => score.ticks) }
+
+test "with nothing built, each day has its own score, and the sixth evening is a Monday again" {
+  var summer = Summer(), sent_on = List<Int>()
+  for _ in 0..5 {
+    while not summer.evening.is_over() { summer.tick() }
+    sent_on.push(summer.evening.tally().sent_on)
+    summer.start_next_evening()
+  }
+
+  expect summer.scores.map(score => score.day) == Day.all
+  expect summer.ticks() == [5936, 7056, 7049, 5509, 7187]
+  expect sent_on == [1597, 1839, 2315, 1042, 2363]
+  expect summer.evening.day() == :monday and summer.works.coins == 42
+}
+
+test "the Dyers' Leat and three flights on its towpath help each day by a different amount" {
+  var summer = Summer()
+  summer.toggle(:channel(:dyers_leat))
+  for column in [22, 25, 28] {
+    summer.toggle(:steps(site(column, Channel.dyers_leat.lane())))
+  }
+
+  for _ in 0..5 { summer.play_evening() }
+  expect summer.ticks() == [5199, 5080, 6281, 4924, 6515]
+}
+
+test "building and taking away in the rush hour leaves an evening with its own day's rules" {
+  (evenings, score) = each((1, 7056), (2, 7049), (3, 5509), (4, 7187))
+  var summer = Summer.resume(after_evenings(evenings))
+  for _ in 0..2500 { summer.tick() }
+  for work in [Work.channel(:mill_race), Work.footpath(Footpath.between(44, 34))] {
+    summer.toggle(work)
+    summer.toggle(work)
+  }
+
+  summer.play_evening()
+  expect summer.scores.last() == Score { day: Day.all[evenings], ticks: score }
+}
+
 test "the score is the average of the trips, timed from door to door" {
   var summer = Summer(), ticks_on_the_way = 0
   while not summer.evening.is_over() {
@@ -26,7 +73,7 @@ test "the score is the average of the trips, timed from door to door" {
 
   expect District.all.sum(it => summer.evening.tally(district: it).trip_ticks) == ticks_on_the_way
   summer.start_next_evening()
-  expect summer.scores == [ticks_on_the_way / 3000]
+  expect summer.ticks() == [ticks_on_the_way / 3000]
 }
 
 test "each evening waits for the last to end, keeps what was built and brings coins up to a limit" {
@@ -38,28 +85,25 @@ test "each evening waits for the last to end, keeps what was built and brings co
     expect summer.works.coins == coins and summer.evening.now == 0
   }
 
-  expect summer.scores.min() == summer.scores.max()
+  expect summer.scores[5..] == summer.scores[..3]
 }
 
 test "steps, a channel and a footpath each get the city home sooner" {
   var summer = Summer()
   summer.toggle(:steps(site(22, Channel.mill_race.lane())))
-  summer.play_evening()
   path = Footpath.between(streets.beach_corner, 50)
   for work in [Work.steps(site(20, 13)), Work.channel(:mill_race), Work.footpath(path)] {
+    before = summer.monday_score()
     summer.toggle(work)
-    summer.play_evening()
+    expect summer.monday_score() < before
   }
-
-  for k in 1..4 { expect summer.scores[k] < summer.scores[k - 1] }
 }
 
 test "a footpath among the offices takes 72 ticks off the score" {
   var summer = Summer()
-  summer.play_evening()
+  expect summer.monday_score() == 5936
   summer.toggle(:footpath(Footpath.between(497, 312)))
-  summer.play_evening()
-  expect summer.scores == [5936, 5864]
+  expect summer.monday_score() == 5864
 }
 
 test "a footpath is used until it's taken away, whatever else is built" {
@@ -85,8 +129,13 @@ fn whim(edit rng: Rng, built: [Work]) -> Work? {
   }
 }
 
-test "everyone gets home, whatever the player does in the rush hour" {
-  var summer = Summer.resume(after_evenings(5)), rng = random.new(each(0..12))
+test "everyone gets home, whatever the player does in the rush hour of any day" {
+  set_time_limit(2m)
+
+  // Twelve of these are Mondays, and each other day has four.
+  seed = each(0..28)
+  evenings = if seed < 12 { 5 } else { 6 + seed % 4 }
+  var summer = Summer.resume(after_evenings(evenings)), rng = random.new(seed)
   for _ in 0..40 {
     for _ in 0..rng.below(500) { summer.tick() }
     if whim(edit rng, summer.works.built) is some(work) {
@@ -95,7 +144,7 @@ test "everyone gets home, whatever the player does in the rush hour" {
   }
 
   summer.play_evening()
-  expect summer.scores.size == 6
+  expect summer.scores.size == evenings + 1
 }
 
 fn Summer.reloaded(self) -> Summer {
@@ -123,11 +172,11 @@ test "an evening is kept from the tick that its last person is home, and only on
   }
 
   again = summer.reloaded().reloaded()
-  expect again.scores == [5936] and again.works.coins == 18
+  expect again.ticks() == [5936] and again.works.coins == 18
 
   // What's built during the fireworks is paid for out of today's purse.
   summer.toggle(:channel(:mill_race))
   expect summer.works.coins == 9 and summer.reloaded().works.coins == 15
   summer.start_next_evening()
-  expect summer.reloaded().scores == [5936] and summer.reloaded().works.coins == 15
+  expect summer.reloaded().ticks() == [5936] and summer.reloaded().works.coins == 15
 }

@@ -1,4 +1,5 @@
 // The working week, and the stars that an evening can earn on each of its days.
+import json { Json }
 
 // The targets are in whole minutes.
 pub table Day | title: Str  | one_star: Int | two_stars: Int | three_stars: Int {
@@ -8,6 +9,8 @@ pub table Day | title: Str  | one_star: Int | two_stars: Int | three_stars: Int 
   thursday    | "Thursday"  | 65            | 55             | 45
   friday      | "Friday"    | 75            | 65             | 55
 }
+
+pub Day is Json
 
 pub type Stars = Int where 0 <= it <= 3
 
