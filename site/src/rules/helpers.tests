@@ -19,3 +19,10 @@ pub fn after_evenings(count: Int) -> Progress {
   for _ in 0..count { kept.add_evening(5936) }
   kept
 }
+
+// Every day has three stars but Friday, which has none, and is next.
+pub fn almost_won() -> Progress {
+  var kept = Progress()
+  for _ in 0..4 { kept.add_evening(2400) }
+  kept
+}

@@ -1,4 +1,5 @@
-// The scores of a summer's finished evenings, which also say what day it is.
+// The scores of a summer's finished evenings, which also say what day it is and what stars are
+// held.
 import json { Json }
 import ../city/districts
 import ../city/streets { corners }
@@ -6,7 +7,7 @@ import ./commuter { Habits }
 import ./crowd
 import ./evening { population }
 import ./river { Pace }
-import ./week { Day }
+import ./week { Day, Stars }
 
 // `ticks` is an evening's average trip. The clock stops at 1 << 50.
 pub data Score { day: Day, ticks: Size } where least_scores[Int(day)] <= ticks <= 1 << 50
@@ -35,4 +36,48 @@ pub fn follow_the_week(scores: [Score]) -> Bool {
   every k, score in scores {
     score.day == day_after(scores[..k]) or scores[..=k].all(it => it.day == :monday)
   }
+}
+
+pub const most_stars = 15
+
+pub fn best_on(day: Day, scores: [Score]) -> Size? {
+  claim (result is none) == every score in scores { score.day != day }
+  claim if result is some(best) {
+    (any score in scores { score.day == day and score.ticks == best })
+      and every score in scores { score.day != day or best <= score.ticks }
+  }
+
+  scores.filter(score => score.day == day).map(score => score.ticks).min()
+}
+
+// A day holds the stars of its best evening, so none is made up and none that was earned is
+// missing.
+pub fn stars_on(day: Day, scores: [Score]) -> Stars {
+  claim result == 0
+    or any score in scores { score.day == day and day.stars_for(score.ticks) == result }
+  claim every score in scores { score.day != day or day.stars_for(score.ticks) <= result }
+
+  day.stars_for(best_on(day, scores) else return 0)
+}
+
+// The minutes that would earn a day its next star, or none if it has all three.
+pub fn next_target(day: Day, scores: [Score]) -> Int? { day.targets().get(stars_on(day, scores)) }
+
+pub fn total_stars(scores: [Score]) -> Int {
+  claim 0 <= result <= most_stars
+  claim (result == most_stars) == every day: Day { stars_on(day, scores) == 3 }
+
+  Day.all.sum(day => stars_on(day, scores))
+}
+
+// Whether an evening brings the fifteenth star.
+pub fn wins_summer(score: Score, earlier: [Score]) -> Bool {
+  total_stars(earlier) < most_stars and total_stars(earlier + [score]) == most_stars
+}
+
+// However badly later evenings go, they take no star away, and the summer isn't won a second time.
+pub proof fn stars_are_kept(earlier: [Score], later: [Score], score: Score) {
+  require later.size >= earlier.size and later[..earlier.size] == earlier
+  claim every day: Day { stars_on(day, later) >= stars_on(day, earlier) }
+  claim if total_stars(earlier) == most_stars { not wins_summer(score, later) }
 }
