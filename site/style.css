@@ -57,11 +57,22 @@ canvas:focus-visible { outline: 2px solid var(--ink); outline-offset: -2px; }
 .no-gpu { position: fixed; top: 40%; left: 50%; translate: -50%; }
 .toasts { --toasts-inset: auto 0.6rem 4.5rem auto; }
 
-.score p { margin: 0.3rem 0 0; font-size: 0.75rem; color: var(--faint); }
-.score button { margin-top: 0.3rem; color: var(--paper); background: #ffffff20; }
+.stars { display: inline-flex; color: var(--faint); }
+.stars .earned, .score .total svg { color: var(--gold); }
+.stars .earned svg, .score .total svg { fill: currentColor; }
+.stars > span { display: flex; }
+
+.score p { margin: 0; font-size: 0.75rem; line-height: 1.3; color: var(--faint); }
+.score dl { margin-bottom: 0.2rem; }
+.score p b { color: var(--paper); }
+.score footer { display: flex; flex-wrap: wrap; justify-content: space-between; align-items: center; gap: 0.1rem 0.6rem; margin-top: 0.2rem; }
+.score .total { display: flex; align-items: center; gap: 0.25rem; white-space: nowrap; color: var(--paper); }
+.score button { color: var(--paper); background: #ffffff20; }
 .verdict { position: fixed; left: 50%; bottom: 7.5rem; translate: -50%; width: max-content; max-width: 92%; padding: 1rem 1.6rem; text-align: center; }
 .verdict h2 { font-size: 1.6rem; color: var(--gold); }
 .verdict p { margin: 0.2rem 0 0; }
+.verdict .stars { margin-top: 0.2rem; font-size: 1.4rem; }
+.verdict .won { font-weight: 700; color: var(--gold); }
 
 .side { min-width: 0; display: flex; flex-direction: column; align-items: end; gap: 0.4rem; }
 .biography { width: 16rem; max-width: 100%; }
@@ -83,6 +94,8 @@ canvas:focus-visible { outline: 2px solid var(--ink); outline-offset: -2px; }
   .headcount header, .panel dl { gap: 0.6rem; }
   .headcount time, .panel dt, .score p, .hint { font-size: 0.7rem; }
   .headcount dt { white-space: normal; }
+  .verdict { bottom: 6.2rem; padding: 0.5rem 1rem; font-size: 0.85rem; }
+  .verdict h2, .verdict .stars { font-size: 1.1rem; }
   .district, .zoom { display: none; }
 }
 

@@ -7,7 +7,7 @@ import ./city/districts { District }
 import ./city/streets { corners }
 import ./city/terrain
 import ./rules/commuter { Status, status_of }
-import ./rules/helpers { after_evenings, site }
+import ./rules/helpers { after_evenings, almost_won, site, with_scores }
 import ./rules/progress { Progress }
 import ./rules/river { Channel, Column, Lane, Spot }
 import ./rules/summer { Summer }
@@ -298,6 +298,8 @@ test "the evening ends with its figures and fireworks, and the next begins with 
   tab.click("Hurry")
   expect becomes_true(90s, () => tab.is_visible("Everyone's home"))
   expect counts(tab) == [0, 0, 3000] and tab.is_visible("The average trip took {score} min.")
+  expect verdict(tab)[1..]
+    == ["That earns 0 stars.", "Tomorrow is Tuesday, and you'll have 6 more coins."]
   expect tab.texts(css(".score dd")) == ["{score} min", sent_on.with_commas()]
   expect tab.texts(css(".district b")) == trips.map(people => "{average_minutes(people)} min")
 
@@ -311,7 +313,7 @@ test "the evening ends with its figures and fireworks, and the next begins with 
 
   tab.set_frame_rate(4)
   wait(10s)
-  expect tab.texts(css(".score p")) == ["Evening 2 · best {score} min"]
+  expect tab.texts(css(".score p")) == second_evening[1..4]
   expect tab.texts(css(".purse")) == ["18 coins"] and not tab.is_visible("Everyone's home")
 }
 
@@ -739,7 +741,7 @@ test "what's built outlasts a reload, even steps on a channel that's been shut" 
   expect tab.texts(css(".purse")) == ["6 coins"]
 
   reload(tab)
-  expect standing(tab) == ["6:50 pm", "Evening 1", "6 coins"] and notices(tab) == 0
+  expect standing(tab) == first_evening(6) and notices(tab) == 0
   expect (first_flights() + [bank, towpath]).all(place => has_steps(tab, place))
   expect hint_at(tab, "Footpath", from.mix(to, 0.5))
     == "Take this footpath away, and get 2 coins back."
@@ -773,7 +775,13 @@ fn finish_evening(tab: BrowserTab) {
   tab.click("Pause")
 }
 
-const second_evening: List<Text> = ["6:00 pm", "Evening 2 · best 99 min", "18 coins"]
+const second_evening: List<Text> = [
+  "6:00 pm",
+  "Tuesday · evening 2",
+  "next target 70 min",
+  "0 of 15 stars",
+  "18 coins",
+]
 
 test "a reload during the fireworks opens the next evening, with its score and coins once" {
   set_time_limit(12m)
@@ -815,7 +823,7 @@ test "finishing an evening saves that tab's summer, and the end of its fireworks
   wait(14s)
   expect first.texts(css(".score p, .purse")) == second_evening[1..]
   reload(first)
-  expect standing(first) == ["6:50 pm", "Evening 1", "7 coins"]
+  expect standing(first) == first_evening(7)
 }
 
 test "a saved summer that's damaged or impossible is reported, and a new one starts" {
@@ -826,7 +834,7 @@ test "a saved summer that's damaged or impossible is reported, and a new one sta
     tab.store(:local, "summer", text)
     reload(tab)
     expect tab.is_visible("The saved summer couldn't be read, so this is a new one.")
-    expect standing(tab) == ["6:50 pm", "Evening 1", "12 coins"]
+    expect standing(tab) == first_evening(12)
     expect tab.stored(:local, "summer") == text
   }
 
@@ -854,14 +862,18 @@ test "with the browser's storage full, the game goes on, and says once that it i
   expect tab.texts(css(".purse")) == ["5 coins"]
 }
 
-const first_evening: List<Text> = ["6:50 pm", "Evening 1", "12 coins"]
+fn first_evening(coins: Int) -> List<Text> {
+  ["6:50 pm", "Monday · evening 1", "next target 80 min", "0 of 15 stars", "{coins} coins"]
+}
 
-fn open_second_evening() -> BrowserTab {
+fn open_saved(summer: Str) -> BrowserTab {
   tab = open_unpainted()
-  tab.store(:local, "summer", after_evenings(1).to_text())
+  tab.store(:local, "summer", summer)
   reload(tab)
   tab
 }
+
+fn open_second_evening() -> BrowserTab { open_saved(after_evenings(1).to_text()) }
 
 test "starting over asks first, and only a yes gives a new player's summer, which lasts" {
   set_time_limit(12m)
@@ -877,7 +889,7 @@ test "starting over asks first, and only a yes gives a new player's summer, whic
   tab.click("Yes, start over")
   pause(tab)
   for _ in 0..2 {
-    expect standing(tab) == first_evening and notices(tab) == 0
+    expect standing(tab) == first_evening(12) and notices(tab) == 0
     expect first_flights().all(place => has_steps(tab, place))
     reload(tab)
   }
@@ -892,7 +904,7 @@ test "starting over replaces another tab's saved summer, even when the storage i
   tab.click("Start over")
   tab.click("Yes, start over")
   reload(tab)
-  expect standing(tab) == first_evening
+  expect standing(tab) == first_evening(12)
 }
 
 test "starting over works by keyboard, and fits on the smallest phones" {
@@ -912,7 +924,7 @@ test "starting over works by keyboard, and fits on the smallest phones" {
   for key in ["escape", "enter", "enter"] { tab.press(key) }
   expect standing(tab) == second_evening and tab.is_focused("Start over")
   for key in ["enter", "tab", "enter"] { tab.press(key) }
-  expect standing(tab) == first_evening
+  expect standing(tab) == first_evening(12)
 }
 
 test "in a window of 1020 by 640, the toolbar is clear of Rosemarket's label" {
@@ -966,5 +978,48 @@ test "the fullest summer opens, with 64 footpaths and a thousand evenings" {
   tab = open_unpainted()
   tab.store(:local, "summer", summer.progress().to_text())
   reload(tab)
-  expect standing(tab) == ["6:00 pm", "Evening 1001 · best 99 min", "0 coins"]
+  expect standing(tab) == [
+    "6:00 pm",
+    "Monday · evening 1001",
+    "best 99 min · next target 80 min",
+    "0 of 15 stars",
+    "0 coins",
+  ]
+}
+
+fn verdict(tab: BrowserTab) -> List<Text> { tab.texts(css(".verdict p")) }
+
+test "after a week of building nothing, evening 6 is a Monday with a best, a target and no stars" {
+  set_time_limit(12m)
+  tab = open_saved(with_scores([5936, 7056, 7049, 5509, 7187]).to_text())
+  expect standing(tab) == [
+    "6:00 pm",
+    "Monday · evening 6",
+    "best 99 min · next target 80 min",
+    "0 of 15 stars",
+    "42 coins",
+  ]
+}
+
+test "the evening that brings the fifteenth star wins the summer, and the next doesn't" {
+  set_time_limit(12m)
+  tab = open_saved(almost_won().to_text())
+  expect standing(tab)[1..4]
+    == ["Friday · evening 10", "best 120 min · next target 75 min", "12 of 15 stars"]
+  finish_evening(tab)
+  expect standing(tab)[1..4] == ["Friday · evening 10", "best 55 min", "15 of 15 stars"]
+  expect tab.count(css(".verdict .earned")) == 3
+  expect verdict(tab) == [
+    "The average trip took 55 min, 65 min less than Friday's earlier best.",
+    "That earns 3 stars.",
+    "You have all 15 stars. The summer is won!",
+    "Tomorrow is Monday.",
+  ]
+
+  tab.click("Pause")
+  wait(13s)
+  tab.click("Pause")
+  expect standing(tab)[1..4] == ["Monday · evening 11", "best 45 min", "15 of 15 stars"]
+  finish_evening(tab)
+  expect verdict(tab).size == 3 and not tab.is_visible(css(".won"))
 }

@@ -21,7 +21,7 @@ pub fn District.label_place(self) -> Vec2 {
   (along, side, outside): (F32, F32, F32) = match self {
     :millside => (730, -1, 24)
     :saffron_hill => (1150, -1, 24)
-    :orchards => (1540, -1, 24)
+    :orchards => (1450, -1, 24)
     :dyers_quarter => (690, 1, 24)
     :rosemarket => (1150, 1, -10)
     :ropewalk => (1600, 1, -16)

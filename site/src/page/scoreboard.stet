@@ -1,6 +1,9 @@
 // The numbers over the map: where everyone is, and how long they're taking.
+import icons { Icon }
 import ../city/districts { District }
 import ../rules/evening { Tally }
+import ../rules/scores
+import ./stars { StarRow }
 import ./state
 import ./words
 
@@ -29,19 +32,22 @@ pub view Headcount() {
 
 pub view Score() {
   live tally = state.game.summer.evening.tally()
+  live day = state.game.summer.evening.day()
+  live best = scores.best_on(@day, state.kept.scores)
+  live target = scores.next_target(@day, state.kept.scores)
+  live total = scores.total_stars(state.kept.scores)
 
   <section class="panel score">
     <dl>
       <div><dt>"average so far"</dt><dd>{average_of(@tally)}</dd></div>
       <div class="sent-on"><dt>"sent on"</dt><dd>{@tally.sent_on.with_commas()}</dd></div>
     </dl>
-    <p>
-      "Evening {state.game.summer.scores.size + 1}"
-      if state.game.summer.scores.map(it => it.ticks).min() is some(best) {
-        " · best {words.minutes(best)}"
-      }
-    </p>
-    <button class="small" on.click={state.start_over()}>"Start over"</button>
+    <p><b>{@day.title}</b>" · evening {state.game.summer.scores.size + 1}"</p>
+    <p>{words.standing(@best, @target)}</p>
+    <footer>
+      <p class="total"><Icon name={icons.star}/>"{@total} of {scores.most_stars} stars"</p>
+      <button class="small" on.click={state.start_over()}>"Start over"</button>
+    </footer>
   </section>
 }
 
@@ -61,14 +67,21 @@ fn average_of(tally: Tally) -> Text {
 
 pub view Verdict() {
   summer = state.game.summer
+  tonight = state.kept.scores.last() else return
+  (day, earned) = (tonight.day, tonight.day.stars_for(tonight.ticks))
 
   <section class="panel verdict" role="status">
     <h2>"Everyone's home"</h2>
-    if summer.evening.tally().average_trip() is some(trip) {
-      <p>{words.verdict(trip, summer.scores.last()?.ticks)}</p>
+    <StarRow earned={earned}/>
+    <p>{words.verdict(tonight.ticks, day, scores.best_on(day, summer.scores))}</p>
+    <p>"That earns {words.stars(earned)}."</p>
+    if scores.wins_summer(tonight, summer.scores) {
+      <p class="won">"You have all {scores.most_stars} stars. The summer is won!"</p>
     }
-    if summer.next_grant() > 0 {
-      <p>"Tomorrow you'll have {summer.next_grant()} more coins."</p>
-    }
+    <p>
+      "Tomorrow is {day.next().title}"
+      if summer.next_grant() > 0 { ", and you'll have {summer.next_grant()} more coins" }
+      "."
+    </p>
   </section>
 }

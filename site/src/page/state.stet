@@ -13,8 +13,9 @@ import ./keeping
 
 var found = keeping.load()
 
-// This tab's progress when it opened or last saved, whatever other tabs have saved since.
-var kept = @found else Progress()
+// This tab's progress when it opened or last saved, whatever other tabs have saved since. It has
+// tonight's score from the moment that everyone is home.
+pub var kept = @found else Progress()
 
 pub var game = World.resume(@kept)
 
@@ -36,7 +37,7 @@ pub action start_over() {
 
   is_sure = await dialog.confirm(
     "Start a new summer?",
-    detail: "You'll lose what you've built, the coins that you've earned and your scores.",
+    detail: "You'll lose what you've built, the coins that you've earned, your scores and your stars.",
     accept: "Yes, start over",
     decline: "No, keep playing",
     is_destructive: true,

@@ -1,5 +1,5 @@
-// Times as the page says them.
-import ../rules/week { whole_minutes }
+// Times and stars as the page says them.
+import ../rules/week { Day, whole_minutes }
 
 pub fn time_of_day(ticks: Int) -> Text {
   since_midnight = (18 * 60 + ticks / 60) % (24 * 60)
@@ -14,15 +14,31 @@ expect time_of_day(125 * 60) == "8:05 pm"
 expect time_of_day(6 * 3600) == "12:00 am"
 expect minutes(89) == "1 min" and minutes(90) == "2 min"
 
-pub fn verdict(trip: Int, yesterday: Int?) -> Text {
+pub fn stars(count: Int) -> Text { count.with_noun("star", "stars") }
+
+// `best` is from the day's earlier evenings.
+pub fn verdict(trip: Int, day: Day, best: Int?) -> Text {
   opening = "The average trip took {minutes(trip)}"
-  before = yesterday else return "{opening}."
-  change = whole_minutes(trip) - whole_minutes(before)
-  if change == 0 { return "{opening}, the same as yesterday." }
-  "{opening}, {change.abs()} min {if change < 0 { "less" } else { "more" }} than yesterday."
+  change = whole_minutes(trip) - whole_minutes(best else return "{opening}.")
+  if change == 0 { return "{opening}, the same as {day.title}'s best." }
+  if change > 0 {
+    return "{opening}, {change} min more than {day.title}'s best."
+  }
+
+  "{opening}, {-change} min less than {day.title}'s earlier best."
 }
 
-expect verdict(3000, none) == "The average trip took 50 min."
-expect verdict(3000, 3010) == "The average trip took 50 min, the same as yesterday."
-expect verdict(3000, 3300) == "The average trip took 50 min, 5 min less than yesterday."
-expect verdict(3000, 2960) == "The average trip took 50 min, 1 min more than yesterday."
+expect verdict(3000, :monday, none) == "The average trip took 50 min."
+expect verdict(3000, :monday, 3010) == "The average trip took 50 min, the same as Monday's best."
+
+expect verdict(3000, :friday, 3300)
+  == "The average trip took 50 min, 5 min less than Friday's earlier best."
+
+expect verdict(3000, :monday, 2960)
+  == "The average trip took 50 min, 1 min more than Monday's best."
+
+// A day has no best until it's been played, and no target once it has three stars.
+pub fn standing(best: Int?, target: Int?) -> Text {
+  parts = [best.map(ticks => "best {minutes(ticks)}"), target.map(it => "next target {it} min")]
+  parts.filter_map(part => part).join(" · ")
+}
