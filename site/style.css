@@ -47,7 +47,8 @@ canvas:focus-visible { outline: 2px solid var(--ink); outline-offset: -2px; }
 }
 .district b { font: 600 0.72rem var(--font-sans); color: var(--gold); }
 
-.bottom { position: fixed; inset: auto 0.6rem 0.6rem; display: flex; flex-wrap: wrap-reverse; justify-content: space-between; align-items: flex-start; gap: 0.3rem; pointer-events: none; }
+.foot { position: fixed; inset: auto 0.6rem 0.6rem; display: flex; flex-direction: column; gap: 0.3rem; pointer-events: none; }
+.bottom { display: flex; flex-wrap: wrap-reverse; justify-content: space-between; align-items: flex-start; gap: 0.3rem; }
 .hint { margin: 0; padding: 0.3rem 0.8rem; font-size: 0.85rem; }
 .purse { display: flex; align-items: center; gap: 0.35rem; padding: 0 0.5rem; font-weight: 700; white-space: nowrap; color: var(--gold); }
 .toolbar { display: flex; align-items: center; gap: 0.1rem; padding: 0.3rem; }
@@ -74,6 +75,21 @@ canvas:focus-visible { outline: 2px solid var(--ink); outline-offset: -2px; }
 .verdict .stars { margin-top: 0.2rem; font-size: 1.4rem; }
 .verdict .won { font-weight: 700; color: var(--gold); }
 
+.plan { position: relative; width: 18.5rem; max-width: 100%; padding-block: 0.45rem; font-size: 0.8rem; line-height: 1.3; }
+.plan details { margin: 0; padding: 0; border: 0; }
+.plan summary { width: calc(100% - 8.5rem); min-height: 1.75rem; margin: 0; padding: 0; }
+.plan summary b { font: italic 600 1rem/1.2 Georgia, serif; }
+.plan summary small { display: block; font-size: 0.75rem; font-weight: 400; color: var(--gold); }
+.plan > button { position: absolute; top: 0.65rem; right: 0.65rem; }
+.plan p, .plan ul { margin: 0.25rem 0 0; padding: 0; }
+.plan ul { display: flex; justify-content: space-between; list-style: none; }
+.plan li { display: flex; align-items: center; gap: 0 0.2rem; margin: 0; white-space: nowrap; }
+.plan .stars { font-size: 0.7rem; }
+.targets .stars > :not(.earned) { display: none; }
+.week li { flex: 1; flex-direction: column; padding-block: 0.1rem; border-radius: 0.4rem; font-size: 0.7rem; }
+.week li[aria-current="true"] { font-weight: 700; background: #ffffff20; }
+.week abbr { text-decoration: none; }
+
 .side { min-width: 0; display: flex; flex-direction: column; align-items: end; gap: 0.4rem; }
 .biography { width: 16rem; max-width: 100%; }
 .biography p { margin: 0.1rem 0 0; font-size: 0.85rem; color: var(--tone); }
@@ -97,6 +113,14 @@ canvas:focus-visible { outline: 2px solid var(--ink); outline-offset: -2px; }
   .verdict { bottom: 6.2rem; padding: 0.5rem 1rem; font-size: 0.85rem; }
   .verdict h2, .verdict .stars { font-size: 1.1rem; }
   .district, .zoom { display: none; }
+}
+
+/* On a phone that's held sideways, the plan goes under the headcount and beside a card. */
+@media (max-height: 480px) {
+  .plan { width: 22rem; padding-block: 0.3rem; font-size: 0.7rem; }
+  .plan summary small { display: inline; }
+  .plan > button { top: 0.35rem; }
+  main:has(.plan) .biography { width: 11.5rem; }
 }
 
 @media (max-width: 350px) {

@@ -13,6 +13,7 @@ import ./city/districts { District }
 import ./page/biography { Biography }
 import ./page/crosshair { Crosshair }
 import ./page/keeping
+import ./page/plan { Plan }
 import ./page/scoreboard { DistrictLabel, Headcount, Score, Verdict }
 import ./page/state
 import ./page/toolbar { Toolbar }
@@ -77,7 +78,10 @@ view Page() {
           on.zoom={state.zoom_by(value)}
         />
       </div>
-      <Toolbar/>
+      <div class="foot">
+        if state.game.is_waiting { <Plan/> }
+        <Toolbar/>
+      </div>
       if state.game.party_seconds > 0 { <Verdict/> }
       <Crosshair/>
     } else if @has_gpu == false {

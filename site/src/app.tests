@@ -476,19 +476,24 @@ test "in windows of every shape, each panel is on the screen, whole and clear of
 
   // A later evening has to fill the river first.
   if is_late {
+    tab.click("Start the evening")
     tab.click("Hurry")
     wait(12s)
     tab.click("Pause")
   }
 
   if is_following { use_tool(tab, "Follow", [water_at(12, 6)]) }
+  expect_panels_fit(tab, if is_following { 5 } else { 4 })
+}
+
+fn expect_panels_fit(tab: BrowserTab, count: Int) {
   for (across, down) in [
     (320, 568), (390, 800), (568, 320), (650, 500), (844, 390), (900, 600), (1920, 1080),
   ] {
     tab.resize(across, down)
     expect not tab.overflows_horizontally(css(".panel"))
     panels = tab.bounding_boxes(css(".panel"))
-    expect panels.size == (if is_following { 5 } else { 4 })
+    expect panels.size == count
     for k, one in panels {
       expect 0.0 <= one.x and one.x + one.width <= F64(across)
       expect 0.0 <= one.y and one.y + one.height <= F64(down)
@@ -768,8 +773,9 @@ test "a city with no steps left still has none after a reload" {
   expect not first_flights().any(place => has_steps(tab, place))
 }
 
-// This hurries a paused evening, and stops the clock again as the fireworks start.
+// This hurries a paused or waiting evening, and stops the clock again as the fireworks start.
 fn finish_evening(tab: BrowserTab) {
+  if is_waiting(tab) { tab.click("Start the evening") }
   tab.click("Hurry")
   expect becomes_true(90s, () => tab.is_visible("Everyone's home"))
   tab.click("Pause")
@@ -1018,8 +1024,142 @@ test "the evening that brings the fifteenth star wins the summer, and the next d
 
   tab.click("Pause")
   wait(13s)
-  tab.click("Pause")
   expect standing(tab)[1..4] == ["Monday · evening 11", "best 45 min", "15 of 15 stars"]
   finish_evening(tab)
   expect verdict(tab).size == 3 and not tab.is_visible(css(".won"))
+}
+
+fn is_waiting(tab: BrowserTab) -> Bool { tab.is_visible("Start the evening") }
+
+fn clock(tab: BrowserTab) -> Text { tab.texts(css("time")).join("") }
+
+// How many stars the plan shows for each day.
+fn week(tab: BrowserTab) -> List<Int> {
+  List.filled_by(5, k => tab.count(css(".week li:nth-child({k + 1}) .earned")))
+}
+
+test "six more flights earn Monday two stars, and Tuesday then waits, even with Hurry on" {
+  set_time_limit(12m)
+  tab = open_paused()
+  flights = [site(18, 0), site(33, 0), site(49, 0), site(20, 13), site(38, 13), site(44, 13)]
+  use_tool(tab, "Steps", flights.map(it => it.waterline()))
+  reload(tab)
+  expect not is_waiting(tab)
+  finish_evening(tab)
+  expect verdict(tab)[..2] == ["The average trip took 62 min.", "That earns 2 stars."]
+
+  reload(tab)
+  tuesday: List<Text> = [
+    "6:00 pm",
+    "Tuesday · evening 2",
+    "next target 70 min",
+    "2 of 15 stars",
+    "6 coins",
+  ]
+  expect standing(tab) == tuesday and week(tab) == [2, 0, 0, 0, 0]
+  tab.click("Hurry")
+  wait(1m)
+  expect standing(tab) == tuesday and is_waiting(tab)
+
+  tab.click("Start the evening")
+  wait(5100ms)
+  expect clock(tab) == "6:05 pm" and not is_waiting(tab)
+  reload(tab)
+  expect standing(tab) == tuesday and is_waiting(tab)
+}
+
+test "a worse Monday is compared with Monday's best, and takes no star away" {
+  set_time_limit(12m)
+  tab = open_saved(with_scores([3725, 5324, 7049, 5509, 7187]).to_text())
+  finish_evening(tab)
+  expect verdict(tab)[..2]
+    == ["The average trip took 99 min, 37 min more than Monday's best.", "That earns 0 stars."]
+  expect standing(tab)[2..4] == ["best 62 min · next target 50 min", "2 of 15 stars"]
+}
+
+test "a summer from before there were days opens on a Tuesday, and starting over clears its stars" {
+  set_time_limit(12m)
+  tab = open_saved(
+    `{"works":{"built":[{"steps":{"spot":{"column":24,"lane":0},"corner":24}}],`
+      + `"coins":32,"granted":34},"scores":[5936,3400]}`
+  )
+  expect standing(tab)
+    == ["6:00 pm", "Tuesday · evening 3", "next target 70 min", "2 of 15 stars", "32 coins"]
+  expect notices(tab) == 0 and is_waiting(tab) and week(tab) == [2, 0, 0, 0, 0]
+  expect first_flights().filter(it => has_steps(tab, it)) == [site(24, 0).waterline()]
+
+  finish_evening(tab)
+  reload(tab)
+  expect standing(tab)
+    == ["6:00 pm", "Wednesday · evening 4", "next target 85 min", "2 of 15 stars", "38 coins"]
+
+  tab.click("Start over")
+  tab.click("Yes, start over")
+  expect standing(tab) == first_evening(12) and not is_waiting(tab)
+  wait(2100ms)
+  expect clock(tab) == "6:52 pm"
+}
+
+test "each day's plan says what's different, gives its targets and every day's stars, and fits" {
+  set_time_limit(12m)
+  var kept = with_scores([3725, 7056, 2900, 3400, 3800])
+  tab = open_paused()
+  for (title, words, targets) in [
+    ("Monday", "Nothing is different", [80, 65, 50]),
+    ("Tuesday", "friends in Dyers' Quarter", [70, 55, 45]),
+    ("Wednesday", "one climber a minute", [85, 70, 50]),
+    ("Thursday", "one lane to a block", [65, 55, 45]),
+    ("Friday", "offices empty three times as fast", [75, 65, 55]),
+  ] {
+    tab.store(:local, "summer", kept.to_text())
+    reload(tab)
+    expect tab.texts(css(".plan b")) == [title] and tab.has_text(css(".plan p"), words)
+    expect tab.texts(css(".targets li")) == targets.map(minutes => "{minutes} min")
+    expect week(tab) == [2, 0, 3, 1, 2]
+    expect_panels_fit(tab, 5)
+    kept.add_evening(9000)
+  }
+}
+
+test "by keyboard, the plan is folded, steps are built and the evening is started" {
+  set_time_limit(12m)
+  tab = open_second_evening()
+  var aimed = (0, 0)
+  tab.focus(css("canvas"))
+  aim_by_keys(tab, edit aimed, site(34, 13).waterline())
+  tab.press("enter")
+  expect tab.texts(css(".purse")) == ["16 coins"] and is_waiting(tab)
+
+  // Tab passes "Start over" and the zoom buttons.
+  for _ in 0..6 {
+    if not tab.is_focused(css(".plan summary")) { tab.press("tab") }
+  }
+
+  expect tab.is_visible(css(".week"))
+  tab.press("enter")
+  expect not tab.is_visible(css(".week"))
+  for key in ["tab", "enter"] { tab.press(key) }
+  wait(2100ms)
+  expect clock(tab) == "6:02 pm"
+
+  // The button has gone, and the keys still work.
+  tab.press("p")
+  wait(2s)
+  expect clock(tab) == "6:02 pm"
+}
+
+test "on a phone, folding the plan uncovers the water beneath it, and steps can be built there" {
+  set_time_limit(12m)
+  tab = open_second_evening()
+  tab.resize(390, 800)
+  wait(300ms)
+  var upright = Camera()
+  upright.resize(vec2(390, 800))
+  pixel = upright.to_window(site(52, 0).waterline()).to_f64()
+  click_at(tab, pixel.x, pixel.y)
+  expect tab.texts(css(".purse")) == ["18 coins"]
+
+  tab.click(css(".plan summary"))
+  click_at(tab, pixel.x, pixel.y)
+  expect tab.texts(css(".purse")) == ["16 coins"] and is_waiting(tab)
 }

@@ -23,13 +23,15 @@ const party_length: F32 = 12
 const reach_in_pixels: F32 = 14
 
 // `pointer` is in the page's pixels. `levels` says how full each channel is, from 0 to 1. `spare`
-// is the fraction of a tick that has passed since the last whole one.
+// is the fraction of a tick that has passed since the last whole one. Every evening but the first
+// `is_waiting` until the player starts it.
 pub type World {
   pub readonly summer: Summer,
   pub camera: Camera,
   pub readonly hand: Hand = Hand {},
   pub pointer: Vec2? = none,
   pub speed: Speed = :normal,
+  pub readonly is_waiting: Bool,
   pub readonly levels: List<F32>,
   pub readonly dusk: F32,
   pub readonly party_seconds: F32 = 0,
@@ -37,10 +39,13 @@ pub type World {
   pub is_chasing: Bool = false,
   spare: F64 = 0.0,
 }
+  claim if @is_waiting { @summer.evening.now == 0 }
 
 pub fn World.new() -> World { World.resume(Progress()) }
 
 pub fn World.resume(kept: Progress) -> World {
+  claim result.is_waiting == not kept.scores.is_empty() and result.summer.scores == kept.scores
+
   var summer = Summer.resume(kept)
   if kept.scores.is_empty() {
     for _ in 0..head_start { summer.tick() }
@@ -49,18 +54,17 @@ pub fn World.resume(kept: Progress) -> World {
   World {
     summer,
     camera: Camera(),
+    is_waiting: not kept.scores.is_empty(),
     levels: Channel.all.map(channel => if kept.works.channels().has(channel) { 1 } else { 0 }),
     dusk: F32(summer.evening.now) / nightfall,
   }
 }
 
 pub fn World.advance(edit self, seconds: F64) {
-  @spare += seconds * @pace().ticks_per_second
-  while @spare >= 1.0 {
-    @summer.tick()
-    @spare -= 1.0
-  }
+  // No speed starts an evening, and each new one waits.
+  claim if old @is_waiting or @summer.scores != old @summer.scores { @is_waiting }
 
+  if not @is_waiting { @run_clock(seconds) }
   if @is_chasing and @followed is some(id) and @place_of(id) is some(at) {
     @camera.chase(at, F32(seconds))
   }
@@ -70,6 +74,16 @@ pub fn World.advance(edit self, seconds: F64) {
 
   // Between two evenings, the night lifts over a few seconds.
   @dusk = max(saturate(@now() / nightfall), @dusk - F32(seconds) / 4)
+}
+
+pub fn World.start_evening(edit self) { (@is_waiting, @speed) = (false, :normal) }
+
+fn World.run_clock(edit self, seconds: F64) {
+  @spare += seconds * @pace().ticks_per_second
+  while @spare >= 1.0 {
+    @summer.tick()
+    @spare -= 1.0
+  }
 }
 
 // Once the last swimmer is out, there's nothing left to decide, so the walk home is hurried.
@@ -82,6 +96,7 @@ fn World.celebrate(edit self, seconds: F32) {
   if @party_seconds < party_length { return }
   @party_seconds = 0
   @summer.start_next_evening()
+  (@is_waiting, @spare) = (true, 0.0)
 }
 
 // A channel that's been shut keeps its water until the last swimmer is out.

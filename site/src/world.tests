@@ -41,3 +41,32 @@ test "a resumed first evening is joined at 6:50, and a later one at six, with it
   for _ in 0..now { summer.tick() }
   expect world.summer.evening.now == now and world.summer.evening.people == summer.evening.people
 }
+
+test "the next evening waits at six at any speed, and is started at the normal one" {
+  var world = World()
+  expect not world.is_waiting
+  world.speed = :hurried
+  while world.summer.scores.is_empty() { world.watch(1) }
+  world.speed = each(Speed.paused, Speed.normal, Speed.hurried)
+  world.watch(60)
+  expect world.is_waiting and world.now() == 0 and world.summer.evening.day() == :tuesday
+
+  world.start_evening()
+  world.advance(2.0)
+  expect world.speed == :normal and world.now() == 120
+}
+
+test "a channel that's opened while the evening waits fills with water, and has stood since six" {
+  var world = World.resume(after_evenings(1))
+  world.summer.toggle(:channel(:dyers_leat))
+  for column in [22, 25, 28] {
+    world.summer.toggle(:steps(site(column, Channel.dyers_leat.lane())))
+  }
+
+  world.watch(2)
+  expect world.levels == [0, 1, 0, 0] and world.now() == 0
+
+  world.start_evening()
+  while not world.summer.evening.is_over() { world.watch(1) }
+  expect world.summer.evening.tally().average_trip() == 5080
+}

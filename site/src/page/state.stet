@@ -71,6 +71,8 @@ pub fn steer(key: KeyEvent) {
   if gestures.key(key, window.x, window.y) is some(motion) { move_camera(motion) }
 }
 
+pub fn start_evening() { @game.start_evening() }
+
 pub fn set_speed(speed: Speed) { @game.speed = speed }
 
 pub fn pick_up(tool: Tool) { @game.pick_up(tool) }

@@ -48,6 +48,18 @@ test "the Dyers' Leat and three flights on its towpath help each day by a differ
   expect summer.ticks() == [5199, 5080, 6281, 4924, 6515]
 }
 
+test "six more flights earn two stars on Monday and none on Tuesday, and Monday keeps them" {
+  var summer = Summer()
+  flights = [site(18, 0), site(33, 0), site(49, 0), site(20, 13), site(38, 13), site(44, 13)]
+  for steps in flights { summer.toggle(:steps(steps)) }
+  for _ in 0..2 { summer.play_evening() }
+  for steps in flights { summer.toggle(:steps(steps)) }
+  for _ in 0..4 { summer.play_evening() }
+  expect summer.ticks() == [3725, 5324, 7049, 5509, 7187, 5936]
+  expect Day.all.map(day => scores.stars_on(day, summer.scores)) == [2, 0, 0, 0, 0]
+  expect scores.next_target(:monday, summer.scores) == 50
+}
+
 test "building and taking away in the rush hour leaves an evening with its own day's rules" {
   (evenings, score) = each((1, 7056), (2, 7049), (3, 5509), (4, 7187))
   var summer = Summer.resume(after_evenings(evenings))
