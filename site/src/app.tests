@@ -7,6 +7,7 @@ import ./city/districts { District }
 import ./city/streets { corners }
 import ./city/terrain
 import ./rules/commuter { Status, status_of }
+import ./rules/crowd
 import ./rules/helpers { after_evenings, almost_won, site, with_scores }
 import ./rules/progress { Progress }
 import ./rules/river { Channel, Column, Lane, Spot }
@@ -206,7 +207,10 @@ test "a click builds steps with a green lamp, and another takes them away" {
   expect tab.texts(css(".purse")) == ["10 coins"]
   expect is_like(color_of(tab, spare.lamp()), 0x3fe08a)
   expect color_of(tab, spare.waterline().mix(water_at(18, 13), 0.3)).r > 190
-  expect is_like(color_of(tab, site(24, 0).lamp()), 0xff3b30)
+
+  // Full steps have a white cross on red.
+  expect is_like(color_of(tab, site(24, 0).lamp() + vec2(8, 0)), 0xff3b30)
+  expect is_like(color_of(tab, site(24, 0).lamp()), 0xffffff)
 
   point_to(tab, spare.waterline() + 2)
   expect tab.texts(css(".hint")) == ["Take these steps away, and get 2 coins back."]
@@ -1162,4 +1166,46 @@ test "on a phone, folding the plan uncovers the water beneath it, and steps can 
   tab.click(css(".plan summary"))
   click_at(tab, pixel.x, pixel.y)
   expect tab.texts(css(".purse")) == ["16 coins"] and is_waiting(tab)
+}
+
+// This follows someone from Ropewalk who's clear of the crowd, half an hour into a Tuesday.
+fn follow_on_tuesday(is_guest: Bool) -> BrowserTab {
+  tab = open_second_evening()
+  tab.click("Start the evening")
+  tab.click("Hurry")
+  wait(7500ms)
+  tab.click("Pause")
+  var same_world = World.resume(after_evenings(1))
+  same_world.start_evening()
+  same_world.advance(30.0)
+  expect clock(tab) == "6:30 pm"
+
+  id = List.filled_by(3000, k => k).first_where(k => {
+    (k % 2 == 0) == is_guest
+      and districts.addresses[crowd.habits_of(k).home].district == :ropewalk
+      and is_alone(same_world, k)
+  }) else panic("nobody is clear of the crowd")
+
+  use_tool(tab, "Follow", [same_world.place_of(id) else panic("they're out of doors")])
+  tab
+}
+
+test "on Tuesday, a guest's card says that they're staying with friends in Dyers' Quarter" {
+  set_time_limit(12m)
+  is_guest = each(true, false)
+  tab = follow_on_tuesday(is_guest)
+  expect tab.has_text(css(".biography h2"), if is_guest { "Dyers' Quarter" } else { "Ropewalk" })
+  expect tab.is_visible("Staying with friends tonight.") == is_guest
+  expect_panels_fit(tab, 5)
+
+  // The card stays up while the next evening waits.
+  if is_guest {
+    tab.resize(width, height)
+    finish_evening(tab)
+    tab.click("Pause")
+    wait(13s)
+    expect tab.has_text(css(".biography h2"), "Ropewalk")
+      and not tab.is_visible("Staying with friends tonight.")
+    expect_panels_fit(tab, 6)
+  }
 }

@@ -1,5 +1,6 @@
 // The card about the person who's being followed.
 import ../rules/commuter { Commuter }
+import ../rules/crowd
 import ../rules/guide { Guide }
 import ./state
 import ./words
@@ -20,6 +21,7 @@ pub view Biography(id: Size) {
 
   <section class="panel biography">
     <h2>"{name_of(id)}, {person.district().title}"</h2>
+    if crowd.is_guest(id, evening.day()) { <p>"Staying with friends tonight."</p> }
     <p>{story(person, evening.guide)}</p>
     if person.times_sent_on() > 0 {
       <p class="sent-on">

@@ -29,7 +29,7 @@ pub fn objection(why: BadFootpath) -> Text {
 
 fn instructions(held: Hand) -> Text {
   match held.tool {
-    :steps => "Get everyone home sooner: click a bank to build steps. Red ones are full."
+    :steps => "Get everyone home sooner: click a bank to build steps. Crossed ones are full."
     :channel => "Click a dry channel to open it, and then build steps along its towpath."
     :footpath if held.anchor is none =>
       "Click both ends of a quick path back upstream. It can cross water."

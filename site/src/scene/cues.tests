@@ -6,12 +6,16 @@ test "the dots for steps below Mill Race stay out of it while it's dry" {
 }
 
 // The spots from which strokes lead to this one, found by working back a column at a time.
-fn spots_above(steps: Spot, open: [Channel]) -> List<Spot> {
+fn spots_above(steps: Spot, open: [Channel], day: Day) -> List<Spot> {
   var found = List<Spot>(), below: List<Spot> = [steps]
-  for column in reverse max(steps.column - 12, 0)..steps.column {
+  for column in reverse (if day == :thursday {
+    0
+  } else {
+    max(steps.column - 12, 0)
+  })..steps.column {
     below = List
       .filled_by(river.lane_count, lane => Spot { column, lane })
-      .filter(spot => below.any(next => spot.leads_to(next.lane, open, :monday)))
+      .filter(spot => below.any(next => spot.leads_to(next.lane, open, day)))
     found.extend(below)
   }
 
@@ -21,15 +25,25 @@ fn spots_above(steps: Spot, open: [Channel]) -> List<Spot> {
 test "the dots are on just the water from which steps could be reached, whichever channels are open" (
   choice: u8,
   gates: [Channel],
+  day: Day,
 ) {
   var built = Works(12)
   for channel in gates { built.toggle(:channel(channel)) }
   (steps, open) = (streets.sites[Int(choice) % streets.sites.size], built.channels())
-  wet = spots_above(steps.spot, open)
+  wet = spots_above(steps.spot, open, day)
     .filter(spot => spot.channel().map(channel => open.has(channel)) else true)
-  dots = funnel(steps, built, :monday).map(dot => dot.outline.center)
+  dots = funnel(steps, built, day).map(dot => dot.outline.center)
   expect dots.size == wet.size and wet.all(spot => dots.has(terrain.place_of(spot)))
   expect dots.all(at => is_in_water(at, open))
+}
+
+test "on Thursday, the dots for steps show which slipways are in reach of them" {
+  dotted_slipways = [site(24, 0), site(30, 13), site(50, 13)].map(steps => {
+    dots = funnel(steps, Works(0), :thursday).map(dot => dot.outline.center)
+    [0, 13].filter(lane => dots.has(terrain.place_of(Spot { column: 7, lane })))
+  })
+
+  expect dotted_slipways[0] == [0] and dotted_slipways[1] == [13] and dotted_slipways[2] == [13]
 }
 
 // A world in which people have taken to a long footpath back from the steps at column 24.

@@ -1,5 +1,5 @@
 // What the player has built, as shapes.
-import shading { sin, srgb, vec2, white }
+import shading { Vec2, sin, srgb, vec2, white }
 import ../city/streets { CornerId, Site, corners }
 import ../city/walking { Footpath }
 import ../rules/queues { longest_wait, ticks_per_climber }
@@ -74,17 +74,24 @@ pub fn flight(site: Site, alpha: F32) -> List<Shape> {
   treads
 }
 
-// A lamp at the top shows how long the queue is, and throbs while people are being sent on.
+// A round lamp at the top shows how long the queue is.
 fn signal(site: Site, wait: Int, day: Day, light: Light) -> List<Shape> {
-  at = site.lamp()
-  is_full = wait > longest_wait - ticks_per_climber(site.spot, day)
-  color = if is_full { full } else { clear.mix(busy, F32(wait) / F32(longest_wait)) }
-  radius = 11 / light.zoom.sqrt()
-  throb = if is_full { radius * (1.6 + sin(light.ticks * 0.1) * 0.3) } else { 0 }
+  (at, radius) = (site.lamp(), 11 / light.zoom.sqrt())
+  if wait > longest_wait - ticks_per_climber(site.spot, day) { return full_sign(at, radius, light) }
   [
-    disc(at, throb, color.with_alpha(0.4)),
     disc(at, radius, ink.opaque()),
     disc(at, radius * 0.82, white.opaque()),
-    disc(at, radius * 0.66, color.opaque()),
+    disc(at, radius * 0.66, clear.mix(busy, F32(wait) / F32(longest_wait)).opaque()),
   ]
+}
+
+// While people are being sent on, the lamp gives way to a square with a cross, and throbs.
+fn full_sign(at: Vec2, radius: F32, light: Light) -> List<Shape> {
+  half = vec2(radius, radius) * 1.2
+  arms = [half * 0.6, half.perpendicular() * 0.6]
+  [
+    disc(at, radius * (2.1 + sin(light.ticks * 0.1) * 0.3), full.with_alpha(0.4)),
+    box(at, vec2(1, 0), half, ink.opaque()),
+    box(at, vec2(1, 0), half * 0.86, full.opaque()),
+  ][..] + arms.map(arm => shapes.line(at - arm, at + arm, radius * 0.16, white.opaque()))
 }
