@@ -78,6 +78,7 @@ canvas:focus-visible { outline: 2px solid var(--ink); outline-offset: -2px; }
 .plan { position: relative; width: 18.5rem; max-width: 100%; padding-block: 0.45rem; font-size: 0.8rem; line-height: 1.3; }
 .plan details { margin: 0; padding: 0; border: 0; }
 .plan summary { width: calc(100% - 8.5rem); min-height: 1.75rem; margin: 0; padding: 0; }
+.plan summary::after { opacity: 1; color: var(--paper); border-color: var(--paper); }
 .plan summary b { font: italic 600 1rem/1.2 Georgia, serif; }
 .plan summary small { display: block; font-size: 0.75rem; font-weight: 400; color: var(--gold); }
 .plan > button { position: absolute; top: 0.65rem; right: 0.65rem; }

@@ -1209,3 +1209,33 @@ test "on Tuesday, a guest's card says that they're staying with friends in Dyers
     expect_panels_fit(tab, 6)
   }
 }
+
+// The map as it is while the evening after this many waits.
+fn show_evening(tab: BrowserTab, finished: Int) {
+  tab.store(:local, "summer", after_evenings(finished).to_text())
+  reload(tab)
+  paint_slowly(tab)
+}
+
+// The average red and green along a lane, a little below the slipways.
+fn lane_color(tab: BrowserTab, lane: Lane) -> (Int, Int) {
+  colors = shapes.beads(water_at(10, lane), water_at(12, lane), 3).map(at => color_of(tab, at))
+  (colors.sum(it => Int(it.r)) / colors.size, colors.sum(it => Int(it.g)) / colors.size)
+}
+
+test "before the evening starts, low water shows its bed, and high water is dark and dotted" {
+  set_time_limit(12m)
+  tab = open_paused()
+  show_evening(tab, 5)
+  (shore, midstream) = (lane_color(tab, 13), lane_color(tab, 6))
+  show_evening(tab, 2)
+  expect lane_color(tab, 13).0 > shore.0 + 50 and lane_color(tab, 6).1 > midstream.1 + 10
+
+  show_evening(tab, 3)
+  expect lane_color(tab, 13).1 < shore.1 - 30 and lane_color(tab, 6).1 < midstream.1 - 10
+
+  // Steps on the south bank can be reached from its own slipway, and not from the north bank's.
+  point_to(tab, site(34, 13).waterline())
+  paint(tab)
+  expect color_of(tab, water_at(8, 12)).r > 180 and color_of(tab, water_at(8, 1)).r < 150
+}

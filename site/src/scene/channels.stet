@@ -4,6 +4,7 @@ import graphics { RenderPass }
 import shading { Rgba, Vec2, abs, noise, smoothstep, srgb }
 import ../city/terrain { points_per_column }
 import ../rules/river { Channel, Pace }
+import ../rules/week { Day }
 import ../world { World }
 import ./ground
 import ./light { Light }
@@ -22,7 +23,7 @@ const gate = srgb(0x7a2f24)
 data Reach { outline: Outline, start: F32, front: F32, is_wall: Bool }
 
 // `levels` says how full each channel is, from 0 to 1.
-pub fn draw(edit pass: RenderPass, levels: [F32], light: Light) {
+pub fn draw(edit pass: RenderPass, levels: [F32], day: Day, light: Light) {
   reaches = [true, false].flat_map(is_wall => {
     Channel.all.flat_map(channel => reaches_of(channel, levels[Int(channel)], is_wall))
   })
@@ -31,7 +32,7 @@ pub fn draw(edit pass: RenderPass, levels: [F32], light: Light) {
     gpu.Buffer.of(reaches),
     :alpha,
     reach => reach.outline.quad(wall_width + light.pixel),
-    (pixel, reach) => reach.color_at(pixel.position_2d(), light),
+    (pixel, reach) => reach.color_at(pixel.position_2d(), day, light),
   )
 }
 
@@ -46,7 +47,7 @@ fn reaches_of(channel: Channel, level: F32, is_wall: Bool) -> List<Reach> {
   })
 }
 
-fn Reach.color_at(self, at: Vec2, light: Light) -> Rgba {
+fn Reach.color_at(self, at: Vec2, day: Day, light: Light) -> Rgba {
   river_depth = ground.sound(terrain.to_chart(at)).depth
   distance = @outline.distance(at)
   if @is_wall {
@@ -66,7 +67,7 @@ fn Reach.color_at(self, at: Vec2, light: Light) -> Rgba {
 
   // At each mouth it takes on the color of the slow water by the bank.
   look = shading.mix(ticks, F32(Pace.slow.ticks), smoothstep(-90, 0, river_depth) * 0.7 + 0.3)
-  color = water.running_color(look, columns * ticks, 0.5 + local.y / radius / 2.1, light)
+  color = water.running_color(look, columns * ticks, 0.5 + local.y / radius / 2.1, day, light)
   color.mix(water.foam, froth).with_alpha(light.cover(distance) * smoothstep(6, 1, river_depth))
 }
 

@@ -81,13 +81,15 @@ fn ring(center: Vec2) -> List<Vec2> {
 }
 
 // Dots on the water from which a swimmer could still cross to these steps in time. At high water
-// the crossing takes most of the river, so they go all the way back past the slipways.
+// the crossing takes most of the river, so they go all the way back past the slipways, without
+// fading.
 fn funnel(site: Site, built: Works, day: Day) -> List<Shape> {
   course = Course(:steps(site.spot), built.channels(), day)
   length = if day.has_high_water() { river.beach_column } else { funnel_columns }
   var dots = List<Shape>()
   for column in max(site.spot.column - length, 0)..site.spot.column {
-    nearness = 1 - F32(site.spot.column - column) / F32(length + 1)
+    fading = if day.has_high_water() { 0 } else { site.spot.column - column }
+    nearness = 1 - F32(fading) / F32(length + 1)
     for lane in 0..river.lane_count {
       spot = Spot { column, lane }
       is_dry = spot.channel() is some(channel) and not course.open.has(channel)

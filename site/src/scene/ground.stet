@@ -3,6 +3,7 @@ import gpu
 import shading { Rgb, Vec2, abs, floor, fract, mix, noise, sin, smoothstep, srgb, vec2 }
 import ../city/districts
 import ../city/terrain { beach_along, lane_width }
+import ../rules/week { Day }
 import ./light { Light }
 import ./water { Current }
 
@@ -43,7 +44,7 @@ fn to_sandbar(chart: Vec2) -> F32 {
   bowed.length() - 50
 }
 
-pub fn color_at(at: Vec2, flow: gpu.Buffer<Current>, light: Light) -> Rgb {
+pub fn color_at(at: Vec2, flow: gpu.Buffer<Current>, day: Day, light: Light) -> Rgb {
   chart = terrain.to_chart(at)
   Sounding { depth, lanes } = sound(chart)
   seaward = smoothstep(beach_along - 75, beach_along - 10, chart.x)
@@ -52,9 +53,11 @@ pub fn color_at(at: Vec2, flow: gpu.Buffer<Current>, light: Light) -> Rgb {
   if dryness > 0 { color = land_color(chart, -depth, seaward, light) }
   if dryness == 1 { return color }
 
-  var wet = water.river_color(flow, chart.x, lanes, light)
+  var wet = water.river_color(flow, chart.x, lanes, day, light)
+  if day.has_low_water() { wet = water.over_bed(wet, at, depth) }
   if seaward > 0 { wet = wet.mix(water.sea_color(at, depth, light), seaward) }
-  lapping = 1.2 + sin(chart.x * 0.13 - light.ticks * 0.04) * 0.5
+  surf: F32 = if day.has_high_water() { 4 } else { 1 }
+  lapping = (1.2 + sin(chart.x * 0.13 - light.ticks * 0.04) * 0.5) * surf
   wet.mix(water.foam, light.cover(depth - lapping) * 0.45).mix(color, dryness)
 }
 

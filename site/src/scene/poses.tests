@@ -3,23 +3,26 @@ import ../rules/commuter { Swim }
 import ../rules/crowd
 import ../rules/evening { Evening }
 import ../rules/guide { Guide }
-import ../rules/helpers { site }
+import ../rules/helpers { after_evenings, site }
 import ../rules/queues { Queues }
 import ../rules/river { Channel }
 import ../rules/summer { Summer }
+import ../rules/week { Day }
 import ./ground
 import ./helpers as scene_helpers { is_in_water }
 import ../city/districts
 
 test "people never jump, and a swimmer is drawn in the water, going down to their next spot" {
-  var summer = Summer(), last_seen = Map<Int, Vec2>()
+  // High water carries a swimmer twice as far in a tick.
+  (evenings, longest_step): (Int, F32) = each((0, 2), (3, 4))
+  var summer = Summer.resume(after_evenings(evenings)), last_seen = Map<Int, Vec2>()
   while not summer.evening.is_over() {
     summer.tick()
     for id in 0..60 {
       person = summer.evening.people[id]
       pose = pose_of(person, id, F32(summer.evening.now)) else continue
       before = last_seen.get(id) else pose.at
-      expect (pose.at - before).length() < 2
+      expect (pose.at - before).length() < longest_step
 
       // The first two strokes are the wade out from the slipway.
       if person.stage is :afloat(swim) and person.trail.size > 2 {
@@ -72,16 +75,17 @@ fn making_for_steps(id: Int, guide: Guide) -> Commuter? {
 
 test "at every site, whoever looks afloat is in the water and never goes against the current" {
   set_time_limit(2m)
-  base = Guide([], [], [], :monday)
+  day = each(Day.monday, Day.thursday)
+  base = Guide([], [], [], day)
   for k, steps in streets.sites {
-    guide = base.with_river([steps], Channel.all, :monday)
+    guide = base.with_river([steps], Channel.all, day)
     for id in 12 * k..12 * (k + 1) {
       var person = making_for_steps(id, guide) else continue
       var lines = Queues(), furthest: F32 = 0
 
       // Each finds a different wait, from none to the longest.
       arrival = guide.landings[1].course.ticks_from(person.trail[0]) else panic("it's in reach")
-      _ = lines.join(:steps(steps.spot), arrival + id % 9 * 30 - 30, :monday)
+      _ = lines.join(:steps(steps.spot), arrival + id % 9 * 30 - 30, day)
       while person.stage is :afloat(_) | :queueing(_, _) {
         person.move_on(person.until, guide, edit lines)
         for now in person.since..person.until by 12 {

@@ -90,8 +90,9 @@ fn Scene.draw_ground_level(
   throng: Throng,
   light: Light,
 ) {
-  pass.fill(pixel => ground.color_at(pixel.position_2d(), @flow, light))
-  channels.draw(edit pass, world.levels, light)
+  day = world.summer.evening.day()
+  pass.fill(pixel => ground.color_at(pixel.position_2d(), @flow, day, light))
+  channels.draw(edit pass, world.levels, day, light)
   trails.draw(edit pass, throng.ribbons, light)
   people.draw(edit pass, throng.in_water, light)
   shapes.draw(edit pass, @paving, light)
