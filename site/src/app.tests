@@ -13,6 +13,7 @@ import ./rules/progress { Progress }
 import ./rules/river { Channel, Column, Lane, Spot }
 import ./rules/summer { Summer }
 import ./scene/light { Light }
+import ./scene/party
 import ./scene/poses
 import ./scene/props { Kind }
 import ./scene/shapes
@@ -1238,4 +1239,14 @@ test "before the evening starts, low water shows its bed, and high water is dark
   point_to(tab, site(34, 13).waterline())
   paint(tab)
   expect color_of(tab, water_at(8, 12)).r > 180 and color_of(tab, water_at(8, 1)).r < 150
+}
+
+test "Dyers' Quarter has its blue tents up on Tuesday, and not on Wednesday" {
+  set_time_limit(12m)
+  (tab, venues) = (open_paused(), party.venues())
+  expect venues.size > 5
+  for (finished, tents) in [(1, venues.size), (2, 0)] {
+    show_evening(tab, finished)
+    expect venues.count(at => is_like(color_of(tab, at), 0x3949ab)) == tents
+  }
 }

@@ -12,6 +12,7 @@ import ./fixtures
 import ./ground
 import ./lamps { Building }
 import ./light { Light }
+import ./party
 import ./paving
 import ./people { Throng }
 import ./props { Prop }
@@ -29,6 +30,8 @@ pub type Scene {
   paving: gpu.Buffer<Shape>,
   props: gpu.Buffer<Prop>,
   street_lamps: gpu.Buffer<Shape>,
+  decorations: gpu.Buffer<Shape>,
+  lanterns: gpu.Buffer<Shape>,
   buildings: List<Building>,
 }
 
@@ -39,6 +42,8 @@ pub fn Scene.new() -> Scene {
     paving: gpu.Buffer.of(paving.all()),
     props: gpu.Buffer.of(town),
     street_lamps: gpu.Buffer.of(lamps.street_lamps()),
+    decorations: gpu.Buffer.of(party.decorations()),
+    lanterns: gpu.Buffer.of(party.lanterns()),
     buildings: lamps.buildings_in(town),
   }
 }
@@ -113,6 +118,9 @@ fn Scene.draw_above_ground(
 ) {
   built = world.summer.works
   props.draw(edit pass, @props, light)
+
+  // This goes under the people and the works, so that it hides neither.
+  if world.summer.evening.day().has_party() { shapes.draw(edit pass, @decorations, light) }
   shapes.draw(edit pass, gpu.Buffer.of(fixtures.underfoot(world)), light)
   people.draw(edit pass, throng.on_streets, light)
   shapes.draw(edit pass, gpu.Buffer.of(fixtures.footpaths(built, throng.footpaths_in_use)), light)
@@ -130,6 +138,10 @@ fn Scene.draw_lamplight(self, edit pass: RenderPass, world: World, throng: Thron
     + lamps.on_works(world.summer.works)
     + throng.in_water.map(swimmer => shapes.glow(swimmer.at, 26, swimmer.bag.with_alpha(0.5)))
   shapes.draw(edit pass, @street_lamps, light, blend: :add)
+  if world.summer.evening.day().has_party() {
+    shapes.draw(edit pass, @lanterns, light, blend: :add)
+  }
+
   shapes.draw(edit pass, gpu.Buffer.of(glows), light, blend: :add)
 }
 
