@@ -4,7 +4,9 @@ import ./camera { Camera }
 import ./hand { Aim, Hand, Tool }
 import ./rules/progress { Progress }
 import ./rules/river { Channel }
+import ./rules/scores { stars_on }
 import ./rules/summer { Summer }
+import ./rules/week { Day }
 import ./scene/poses
 import ./scene/trails
 
@@ -63,6 +65,9 @@ pub fn World.resume(kept: Progress) -> World {
 pub fn World.advance(edit self, seconds: F64) {
   // No speed starts an evening, and each new one waits.
   claim if old @is_waiting or @summer.scores != old @summer.scores { @is_waiting }
+  claim every day: Day {
+    stars_on(day, @summer.scores) >= stars_on(day, (old @summer).scores)
+  }
 
   if not @is_waiting { @run_clock(seconds) }
   if @is_chasing and @followed is some(id) and @place_of(id) is some(at) {
@@ -79,6 +84,8 @@ pub fn World.advance(edit self, seconds: F64) {
 pub fn World.start_evening(edit self) { (@is_waiting, @speed) = (false, :normal) }
 
 fn World.run_clock(edit self, seconds: F64) {
+  proved require not @is_waiting
+
   @spare += seconds * @pace().ticks_per_second
   while @spare >= 1.0 {
     @summer.tick()
@@ -92,6 +99,8 @@ fn World.pace(self) -> Speed {
 }
 
 fn World.celebrate(edit self, seconds: F32) {
+  proved require @summer.evening.is_over()
+
   @party_seconds += seconds
   if @party_seconds < party_length { return }
   @party_seconds = 0
@@ -133,6 +142,8 @@ fn World.person_nearest_pointer(self) -> Size? {
 fn World.reach(self) -> F32 { 20 + reach_in_pixels / @camera.scale() }
 
 pub fn World.click(edit self) {
+  claim @is_waiting == old @is_waiting and @summer.scores == old @summer.scores
+
   if @hand.tool == :follow { (@followed, @is_chasing) = (@person_nearest_pointer(), true) }
 
   aim = @aim()
