@@ -116,11 +116,13 @@ canvas:focus-visible { outline: 2px solid var(--ink); outline-offset: -2px; }
   .district, .zoom { display: none; }
 }
 
-/* On a phone that's held sideways, the plan goes under the headcount and beside a card. */
+/* On a phone that's held sideways, there's little room between the score and the hint. */
 @media (max-height: 480px) {
   .plan { width: 22rem; padding-block: 0.3rem; font-size: 0.7rem; }
   .plan summary small { display: inline; }
   .plan > button { top: 0.35rem; }
+  .verdict { bottom: 5.5rem; font-size: 0.75rem; line-height: 1.2; }
+  .verdict h2 { display: inline; margin-right: 0.5rem; }
   main:has(.plan) .biography { width: 11.5rem; }
 }
 

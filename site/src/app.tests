@@ -949,7 +949,7 @@ test "in a window of 1020 by 640, the toolbar is clear of Rosemarket's label" {
 test "with the whole city showing, no panel covers a label, in any window from 1020 by 640 up" {
   set_time_limit(12m)
   tab = open_unpainted()
-  tab.store(:local, "summer", after_evenings(11).to_text())
+  tab.store(:local, "summer", with_scores(List.filled(12, 9400)).to_text())
   reload(tab)
   use_tool(tab, "Steps", first_flights()[1..])
   finish_evening(tab)
@@ -1026,6 +1026,9 @@ test "the evening that brings the fifteenth star wins the summer, and the next d
     "You have all 15 stars. The summer is won!",
     "Tomorrow is Monday.",
   ]
+
+  // This is the longest verdict.
+  expect_panels_fit(tab, 5)
 
   tab.click("Pause")
   wait(13s)
