@@ -12,7 +12,7 @@ each house glows as its people come in.
 ## What you can do
 
 Get the city home sooner. An evening takes about four minutes, and its score is the average trip.
-The same people come back the next evening, and you get six more coins each time, seven times in all.
+The same people come back the next evening, and each of the first seven brings you six more coins.
 
 | Key | Tool | |
 |-|-|-|
@@ -45,7 +45,11 @@ The days run from Monday to Friday, and then repeat. Each differs from Monday on
 - The evening that brings the fifteenth star wins the summer, and play goes on.
 - Every evening but the summer's first waits at six o'clock until you press "Start the evening",
   which sets it going at normal speed. Pause and Hurry don't start it. Meanwhile the map has
-  tonight's water, and you can build, take away and look around.
+  tonight's water, and you can build, take away and look around. A click on the panel's heading
+  folds it away from the map.
+- Stars and bests count an evening from the moment that its last person is home.
+- On Thursday the dots for new steps go all the way back past the slipways, since some of those are
+  too far across. On other days they go back four blocks.
 
 ## Your summer is kept
 
@@ -65,22 +69,24 @@ The days run from Monday to Friday, and then repeat. Each differs from Monday on
   away, finished an evening or started over. Just opening a tab saves nothing.
 
 A saved summer is refused if its works aren't for sale or stand twice, if they and the purse don't
-add up to the coins that its evenings brought, or if a score is quicker than the fast water could
-carry everyone down to their doors, which is about 18 minutes. Scores aren't replayed, so a made-up
-one above that is believed. It's kept in the browser's local storage, where a browser that's killed
-can lose the last minute's changes.
+add up to the coins that its evenings brought, if its days are out of order, or if a score is
+quicker than that day's fast water could carry everyone down to their doors. That's about 18
+minutes, but 14 on Tuesday and 9 on Thursday. Scores aren't replayed, so a made-up one above that is
+believed. It's kept in the browser's local storage, where a browser that's killed can lose the last
+minute's changes.
 
 ## The rules
 
 A tick is a second of the city's time, and the times below are the city's.
 
-These are **proved**, in site/src/rules and site/src/city/walking.stet, for whatever is built or
-taken away, and whenever:
+These are **proved**, in site/src/rules, site/src/city/walking.stet and site/src/world.stet, on
+every day, for whatever is built or taken away, and whenever:
 
 - **Nobody swims against the current.** Each stroke goes one column downstream, and crosses at most
-  one lane, which makes three lanes to a block. None passes through an island or a shut gate, and a
-  channel is entered and left only at its two ends. Only an island keeps a swimmer from the river's
-  next lane, and an open channel can always be entered.
+  one lane, which makes three lanes to a block. On Thursday only a block's first stroke crosses.
+  None passes through an island or a shut gate, and a channel is entered and left only at its two
+  ends. Only an island or Thursday's rule keeps a swimmer from the river's next lane, and an open
+  channel can always be entered.
 - **Nobody is afloat without an exit that they can reach,** from the moment that they wade in at
   their slipway. They get out only at that exit.
 - **The beach takes everyone.** It can be reached from all of the water, has no queue, and sends
@@ -91,11 +97,11 @@ taken away, and whenever:
   sent on leaves those steps out.
 - **They get home at the tick that they reckoned on,** plus their wait in a queue, unless they're
   sent on or the player changes something. Each stroke takes the time of the water that it starts
-  in. The climb takes 70 seconds at steps and four minutes at the beach, and ends at that exit's own
-  corner. From there they walk the quickest way to their own door.
-- **Steps take one climber every half minute.** No two people start up one flight any closer
-  together, and nobody waits for steps that are free. Steps send a swimmer on just when the wait
-  behind those who are really there would be over four minutes.
+  in, or half of that on Thursday. The climb takes 70 seconds at steps and four minutes at the
+  beach, and ends at that exit's own corner. From there they walk the quickest way to their door.
+- **Steps take one climber every half minute,** or one a minute on the river on Wednesday. No two
+  people start up one flight any closer together, and nobody waits for steps that are free. Steps
+  send a swimmer on just when the wait behind those who are really there would be over four minutes.
 - **Everyone takes the quickest walk to their own slipway,** by streets and footpaths. Walkers think
   again at each corner, on the way to the river as on the way home.
 - **People are told of everything that's built, and of nothing else.** A footpath is walked only
@@ -106,12 +112,21 @@ taken away, and whenever:
   count as walking, and those in a queue as swimming.
 - An evening is scored only when everyone is home, and its score is their average trip, counted from
   when each was due to leave work. The next then starts afresh, with the same people.
+- **An evening is played by its own day's rules from start to finish,** and is scored as that day,
+  which is the one after the last that was scored. On Tuesday every second person is bound for
+  Dyers' Quarter, on Friday everyone is due to leave after a third of their usual time, and
+  otherwise people keep their usual habits.
+- **Each day's stars are just those of its best finished evening.** An evening has a star for each
+  target that its time, to the nearest minute, meets or beats. No later evening and no building
+  takes one away, and a summer that has all 15 isn't won again.
+- **Each evening after the first waits at six,** also after a reload. Neither time passing, at any
+  speed, nor a click on the map starts it.
 - Every coin is either in the purse or in something that's built, and nothing is bought on credit.
   Building makes no coins, and each evening brings six until there are 64 in all.
 - A footpath is at most 400 units long, and nothing costs less than one coin or more than three.
-- **A summer that's written out and read back has the same works, purse and scores,** at six o'clock
-  on its first unfinished evening. An evening whose last person is home is counted once, with its
-  score and its coins, whether or not the next had started.
+- **A summer that's written out and read back has the same works, purse, days and scores,** at six
+  o'clock on its first unfinished evening. An evening whose last person is home is counted once,
+  with its score and its coins, whether or not the next had started.
 - The page erases the saved summer only after a yes.
 
 Three rules are **checked at run time**, and panic if they're broken. The proofs rest on them.
@@ -126,9 +141,13 @@ The proofs take the map as it's given, and stop at the rules' edge. These are **
 
 - The map: which water is fast or slow, how long a street or a footpath takes to walk, and that each
   site's corner is beside its water.
+- The order of the days, each day's targets and which is next, which address each guest takes, and
+  that the fifteenth star is announced. Two cities' scores are checked on all five days.
+- That "Start the evening" starts it at normal speed, and that the plan folds and works by keyboard.
 - Just what each thing costs, and that every footpath within the limit is for sale.
 - That the page saves when it should and only then, and opens what it saved, with one tab or two.
-  That an impossible summer is refused, the two notices, and what "Start over" gives.
+  That an impossible summer is refused, that an older one opens as Mondays, the two notices, and
+  what "Start over" gives.
 - That building doesn't panic, with things built and taken away at random in the rush hour.
 - That a click builds what it points at, and nothing through a panel or on a blank screen. That the
   keyboard can do the same, and that the page runs the clock at the right speed.
@@ -138,9 +157,10 @@ The proofs take the map as it's given, and stop at the rules' edge. These are **
 - People are drawn where the rules put them, and never jump. A swimmer, even in a queue, is never
   drawn going upstream, or through a shut gate, or out of the water between wading in and climbing
   out. Tests with a GPU find the lanes, swimmers, walkers, ribbons, steps, channels, footpaths,
-  buildings, lamps and fireworks in the picture.
+  buildings, lamps, fireworks, party, low water and high water in the picture.
 
-It has only been run on Chromium's software GPU, so its frame rate on a real one isn't known.
+It has only been run on Chromium's software GPU, so its frame rate on a real one isn't known. There,
+the party and the two waters make no difference to a frame's time that could be measured by hand.
 
 ## The code
 
@@ -148,10 +168,12 @@ It's all in site/src. rules/ is the game, city/ is the map and its streets, scen
 has the panels. world.stet runs the rules against real time, and app.stet is the page. In rules/,
 moves.stet, turns.stet and homecoming.stet never run: they state what the game is proved to do.
 
+rules/week.stet has the days, and rules/scores.stet the stars, which are worked out from the scores.
 rules/progress.stet has what's saved, and page/keeping.stet stores it. A saved summer names corners
 and sites, so saved/ records the map with its types, and `stet check` compares any change with that.
 
 The page uses Stet's look, icons, dialog, toasts, tooltips, shortcuts, gestures and zoom buttons. It
 leaves out extra/zoomable's frame, which magnifies finished markup, because the GPU draws the map
-afresh at each zoom, and storage.slot, which would make each tab follow the others. The end of an
-evening is a plain panel and not a dialog, since a dialog would stop you building.
+afresh at each zoom, and storage.slot, which would make each tab follow the others. The plan and the
+end of an evening are plain panels and not dialogs, since a dialog would stop you building. The
+week's stars are a list of five and not an extra/data_table, as there's nothing to sort or search.
