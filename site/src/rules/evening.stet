@@ -144,7 +144,16 @@ pub fn Evening.tally(self, district: districts.District? = none) -> Tally {
   claim result.trip_ticks == arrived.sum(person => person.since - person.habits.leaves_at)
 
   var tally = Tally {}
-  for person in @people {
+  for k, person in @people {
+    spec seen = @people[..k].filter(
+      it => district is none or district == districts.addresses[it.habits.home].district
+    )
+    spec seen_home = seen.filter(it => it.stage == :home)
+
+    invariant tally.people == seen.size and tally.home == seen_home.size
+    invariant tally.sent_on == seen.count(it => not it.sent_on_at.is_empty())
+    invariant tally.trip_ticks == seen_home.sum(it => it.since - it.habits.leaves_at)
+
     if district is some(only) and person.district() != only { continue }
     tally.people += 1
     if person.times_sent_on() > 0 { tally.sent_on += 1 }
