@@ -51,6 +51,23 @@ The days run from Monday to Friday, and then repeat. Each differs from Monday on
 - On Thursday the dots for new steps go all the way back past the slipways, since some of those are
   too far across. On other days they go back four blocks.
 
+## Another go
+
+- While an evening waits, "Try Monday again" brings back the last finished evening, whatever its
+  day was. It has its own number and rules, and waits at six, even if it's the summer's first. The
+  works and the purse stay as they are. Until it's started, "Go on to Tuesday" returns to the
+  evening that was due. Neither button saves anything.
+- It's still the same evening, so it has one score, and brings no more coins. The earlier score
+  stands until the new go's last person is home. Then the new one takes its place, better or worse.
+- **The exception is a go that would cost its day a star.** Then the earlier score goes on standing,
+  and "Everyone's home" says so. The ticket has the new score always take its place, but only
+  starting over may take a star away, and a day's stars are just those of its best evening.
+- "Everyone's home" gives the go's own time and stars, and compares it with the day's best as it
+  stood when the go began. It can bring the fifteenth star.
+- After the fireworks, the evening that was due waits again. There's no limit on goes.
+- A reload gives up an unfinished go, and opens the evening that was due, with what's now built.
+  A go that's finished is saved as any evening is, even if it leaves the score as it was.
+
 ## Your summer is kept
 
 - The browser keeps what's built, the purse and every evening's day and score, from the moment that
