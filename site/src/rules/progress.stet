@@ -3,7 +3,7 @@
 import json { Json }
 import ../city/streets
 import ./river { Spot }
-import ./scores { Score, day_after, follow_the_week, least_scores }
+import ./scores { Score, day_after, follow_the_week, least_scores, stars_on }
 import ./works { Works }
 
 const first_grant = 22
@@ -74,6 +74,17 @@ pub fn Progress.add_evening(edit self, ticks: Size) {
 
   @scores.push(Score { day: day_after(@scores), ticks })
   @works.grant(next_grant(@works))
+}
+
+// Another go at the last evening brings no coins. Its score takes the place of the earlier go's,
+// unless that would cost a star, since only starting over takes one away.
+pub fn Progress.add_another_go(edit self, ticks: Size) {
+  proved require not @scores.is_empty()
+
+  last = @scores.size - 1
+  go = Score { day: @scores[last].day, ticks }
+  replaced = @scores[..last] + [go]
+  if stars_on(go.day, replaced) >= stars_on(go.day, @scores) { @scores = replaced }
 }
 
 pub fn Progress.to_text(self) -> Text { json.encode(self) }

@@ -1,5 +1,6 @@
 import ../city/walking { Footpath }
-import ./helpers { after_evenings, site }
+import ./helpers { after_evenings, site, with_scores }
+import ./week { Day }
 
 // Players' browsers hold text like this from before there were days, so it has to go on being read.
 const second_evening = `{"works":{"built":[{"steps":{"spot":{"column":24,"lane":0},"corner":24}},`
@@ -106,4 +107,58 @@ test "a summer is refused if its days are out of order, or a score is too quick 
   )
 
   expect Progress.from_text(first_friday.replace(truth, lie)) is none
+}
+
+test "another go's score takes the last one's place, better or worse, and brings no coins" {
+  (earlier, go) = each((5936, 3725), (3725, 3564), (3725, 3725), (3725, 3929), (5936, 8004))
+  var kept = with_scores([earlier])
+  kept.add_another_go(go)
+  expect kept == with_scores([go]) and kept.works.coins == 18
+}
+
+// 3,929 ticks is the slowest Monday that has two stars.
+test "a go that would cost its day a star leaves the earlier score standing" {
+  (first_monday, go, standing) = each(
+    (5936, 3930, 3725),
+    (5936, 8004, 3725),
+    (3930, 3930, 3725),
+
+    // Here the first Monday holds those stars too.
+    (3929, 3930, 3930),
+    (3725, 8004, 8004),
+    (2700, 8004, 8004),
+  )
+
+  var kept = with_scores([first_monday, 2700, 2700, 2700, 2700, 3725])
+  kept.add_another_go(go)
+  expect kept == with_scores([first_monday, 2700, 2700, 2700, 2700, standing])
+}
+
+test "another go at an older summer's last evening is a Monday, and is read back" {
+  older = `{"works":{"built":[],"coins":34,"granted":34},"scores":[5936,3400]}`
+  var kept = Progress.from_text(older) else panic("it was refused")
+  kept.add_another_go(3300)
+  expect kept.scores == [Score { day: :monday, ticks: 5936 }, Score { day: :monday, ticks: 3300 }]
+  expect Progress.from_text(kept.to_text()) == kept
+}
+
+type Trip = Int where 2400 <= it <= 5400
+
+test "whatever the goes score, a day holds the most stars that any of them earned" (
+  goes: List<(Bool, Trip)>,
+) {
+  var kept = after_evenings(1), evenings = 1, most = [0; 5]
+  for (is_another_go, ticks) in goes {
+    if is_another_go {
+      kept.add_another_go(ticks)
+    } else {
+      kept.add_evening(ticks)
+      evenings += 1
+    }
+
+    day = Day.all[(evenings - 1) % 5]
+    most[Int(day)] = max(most[Int(day)], day.stars_for(ticks))
+    expect Day.all.all(it => stars_on(it, kept.scores) == most[Int(it)])
+    expect kept.scores.size == evenings and kept.works == after_evenings(evenings).works
+  }
 }
