@@ -7,16 +7,22 @@ import ./scores { Score, day_after, follow_the_week }
 import ./week { Day }
 import ./works { Work, Works }
 
-// `scores` has the day and the average trip of each evening that's gone by.
+// `scores` has the day and the average trip of each evening that's gone by. If tonight
+// `is_another_go`, it's the last of those over again.
 pub type Summer {
   pub readonly works: Works,
   pub readonly evening: Evening,
   pub readonly scores: List<Score>,
+  pub readonly is_another_go: Bool = false,
 }
   claim has_earned(@works, @scores.size)
   claim follow_the_week(@scores)
   // Whatever is built meanwhile, an evening is played by its own day's rules.
-  claim @evening.day() == day_after(@scores)
+  claim if @is_another_go {
+    @scores.last() is some(earlier) and @evening.day() == earlier.day
+  } else {
+    @evening.day() == day_after(@scores)
+  }
   // People are told of everything that stands, and of nothing else.
   claim every work: Work { @works.built.has(work) == is_shown(work, @evening.guide) }
 
@@ -80,23 +86,54 @@ pub fn Summer.toggle(edit self, work: Work) {
   @evening.follow(updated)
 }
 
+pub fn Summer.evening_number(self) -> Int {
+  if @is_another_go { @scores.size } else { @scores.size + 1 }
+}
+
+// The day of the evening that `switch_evening` would bring. There's none until one has finished.
+pub fn Summer.other_day(self) -> Day? {
+  last = try @scores.last()
+  if @is_another_go { day_after(@scores) } else { last.day }
+}
+
+// Brings back the last finished evening for another go, or goes on from that to the one that's due.
+pub fn Summer.switch_evening(edit self) {
+  proved require @evening.now == 0
+
+  day = @other_day() else return
+  @evening = @evening_on(day)
+  @is_another_go = not @is_another_go
+}
+
+// It's six o'clock on that day, with the works that stand now.
+fn Summer.evening_on(self, day: Day) -> Evening {
+  Evening(@evening.guide.with_river(@works.steps(), @works.channels(), day))
+}
+
 // The coins that tomorrow will bring.
-pub fn Summer.next_grant(self) -> Size { progress.next_grant(@works) }
+pub fn Summer.next_grant(self) -> Size {
+  if @is_another_go { 0 } else { progress.next_grant(@works) }
+}
 
 // An evening counts as soon as its last person is home, though the next has yet to start.
 pub fn Summer.progress(self) -> Progress {
-  spec people = @evening.people
+  spec is_over = every person in @evening.people { person.stage == :home }
   claim result.works.built == @works.built
-  claim if every person in people { person.stage == :home } {
+  claim if not is_over { result.scores == @scores and result.works == @works }
+  claim if is_over and not @is_another_go {
     is_scored(@evening, @scores, result.scores)
       and result.works.coins == @works.coins + min(6, 64 - @works.granted)
-  } else {
-    result.scores == @scores and result.works == @works
+  }
+
+  // However often an evening is tried, it's counted once, and brings its coins once.
+  claim if @is_another_go {
+    result.scores.size == @scores.size and result.works == @works
   }
 
   var kept = Progress.of(@works, @scores)
   if @evening.is_over() {
-    kept.add_evening(@evening.tally().average_trip() else panic("everyone is home"))
+    ticks = @evening.tally().average_trip() else panic("everyone is home")
+    if @is_another_go { kept.add_another_go(ticks) } else { kept.add_evening(ticks) }
   }
 
   kept
@@ -115,24 +152,27 @@ spec fn is_scored(finished: Evening, before: [Score], after: [Score]) -> Bool {
 pub fn Summer.start_next_evening(edit self) {
   spec people = (old @evening).people
   spec is_over = every person in people { person.stage == :home }
+  spec is_first_go = not old @is_another_go
   claim if not is_over { identical(self, old self) }
-  claim if is_over { is_scored(old @evening, old @scores, @scores) }
+  claim if is_over and is_first_go { is_scored(old @evening, old @scores, @scores) }
 
   claim @works.built == old @works.built
   claim if is_over {
-    @evening.is_fresh() and @evening.day() == (old @evening).day().next()
+    @evening.is_fresh() and @evening.day() == (old @evening).day().next() and not @is_another_go
   }
 
   // Each evening brings six coins, until 64 have been granted.
-  claim if is_over and old @works.granted <= 64 {
+  claim if is_over and is_first_go and old @works.granted <= 64 {
     @works.granted == min(old @works.granted + 6, 64)
   }
+
+  claim if not is_first_go { @scores.size == (old @scores).size and @works == old @works }
 
   // So it makes no difference whether a reload comes before this or after it.
   claim @progress() == (old self).progress()
 
   if not @evening.is_over() { return }
   kept = @progress()
-  tomorrow = @evening.guide.with_river(@works.steps(), @works.channels(), day_after(kept.scores))
-  self = Summer { works: kept.works, evening: Evening(tomorrow), scores: kept.scores }
+  tomorrow = @evening_on(day_after(kept.scores))
+  self = Summer { works: kept.works, evening: tomorrow, scores: kept.scores }
 }

@@ -1,8 +1,8 @@
 import random { Rng }
 import ../city/districts { District }
 import ../city/walking { Footpath }
-import ./helpers { after_evenings, north_quay_home, site }
-import ./river { Channel }
+import ./helpers { after_evenings, north_quay_home, site, with_scores }
+import ./river { Channel, Column, Lane }
 import ../city/streets
 
 fn Summer.play_evening(edit self) {
@@ -191,4 +191,85 @@ test "an evening is kept from the tick that its last person is home, and only on
   expect summer.works.coins == 9 and summer.reloaded().works.coins == 15
   summer.start_next_evening()
   expect summer.reloaded().ticks() == [5936] and summer.reloaded().works.coins == 15
+}
+
+fn Summer.toggle_steps(edit self, lane: Lane, columns: [Column]) {
+  for column in columns { @toggle(:steps(site(column, lane))) }
+}
+
+test "a Monday that's tried three times has one score, and brings its coins once" {
+  var summer = Summer()
+  summer.play_evening()
+  summer.switch_evening()
+  expect summer.evening_number() == 1 and summer.evening.day() == :monday
+  expect summer.works.coins == 18 and summer.next_grant() == 0
+  summer.toggle_steps(0, [18, 33, 49])
+  summer.toggle_steps(13, [20, 38, 44])
+  summer.play_evening()
+  expect summer.ticks() == [3725] and summer.works.coins == 6
+
+  summer.switch_evening()
+  summer.toggle_steps(0, [15, 38])
+  summer.toggle_steps(13, [25])
+  summer.play_evening()
+  expect summer.ticks() == [3564] and summer.works.coins == 0
+  expect summer.evening_number() == 2 and summer.evening.day() == :tuesday
+}
+
+test "Thursday is tried again at high water, and Friday is still evening 5" {
+  var summer = Summer.resume(with_scores([5936, 7056, 7049, 5509]))
+  expect summer.works.coins == 36 and summer.other_day() == :thursday
+  summer.switch_evening()
+  summer.toggle(:channel(:dyers_leat))
+  summer.toggle_steps(Channel.dyers_leat.lane(), [22, 25, 28])
+  summer.play_evening()
+  expect summer.evening_number() == 5 and summer.works.coins == 27
+  summer.play_evening()
+  expect summer.ticks() == [5936, 7056, 7049, 4924, 6515]
+}
+
+test "another go at any day, with nothing changed, scores just what the first did" {
+  first_week: List<Size> = [5936, 7056, 7049, 5509, 7187]
+  kept = with_scores(first_week[..each(1..=5)])
+  var summer = Summer.resume(kept)
+  summer.switch_evening()
+  while not summer.evening.is_over() { summer.tick() }
+  expect summer.evening.tally().average_trip() == kept.scores.last()?.ticks
+  expect summer.progress() == kept
+}
+
+test "a go that's given up, by going on or by a reload, leaves the scores and what was built" {
+  var summer = Summer.resume(with_scores([5936, 7056]))
+  summer.switch_evening()
+  expect summer.evening.day() == :tuesday and summer.other_day() == :wednesday
+  summer.toggle_steps(13, [20])
+  if each(true, false) {
+    summer.switch_evening()
+  } else {
+    for _ in 0..3600 { summer.tick() }
+    summer = summer.reloaded()
+  }
+
+  expect summer.evening_number() == 3 and summer.evening.day() == :wednesday
+  expect summer.works.coins == 22 and summer.evening.guide.steps.size == 6
+  expect summer.ticks() == [5936, 7056] and summer.evening.now == 0
+}
+
+test "the earlier score stands until the tick that a worse go's last person is home" {
+  earlier: List<Size> = [3725, 5324, 7049, 5509, 7187]
+  var summer = Summer.resume(with_scores(earlier + [5936]))
+  summer.switch_evening()
+  for work in copy summer.works.built { summer.toggle(work) }
+  while not summer.evening.is_over() {
+    expect summer.progress().scores == summer.scores
+    summer.tick()
+  }
+
+  expect summer.reloaded().ticks() == earlier + [8004]
+}
+
+test "until an evening has finished, there's none to try again" {
+  var summer = Summer()
+  summer.switch_evening()
+  expect summer.other_day() is none and summer.evening_number() == 1 and summer.next_grant() == 6
 }
