@@ -68,7 +68,7 @@ canvas:focus-visible { outline: 2px solid var(--ink); outline-offset: -2px; }
 .score p b { color: var(--paper); }
 .score footer { display: flex; flex-wrap: wrap; justify-content: space-between; align-items: center; gap: 0.1rem 0.6rem; margin-top: 0.2rem; }
 .score .total { display: flex; align-items: center; gap: 0.25rem; white-space: nowrap; color: var(--paper); }
-.score button { color: var(--paper); background: #ffffff20; }
+.score button, .plan .switch { color: var(--paper); background: #ffffff20; }
 .verdict { position: fixed; left: 50%; bottom: 7.5rem; translate: -50%; width: max-content; max-width: 92%; padding: 1rem 1.6rem; text-align: center; }
 .verdict h2 { font-size: 1.6rem; color: var(--gold); }
 .verdict p { margin: 0.2rem 0 0; }
@@ -81,7 +81,9 @@ canvas:focus-visible { outline: 2px solid var(--ink); outline-offset: -2px; }
 .plan summary::after { opacity: 1; color: var(--paper); border-color: var(--paper); }
 .plan summary b { font: italic 600 1rem/1.2 Georgia, serif; }
 .plan summary small { display: block; font-size: 0.75rem; font-weight: 400; color: var(--gold); }
-.plan > button { position: absolute; top: 0.65rem; right: 0.65rem; }
+.plan .primary { position: absolute; top: 0.65rem; right: 0.65rem; }
+.plan .switch { width: 100%; margin-top: 0.3rem; }
+.plan details:not([open]) ~ .switch { display: none; }
 .plan p, .plan ul { margin: 0.25rem 0 0; padding: 0; }
 .plan ul { display: flex; justify-content: space-between; list-style: none; }
 .plan li { display: flex; align-items: center; gap: 0 0.2rem; margin: 0; white-space: nowrap; }
@@ -120,7 +122,10 @@ canvas:focus-visible { outline: 2px solid var(--ink); outline-offset: -2px; }
 @media (max-height: 480px) {
   .plan { width: 22rem; padding-block: 0.3rem; font-size: 0.7rem; }
   .plan summary small { display: inline; }
-  .plan > button { top: 0.35rem; }
+  .plan .primary { top: 0.35rem; }
+  .plan .week { margin-right: 8rem; }
+  .week .stars { font-size: 0.55rem; }
+  .plan .switch { position: absolute; right: 0.65rem; bottom: 0.4rem; width: 8rem; padding-inline: 0; font-size: 0.7rem; }
   .verdict { bottom: 5.5rem; font-size: 0.75rem; line-height: 1.2; }
   .verdict h2 { display: inline; margin-right: 0.5rem; }
   main:has(.plan) .biography { width: 11.5rem; }

@@ -1085,12 +1085,12 @@ test "a worse Monday is compared with Monday's best, and takes no star away" {
   expect standing(tab)[2..4] == ["best 62 min · next target 50 min", "2 of 15 stars"]
 }
 
+const before_days = `{"works":{"built":[{"steps":{"spot":{"column":24,"lane":0},"corner":24}}],`
+  + `"coins":32,"granted":34},"scores":[5936,3400]}`
+
 test "a summer from before there were days opens on a Tuesday, and starting over clears its stars" {
   set_time_limit(12m)
-  tab = open_saved(
-    `{"works":{"built":[{"steps":{"spot":{"column":24,"lane":0},"corner":24}}],`
-      + `"coins":32,"granted":34},"scores":[5936,3400]}`
-  )
+  tab = open_saved(before_days)
   expect standing(tab)
     == ["6:00 pm", "Tuesday · evening 3", "next target 70 min", "2 of 15 stars", "32 coins"]
   expect notices(tab) == 0 and is_waiting(tab) and week(tab) == [2, 0, 0, 0, 0]
@@ -1251,5 +1251,96 @@ test "Dyers' Quarter has its blue tents up on Tuesday, and not on Wednesday" {
   for (finished, tents) in [(1, venues.size), (2, 0)] {
     show_evening(tab, finished)
     expect venues.count(at => is_like(color_of(tab, at), 0x3949ab)) == tents
+  }
+}
+
+fn plan_buttons(tab: BrowserTab) -> List<Text> { tab.texts(css(".plan button")) }
+
+fn saved_scores(tab: BrowserTab) -> List<Int> {
+  kept = Progress.from_text(tab.stored(:local, "summer") else "") else panic("it was refused")
+  kept.scores.map(score => score.ticks)
+}
+
+test "Tuesday is brought back, and going on or reloading returns to Wednesday with what was built" {
+  set_time_limit(12m)
+  tab = open_saved(with_scores([5936, 7056]).to_text())
+  expect tab.texts(css(".purse")) == ["24 coins"]
+  tab.click("Try Tuesday again")
+  expect standing(tab)[..3]
+    == ["6:00 pm", "Tuesday · evening 2", "best 118 min · next target 70 min"]
+  expect tab.texts(css(".plan small")) == ["Street party"]
+  expect tab.texts(css(".targets li")) == ["70 min", "55 min", "45 min"]
+  expect plan_buttons(tab) == ["Start the evening", "Go on to Wednesday"]
+
+  flight = site(34, 13).waterline()
+  use_tool(tab, "Steps", [flight])
+  if each(true, false) {
+    tab.click("Go on to Wednesday")
+  } else {
+    tab.click("Start the evening")
+    tab.click("Hurry")
+    wait(15100ms)
+    expect clock(tab) == "7:00 pm" and plan_buttons(tab) == []
+    reload(tab)
+  }
+
+  expect standing(tab)
+    == ["6:00 pm", "Wednesday · evening 3", "next target 85 min", "0 of 15 stars", "22 coins"]
+  expect tab.texts(css(".plan small")) == ["Low water"] and saved_scores(tab) == [5936, 7056]
+  expect plan_buttons(tab) == ["Start the evening", "Try Tuesday again"]
+  expect (first_flights() + [flight]).all(place => has_steps(tab, place))
+}
+
+test "an older summer's last Monday can be tried again, and starting over leaves that go behind" {
+  set_time_limit(12m)
+  tab = open_saved(before_days)
+  tab.click("Try Monday again")
+  expect standing(tab) == [
+    "6:00 pm",
+    "Monday · evening 2",
+    "best 57 min · next target 50 min",
+    "2 of 15 stars",
+    "32 coins",
+  ]
+  expect tab.stored(:local, "summer") == before_days
+
+  tab.click("Start over")
+  tab.click("Yes, start over")
+  expect standing(tab) == first_evening(12) and plan_buttons(tab) == []
+  finish_evening(tab)
+  expect verdict(tab).last() == "Tomorrow is Tuesday, and you'll have 6 more coins."
+  reload(tab)
+  expect standing(tab) == second_evening
+}
+
+test "the button for another go works by keyboard, keeps the focus, and folds away with the plan" {
+  set_time_limit(12m)
+  tab = open_second_evening()
+  tab.focus("Start the evening")
+  for key in ["tab", "enter"] { tab.press(key) }
+  expect standing(tab)[1] == "Monday · evening 1" and tab.is_focused("Go on to Tuesday")
+  tab.press("space")
+  expect standing(tab) == second_evening and tab.is_focused("Try Monday again")
+
+  tab.click(css(".plan summary"))
+  expect not tab.is_visible("Try Monday again") and is_waiting(tab)
+}
+
+// Wednesday has the longest name.
+test "on a phone, the button for another go is inside the plan, whole and clear of the rest" {
+  set_time_limit(12m)
+  tab = open_saved(after_evenings(each(2, 3)).to_text())
+  for _ in 0..2 {
+    expect_panels_fit(tab, 5)
+    for (across, down) in [(320, 568), (568, 320)] {
+      tab.resize(across, down)
+      (plan, button) = (tab.bounding_box(css(".plan")), tab.bounding_box(css(".switch")))
+      expect plan.x <= button.x and button.x + button.width <= plan.x + plan.width
+      expect plan.y <= button.y and button.y + button.height <= plan.y + plan.height
+      expect not tab.overflows_horizontally(css(".switch"))
+      expect not tab.bounding_boxes(css(".plan li, .plan .primary")).any(it => it.overlaps(button))
+    }
+
+    tab.click(css(".switch"))
   }
 }

@@ -25,8 +25,8 @@ const party_length: F32 = 12
 const reach_in_pixels: F32 = 14
 
 // `pointer` is in the page's pixels. `levels` says how full each channel is, from 0 to 1. `spare`
-// is the fraction of a tick that has passed since the last whole one. Every evening but the first
-// `is_waiting` until the player starts it.
+// is the fraction of a tick that has passed since the last whole one. Every go but the summer's
+// first `is_waiting` until the player starts it.
 pub type World {
   pub readonly summer: Summer,
   pub camera: Camera,
@@ -82,6 +82,11 @@ pub fn World.advance(edit self, seconds: F64) {
 }
 
 pub fn World.start_evening(edit self) { (@is_waiting, @speed) = (false, :normal) }
+
+// An evening that has started is played to its end.
+pub fn World.switch_evening(edit self) {
+  if @is_waiting { @summer.switch_evening() }
+}
 
 fn World.run_clock(edit self, seconds: F64) {
   proved require not @is_waiting

@@ -56,6 +56,23 @@ test "the next evening waits at six at any speed, and is started at the normal o
   expect world.speed == :normal and world.now() == 120
 }
 
+test "another go waits at six, even at the first evening, and can't be left once it has started" {
+  var world = World.resume(after_evenings(1))
+  world.switch_evening()
+  world.watch(5)
+  expect world.is_waiting and world.now() == 0 and world.summer.evening.day() == :monday
+
+  // That goes for the frame before its first tick, and for its fireworks.
+  world.start_evening()
+  while not world.is_waiting {
+    world.switch_evening()
+    expect world.summer.is_another_go
+    world.watch(1)
+  }
+
+  expect world.summer.evening.day() == :tuesday and world.summer.progress() == after_evenings(1)
+}
+
 test "a channel that's opened while the evening waits fills with water, and has stood since six" {
   var world = World.resume(after_evenings(1))
   world.summer.toggle(:channel(:dyers_leat))

@@ -42,5 +42,14 @@ pub view Plan() {
       </ul>
     </details>
     <button class="primary small" on.click={state.start_evening()}>"Start the evening"</button>
+    if state.game.summer.other_day() is some(other) {
+      <button class="small switch" on.click={state.switch_evening()}>
+        if state.game.summer.is_another_go {
+          "Go on to {other.title}"
+        } else {
+          "Try {other.title} again"
+        }
+      </button>
+    }
   </section>
 }

@@ -42,7 +42,7 @@ pub view Score() {
       <div><dt>"average so far"</dt><dd>{average_of(@tally)}</dd></div>
       <div class="sent-on"><dt>"sent on"</dt><dd>{@tally.sent_on.with_commas()}</dd></div>
     </dl>
-    <p><b>{@day.title}</b>" · evening {state.game.summer.scores.size + 1}"</p>
+    <p><b>{@day.title}</b>" · evening {state.game.summer.evening_number()}"</p>
     <p>{words.standing(@best, @target)}</p>
     <footer>
       <p class="total"><Icon name={icons.star}/>"{@total} of {scores.most_stars} stars"</p>

@@ -73,6 +73,8 @@ pub fn steer(key: KeyEvent) {
 
 pub fn start_evening() { @game.start_evening() }
 
+pub fn switch_evening() { @game.switch_evening() }
+
 pub fn set_speed(speed: Speed) { @game.speed = speed }
 
 pub fn pick_up(tool: Tool) { @game.pick_up(tool) }
