@@ -1344,3 +1344,113 @@ test "on a phone, the button for another go is inside the plan, whole and clear 
     tab.click(css(".switch"))
   }
 }
+
+fn watch_fireworks(tab: BrowserTab) {
+  tab.click("Pause")
+  wait(13s)
+}
+
+fn use_steps(tab: BrowserTab, lane: Lane, columns: [Column]) {
+  use_tool(tab, "Steps", columns.map(column => site(column, lane).waterline()))
+}
+
+fn tuesday_with_two_stars(coins: Int) -> List<Text> {
+  ["6:00 pm", "Tuesday · evening 2", "next target 70 min", "2 of 15 stars", "{coins} coins"]
+}
+
+test "a new player tries Monday three times, for one score and one evening's coins" {
+  set_time_limit(12m)
+  tab = open_paused()
+  finish_evening(tab)
+  watch_fireworks(tab)
+  expect standing(tab) == second_evening and saved_scores(tab) == [5936]
+  tab.click("Try Monday again")
+  wait(2s)
+  expect standing(tab) == [
+    "6:00 pm",
+    "Monday · evening 1",
+    "best 99 min · next target 80 min",
+    "0 of 15 stars",
+    "18 coins",
+  ]
+
+  use_steps(tab, 0, [18, 33, 49])
+  use_steps(tab, 13, [20, 38, 44])
+  finish_evening(tab)
+  expect verdict(tab) == [
+    "The average trip took 62 min, 37 min less than Monday's earlier best.",
+    "That earns 2 stars.",
+    "Tomorrow is Tuesday.",
+  ]
+
+  if each(true, false) { watch_fireworks(tab) } else { reload(tab) }
+  expect standing(tab) == tuesday_with_two_stars(6) and saved_scores(tab) == [3725]
+
+  tab.click("Try Monday again")
+  use_steps(tab, 0, [15, 38])
+  use_steps(tab, 13, [25])
+  finish_evening(tab)
+  expect verdict(tab)[0] == "The average trip took 59 min, 3 min less than Monday's earlier best."
+  watch_fireworks(tab)
+  expect standing(tab) == tuesday_with_two_stars(0) and saved_scores(tab) == [3564]
+}
+
+test "a worse go at a later Monday takes that evening's place, and is compared with the best" {
+  set_time_limit(12m)
+  tab = open_saved(with_scores([3725, 5324, 7049, 5509, 7187, 5936]).to_text())
+  tab.click("Try Monday again")
+  use_tool(tab, "Steps", first_flights())
+  finish_evening(tab)
+  expect verdict(tab) == [
+    "The average trip took 133 min, 71 min more than Monday's best.",
+    "That earns 0 stars.",
+    "Tomorrow is Tuesday.",
+  ]
+  expect saved_scores(tab) == [3725, 5324, 7049, 5509, 7187, 8004]
+}
+
+test "a go that would cost a star gives its own time and stars, and says that the earlier stands" {
+  set_time_limit(12m)
+  tab = open_saved(with_scores([5936, 7056, 4000]).to_text())
+  tab.click("Try Wednesday again")
+  finish_evening(tab)
+  expect tab.count(css(".verdict .earned")) == 0
+  expect verdict(tab) == [
+    "The average trip took 117 min, 50 min more than Wednesday's best.",
+    "That earns 0 stars.",
+    "Your earlier 67 min stands, so no star is lost.",
+    "Tomorrow is Thursday.",
+  ]
+  expect standing(tab)[2..4] == ["best 67 min · next target 50 min", "2 of 15 stars"]
+  expect_panels_fit(tab, 5)
+
+  if each(true, false) { watch_fireworks(tab) } else { reload(tab) }
+  expect week(tab) == [0, 0, 2, 0, 0] and saved_scores(tab) == [5936, 7056, 4000]
+}
+
+test "another go can bring the fifteenth star, and a go after that doesn't win again" {
+  set_time_limit(12m)
+  var kept = almost_won()
+  kept.add_evening(3330)
+  tab = open_saved(kept.to_text())
+  tab.click("Try Friday again")
+  expect standing(tab)[1..4]
+    == ["Friday · evening 10", "best 56 min · next target 55 min", "14 of 15 stars"]
+  finish_evening(tab)
+  expect verdict(tab) == [
+    "The average trip took 55 min, 1 min less than Friday's earlier best.",
+    "That earns 3 stars.",
+    "You have all 15 stars. The summer is won!",
+    "Tomorrow is Monday.",
+  ]
+
+  watch_fireworks(tab)
+  expect standing(tab)[1..4] == ["Monday · evening 11", "best 45 min", "15 of 15 stars"]
+  tab.click("Try Friday again")
+  finish_evening(tab)
+  expect verdict(tab) == [
+    "The average trip took 55 min, the same as Friday's best.",
+    "That earns 3 stars.",
+    "Tomorrow is Monday.",
+  ]
+}

@@ -67,7 +67,7 @@ fn average_of(tally: Tally) -> Text {
 
 pub view Verdict() {
   summer = state.game.summer
-  tonight = state.kept.scores.last() else return
+  tonight = summer.score() else return
   (day, earned) = (tonight.day, tonight.day.stars_for(tonight.ticks))
 
   <section class="panel verdict" role="status">
@@ -75,6 +75,9 @@ pub view Verdict() {
     <StarRow earned={earned}/>
     <p>{words.verdict(tonight.ticks, day, scores.best_on(day, summer.scores))}</p>
     <p>"That earns {words.stars(earned)}."</p>
+    if state.kept.scores.last() is some(standing) and standing != tonight {
+      <p>"Your earlier {words.minutes(standing.ticks)} stands, so no star is lost."</p>
+    }
     if scores.wins_summer(tonight, summer.scores) {
       <p class="won">"You have all {scores.most_stars} stars. The summer is won!"</p>
     }

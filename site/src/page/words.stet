@@ -16,7 +16,7 @@ expect minutes(89) == "1 min" and minutes(90) == "2 min"
 
 pub fn stars(count: Int) -> Text { count.with_noun("star", "stars") }
 
-// `best` is from the day's earlier evenings.
+// `best` is the day's, as it stood when this go began.
 pub fn verdict(trip: Int, day: Day, best: Int?) -> Text {
   opening = "The average trip took {minutes(trip)}"
   change = whole_minutes(trip) - whole_minutes(best else return "{opening}.")

@@ -44,3 +44,12 @@ test "the summer is won by the evening that brings the fifteenth star, and by no
   expect day_after(kept.scores) == :monday and next_target(:monday, kept.scores) is none
   expect not wins_summer(Score { day: :monday, ticks: each(2000, 5936) }, kept.scores)
 }
+
+test "another go at a Friday of 3,330 wins the summer with 3,329" {
+  var kept = almost_won()
+  kept.add_evening(3330)
+  expect total_stars(kept.scores) == 14
+  expect wins_summer(Score { day: :friday, ticks: 3329 }, kept.scores)
+  kept.add_another_go(3329)
+  expect total_stars(kept.scores) == 15 and day_after(kept.scores) == :monday
+}

@@ -115,6 +115,13 @@ pub fn Summer.next_grant(self) -> Size {
   if @is_another_go { 0 } else { progress.next_grant(@works) }
 }
 
+// This go's own score, once everyone is home.
+pub fn Summer.score(self) -> Score? {
+  if not @evening.is_over() { return none }
+  ticks = @evening.tally().average_trip() else panic("everyone is home")
+  Score { day: @evening.day(), ticks }
+}
+
 // An evening counts as soon as its last person is home, though the next has yet to start.
 pub fn Summer.progress(self) -> Progress {
   spec is_over = every person in @evening.people { person.stage == :home }
@@ -131,11 +138,8 @@ pub fn Summer.progress(self) -> Progress {
   }
 
   var kept = Progress.of(@works, @scores)
-  if @evening.is_over() {
-    ticks = @evening.tally().average_trip() else panic("everyone is home")
-    if @is_another_go { kept.add_another_go(ticks) } else { kept.add_evening(ticks) }
-  }
-
+  tonight = @score() else return kept
+  if @is_another_go { kept.add_another_go(tonight.ticks) } else { kept.add_evening(tonight.ticks) }
   kept
 }
 
