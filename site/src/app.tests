@@ -1454,3 +1454,22 @@ test "another go can bring the fifteenth star, and a go after that doesn't win a
     "Tomorrow is Monday.",
   ]
 }
+
+test "finishing a go saves that tab's summer, even with the same score, and the buttons don't" {
+  set_time_limit(12m)
+  (first, second) = (open_second_evening(), open_paused())
+  use_tool(second, "Channel", [mill_race])
+  by_second = second.stored(:local, "summer")
+  for button in ["Try Monday again", "Go on to Tuesday", "Try Monday again"] { first.click(button) }
+  wait(1s)
+  expect first.stored(:local, "summer") == by_second
+
+  finish_evening(first)
+  expect first.stored(:local, "summer") == after_evenings(1).to_text()
+
+  // It's saved once, and not all through the fireworks.
+  use_steps(second, 13, [20])
+  watch_fireworks(first)
+  reload(first)
+  expect first.texts(css(".purse")) == ["13 coins"]
+}

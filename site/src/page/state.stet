@@ -25,11 +25,13 @@ task report_unreadable {
   }
 }
 
+fn keep() {
+  @kept = @game.summer.progress()
+  keeping.save(@kept)
+}
+
 fn keep_any_change() {
-  latest = @game.summer.progress()
-  if latest == @kept { return }
-  keeping.save(latest)
-  @kept = latest
+  if @game.summer.progress() != @kept { keep() }
 }
 
 pub action start_over() {
@@ -52,8 +54,11 @@ pub fn pixels(x: F64, y: F64) -> Vec2 { vec2(F32(x), F32(y)) }
 
 pub fn advance(seconds: F64, window: Vec2) {
   @game.camera.resize(window)
+  was_over = @game.summer.evening.is_over()
   @game.advance(seconds)
-  keep_any_change()
+
+  // A go that leaves the score as it was is saved too, since another tab may have saved meanwhile.
+  if @game.summer.evening.is_over() and not was_over { keep() }
 }
 
 pub fn move_camera(motion: Motion) {
