@@ -65,6 +65,13 @@ pub fn World.resume(kept: Progress) -> World {
 pub fn World.advance(edit self, seconds: F64) {
   // No speed starts an evening, and each new one waits.
   claim if old @is_waiting or @summer.scores != old @summer.scores { @is_waiting }
+  claim if @summer.is_another_go != old @summer.is_another_go { @is_waiting }
+
+  // However another go ends, the summer has no more evenings and no more coins for it.
+  claim if old @summer.is_another_go {
+    @summer.scores.size == (old @summer).scores.size and @summer.works == old @summer.works
+  }
+
   claim every day: Day {
     stars_on(day, @summer.scores) >= stars_on(day, (old @summer).scores)
   }
@@ -85,6 +92,10 @@ pub fn World.start_evening(edit self) { (@is_waiting, @speed) = (false, :normal)
 
 // An evening that has started is played to its end.
 pub fn World.switch_evening(edit self) {
+  claim if not old @is_waiting { identical(@summer, old @summer) }
+  claim @is_waiting == old @is_waiting
+  claim @summer.scores == old @summer.scores and @summer.works == old @summer.works
+
   if @is_waiting { @summer.switch_evening() }
 }
 

@@ -4,6 +4,7 @@ import json { Json }
 import ../city/streets
 import ./river { Spot }
 import ./scores { Score, day_after, follow_the_week, least_scores, stars_on }
+import ./week { Day }
 import ./works { Works }
 
 const first_grant = 22
@@ -80,11 +81,30 @@ pub fn Progress.add_evening(edit self, ticks: Size) {
 // unless that would cost a star, since only starting over takes one away.
 pub fn Progress.add_another_go(edit self, ticks: Size) {
   proved require not @scores.is_empty()
+  claim @works == old @works and has_taken_go(old @scores, ticks, @scores)
+
+  // Trying again never costs the player a star, and a go never earns one in vain.
+  claim every day: Day { stars_on(day, @scores) >= stars_on(day, old @scores) }
+  claim @scores.last() is some(score) and stars_on(score.day, @scores) >= score.day.stars_for(ticks)
 
   last = @scores.size - 1
   go = Score { day: @scores[last].day, ticks }
   replaced = @scores[..last] + [go]
   if stars_on(go.day, replaced) >= stars_on(go.day, @scores) { @scores = replaced }
+}
+
+// Only the last score's time can have changed. It's now the go's, unless the go has fewer stars and
+// no other evening holds as many for that day.
+pub spec fn has_taken_go(before: [Score], ticks: Size, after: [Score]) -> Bool {
+  earlier = before.last() else return false
+  (others, day) = (before[..before.size - 1], earlier.day)
+  held = day.stars_for(earlier.ticks)
+  is_star_at_stake = day.stars_for(ticks) < held
+    and every other in others { other.day != day or day.stars_for(other.ticks) < held }
+  after.last() is some(score)
+    and after == others + [score]
+    and score.day == day
+    and score.ticks == (if is_star_at_stake { earlier.ticks } else { ticks })
 }
 
 pub fn Progress.to_text(self) -> Text { json.encode(self) }

@@ -1,6 +1,5 @@
 import ../city/walking { Footpath }
 import ./helpers { after_evenings, site, with_scores }
-import ./week { Day }
 
 // Players' browsers hold text like this from before there were days, so it has to go on being read.
 const second_evening = `{"works":{"built":[{"steps":{"spot":{"column":24,"lane":0},"corner":24}},`

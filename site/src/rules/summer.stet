@@ -2,8 +2,8 @@
 import ./commuter { has_thought_again }
 import ./evening { Evening, population }
 import ./guide { Guide }
-import ./progress { Progress, has_earned }
-import ./scores { Score, day_after, follow_the_week }
+import ./progress { Progress, has_earned, has_taken_go }
+import ./scores { Score, day_after, follow_the_week, stars_on }
 import ./week { Day }
 import ./works { Work, Works }
 
@@ -39,6 +39,7 @@ pub fn Summer.new() -> Summer { Summer.resume(Progress()) }
 // It's six o'clock on the first evening that hasn't been scored.
 pub fn Summer.resume(kept: Progress) -> Summer {
   claim result.works == kept.works and result.scores == kept.scores and result.evening.is_fresh()
+  claim not result.is_another_go
   claim if result.progress() returns again { again == kept }
 
   tonight = Evening(guide_to(kept.works, day_after(kept.scores)))
@@ -99,6 +100,12 @@ pub fn Summer.other_day(self) -> Day? {
 // Brings back the last finished evening for another go, or goes on from that to the one that's due.
 pub fn Summer.switch_evening(edit self) {
   proved require @evening.now == 0
+  claim @works == old @works and @scores == old @scores
+  claim if @scores.is_empty() {
+    identical(self, old self)
+  } else {
+    @is_another_go != old @is_another_go and @evening.is_fresh()
+  }
 
   day = @other_day() else return
   @evening = @evening_on(day)
@@ -117,6 +124,12 @@ pub fn Summer.next_grant(self) -> Size {
 
 // This go's own score, once everyone is home.
 pub fn Summer.score(self) -> Score? {
+  spec trips = @evening.people.sum(person => person.since - person.habits.leaves_at)
+  claim (result is none) == any person in @evening.people { person.stage != :home }
+  claim if result is some(score) {
+    score.day == @evening.day() and score.ticks == trips / population
+  }
+
   if not @evening.is_over() { return none }
   ticks = @evening.tally().average_trip() else panic("everyone is home")
   Score { day: @evening.day(), ticks }
@@ -131,6 +144,12 @@ pub fn Summer.progress(self) -> Progress {
     is_scored(@evening, @scores, result.scores)
       and result.works.coins == @works.coins + min(6, 64 - @works.granted)
   }
+
+  claim if @is_another_go and @score() is some(go) {
+    has_taken_go(@scores, go.ticks, result.scores)
+  }
+
+  claim every day: Day { stars_on(day, result.scores) >= stars_on(day, @scores) }
 
   // However often an evening is tried, it's counted once, and brings its coins once.
   claim if @is_another_go {
@@ -171,6 +190,7 @@ pub fn Summer.start_next_evening(edit self) {
   }
 
   claim if not is_first_go { @scores.size == (old @scores).size and @works == old @works }
+  claim every day: Day { stars_on(day, @scores) >= stars_on(day, old @scores) }
 
   // So it makes no difference whether a reload comes before this or after it.
   claim @progress() == (old self).progress()
