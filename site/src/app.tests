@@ -975,7 +975,7 @@ test "with the whole city showing, no panel covers a label, in any window from 1
   expect covered == Set()
 }
 
-test "the fullest summer opens, with 64 footpaths and a thousand evenings" {
+test "the fullest summer, of 64 footpaths and a thousand evenings, opens and has another go" {
   set_time_limit(12m)
   var summer = Summer.resume(after_evenings(1000))
   for work in copy summer.works.built { summer.toggle(work) }
@@ -996,6 +996,12 @@ test "the fullest summer opens, with 64 footpaths and a thousand evenings" {
     "0 of 15 stars",
     "0 coins",
   ]
+
+  tab.click("Try Friday again")
+  expect standing(tab)[1] == "Friday · evening 1000"
+  finish_evening(tab)
+  saved = saved_scores(tab)
+  expect saved.size == 1000 and saved[..999].all(ticks => ticks == 5936) and saved[999] != 5936
 }
 
 fn verdict(tab: BrowserTab) -> List<Text> { tab.texts(css(".verdict p")) }
@@ -1210,6 +1216,10 @@ test "on Tuesday, a guest's card says that they're staying with friends in Dyers
     wait(13s)
     expect tab.has_text(css(".biography h2"), "Ropewalk")
       and not tab.is_visible("Staying with friends tonight.")
+    expect_panels_fit(tab, 6)
+
+    tab.click("Try Tuesday again")
+    expect tab.is_visible("Staying with friends tonight.")
     expect_panels_fit(tab, 6)
   }
 }
