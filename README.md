@@ -56,12 +56,12 @@ The days run from Monday to Friday, and then repeat. Each differs from Monday on
 - While an evening waits, "Try Monday again" brings back the last finished evening, whatever its
   day was. It has its own number and rules, and waits at six, even if it's the summer's first. The
   works and the purse stay as they are. Until it's started, "Go on to Tuesday" returns to the
-  evening that was due. Neither button saves anything.
+  evening that was due. The button folds away with the panel, and pressing it saves nothing.
 - It's still the same evening, so it has one score, and brings no more coins. The earlier score
   stands until the new go's last person is home. Then the new one takes its place, better or worse.
 - **The exception is a go that would cost its day a star.** Then the earlier score goes on standing,
-  and "Everyone's home" says so. The ticket has the new score always take its place, but only
-  starting over may take a star away, and a day's stars are just those of its best evening.
+  and "Everyone's home" says so. That's because a day's stars are just those of its best evening,
+  and only starting over may take one away.
 - "Everyone's home" gives the go's own time and stars, and compares it with the day's best as it
   stood when the go began. It can bring the fifteenth star.
 - After the fireworks, the evening that was due waits again. There's no limit on goes.
@@ -72,8 +72,8 @@ The days run from Monday to Friday, and then repeat. Each differs from Monday on
 
 - The browser keeps what's built, the purse and every evening's day and score, from the moment that
   they change. A reload never makes or loses a coin, a work, a star or a finished evening's score.
-- After a reload, an unfinished evening starts again, with what was standing there from six o'clock.
-  The first evening is joined at 6:50 pm, and later ones wait at six.
+- After a reload, an evening that has no score starts again, with what was standing there from six
+  o'clock. The first evening is joined at 6:50 pm, and later ones wait at six.
 - An evening is finished as soon as its last person is home, so a reload during the fireworks opens
   the next, with that score and the new coins.
 - In a summer that was saved before there were days, every finished evening counts as a Monday. So
@@ -130,14 +130,18 @@ every day, for whatever is built or taken away, and whenever:
 - An evening is scored only when everyone is home, and its score is their average trip, counted from
   when each was due to leave work. The next then starts afresh, with the same people.
 - **An evening is played by its own day's rules from start to finish,** and is scored as that day,
-  which is the one after the last that was scored. On Tuesday every second person is bound for
-  Dyers' Quarter, on Friday everyone is due to leave after a third of their usual time, and
-  otherwise people keep their usual habits.
+  which is the one after the last that was scored, or that same day for another go. On Tuesday every
+  second person is bound for Dyers' Quarter, on Friday everyone is due to leave after a third of
+  their usual time, and otherwise people keep their usual habits.
+- **However often it's tried, an evening is counted once, and brings its coins once.** Going back to
+  it, or on from it, starts afresh at six and changes no work, coin or score. That's done only while
+  an evening waits. The earlier score stands until the new go's last person is home, and is then
+  replaced, except just when that would cost the day a star. No other score changes.
 - **Each day's stars are just those of its best finished evening.** An evening has a star for each
-  target that its time, to the nearest minute, meets or beats. No later evening and no building
-  takes one away, and a summer that has all 15 isn't won again.
-- **Each evening after the first waits at six,** also after a reload. Neither time passing, at any
-  speed, nor a click on the map starts it.
+  target that its time, to the nearest minute, meets or beats. No later evening, no further go and
+  no building takes one away, and a summer that has all 15 isn't won again.
+- **Each evening after the first waits at six,** also after a reload, and so does another go.
+  Neither time passing, at any speed, nor a click on the map starts it.
 - Every coin is either in the purse or in something that's built, and nothing is bought on credit.
   Building makes no coins, and each evening brings six until there are 64 in all.
 - A footpath is at most 400 units long, and nothing costs less than one coin or more than three.
@@ -161,6 +165,8 @@ The proofs take the map as it's given, and stop at the rules' edge. These are **
 - The order of the days, each day's targets and which is next, which address each guest takes, and
   that the fifteenth star is announced. Two cities' scores are checked on all five days.
 - That "Start the evening" starts it at normal speed, and that the plan folds and works by keyboard.
+- That the button for another go brings the evening that it names, with its own number, and what
+  "Everyone's home" then says.
 - Just what each thing costs, and that every footpath within the limit is for sale.
 - That the page saves when it should and only then, and opens what it saved, with one tab or two.
   That an impossible summer is refused, that an older one opens as Mondays, the two notices, and
