@@ -96,8 +96,10 @@ minute's changes.
 
 A tick is a second of the city's time, and the times below are the city's.
 
-These are **proved**, in site/src/rules, site/src/city/walking.stet and site/src/world.stet, on
-every day, for whatever is built or taken away, and whenever:
+These are **proved** for every day of the week, whatever the player builds or takes away, and
+whenever they do it. They're about the summer in one tab. No proof stops a save from replacing a
+better summer, and the page doesn't ask before it saves over another tab's, or one that it couldn't
+read.
 
 - **Nobody swims against the current.** Each stroke goes one column downstream, and crosses at most
   one lane, which makes three lanes to a block. On Thursday only a block's first stroke crosses.
@@ -111,33 +113,33 @@ every day, for whatever is built or taken away, and whenever:
 - **Swimmers choose the exit that gets them home soonest,** counting the swim, the climb and the
   walk. They choose as they wade in, when they're sent on, and when the player changes anything. No
   other exit, lanes, streets or footpaths would be quicker. They can't foresee queues, and one who's
-  sent on leaves those steps out.
-- **They get home at the tick that they reckoned on,** plus their wait in a queue, unless they're
+  sent on can't choose the same steps again.
+- **They get home exactly when they expected to,** plus their wait in a queue, unless they're
   sent on or the player changes something. Each stroke takes the time of the water that it starts
   in, or half of that on Thursday. The climb takes 70 seconds at steps and four minutes at the
   beach, and ends at that exit's own corner. From there they walk the quickest way to their door.
 - **Steps take one climber every half minute,** or one a minute on the river on Wednesday. No two
-  people start up one flight any closer together, and nobody waits for steps that are free. Steps
-  send a swimmer on just when the wait behind those who are really there would be over four minutes.
+  people start up one flight any closer together, and nobody waits for steps that are free. A
+  swimmer is sent on if their wait would be over four minutes, and never otherwise.
 - **Everyone takes the quickest walk to their own slipway,** by streets and footpaths. Walkers think
   again at each corner, on the way to the river as on the way home.
-- **People are told of everything that's built, and of nothing else.** A footpath is walked only
-  upstream. Building moves nobody, so whoever is already on a footpath, in a channel or in a queue
-  when it's taken away isn't turned out of it.
+- **People plan their way by what's standing now.** A footpath is walked only upstream. Building
+  moves nobody, so whoever is already on a footpath, in a channel or in a queue when it's taken away
+  isn't turned out of it.
 - **Everyone gets home,** without a panic, once the player stops changing things.
 - **The numbers walking, swimming and home add up to 3,000.** Those who have yet to leave the office
   count as walking, and those in a queue as swimming.
 - An evening is scored only when everyone is home, and its score is their average trip, counted from
   when each was due to leave work. The next then starts afresh, with the same people.
-- **An evening is played by its own day's rules from start to finish,** and is scored as that day,
-  which is the one after the last that was scored, or that same day for another go. On Tuesday every
-  second person is bound for Dyers' Quarter, on Friday everyone is due to leave after a third of
-  their usual time, and otherwise people keep their usual habits.
-- **However often it's tried, an evening is counted once, and brings its coins once.** Going back to
-  it, or on from it, starts afresh at six and changes no work, coin or score. That's done only while
-  an evening waits. The earlier score stands until the new go's last person is home, and is then
-  replaced, except just when that would cost the day a star. No other score changes.
-- **Each day's stars are just those of its best finished evening.** An evening has a star for each
+- **An evening is played by its own day's rules from start to finish,** and is scored as that day.
+  A new evening takes the next day, and another go keeps the same one. On Tuesday every second
+  person is bound for Dyers' Quarter. On Friday everyone is due to leave after a third of their
+  usual time. Otherwise people keep their usual habits.
+- **However often it's tried, an evening is counted once, and brings its coins once.** The player
+  can switch between another go and the evening that's due only while one waits. Switching starts
+  afresh at six, and changes no work, coin or score. When the go's last person is home, its score
+  replaces the earlier one, unless that would cost the day a star. No other score changes.
+- **Each day has the stars of its best finished evening.** An evening has a star for each
   target that its time, to the nearest minute, meets or beats. No later evening, no further go and
   no building takes one away, and a summer that has all 15 isn't won again.
 - **Each evening after the first waits at six,** also after a reload, and so does another go.
@@ -145,10 +147,11 @@ every day, for whatever is built or taken away, and whenever:
 - Every coin is either in the purse or in something that's built, and nothing is bought on credit.
   Building makes no coins, and each evening brings six until there are 64 in all.
 - A footpath is at most 400 units long, and nothing costs less than one coin or more than three.
-- **A summer that's written out and read back has the same works, purse, days and scores,** at six
-  o'clock on its first unfinished evening. An evening whose last person is home is counted once,
-  with its score and its coins, whether or not the next had started.
-- The page erases the saved summer only after a yes.
+- **A summer that's written out and read back has the same works, purse, days and scores,** and goes
+  on from its first unfinished evening. An evening whose last person is home is counted once, with
+  its score and its coins, whether or not the next had started.
+- The page deletes the saved summer only after a yes. That saying no to "Start over" leaves it
+  unchanged is only tested.
 
 Three rules are **checked at run time**, and panic if they're broken. The proofs rest on them.
 
@@ -158,7 +161,7 @@ Three rules are **checked at run time**, and panic if they're broken. The proofs
   that's quick enough to break that.
 - Steps have to be built at one of the map's sites, which are all that a click offers.
 
-The proofs take the map as it's given, and stop at the rules' edge. These are **only tested**:
+The proofs don't check the map, the drawing or the page's controls. These are **only tested**:
 
 - The map: which water is fast or slow, how long a street or a footpath takes to walk, and that each
   site's corner is beside its water.
@@ -177,6 +180,7 @@ The proofs take the map as it's given, and stop at the rules' edge. These are **
 - The figures and hints that the page shows, what someone's card says, the way that's dotted
   ahead of them, the dots for new steps, and that the panels fit the window. With the whole city
   showing, in a window of 1020 by 640 or more, no panel that's always up covers a district's label.
+  The fit is tested only with a mouse, and REVIEWS.md has where it fails on a touch screen.
 - People are drawn where the rules put them, and never jump. A swimmer, even in a queue, is never
   drawn going upstream, or through a shut gate, or out of the water between wading in and climbing
   out. Tests with a GPU find the lanes, swimmers, walkers, ribbons, steps, channels, footpaths,
@@ -190,6 +194,7 @@ the party and the two waters make no difference to a frame's time that could be 
 It's all in site/src. rules/ is the game, city/ is the map and its streets, scene/ draws, and page/
 has the panels. world.stet runs the rules against real time, and app.stet is the page. In rules/,
 moves.stet, turns.stet and homecoming.stet never run: they state what the game is proved to do.
+The other claims are beside the code, in rules/, city/walking.stet, world.stet and app.stet.
 
 rules/week.stet has the days, and rules/scores.stet the stars, which are worked out from the scores.
 rules/progress.stet has what's saved, and page/keeping.stet stores it. A saved summer names corners
