@@ -60,3 +60,53 @@ README.md gives each of these as a rule, so they aren't counted as bugs.
   new score takes its place. With the first five flights, another go at a Monday of 4,000 ticks
   scores 5,936, and 4,000 stays. If that Monday was 5,000, which has no star, 5,936 replaces it, and
   the day's best goes from 83 min to 99. Is that the rule that you want?
+
+## 2027-01-08, at f81d22f
+
+This looks where the review above didn't. The code hasn't changed since, so its three bugs stand. I
+played the built page in Chromium, on its software GPU, with a mouse, keys and emulated touch.
+
+- **The summer can be won.** A search found a three-star city for each day, within the 64 coins. As
+  a new player I built them by clicking, and won on evening 12. Monday to Friday scored 3,021,
+  2,704, 3,026, 2,728 and 3,319, just as in a native build. Rebuilding any one flight of those
+  cities changes no score.
+- I opened 28 made-up saves, with impossible works, bad numbers, unknown versions or 3,000 evenings.
+  Each opened, or was refused with the notice, and none panicked.
+- On all five days, I followed where 600 people are drawn while things were built and taken away at
+  random. Nobody jumped, swam upstream or swam on land.
+- I also tried a real crash of the GPU's process, leaving the page and coming back, windows from 1 by
+  1 to 7680 by 2160, keys while "Start over" asks, a drag that ends on a panel, and whether a double
+  tap on "Start over" can land on its yes. Memory stayed level over five evenings.
+
+I found one new bug. It's in the page, and not in the rules.
+
+### Bugs
+
+1. **One tap on the map can start an evening that's waiting.**
+   - Input: at 844 by 390 with touch, while Tuesday waits with 18 coins, tap Footpath. Tap the map at
+     (350, 140), wait a second, and tap it at (290, 200). That's on Minster Island's south side,
+     15 pixels clear of the plan. It happens in a test too, with `tab.add_touch_screen()`,
+     `tab.finger_down` and `tab.finger_up`.
+   - Right: the footpath is built, and Tuesday goes on waiting at 6:00 pm. README.md says that an
+     evening waits until you press "Start the evening", and calls it **proved** that no click on the
+     map starts it.
+   - Seen: the footpath is built, and the evening starts. The plan goes, and "Try Monday again" goes
+     with it. Only a reload before Tuesday ends brings back the chance of another go at Monday.
+   - It happens all along the strip of map above that button, about 20 pixels deep, even if the
+     footpath isn't built. A tap at (150, 200) folds the plan instead. It also started the evening at
+     360 by 640, 667 by 375, 852 by 393, 768 by 1024 and 820 by 1180, but not at 375 by 667, 390 by
+     844, 412 by 915 or 1024 by 768.
+   - The plan is seen to move between the two taps, by 16 to 34 pixels. With a mouse at 880 by 700,
+     it moves 34 pixels when you point at a bank.
+
+### For the owner to decide
+
+- **A tap on a phone builds without showing the dots or the price.** At 390 by 844, hold a finger on
+  a bank while Thursday waits. No dots come, the hint doesn't change, and lifting it builds. Those
+  dots are how the map shows that a slipway is too far across. Should a phone have a way to see them?
+- **The keyboard builds through a panel, where the mouse doesn't.** At 390 by 844, while Tuesday
+  waits, Tab to the map, and press Right 5 times, Down 21 times and Enter. Steps are bought at column
+  54, lane 13, hidden under the plan. The hint does say so first. Should Enter be refused there?
+- **Refusals pile up over the map.** With no coins, each tap on a bank adds another "That takes 2
+  coins" for five seconds. At 390 by 844, four of them cover a third of the screen's height. The
+  notice that the summer isn't being saved covers "Try Monday again" until it's dismissed.
