@@ -1483,3 +1483,73 @@ test "finishing a go saves that tab's summer, even with the same score, and the 
   reload(first)
   expect first.texts(css(".purse")) == ["13 coins"]
 }
+
+const changed_elsewhere =
+  "Your summer has changed in another tab, so this one isn't being saved. Reload to pick it up."
+
+test "a forgotten tab's evening runs out, and the summer that another tab has saved is untouched" {
+  set_time_limit(12m)
+  (forgotten, twelve_stars) = (open_paused(), almost_won().to_text())
+  other = open_saved(twelve_stars)
+  finish_evening(forgotten)
+  watch_fireworks(forgotten)
+  expect forgotten.stored(:local, "summer") == twelve_stars
+  expect standing(forgotten) == second_evening
+  expect forgotten.is_visible(changed_elsewhere) and notices(forgotten) == 1
+
+  for tab in [forgotten, other] {
+    reload(tab)
+    expect standing(tab)[1] == "Friday · evening 10" and standing(tab)[3] == "12 of 15 stars"
+    expect notices(tab) == 0
+  }
+}
+
+fn purse(tab: BrowserTab) -> Text { tab.texts(css(".purse")).join("") }
+
+// The first tab has built steps and saved, and the second has been told that it can't.
+fn open_rival_tabs() -> (BrowserTab, BrowserTab) {
+  (first, second) = (open_paused(), open_paused())
+  use_steps(first, 13, [20])
+  use_tool(second, "Channel", [mill_race])
+  expect purse(first) == "10 coins" and notices(first) == 0
+  expect purse(second) == "9 coins" and second.is_visible(changed_elsewhere)
+  (first, second)
+}
+
+test "a tab that's behind says so once, and saves again after a reload" {
+  set_time_limit(12m)
+  (first, second) = open_rival_tabs()
+  second.click("Dismiss")
+  wait(1s)
+  use_tool(second, "Channel", [mill_race])
+  use_steps(first, 13, [18])
+  expect purse(second) == "12 coins" and notices(second) == 0 and notices(first) == 0
+
+  reload(second)
+  expect purse(second) == "8 coins"
+  expect [18, 20].all(column => has_steps(second, site(column, 13).waterline()))
+  expect hint_at(second, "Channel", mill_race) == "Open Mill Race for 3 coins."
+  use_tool(second, "Channel", [mill_race])
+  reload(second)
+  expect purse(second) == "5 coins" and notices(second) == 0
+}
+
+test "a tab that's behind saves again once it has started over, and then the other is behind" {
+  set_time_limit(12m)
+  (first, second) = open_rival_tabs()
+  second.click("Start over")
+  second.click("Yes, start over")
+  pause(second)
+  wait(500ms)
+  use_tool(second, "Channel", [mill_race])
+  use_steps(first, 13, [18])
+  expect first.is_visible(changed_elsewhere)
+
+  for tab in [first, second] {
+    reload(tab)
+    expect purse(tab) == "9 coins"
+    expect hint_at(tab, "Channel", mill_race) == "Shut Mill Race, and get 3 coins back."
+    expect first_flights().all(place => has_steps(tab, place))
+    expect not [18, 20].any(column => has_steps(tab, site(column, 13).waterline()))
+  }
+}
