@@ -20,8 +20,8 @@ import ./page/toolbar { Toolbar }
 import ./scene/scene { Scene }
 
 // The saved summer is erased only after a yes, and nothing but a whole summer is saved.
-claim before keeping.forget() { dialog.confirm returned true }
-claim never uses Storage.set except [keeping.save, keeping.forget]
+claim before keeping.Keeper.forget() { dialog.confirm returned true }
+claim never uses Storage.set except [keeping.Keeper.save, keeping.Keeper.forget]
 
 // A hidden tab gets no frames, and the evening shouldn't leap ahead when it's shown again.
 const longest_frame_ms = 250.0

@@ -9,9 +9,10 @@ import ../rules/progress { Progress }
 import ../rules/works { TooDear }
 import ../world { Speed, World }
 import ./hints
-import ./keeping
+import ./keeping { Keeper }
 
-var found = keeping.load()
+var keeper = Keeper()
+var found = @keeper.summer()
 
 // This tab's progress when it opened or last saved, whatever other tabs have saved since. It has
 // tonight's score from the moment that everyone is home.
@@ -27,7 +28,7 @@ task report_unreadable {
 
 fn keep() {
   @kept = @game.summer.progress()
-  keeping.save(@kept)
+  @keeper.save(@kept)
 }
 
 fn keep_any_change() {
@@ -45,7 +46,7 @@ pub action start_over() {
     is_destructive: true,
   )
   if not is_sure { return }
-  keeping.forget()
+  @keeper.forget()
   @kept = Progress()
   @game = World.resume(@kept)
 }
