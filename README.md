@@ -82,24 +82,27 @@ The days run from Monday to Friday, and then repeat. Each differs from Monday on
 - If what's saved can't be read, or couldn't have come from play, the page says so and starts a new
   summer. If the browser won't save, the game goes on, and the page says so once. Both notices stay
   until they're dismissed.
-- Each tab plays on undisturbed. What's kept is the whole summer of the tab that last built, took
-  away, finished an evening or started over. Just opening a tab saves nothing.
+- Each tab plays on undisturbed. It saves its whole summer when it builds, takes away or finishes an
+  evening, but only if nothing is saved, or if what's saved is just what it opened or last saved
+  itself. Just opening a tab saves nothing.
+- Otherwise the tab plays on without saving, and says once that the summer has changed in another
+  tab. That stays until it's dismissed, and comes again only if the tab has saved or started over
+  since. A yes to "Start over" erases whatever is saved, and that tab then saves again.
 
 A saved summer is refused if its works aren't for sale or stand twice, if they and the purse don't
 add up to the coins that its evenings brought, if its days are out of order, or if a score is
 quicker than that day's fast water could carry everyone down to their doors. That's about 18
 minutes, but 14 on Tuesday and 9 on Thursday. Scores aren't replayed, so a made-up one above that is
 believed. It's kept in the browser's local storage, where a browser that's killed can lose the last
-minute's changes.
+minute's changes. That has no lock, so two tabs that save within a few milliseconds can miss each
+other.
 
 ## The rules
 
 A tick is a second of the city's time, and the times below are the city's.
 
 These are **proved** for every day of the week, whatever the player builds or takes away, and
-whenever they do it. They're about the summer in one tab. No proof stops a save from replacing a
-better summer, and the page doesn't ask before it saves over another tab's, or one that it couldn't
-read.
+whenever they do it.
 
 - **Nobody swims against the current.** Each stroke goes one column downstream, and crosses at most
   one lane, which makes three lanes to a block. On Thursday only a block's first stroke crosses.
@@ -150,6 +153,9 @@ read.
 - **A summer that's written out and read back has the same works, purse, days and scores,** and goes
   on from its first unfinished evening. An evening whose last person is home is counted once, with
   its score and its coins, whether or not the next had started.
+- **A tab doesn't save over another tab's summer.** It writes only when it has just found that
+  nothing is saved, or that what's saved is what it opened or last saved itself. What it opened may
+  be a save that it couldn't read, and that's replaced without asking.
 - The page deletes the saved summer only after a yes. That saying no to "Start over" leaves it
   unchanged is only tested.
 
@@ -172,7 +178,7 @@ The proofs don't check the map, the drawing or the page's controls. These are **
   "Everyone's home" then says.
 - Just what each thing costs, and that every footpath within the limit is for sale.
 - That the page saves when it should and only then, and opens what it saved, with one tab or two.
-  That an impossible summer is refused, that an older one opens as Mondays, the two notices, and
+  That an impossible summer is refused, that an older one opens as Mondays, the three notices, and
   what "Start over" gives.
 - That building doesn't panic, with things built and taken away at random in the rush hour.
 - That a click builds what it points at, and nothing through a panel or on a blank screen. That the

@@ -804,18 +804,18 @@ test "a reload during the fireworks opens the next evening, with its score and c
   }
 }
 
-test "tabs play on undisturbed, and the whole summer of the last to build is kept" {
+test "tabs play on undisturbed, and the whole summer of the first to build is kept" {
   set_time_limit(12m)
   (first, second) = (open_paused(), open_paused())
-  expect first.stored_keys(:local) == []
-  use_tool(first, "Steps", [site(20, 13).waterline()])
-  use_tool(second, "Channel", [mill_race])
-  wait(1s)
-  expect first.texts(css(".purse")) == ["10 coins"] and second.texts(css(".purse")) == ["9 coins"]
 
   // A click that builds nothing saves nothing.
   use_tool(first, "Footpath", [corners[21].at, corners[8].at])
-  expect first.is_visible("That's too far for one footpath.")
+  expect first.is_visible("That's too far for one footpath.") and first.stored_keys(:local) == []
+
+  use_tool(second, "Channel", [mill_race])
+  use_tool(first, "Steps", [site(20, 13).waterline()])
+  wait(1s)
+  expect first.texts(css(".purse")) == ["10 coins"] and second.texts(css(".purse")) == ["9 coins"]
   reload(first)
   expect first.texts(css(".purse")) == ["9 coins"]
     and not has_steps(first, site(20, 13).waterline())
@@ -824,17 +824,16 @@ test "tabs play on undisturbed, and the whole summer of the last to build is kep
 
 test "finishing an evening saves that tab's summer, and the end of its fireworks doesn't" {
   set_time_limit(12m)
-  (first, second) = (open_paused(), open_paused())
-  use_tool(second, "Channel", [mill_race])
-  finish_evening(first)
-  expect Progress.from_text(first.stored(:local, "summer") else "") == after_evenings(1)
+  tab = open_paused()
+  finish_evening(tab)
+  expect Progress.from_text(tab.stored(:local, "summer") else "") == after_evenings(1)
 
-  use_tool(second, "Steps", [site(20, 13).waterline()])
-  first.click("Pause")
+  // With nothing saved, any save would show.
+  tab.store(:local, "summer", none)
+  tab.click("Pause")
   wait(14s)
-  expect first.texts(css(".score p, .purse")) == second_evening[1..]
-  reload(first)
-  expect standing(first) == first_evening(7)
+  expect tab.texts(css(".score p, .purse")) == second_evening[1..]
+  expect tab.stored_keys(:local) == []
 }
 
 test "a saved summer that's damaged or impossible is reported, and a new one starts" {
@@ -1467,21 +1466,21 @@ test "another go can bring the fifteenth star, and a go after that doesn't win a
 
 test "finishing a go saves that tab's summer, even with the same score, and the buttons don't" {
   set_time_limit(12m)
-  (first, second) = (open_second_evening(), open_paused())
-  use_tool(second, "Channel", [mill_race])
-  by_second = second.stored(:local, "summer")
-  for button in ["Try Monday again", "Go on to Tuesday", "Try Monday again"] { first.click(button) }
-  wait(1s)
-  expect first.stored(:local, "summer") == by_second
+  tab = open_second_evening()
 
-  finish_evening(first)
-  expect first.stored(:local, "summer") == after_evenings(1).to_text()
+  // With nothing saved, any save would show.
+  tab.store(:local, "summer", none)
+  for button in ["Try Monday again", "Go on to Tuesday", "Try Monday again"] { tab.click(button) }
+  wait(1s)
+  expect tab.stored_keys(:local) == []
+
+  finish_evening(tab)
+  expect tab.stored(:local, "summer") == after_evenings(1).to_text()
 
   // It's saved once, and not all through the fireworks.
-  use_steps(second, 13, [20])
-  watch_fireworks(first)
-  reload(first)
-  expect first.texts(css(".purse")) == ["13 coins"]
+  tab.store(:local, "summer", none)
+  watch_fireworks(tab)
+  expect tab.stored_keys(:local) == []
 }
 
 const changed_elsewhere =
@@ -1551,5 +1550,23 @@ test "a tab that's behind saves again once it has started over, and then the oth
     expect hint_at(tab, "Channel", mill_race) == "Shut Mill Race, and get 3 coins back."
     expect first_flights().all(place => has_steps(tab, place))
     expect not [18, 20].any(column => has_steps(tab, site(column, 13).waterline()))
+  }
+}
+
+test "a tab saves whenever nothing is saved, and is told each time that it falls behind" {
+  set_time_limit(12m)
+  (tab, opened) = (open_second_evening(), after_evenings(1).to_text())
+  for (column, is_dismissed) in [(18, false), (20, true), (34, false)] {
+    tab.store(:local, "summer", none)
+    use_steps(tab, 13, [column])
+    expect tab.stored_keys(:local) == ["summer"]
+
+    // What it opened is no longer its own, once it has saved something else.
+    tab.store(:local, "summer", opened, is_heard: false)
+    use_steps(tab, 13, [column])
+    expect tab.stored(:local, "summer") == opened
+    expect tab.is_visible(changed_elsewhere) and notices(tab) == 1
+    if is_dismissed { tab.click("Dismiss") }
+    wait(1s)
   }
 }

@@ -4,8 +4,14 @@ import ../rules/progress { Progress }
 
 const key = "summer"
 
-// `known` is the text that this tab opened or last saved.
-pub type Keeper { known: Text?, has_warned: Bool = false }
+const refused_notice = "This browser won't save, so your summer isn't being saved."
+
+const behind_notice =
+  "Your summer has changed in another tab, so this one isn't being saved. Reload to pick it up."
+
+// `known` is the text that this tab opened or last saved. The tab `is_behind` from when it finds
+// that another has saved, until it next saves or starts over.
+pub type Keeper { known: Text?, is_behind: Bool = false, was_refused: Bool = false }
 
 pub fn Keeper.new() -> Keeper {
   claim last Storage.get(:local, key) returned saved and result.known == saved
@@ -29,7 +35,10 @@ pub fn Keeper.save(edit self, kept: Progress) {
       or Storage.set(:local, key, kept.to_text()) called)
   claim @known == if Storage.set returned true { some(kept.to_text()) } else { old @known }
 
-  @store(kept.to_text())
+  saved = Storage.get(:local, key)
+  if saved is none or saved == @known { return @store(kept.to_text()) }
+  if not @is_behind { warn(behind_notice) }
+  @is_behind = true
 }
 
 // With nothing saved, the summer is a new player's. This works even when the storage is full.
@@ -37,12 +46,16 @@ pub fn Keeper.forget(edit self) { @store(none) }
 
 fn Keeper.store(edit self, text: Str?) {
   if Storage.set(:local, key, text) {
-    @known = text
-  } else if not @has_warned {
-    @has_warned = true
-    warn("This browser won't save, so your summer isn't being saved.")
+    (@known, @is_behind) = (text, false)
+  } else if not @was_refused {
+    @was_refused = true
+    warn(refused_notice)
   }
 }
 
-// The player may be looking elsewhere, so this stays until it's dismissed.
-pub fn warn(words: Str) { toasts.show(words, kind: :warning, duration: 0s) }
+// The player may be looking elsewhere, so this stays until it's dismissed, and isn't said again
+// before then.
+pub fn warn(words: Str) {
+  if Window.find(".toast", "").any(((text, _)) => text.contains(words)) { return }
+  toasts.show(words, kind: :warning, duration: 0s)
+}

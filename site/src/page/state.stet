@@ -14,8 +14,8 @@ import ./keeping { Keeper }
 var keeper = Keeper()
 var found = @keeper.summer()
 
-// This tab's progress when it opened or last saved, whatever other tabs have saved since. It has
-// tonight's score from the moment that everyone is home.
+// This tab's progress, whether or not it could be saved. It has tonight's score from the moment
+// that everyone is home.
 pub var kept = @found else Progress()
 
 pub var game = World.resume(@kept)
@@ -58,7 +58,7 @@ pub fn advance(seconds: F64, window: Vec2) {
   was_over = @game.summer.evening.is_over()
   @game.advance(seconds)
 
-  // A go that leaves the score as it was is saved too, since another tab may have saved meanwhile.
+  // A go that leaves the score as it was is saved too, since another tab may have started over.
   if @game.summer.evening.is_over() and not was_over { keep() }
 }
 
