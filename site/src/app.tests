@@ -51,12 +51,14 @@ fn paint(tab: BrowserTab) {
   tab.set_gpu_drawing(false)
 }
 
-fn pixel_of(place: Vec2) -> (F64, F64) {
+fn pixel_in(size: (Int, Int), place: Vec2) -> (F64, F64) {
   var whole_city = Camera()
-  whole_city.resize(vec2(F32(width), F32(height)))
-  pixel = whole_city.to_window(place)
-  (F64(pixel.x), F64(pixel.y))
+  whole_city.resize(vec2(F32(size.0), F32(size.1)))
+  pixel = whole_city.to_window(place).to_f64()
+  (pixel.x, pixel.y)
 }
+
+fn pixel_of(place: Vec2) -> (F64, F64) { pixel_in((width, height), place) }
 
 fn color_of(tab: BrowserTab, place: Vec2) -> TestColor {
   (x, y) = pixel_of(place)
@@ -1569,4 +1571,79 @@ test "a tab saves whenever nothing is saved, and is told each time that it falls
     if is_dismissed { tab.click("Dismiss") }
     wait(1s)
   }
+}
+
+type Input = mouse | touch
+
+// This leaves the page's speed alone, and presses nothing.
+fn open_window(input: Input, size: (Int, Int), kept: Progress) -> BrowserTab {
+  tab = open_blank_tab()
+  tab.add_gpu()
+  if input == :touch { tab.add_touch_screen() }
+  tab.resize(size.0, size.1)
+  tab.set_gpu_drawing(false)
+  tab.set_frame_rate(4)
+  tab.store(:local, "summer", kept.to_text())
+  tab.visit("/")
+  wait(600ms)
+  tab
+}
+
+fn press_at(tab: BrowserTab, input: Input, at: (F64, F64)) {
+  if input == :mouse { return click_at(tab, at.0, at.1) }
+  tab.finger_down(css("html"), at.0, at.1)
+  tab.finger_up()
+}
+
+fn middle_of(tab: BrowserTab, target: Str) -> (F64, F64) {
+  box = tab.bounding_box(target)
+  (box.x + box.width / 2.0, box.y + box.height / 2.0)
+}
+
+fn press_on(tab: BrowserTab, input: Input, target: Str) {
+  if input == :mouse { tab.click(target) } else { tab.tap(target) }
+}
+
+// The second press goes to whatever is there by then.
+fn press_twice(tab: BrowserTab, input: Input, target: Str, gap: Duration) {
+  at = middle_of(tab, target)
+  press_on(tab, input, target)
+  wait(gap)
+  press_at(tab, input, at)
+}
+
+test "a double tap that starts the evening or folds the plan builds nothing, and a later tap does" {
+  set_time_limit(12m)
+  size = (390, 844)
+  tuesday = after_evenings(1)
+  tab = open_window(:touch, size, tuesday)
+  for target in ["Start the evening", css(".plan summary")] {
+    for gap in [100ms, 250ms] {
+      press_twice(tab, :touch, target, gap)
+      expect purse(tab) == "18 coins" and tab.stored(:local, "summer") == tuesday.to_text()
+      expect is_waiting(tab) == (target != "Start the evening") and not tab.is_visible(css(".week"))
+
+      wait(1s)
+      press_at(tab, :touch, pixel_in(size, site(52, 0).waterline()))
+      expect purse(tab) == "16 coins"
+      tab.store(:local, "summer", tuesday.to_text())
+      tab.reload()
+      wait(600ms)
+    }
+  }
+}
+
+test "a double click on either answer to starting over builds nothing" {
+  set_time_limit(12m)
+  (size, answer, coins, saved) = each(
+    ((390, 800), "No, keep playing", "18 coins", some(after_evenings(1).to_text())),
+    ((1366, 768), "Yes, start over", "12 coins", none),
+  )
+
+  tab = open_window(:mouse, size, after_evenings(1))
+  tab.click("Start over")
+  press_twice(tab, :mouse, answer, 100ms)
+  expect purse(tab) == coins and tab.stored(:local, "summer") == saved
+  expect standing(tab)[1]
+    == if saved is none { "Monday · evening 1" } else { "Tuesday · evening 2" }
 }
