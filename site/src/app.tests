@@ -1647,3 +1647,56 @@ test "a double click on either answer to starting over builds nothing" {
   expect standing(tab)[1]
     == if saved is none { "Monday · evening 1" } else { "Tuesday · evening 2" }
 }
+
+// Zoomed in with Footpath in hand, every press that reaches the map picks a first end.
+fn reaches_map(tab: BrowserTab, input: Input, at: (F64, F64)) -> Bool {
+  tab.press("3")
+  press_at(tab, input, at)
+  is_anchored(tab)
+}
+
+fn zoom_in(tab: BrowserTab) {
+  for _ in 0..4 { tab.press_in(css("canvas"), "+") }
+}
+
+// `close` closes or folds `cover`, whose top is then bare map.
+fn expect_half_a_second(tab: BrowserTab, input: Input, cover: Str, close: fn()) {
+  wait(1s)
+  box = tab.bounding_box(cover)
+  close()
+  zoom_in(tab)
+  inside = [(box.x + 8.0, box.y + 8.0), (box.x + box.width - 8.0, box.y + 8.0)]
+  for gap in [0ms, 480ms] {
+    wait(gap)
+    expect not inside.any(at => reaches_map(tab, input, at))
+    expect reaches_map(tab, input, (box.x + box.width / 2.0, box.y - 3.0))
+  }
+
+  wait(40ms)
+  expect inside.all(at => reaches_map(tab, input, at))
+}
+
+test "whatever a press closes or folds, the map ignores just that place, for just half a second" {
+  set_time_limit(12m)
+  input = each(Input.mouse, Input.touch)
+  tab = open_window(input, (width, height), after_evenings(1))
+  (plan, heading, question) = (css(".plan"), css(".plan summary"), css("dialog"))
+  expect_half_a_second(tab, input, plan, () => press_on(tab, input, heading))
+  expect_half_a_second(tab, input, plan, () => press_on(tab, input, "Start the evening"))
+
+  press_on(tab, input, "Start over")
+  expect_half_a_second(tab, input, question, () => press_on(tab, input, "No, keep playing"))
+  press_on(tab, input, "Start over")
+  expect_half_a_second(tab, input, question, () => tab.press("escape"))
+  press_on(tab, input, "Start over")
+  expect_half_a_second(tab, input, question, () => press_on(tab, input, "Yes, start over"))
+
+  tab.store(:local, "summer", "damaged")
+  reload(tab)
+  expect_half_a_second(tab, input, css(".toast"), () => press_on(tab, input, "Dismiss"))
+
+  reload(tab)
+  press_on(tab, input, "Follow")
+  press_at(tab, input, pixel_of(water_at(12, 6)))
+  expect_half_a_second(tab, input, css(".biography"), () => press_on(tab, input, "Steps"))
+}
