@@ -25,6 +25,10 @@ Click something again with its tool to take it away and get its coins back. Drag
 look around. P pauses, H hurries, and Escape lets go. Once the last swimmer is out, the rest of the
 evening hurries by itself.
 
+For half a second after a press closes or folds a panel, a question or a notice, a click or tap
+where it stood does nothing to the map, so a double tap can't build what it was hiding. That goes
+for a key's press too. Elsewhere, and afterwards, the map answers as ever.
+
 With a keyboard, Tab to the map. The arrow keys then move a crosshair, and Enter or Space clicks.
 Shift with an arrow moves the map, and + and - zoom.
 
@@ -183,6 +187,7 @@ The proofs don't check the map, the drawing or the page's controls. These are **
 - That building doesn't panic, with things built and taken away at random in the rush hour.
 - That a click builds what it points at, and nothing through a panel or on a blank screen. That the
   keyboard can do the same, and that the page runs the clock at the right speed.
+- The half second in which the map ignores the place of something that's been closed or folded.
 - The figures and hints that the page shows, what someone's card says, the way that's dotted
   ahead of them, the dots for new steps, and that the panels fit the window. With the whole city
   showing, in a window of 1020 by 640 or more, no panel that's always up covers a district's label.

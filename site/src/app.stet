@@ -14,6 +14,7 @@ import ./page/biography { Biography }
 import ./page/crosshair { Crosshair }
 import ./page/keeping
 import ./page/plan { Plan }
+import ./page/presses
 import ./page/scoreboard { DistrictLabel, Headcount, Score, Verdict }
 import ./page/state
 import ./page/toolbar { Toolbar }
@@ -94,6 +95,8 @@ view Page() {
 }
 
 view CityMap() {
+  var is_stray = false
+
   <canvas
     role="img"
     aria-label="A city seen from above, whose people float home down its river."
@@ -102,14 +105,19 @@ view CityMap() {
     on.keyup={if event.key == "Tab" { crosshair.show() }}
     on.blur={crosshair.hide()}
     on.mount={@screen = element}
-    on.pointerdown={if event.button == 0 { @pointers.press(event) }}
+    on.pointerdown={
+      @is_stray = presses.is_stray(event)
+      if event.button == 0 { @pointers.press(event) }
+    }
     on.pointermove={
       crosshair.hide()
       state.point(state.pixels(event.x, event.y))
       if @pointers.move(event) is some(motion) { state.move_camera(motion) }
     }
     on.pointerup={
-      if @pointers.lift(event) and @has_gpu == true { state.click(state.pixels(event.x, event.y)) }
+      if @pointers.lift(event) and not @is_stray and @has_gpu == true {
+        state.click(state.pixels(event.x, event.y))
+      }
     }
     on.pointerleave={state.stop_pointing()}
     on.pointercancel={@pointers.cancel(event)}

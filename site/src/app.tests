@@ -1175,6 +1175,7 @@ test "on a phone, folding the plan uncovers the water beneath it, and steps can 
   expect tab.texts(css(".purse")) == ["18 coins"]
 
   tab.click(css(".plan summary"))
+  wait(500ms)
   click_at(tab, pixel.x, pixel.y)
   expect tab.texts(css(".purse")) == ["16 coins"] and is_waiting(tab)
 }

@@ -1,0 +1,49 @@
+// The second half of a double tap was aimed at whatever the first half closed, and not at the map
+// behind it.
+import browser
+import page { Rect }
+
+const pause_ms = 500.0
+
+// A panel, a question or a notice, as it stood at the time of a press.
+type Cover { element: browser.Element, box: Rect, was_unfolded: Bool, pressed_at: F64 }
+
+var covers: List<Cover> = []
+
+// These listeners capture, so they see the page before a press has changed it.
+task watch_presses {
+  document.on_pointerup(_ => note_covers(), capture: true)
+  document.on_click(_ => note_covers(), capture: true)
+  document.on_keydown(_ => note_covers(), capture: true)
+  await until false
+}
+
+fn note_covers() {
+  now = window.performance.now()
+  @covers.retain(cover => now - cover.pressed_at < pause_ms)
+  for element in document.query_selector_all(".panel, dialog, .toast") {
+    box = element.get_bounding_client_rect()
+    @covers.push(Cover {
+      element,
+      box: Rect { x: box.x, y: box.y, width: box.width, height: box.height },
+      was_unfolded: is_unfolded(element),
+      pressed_at: now,
+    })
+  }
+}
+
+fn is_unfolded(element: browser.Element) -> Bool { element.matches(":has(details[open])") }
+
+fn Cover.has_gone(self) -> Bool {
+  not @element.is_connected or (@was_unfolded and not is_unfolded(@element))
+}
+
+// Whether this press is where something stood that a press has only just closed or folded.
+pub fn is_stray(press: PointerEvent) -> Bool {
+  @covers.any(cover => {
+    press.time_stamp - cover.pressed_at < pause_ms
+      and 0.0 <= press.client_x - cover.box.x <= cover.box.width
+      and 0.0 <= press.client_y - cover.box.y <= cover.box.height
+      and cover.has_gone()
+  })
+}
