@@ -1701,3 +1701,28 @@ test "whatever a press closes or folds, the map ignores just that place, for jus
   press_at(tab, input, pixel_of(water_at(12, 6)))
   expect_half_a_second(tab, input, css(".biography"), () => press_on(tab, input, "Steps"))
 }
+
+// All that the panels' buttons can change.
+fn settings(tab: BrowserTab) -> List<Text> {
+  tab.texts(css("time, .plan summary, .plan button, .targets, [aria-pressed=true], dialog"))
+}
+
+// The hint grows when the second end is tapped, which can push the plan up under the finger.
+test "a tap just above the plan leaves the evening waiting, and the plan unfolded" {
+  set_time_limit(12m)
+  tab = open_window(:touch, (width, height), after_evenings(1))
+  tab.tap("Footpath")
+  for size in [(844, 390), (360, 640), (667, 375), (852, 393), (768, 1024), (820, 1180)] {
+    tab.resize(size.0, size.1)
+    wait(300ms)
+    before = settings(tab)
+    for target in ["Start the evening", css(".plan summary")] {
+      expect reaches_map(tab, :touch, pixel_in(size, water_at(26, 0)))
+      wait(1s)
+      press_at(tab, :touch, (middle_of(tab, target).0, tab.bounding_box(css(".plan")).y - 15.0))
+      wait(6s)
+      expect not is_anchored(tab) and settings(tab) == before and clock(tab) == "6:00 pm"
+      expect plan_buttons(tab) == ["Start the evening", "Try Monday again"]
+    }
+  }
+}
