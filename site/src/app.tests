@@ -1726,3 +1726,42 @@ test "a tap just above the plan leaves the evening waiting, and the plan unfolde
     }
   }
 }
+
+// A press is held at `at` while the window changes its size, and so what's under it.
+fn press_through_resize(tab: BrowserTab, input: Input, at: (F64, F64), size: (Int, Int)) {
+  if input == :touch {
+    tab.finger_down(css("html"), at.0, at.1)
+  } else {
+    tab.point_at(css("html"), at.0, at.1)
+    tab.pointer_down()
+  }
+
+  tab.resize(size.0, size.1)
+  if input == :touch { tab.finger_up() } else { tab.pointer_up() }
+}
+
+test "a press acts on the map or on a panel, whichever it began on, and never on both" {
+  set_time_limit(12m)
+  input = each(Input.mouse, Input.touch)
+  small = (800, 500)
+  large = (1400, 1000)
+  tab = open_window(input, small, after_evenings(1))
+  zoom_in(tab)
+  tab.press("3")
+  before = settings(tab)
+
+  // In the large window, there's bare map where each of these is in the small one.
+  for box in tab.bounding_boxes(css("button, summary")) {
+    tab.resize(large.0, large.1)
+    wait(600ms)
+    press_through_resize(tab, input, (box.x + box.width / 2.0, box.y + box.height / 2.0), small)
+    expect is_anchored(tab) and settings(tab) == before
+    tab.press("3")
+  }
+
+  for panel in [".plan .week", ".purse", ".hint", ".score dl"] {
+    tab.resize(small.0, small.1)
+    press_through_resize(tab, input, middle_of(tab, css(panel)), large)
+    expect not is_anchored(tab)
+  }
+}
