@@ -25,9 +25,10 @@ Click something again with its tool to take it away and get its coins back. Drag
 look around. P pauses, H hurries, and Escape lets go. Once the last swimmer is out, the rest of the
 evening hurries by itself.
 
-For half a second after a press closes or folds a panel, a question or a notice, a click or tap
-where it stood does nothing to the map, so a double tap can't build what it was hiding. That goes
-for a key's press too. Elsewhere, and afterwards, the map answers as ever.
+One press acts on the map or on a panel, whichever it began on, and never on both. For half a second
+after a press closes or folds a panel, a question or a notice, a click or tap where it stood does
+nothing to the map, so a double tap can't build what it was hiding. That goes for a key's press too.
+Elsewhere, and afterwards, the map answers as ever.
 
 With a keyboard, Tab to the map. The arrow keys then move a crosshair, and Enter or Space clicks.
 Shift with an arrow moves the map, and + and - zoom.
@@ -150,7 +151,8 @@ whenever they do it.
   target that its time, to the nearest minute, meets or beats. No later evening, no further go and
   no building takes one away, and a summer that has all 15 isn't won again.
 - **Each evening after the first waits at six,** also after a reload, and so does another go.
-  Neither time passing, at any speed, nor a click on the map starts it.
+  Time passing doesn't start it, at any speed, and nor does building, taking away or following
+  someone. That a press on the map doesn't also work "Start the evening" is only tested.
 - Every coin is either in the purse or in something that's built, and nothing is bought on credit.
   Building makes no coins, and each evening brings six until there are 64 in all.
 - A footpath is at most 400 units long, and nothing costs less than one coin or more than three.
@@ -187,7 +189,9 @@ The proofs don't check the map, the drawing or the page's controls. These are **
 - That building doesn't panic, with things built and taken away at random in the rush hour.
 - That a click builds what it points at, and nothing through a panel or on a blank screen. That the
   keyboard can do the same, and that the page runs the clock at the right speed.
-- The half second in which the map ignores the place of something that's been closed or folded.
+- That a press that begins on the map works no button and folds no panel, and that one that begins
+  on a panel does nothing to the map. The half second in which the map ignores the place of
+  something that's been closed or folded.
 - The figures and hints that the page shows, what someone's card says, the way that's dotted
   ahead of them, the dots for new steps, and that the panels fit the window. With the whole city
   showing, in a window of 1020 by 640 or more, no panel that's always up covers a district's label.

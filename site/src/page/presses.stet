@@ -1,5 +1,4 @@
-// The second half of a double tap was aimed at whatever the first half closed, and not at the map
-// behind it.
+// Keeps presses on the map apart from presses on what covers it, though that may move or go.
 import browser
 import page { Rect }
 
@@ -9,13 +8,27 @@ const pause_ms = 500.0
 type Cover { element: browser.Element, box: Rect, was_unfolded: Bool, pressed_at: F64 }
 
 var covers: List<Cover> = []
+var began_on_map = false
 
 // These listeners capture, so they see the page before a press has changed it.
 task watch_presses {
+  document.on_pointerdown(event => @began_on_map = is_on_map(event), capture: true)
+  document.on_click(event => keep_from_panels(event), capture: true)
   document.on_pointerup(_ => note_covers(), capture: true)
   document.on_click(_ => note_covers(), capture: true)
   document.on_keydown(_ => note_covers(), capture: true)
   await until false
+}
+
+fn is_on_map(event: Event) -> Bool { event.target?.as<HTMLCanvasElement>() is not none }
+
+// A tap's click goes to whatever is under the finger once the map has answered, which may be a
+// button that has just moved there. A key's click has no `detail`.
+fn keep_from_panels(click: browser.PointerEvent) {
+  if not @began_on_map or click.detail == 0 { return }
+  @began_on_map = false
+  click.prevent_default()
+  click.stop_propagation()
 }
 
 fn note_covers() {
@@ -38,7 +51,7 @@ fn Cover.has_gone(self) -> Bool {
   not @element.is_connected or (@was_unfolded and not is_unfolded(@element))
 }
 
-// Whether this press is where something stood that a press has only just closed or folded.
+// The second half of a double tap is aimed at what the first half closed, and not at the map.
 pub fn is_stray(press: PointerEvent) -> Bool {
   @covers.any(cover => {
     press.time_stamp - cover.pressed_at < pause_ms
