@@ -1765,3 +1765,27 @@ test "a press acts on the map or on a panel, whichever it began on, and never on
     expect not is_anchored(tab)
   }
 }
+
+fn buttons_on(tab: BrowserTab) -> List<Text> {
+  speeds: List<Text> = ["Pause", "Hurry"]
+  speeds.filter(button => tab.attribute(button, "aria-pressed") == "true")
+}
+
+test "P and H act once, however long they're held" {
+  set_time_limit(12m)
+  tab = open_window(:mouse, (width, height), Progress())
+  for (key, button) in [("p", "Pause"), ("h", "Hurry")] {
+    for repeats in [1, 2, 5] {
+      tab.key_down(key)
+      for _ in 0..repeats {
+        expect buttons_on(tab) == [button]
+        tab.key_repeat(key)
+      }
+
+      tab.key_up(key)
+      expect buttons_on(tab) == [button]
+      tab.press(key)
+      expect buttons_on(tab) == []
+    }
+  }
+}
