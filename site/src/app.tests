@@ -1789,3 +1789,32 @@ test "P and H act once, however long they're held" {
     }
   }
 }
+
+test "a held key does no more than its first press did, unless it moves something" {
+  set_time_limit(12m)
+  tab = open_window(:mouse, (width, height), after_evenings(1))
+  map = css("canvas")
+  var keys = ["2", "3", "4", "1", "escape", "p", "h", "enter", "space"].map(key => (copy map, key))
+  for target in ["Pause", "Hurry", css(".switch"), css(".plan summary"), "Start over"] {
+    keys.push((copy target, "enter"))
+  }
+
+  var repeated = List<Text>()
+  for (target, key) in keys {
+    tab.focus(target)
+    tab.key_down(key)
+    first = (settings(tab), buttons_on(tab), purse(tab))
+    tab.key_repeat(key)
+    if (settings(tab), buttons_on(tab), purse(tab)) != first { repeated.push("{key} on {target}") }
+    tab.key_up(key)
+  }
+
+  expect repeated == []
+
+  tab.press("escape")
+  tab.press_in(map, "left")
+  before = crosshair_x(tab)
+  tab.key_down("left")
+  for _ in 0..4 { tab.key_repeat("left") }
+  expect crosshair_x(tab) == before - 50.0
+}
