@@ -22,8 +22,8 @@ The same people come back the next evening, and each of the first seven brings y
 | 4 | Follow | Click anyone to see who they are, and once they've waded in, the way that they mean to go. |
 
 Click something again with its tool to take it away and get its coins back. Drag, scroll or pinch to
-look around. P pauses, H hurries, and Escape lets go. Once the last swimmer is out, the rest of the
-evening hurries by itself.
+look around. P pauses, H hurries, and Escape lets go. Each acts once, however long it's held. Once
+the last swimmer is out, the rest of the evening hurries by itself.
 
 One press acts on the map or on a panel, whichever it began on, and never on both. For half a second
 after a press closes or folds a panel, a question or a notice, a click or tap where it stood does
@@ -188,7 +188,8 @@ The proofs don't check the map, the drawing or the page's controls. These are **
   what "Start over" gives.
 - That building doesn't panic, with things built and taken away at random in the rush hour.
 - That a click builds what it points at, and nothing through a panel or on a blank screen. That the
-  keyboard can do the same, and that the page runs the clock at the right speed.
+  keyboard can do the same, that a held key acts once unless it moves something, and that the page
+  runs the clock at the right speed.
 - That a press that begins on the map works no button and folds no panel, and that one that begins
   on a panel does nothing to the map. The half second in which the map ignores the place of
   something that's been closed or folded.

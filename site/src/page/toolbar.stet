@@ -20,8 +20,9 @@ const commands = [
 
 var listener = shortcuts.Listener()
 
+// A key that's held down would pause and play by turns.
 pub fn press(key: KeyEvent) {
-  if @listener.press(key, commands) is some(order) { obey(order) }
+  if @listener.press(key, commands) is some(order) and not key.repeat { obey(order) }
 }
 
 fn obey(order: Order) {
