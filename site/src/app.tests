@@ -947,20 +947,26 @@ test "in a window of 1020 by 640, the toolbar is clear of Rosemarket's label" {
 }
 
 // Labels and panels are at their widest late in a summer, once every district has a long time.
-test "with the whole city showing, no panel covers a label, in any window from 1020 by 640 up" {
+test "with the whole city showing, every label is whole and clear, from 1020 by 640 up" {
   set_time_limit(12m)
-  tab = open_unpainted()
-  tab.store(:local, "summer", with_scores(List.filled(12, 9400)).to_text())
-  reload(tab)
+  tab = open_window(
+    each(Input.mouse, Input.touch),
+    (width, height),
+    with_scores(List.filled(12, 9400)),
+  )
   use_tool(tab, "Steps", first_flights()[1..])
   finish_evening(tab)
-  var covered = Set<Text>()
-  for across in [1020, 1060, 1120, 1200, 1366, 1920, 2560] {
-    for down in [640, 680, 768, 1080, 1640] {
+  expect tab.count(css(".district b")) == 7
+  var covered = Set<Text>(), cut_off = Set<Text>()
+  for across in [1020, 1060, 1080, 1120, 1200, 1366, 1920, 2560] {
+    for down in [640, 680, 768, 1080, 1640, 1920] {
       tab.resize(across, down)
       wait(300ms)
       (names, labels) = (tab.texts(css(".district")), tab.bounding_boxes(css(".district")))
-      expect labels.size == 7 and labels.all(it => 0.0 <= it.y and it.y + it.height <= F64(down))
+      expect labels.size == 7
+      for k, label in labels {
+        if not is_inside(label, window_of((across, down))) { _ = cut_off.add(names[k]) }
+      }
 
       // Each tool has its own hint. Only the verdict isn't always up.
       for key in ["1", "2", "3", "4"] {
@@ -973,7 +979,7 @@ test "with the whole city showing, no panel covers a label, in any window from 1
     }
   }
 
-  expect covered == Set()
+  expect (covered, cut_off) == (Set(), Set())
 }
 
 test "the fullest summer, of 64 footpaths and a thousand evenings, opens and has another go" {
@@ -1817,4 +1823,60 @@ test "a held key does no more than its first press did, unless it moves somethin
   tab.key_down("left")
   for _ in 0..4 { tab.key_repeat("left") }
   expect crosshair_x(tab) == before - 50.0
+}
+
+fn is_inside(inner: BoundingBox, outer: BoundingBox) -> Bool {
+  outer.x <= inner.x
+    and inner.x + inner.width <= outer.x + outer.width
+    and outer.y <= inner.y
+    and inner.y + inner.height <= outer.y + outer.height
+}
+
+fn window_of(size: (Int, Int)) -> BoundingBox {
+  BoundingBox { x: 0.0, y: 0.0, width: F64(size.0), height: F64(size.1) }
+}
+
+fn are_all_apart(boxes: [BoundingBox]) -> Bool {
+  boxes.all(box => boxes.count(other => other.overlaps(box)) == 1)
+}
+
+// What doesn't fit, in each of these windows.
+fn misfits(tab: BrowserTab, sizes: [(Int, Int)]) -> List<Text> {
+  var faults = List<Text>()
+  for size in sizes {
+    tab.resize(size.0, size.1)
+    panels = tab.bounding_boxes(css(".panel, .zoom button"))
+    buttons = tab.bounding_boxes(css(".panel button"))
+    words = tab.bounding_boxes(css(".purse, .panel :is(h1, h2, time, p, li, dt, dd, summary)"))
+    for (is_right, fault) in [
+      (panels.all(it => is_inside(it, window_of(size))), "a panel is cut off"),
+      (are_all_apart(panels), "panels overlap"),
+      ((buttons + words).all(it => panels.any(panel => is_inside(it, panel))), "a panel spills"),
+      (not tab.overflows_horizontally(css(".panel, .panel button")), "words spill"),
+      (are_all_apart(buttons), "buttons overlap"),
+      (not words.any(it => buttons.any(button => button.overlaps(it))), "a button covers words"),
+    ] {
+      if not is_right { faults.push("{size.0} by {size.1}: {fault}") }
+    }
+  }
+
+  faults
+}
+
+const phones = [
+  (320, 568), (360, 640), (375, 667), (390, 844), (393, 852), (568, 320), (667, 375), (844, 390),
+]
+
+test "on a phone's touch screen, everything fits while each day waits" {
+  set_time_limit(12m)
+  tab = open_window(:touch, (width, height), after_evenings(each(5..10)))
+  expect is_waiting(tab) and tab.bounding_boxes(css(".purse, .toolbar button")).size == 7
+  expect misfits(tab, phones) == []
+}
+
+test "on a phone's touch screen, everything fits when the summer is won" {
+  set_time_limit(12m)
+  tab = open_window(:touch, (width, height), almost_won())
+  finish_evening(tab)
+  expect tab.is_visible(css(".won")) and misfits(tab, phones) == []
 }
