@@ -493,24 +493,16 @@ test "in windows of every shape, each panel is on the screen, whole and clear of
   expect_panels_fit(tab, if is_following { 5 } else { 4 })
 }
 
-fn expect_panels_fit(tab: BrowserTab, count: Int) {
-  for (across, down) in [
-    (320, 568), (390, 800), (568, 320), (650, 500), (844, 390), (900, 600), (1920, 1080),
-  ] {
-    tab.resize(across, down)
-    expect not tab.overflows_horizontally(css(".panel"))
-    panels = tab.bounding_boxes(css(".panel"))
-    expect panels.size == count
-    for k, one in panels {
-      expect 0.0 <= one.x and one.x + one.width <= F64(across)
-      expect 0.0 <= one.y and one.y + one.height <= F64(down)
-      expect panels[..k].all(other => are_apart(one, other) or are_apart(other, one))
-    }
-  }
-}
+// These are the smallest windows, and those on either side of each change of layout.
+const windows = [
+  (320, 568), (390, 800), (420, 568), (421, 568), (567, 568), (568, 320), (568, 480), (568, 481),
+  (640, 320), (640, 481), (641, 320), (641, 481), (650, 500), (641, 700), (641, 701), (768, 481),
+  (769, 320), (769, 481), (844, 390), (899, 481), (900, 320), (900, 481), (900, 600), (1920, 1080),
+]
 
-fn are_apart(first: BoundingBox, second: BoundingBox) -> Bool {
-  first.x + first.width <= second.x or first.y + first.height <= second.y
+fn expect_panels_fit(tab: BrowserTab, count: Int) {
+  expect tab.count(css(".panel")) == count
+  expect misfits(tab, windows) == []
 }
 
 // A click at a place in the window, which goes to whatever is on top there.
@@ -1879,4 +1871,29 @@ test "on a phone's touch screen, everything fits when the summer is won" {
   tab = open_window(:touch, (width, height), almost_won())
   finish_evening(tab)
   expect tab.is_visible(css(".won")) and misfits(tab, phones) == []
+}
+
+// With no steps, the times are at their longest. Someone's card is up beside each of the others.
+test "by mouse and by touch, the fullest page fits in the rush, at the end and while it waits" {
+  set_time_limit(12m)
+  input = each(Input.mouse, Input.touch)
+  tab = open_window(input, (width, height), with_scores(List.filled(6, 9400)))
+  use_tool(tab, "Steps", first_flights()[1..])
+  tab.click("Start the evening")
+  tab.click("Hurry")
+  wait(12s)
+  tab.click("Pause")
+  use_tool(tab, "Follow", [water_at(30, 6)])
+  expect_panels_fit(tab, 5)
+
+  finish_evening(tab)
+  expect_panels_fit(tab, 6)
+  watch_fireworks(tab)
+  expect_panels_fit(tab, 6)
+  tab.click("Try Tuesday again")
+  expect_panels_fit(tab, 6)
+
+  // This tool has the longest hint.
+  tab.click("Steps")
+  expect_panels_fit(tab, 5)
 }
