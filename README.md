@@ -194,9 +194,11 @@ The proofs don't check the map, the drawing or the page's controls. These are **
   on a panel does nothing to the map. The half second in which the map ignores the place of
   something that's been closed or folded.
 - The figures and hints that the page shows, what someone's card says, the way that's dotted
-  ahead of them, the dots for new steps, and that the panels fit the window. With the whole city
-  showing, in a window of 1020 by 640 or more, no panel that's always up covers a district's label.
-  The fit is tested only with a mouse, and REVIEWS.md has where it fails on a touch screen.
+  ahead of them, and the dots for new steps.
+- The fit, with touch and with a mouse, in Chromium's own fonts. From 320 by 568 and 568 by 320 up,
+  every panel is inside the window and clear of the others, and no button covers a panel's words.
+  Notices and the question float over the panels. With the whole city showing, in a window of 1020
+  by 640 or more, each district's label is whole, and clear of the panels that are always up.
 - People are drawn where the rules put them, and never jump. A swimmer, even in a queue, is never
   drawn going upstream, or through a shut gate, or out of the water between wading in and climbing
   out. Tests with a GPU find the lanes, swimmers, walkers, ribbons, steps, channels, footpaths,
@@ -210,7 +212,8 @@ the party and the two waters make no difference to a frame's time that could be 
 It's all in site/src. rules/ is the game, city/ is the map and its streets, scene/ draws, and page/
 has the panels. world.stet runs the rules against real time, and app.stet is the page. In rules/,
 moves.stet, turns.stet and homecoming.stet never run: they state what the game is proved to do.
-The other claims are beside the code, in rules/, city/walking.stet, world.stet and app.stet.
+The other claims are beside the code, in rules/, city/walking.stet, world.stet, page/keeping.stet
+and app.stet. page/presses.stet keeps presses on the map apart from presses on the panels.
 
 rules/week.stet has the days, and rules/scores.stet the stars, which are worked out from the scores.
 rules/progress.stet has what's saved, and page/keeping.stet stores it. A saved summer names corners

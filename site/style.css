@@ -33,9 +33,11 @@ canvas:focus-visible { outline: 2px solid var(--ink); outline-offset: -2px; }
 .home { --tone: var(--gold); }
 .sent-on { --tone: #ff9484; }
 
+/* A label is centered on its place, but slides in from the window's edge while that's in sight. */
 .district {
   position: fixed;
-  translate: -50% -50%;
+  left: var(--x);
+  translate: clamp(-100%, clamp(2px - var(--x), -50%, 100vw - 2px - var(--x) - 100%), 0%) -50%;
   margin: 0;
   padding: 0.05rem 0.55rem;
   border-radius: 1rem;
@@ -51,8 +53,8 @@ canvas:focus-visible { outline: 2px solid var(--ink); outline-offset: -2px; }
 .bottom { display: flex; flex-wrap: wrap-reverse; justify-content: space-between; align-items: flex-start; gap: 0.3rem; }
 .hint { margin: 0; padding: 0.3rem 0.8rem; font-size: 0.85rem; }
 .purse { display: flex; align-items: center; gap: 0.35rem; padding: 0 0.5rem; font-weight: 700; white-space: nowrap; color: var(--gold); }
-.toolbar { display: flex; align-items: center; gap: 0.1rem; padding: 0.3rem; }
-.toolbar button { color: var(--paper); }
+.toolbar { display: flex; align-items: center; gap: 0.1rem; padding: 0.3rem; font-size: 0.875rem; }
+.toolbar button { min-width: var(--control-height); color: var(--paper); }
 .toolbar button[aria-pressed="true"] { color: var(--ink); background: var(--paper); }
 
 .no-gpu { position: fixed; top: 40%; left: 50%; translate: -50%; }
@@ -69,15 +71,16 @@ canvas:focus-visible { outline: 2px solid var(--ink); outline-offset: -2px; }
 .score footer { display: flex; flex-wrap: wrap; justify-content: space-between; align-items: center; gap: 0.1rem 0.6rem; margin-top: 0.2rem; }
 .score .total { display: flex; align-items: center; gap: 0.25rem; white-space: nowrap; color: var(--paper); }
 .score button, .plan .switch { color: var(--paper); background: #ffffff20; }
-.verdict { position: fixed; left: 50%; bottom: 7.5rem; translate: -50%; width: max-content; max-width: 92%; padding: 1rem 1.6rem; text-align: center; }
+.verdict { align-self: center; margin-bottom: 3rem; padding: 1rem 1.6rem; text-align: center; }
 .verdict h2 { font-size: 1.6rem; color: var(--gold); }
 .verdict p { margin: 0.2rem 0 0; }
 .verdict .stars { margin-top: 0.2rem; font-size: 1.4rem; }
 .verdict .won { font-weight: 700; color: var(--gold); }
 
-.plan { position: relative; width: 18.5rem; max-width: 100%; padding-block: 0.45rem; font-size: 0.8rem; line-height: 1.3; }
+.plan { --button-height: 1.625rem; position: relative; width: 18.5rem; max-width: 100%; padding-block: 0.45rem; font-size: 0.8rem; line-height: 1.3; }
+.plan button { min-height: var(--button-height); font-size: 0.8125rem; }
 .plan details { margin: 0; padding: 0; border: 0; }
-.plan summary { width: calc(100% - 8.5rem); min-height: 1.75rem; margin: 0; padding: 0; }
+.plan summary { width: calc(100% - 8.5rem); min-height: calc(var(--button-height) + 0.2rem); margin: 0; padding: 0; }
 .plan summary::after { opacity: 1; color: var(--paper); border-color: var(--paper); }
 .plan summary b { font: italic 600 1rem/1.2 Georgia, serif; }
 .plan summary small { display: block; font-size: 0.75rem; font-weight: 400; color: var(--gold); }
@@ -98,39 +101,67 @@ canvas:focus-visible { outline: 2px solid var(--ink); outline-offset: -2px; }
 .biography p { margin: 0.1rem 0 0; font-size: 0.85rem; color: var(--tone); }
 .crosshair { position: fixed; width: 18px; height: 18px; translate: -50% -50%; border: 2px solid var(--paper); border-radius: 50%; box-shadow: 0 0 0 2px var(--ink), inset 0 0 0 1px var(--ink); pointer-events: none; }
 .crosshair p { position: absolute; top: 22px; left: 50%; translate: -50%; margin: 0; padding: 0.1rem 0.6rem; border-radius: 1rem; font-size: 0.8rem; white-space: nowrap; color: var(--paper); background: var(--ink); }
-.zoom { position: fixed; right: 0.1rem; bottom: 2.8rem; width: 10rem; height: 0; }
+.zoom { position: fixed; right: 0.1rem; bottom: 3rem; width: 10rem; height: 0; }
 
-/* Above the toolbar, the hint would cover the districts' labels. Beside it, two lines fit. */
-@media (min-width: 900px) {
+/* A finger gets taller buttons, and the toolbar has to stay below the districts' labels. */
+@media (pointer: coarse) {
+  .plan { --button-height: 2.25rem; }
+  .toolbar { padding: 0.1rem; }
+}
+
+/* Above the toolbar, the hint would cover the districts' labels, or crowd a sideways phone. */
+@media (min-width: 900px), (max-height: 480px) {
   .bottom { flex-wrap: nowrap; align-items: flex-end; }
   .toolbar { flex: none; }
   .hint { line-height: 1.2; }
+}
+
+/* Above the toolbar, the hint leaves room for the zoom buttons. */
+@media (640px < width < 900px) and (height > 480px) {
+  .hint { max-width: calc(100% - 7rem); }
+}
+
+/* In a low window, the verdict can't go below someone's card, so it goes beside it. */
+@media (min-width: 568px) and (height < 640px) {
+  .verdict { margin-bottom: 0; }
+  main:has(.biography) .verdict { align-self: start; max-width: calc(100% - 16.4rem); }
 }
 
 @media (max-width: 640px), (max-height: 480px) {
   .top .panel { padding: 0.35rem 0.6rem; }
   .top h1, .top h2, .panel dd { font-size: 0.85rem; }
   .headcount header, .panel dl { gap: 0.6rem; }
-  .headcount time, .panel dt, .score p, .hint { font-size: 0.7rem; }
+  .headcount time, .panel dt, .score p, .biography p, .hint { font-size: 0.7rem; }
   .headcount dt { white-space: normal; }
-  .verdict { bottom: 6.2rem; padding: 0.5rem 1rem; font-size: 0.85rem; }
+  .verdict { margin-bottom: 0; padding: 0.5rem 1rem; font-size: 0.85rem; }
   .verdict h2, .verdict .stars { font-size: 1.1rem; }
   .district, .zoom { display: none; }
 }
 
-/* On a phone that's held sideways, there's little room between the score and the hint. */
+/* On a phone that's held sideways, there's little room between the score and the toolbar. */
 @media (max-height: 480px) {
-  .plan { width: 22rem; padding-block: 0.3rem; font-size: 0.7rem; }
+  .plan { width: min(22rem, 100% - 14rem); padding: 0.3rem 0.65rem; font-size: 0.7rem; }
+  .plan summary { min-height: var(--button-height); }
   .plan summary small { display: inline; }
-  .plan .primary { top: 0.35rem; }
-  .plan .week { margin-right: 8rem; }
+  .plan .primary { top: 0.3rem; }
+  .plan .week { min-height: var(--button-height); margin-right: 8.3rem; }
   .week .stars { font-size: 0.55rem; }
-  .plan .switch { position: absolute; right: 0.65rem; bottom: 0.4rem; width: 8rem; padding-inline: 0; font-size: 0.7rem; }
-  .verdict { bottom: 5.5rem; font-size: 0.75rem; line-height: 1.2; }
+  .plan .switch { position: absolute; right: 0.65rem; bottom: 0.3rem; width: 8rem; padding-inline: 0; font-size: 0.7rem; }
+  .verdict { font-size: 0.75rem; line-height: 1.2; }
   .verdict h2 { display: inline; margin-right: 0.5rem; }
   main:has(.plan) .biography { width: 11.5rem; }
 }
 
-@media (max-width: 350px) {
-  .toolbar button { padding-inline: 0.5rem; }
+/* On an upright phone, someone's card has a row to itself, and the buttons share the toolbar. */
+@media (max-width: 420px) {
+  .top { display: grid; grid-template-columns: 1fr auto; justify-items: start; }
+  .side { display: contents; }
+  .top .panel { padding-inline: 0.45rem; }
+  .top dl { gap: 0.4rem; }
+  .score dt { white-space: normal; }
+  .verdict { font-size: 0.8rem; line-height: 1.25; }
+  .biography { grid-column: span 2; justify-self: end; }
+  .toolbar { width: 100%; }
+  .toolbar button { flex: 1; min-width: 0; padding: 0; }
+  .purse { flex-direction: column; gap: 0; padding: 0 0.3rem; font-size: 0.75rem; line-height: 1.2; }
 }

@@ -81,9 +81,9 @@ view Page() {
       </div>
       <div class="foot">
         if state.game.is_waiting { <Plan/> }
+        if state.game.party_seconds > 0 { <Verdict/> }
         <Toolbar/>
       </div>
-      if state.game.party_seconds > 0 { <Verdict/> }
       <Crosshair/>
     } else if @has_gpu == false {
       <p class="panel no-gpu">"This page needs a browser that has WebGPU."</p>

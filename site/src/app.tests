@@ -496,7 +496,7 @@ test "in windows of every shape, each panel is on the screen, whole and clear of
 // These are the smallest windows, and those on either side of each change of layout.
 const windows = [
   (320, 568), (390, 800), (420, 568), (421, 568), (567, 568), (568, 320), (568, 480), (568, 481),
-  (640, 320), (640, 481), (641, 320), (641, 481), (650, 500), (641, 700), (641, 701), (768, 481),
+  (640, 320), (640, 481), (641, 320), (641, 481), (650, 500), (641, 639), (641, 640), (768, 481),
   (769, 320), (769, 481), (844, 390), (899, 481), (900, 320), (900, 481), (900, 600), (1920, 1080),
 ]
 
@@ -913,7 +913,7 @@ test "starting over replaces another tab's saved summer, even when the storage i
 
 test "starting over works by keyboard, and fits on the smallest phones" {
   set_time_limit(12m)
-  tab = open_second_evening()
+  tab = open_window(each(Input.mouse, Input.touch), (width, height), after_evenings(1))
   tab.focus(css("canvas"))
   for key in ["tab", "enter"] { tab.press(key) }
   for (across, down) in [(320, 568), (568, 320)] {

@@ -55,7 +55,7 @@ pub view DistrictLabel(district: District) {
   live at = state.game.camera.to_window(district.label_place())
   live tally = state.game.summer.evening.tally(district: district)
 
-  <p class="district" style.left="{@at.x}px" style.top="{@at.y}px">
+  <p class="district" style.--x="{@at.x}px" style.top="{@at.y}px">
     {district.title}
     if @tally.home > 0 { " " <b>{average_of(@tally)}</b> }
   </p>
