@@ -161,7 +161,9 @@ whenever they do it.
   its score and its coins, whether or not the next had started.
 - **A tab doesn't save over another tab's summer.** It writes only when it has just found that
   nothing is saved, or that what's saved is what it opened or last saved itself. What it opened may
-  be a save that it couldn't read, and that's replaced without asking.
+  be a save that it couldn't read, and that's replaced without asking. That the page holds on to
+  that knowledge from one save to the next is only tested, and the proof doesn't cover another tab's
+  save in the instant between looking and writing.
 - The page deletes the saved summer only after a yes. That saying no to "Start over" leaves it
   unchanged is only tested.
 

@@ -42,7 +42,12 @@ pub fn Keeper.save(edit self, kept: Progress) {
 }
 
 // With nothing saved, the summer is a new player's. This works even when the storage is full.
-pub fn Keeper.forget(edit self) { @store(none) }
+pub fn Keeper.forget(edit self) {
+  claim before Storage.set(_, _, text) { text is none }
+  claim @known == if Storage.set returned true { none } else { old @known }
+
+  @store(none)
+}
 
 fn Keeper.store(edit self, text: Str?) {
   if Storage.set(:local, key, text) {
