@@ -1,16 +1,23 @@
-import shading { Vec2 }
-import test_tabs {
-  BoundingBox, BrowserTab, TestColor, becomes_true, css, open_blank_tab, open_tab, wait,
+import shading { Vec2, vec2 }
+import test_tabs { BrowserTab, TestColor, becomes_true, css, open_tab, wait }
+import ./app_tests/helpers {
+  Input, before_days, brightness, click_on, clock, color_of, expect_panels_fit, finish_evening,
+  first_evening, first_flights, has_steps, height, hint_at, is_inside, is_like, is_waiting,
+  is_water, mill_race, misfits, notices, open_city, open_paused, open_saved, open_second_evening,
+  open_unpainted, open_window, paint, paint_slowly, pause, people_near, pixel_in, pixel_of,
+  plan_buttons, point_to, purse, reload, saved_scores, second_evening, settings, standing,
+  use_steps, use_tool, verdict, watch_fireworks, water_at, week, width, window_of,
 }
 import ./camera { Camera }
 import ./city/districts { District }
 import ./city/streets { corners }
 import ./city/terrain
+import ./city/walking
 import ./rules/commuter { Status, status_of }
 import ./rules/crowd
-import ./rules/helpers { after_evenings, almost_won, site, with_scores }
+import ./rules/helpers as rules_helpers { after_evenings, almost_won, site, with_scores }
 import ./rules/progress { Progress }
-import ./rules/river { Channel, Column, Lane, Spot }
+import ./rules/river { Channel, Lane }
 import ./rules/summer { Summer }
 import ./scene/light { Light }
 import ./scene/party
@@ -21,64 +28,8 @@ import ./scene/sights
 import ./scene/townscape
 import ./scene/trails
 import ./world { World }
-import ./city/walking
 
 with test_tabs
-
-const width = 1020
-const height = 640
-
-// This is much quicker, for a test that doesn't look at the picture.
-fn open_unpainted() -> BrowserTab {
-  tab = open_blank_tab()
-  tab.add_gpu()
-  tab.resize(width, height)
-  tab.set_gpu_drawing(false)
-  tab.visit("/")
-  tab
-}
-
-fn open_city() -> BrowserTab {
-  tab = open_unpainted()
-  paint(tab)
-  tab
-}
-
-// The tests' GPU is slow, so it draws only when there's something to look at.
-fn paint(tab: BrowserTab) {
-  tab.set_gpu_drawing(true)
-  wait(40ms)
-  tab.set_gpu_drawing(false)
-}
-
-fn pixel_in(size: (Int, Int), place: Vec2) -> (F64, F64) {
-  var whole_city = Camera()
-  whole_city.resize(vec2(F32(size.0), F32(size.1)))
-  pixel = whole_city.to_window(place).to_f64()
-  (pixel.x, pixel.y)
-}
-
-fn pixel_of(place: Vec2) -> (F64, F64) { pixel_in((width, height), place) }
-
-fn color_of(tab: BrowserTab, place: Vec2) -> TestColor {
-  (x, y) = pixel_of(place)
-  tab.color_at(css("canvas"), x, y)
-}
-
-fn point_to(tab: BrowserTab, place: Vec2) {
-  (x, y) = pixel_of(place)
-  tab.point_at(css("canvas"), x, y)
-}
-
-fn click_on(tab: BrowserTab, place: Vec2) {
-  point_to(tab, place)
-  tab.pointer_down()
-  tab.pointer_up()
-}
-
-fn water_at(column: Column, lane: Lane) -> Vec2 { terrain.place_of(Spot { column, lane }) }
-
-fn is_water(color: TestColor) -> Bool { color.b > color.r + 50 and color.g > color.r + 40 }
 
 fn is_paving(color: TestColor) -> Bool { color.r > 215 and color.g > 200 and color.b > 170 }
 
@@ -126,11 +77,6 @@ test "houses have their district's color, offices are gray and trees are green" 
   expect tree.g > tree.r + 20 and tree.r < 135
 }
 
-fn is_like(seen: TestColor, hex: u32) -> Bool {
-  (r, g, b) = (Int(hex >> 16), Int((hex >> 8) & 255), Int(hex & 255))
-  (Int(seen.r) - r).abs() + (Int(seen.g) - g).abs() + (Int(seen.b) - b).abs() < 120
-}
-
 // In a crowd, some are hidden by others or by a bridge.
 test "swimmers and walkers show where they are, with bags of their district's color" {
   set_time_limit(12m)
@@ -146,12 +92,6 @@ test "swimmers and walkers show where they are, with bags of their district's co
 
     expect sightings.size > 50 and 2 * sightings.count(is_seen => is_seen) > sightings.size
   }
-}
-
-fn people_near(world: World, place: Vec2) -> Int {
-  List
-    .filled_by(3000, id => world.place_of(id))
-    .count(it => it is some(at) and (at - place).length() < 12)
 }
 
 test "latecomers trail ribbons all the way from the steps that they missed" {
@@ -274,8 +214,6 @@ fn hurry(tab: BrowserTab, time: Duration) {
   tab.set_frame_rate(60)
   wait(300ms)
 }
-
-fn brightness(color: TestColor) -> Int { Int(color.r) + Int(color.g) + Int(color.b) }
 
 test "at night the fields are dark, and the lamps, bonfires and houses are lit" {
   set_time_limit(12m)
@@ -493,18 +431,6 @@ test "in windows of every shape, each panel is on the screen, whole and clear of
   expect_panels_fit(tab, if is_following { 5 } else { 4 })
 }
 
-// These are the smallest windows, and those on either side of each change of layout.
-const windows = [
-  (320, 568), (390, 800), (420, 568), (421, 568), (567, 568), (568, 320), (568, 480), (568, 481),
-  (640, 320), (640, 481), (641, 320), (641, 481), (650, 500), (641, 639), (641, 640), (768, 481),
-  (769, 320), (769, 481), (844, 390), (899, 481), (900, 320), (900, 481), (900, 600), (1920, 1080),
-]
-
-fn expect_panels_fit(tab: BrowserTab, count: Int) {
-  expect tab.count(css(".panel")) == count
-  expect misfits(tab, windows) == []
-}
-
 // A click at a place in the window, which goes to whatever is on top there.
 fn click_at(tab: BrowserTab, x: F64, y: F64) {
   tab.point_at(css("html"), x, y)
@@ -691,47 +617,6 @@ test "Enter clicks once however long it's held, and not at all while the GPU is 
   expect tab.texts(css(".purse")) == ["10 coins"]
 }
 
-// The clock is stopped, and slow frames make the waits cheap.
-fn pause(tab: BrowserTab) {
-  tab.set_frame_rate(4)
-  wait(300ms)
-  tab.click("Pause")
-}
-
-fn open_paused() -> BrowserTab {
-  tab = open_unpainted()
-  pause(tab)
-  tab
-}
-
-fn reload(tab: BrowserTab) {
-  tab.reload()
-  pause(tab)
-}
-
-fn use_tool(tab: BrowserTab, tool: Str, places: [Vec2]) {
-  tab.click(tool)
-  for place in places { click_on(tab, place) }
-}
-
-fn hint_at(tab: BrowserTab, tool: Str, place: Vec2) -> Text {
-  tab.click(tool)
-  point_to(tab, place)
-  tab.texts(css(".hint")).join("")
-}
-
-fn standing(tab: BrowserTab) -> List<Text> { tab.texts(css("time, .score p, .purse")) }
-
-fn notices(tab: BrowserTab) -> Int { tab.count(css(".toast")) }
-
-fn first_flights() -> List<Vec2> { Summer().works.steps().map(it => it.waterline()) }
-
-fn has_steps(tab: BrowserTab, place: Vec2) -> Bool {
-  hint_at(tab, "Steps", place) == "Take these steps away, and get 2 coins back."
-}
-
-const mill_race = water_at(22, Channel.mill_race.lane())
-
 test "what's built outlasts a reload, even steps on a channel that's been shut" {
   set_time_limit(12m)
   tab = open_paused()
@@ -757,12 +642,6 @@ test "what's built outlasts a reload, even steps on a channel that's been shut" 
   expect tab.texts(css(".purse")) == ["8 coins"]
 }
 
-fn paint_slowly(tab: BrowserTab) {
-  tab.set_frame_rate(60)
-  wait(300ms)
-  paint(tab)
-}
-
 test "a city with no steps left still has none after a reload" {
   set_time_limit(12m)
   tab = open_paused()
@@ -771,22 +650,6 @@ test "a city with no steps left still has none after a reload" {
   expect tab.texts(css(".purse")) == ["22 coins"]
   expect not first_flights().any(place => has_steps(tab, place))
 }
-
-// This hurries a paused or waiting evening, and stops the clock again as the fireworks start.
-fn finish_evening(tab: BrowserTab) {
-  if is_waiting(tab) { tab.click("Start the evening") }
-  tab.click("Hurry")
-  expect becomes_true(90s, () => tab.is_visible("Everyone's home"))
-  tab.click("Pause")
-}
-
-const second_evening: List<Text> = [
-  "6:00 pm",
-  "Tuesday · evening 2",
-  "next target 70 min",
-  "0 of 15 stars",
-  "18 coins",
-]
 
 test "a reload during the fireworks opens the next evening, with its score and coins once" {
   set_time_limit(12m)
@@ -865,19 +728,6 @@ test "with the browser's storage full, the game goes on, and says once that it i
   reload(tab)
   expect tab.texts(css(".purse")) == ["5 coins"]
 }
-
-fn first_evening(coins: Int) -> List<Text> {
-  ["6:50 pm", "Monday · evening 1", "next target 80 min", "0 of 15 stars", "{coins} coins"]
-}
-
-fn open_saved(summer: Str) -> BrowserTab {
-  tab = open_unpainted()
-  tab.store(:local, "summer", summer)
-  reload(tab)
-  tab
-}
-
-fn open_second_evening() -> BrowserTab { open_saved(after_evenings(1).to_text()) }
 
 test "starting over asks first, and only a yes gives a new player's summer, which lasts" {
   set_time_limit(12m)
@@ -1003,8 +853,6 @@ test "the fullest summer, of 64 footpaths and a thousand evenings, opens and has
   expect saved.size == 1000 and saved[..999].all(ticks => ticks == 5936) and saved[999] != 5936
 }
 
-fn verdict(tab: BrowserTab) -> List<Text> { tab.texts(css(".verdict p")) }
-
 test "after a week of building nothing, evening 6 is a Monday with a best, a target and no stars" {
   set_time_limit(12m)
   tab = open_saved(with_scores([5936, 7056, 7049, 5509, 7187]).to_text())
@@ -1040,15 +888,6 @@ test "the evening that brings the fifteenth star wins the summer, and the next d
   expect standing(tab)[1..4] == ["Monday · evening 11", "best 45 min", "15 of 15 stars"]
   finish_evening(tab)
   expect verdict(tab).size == 3 and not tab.is_visible(css(".won"))
-}
-
-fn is_waiting(tab: BrowserTab) -> Bool { tab.is_visible("Start the evening") }
-
-fn clock(tab: BrowserTab) -> Text { tab.texts(css("time")).join("") }
-
-// How many stars the plan shows for each day.
-fn week(tab: BrowserTab) -> List<Int> {
-  List.filled_by(5, k => tab.count(css(".week li:nth-child({k + 1}) .earned")))
 }
 
 test "six more flights earn Monday two stars, and Tuesday then waits, even with Hurry on" {
@@ -1089,9 +928,6 @@ test "a worse Monday is compared with Monday's best, and takes no star away" {
     == ["The average trip took 99 min, 37 min more than Monday's best.", "That earns 0 stars."]
   expect standing(tab)[2..4] == ["best 62 min · next target 50 min", "2 of 15 stars"]
 }
-
-const before_days = `{"works":{"built":[{"steps":{"spot":{"column":24,"lane":0},"corner":24}}],`
-  + `"coins":32,"granted":34},"scores":[5936,3400]}`
 
 test "a summer from before there were days opens on a Tuesday, and starting over clears its stars" {
   set_time_limit(12m)
@@ -1264,13 +1100,6 @@ test "Dyers' Quarter has its blue tents up on Tuesday, and not on Wednesday" {
   }
 }
 
-fn plan_buttons(tab: BrowserTab) -> List<Text> { tab.texts(css(".plan button")) }
-
-fn saved_scores(tab: BrowserTab) -> List<Int> {
-  kept = Progress.from_text(tab.stored(:local, "summer") else "") else panic("it was refused")
-  kept.scores.map(score => score.ticks)
-}
-
 test "Tuesday is brought back, and going on or reloading returns to Wednesday with what was built" {
   set_time_limit(12m)
   tab = open_saved(with_scores([5936, 7056]).to_text())
@@ -1353,15 +1182,6 @@ test "on a phone, the button for another go is inside the plan, whole and clear 
 
     tab.click(css(".switch"))
   }
-}
-
-fn watch_fireworks(tab: BrowserTab) {
-  tab.click("Pause")
-  wait(13s)
-}
-
-fn use_steps(tab: BrowserTab, lane: Lane, columns: [Column]) {
-  use_tool(tab, "Steps", columns.map(column => site(column, lane).waterline()))
 }
 
 fn tuesday_with_two_stars(coins: Int) -> List<Text> {
@@ -1504,8 +1324,6 @@ test "a forgotten tab's evening runs out, and the summer that another tab has sa
   }
 }
 
-fn purse(tab: BrowserTab) -> Text { tab.texts(css(".purse")).join("") }
-
 // The first tab has built steps and saved, and the second has been told that it can't.
 fn open_rival_tabs() -> (BrowserTab, BrowserTab) {
   (first, second) = (open_paused(), open_paused())
@@ -1570,22 +1388,6 @@ test "a tab saves whenever nothing is saved, and is told each time that it falls
     if is_dismissed { tab.click("Dismiss") }
     wait(1s)
   }
-}
-
-type Input = mouse | touch
-
-// This leaves the page's speed alone, and presses nothing.
-fn open_window(input: Input, size: (Int, Int), kept: Progress) -> BrowserTab {
-  tab = open_blank_tab()
-  tab.add_gpu()
-  if input == :touch { tab.add_touch_screen() }
-  tab.resize(size.0, size.1)
-  tab.set_gpu_drawing(false)
-  tab.set_frame_rate(4)
-  tab.store(:local, "summer", kept.to_text())
-  tab.visit("/")
-  wait(600ms)
-  tab
 }
 
 fn press_at(tab: BrowserTab, input: Input, at: (F64, F64)) {
@@ -1700,11 +1502,6 @@ test "whatever a press closes or folds, the map ignores just that place, for jus
   expect_half_a_second(tab, input, css(".biography"), () => press_on(tab, input, "Steps"))
 }
 
-// All that the panels' buttons can change.
-fn settings(tab: BrowserTab) -> List<Text> {
-  tab.texts(css("time, .plan summary, .plan button, .targets, [aria-pressed=true], dialog"))
-}
-
 // The hint grows when the second end is tapped, which can push the plan up under the finger.
 test "a tap just above the plan leaves the evening waiting, and the plan unfolded" {
   set_time_limit(12m)
@@ -1815,44 +1612,6 @@ test "a held key does no more than its first press did, unless it moves somethin
   tab.key_down("left")
   for _ in 0..4 { tab.key_repeat("left") }
   expect crosshair_x(tab) == before - 50.0
-}
-
-fn is_inside(inner: BoundingBox, outer: BoundingBox) -> Bool {
-  outer.x <= inner.x
-    and inner.x + inner.width <= outer.x + outer.width
-    and outer.y <= inner.y
-    and inner.y + inner.height <= outer.y + outer.height
-}
-
-fn window_of(size: (Int, Int)) -> BoundingBox {
-  BoundingBox { x: 0.0, y: 0.0, width: F64(size.0), height: F64(size.1) }
-}
-
-fn are_all_apart(boxes: [BoundingBox]) -> Bool {
-  boxes.all(box => boxes.count(other => other.overlaps(box)) == 1)
-}
-
-// What doesn't fit, in each of these windows.
-fn misfits(tab: BrowserTab, sizes: [(Int, Int)]) -> List<Text> {
-  var faults = List<Text>()
-  for size in sizes {
-    tab.resize(size.0, size.1)
-    panels = tab.bounding_boxes(css(".panel, .zoom button"))
-    buttons = tab.bounding_boxes(css(".panel button"))
-    words = tab.bounding_boxes(css(".purse, .panel :is(h1, h2, time, p, li, dt, dd, summary)"))
-    for (is_right, fault) in [
-      (panels.all(it => is_inside(it, window_of(size))), "a panel is cut off"),
-      (are_all_apart(panels), "panels overlap"),
-      ((buttons + words).all(it => panels.any(panel => is_inside(it, panel))), "a panel spills"),
-      (not tab.overflows_horizontally(css(".panel, .panel button")), "words spill"),
-      (are_all_apart(buttons), "buttons overlap"),
-      (not words.any(it => buttons.any(button => button.overlaps(it))), "a button covers words"),
-    ] {
-      if not is_right { faults.push("{size.0} by {size.1}: {fault}") }
-    }
-  }
-
-  faults
 }
 
 const phones = [
