@@ -3,10 +3,10 @@ import test_tabs { BrowserTab, TestColor, becomes_true, css, open_tab, wait }
 import ./app_tests/helpers {
   Input, before_days, brightness, click_on, clock, color_of, expect_panels_fit, finish_evening,
   first_evening, first_flights, has_steps, height, hint_at, is_inside, is_like, is_waiting,
-  is_water, mill_race, misfits, notices, open_city, open_paused, open_saved, open_second_evening,
-  open_unpainted, open_window, paint, paint_slowly, pause, people_near, pixel_in, pixel_of,
-  plan_buttons, point_to, purse, reload, saved_scores, second_evening, settings, standing,
-  use_steps, use_tool, verdict, watch_fireworks, water_at, week, width, window_of,
+  is_water, load_and_pause, mill_race, misfits, notices, open_page, open_painted, open_paused,
+  open_untouched, paint, paint_slowly, pause, people_near, pixel_in, pixel_of, plan_buttons,
+  point_to, purse, reload_and_pause, saved_scores, second_evening, settings, standing, use_steps,
+  use_tool, verdict, watch_fireworks, water_at, week, width, window_of,
 }
 import ./camera { Camera }
 import ./city/districts { District }
@@ -41,7 +41,7 @@ test "without a GPU, the page says what it needs" {
 
 test "fast water is darker than slow water, and the river ends at a beach" {
   set_time_limit(12m)
-  tab = open_city()
+  tab = open_painted()
   (slow, fast) = (color_of(tab, water_at(2, 0)), color_of(tab, water_at(2, 6)))
   expect is_water(slow) and is_water(fast) and fast.g + 25 < slow.g
 
@@ -51,7 +51,7 @@ test "fast water is darker than slow water, and the river ends at a beach" {
 
 test "a bridge crosses the river, and is drawn again after the GPU is lost" {
   set_time_limit(12m)
-  tab = open_city()
+  tab = open_painted()
   expect is_paving(color_of(tab, water_at(9, 6)))
   tab.lose_gpu(missing_for: 1s)
   wait(3s)
@@ -61,7 +61,7 @@ test "a bridge crosses the river, and is drawn again after the GPU is lost" {
 
 test "houses have their district's color, offices are gray and trees are green" {
   set_time_limit(12m)
-  tab = open_city()
+  tab = open_painted()
   town = townscape.all()
   millside = terrain.to_map(vec2(700, -300))
   nearest = [Kind.house, Kind.office, Kind.tree].filter_map(kind => {
@@ -80,7 +80,7 @@ test "houses have their district's color, offices are gray and trees are green" 
 // In a crowd, some are hidden by others or by a bridge.
 test "swimmers and walkers show where they are, with bags of their district's color" {
   set_time_limit(12m)
-  (tab, same_world) = (open_city(), World())
+  (tab, same_world) = (open_painted(), World())
   for status in [Status.swimming, Status.walking] {
     var sightings = List<Bool>()
     for id, person in same_world.summer.evening.people {
@@ -96,7 +96,7 @@ test "swimmers and walkers show where they are, with bags of their district's co
 
 test "latecomers trail ribbons all the way from the steps that they missed" {
   set_time_limit(12m)
-  (tab, same_world) = (open_city(), World())
+  (tab, same_world) = (open_painted(), World())
   var far_behind = List<Vec2>()
   for id, person in same_world.summer.evening.people {
     if person.stage is not :afloat(_) { continue }
@@ -120,7 +120,7 @@ fn counts(tab: BrowserTab) -> List<Int> {
 
 test "the page counts everyone, and its clock can be paused and hurried" {
   set_time_limit(12m)
-  (tab, same_world) = (open_city(), World())
+  (tab, same_world) = (open_painted(), World())
   census = same_world.summer.evening.census()
   [walking, swimming, home] = counts(tab) else panic("there are three counts")
   expect tab.texts(css(".headcount dt")) == ["walking or at work", "swimming", "home"]
@@ -142,7 +142,7 @@ test "the page counts everyone, and its clock can be paused and hurried" {
 
 test "a click builds steps with a green lamp, and another takes them away" {
   set_time_limit(12m)
-  (tab, spare) = (open_city(), site(18, 13))
+  (tab, spare) = (open_painted(), site(18, 13))
   point_to(tab, spare.waterline())
   expect tab.texts(css(".hint")) == ["Build steps here for 2 coins."]
   click_on(tab, spare.waterline())
@@ -165,7 +165,7 @@ test "a click builds steps with a green lamp, and another takes them away" {
 
 test "with an empty purse, the page says why nothing was built" {
   set_time_limit(12m)
-  tab = open_city()
+  tab = open_painted()
   for column in 42..=52 {
     if column != 48 and column != 50 { click_on(tab, site(column, 13).waterline()) }
   }
@@ -176,7 +176,7 @@ test "with an empty purse, the page says why nothing was built" {
 
 test "a channel is dry until it's opened, and then fills with water" {
   set_time_limit(12m)
-  tab = open_city()
+  tab = open_painted()
   (race, leat) = (water_at(22, Channel.mill_race.lane()), water_at(22, Channel.dyers_leat.lane()))
   expect not is_water(color_of(tab, race))
   tab.click("Channel")
@@ -190,7 +190,7 @@ test "a channel is dry until it's opened, and then fills with water" {
 
 test "two clicks lay a footpath over the water, and one on its middle takes it away" {
   set_time_limit(12m)
-  tab = open_city()
+  tab = open_painted()
   (beach, quay) = (corners[streets.beach_corner].at, corners[site(52, 0).corner].at)
   midway = beach.mix(quay, 0.5)
   tab.press("3")
@@ -217,7 +217,7 @@ fn hurry(tab: BrowserTab, time: Duration) {
 
 test "at night the fields are dark, and the lamps, bonfires and houses are lit" {
   set_time_limit(12m)
-  tab = open_city()
+  tab = open_painted()
   field = terrain.to_map(vec2(1400, -610))
   expect brightness(color_of(tab, field)) > 300
   hurry(tab, 32s)
@@ -238,7 +238,7 @@ test "the evening ends with its figures and fireworks, and the next begins with 
   sent_on = same.evening.people.count(person => person.times_sent_on() > 0)
   score = average_minutes(same.evening.people)
 
-  tab = open_city()
+  tab = open_painted()
   tab.set_frame_rate(4)
   tab.click("Hurry")
   expect becomes_true(90s, () => tab.is_visible("Everyone's home"))
@@ -272,7 +272,7 @@ fn is_alone(world: World, id: Size) -> Bool {
 
 test "following someone zooms in on them, and tells how they're getting on" {
   set_time_limit(12m)
-  tab = open_city()
+  tab = open_painted()
   tab.click("Pause")
   same_world = World()
   people = same_world.summer.evening.people
@@ -301,7 +301,7 @@ test "following someone zooms in on them, and tells how they're getting on" {
 
 test "on a phone the river runs down the screen, and the toolbar fits" {
   set_time_limit(12m)
-  tab = open_city()
+  tab = open_painted()
   tab.resize(390, 800)
   paint(tab)
   var upright = Camera()
@@ -320,7 +320,7 @@ test "on a phone the river runs down the screen, and the toolbar fits" {
 
 test "pointing at a bank dots the water from which steps there could be reached" {
   set_time_limit(12m)
-  tab = open_city()
+  tab = open_painted()
   (in_time, too_late) = (water_at(53, 3), water_at(53, 4))
   expect is_water(color_of(tab, in_time))
   point_to(tab, site(56, 0).waterline())
@@ -330,7 +330,7 @@ test "pointing at a bank dots the water from which steps there could be reached"
 
 test "there are sails on the sea and parasols on the sand" {
   set_time_limit(12m)
-  (tab, same_world) = (open_city(), World())
+  (tab, same_world) = (open_painted(), World())
   solid = sights.all(Light(same_world.now(), same_world.dusk, 2, 1))
     .filter(shape => shape.color.a == 1 and 1750 < shape.outline.center.x < 2020)
     .map(shape => shape.outline)
@@ -343,7 +343,7 @@ test "there are sails on the sea and parasols on the sand" {
 
 test "people are seen to swim down an opened channel, and to walk along a new footpath" {
   set_time_limit(12m)
-  tab = open_city()
+  tab = open_painted()
   leat = Channel.dyers_leat.lane()
   (from, to) = (corners[site(30, 13).corner].at, corners[7 * 61 + 21].at)
   tab.press("2")
@@ -366,7 +366,7 @@ test "people are seen to swim down an opened channel, and to walk along a new fo
 // The footpath's planks are brown, and its arrows are white.
 test "people are seen to walk down to the river along a footpath" {
   set_time_limit(12m)
-  tab = open_unpainted()
+  tab = open_page()
   wait(40ms)
   for key in ["p", "3"] { tab.press(key) }
   (from, to) = (corners[497].at, corners[312].at)
@@ -387,37 +387,10 @@ fn bags_among(tab: BrowserTab, places: [Vec2]) -> Int {
   places.map(at => color_of(tab, at)).count(seen => colors.any(color => is_like(seen, color)))
 }
 
-// The middle of the river, just below the offices, always has someone in it.
-fn open_following() -> BrowserTab {
-  tab = open_unpainted()
-  wait(40ms)
-  tab.click("Pause")
-  tab.click("Follow")
-  click_on(tab, water_at(12, 6))
-  tab
-}
-
-test "on a phone, the card of someone who's being followed fits on the screen" {
-  set_time_limit(12m)
-  tab = open_following()
-  tab.resize(390, 800)
-  card = tab.bounding_box(css(".biography"))
-  expect card.x + card.width <= 390.0
-}
-
-test "on the smallest phone, with nobody followed, the score is clear of the headcount" {
-  set_time_limit(12m)
-  tab = open_paused()
-  tab.resize(320, 568)
-  expect not tab.bounding_box(css(".score")).overlaps(tab.bounding_box(css(".headcount")))
-}
-
 test "in windows of every shape, each panel is on the screen, whole and clear of the others" {
   set_time_limit(12m)
   (is_late, is_following) = (each(false, true), each(false, true))
-  tab = open_unpainted()
-  if is_late { tab.store(:local, "summer", after_evenings(11).to_text()) }
-  reload(tab)
+  tab = open_paused(summer: if is_late { after_evenings(11) } else { none })
 
   // A later evening has to fill the river first.
   if is_late {
@@ -427,6 +400,7 @@ test "in windows of every shape, each panel is on the screen, whole and clear of
     tab.click("Pause")
   }
 
+  // The middle of the river, just below the offices, always has someone in it.
   if is_following { use_tool(tab, "Follow", [water_at(12, 6)]) }
   expect_panels_fit(tab, if is_following { 5 } else { 4 })
 }
@@ -440,7 +414,7 @@ fn click_at(tab: BrowserTab, x: F64, y: F64) {
 
 test "a click on the blank screen that a lost GPU leaves takes nothing away" {
   set_time_limit(12m)
-  tab = open_unpainted()
+  tab = open_page()
   wait(40ms)
   tab.lose_gpu(missing_for: 1s)
   wait(500ms)
@@ -451,7 +425,7 @@ test "a click on the blank screen that a lost GPU leaves takes nothing away" {
 
 test "a click on the headcount doesn't buy a footpath to a corner that's hidden under it" {
   set_time_limit(12m)
-  tab = open_unpainted()
+  tab = open_page()
   wait(40ms)
   tab.click("Footpath")
   click_on(tab, corners[3 * 61 + 18].at)
@@ -465,7 +439,7 @@ fn is_anchored(tab: BrowserTab) -> Bool { tab.texts(css(".hint")) == ["Now click
 // Zoomed in, there's a corner for a footpath to start from under every part of the window.
 test "a click reaches the map only where the map can be seen" {
   set_time_limit(12m)
-  tab = open_unpainted()
+  tab = open_page()
   tab.set_frame_rate(4)
   wait(500ms)
   tab.click("Hurry")
@@ -510,7 +484,7 @@ fn aim_by_keys(tab: BrowserTab, edit aimed: (Int, Int), place: Vec2) {
 
 test "steps can be built with the keyboard alone" {
   set_time_limit(12m)
-  tab = open_unpainted()
+  tab = open_page()
   wait(40ms)
   var aimed = (0, 0)
   tab.press("tab")
@@ -522,7 +496,7 @@ test "steps can be built with the keyboard alone" {
 // All that the page says before and after each tool is used, at places that build, take away, are
 // refused and follow someone.
 fn use_each_tool(is_by_keys: Bool) -> List<Text> {
-  tab = open_unpainted()
+  tab = open_page()
   wait(40ms)
   for key in ["p", "tab"] { tab.press(key) }
   var aimed = (0, 0), said = List<Text>()
@@ -579,7 +553,7 @@ fn crosshair_x(tab: BrowserTab) -> F64 {
 
 test "the crosshair comes with Tab, stays in the window, and gives way to the pointer" {
   set_time_limit(12m)
-  tab = open_unpainted()
+  tab = open_page()
   wait(40ms)
   expect not tab.is_visible(css(".crosshair"))
   tab.press("tab")
@@ -600,7 +574,7 @@ test "the crosshair comes with Tab, stays in the window, and gives way to the po
 
 test "Enter clicks once however long it's held, and not at all while the GPU is lost" {
   set_time_limit(12m)
-  tab = open_unpainted()
+  tab = open_page()
   wait(40ms)
   var aimed = (0, 0)
   tab.press("tab")
@@ -629,7 +603,7 @@ test "what's built outlasts a reload, even steps on a channel that's been shut" 
   use_tool(tab, "Footpath", [from, to])
   expect tab.texts(css(".purse")) == ["6 coins"]
 
-  reload(tab)
+  reload_and_pause(tab)
   expect standing(tab) == first_evening(6) and notices(tab) == 0
   expect (first_flights() + [bank, towpath]).all(place => has_steps(tab, place))
   expect hint_at(tab, "Footpath", from.mix(to, 0.5))
@@ -646,7 +620,7 @@ test "a city with no steps left still has none after a reload" {
   set_time_limit(12m)
   tab = open_paused()
   use_tool(tab, "Steps", first_flights())
-  reload(tab)
+  reload_and_pause(tab)
   expect tab.texts(css(".purse")) == ["22 coins"]
   expect not first_flights().any(place => has_steps(tab, place))
 }
@@ -656,7 +630,7 @@ test "a reload during the fireworks opens the next evening, with its score and c
   tab = open_paused()
   finish_evening(tab)
   for _ in 0..3 {
-    reload(tab)
+    reload_and_pause(tab)
     expect standing(tab) == second_evening
   }
 }
@@ -673,7 +647,7 @@ test "tabs play on undisturbed, and the whole summer of the first to build is ke
   use_tool(first, "Steps", [site(20, 13).waterline()])
   wait(1s)
   expect first.texts(css(".purse")) == ["10 coins"] and second.texts(css(".purse")) == ["9 coins"]
-  reload(first)
+  reload_and_pause(first)
   expect first.texts(css(".purse")) == ["9 coins"]
     and not has_steps(first, site(20, 13).waterline())
   expect hint_at(first, "Channel", mill_race) == "Shut Mill Race, and get 3 coins back."
@@ -698,15 +672,14 @@ test "a saved summer that's damaged or impossible is reported, and a new one sta
   tab = open_paused()
   too_rich = after_evenings(1).to_text().replace(`"coins":18`, `"coins":19`)
   for text in [`{"oops`, too_rich] {
-    tab.store(:local, "summer", text)
-    reload(tab)
+    load_and_pause(tab, text)
     expect tab.is_visible("The saved summer couldn't be read, so this is a new one.")
     expect standing(tab) == first_evening(12)
     expect tab.stored(:local, "summer") == text
   }
 
   use_tool(tab, "Steps", [site(20, 13).waterline()])
-  reload(tab)
+  reload_and_pause(tab)
   expect tab.texts(css(".purse")) == ["10 coins"] and notices(tab) == 0
 }
 
@@ -725,13 +698,13 @@ test "with the browser's storage full, the game goes on, and says once that it i
   // Once there's room, the next change saves it all.
   tab.set_storage_full(false)
   use_tool(tab, "Channel", [mill_race])
-  reload(tab)
+  reload_and_pause(tab)
   expect tab.texts(css(".purse")) == ["5 coins"]
 }
 
 test "starting over asks first, and only a yes gives a new player's summer, which lasts" {
   set_time_limit(12m)
-  tab = open_second_evening()
+  tab = open_paused(summer: after_evenings(1))
   saved = tab.stored(:local, "summer")
   tab.click("Start over")
   tab.click("No, keep playing")
@@ -745,7 +718,7 @@ test "starting over asks first, and only a yes gives a new player's summer, whic
   for _ in 0..2 {
     expect standing(tab) == first_evening(12) and notices(tab) == 0
     expect first_flights().all(place => has_steps(tab, place))
-    reload(tab)
+    reload_and_pause(tab)
   }
 }
 
@@ -757,13 +730,13 @@ test "starting over replaces another tab's saved summer, even when the storage i
   tab.set_storage_full(true)
   tab.click("Start over")
   tab.click("Yes, start over")
-  reload(tab)
+  reload_and_pause(tab)
   expect standing(tab) == first_evening(12)
 }
 
 test "starting over works by keyboard, and fits on the smallest phones" {
   set_time_limit(12m)
-  tab = open_window(each(Input.mouse, Input.touch), (width, height), after_evenings(1))
+  tab = open_untouched(after_evenings(1), input: each(Input.mouse, Input.touch))
   tab.focus(css("canvas"))
   for key in ["tab", "enter"] { tab.press(key) }
   for (across, down) in [(320, 568), (568, 320)] {
@@ -791,11 +764,7 @@ test "in a window of 1020 by 640, the toolbar is clear of Rosemarket's label" {
 // Labels and panels are at their widest late in a summer, once every district has a long time.
 test "with the whole city showing, every label is whole and clear, from 1020 by 640 up" {
   set_time_limit(12m)
-  tab = open_window(
-    each(Input.mouse, Input.touch),
-    (width, height),
-    with_scores(List.filled(12, 9400)),
-  )
+  tab = open_untouched(with_scores(List.filled(12, 9400)), input: each(Input.mouse, Input.touch))
   use_tool(tab, "Steps", first_flights()[1..])
   finish_evening(tab)
   expect tab.count(css(".district b")) == 7
@@ -835,9 +804,7 @@ test "the fullest summer, of 64 footpaths and a thousand evenings, opens and has
   }
 
   expect summer.works.built.size == 64
-  tab = open_unpainted()
-  tab.store(:local, "summer", summer.progress().to_text())
-  reload(tab)
+  tab = open_paused(summer: summer.progress())
   expect standing(tab) == [
     "6:00 pm",
     "Monday · evening 1001",
@@ -855,7 +822,7 @@ test "the fullest summer, of 64 footpaths and a thousand evenings, opens and has
 
 test "after a week of building nothing, evening 6 is a Monday with a best, a target and no stars" {
   set_time_limit(12m)
-  tab = open_saved(with_scores([5936, 7056, 7049, 5509, 7187]).to_text())
+  tab = open_paused(summer: with_scores([5936, 7056, 7049, 5509, 7187]))
   expect standing(tab) == [
     "6:00 pm",
     "Monday · evening 6",
@@ -867,7 +834,7 @@ test "after a week of building nothing, evening 6 is a Monday with a best, a tar
 
 test "the evening that brings the fifteenth star wins the summer, and the next doesn't" {
   set_time_limit(12m)
-  tab = open_saved(almost_won().to_text())
+  tab = open_paused(summer: almost_won())
   expect standing(tab)[1..4]
     == ["Friday · evening 10", "best 120 min · next target 75 min", "12 of 15 stars"]
   finish_evening(tab)
@@ -895,12 +862,12 @@ test "six more flights earn Monday two stars, and Tuesday then waits, even with 
   tab = open_paused()
   flights = [site(18, 0), site(33, 0), site(49, 0), site(20, 13), site(38, 13), site(44, 13)]
   use_tool(tab, "Steps", flights.map(it => it.waterline()))
-  reload(tab)
+  reload_and_pause(tab)
   expect not is_waiting(tab)
   finish_evening(tab)
   expect verdict(tab)[..2] == ["The average trip took 62 min.", "That earns 2 stars."]
 
-  reload(tab)
+  reload_and_pause(tab)
   tuesday: List<Text> = [
     "6:00 pm",
     "Tuesday · evening 2",
@@ -916,13 +883,13 @@ test "six more flights earn Monday two stars, and Tuesday then waits, even with 
   tab.click("Start the evening")
   wait(5100ms)
   expect clock(tab) == "6:05 pm" and not is_waiting(tab)
-  reload(tab)
+  reload_and_pause(tab)
   expect standing(tab) == tuesday and is_waiting(tab)
 }
 
 test "a worse Monday is compared with Monday's best, and takes no star away" {
   set_time_limit(12m)
-  tab = open_saved(with_scores([3725, 5324, 7049, 5509, 7187]).to_text())
+  tab = open_paused(summer: with_scores([3725, 5324, 7049, 5509, 7187]))
   finish_evening(tab)
   expect verdict(tab)[..2]
     == ["The average trip took 99 min, 37 min more than Monday's best.", "That earns 0 stars."]
@@ -931,14 +898,15 @@ test "a worse Monday is compared with Monday's best, and takes no star away" {
 
 test "a summer from before there were days opens on a Tuesday, and starting over clears its stars" {
   set_time_limit(12m)
-  tab = open_saved(before_days)
+  tab = open_page()
+  load_and_pause(tab, before_days)
   expect standing(tab)
     == ["6:00 pm", "Tuesday · evening 3", "next target 70 min", "2 of 15 stars", "32 coins"]
   expect notices(tab) == 0 and is_waiting(tab) and week(tab) == [2, 0, 0, 0, 0]
   expect first_flights().filter(it => has_steps(tab, it)) == [site(24, 0).waterline()]
 
   finish_evening(tab)
-  reload(tab)
+  reload_and_pause(tab)
   expect standing(tab)
     == ["6:00 pm", "Wednesday · evening 4", "next target 85 min", "2 of 15 stars", "38 coins"]
 
@@ -960,8 +928,7 @@ test "each day's plan says what's different, gives its targets and every day's s
     ("Thursday", "one lane to a block", [65, 55, 45]),
     ("Friday", "offices empty three times as fast", [75, 65, 55]),
   ] {
-    tab.store(:local, "summer", kept.to_text())
-    reload(tab)
+    load_and_pause(tab, kept.to_text())
     expect tab.texts(css(".plan b")) == [title] and tab.has_text(css(".plan p"), words)
     expect tab.texts(css(".targets li")) == targets.map(minutes => "{minutes} min")
     expect week(tab) == [2, 0, 3, 1, 2]
@@ -972,7 +939,7 @@ test "each day's plan says what's different, gives its targets and every day's s
 
 test "by keyboard, the plan is folded, steps are built and the evening is started" {
   set_time_limit(12m)
-  tab = open_second_evening()
+  tab = open_paused(summer: after_evenings(1))
   var aimed = (0, 0)
   tab.focus(css("canvas"))
   aim_by_keys(tab, edit aimed, site(34, 13).waterline())
@@ -999,7 +966,7 @@ test "by keyboard, the plan is folded, steps are built and the evening is starte
 
 test "on a phone, folding the plan uncovers the water beneath it, and steps can be built there" {
   set_time_limit(12m)
-  tab = open_second_evening()
+  tab = open_paused(summer: after_evenings(1))
   tab.resize(390, 800)
   wait(300ms)
   var upright = Camera()
@@ -1016,7 +983,7 @@ test "on a phone, folding the plan uncovers the water beneath it, and steps can 
 
 // This follows someone from Ropewalk who's clear of the crowd, half an hour into a Tuesday.
 fn follow_on_tuesday(is_guest: Bool) -> BrowserTab {
-  tab = open_second_evening()
+  tab = open_paused(summer: after_evenings(1))
   tab.click("Start the evening")
   tab.click("Hurry")
   wait(7500ms)
@@ -1062,8 +1029,7 @@ test "on Tuesday, a guest's card says that they're staying with friends in Dyers
 
 // The map as it is while the evening after this many waits.
 fn show_evening(tab: BrowserTab, finished: Int) {
-  tab.store(:local, "summer", after_evenings(finished).to_text())
-  reload(tab)
+  load_and_pause(tab, after_evenings(finished).to_text())
   paint_slowly(tab)
 }
 
@@ -1102,7 +1068,7 @@ test "Dyers' Quarter has its blue tents up on Tuesday, and not on Wednesday" {
 
 test "Tuesday is brought back, and going on or reloading returns to Wednesday with what was built" {
   set_time_limit(12m)
-  tab = open_saved(with_scores([5936, 7056]).to_text())
+  tab = open_paused(summer: with_scores([5936, 7056]))
   expect tab.texts(css(".purse")) == ["24 coins"]
   tab.click("Try Tuesday again")
   expect standing(tab)[..3]
@@ -1120,7 +1086,7 @@ test "Tuesday is brought back, and going on or reloading returns to Wednesday wi
     tab.click("Hurry")
     wait(15100ms)
     expect clock(tab) == "7:00 pm" and plan_buttons(tab) == []
-    reload(tab)
+    reload_and_pause(tab)
   }
 
   expect standing(tab)
@@ -1132,7 +1098,8 @@ test "Tuesday is brought back, and going on or reloading returns to Wednesday wi
 
 test "an older summer's last Monday can be tried again, and starting over leaves that go behind" {
   set_time_limit(12m)
-  tab = open_saved(before_days)
+  tab = open_page()
+  load_and_pause(tab, before_days)
   tab.click("Try Monday again")
   expect standing(tab) == [
     "6:00 pm",
@@ -1148,13 +1115,13 @@ test "an older summer's last Monday can be tried again, and starting over leaves
   expect standing(tab) == first_evening(12) and plan_buttons(tab) == []
   finish_evening(tab)
   expect verdict(tab).last() == "Tomorrow is Tuesday, and you'll have 6 more coins."
-  reload(tab)
+  reload_and_pause(tab)
   expect standing(tab) == second_evening
 }
 
 test "the button for another go works by keyboard, keeps the focus, and folds away with the plan" {
   set_time_limit(12m)
-  tab = open_second_evening()
+  tab = open_paused(summer: after_evenings(1))
   tab.focus("Start the evening")
   for key in ["tab", "enter"] { tab.press(key) }
   expect standing(tab)[1] == "Monday · evening 1" and tab.is_focused("Go on to Tuesday")
@@ -1168,7 +1135,7 @@ test "the button for another go works by keyboard, keeps the focus, and folds aw
 // Wednesday has the longest name.
 test "on a phone, the button for another go is inside the plan, whole and clear of the rest" {
   set_time_limit(12m)
-  tab = open_saved(after_evenings(each(2, 3)).to_text())
+  tab = open_paused(summer: after_evenings(each(2, 3)))
   for _ in 0..2 {
     expect_panels_fit(tab, 5)
     for (across, down) in [(320, 568), (568, 320)] {
@@ -1213,7 +1180,7 @@ test "a new player tries Monday three times, for one score and one evening's coi
     "Tomorrow is Tuesday.",
   ]
 
-  if each(true, false) { watch_fireworks(tab) } else { reload(tab) }
+  if each(true, false) { watch_fireworks(tab) } else { reload_and_pause(tab) }
   expect standing(tab) == tuesday_with_two_stars(6) and saved_scores(tab) == [3725]
 
   tab.click("Try Monday again")
@@ -1227,7 +1194,7 @@ test "a new player tries Monday three times, for one score and one evening's coi
 
 test "a worse go at a later Monday takes that evening's place, and is compared with the best" {
   set_time_limit(12m)
-  tab = open_saved(with_scores([3725, 5324, 7049, 5509, 7187, 5936]).to_text())
+  tab = open_paused(summer: with_scores([3725, 5324, 7049, 5509, 7187, 5936]))
   tab.click("Try Monday again")
   use_tool(tab, "Steps", first_flights())
   finish_evening(tab)
@@ -1241,7 +1208,7 @@ test "a worse go at a later Monday takes that evening's place, and is compared w
 
 test "a go that would cost a star gives its own time and stars, and says that the earlier stands" {
   set_time_limit(12m)
-  tab = open_saved(with_scores([5936, 7056, 4000]).to_text())
+  tab = open_paused(summer: with_scores([5936, 7056, 4000]))
   tab.click("Try Wednesday again")
   finish_evening(tab)
   expect tab.count(css(".verdict .earned")) == 0
@@ -1254,7 +1221,7 @@ test "a go that would cost a star gives its own time and stars, and says that th
   expect standing(tab)[2..4] == ["best 67 min · next target 50 min", "2 of 15 stars"]
   expect_panels_fit(tab, 5)
 
-  if each(true, false) { watch_fireworks(tab) } else { reload(tab) }
+  if each(true, false) { watch_fireworks(tab) } else { reload_and_pause(tab) }
   expect week(tab) == [0, 0, 2, 0, 0] and saved_scores(tab) == [5936, 7056, 4000]
 }
 
@@ -1262,7 +1229,7 @@ test "another go can bring the fifteenth star, and a go after that doesn't win a
   set_time_limit(12m)
   var kept = almost_won()
   kept.add_evening(3330)
-  tab = open_saved(kept.to_text())
+  tab = open_paused(summer: kept)
   tab.click("Try Friday again")
   expect standing(tab)[1..4]
     == ["Friday · evening 10", "best 56 min · next target 55 min", "14 of 15 stars"]
@@ -1287,7 +1254,7 @@ test "another go can bring the fifteenth star, and a go after that doesn't win a
 
 test "finishing a go saves that tab's summer, even with the same score, and the buttons don't" {
   set_time_limit(12m)
-  tab = open_second_evening()
+  tab = open_paused(summer: after_evenings(1))
 
   // With nothing saved, any save would show.
   tab.store(:local, "summer", none)
@@ -1309,16 +1276,16 @@ const changed_elsewhere =
 
 test "a forgotten tab's evening runs out, and the summer that another tab has saved is untouched" {
   set_time_limit(12m)
-  (forgotten, twelve_stars) = (open_paused(), almost_won().to_text())
-  other = open_saved(twelve_stars)
+  (forgotten, twelve_stars) = (open_paused(), almost_won())
+  other = open_paused(summer: twelve_stars)
   finish_evening(forgotten)
   watch_fireworks(forgotten)
-  expect forgotten.stored(:local, "summer") == twelve_stars
+  expect forgotten.stored(:local, "summer") == twelve_stars.to_text()
   expect standing(forgotten) == second_evening
   expect forgotten.is_visible(changed_elsewhere) and notices(forgotten) == 1
 
   for tab in [forgotten, other] {
-    reload(tab)
+    reload_and_pause(tab)
     expect standing(tab)[1] == "Friday · evening 10" and standing(tab)[3] == "12 of 15 stars"
     expect notices(tab) == 0
   }
@@ -1343,12 +1310,12 @@ test "a tab that's behind says so once, and saves again after a reload" {
   use_steps(first, 13, [18])
   expect purse(second) == "12 coins" and notices(second) == 0 and notices(first) == 0
 
-  reload(second)
+  reload_and_pause(second)
   expect purse(second) == "8 coins"
   expect [18, 20].all(column => has_steps(second, site(column, 13).waterline()))
   expect hint_at(second, "Channel", mill_race) == "Open Mill Race for 3 coins."
   use_tool(second, "Channel", [mill_race])
-  reload(second)
+  reload_and_pause(second)
   expect purse(second) == "5 coins" and notices(second) == 0
 }
 
@@ -1364,7 +1331,7 @@ test "a tab that's behind saves again once it has started over, and then the oth
   expect first.is_visible(changed_elsewhere)
 
   for tab in [first, second] {
-    reload(tab)
+    reload_and_pause(tab)
     expect purse(tab) == "9 coins"
     expect hint_at(tab, "Channel", mill_race) == "Shut Mill Race, and get 3 coins back."
     expect first_flights().all(place => has_steps(tab, place))
@@ -1374,7 +1341,7 @@ test "a tab that's behind saves again once it has started over, and then the oth
 
 test "a tab saves whenever nothing is saved, and is told each time that it falls behind" {
   set_time_limit(12m)
-  (tab, opened) = (open_second_evening(), after_evenings(1).to_text())
+  (tab, opened) = (open_paused(summer: after_evenings(1)), after_evenings(1).to_text())
   for (column, is_dismissed) in [(18, false), (20, true), (34, false)] {
     tab.store(:local, "summer", none)
     use_steps(tab, 13, [column])
@@ -1417,7 +1384,7 @@ test "a double tap that starts the evening or folds the plan builds nothing, and
   set_time_limit(12m)
   size = (390, 844)
   tuesday = after_evenings(1)
-  tab = open_window(:touch, size, tuesday)
+  tab = open_untouched(tuesday, input: :touch, size: size)
   for target in ["Start the evening", css(".plan summary")] {
     for gap in [100ms, 250ms] {
       press_twice(tab, :touch, target, gap)
@@ -1441,7 +1408,7 @@ test "a double click on either answer to starting over builds nothing" {
     ((1366, 768), "Yes, start over", "12 coins", none),
   )
 
-  tab = open_window(:mouse, size, after_evenings(1))
+  tab = open_untouched(after_evenings(1), size: size)
   tab.click("Start over")
   press_twice(tab, :mouse, answer, 100ms)
   expect purse(tab) == coins and tab.stored(:local, "summer") == saved
@@ -1480,7 +1447,7 @@ fn expect_half_a_second(tab: BrowserTab, input: Input, cover: Str, close: fn()) 
 test "whatever a press closes or folds, the map ignores just that place, for just half a second" {
   set_time_limit(12m)
   input = each(Input.mouse, Input.touch)
-  tab = open_window(input, (width, height), after_evenings(1))
+  tab = open_untouched(after_evenings(1), input: input)
   (plan, heading, question) = (css(".plan"), css(".plan summary"), css("dialog"))
   expect_half_a_second(tab, input, plan, () => press_on(tab, input, heading))
   expect_half_a_second(tab, input, plan, () => press_on(tab, input, "Start the evening"))
@@ -1492,11 +1459,10 @@ test "whatever a press closes or folds, the map ignores just that place, for jus
   press_on(tab, input, "Start over")
   expect_half_a_second(tab, input, question, () => press_on(tab, input, "Yes, start over"))
 
-  tab.store(:local, "summer", "damaged")
-  reload(tab)
+  load_and_pause(tab, "damaged")
   expect_half_a_second(tab, input, css(".toast"), () => press_on(tab, input, "Dismiss"))
 
-  reload(tab)
+  reload_and_pause(tab)
   press_on(tab, input, "Follow")
   press_at(tab, input, pixel_of(water_at(12, 6)))
   expect_half_a_second(tab, input, css(".biography"), () => press_on(tab, input, "Steps"))
@@ -1505,7 +1471,7 @@ test "whatever a press closes or folds, the map ignores just that place, for jus
 // The hint grows when the second end is tapped, which can push the plan up under the finger.
 test "a tap just above the plan leaves the evening waiting, and the plan unfolded" {
   set_time_limit(12m)
-  tab = open_window(:touch, (width, height), after_evenings(1))
+  tab = open_untouched(after_evenings(1), input: :touch)
   tab.tap("Footpath")
   for size in [(844, 390), (360, 640), (667, 375), (852, 393), (768, 1024), (820, 1180)] {
     tab.resize(size.0, size.1)
@@ -1540,7 +1506,7 @@ test "a press acts on the map or on a panel, whichever it began on, and never on
   input = each(Input.mouse, Input.touch)
   small = (800, 500)
   large = (1400, 1000)
-  tab = open_window(input, small, after_evenings(1))
+  tab = open_untouched(after_evenings(1), input: input, size: small)
   zoom_in(tab)
   tab.press("3")
   before = settings(tab)
@@ -1568,7 +1534,7 @@ fn buttons_on(tab: BrowserTab) -> List<Text> {
 
 test "P and H act once, however long they're held" {
   set_time_limit(12m)
-  tab = open_window(:mouse, (width, height), Progress())
+  tab = open_untouched(Progress())
   for (key, button) in [("p", "Pause"), ("h", "Hurry")] {
     for repeats in [1, 2, 5] {
       tab.key_down(key)
@@ -1587,7 +1553,7 @@ test "P and H act once, however long they're held" {
 
 test "a held key does no more than its first press did, unless it moves something" {
   set_time_limit(12m)
-  tab = open_window(:mouse, (width, height), after_evenings(1))
+  tab = open_untouched(after_evenings(1))
   map = css("canvas")
   var keys = ["2", "3", "4", "1", "escape", "p", "h", "enter", "space"].map(key => (copy map, key))
   for target in ["Pause", "Hurry", css(".switch"), css(".plan summary"), "Start over"] {
@@ -1620,14 +1586,14 @@ const phones = [
 
 test "on a phone's touch screen, everything fits while each day waits" {
   set_time_limit(12m)
-  tab = open_window(:touch, (width, height), after_evenings(each(5..10)))
+  tab = open_untouched(after_evenings(each(5..10)), input: :touch)
   expect is_waiting(tab) and tab.bounding_boxes(css(".purse, .toolbar button")).size == 7
   expect misfits(tab, phones) == []
 }
 
 test "on a phone's touch screen, everything fits when the summer is won" {
   set_time_limit(12m)
-  tab = open_window(:touch, (width, height), almost_won())
+  tab = open_untouched(almost_won(), input: :touch)
   finish_evening(tab)
   expect tab.is_visible(css(".won")) and misfits(tab, phones) == []
 }
@@ -1636,7 +1602,7 @@ test "on a phone's touch screen, everything fits when the summer is won" {
 test "by mouse and by touch, the fullest page fits in the rush, at the end and while it waits" {
   set_time_limit(12m)
   input = each(Input.mouse, Input.touch)
-  tab = open_window(input, (width, height), with_scores(List.filled(6, 9400)))
+  tab = open_untouched(with_scores(List.filled(6, 9400)), input: input)
   use_tool(tab, "Steps", first_flights()[1..])
   tab.click("Start the evening")
   tab.click("Hurry")

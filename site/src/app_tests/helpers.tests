@@ -3,7 +3,7 @@ import shading { Vec2, vec2 }
 import test_tabs { BoundingBox, BrowserTab, TestColor, becomes_true, css, open_blank_tab, wait }
 import ../camera { Camera }
 import ../city/terrain
-import ../rules/helpers as rules_helpers { after_evenings, site }
+import ../rules/helpers as rules_helpers { site }
 import ../rules/progress { Progress }
 import ../rules/river { Channel, Column, Lane, Spot }
 import ../rules/summer { Summer }
@@ -16,47 +16,44 @@ pub const height = 640
 
 pub type Input = mouse | touch
 
-// This is much quicker, for a test that doesn't look at the picture.
-pub fn open_unpainted() -> BrowserTab {
-  tab = open_blank_tab()
-  tab.add_gpu()
-  tab.resize(width, height)
-  tab.set_gpu_drawing(false)
-  tab.visit("/")
-  tab
-}
-
-pub fn open_city() -> BrowserTab {
-  tab = open_unpainted()
-  paint(tab)
-  tab
-}
-
-pub fn open_paused() -> BrowserTab {
-  tab = open_unpainted()
-  pause(tab)
-  tab
-}
-
-pub fn open_saved(summer: Str) -> BrowserTab {
-  tab = open_unpainted()
-  tab.store(:local, "summer", summer)
-  reload(tab)
-  tab
-}
-
-pub fn open_second_evening() -> BrowserTab { open_saved(after_evenings(1).to_text()) }
-
-// This leaves the page's speed alone, and presses nothing.
-pub fn open_window(input: Input, size: (Int, Int), kept: Progress) -> BrowserTab {
+// No time has passed yet, and nothing is drawn until `paint`. Without a `summer`, the page opens
+// whatever the test's other tabs have saved, or else a new player's.
+pub fn open_page(
+  summer: Progress? = none,
+  input: Input = :mouse,
+  size: (Int, Int) = (width, height),
+) -> BrowserTab {
   tab = open_blank_tab()
   tab.add_gpu()
   if input == :touch { tab.add_touch_screen() }
   tab.resize(size.0, size.1)
   tab.set_gpu_drawing(false)
-  tab.set_frame_rate(4)
-  tab.store(:local, "summer", kept.to_text())
+  if summer is some(saved) { tab.store(:local, "summer", saved.to_text()) }
   tab.visit("/")
+  tab
+}
+
+// A new player's first picture, at 6:50 pm.
+pub fn open_painted() -> BrowserTab {
+  tab = open_page()
+  paint(tab)
+  tab
+}
+
+pub fn open_paused(summer: Progress? = none) -> BrowserTab {
+  tab = open_page(summer: summer)
+  pause(tab)
+  tab
+}
+
+// The panels are up, and nothing has been pressed, not even Pause.
+pub fn open_untouched(
+  summer: Progress,
+  input: Input = :mouse,
+  size: (Int, Int) = (width, height),
+) -> BrowserTab {
+  tab = open_page(summer: summer, input: input, size: size)
+  tab.set_frame_rate(4)
   wait(600ms)
   tab
 }
@@ -68,11 +65,18 @@ pub fn pause(tab: BrowserTab) {
   tab.click("Pause")
 }
 
-pub fn reload(tab: BrowserTab) {
+pub fn reload_and_pause(tab: BrowserTab) {
   tab.reload()
   pause(tab)
 }
 
+// The page finds this text saved, which needn't be a summer.
+pub fn load_and_pause(tab: BrowserTab, saved: Str) {
+  tab.store(:local, "summer", saved)
+  reload_and_pause(tab)
+}
+
+// A summer as it was saved before there were days.
 pub const before_days = `{"works":{"built":[{"steps":{"spot":{"column":24,"lane":0},"corner":24}}],`
   + `"coins":32,"granted":34},"scores":[5936,3400]}`
 
