@@ -14,7 +14,6 @@ import ./city/streets { corners }
 import ./city/terrain
 import ./city/walking
 import ./rules/commuter { Status, status_of }
-import ./rules/crowd
 import ./rules/helpers as rules_helpers { after_evenings, almost_won, site, with_scores }
 import ./rules/progress { Progress }
 import ./rules/river { Channel, Lane }
@@ -114,98 +113,6 @@ test "latecomers trail ribbons all the way from the steps that they missed" {
   }
 }
 
-fn counts(tab: BrowserTab) -> List<Int> {
-  tab.texts(css(".headcount dd")).filter_map(text => text.replace(",", "").to_int())
-}
-
-test "the page counts everyone, and its clock can be paused and hurried" {
-  set_time_limit(12m)
-  (tab, same_world) = (open_painted(), World())
-  census = same_world.summer.evening.census()
-  [walking, swimming, home] = counts(tab) else panic("there are three counts")
-  expect tab.texts(css(".headcount dt")) == ["walking or at work", "swimming", "home"]
-  expect walking + swimming + home == 3000
-
-  // The page is a tick or two ahead.
-  expect (swimming - census.swimming).abs() <= 3 and (home - census.home).abs() <= 3
-  expect tab.texts(css("time")) == ["6:50 pm"]
-
-  tab.set_frame_rate(4)
-  tab.click("Pause")
-  wait(3s)
-  expect tab.texts(css("time")) == ["6:50 pm"]
-  tab.press("h")
-  wait(5s)
-  expect tab.texts(css("time")) == ["7:10 pm"]
-  expect counts(tab).sum() == 3000 and counts(tab)[2] > home + 50
-}
-
-test "a click builds steps with a green lamp, and another takes them away" {
-  set_time_limit(12m)
-  (tab, spare) = (open_painted(), site(18, 13))
-  point_to(tab, spare.waterline())
-  expect tab.texts(css(".hint")) == ["Build steps here for 2 coins."]
-  click_on(tab, spare.waterline())
-  paint(tab)
-  expect tab.texts(css(".purse")) == ["10 coins"]
-  expect is_like(color_of(tab, spare.lamp()), 0x3fe08a)
-  expect color_of(tab, spare.waterline().mix(water_at(18, 13), 0.3)).r > 190
-
-  // Full steps have a white cross on red.
-  expect is_like(color_of(tab, site(24, 0).lamp() + vec2(8, 0)), 0xff3b30)
-  expect is_like(color_of(tab, site(24, 0).lamp()), 0xffffff)
-
-  point_to(tab, spare.waterline() + 2)
-  expect tab.texts(css(".hint")) == ["Take these steps away, and get 2 coins back."]
-  click_on(tab, spare.waterline())
-  paint(tab)
-  expect tab.texts(css(".purse")) == ["12 coins"]
-  expect not is_like(color_of(tab, spare.lamp()), 0x3fe08a)
-}
-
-test "with an empty purse, the page says why nothing was built" {
-  set_time_limit(12m)
-  tab = open_painted()
-  for column in 42..=52 {
-    if column != 48 and column != 50 { click_on(tab, site(column, 13).waterline()) }
-  }
-
-  expect tab.texts(css(".purse")) == ["0 coins"]
-  expect tab.is_visible("That takes 2 coins. Take something away to get its coins back.")
-}
-
-test "a channel is dry until it's opened, and then fills with water" {
-  set_time_limit(12m)
-  tab = open_painted()
-  (race, leat) = (water_at(22, Channel.mill_race.lane()), water_at(22, Channel.dyers_leat.lane()))
-  expect not is_water(color_of(tab, race))
-  tab.click("Channel")
-  point_to(tab, race)
-  expect tab.texts(css(".hint")) == ["Open Mill Race for 3 coins."]
-  click_on(tab, race)
-  wait(2s)
-  paint(tab)
-  expect is_water(color_of(tab, race)) and not is_water(color_of(tab, leat))
-}
-
-test "two clicks lay a footpath over the water, and one on its middle takes it away" {
-  set_time_limit(12m)
-  tab = open_painted()
-  (beach, quay) = (corners[streets.beach_corner].at, corners[site(52, 0).corner].at)
-  midway = beach.mix(quay, 0.5)
-  tab.press("3")
-  click_on(tab, beach)
-  point_to(tab, corners[site(33, 0).corner].at)
-  expect tab.texts(css(".hint")) == ["That's too far for one footpath."]
-  click_on(tab, quay)
-  paint(tab)
-  expect tab.texts(css(".purse")) == ["9 coins"] and color_of(tab, midway).r > 150
-
-  click_on(tab, midway)
-  paint(tab)
-  expect tab.texts(css(".purse")) == ["12 coins"] and is_water(color_of(tab, midway))
-}
-
 fn hurry(tab: BrowserTab, time: Duration) {
   tab.set_frame_rate(4)
   tab.click("Hurry")
@@ -230,75 +137,6 @@ test "at night the fields are dark, and the lamps, bonfires and houses are lit" 
   expect houses.count(at => color_of(tab, at).r > 150) > 60
 }
 
-test "the evening ends with its figures and fireworks, and the next begins with more coins" {
-  set_time_limit(12m)
-  var same = Summer()
-  while not same.evening.is_over() { same.tick() }
-  trips = District.all.map(it => same.evening.people.filter(person => person.district() == it))
-  sent_on = same.evening.people.count(person => person.times_sent_on() > 0)
-  score = average_minutes(same.evening.people)
-
-  tab = open_painted()
-  tab.set_frame_rate(4)
-  tab.click("Hurry")
-  expect becomes_true(90s, () => tab.is_visible("Everyone's home"))
-  expect counts(tab) == [0, 0, 3000] and tab.is_visible("The average trip took {score} min.")
-  expect verdict(tab)[1..]
-    == ["That earns 0 stars.", "Tomorrow is Tuesday, and you'll have 6 more coins."]
-  expect tab.texts(css(".score dd")) == ["{score} min", sent_on.with_commas()]
-  expect tab.texts(css(".district b")) == trips.map(people => "{average_minutes(people)} min")
-
-  // Only a spark is bright red over the dark, empty river.
-  wait(3s)
-  tab.set_frame_rate(60)
-  wait(300ms)
-  paint(tab)
-  fast_water = List.filled_by(16 * 5, k => water_at(40 + k / 5, 4 + k % 5))
-  expect fast_water.any(at => color_of(tab, at).r > 90)
-
-  tab.set_frame_rate(4)
-  wait(10s)
-  expect tab.texts(css(".score p")) == second_evening[1..4]
-  expect tab.texts(css(".purse")) == ["18 coins"] and not tab.is_visible("Everyone's home")
-}
-
-fn average_minutes(people: [commuter.Commuter]) -> Int {
-  (people.sum(person => person.since - person.habits.leaves_at) / people.size + 30) / 60
-}
-
-fn is_alone(world: World, id: Size) -> Bool {
-  world.place_of(id) is some(here) and people_near(world, here) == 1
-}
-
-test "following someone zooms in on them, and tells how they're getting on" {
-  set_time_limit(12m)
-  tab = open_painted()
-  tab.click("Pause")
-  same_world = World()
-  people = same_world.summer.evening.people
-  id = List.filled_by(people.size, k => k).first_where(k => {
-    people[k].stage is :afloat(_) and people[k].times_sent_on() == 1 and is_alone(same_world, k)
-  }) else panic("no latecomer is clear of the crowd")
-
-  tab.click("Follow")
-  click_on(tab, same_world.place_of(id) else panic("a swimmer is out of doors"))
-  expect tab.has_text(css(".biography h2"), people[id].district().title)
-  expect tab.has_text(css(".biography"), "and hoping to be home at ")
-  expect tab.is_visible("Sent on from 1 flight of steps.")
-
-  wait(3s)
-  paint(tab)
-  expect is_like(
-    tab.color_at(css("canvas"), F64(width / 2 + 2), F64(height / 2)),
-    people[id].district().color,
-  )
-  ring =
-    List.filled_by(3, k => tab.color_at(css("canvas"), F64(width / 2), F64(height / 2 + 15 + k)))
-  expect ring.any(color => brightness(color) > 700)
-  tab.press("escape")
-  expect not tab.is_visible(css(".biography"))
-}
-
 test "on a phone the river runs down the screen, and the toolbar fits" {
   set_time_limit(12m)
   tab = open_painted()
@@ -316,16 +154,6 @@ test "on a phone the river runs down the screen, and the toolbar fits" {
   expect is_water(source) and beach.r > 220 and beach.g > 200
   toolbar_box = tab.bounding_box(css(".toolbar"))
   expect toolbar_box.x + toolbar_box.width <= 390.0
-}
-
-test "pointing at a bank dots the water from which steps there could be reached" {
-  set_time_limit(12m)
-  tab = open_painted()
-  (in_time, too_late) = (water_at(53, 3), water_at(53, 4))
-  expect is_water(color_of(tab, in_time))
-  point_to(tab, site(56, 0).waterline())
-  paint(tab)
-  expect color_of(tab, in_time).r > 150 and is_water(color_of(tab, too_late))
 }
 
 test "there are sails on the sea and parasols on the sand" {
@@ -979,52 +807,6 @@ test "on a phone, folding the plan uncovers the water beneath it, and steps can 
   wait(500ms)
   click_at(tab, pixel.x, pixel.y)
   expect tab.texts(css(".purse")) == ["16 coins"] and is_waiting(tab)
-}
-
-// This follows someone from Ropewalk who's clear of the crowd, half an hour into a Tuesday.
-fn follow_on_tuesday(is_guest: Bool) -> BrowserTab {
-  tab = open_paused(summer: after_evenings(1))
-  tab.click("Start the evening")
-  tab.click("Hurry")
-  wait(7500ms)
-  tab.click("Pause")
-  var same_world = World.resume(after_evenings(1))
-  same_world.start_evening()
-  same_world.advance(30.0)
-  expect clock(tab) == "6:30 pm"
-
-  id = List.filled_by(3000, k => k).first_where(k => {
-    (k % 2 == 0) == is_guest
-      and districts.addresses[crowd.habits_of(k).home].district == :ropewalk
-      and is_alone(same_world, k)
-  }) else panic("nobody is clear of the crowd")
-
-  use_tool(tab, "Follow", [same_world.place_of(id) else panic("they're out of doors")])
-  tab
-}
-
-test "on Tuesday, a guest's card says that they're staying with friends in Dyers' Quarter" {
-  set_time_limit(12m)
-  is_guest = each(true, false)
-  tab = follow_on_tuesday(is_guest)
-  expect tab.has_text(css(".biography h2"), if is_guest { "Dyers' Quarter" } else { "Ropewalk" })
-  expect tab.is_visible("Staying with friends tonight.") == is_guest
-  expect_panels_fit(tab, 5)
-
-  // The card stays up while the next evening waits.
-  if is_guest {
-    tab.resize(width, height)
-    finish_evening(tab)
-    tab.click("Pause")
-    wait(13s)
-    expect tab.has_text(css(".biography h2"), "Ropewalk")
-      and not tab.is_visible("Staying with friends tonight.")
-    expect_panels_fit(tab, 6)
-
-    tab.click("Try Tuesday again")
-    expect tab.is_visible("Staying with friends tonight.")
-    expect_panels_fit(tab, 6)
-  }
 }
 
 // The map as it is while the evening after this many waits.

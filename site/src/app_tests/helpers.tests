@@ -88,6 +88,7 @@ pub const mill_race = water_at(22, Channel.mill_race.lane())
 
 pub fn first_flights() -> List<Vec2> { Summer().works.steps().map(it => it.waterline()) }
 
+// Where a place is in a window of this size, with the whole city showing.
 pub fn pixel_in(size: (Int, Int), place: Vec2) -> (F64, F64) {
   var whole_city = Camera()
   whole_city.resize(vec2(F32(size.0), F32(size.1)))
@@ -127,6 +128,7 @@ pub fn finish_evening(tab: BrowserTab) {
   tab.click("Pause")
 }
 
+// This lets go of the Pause that `finish_evening` left on, and waits until the next evening is up.
 pub fn watch_fireworks(tab: BrowserTab) {
   tab.click("Pause")
   wait(13s)
@@ -138,6 +140,9 @@ pub fn clock(tab: BrowserTab) -> Text { tab.texts(css("time")).join("") }
 
 pub fn purse(tab: BrowserTab) -> Text { tab.texts(css(".purse")).join("") }
 
+pub fn hint(tab: BrowserTab) -> Text { tab.texts(css(".hint")).join("") }
+
+// The clock, the score's three lines and the purse.
 pub fn standing(tab: BrowserTab) -> List<Text> { tab.texts(css("time, .score p, .purse")) }
 
 pub fn first_evening(coins: Int) -> List<Text> {
@@ -173,15 +178,17 @@ pub fn settings(tab: BrowserTab) -> List<Text> {
 pub fn hint_at(tab: BrowserTab, tool: Str, place: Vec2) -> Text {
   tab.click(tool)
   point_to(tab, place)
-  tab.texts(css(".hint")).join("")
+  hint(tab)
 }
 
 pub fn has_steps(tab: BrowserTab, place: Vec2) -> Bool {
   hint_at(tab, "Steps", place) == "Take these steps away, and get 2 coins back."
 }
 
+pub fn saved_text(tab: BrowserTab) -> Text? { tab.stored(:local, "summer") }
+
 pub fn saved_scores(tab: BrowserTab) -> List<Int> {
-  kept = Progress.from_text(tab.stored(:local, "summer") else "") else panic("it was refused")
+  kept = Progress.from_text(saved_text(tab) else "") else panic("it was refused")
   kept.scores.map(score => score.ticks)
 }
 
@@ -194,6 +201,7 @@ pub fn paint(tab: BrowserTab) {
   tab.set_gpu_drawing(false)
 }
 
+// This is for a tab whose frames have been slowed, which has to speed them up first.
 pub fn paint_slowly(tab: BrowserTab) {
   tab.set_frame_rate(60)
   wait(300ms)

@@ -1,0 +1,87 @@
+// Building and taking away with the pointer, and what the hint and the purse then say.
+import shading { vec2 }
+import test_tabs { wait }
+import ../city/streets { corners }
+import ../rules/helpers as rules_helpers { site }
+import ../rules/river { Channel }
+import ./helpers {
+  click_on, color_of, hint, is_like, is_water, open_painted, paint, point_to, purse, water_at,
+}
+
+with test_tabs
+
+test "a click builds steps with a green lamp, and another takes them away" {
+  set_time_limit(12m)
+  (tab, spare) = (open_painted(), site(18, 13))
+  point_to(tab, spare.waterline())
+  expect hint(tab) == "Build steps here for 2 coins."
+  click_on(tab, spare.waterline())
+  paint(tab)
+  expect purse(tab) == "10 coins"
+  expect is_like(color_of(tab, spare.lamp()), 0x3fe08a)
+  expect color_of(tab, spare.waterline().mix(water_at(18, 13), 0.3)).r > 190
+
+  // Full steps have a white cross on red.
+  expect is_like(color_of(tab, site(24, 0).lamp() + vec2(8, 0)), 0xff3b30)
+  expect is_like(color_of(tab, site(24, 0).lamp()), 0xffffff)
+
+  point_to(tab, spare.waterline() + 2)
+  expect hint(tab) == "Take these steps away, and get 2 coins back."
+  click_on(tab, spare.waterline())
+  paint(tab)
+  expect purse(tab) == "12 coins"
+  expect not is_like(color_of(tab, spare.lamp()), 0x3fe08a)
+}
+
+test "pointing at a bank dots the water from which steps there could be reached" {
+  set_time_limit(12m)
+  tab = open_painted()
+  (in_time, too_late) = (water_at(53, 3), water_at(53, 4))
+  expect is_water(color_of(tab, in_time))
+  point_to(tab, site(56, 0).waterline())
+  paint(tab)
+  expect color_of(tab, in_time).r > 150 and is_water(color_of(tab, too_late))
+}
+
+test "with an empty purse, the page says why nothing was built" {
+  set_time_limit(12m)
+  tab = open_painted()
+  for column in 42..=52 {
+    if column != 48 and column != 50 { click_on(tab, site(column, 13).waterline()) }
+  }
+
+  expect purse(tab) == "0 coins"
+  expect tab.is_visible("That takes 2 coins. Take something away to get its coins back.")
+}
+
+test "a channel is dry until it's opened, and then fills with water" {
+  set_time_limit(12m)
+  tab = open_painted()
+  (race, leat) = (water_at(22, Channel.mill_race.lane()), water_at(22, Channel.dyers_leat.lane()))
+  expect not is_water(color_of(tab, race))
+  tab.click("Channel")
+  point_to(tab, race)
+  expect hint(tab) == "Open Mill Race for 3 coins."
+  click_on(tab, race)
+  wait(2s)
+  paint(tab)
+  expect is_water(color_of(tab, race)) and not is_water(color_of(tab, leat))
+}
+
+test "two clicks lay a footpath over the water, and one on its middle takes it away" {
+  set_time_limit(12m)
+  tab = open_painted()
+  (beach, quay) = (corners[streets.beach_corner].at, corners[site(52, 0).corner].at)
+  midway = beach.mix(quay, 0.5)
+  tab.press("3")
+  click_on(tab, beach)
+  point_to(tab, corners[site(33, 0).corner].at)
+  expect hint(tab) == "That's too far for one footpath."
+  click_on(tab, quay)
+  paint(tab)
+  expect purse(tab) == "9 coins" and color_of(tab, midway).r > 150
+
+  click_on(tab, midway)
+  paint(tab)
+  expect purse(tab) == "12 coins" and is_water(color_of(tab, midway))
+}
