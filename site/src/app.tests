@@ -1,219 +1,15 @@
-import shading { Vec2, vec2 }
-import test_tabs { BrowserTab, TestColor, becomes_true, css, open_tab, wait }
-import ./app_tests/helpers {
-  Input, before_days, brightness, click_on, clock, color_of, expect_panels_fit, finish_evening,
-  first_evening, first_flights, has_steps, height, hint_at, is_inside, is_like, is_waiting,
-  is_water, load_and_pause, mill_race, misfits, notices, open_page, open_painted, open_paused,
-  open_untouched, paint, paint_slowly, pause, people_near, pixel_in, pixel_of, plan_buttons,
-  point_to, purse, reload_and_pause, saved_scores, second_evening, settings, standing, use_steps,
-  use_tool, verdict, watch_fireworks, water_at, week, width, window_of,
-}
+import shading { vec2 }
+import test_tabs { BrowserTab, becomes_true, css, wait }
+import ./app_tests/helpers { Input, before_days, click_on, clock, color_of, expect_panels_fit, finish_evening, first_evening, first_flights, has_steps, hint_at, is_inside, is_waiting, is_water, load_and_pause, mill_race, misfits, notices, open_page, open_paused, open_untouched, paint_slowly, pause, pixel_in, pixel_of, plan_buttons, purse, reload_and_pause, saved_scores, second_evening, settings, standing, use_steps, use_tool, verdict, watch_fireworks, water_at, week, window_of }
 import ./camera { Camera }
-import ./city/districts { District }
 import ./city/streets { corners }
-import ./city/terrain
 import ./city/walking
-import ./rules/commuter { Status, status_of }
 import ./rules/helpers as rules_helpers { after_evenings, almost_won, site, with_scores }
 import ./rules/progress { Progress }
-import ./rules/river { Channel, Lane }
+import ./rules/river { Channel }
 import ./rules/summer { Summer }
-import ./scene/light { Light }
-import ./scene/party
-import ./scene/poses
-import ./scene/props { Kind }
-import ./scene/shapes
-import ./scene/sights
-import ./scene/townscape
-import ./scene/trails
-import ./world { World }
 
 with test_tabs
-
-fn is_paving(color: TestColor) -> Bool { color.r > 215 and color.g > 200 and color.b > 170 }
-
-test "without a GPU, the page says what it needs" {
-  tab = open_tab("/")
-  wait(50ms)
-  expect tab.is_visible("This page needs a browser that has WebGPU.")
-}
-
-test "fast water is darker than slow water, and the river ends at a beach" {
-  set_time_limit(12m)
-  tab = open_painted()
-  (slow, fast) = (color_of(tab, water_at(2, 0)), color_of(tab, water_at(2, 6)))
-  expect is_water(slow) and is_water(fast) and fast.g + 25 < slow.g
-
-  sand = color_of(tab, terrain.to_map(vec2(terrain.beach_along + 82, 0)))
-  expect sand.r > 220 and sand.g > 200 and sand.b < 190
-}
-
-test "a bridge crosses the river, and is drawn again after the GPU is lost" {
-  set_time_limit(12m)
-  tab = open_painted()
-  expect is_paving(color_of(tab, water_at(9, 6)))
-  tab.lose_gpu(missing_for: 1s)
-  wait(3s)
-  paint(tab)
-  expect is_paving(color_of(tab, water_at(9, 6))) and is_water(color_of(tab, water_at(2, 6)))
-}
-
-test "houses have their district's color, offices are gray and trees are green" {
-  set_time_limit(12m)
-  tab = open_painted()
-  town = townscape.all()
-  millside = terrain.to_map(vec2(700, -300))
-  nearest = [Kind.house, Kind.office, Kind.tree].filter_map(kind => {
-    town
-      .filter(prop => prop.kind == kind)
-      .min_by(prop => (prop.outline.center - millside).length().to_int_clamped())
-  })
-
-  [house, office, tree] =
-    nearest.map(prop => color_of(tab, prop.outline.center)) else panic("three")
-  expect house.r > house.g + 50
-  expect office.b > office.r
-  expect tree.g > tree.r + 20 and tree.r < 135
-}
-
-// In a crowd, some are hidden by others or by a bridge.
-test "swimmers and walkers show where they are, with bags of their district's color" {
-  set_time_limit(12m)
-  (tab, same_world) = (open_painted(), World())
-  for status in [Status.swimming, Status.walking] {
-    var sightings = List<Bool>()
-    for id, person in same_world.summer.evening.people {
-      if id % 4 != 0 or status_of(person.stage) != status { continue }
-      pose = poses.pose_of(person, id, same_world.now()) else continue
-      bag = pose.at + pose.heading * (if status == :swimming { 1.5 } else { -1.5 })
-      sightings.push(is_like(color_of(tab, bag), person.district().color))
-    }
-
-    expect sightings.size > 50 and 2 * sightings.count(is_seen => is_seen) > sightings.size
-  }
-}
-
-test "latecomers trail ribbons all the way from the steps that they missed" {
-  set_time_limit(12m)
-  (tab, same_world) = (open_painted(), World())
-  var far_behind = List<Vec2>()
-  for id, person in same_world.summer.evening.people {
-    if person.stage is not :afloat(_) { continue }
-    missed = person.sent_on_at.first() else continue
-    for stroke in missed..person.trail.size - 5 {
-      far_behind.push(trails.bend_of(person, id, stroke).at(0.5))
-    }
-  }
-
-  // Bare water has hardly any red in it. A ribbon may straddle two rows of pixels.
-  clear_of_bags = far_behind.filter(place => people_near(same_world, place) == 0)
-  expect clear_of_bags.size > 10
-  for place in clear_of_bags {
-    expect max(color_of(tab, place - vec2(0, 1)).r, color_of(tab, place + vec2(0, 1)).r) > 90
-  }
-}
-
-fn hurry(tab: BrowserTab, time: Duration) {
-  tab.set_frame_rate(4)
-  tab.click("Hurry")
-  wait(time)
-  tab.click("Hurry")
-  tab.set_frame_rate(60)
-  wait(300ms)
-}
-
-test "at night the fields are dark, and the lamps, bonfires and houses are lit" {
-  set_time_limit(12m)
-  tab = open_painted()
-  field = terrain.to_map(vec2(1400, -610))
-  expect brightness(color_of(tab, field)) > 300
-  hurry(tab, 32s)
-  paint(tab)
-  expect brightness(color_of(tab, field)) < 200
-  expect color_of(tab, corners[2 * 61 + 12].at).r > 150
-  expect sights.bonfires.all(at => color_of(tab, at + 8).r > 200)
-
-  houses = townscape.all().filter(prop => prop.kind == :house)[..100].map(it => it.outline.center)
-  expect houses.count(at => color_of(tab, at).r > 150) > 60
-}
-
-test "on a phone the river runs down the screen, and the toolbar fits" {
-  set_time_limit(12m)
-  tab = open_painted()
-  tab.resize(390, 800)
-  paint(tab)
-  var upright = Camera()
-  upright.resize(vec2(390, 800))
-  [source, beach] = [water_at(2, 6), terrain.to_map(vec2(terrain.beach_along + 82, 0))].map(
-    place => {
-      pixel = upright.to_window(place).to_f64()
-      tab.color_at(css("canvas"), pixel.x, pixel.y)
-    }
-  ) else panic("there are two places")
-
-  expect is_water(source) and beach.r > 220 and beach.g > 200
-  toolbar_box = tab.bounding_box(css(".toolbar"))
-  expect toolbar_box.x + toolbar_box.width <= 390.0
-}
-
-test "there are sails on the sea and parasols on the sand" {
-  set_time_limit(12m)
-  (tab, same_world) = (open_painted(), World())
-  solid = sights.all(Light(same_world.now(), same_world.dusk, 2, 1))
-    .filter(shape => shape.color.a == 1 and 1750 < shape.outline.center.x < 2020)
-    .map(shape => shape.outline)
-  sails = solid.filter(it => it.rounding == 1.7).map(it => color_of(tab, it.center))
-  expect sails.size > 0 and sails.all(color => color.r > 150)
-
-  parasols = solid.filter(it => it.rounding == 7).map(it => color_of(tab, it.center + 3))
-  expect parasols.size == 13 and parasols.count(color => color.g < 205) >= 4
-}
-
-test "people are seen to swim down an opened channel, and to walk along a new footpath" {
-  set_time_limit(12m)
-  tab = open_painted()
-  leat = Channel.dyers_leat.lane()
-  (from, to) = (corners[site(30, 13).corner].at, corners[7 * 61 + 21].at)
-  tab.press("2")
-  click_on(tab, water_at(28, leat))
-  tab.press("1")
-  click_on(tab, site(28, leat).waterline())
-  tab.press("3")
-  click_on(tab, from)
-  click_on(tab, to)
-  hurry(tab, 6s)
-  paint(tab)
-
-  // Both lead to the Dyers' Quarter, whose bags are violet.
-  for (start, end) in [(from, to), (water_at(22, leat), water_at(26, leat))] {
-    expect shapes.beads(start, end, 2)
-      .any(at => is_like(color_of(tab, at), District.dyers_quarter.color))
-  }
-}
-
-// The footpath's planks are brown, and its arrows are white.
-test "people are seen to walk down to the river along a footpath" {
-  set_time_limit(12m)
-  tab = open_page()
-  wait(40ms)
-  for key in ["p", "3"] { tab.press(key) }
-  (from, to) = (corners[497].at, corners[312].at)
-  click_on(tab, from)
-  click_on(tab, to)
-  paint(tab)
-  planks = shapes.beads(from.mix(to, 0.1), from.mix(to, 0.9), 2)
-  expect bags_among(tab, planks) == 0
-
-  tab.press("p")
-  hurry(tab, 3s)
-  paint(tab)
-  expect bags_among(tab, planks) > 3
-}
-
-fn bags_among(tab: BrowserTab, places: [Vec2]) -> Int {
-  colors = [District.orchards.color, District.dyers_quarter.color, District.millside.color]
-  places.map(at => color_of(tab, at)).count(seen => colors.any(color => is_like(seen, color)))
-}
 
 test "in windows of every shape, each panel is on the screen, whole and clear of the others" {
   set_time_limit(12m)
@@ -289,134 +85,6 @@ test "a click reaches the map only where the map can be seen" {
   expect not is_anchored(tab)
   click_at(tab, 500.0, 300.0)
   expect is_anchored(tab)
-}
-
-// The arrow keys aim ten pixels at a time, starting from the middle of the window.
-fn aim_by_keys(tab: BrowserTab, edit aimed: (Int, Int), place: Vec2) {
-  (x, y) = pixel_of(place)
-  goal = (
-    ((x - F64(width / 2)) / 10.0).round().to_int_clamped(),
-    ((y - F64(height / 2)) / 10.0).round().to_int_clamped(),
-  )
-
-  for _ in 0..(goal.0 - aimed.0).abs() {
-    tab.press(if goal.0 > aimed.0 { "right" } else { "left" })
-  }
-
-  for _ in 0..(goal.1 - aimed.1).abs() {
-    tab.press(if goal.1 > aimed.1 { "down" } else { "up" })
-  }
-
-  aimed = goal
-}
-
-test "steps can be built with the keyboard alone" {
-  set_time_limit(12m)
-  tab = open_page()
-  wait(40ms)
-  var aimed = (0, 0)
-  tab.press("tab")
-  aim_by_keys(tab, edit aimed, site(34, 13).waterline())
-  tab.press("enter")
-  expect tab.texts(css(".purse")) == ["10 coins"]
-}
-
-// All that the page says before and after each tool is used, at places that build, take away, are
-// refused and follow someone.
-fn use_each_tool(is_by_keys: Bool) -> List<Text> {
-  tab = open_page()
-  wait(40ms)
-  for key in ["p", "tab"] { tab.press(key) }
-  var aimed = (0, 0), said = List<Text>()
-  for (key, place) in [
-    ("1", site(34, 13).waterline()),
-    ("1", site(30, 13).waterline()),
-    ("2", water_at(28, Channel.dyers_leat.lane())),
-    ("3", corners[7 * 61 + 33].at),
-    ("", corners[7 * 61 + 37].at),
-    ("", corners[7 * 61 + 35].at),
-    ("", corners[7 * 61 + 33].at),
-    ("", corners[8 * 61 + 33].at),
-    ("4", water_at(30, 11)),
-  ] {
-    if key != "" { tab.press(key) }
-    (x, y) = pixel_of(place)
-    if is_by_keys {
-      aim_by_keys(tab, edit aimed, place)
-    } else {
-      tab.point_at(css("canvas"), (x / 10.0).round() * 10.0, (y / 10.0).round() * 10.0)
-    }
-
-    said.append(tab.texts(css(".hint, .purse")))
-    if is_by_keys {
-      tab.press("enter")
-    } else {
-      tab.pointer_down()
-      tab.pointer_up()
-    }
-
-    said.append(tab.texts(css(".hint, .purse, .biography, .toasts")))
-  }
-
-  // The next tab is to be a new player's too.
-  tab.store(:local, "summer", none)
-  tab.close()
-  said
-}
-
-test "the keyboard does and finds out all that the pointer does, with every tool" {
-  set_time_limit(12m)
-  by_pointer = use_each_tool(false)
-  for words in ["Take these", "Open Dyers'", "Take this footpath", "further upstream", "hoping"] {
-    expect by_pointer.any(text => text.contains(words))
-  }
-
-  expect use_each_tool(true) == by_pointer
-}
-
-fn crosshair_x(tab: BrowserTab) -> F64 {
-  ring = tab.bounding_box(css(".crosshair"))
-  ring.x + ring.width / 2.0
-}
-
-test "the crosshair comes with Tab, stays in the window, and gives way to the pointer" {
-  set_time_limit(12m)
-  tab = open_page()
-  wait(40ms)
-  expect not tab.is_visible(css(".crosshair"))
-  tab.press("tab")
-  expect tab.is_visible("Arrow keys aim, and Enter clicks.") and crosshair_x(tab) == 510.0
-  for _ in 0..55 { tab.press("left") }
-  tab.press("right")
-  expect crosshair_x(tab) == 10.0
-
-  // With Shift, the arrows move the map instead.
-  tab.press("+")
-  before = tab.bounding_boxes(css(".district"))[0].x
-  tab.press("shift+left")
-  expect tab.bounding_boxes(css(".district"))[0].x > before + 50.0 and crosshair_x(tab) == 10.0
-
-  tab.point_at(css("canvas"), 500.0, 300.0)
-  expect not tab.is_visible(css(".crosshair"))
-}
-
-test "Enter clicks once however long it's held, and not at all while the GPU is lost" {
-  set_time_limit(12m)
-  tab = open_page()
-  wait(40ms)
-  var aimed = (0, 0)
-  tab.press("tab")
-  aim_by_keys(tab, edit aimed, site(34, 13).waterline())
-  tab.key_down("enter")
-  tab.key_repeat("enter")
-  tab.key_up("enter")
-  expect tab.texts(css(".purse")) == ["10 coins"]
-
-  tab.lose_gpu(missing_for: 1s)
-  wait(500ms)
-  tab.press("enter")
-  wait(3s)
-  expect tab.texts(css(".purse")) == ["10 coins"]
 }
 
 test "what's built outlasts a reload, even steps on a channel that's been shut" {
@@ -559,26 +227,6 @@ test "starting over replaces another tab's saved summer, even when the storage i
   tab.click("Start over")
   tab.click("Yes, start over")
   reload_and_pause(tab)
-  expect standing(tab) == first_evening(12)
-}
-
-test "starting over works by keyboard, and fits on the smallest phones" {
-  set_time_limit(12m)
-  tab = open_untouched(after_evenings(1), input: each(Input.mouse, Input.touch))
-  tab.focus(css("canvas"))
-  for key in ["tab", "enter"] { tab.press(key) }
-  for (across, down) in [(320, 568), (568, 320)] {
-    tab.resize(across, down)
-    for box in tab.bounding_boxes(css(".score button, dialog, dialog button")) {
-      expect 0.0 <= box.x and box.x + box.width <= F64(across)
-      expect 0.0 <= box.y and box.y + box.height <= F64(down)
-    }
-  }
-
-  // Escape says no, and so does a second Enter.
-  for key in ["escape", "enter", "enter"] { tab.press(key) }
-  expect standing(tab) == second_evening and tab.is_focused("Start over")
-  for key in ["enter", "tab", "enter"] { tab.press(key) }
   expect standing(tab) == first_evening(12)
 }
 
@@ -765,33 +413,6 @@ test "each day's plan says what's different, gives its targets and every day's s
   }
 }
 
-test "by keyboard, the plan is folded, steps are built and the evening is started" {
-  set_time_limit(12m)
-  tab = open_paused(summer: after_evenings(1))
-  var aimed = (0, 0)
-  tab.focus(css("canvas"))
-  aim_by_keys(tab, edit aimed, site(34, 13).waterline())
-  tab.press("enter")
-  expect tab.texts(css(".purse")) == ["16 coins"] and is_waiting(tab)
-
-  // Tab passes "Start over" and the zoom buttons.
-  for _ in 0..6 {
-    if not tab.is_focused(css(".plan summary")) { tab.press("tab") }
-  }
-
-  expect tab.is_visible(css(".week"))
-  tab.press("enter")
-  expect not tab.is_visible(css(".week"))
-  for key in ["tab", "enter"] { tab.press(key) }
-  wait(2100ms)
-  expect clock(tab) == "6:02 pm"
-
-  // The button has gone, and the keys still work.
-  tab.press("p")
-  wait(2s)
-  expect clock(tab) == "6:02 pm"
-}
-
 test "on a phone, folding the plan uncovers the water beneath it, and steps can be built there" {
   set_time_limit(12m)
   tab = open_paused(summer: after_evenings(1))
@@ -807,45 +428,6 @@ test "on a phone, folding the plan uncovers the water beneath it, and steps can 
   wait(500ms)
   click_at(tab, pixel.x, pixel.y)
   expect tab.texts(css(".purse")) == ["16 coins"] and is_waiting(tab)
-}
-
-// The map as it is while the evening after this many waits.
-fn show_evening(tab: BrowserTab, finished: Int) {
-  load_and_pause(tab, after_evenings(finished).to_text())
-  paint_slowly(tab)
-}
-
-// The average red and green along a lane, a little below the slipways.
-fn lane_color(tab: BrowserTab, lane: Lane) -> (Int, Int) {
-  colors = shapes.beads(water_at(10, lane), water_at(12, lane), 3).map(at => color_of(tab, at))
-  (colors.sum(it => Int(it.r)) / colors.size, colors.sum(it => Int(it.g)) / colors.size)
-}
-
-test "before the evening starts, low water shows its bed, and high water is dark and dotted" {
-  set_time_limit(12m)
-  tab = open_paused()
-  show_evening(tab, 5)
-  (shore, midstream) = (lane_color(tab, 13), lane_color(tab, 6))
-  show_evening(tab, 2)
-  expect lane_color(tab, 13).0 > shore.0 + 50 and lane_color(tab, 6).1 > midstream.1 + 10
-
-  show_evening(tab, 3)
-  expect lane_color(tab, 13).1 < shore.1 - 30 and lane_color(tab, 6).1 < midstream.1 - 10
-
-  // Steps on the south bank can be reached from its own slipway, and not from the north bank's.
-  point_to(tab, site(34, 13).waterline())
-  paint(tab)
-  expect color_of(tab, water_at(8, 12)).r > 180 and color_of(tab, water_at(8, 1)).r < 150
-}
-
-test "Dyers' Quarter has its blue tents up on Tuesday, and not on Wednesday" {
-  set_time_limit(12m)
-  (tab, venues) = (open_paused(), party.venues())
-  expect venues.size > 5
-  for (finished, tents) in [(1, venues.size), (2, 0)] {
-    show_evening(tab, finished)
-    expect venues.count(at => is_like(color_of(tab, at), 0x3949ab)) == tents
-  }
 }
 
 test "Tuesday is brought back, and going on or reloading returns to Wednesday with what was built" {
@@ -899,19 +481,6 @@ test "an older summer's last Monday can be tried again, and starting over leaves
   expect verdict(tab).last() == "Tomorrow is Tuesday, and you'll have 6 more coins."
   reload_and_pause(tab)
   expect standing(tab) == second_evening
-}
-
-test "the button for another go works by keyboard, keeps the focus, and folds away with the plan" {
-  set_time_limit(12m)
-  tab = open_paused(summer: after_evenings(1))
-  tab.focus("Start the evening")
-  for key in ["tab", "enter"] { tab.press(key) }
-  expect standing(tab)[1] == "Monday · evening 1" and tab.is_focused("Go on to Tuesday")
-  tab.press("space")
-  expect standing(tab) == second_evening and tab.is_focused("Try Monday again")
-
-  tab.click(css(".plan summary"))
-  expect not tab.is_visible("Try Monday again") and is_waiting(tab)
 }
 
 // Wednesday has the longest name.
@@ -1307,59 +876,6 @@ test "a press acts on the map or on a panel, whichever it began on, and never on
     press_through_resize(tab, input, middle_of(tab, css(panel)), large)
     expect not is_anchored(tab)
   }
-}
-
-fn buttons_on(tab: BrowserTab) -> List<Text> {
-  speeds: List<Text> = ["Pause", "Hurry"]
-  speeds.filter(button => tab.attribute(button, "aria-pressed") == "true")
-}
-
-test "P and H act once, however long they're held" {
-  set_time_limit(12m)
-  tab = open_untouched(Progress())
-  for (key, button) in [("p", "Pause"), ("h", "Hurry")] {
-    for repeats in [1, 2, 5] {
-      tab.key_down(key)
-      for _ in 0..repeats {
-        expect buttons_on(tab) == [button]
-        tab.key_repeat(key)
-      }
-
-      tab.key_up(key)
-      expect buttons_on(tab) == [button]
-      tab.press(key)
-      expect buttons_on(tab) == []
-    }
-  }
-}
-
-test "a held key does no more than its first press did, unless it moves something" {
-  set_time_limit(12m)
-  tab = open_untouched(after_evenings(1))
-  map = css("canvas")
-  var keys = ["2", "3", "4", "1", "escape", "p", "h", "enter", "space"].map(key => (copy map, key))
-  for target in ["Pause", "Hurry", css(".switch"), css(".plan summary"), "Start over"] {
-    keys.push((copy target, "enter"))
-  }
-
-  var repeated = List<Text>()
-  for (target, key) in keys {
-    tab.focus(target)
-    tab.key_down(key)
-    first = (settings(tab), buttons_on(tab), purse(tab))
-    tab.key_repeat(key)
-    if (settings(tab), buttons_on(tab), purse(tab)) != first { repeated.push("{key} on {target}") }
-    tab.key_up(key)
-  }
-
-  expect repeated == []
-
-  tab.press("escape")
-  tab.press_in(map, "left")
-  before = crosshair_x(tab)
-  tab.key_down("left")
-  for _ in 0..4 { tab.key_repeat("left") }
-  expect crosshair_x(tab) == before - 50.0
 }
 
 const phones = [

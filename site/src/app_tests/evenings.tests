@@ -4,7 +4,7 @@ import ../city/districts { District }
 import ../rules/commuter
 import ../rules/summer { Summer }
 import ../world { World }
-import ./helpers { clock, color_of, open_painted, paint, purse, second_evening, verdict, water_at }
+import ./helpers { clock, color_of, open_painted, paint_slowly, purse, second_evening, verdict, water_at }
 
 with test_tabs
 
@@ -58,9 +58,7 @@ test "the evening ends with its figures and fireworks, and the next begins with 
 
   // Only a spark is bright red over the dark, empty river.
   wait(3s)
-  tab.set_frame_rate(60)
-  wait(300ms)
-  paint(tab)
+  paint_slowly(tab)
   fast_water = List.filled_by(16 * 5, k => water_at(40 + k / 5, 4 + k % 5))
   expect fast_water.any(at => color_of(tab, at).r > 90)
 
