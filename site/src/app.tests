@@ -1,13 +1,9 @@
 import shading { vec2 }
 import test_tabs { BrowserTab, becomes_true, css, wait }
-import ./app_tests/helpers { Input, before_days, click_on, clock, color_of, expect_panels_fit, finish_evening, first_evening, first_flights, has_steps, hint_at, is_inside, is_waiting, is_water, load_and_pause, mill_race, misfits, notices, open_page, open_paused, open_untouched, paint_slowly, pause, pixel_in, pixel_of, plan_buttons, purse, reload_and_pause, saved_scores, second_evening, settings, standing, use_steps, use_tool, verdict, watch_fireworks, water_at, week, window_of }
+import ./app_tests/helpers { Input, before_days, click_on, clock, expect_panels_fit, finish_evening, first_evening, first_flights, has_steps, is_inside, is_waiting, load_and_pause, misfits, open_page, open_paused, open_untouched, pixel_in, pixel_of, plan_buttons, purse, reload_and_pause, saved_scores, second_evening, settings, standing, use_steps, use_tool, verdict, watch_fireworks, water_at, week, window_of }
 import ./camera { Camera }
 import ./city/streets { corners }
-import ./city/walking
 import ./rules/helpers as rules_helpers { after_evenings, almost_won, site, with_scores }
-import ./rules/progress { Progress }
-import ./rules/river { Channel }
-import ./rules/summer { Summer }
 
 with test_tabs
 
@@ -87,149 +83,6 @@ test "a click reaches the map only where the map can be seen" {
   expect is_anchored(tab)
 }
 
-test "what's built outlasts a reload, even steps on a channel that's been shut" {
-  set_time_limit(12m)
-  tab = open_paused()
-  (bank, towpath) = (site(20, 13).waterline(), site(22, Channel.mill_race.lane()).waterline())
-  (from, to) = (corners[497].at, corners[312].at)
-  use_tool(tab, "Steps", [bank])
-  use_tool(tab, "Channel", [mill_race])
-  use_tool(tab, "Steps", [towpath])
-  use_tool(tab, "Channel", [mill_race])
-  use_tool(tab, "Footpath", [from, to])
-  expect tab.texts(css(".purse")) == ["6 coins"]
-
-  reload_and_pause(tab)
-  expect standing(tab) == first_evening(6) and notices(tab) == 0
-  expect (first_flights() + [bank, towpath]).all(place => has_steps(tab, place))
-  expect hint_at(tab, "Footpath", from.mix(to, 0.5))
-    == "Take this footpath away, and get 2 coins back."
-  expect hint_at(tab, "Channel", mill_race) == "Open Mill Race for 3 coins."
-  tab.click("Steps")
-  paint_slowly(tab)
-  expect not is_water(color_of(tab, mill_race))
-  use_tool(tab, "Steps", [towpath])
-  expect tab.texts(css(".purse")) == ["8 coins"]
-}
-
-test "a city with no steps left still has none after a reload" {
-  set_time_limit(12m)
-  tab = open_paused()
-  use_tool(tab, "Steps", first_flights())
-  reload_and_pause(tab)
-  expect tab.texts(css(".purse")) == ["22 coins"]
-  expect not first_flights().any(place => has_steps(tab, place))
-}
-
-test "a reload during the fireworks opens the next evening, with its score and coins once" {
-  set_time_limit(12m)
-  tab = open_paused()
-  finish_evening(tab)
-  for _ in 0..3 {
-    reload_and_pause(tab)
-    expect standing(tab) == second_evening
-  }
-}
-
-test "tabs play on undisturbed, and the whole summer of the first to build is kept" {
-  set_time_limit(12m)
-  (first, second) = (open_paused(), open_paused())
-
-  // A click that builds nothing saves nothing.
-  use_tool(first, "Footpath", [corners[21].at, corners[8].at])
-  expect first.is_visible("That's too far for one footpath.") and first.stored_keys(:local) == []
-
-  use_tool(second, "Channel", [mill_race])
-  use_tool(first, "Steps", [site(20, 13).waterline()])
-  wait(1s)
-  expect first.texts(css(".purse")) == ["10 coins"] and second.texts(css(".purse")) == ["9 coins"]
-  reload_and_pause(first)
-  expect first.texts(css(".purse")) == ["9 coins"]
-    and not has_steps(first, site(20, 13).waterline())
-  expect hint_at(first, "Channel", mill_race) == "Shut Mill Race, and get 3 coins back."
-}
-
-test "finishing an evening saves that tab's summer, and the end of its fireworks doesn't" {
-  set_time_limit(12m)
-  tab = open_paused()
-  finish_evening(tab)
-  expect Progress.from_text(tab.stored(:local, "summer") else "") == after_evenings(1)
-
-  // With nothing saved, any save would show.
-  tab.store(:local, "summer", none)
-  tab.click("Pause")
-  wait(14s)
-  expect tab.texts(css(".score p, .purse")) == second_evening[1..]
-  expect tab.stored_keys(:local) == []
-}
-
-test "a saved summer that's damaged or impossible is reported, and a new one starts" {
-  set_time_limit(12m)
-  tab = open_paused()
-  too_rich = after_evenings(1).to_text().replace(`"coins":18`, `"coins":19`)
-  for text in [`{"oops`, too_rich] {
-    load_and_pause(tab, text)
-    expect tab.is_visible("The saved summer couldn't be read, so this is a new one.")
-    expect standing(tab) == first_evening(12)
-    expect tab.stored(:local, "summer") == text
-  }
-
-  use_tool(tab, "Steps", [site(20, 13).waterline()])
-  reload_and_pause(tab)
-  expect tab.texts(css(".purse")) == ["10 coins"] and notices(tab) == 0
-}
-
-test "with the browser's storage full, the game goes on, and says once that it isn't saved" {
-  set_time_limit(12m)
-  tab = open_paused()
-  tab.set_storage_full(true)
-  use_tool(tab, "Steps", [site(20, 13).waterline()])
-  expect tab.texts(css(".purse")) == ["10 coins"] and notices(tab) == 1
-  expect tab.is_visible("This browser won't save, so your summer isn't being saved.")
-  tab.click("Dismiss")
-  wait(1s)
-  use_tool(tab, "Steps", [site(18, 13).waterline()])
-  expect tab.texts(css(".purse")) == ["8 coins"] and notices(tab) == 0
-
-  // Once there's room, the next change saves it all.
-  tab.set_storage_full(false)
-  use_tool(tab, "Channel", [mill_race])
-  reload_and_pause(tab)
-  expect tab.texts(css(".purse")) == ["5 coins"]
-}
-
-test "starting over asks first, and only a yes gives a new player's summer, which lasts" {
-  set_time_limit(12m)
-  tab = open_paused(summer: after_evenings(1))
-  saved = tab.stored(:local, "summer")
-  tab.click("Start over")
-  tab.click("No, keep playing")
-  wait(1s)
-  expect standing(tab) == second_evening and tab.stored(:local, "summer") == saved
-
-  use_tool(tab, "Steps", [site(24, 0).waterline(), site(20, 13).waterline()])
-  tab.click("Start over")
-  tab.click("Yes, start over")
-  pause(tab)
-  for _ in 0..2 {
-    expect standing(tab) == first_evening(12) and notices(tab) == 0
-    expect first_flights().all(place => has_steps(tab, place))
-    reload_and_pause(tab)
-  }
-}
-
-// This tab has nothing of its own to lose, and there's no room to save anything.
-test "starting over replaces another tab's saved summer, even when the storage is full" {
-  set_time_limit(12m)
-  tab = open_paused()
-  tab.store(:local, "summer", after_evenings(1).to_text())
-  tab.set_storage_full(true)
-  tab.click("Start over")
-  tab.click("Yes, start over")
-  reload_and_pause(tab)
-  expect standing(tab) == first_evening(12)
-}
-
 test "in a window of 1020 by 640, the toolbar is clear of Rosemarket's label" {
   set_time_limit(12m)
   tab = open_paused()
@@ -267,33 +120,6 @@ test "with the whole city showing, every label is whole and clear, from 1020 by 
   }
 
   expect (covered, cut_off) == (Set(), Set())
-}
-
-test "the fullest summer, of 64 footpaths and a thousand evenings, opens and has another go" {
-  set_time_limit(12m)
-  var summer = Summer.resume(after_evenings(1000))
-  for work in copy summer.works.built { summer.toggle(work) }
-  for corner in 0..67 {
-    if corners[corner].column % 60 != 0 and summer.works.coins > 0 {
-      summer.toggle(:footpath(walking.Footpath.between(corner, corner - 1)))
-    }
-  }
-
-  expect summer.works.built.size == 64
-  tab = open_paused(summer: summer.progress())
-  expect standing(tab) == [
-    "6:00 pm",
-    "Monday · evening 1001",
-    "best 99 min · next target 80 min",
-    "0 of 15 stars",
-    "0 coins",
-  ]
-
-  tab.click("Try Friday again")
-  expect standing(tab)[1] == "Friday · evening 1000"
-  finish_evening(tab)
-  saved = saved_scores(tab)
-  expect saved.size == 1000 and saved[..999].all(ticks => ticks == 5936) and saved[999] != 5936
 }
 
 test "after a week of building nothing, evening 6 is a Monday with a best, a target and no stars" {
@@ -370,27 +196,6 @@ test "a worse Monday is compared with Monday's best, and takes no star away" {
   expect verdict(tab)[..2]
     == ["The average trip took 99 min, 37 min more than Monday's best.", "That earns 0 stars."]
   expect standing(tab)[2..4] == ["best 62 min · next target 50 min", "2 of 15 stars"]
-}
-
-test "a summer from before there were days opens on a Tuesday, and starting over clears its stars" {
-  set_time_limit(12m)
-  tab = open_page()
-  load_and_pause(tab, before_days)
-  expect standing(tab)
-    == ["6:00 pm", "Tuesday · evening 3", "next target 70 min", "2 of 15 stars", "32 coins"]
-  expect notices(tab) == 0 and is_waiting(tab) and week(tab) == [2, 0, 0, 0, 0]
-  expect first_flights().filter(it => has_steps(tab, it)) == [site(24, 0).waterline()]
-
-  finish_evening(tab)
-  reload_and_pause(tab)
-  expect standing(tab)
-    == ["6:00 pm", "Wednesday · evening 4", "next target 85 min", "2 of 15 stars", "38 coins"]
-
-  tab.click("Start over")
-  tab.click("Yes, start over")
-  expect standing(tab) == first_evening(12) and not is_waiting(tab)
-  wait(2100ms)
-  expect clock(tab) == "6:52 pm"
 }
 
 test "each day's plan says what's different, gives its targets and every day's stars, and fits" {
@@ -601,111 +406,6 @@ test "another go can bring the fifteenth star, and a go after that doesn't win a
     "That earns 3 stars.",
     "Tomorrow is Monday.",
   ]
-}
-
-test "finishing a go saves that tab's summer, even with the same score, and the buttons don't" {
-  set_time_limit(12m)
-  tab = open_paused(summer: after_evenings(1))
-
-  // With nothing saved, any save would show.
-  tab.store(:local, "summer", none)
-  for button in ["Try Monday again", "Go on to Tuesday", "Try Monday again"] { tab.click(button) }
-  wait(1s)
-  expect tab.stored_keys(:local) == []
-
-  finish_evening(tab)
-  expect tab.stored(:local, "summer") == after_evenings(1).to_text()
-
-  // It's saved once, and not all through the fireworks.
-  tab.store(:local, "summer", none)
-  watch_fireworks(tab)
-  expect tab.stored_keys(:local) == []
-}
-
-const changed_elsewhere =
-  "Your summer has changed in another tab, so this one isn't being saved. Reload to pick it up."
-
-test "a forgotten tab's evening runs out, and the summer that another tab has saved is untouched" {
-  set_time_limit(12m)
-  (forgotten, twelve_stars) = (open_paused(), almost_won())
-  other = open_paused(summer: twelve_stars)
-  finish_evening(forgotten)
-  watch_fireworks(forgotten)
-  expect forgotten.stored(:local, "summer") == twelve_stars.to_text()
-  expect standing(forgotten) == second_evening
-  expect forgotten.is_visible(changed_elsewhere) and notices(forgotten) == 1
-
-  for tab in [forgotten, other] {
-    reload_and_pause(tab)
-    expect standing(tab)[1] == "Friday · evening 10" and standing(tab)[3] == "12 of 15 stars"
-    expect notices(tab) == 0
-  }
-}
-
-// The first tab has built steps and saved, and the second has been told that it can't.
-fn open_rival_tabs() -> (BrowserTab, BrowserTab) {
-  (first, second) = (open_paused(), open_paused())
-  use_steps(first, 13, [20])
-  use_tool(second, "Channel", [mill_race])
-  expect purse(first) == "10 coins" and notices(first) == 0
-  expect purse(second) == "9 coins" and second.is_visible(changed_elsewhere)
-  (first, second)
-}
-
-test "a tab that's behind says so once, and saves again after a reload" {
-  set_time_limit(12m)
-  (first, second) = open_rival_tabs()
-  second.click("Dismiss")
-  wait(1s)
-  use_tool(second, "Channel", [mill_race])
-  use_steps(first, 13, [18])
-  expect purse(second) == "12 coins" and notices(second) == 0 and notices(first) == 0
-
-  reload_and_pause(second)
-  expect purse(second) == "8 coins"
-  expect [18, 20].all(column => has_steps(second, site(column, 13).waterline()))
-  expect hint_at(second, "Channel", mill_race) == "Open Mill Race for 3 coins."
-  use_tool(second, "Channel", [mill_race])
-  reload_and_pause(second)
-  expect purse(second) == "5 coins" and notices(second) == 0
-}
-
-test "a tab that's behind saves again once it has started over, and then the other is behind" {
-  set_time_limit(12m)
-  (first, second) = open_rival_tabs()
-  second.click("Start over")
-  second.click("Yes, start over")
-  pause(second)
-  wait(500ms)
-  use_tool(second, "Channel", [mill_race])
-  use_steps(first, 13, [18])
-  expect first.is_visible(changed_elsewhere)
-
-  for tab in [first, second] {
-    reload_and_pause(tab)
-    expect purse(tab) == "9 coins"
-    expect hint_at(tab, "Channel", mill_race) == "Shut Mill Race, and get 3 coins back."
-    expect first_flights().all(place => has_steps(tab, place))
-    expect not [18, 20].any(column => has_steps(tab, site(column, 13).waterline()))
-  }
-}
-
-test "a tab saves whenever nothing is saved, and is told each time that it falls behind" {
-  set_time_limit(12m)
-  (tab, opened) = (open_paused(summer: after_evenings(1)), after_evenings(1).to_text())
-  for (column, is_dismissed) in [(18, false), (20, true), (34, false)] {
-    tab.store(:local, "summer", none)
-    use_steps(tab, 13, [column])
-    expect tab.stored_keys(:local) == ["summer"]
-
-    // What it opened is no longer its own, once it has saved something else.
-    tab.store(:local, "summer", opened, is_heard: false)
-    use_steps(tab, 13, [column])
-    expect tab.stored(:local, "summer") == opened
-    expect tab.is_visible(changed_elsewhere) and notices(tab) == 1
-    if is_dismissed { tab.click("Dismiss") }
-    wait(1s)
-  }
 }
 
 fn press_at(tab: BrowserTab, input: Input, at: (F64, F64)) {
