@@ -4,7 +4,9 @@ import test_tabs { wait }
 import ../city/streets { corners }
 import ../rules/helpers as rules_helpers { site }
 import ../rules/river { Channel }
-import ./helpers { click_on, color_of, hint, is_like, is_water, open_painted, paint, point_to, purse, water_at }
+import ./helpers {
+  click_on, color_of, hint, is_like, is_water, open_painted, paint, point_to, purse, water_at,
+}
 
 with test_tabs
 

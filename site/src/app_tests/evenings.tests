@@ -4,7 +4,9 @@ import ../city/districts { District }
 import ../rules/commuter
 import ../rules/summer { Summer }
 import ../world { World }
-import ./helpers { clock, color_of, open_painted, paint_slowly, purse, second_evening, verdict, water_at }
+import ./helpers {
+  clock, color_of, open_painted, paint_slowly, purse, second_evening, verdict, water_at,
+}
 
 with test_tabs
 

@@ -2,7 +2,11 @@
 import test_tabs { BrowserTab, wait }
 import ../city/streets { corners }
 import ../rules/helpers as rules_helpers { after_evenings, almost_won, site }
-import ./helpers { finish_evening, first_evening, first_flights, has_steps, hint_at, mill_race, notices, open_paused, pause, purse, reload_and_pause, saved_text, second_evening, standing, use_steps, use_tool, watch_fireworks }
+import ./helpers {
+  finish_evening, first_evening, first_flights, has_steps, hint_at, mill_race, notices, open_paused,
+  pause, purse, reload_and_pause, saved_text, second_evening, standing, use_steps, use_tool,
+  watch_fireworks,
+}
 
 with test_tabs
 
