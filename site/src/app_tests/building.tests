@@ -1,11 +1,12 @@
 // Building and taking away with the pointer, and what the hint and the purse then say.
 import shading { vec2 }
-import test_tabs { wait }
+import test_tabs { css, wait }
 import ../city/streets { corners }
 import ../rules/helpers as rules_helpers { site }
 import ../rules/river { Channel }
 import ./helpers {
-  click_on, color_of, hint, is_like, is_water, open_painted, paint, point_to, purse, water_at,
+  click_on, color_of, hint, is_like, is_water, mill_race, notices, open_painted, open_paused, paint,
+  pixel_of, point_to, purse, use_steps, use_tool, water_at,
 }
 
 with test_tabs
@@ -84,4 +85,49 @@ test "two clicks lay a footpath over the water, and one on its middle takes it a
   click_on(tab, midway)
   paint(tab)
   expect purse(tab) == "12 coins" and is_water(color_of(tab, midway))
+}
+
+test "a drag that ends on a bank builds nothing, and a click there does" {
+  set_time_limit(12m)
+  (tab, bank) = (open_paused(), site(20, 13).waterline())
+  (x, y) = pixel_of(bank)
+  tab.point_at(css("canvas"), x - 60.0, y)
+  tab.pointer_down()
+  point_to(tab, bank)
+  tab.pointer_up()
+  expect purse(tab) == "12 coins" and tab.stored_keys(:local) == []
+  click_on(tab, bank)
+  expect purse(tab) == "10 coins"
+}
+
+test "a footpath's first end is let go by a second click on it, or by Escape" {
+  set_time_limit(12m)
+  (tab, corner) = (open_paused(), corners[site(20, 13).corner].at)
+  tab.click("Footpath")
+  for is_by_escape in [false, true] {
+    click_on(tab, corner)
+    expect hint(tab) == "Now click its other end."
+    if is_by_escape { tab.press("escape") } else { click_on(tab, corner) }
+    expect hint(tab) == "Click both ends of a quick path back upstream. It can cross water."
+  }
+
+  expect tab.attribute("Footpath", "aria-pressed") == "true" and purse(tab) == "12 coins"
+  expect notices(tab) == 0 and tab.stored_keys(:local) == []
+}
+
+test "the last coin can't open a channel, and does buy a short footpath" {
+  set_time_limit(12m)
+  tab = open_paused()
+  use_tool(tab, "Channel", [mill_race])
+  use_steps(tab, 13, [18, 20, 34, 38])
+  expect purse(tab) == "1 coin"
+  use_tool(tab, "Channel", [water_at(22, Channel.dyers_leat.lane())])
+  expect tab.is_visible("That takes 3 coins. Take something away to get its coins back.")
+
+  (from, to) = (corners[21].at, corners[19].at)
+  use_tool(tab, "Footpath", [from])
+  point_to(tab, to)
+  expect hint(tab) == "Build this footpath for 1 coin."
+  click_on(tab, to)
+  expect purse(tab) == "0 coins"
 }

@@ -2,10 +2,12 @@
 import test_tabs { BrowserTab, becomes_true, css, wait }
 import ../city/districts { District }
 import ../rules/commuter
+import ../rules/helpers as rules_helpers { after_evenings }
 import ../rules/summer { Summer }
 import ../world { World }
 import ./helpers {
-  clock, color_of, open_painted, paint_slowly, purse, second_evening, verdict, water_at,
+  buttons_on, clock, color_of, finish_evening, is_waiting, open_painted, open_paused,
+  open_untouched, paint_slowly, purse, second_evening, standing, verdict, watch_fireworks, water_at,
 }
 
 with test_tabs
@@ -68,4 +70,55 @@ test "the evening ends with its figures and fireworks, and the next begins with 
   wait(10s)
   expect tab.texts(css(".score p")) == second_evening[1..4]
   expect purse(tab) == "18 coins" and not tab.is_visible("Everyone's home")
+}
+
+test "Pause and Hurry each turn the other off, and play comes back from a pause at normal speed" {
+  set_time_limit(12m)
+  tab = open_untouched(after_evenings(1))
+  tab.click("Start the evening")
+  presses: List<(Text, Text, List<Text>)> = [
+    ("h", "6:20 pm", ["Hurry"]),
+    ("p", "6:20 pm", ["Pause"]),
+    ("p", "6:25 pm", []),
+    ("p", "6:25 pm", ["Pause"]),
+    ("h", "6:45 pm", ["Hurry"]),
+  ]
+
+  for (key, time, buttons) in presses {
+    tab.press(key)
+    wait(5s)
+    expect clock(tab) == time and buttons_on(tab) == buttons
+  }
+}
+
+test "no frame counts for more than a quarter of a second" {
+  set_time_limit(12m)
+  tab = open_untouched(after_evenings(1))
+  tab.set_frame_rate(1)
+  wait(1s)
+  tab.click("Start the evening")
+  wait(20s)
+  expect clock(tab) == "6:05 pm"
+}
+
+test "the fireworks last twelve seconds, not counting a pause, and evening 7 brings the last coins" {
+  set_time_limit(12m)
+  tab = open_paused(summer: after_evenings(6))
+  expect is_waiting(tab) and standing(tab)[1] == "Tuesday · evening 7" and purse(tab) == "48 coins"
+  finish_evening(tab)
+  expect verdict(tab).last() == "Tomorrow is Wednesday, and you'll have 6 more coins."
+  wait(1m)
+  expect tab.is_visible("Everyone's home") and purse(tab) == "48 coins"
+
+  tab.click("Pause")
+  wait(11s)
+  expect tab.is_visible("Everyone's home")
+  wait(2s)
+  expect is_waiting(tab) and standing(tab)[1] == "Wednesday · evening 8"
+  expect purse(tab) == "54 coins" and not tab.is_visible("Everyone's home")
+
+  finish_evening(tab)
+  expect verdict(tab).last() == "Tomorrow is Thursday."
+  watch_fireworks(tab)
+  expect standing(tab)[1] == "Thursday · evening 9" and purse(tab) == "54 coins"
 }

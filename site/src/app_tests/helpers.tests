@@ -170,6 +170,11 @@ pub fn verdict(tab: BrowserTab) -> List<Text> { tab.texts(css(".verdict p")) }
 
 pub fn notices(tab: BrowserTab) -> Int { tab.count(css(".toast")) }
 
+pub fn buttons_on(tab: BrowserTab) -> List<Text> {
+  speeds: List<Text> = ["Pause", "Hurry"]
+  speeds.filter(button => tab.attribute(button, "aria-pressed") == "true")
+}
+
 // All that the panels' buttons can change.
 pub fn settings(tab: BrowserTab) -> List<Text> {
   tab.texts(css("time, .plan summary, .plan button, .targets, [aria-pressed=true], dialog"))

@@ -5,10 +5,7 @@ import ../city/streets { corners }
 import ../rules/helpers as rules_helpers { after_evenings, site }
 import ../rules/progress { Progress }
 import ../rules/river { Channel }
-import ./helpers {
-  Input, clock, first_evening, height, is_waiting, open_page, open_paused, open_untouched, pixel_of,
-  purse, second_evening, settings, standing, water_at, width,
-}
+import ./helpers { Input, buttons_on, clock, first_evening, height, is_waiting, open_page, open_paused, open_untouched, pixel_of, purse, second_evening, settings, standing, water_at, width }
 
 with test_tabs
 
@@ -77,11 +74,6 @@ fn use_each_tool(is_by_keys: Bool) -> List<Text> {
 fn crosshair_x(tab: BrowserTab) -> F64 {
   ring = tab.bounding_box(css(".crosshair"))
   ring.x + ring.width / 2.0
-}
-
-fn buttons_on(tab: BrowserTab) -> List<Text> {
-  speeds: List<Text> = ["Pause", "Hurry"]
-  speeds.filter(button => tab.attribute(button, "aria-pressed") == "true")
 }
 
 test "steps can be built with the keyboard alone" {

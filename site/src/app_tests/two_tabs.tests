@@ -124,3 +124,17 @@ test "starting over replaces another tab's saved summer, even when the storage i
   reload_and_pause(tab)
   expect standing(tab) == first_evening(12)
 }
+
+test "a tab that's behind stays so when it says no to starting over" {
+  set_time_limit(12m)
+  (first, second) = open_rival_tabs()
+  saved = saved_text(first)
+  second.click("Start over")
+  second.click("No, keep playing")
+  wait(1s)
+  use_steps(second, 13, [34])
+  expect purse(second) == "7 coins" and notices(second) == 1 and saved_text(second) == saved
+
+  reload_and_pause(second)
+  expect purse(second) == "10 coins" and has_steps(second, site(20, 13).waterline())
+}

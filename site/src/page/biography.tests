@@ -1,5 +1,6 @@
 import ../city/walking { Footpath }
 import ../rules/evening { Evening }
+import ../rules/summer { Summer }
 
 // The beach has no queue, so nothing holds these people up.
 test "the time that a swimmer's card gives is the time at which they get home" {
@@ -32,4 +33,26 @@ test "a walker's card says whether they're on a footpath, and which way they're 
   expect told.has((true, false, "Walking down to the river."))
   expect told.has((false, true, "Taking the footpath upstream."))
   expect told.has((false, false, "Dripping along the street."))
+}
+
+test "Edda Eddy's card tells each part of her Monday in turn, from six o'clock until she's home" {
+  var summer = Summer(), told = List<Text>()
+  while not summer.evening.is_over() {
+    line = story(summer.evening.people[4], summer.evening.guide)
+    if told.last() != line { told.push(line) }
+    summer.tick()
+  }
+
+  edda = summer.evening.people[4]
+  expect name_of(4) == "Edda Eddy" and edda.district().title == "Ropewalk"
+  expect edda.times_sent_on() == 0 and not crowd.is_guest(4, :monday)
+  expect told == [
+    "Leaves work at 6:42 pm.",
+    "Walking down to the river.",
+    "Making for the steps, and hoping to be home at 8:17 pm.",
+    "Waiting for a turn on the steps.",
+    "Climbing out.",
+    "Dripping along the street.",
+    "Home, in 99 min.",
+  ]
 }
