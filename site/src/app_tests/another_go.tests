@@ -1,7 +1,11 @@
 // Another go at the last finished evening.
 import test_tabs { css, wait }
 import ../rules/helpers as rules_helpers { almost_won, site, with_scores }
-import ./helpers { before_days, clock, expect_panels_fit, finish_evening, first_evening, first_flights, has_steps, load_and_pause, open_page, open_paused, plan_buttons, purse, reload_and_pause, saved_scores, saved_text, second_evening, standing, use_steps, use_tool, verdict, watch_fireworks, week }
+import ./helpers {
+  before_days, clock, expect_panels_fit, finish_evening, first_evening, first_flights, has_steps,
+  load_and_pause, open_page, open_paused, plan_buttons, purse, reload_and_pause, saved_scores,
+  saved_text, second_evening, standing, use_steps, use_tool, verdict, watch_fireworks, week,
+}
 
 with test_tabs
 

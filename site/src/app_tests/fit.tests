@@ -2,7 +2,10 @@
 // up, with `expect_panels_fit`.
 import test_tabs { css, wait }
 import ../rules/helpers as rules_helpers { after_evenings, almost_won, with_scores }
-import ./helpers { Input, expect_panels_fit, finish_evening, first_flights, is_inside, is_waiting, misfits, open_paused, open_untouched, use_tool, watch_fireworks, water_at, window_of }
+import ./helpers {
+  Input, expect_panels_fit, finish_evening, first_flights, is_inside, is_waiting, misfits,
+  open_paused, open_untouched, use_tool, watch_fireworks, water_at, window_of,
+}
 
 with test_tabs
 

@@ -4,7 +4,10 @@ import ../city/districts
 import ../rules/crowd
 import ../rules/helpers as rules_helpers { after_evenings }
 import ../world { World }
-import ./helpers { brightness, clock, expect_panels_fit, finish_evening, height, is_like, open_painted, open_paused, paint, people_near, use_tool, watch_fireworks, width }
+import ./helpers {
+  brightness, clock, expect_panels_fit, finish_evening, height, is_like, open_painted, open_paused,
+  paint, people_near, use_tool, watch_fireworks, width,
+}
 
 with test_tabs
 

@@ -5,7 +5,10 @@ import ../city/streets { corners }
 import ../rules/helpers as rules_helpers { after_evenings, site }
 import ../rules/progress { Progress }
 import ../rules/river { Channel }
-import ./helpers { Input, buttons_on, clock, first_evening, height, is_waiting, open_page, open_paused, open_untouched, pixel_of, purse, second_evening, settings, standing, water_at, width }
+import ./helpers {
+  Input, buttons_on, clock, first_evening, height, is_waiting, open_page, open_paused,
+  open_untouched, pixel_of, purse, second_evening, settings, standing, water_at, width,
+}
 
 with test_tabs
 

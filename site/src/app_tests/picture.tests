@@ -16,7 +16,10 @@ import ../scene/sights
 import ../scene/townscape
 import ../scene/trails
 import ../world { World }
-import ./helpers { brightness, click_on, color_of, is_like, is_water, load_and_pause, open_page, open_painted, open_paused, paint, paint_slowly, people_near, pixel_in, point_to, water_at }
+import ./helpers {
+  brightness, click_on, color_of, is_like, is_water, load_and_pause, open_page, open_painted,
+  open_paused, paint, paint_slowly, people_near, pixel_in, point_to, water_at,
+}
 
 with test_tabs
 

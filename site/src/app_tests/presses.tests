@@ -2,7 +2,11 @@
 import test_tabs { BrowserTab, becomes_true, css, wait }
 import ../city/streets { corners }
 import ../rules/helpers as rules_helpers { after_evenings, site }
-import ./helpers { Input, click_on, clock, hint, is_waiting, load_and_pause, open_page, open_paused, open_untouched, pixel_in, pixel_of, plan_buttons, purse, reload_and_pause, saved_text, settings, standing, water_at }
+import ./helpers {
+  Input, click_on, clock, hint, is_waiting, load_and_pause, open_page, open_paused, open_untouched,
+  pixel_in, pixel_of, plan_buttons, purse, reload_and_pause, saved_text, settings, standing,
+  water_at,
+}
 
 with test_tabs
 

@@ -6,7 +6,12 @@ import ../rules/helpers as rules_helpers { after_evenings, site }
 import ../rules/progress { Progress }
 import ../rules/river { Channel }
 import ../rules/summer { Summer }
-import ./helpers { before_days, clock, color_of, finish_evening, first_evening, first_flights, has_steps, hint_at, is_waiting, is_water, load_and_pause, mill_race, notices, open_page, open_paused, paint_slowly, pause, purse, reload_and_pause, saved_scores, saved_text, second_evening, standing, use_steps, use_tool, watch_fireworks, week }
+import ./helpers {
+  before_days, clock, color_of, finish_evening, first_evening, first_flights, has_steps, hint_at,
+  is_waiting, is_water, load_and_pause, mill_race, notices, open_page, open_paused, paint_slowly,
+  pause, purse, reload_and_pause, saved_scores, saved_text, second_evening, standing, use_steps,
+  use_tool, watch_fireworks, week,
+}
 
 with test_tabs
 

@@ -1,7 +1,10 @@
 // The days of the week, their targets and their stars.
 import test_tabs { css, wait }
 import ../rules/helpers as rules_helpers { almost_won, site, with_scores }
-import ./helpers { clock, expect_panels_fit, finish_evening, is_waiting, load_and_pause, open_paused, reload_and_pause, standing, use_tool, verdict, watch_fireworks, week }
+import ./helpers {
+  clock, expect_panels_fit, finish_evening, is_waiting, load_and_pause, open_paused,
+  reload_and_pause, standing, use_tool, verdict, watch_fireworks, week,
+}
 
 with test_tabs
 

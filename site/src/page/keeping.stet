@@ -19,11 +19,14 @@ pub fn Keeper.new() -> Keeper {
   Keeper { known: Storage.get(:local, key) }
 }
 
-// This is none if something was saved, and it can't be read.
-pub fn Keeper.summer(self) -> Progress? { Progress.from_text(@known else return Progress()) }
+// What this tab opened or last saved, or a new player's if that was nothing. It's none if it can't
+// be read.
+pub fn Keeper.known_progress(self) -> Progress? {
+  Progress.from_text(@known else return Progress())
+}
 
 // It's all under one key, so two tabs can't leave a mixture.
-pub fn Keeper.save(edit self, kept: Progress) {
+pub fn Keeper.save(edit self, latest: Progress) {
   // No tab replaces a summer that another has saved since.
   claim before Storage.set(_, _, _) {
     last Storage.get(:local, key) returned saved and (saved is none or saved == old @known)
@@ -32,11 +35,11 @@ pub fn Keeper.save(edit self, kept: Progress) {
   // Otherwise it does try to save, and only what it has saved counts as its own.
   claim last Storage.get(:local, key) returned saved
     and ((saved is not none and saved != old @known)
-      or Storage.set(:local, key, kept.to_text()) called)
-  claim @known == if Storage.set returned true { some(kept.to_text()) } else { old @known }
+      or Storage.set(:local, key, latest.to_text()) called)
+  claim @known == if Storage.set returned true { some(latest.to_text()) } else { old @known }
 
   saved = Storage.get(:local, key)
-  if saved is none or saved == @known { return @store(kept.to_text()) }
+  if saved is none or saved == @known { return @store(latest.to_text()) }
   if not @is_behind { warn(behind_notice) }
   @is_behind = true
 }

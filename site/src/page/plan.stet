@@ -36,7 +36,7 @@ pub view Plan() {
         for each_day in Day.all {
           <li aria-current={each_day == @day}>
             <abbr title={each_day.title}>{each_day.title.first_bytes(3)}</abbr>
-            <StarRow earned={scores.stars_on(each_day, state.kept.scores)}/>
+            <StarRow earned={scores.stars_on(each_day, state.progress.scores)}/>
           </li>
         }
       </ul>

@@ -2,6 +2,7 @@
 import icons { Icon }
 import ../city/districts { District }
 import ../rules/evening { Tally }
+import ../rules/outcome { Outcome }
 import ../rules/scores
 import ./stars { StarRow }
 import ./state
@@ -33,9 +34,9 @@ pub view Headcount() {
 pub view Score() {
   live tally = state.game.summer.evening.tally()
   live day = state.game.summer.evening.day()
-  live best = scores.best_on(@day, state.kept.scores)
-  live target = scores.next_target(@day, state.kept.scores)
-  live total = scores.total_stars(state.kept.scores)
+  live best = scores.best_on(@day, state.progress.scores)
+  live target = scores.next_target(@day, state.progress.scores)
+  live total = scores.total_stars(state.progress.scores)
 
   <section class="panel score">
     <dl>
@@ -66,24 +67,27 @@ fn average_of(tally: Tally) -> Text {
 }
 
 pub view Verdict() {
-  summer = state.game.summer
-  tonight = summer.score() else return
-  (day, earned) = (tonight.day, tonight.day.stars_for(tonight.ticks))
+  // Nothing that's built during the fireworks changes this, so it's worked out once.
+  var finished = Outcome.of(state.game.summer)
+
+  outcome = @finished else return
+  (day, ticks) = (outcome.score.day, outcome.score.ticks)
+  earned = day.stars_for(ticks)
 
   <section class="panel verdict" role="status">
     <h2>"Everyone's home"</h2>
     <StarRow earned={earned}/>
-    <p>{words.verdict(tonight.ticks, day, scores.best_on(day, summer.scores))}</p>
+    <p>{words.verdict(ticks, day, outcome.earlier_best)}</p>
     <p>"That earns {words.stars(earned)}."</p>
-    if state.kept.scores.last() is some(standing) and standing != tonight {
-      <p>"Your earlier {words.minutes(standing.ticks)} stands, so no star is lost."</p>
+    if outcome.left_standing is some(earlier) {
+      <p>"Your earlier {words.minutes(earlier.ticks)} stands, so no star is lost."</p>
     }
-    if scores.wins_summer(tonight, summer.scores) {
+    if outcome.wins_summer {
       <p class="won">"You have all {scores.most_stars} stars. The summer is won!"</p>
     }
     <p>
       "Tomorrow is {day.next().title}"
-      if summer.next_grant() > 0 { ", and you'll have {summer.next_grant()} more coins" }
+      if outcome.next_grant > 0 { ", and you'll have {outcome.next_grant} more coins" }
       "."
     </p>
   </section>

@@ -12,27 +12,26 @@ import ./hints
 import ./keeping { Keeper }
 
 var keeper = Keeper()
-var found = @keeper.summer()
 
-// This tab's progress, whether or not it could be saved. It has tonight's score from the moment
-// that everyone is home.
-pub var kept = @found else Progress()
+// What the page found when it loaded, or none if that couldn't be read.
+var opened = @keeper.known_progress()
 
-pub var game = World.resume(@kept)
+// The game's progress as of its last change, whether or not that could be saved. The panels take
+// every best and star from here, since it has tonight's score from the moment that everyone is
+// home.
+pub var progress = @opened else Progress()
+
+pub var game = World.resume(@progress)
 
 task report_unreadable {
-  if @found is none {
+  if @opened is none {
     keeping.warn("The saved summer couldn't be read, so this is a new one.")
   }
 }
 
-fn keep() {
-  @kept = @game.summer.progress()
-  @keeper.save(@kept)
-}
-
-fn keep_any_change() {
-  if @game.summer.progress() != @kept { keep() }
+fn record_progress() {
+  @progress = @game.summer.progress()
+  @keeper.save(@progress)
 }
 
 pub action start_over() {
@@ -47,8 +46,8 @@ pub action start_over() {
   )
   if not is_sure { return }
   @keeper.forget()
-  @kept = Progress()
-  @game = World.resume(@kept)
+  @progress = Progress()
+  @game = World.resume(@progress)
 }
 
 pub fn pixels(x: F64, y: F64) -> Vec2 { vec2(F32(x), F32(y)) }
@@ -59,7 +58,7 @@ pub fn advance(seconds: F64, window: Vec2) {
   @game.advance(seconds)
 
   // A go that leaves the score as it was is saved too, since another tab may have started over.
-  if @game.summer.evening.is_over() and not was_over { keep() }
+  if @game.summer.evening.is_over() and not was_over { record_progress() }
 }
 
 pub fn move_camera(motion: Motion) {
@@ -100,7 +99,7 @@ pub fn click(pixel: Vec2) {
     toasts.show(words, kind: :warning)
   }
 
-  keep_any_change()
+  if @game.summer.progress() != @progress { record_progress() }
 
   // What's just been built shouldn't be marked for removal before the pointer has moved.
   stop_pointing()

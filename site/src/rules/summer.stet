@@ -7,8 +7,9 @@ import ./scores { Score, day_after, follow_the_week, stars_on }
 import ./week { Day }
 import ./works { Work, Works }
 
-// `scores` has the day and the average trip of each evening that's gone by. If tonight
-// `is_another_go`, it's the last of those over again.
+// `scores` has the day and the average trip of each evening that's gone by, and doesn't take in
+// tonight's until the next one comes. If tonight `is_another_go`, it's the last of those over
+// again.
 pub type Summer {
   pub readonly works: Works,
   pub readonly evening: Evening,
