@@ -8,7 +8,6 @@ import extra/zoomable/buttons
 import widgets/dialog
 import widgets/toasts
 import widgets/tooltips
-import ./camera
 import ./city/districts { District }
 import ./page/biography { Biography }
 import ./page/crosshair { Crosshair }
@@ -19,6 +18,7 @@ import ./page/scoreboard { DistrictLabel, Headcount, Score, Verdict }
 import ./page/state
 import ./page/toolbar { Toolbar }
 import ./scene/scene { Scene }
+import ./world/camera
 
 // The saved summer is erased only after a yes, and nothing but a whole summer is saved.
 claim before keeping.Keeper.forget() { dialog.confirm returned true }

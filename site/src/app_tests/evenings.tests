@@ -4,7 +4,7 @@ import ../city/districts { District }
 import ../rules/commuter
 import ../rules/helpers as rules_helpers { after_evenings }
 import ../rules/summer { Summer }
-import ../world { World }
+import ../world/world { World }
 import ./helpers {
   buttons_on, clock, color_of, finish_evening, is_waiting, open_painted, open_paused,
   open_untouched, paint_slowly, purse, second_evening, standing, verdict, watch_fireworks, water_at,

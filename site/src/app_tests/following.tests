@@ -3,7 +3,7 @@ import test_tabs { BrowserTab, css, wait }
 import ../city/districts
 import ../rules/crowd
 import ../rules/helpers as rules_helpers { after_evenings }
-import ../world { World }
+import ../world/world { World }
 import ./helpers {
   brightness, clock, expect_panels_fit, finish_evening, height, is_like, open_painted, open_paused,
   paint, people_near, use_tool, watch_fireworks, width,

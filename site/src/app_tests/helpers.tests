@@ -1,13 +1,13 @@
 // What the page's tests share. A helper that only one subject needs is at the top of that file.
 import shading { Vec2, vec2 }
 import test_tabs { BoundingBox, BrowserTab, TestColor, becomes_true, css, open_blank_tab, wait }
-import ../camera { Camera }
 import ../city/terrain
 import ../rules/helpers as rules_helpers { site }
 import ../rules/progress { Progress }
 import ../rules/river { Channel, Column, Lane, Spot }
 import ../rules/summer { Summer }
-import ../world { World }
+import ../world/camera { Camera }
+import ../world/world { World }
 
 // ---- Opening the page
 

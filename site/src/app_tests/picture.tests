@@ -9,13 +9,13 @@ import ../rules/helpers as rules_helpers { after_evenings, site }
 import ../rules/river { Channel, Lane }
 import ../scene/light { Light }
 import ../scene/party
-import ../scene/poses
 import ../scene/props { Kind }
 import ../scene/shapes
 import ../scene/sights
 import ../scene/townscape
-import ../scene/trails
-import ../world { World }
+import ../world/poses
+import ../world/strokes
+import ../world/world { World }
 import ./helpers {
   brightness, click_on, color_of, is_like, is_water, load_and_pause, open_page, open_painted,
   open_paused, paint, paint_slowly, people_near, pixel_in, point_to, water_at,
@@ -120,7 +120,7 @@ test "latecomers trail ribbons all the way from the steps that they missed" {
     if person.stage is not :afloat(_) { continue }
     missed = person.sent_on_at.first() else continue
     for stroke in missed..person.trail.size - 5 {
-      far_behind.push(trails.bend_of(person, id, stroke).at(0.5))
+      far_behind.push(strokes.bend_of(person, id, stroke).at(0.5))
     }
   }
 

@@ -1,8 +1,8 @@
 // What the page says about the tool in hand.
 import ../city/walking { BadFootpath }
-import ../hand { Hand }
 import ../rules/works { Work }
-import ../world { World }
+import ../world/hand { Hand }
+import ../world/world { World }
 
 pub fn hint(world: World) -> Text {
   match world.aim() {

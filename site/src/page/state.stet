@@ -4,10 +4,10 @@ import extra/gestures { Motion }
 import widgets/dialog
 import widgets/toasts
 import ../city/walking { BadFootpath }
-import ../hand { Hand, Tool }
 import ../rules/progress { Progress }
 import ../rules/works { TooDear }
-import ../world { Speed, World }
+import ../world/hand { Hand, Tool }
+import ../world/world { Speed, World }
 import ./hints
 import ./keeping { Keeper }
 

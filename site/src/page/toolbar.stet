@@ -1,8 +1,8 @@
 // The buttons along the bottom, and the keys that do the same things.
 import icons { Icon }
 import widgets/shortcuts { Command }
-import ../hand { Tool }
-import ../world { Speed }
+import ../world/hand { Tool }
+import ../world/world { Speed }
 import ./hints
 import ./state
 

@@ -5,11 +5,11 @@ import shading { Rgba, Vec2, abs, noise, smoothstep, srgb }
 import ../city/terrain { points_per_column }
 import ../rules/river { Channel, Pace }
 import ../rules/week { Day }
-import ../world { World }
+import ../world/strokes
+import ../world/world { World }
 import ./ground
 import ./light { Light }
 import ./shapes { Outline, Shape }
-import ./trails
 import ./water
 
 const radius: F32 = 11
@@ -78,7 +78,7 @@ pub fn shut_gates(world: World) -> List<Shape> {
     points = terrain.channel_line(channel)
     k = try points.find_where(at => ground.sound(terrain.to_chart(at)).depth < -38)
     column = channel.first + k / points_per_column
-    if world.levels[Int(channel)] > 0 and trails.is_anyone_in(channel, people, column) {
+    if world.levels[Int(channel)] > 0 and strokes.is_anyone_in(channel, people, column) {
       return none
     }
 

@@ -1,6 +1,6 @@
 import ../rules/helpers { site }
+import ../world/poses
 import ./helpers as scene_helpers { click_with, is_in_water }
-import ./poses
 
 fn click_gate(edit world: World, channel: Channel) {
   click_with(edit world, :channel, [terrain.channel_line(channel)[40]])

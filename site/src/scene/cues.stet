@@ -4,13 +4,13 @@ import shading { Rgba, Vec2, direction, srgb, white }
 import ../city/districts
 import ../city/streets { Site, corners }
 import ../city/terrain
-import ../hand
 import ../rules/course { Course }
 import ../rules/itinerary { Itinerary }
 import ../rules/river { Channel, Spot }
 import ../rules/week { Day }
 import ../rules/works { Work, Works }
-import ../world { World }
+import ../world/hand
+import ../world/world { World }
 import ./fixtures
 import ./shapes { Shape, disc, line }
 

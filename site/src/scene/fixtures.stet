@@ -6,7 +6,7 @@ import ../rules/queues { longest_wait, ticks_per_climber }
 import ../rules/summer { Summer }
 import ../rules/week { Day }
 import ../rules/works { Works }
-import ../world { World }
+import ../world/world { World }
 import ./channels
 import ./light { Light }
 import ./paving

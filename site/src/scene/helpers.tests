@@ -1,8 +1,8 @@
 import shading { Vec2 }
 import ../city/terrain
-import ../hand { Tool }
 import ../rules/river { Channel }
-import ../world { World }
+import ../world/hand { Tool }
+import ../world/world { World }
 import ./ground
 
 // Whether a place is in the river or in one of these channels, counting the wall at their edges.

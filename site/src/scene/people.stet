@@ -5,8 +5,8 @@ import shading { Quad, Rgb, Rgba, Vec2, abs, cos, floor, mix, random, sin, smoot
 import ../city/districts { District }
 import ../city/streets { CornerId }
 import ../rules/commuter { Commuter }
+import ../world/poses { Pose }
 import ./light { Light }
-import ./poses { Pose }
 import ./trails { Piece }
 import ./water
 

@@ -3,8 +3,8 @@ import browser
 import gpu
 import graphics { Extent, Frame, RenderPass, Texture }
 import shading { Vec2, black, rgb, transparent, white }
-import ../camera { Camera }
-import ../world { World }
+import ../world/camera { Camera }
+import ../world/world { World }
 import ./channels
 import ./cues
 import ./fireworks

@@ -1,5 +1,5 @@
-import ./rules/helpers { after_evenings, site }
-import ./city/walking
+import ../city/walking
+import ../rules/helpers { after_evenings, site }
 
 fn World.watch(edit self, seconds: Int) {
   for _ in 0..seconds * 10 { @advance(0.1) }

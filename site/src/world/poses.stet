@@ -6,7 +6,7 @@ import ../city/terrain
 import ../city/walking { Leg }
 import ../rules/commuter { Commuter }
 import ../rules/queues
-import ./trails { pavement }
+import ./strokes { pavement }
 
 // `wetness` is 0 on foot and 1 afloat.
 pub data Pose { at: Vec2, heading: Vec2, wetness: F32 = 0, footpath: Leg? = none }
@@ -39,7 +39,7 @@ fn walk(from: Vec2, to: Vec2, t: F32) -> Pose {
 }
 
 fn swim(person: Commuter, id: Int, t: F32) -> Pose {
-  bend = trails.bend_of(person, id, person.trail.size - 1)
+  bend = strokes.bend_of(person, id, person.trail.size - 1)
   wetness = if person.trail.size == 1 { smoothstep(0.6, 1, t) } else { 1 }
   Pose { at: bend.at(t), heading: bend.heading(max(t, 0.01)), wetness }
 }

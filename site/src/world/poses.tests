@@ -1,3 +1,4 @@
+import ../city/districts
 import ../city/terrain
 import ../rules/commuter { Swim }
 import ../rules/crowd
@@ -8,9 +9,8 @@ import ../rules/queues { Queues }
 import ../rules/river { Channel }
 import ../rules/summer { Summer }
 import ../rules/week { Day }
-import ./ground
-import ./helpers as scene_helpers { is_in_water }
-import ../city/districts
+import ../scene/ground
+import ../scene/helpers as scene_helpers { is_in_water }
 
 test "people never jump, and a swimmer is drawn in the water, going down to their next spot" {
   // High water carries a swimmer twice as far in a tick.

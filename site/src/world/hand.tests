@@ -1,5 +1,5 @@
-import ./rules/helpers { site }
-import ./rules/river { Channel }
+import ../rules/helpers { site }
+import ../rules/river { Channel }
 
 test "a click near a quay takes the nearest site, and one in midstream takes none" {
   near = site(18, 0).waterline() + 6

@@ -1,14 +1,14 @@
 // The game as it's watched: the rules, run against real time, and a camera on them.
 import shading { Vec2, saturate }
+import ../rules/progress { Progress }
+import ../rules/river { Channel }
+import ../rules/scores { stars_on }
+import ../rules/summer { Summer }
+import ../rules/week { Day }
 import ./camera { Camera }
 import ./hand { Aim, Hand, Tool }
-import ./rules/progress { Progress }
-import ./rules/river { Channel }
-import ./rules/scores { stars_on }
-import ./rules/summer { Summer }
-import ./rules/week { Day }
-import ./scene/poses
-import ./scene/trails
+import ./poses
+import ./strokes
 
 // At the normal speed, a minute of the evening passes in each second.
 pub table Speed | ticks_per_second: F64 {
@@ -129,7 +129,7 @@ fn World.move_water(edit self, seconds: F32) {
   for channel in Channel.all {
     level = @levels[Int(channel)]
     is_wet = @summer.works.channels().has(channel)
-      or (level > 0 and trails.is_anyone_in(channel, @summer.evening.people, channel.last))
+      or (level > 0 and strokes.is_anyone_in(channel, @summer.evening.people, channel.last))
     @levels[Int(channel)] = saturate(level + seconds * (if is_wet { 0.7 } else { -0.7 }))
   }
 }

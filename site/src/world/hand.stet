@@ -1,10 +1,10 @@
 // The player's tool, and what a click with it would do.
 import shading { Vec2, clamp }
-import ./city/streets { CornerId, Site, corners }
-import ./city/terrain
-import ./city/walking { BadFootpath, Footpath }
-import ./rules/river { Channel }
-import ./rules/works { Work, Works }
+import ../city/streets { CornerId, Site, corners }
+import ../city/terrain
+import ../city/walking { BadFootpath, Footpath }
+import ../rules/river { Channel }
+import ../rules/works { Work, Works }
 
 pub type Tool = steps | channel | footpath | follow
 
