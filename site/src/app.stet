@@ -80,8 +80,11 @@ view Page() {
         />
       </div>
       <div class="foot">
-        if state.game.is_waiting { <Plan/> }
-        if state.game.party_seconds > 0 { <Verdict/> }
+        match state.game.playback.phase {
+          :waiting => <Plan/>
+          :playing => {}
+          :over(_) => <Verdict/>
+        }
         <Toolbar/>
       </div>
       <Crosshair/>

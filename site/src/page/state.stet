@@ -7,7 +7,8 @@ import ../city/walking { BadFootpath }
 import ../rules/progress { Progress }
 import ../rules/works { TooDear }
 import ../world/hand { Hand, Tool }
-import ../world/world { Speed, World }
+import ../world/playback { Speed }
+import ../world/world { World }
 import ./hints
 import ./keeping { Keeper }
 
@@ -54,11 +55,11 @@ pub fn pixels(x: F64, y: F64) -> Vec2 { vec2(F32(x), F32(y)) }
 
 pub fn advance(seconds: F64, window: Vec2) {
   @game.camera.resize(window)
-  was_over = @game.summer.evening.is_over()
+  was_playing = @game.playback.phase is :playing
   @game.advance(seconds)
 
   // A go that leaves the score as it was is saved too, since another tab may have started over.
-  if @game.summer.evening.is_over() and not was_over { record_progress() }
+  if was_playing and @game.playback.phase is :over(_) { record_progress() }
 }
 
 pub fn move_camera(motion: Motion) {
@@ -80,7 +81,7 @@ pub fn start_evening() { @game.start_evening() }
 
 pub fn switch_evening() { @game.switch_evening() }
 
-pub fn set_speed(speed: Speed) { @game.speed = speed }
+pub fn set_speed(speed: Speed) { @game.set_speed(speed) }
 
 pub fn pick_up(tool: Tool) { @game.pick_up(tool) }
 

@@ -2,7 +2,7 @@
 import icons { Icon }
 import widgets/shortcuts { Command }
 import ../world/hand { Tool }
-import ../world/world { Speed }
+import ../world/playback { Speed }
 import ./hints
 import ./state
 
@@ -35,7 +35,7 @@ fn obey(order: Order) {
 }
 
 fn toggle_speed(speed: Speed) {
-  state.set_speed(if state.game.speed == speed { :normal } else { speed })
+  state.set_speed(if state.game.playback.speed == speed { :normal } else { speed })
 }
 
 pub view Toolbar() {
@@ -48,10 +48,18 @@ pub view Toolbar() {
       <ToolButton tool={:channel} label="Channel"><Icon name={icons.split}/></ToolButton>
       <ToolButton tool={:footpath} label="Footpath"><Icon name={icons.footprints}/></ToolButton>
       <ToolButton tool={:follow} label="Follow"><Icon name={icons.binoculars}/></ToolButton>
-      <IconButton label="Pause" aria-pressed={state.game.speed == :paused} on.click={obey(:pause)}>
+      <IconButton
+        label="Pause"
+        aria-pressed={state.game.playback.speed == :paused}
+        on.click={obey(:pause)}
+      >
         <Icon name={icons.pause}/>
       </IconButton>
-      <IconButton label="Hurry" aria-pressed={state.game.speed == :hurried} on.click={obey(:hurry)}>
+      <IconButton
+        label="Hurry"
+        aria-pressed={state.game.playback.speed == :hurried}
+        on.click={obey(:hurry)}
+      >
         <Icon name={icons.fast_forward}/>
       </IconButton>
     </div>

@@ -49,7 +49,7 @@ test "nobody is seen to swim through a gate that has just been shut" {
 test "a pause doesn't leave a shut channel's last swimmer on its dry bed" {
   var world = just_shut(:dyers_leat, 14, 15)
   while world.levels[Int(Channel.dyers_leat)] == 1 { world.advance(1.0 / 60.0) }
-  world.speed = :paused
+  world.set_speed(:paused)
   world.advance(2.0)
   expect not swimmers_from(:dyers_leat, world).any(at => is_on_dry_bed(at, :dyers_leat, world))
 }

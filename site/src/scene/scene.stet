@@ -127,8 +127,9 @@ fn Scene.draw_above_ground(
   people.draw(edit pass, throng.on_footpaths, light)
   shapes.draw(edit pass, gpu.Buffer.of(sights.all(light)), light)
 
-  marks =
-    fixtures.signals(world.summer, light) + cues.all(world) + fireworks.sparks(world.party_seconds)
+  marks = fixtures.signals(world.summer, light)
+    + cues.all(world)
+    + fireworks.sparks(world.playback.fireworks_seconds())
   shapes.draw(edit pass, gpu.Buffer.of(marks.map(mark => mark.glowing(light))), light)
 }
 

@@ -7,46 +7,34 @@ import ../rules/summer { Summer }
 import ../rules/week { Day }
 import ./camera { Camera }
 import ./hand { Aim, Hand, Tool }
+import ./playback { Playback, Speed }
 import ./poses
 import ./strokes
-
-// At the normal speed, a minute of the evening passes in each second.
-pub table Speed | ticks_per_second: F64 {
-  paused        | 0.0
-  normal        | 60.0
-  hurried       | 240.0
-}
 
 // The first evening is joined at ten to seven, when the river is already busy.
 const head_start = 50 * 60
 
 const nightfall: F32 = 175 * 60
-const party_length: F32 = 12
 const reach_in_pixels: F32 = 14
 
-// `pointer` is in the page's pixels. `levels` says how full each channel is, from 0 to 1. `spare`
-// is the fraction of a tick that has passed since the last whole one. Every go but the summer's
-// first `is_waiting` until the player starts it.
+// `pointer` is in the page's pixels. `levels` says how full each channel is, from 0 to 1.
 pub type World {
   pub readonly summer: Summer,
+  pub readonly playback: Playback,
   pub camera: Camera,
   pub readonly hand: Hand = Hand {},
   pub pointer: Vec2? = none,
-  pub speed: Speed = :normal,
-  pub readonly is_waiting: Bool,
   pub readonly levels: List<F32>,
   pub readonly dusk: F32,
-  pub readonly party_seconds: F32 = 0,
   pub readonly followed: Size? = none,
   pub is_chasing: Bool = false,
-  spare: F64 = 0.0,
 }
-  claim if @is_waiting { @summer.evening.now == 0 }
+  claim if @playback.phase is :waiting { @summer.evening.now == 0 }
 
 pub fn World.new() -> World { World.resume(Progress()) }
 
 pub fn World.resume(kept: Progress) -> World {
-  claim result.is_waiting == not kept.scores.is_empty() and result.summer.scores == kept.scores
+  claim result.is_waiting() == not kept.scores.is_empty() and result.summer.scores == kept.scores
 
   var summer = Summer.resume(kept)
   if kept.scores.is_empty() {
@@ -55,8 +43,8 @@ pub fn World.resume(kept: Progress) -> World {
 
   World {
     summer,
+    playback: Playback(if kept.scores.is_empty() { :playing } else { :waiting }),
     camera: Camera(),
-    is_waiting: not kept.scores.is_empty(),
     levels: Channel.all.map(channel => if kept.works.channels().has(channel) { 1 } else { 0 }),
     dusk: F32(summer.evening.now) / nightfall,
   }
@@ -64,8 +52,8 @@ pub fn World.resume(kept: Progress) -> World {
 
 pub fn World.advance(edit self, seconds: F64) {
   // No speed starts an evening, and each new one waits.
-  claim if old @is_waiting or @summer.scores != old @summer.scores { @is_waiting }
-  claim if @summer.is_another_go != old @summer.is_another_go { @is_waiting }
+  claim if old @is_waiting() or @summer.scores != old @summer.scores { @is_waiting() }
+  claim if @summer.is_another_go != old @summer.is_another_go { @is_waiting() }
 
   // However another go ends, the summer has no more evenings and no more coins for it.
   claim if old @summer.is_another_go {
@@ -76,52 +64,30 @@ pub fn World.advance(edit self, seconds: F64) {
     stars_on(day, @summer.scores) >= stars_on(day, (old @summer).scores)
   }
 
-  if not @is_waiting { @run_clock(seconds) }
+  @playback.advance(seconds, edit @summer)
   if @is_chasing and @followed is some(id) and @place_of(id) is some(at) {
     @camera.chase(at, F32(seconds))
   }
 
   @move_water(F32(seconds))
-  if @speed != :paused and @summer.evening.is_over() { @celebrate(F32(seconds)) }
 
   // Between two evenings, the night lifts over a few seconds.
   @dusk = max(saturate(@now() / nightfall), @dusk - F32(seconds) / 4)
 }
 
-pub fn World.start_evening(edit self) { (@is_waiting, @speed) = (false, :normal) }
+pub fn World.is_waiting(self) -> Bool { @playback.phase is :waiting }
+
+pub fn World.start_evening(edit self) { @playback.start() }
+
+pub fn World.set_speed(edit self, speed: Speed) { @playback.speed = speed }
 
 // An evening that has started is played to its end.
 pub fn World.switch_evening(edit self) {
-  claim if not old @is_waiting { identical(@summer, old @summer) }
-  claim @is_waiting == old @is_waiting
+  claim if not old @is_waiting() { identical(@summer, old @summer) }
+  claim @is_waiting() == old @is_waiting()
   claim @summer.scores == old @summer.scores and @summer.works == old @summer.works
 
-  if @is_waiting { @summer.switch_evening() }
-}
-
-fn World.run_clock(edit self, seconds: F64) {
-  proved require not @is_waiting
-
-  @spare += seconds * @pace().ticks_per_second
-  while @spare >= 1.0 {
-    @summer.tick()
-    @spare -= 1.0
-  }
-}
-
-// Once the last swimmer is out, there's nothing left to decide, so the walk home is hurried.
-fn World.pace(self) -> Speed {
-  if @speed == :normal and @summer.evening.has_only_stragglers() { :hurried } else { @speed }
-}
-
-fn World.celebrate(edit self, seconds: F32) {
-  proved require @summer.evening.is_over()
-
-  @party_seconds += seconds
-  if @party_seconds < party_length { return }
-  @party_seconds = 0
-  @summer.start_next_evening()
-  (@is_waiting, @spare) = (true, 0.0)
+  if @is_waiting() { @summer.switch_evening() }
 }
 
 // A channel that's been shut keeps its water until the last swimmer is out.
@@ -134,8 +100,7 @@ fn World.move_water(edit self, seconds: F32) {
   }
 }
 
-// The evening's time in ticks, which moves smoothly.
-pub fn World.now(self) -> F32 { F32(@summer.evening.now) + F32(@spare) }
+pub fn World.now(self) -> F32 { @playback.now(@summer.evening) }
 
 pub fn World.aim(self) -> Aim {
   pixel = @pointer else return :nothing
@@ -158,7 +123,7 @@ fn World.person_nearest_pointer(self) -> Size? {
 fn World.reach(self) -> F32 { 20 + reach_in_pixels / @camera.scale() }
 
 pub fn World.click(edit self) {
-  claim @is_waiting == old @is_waiting and @summer.scores == old @summer.scores
+  claim @is_waiting() == old @is_waiting() and @summer.scores == old @summer.scores
 
   if @hand.tool == :follow { (@followed, @is_chasing) = (@person_nearest_pointer(), true) }
 

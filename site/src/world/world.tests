@@ -26,7 +26,7 @@ test "the stragglers are hurried home, and daylight comes back for the next even
 
   while world.summer.scores.is_empty() { world.watch(1) }
   world.watch(5)
-  expect world.dusk < 0.05 and world.party_seconds == 0
+  expect world.dusk < 0.05 and world.playback.fireworks_seconds() == 0
 }
 
 test "a resumed first evening is joined at 6:50, and a later one at six, with its channels full" {
@@ -44,27 +44,27 @@ test "a resumed first evening is joined at 6:50, and a later one at six, with it
 
 test "the next evening waits at six at any speed, and is started at the normal one" {
   var world = World()
-  expect not world.is_waiting
-  world.speed = :hurried
+  expect not world.is_waiting()
+  world.set_speed(:hurried)
   while world.summer.scores.is_empty() { world.watch(1) }
-  world.speed = each(Speed.paused, Speed.normal, Speed.hurried)
+  world.set_speed(each(Speed.paused, Speed.normal, Speed.hurried))
   world.watch(60)
-  expect world.is_waiting and world.now() == 0 and world.summer.evening.day() == :tuesday
+  expect world.is_waiting() and world.now() == 0 and world.summer.evening.day() == :tuesday
 
   world.start_evening()
   world.advance(2.0)
-  expect world.speed == :normal and world.now() == 120
+  expect world.playback.speed == :normal and world.now() == 120
 }
 
 test "another go waits at six, even at the first evening, and can't be left once it has started" {
   var world = World.resume(after_evenings(1))
   world.switch_evening()
   world.watch(5)
-  expect world.is_waiting and world.now() == 0 and world.summer.evening.day() == :monday
+  expect world.is_waiting() and world.now() == 0 and world.summer.evening.day() == :monday
 
   // That goes for the frame before its first tick, and for its fireworks.
   world.start_evening()
-  while not world.is_waiting {
+  while not world.is_waiting() {
     world.switch_evening()
     expect world.summer.is_another_go
     world.watch(1)
@@ -86,4 +86,15 @@ test "a channel that's opened while the evening waits fills with water, and has 
   world.start_evening()
   while not world.summer.evening.is_over() { world.watch(1) }
   expect world.summer.evening.tally().average_trip() == 5080
+}
+
+test "an evening is over from the frame in which its last person is home, until the next waits" {
+  var world = World()
+  world.set_speed(each(Speed.normal, Speed.hurried))
+  while not world.is_waiting() {
+    expect (world.playback.phase is :over(_)) == world.summer.evening.is_over()
+    world.advance(0.25)
+  }
+
+  expect world.summer.evening.day() == :tuesday
 }
