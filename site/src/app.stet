@@ -69,7 +69,7 @@ view Page() {
         <Headcount/>
         <div class="side">
           <Score/>
-          if state.game.followed is some(id) { <Biography id={id}/> }
+          if state.game.following.person is some(id) { <Biography id={id}/> }
         </div>
       </div>
       <div class="zoom">

@@ -63,8 +63,7 @@ pub fn advance(seconds: F64, window: Vec2) {
 }
 
 pub fn move_camera(motion: Motion) {
-  @game.is_chasing = false
-  @game.camera.move(pixels(motion.dx, motion.dy), pixels(motion.x, motion.y), F32(motion.scale))
+  @game.move_camera(pixels(motion.dx, motion.dy), pixels(motion.x, motion.y), F32(motion.scale))
 }
 
 pub fn zoom_by(scale: F64) {

@@ -65,7 +65,7 @@ fn dotted(channel: Channel, radius: F32, color: Rgba) -> List<Shape> {
 
 // A ring round the person who's being followed, and a dotted line from them to their door.
 fn way_ahead(world: World) -> List<Shape> {
-  id = world.followed else return []
+  id = world.following.person else return []
   here = world.place_of(id) else return []
   person = world.summer.evening.people[id]
   Itinerary { swim, walk } = Itinerary(person, world.summer.evening.guide)

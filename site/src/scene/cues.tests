@@ -56,7 +56,7 @@ fn world_with_footpath() -> World {
 
 fn dots_ahead(edit world: World, id: Size) -> List<Vec2> {
   click_with(edit world, :follow, [world.place_of(id) else panic("they're indoors")])
-  expect world.followed == id
+  expect world.following.person == id
   way_ahead(world).map(dot => dot.outline.center)
 }
 

@@ -5,6 +5,7 @@ import ../city/terrain
 import ../city/walking { BadFootpath, Footpath }
 import ../rules/river { Channel }
 import ../rules/works { Work, Works }
+import ./camera { Camera }
 
 pub type Tool = steps | channel | footpath | follow
 
@@ -17,7 +18,25 @@ pub type Aim =
   | anchor(CornerId)
   | bad_footpath(end: CornerId, why: BadFootpath)
 
-// `reach` is how far from the pointer a click can take hold of something.
+const reach_in_pixels: F32 = 14
+
+// How far from the pointer a click can take hold of something, in the map's units.
+pub fn reach_under(camera: Camera) -> F32 { 20 + reach_in_pixels / camera.scale() }
+
+// Returns the work that's to be built or taken away, if any. Every click lets go of the anchor
+// that was held.
+pub fn Hand.click(edit self, aim: Aim) -> Work? {
+  @anchor = none
+  match aim {
+    :nothing => {}
+    :anchor(corner) => @anchor = corner
+    :bad_footpath(_, why) => fail why
+    :toggle(work) => return work
+  }
+
+  none
+}
+
 pub fn Hand.aim(self, at: Vec2, reach: F32, built: Works) -> Aim {
   match @tool {
     :steps => aim_steps(at, reach, built)

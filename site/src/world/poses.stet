@@ -34,6 +34,10 @@ pub fn pose_of(person: Commuter, id: Int, now: F32) -> Pose? {
   }
 }
 
+pub fn place_of(people: [Commuter], id: Size, now: F32) -> Vec2? {
+  pose_of(people[id], id, now)?.at
+}
+
 fn walk(from: Vec2, to: Vec2, t: F32) -> Pose {
   Pose { at: from.mix(to, t), heading: (to - from).normalize_or_zero() }
 }

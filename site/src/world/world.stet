@@ -1,21 +1,21 @@
-// The game as it's watched: the rules, run against real time, and a camera on them.
+// The game as it's watched. A World holds the summer and the parts that play it, show it and change
+// it, and passes time and input on to them.
 import shading { Vec2, saturate }
 import ../rules/progress { Progress }
-import ../rules/river { Channel }
 import ../rules/scores { stars_on }
 import ../rules/summer { Summer }
 import ../rules/week { Day }
 import ./camera { Camera }
+import ./following { Following }
 import ./hand { Aim, Hand, Tool }
+import ./levels
 import ./playback { Playback, Speed }
 import ./poses
-import ./strokes
 
 // The first evening is joined at ten to seven, when the river is already busy.
 const head_start = 50 * 60
 
 const nightfall: F32 = 175 * 60
-const reach_in_pixels: F32 = 14
 
 // `pointer` is in the page's pixels. `levels` says how full each channel is, from 0 to 1.
 pub type World {
@@ -24,10 +24,9 @@ pub type World {
   pub camera: Camera,
   pub readonly hand: Hand = Hand {},
   pub pointer: Vec2? = none,
+  pub readonly following: Following = Following(),
   pub readonly levels: List<F32>,
   pub readonly dusk: F32,
-  pub readonly followed: Size? = none,
-  pub is_chasing: Bool = false,
 }
   claim if @playback.phase is :waiting { @summer.evening.now == 0 }
 
@@ -45,7 +44,7 @@ pub fn World.resume(kept: Progress) -> World {
     summer,
     playback: Playback(if kept.scores.is_empty() { :playing } else { :waiting }),
     camera: Camera(),
-    levels: Channel.all.map(channel => if kept.works.channels().has(channel) { 1 } else { 0 }),
+    levels: levels.at_start(kept.works),
     dusk: F32(summer.evening.now) / nightfall,
   }
 }
@@ -65,11 +64,8 @@ pub fn World.advance(edit self, seconds: F64) {
   }
 
   @playback.advance(seconds, edit @summer)
-  if @is_chasing and @followed is some(id) and @place_of(id) is some(at) {
-    @camera.chase(at, F32(seconds))
-  }
-
-  @move_water(F32(seconds))
+  @following.chase(edit @camera, F32(seconds), @summer.evening.people, @now())
+  levels.fill_or_drain(edit @levels, F32(seconds), @summer)
 
   // Between two evenings, the night lifts over a few seconds.
   @dusk = max(saturate(@now() / nightfall), @dusk - F32(seconds) / 4)
@@ -90,49 +86,34 @@ pub fn World.switch_evening(edit self) {
   if @is_waiting() { @summer.switch_evening() }
 }
 
-// A channel that's been shut keeps its water until the last swimmer is out.
-fn World.move_water(edit self, seconds: F32) {
-  for channel in Channel.all {
-    level = @levels[Int(channel)]
-    is_wet = @summer.works.channels().has(channel)
-      or (level > 0 and strokes.is_anyone_in(channel, @summer.evening.people, channel.last))
-    @levels[Int(channel)] = saturate(level + seconds * (if is_wet { 0.7 } else { -0.7 }))
-  }
-}
-
 pub fn World.now(self) -> F32 { @playback.now(@summer.evening) }
-
-pub fn World.aim(self) -> Aim {
-  pixel = @pointer else return :nothing
-  @hand.aim(@camera.to_map(pixel), @reach(), @summer.works)
-}
-
-pub fn World.pick_up(edit self, tool: Tool) { (@hand, @followed) = (Hand { tool }, none) }
 
 // This is none for someone who's indoors.
 pub fn World.place_of(self, id: Size) -> Vec2? {
-  poses.pose_of(@summer.evening.people[id], id, @now())?.at
+  poses.place_of(@summer.evening.people, id, @now())
 }
 
-fn World.person_nearest_pointer(self) -> Size? {
-  at = @camera.to_map(try @pointer)
-  ids: List<Size> = List.filled_by(@summer.evening.people.size, id => id)
-  hand.nearest(ids, @reach(), id => @place_of(id).map(place => (place - at).length()) else @reach())
+pub fn World.move_camera(edit self, shift: Vec2, around: Vec2, growth: F32) {
+  @following.stop_chasing()
+  @camera.move(shift, around, growth)
 }
 
-fn World.reach(self) -> F32 { 20 + reach_in_pixels / @camera.scale() }
+pub fn World.pick_up(edit self, tool: Tool) { (@hand, @following) = (Hand { tool }, Following()) }
+
+pub fn World.aim(self) -> Aim {
+  pixel = @pointer else return :nothing
+  @hand.aim(@camera.to_map(pixel), hand.reach_under(@camera), @summer.works)
+}
 
 pub fn World.click(edit self) {
   claim @is_waiting() == old @is_waiting() and @summer.scores == old @summer.scores
 
-  if @hand.tool == :follow { (@followed, @is_chasing) = (@person_nearest_pointer(), true) }
-
+  if @hand.tool == :follow { @following = @nearest_to_pointer() }
   aim = @aim()
-  @hand.anchor = none
-  match aim {
-    :nothing => {}
-    :anchor(corner) => @hand.anchor = corner
-    :bad_footpath(_, why) => fail why
-    :toggle(work) => @summer.toggle(work)
-  }
+  if @hand.click(aim) is some(work) { @summer.toggle(work) }
+}
+
+fn World.nearest_to_pointer(self) -> Following {
+  at = @camera.to_map(@pointer else return Following())
+  Following.nearest(at, hand.reach_under(@camera), @summer.evening.people, @now())
 }

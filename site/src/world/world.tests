@@ -1,5 +1,6 @@
 import ../city/walking
 import ../rules/helpers { after_evenings, site }
+import ../rules/river { Channel }
 
 fn World.watch(edit self, seconds: Int) {
   for _ in 0..seconds * 10 { @advance(0.1) }
@@ -97,4 +98,18 @@ test "an evening is over from the frame in which its last person is home, until 
   }
 
   expect world.summer.evening.day() == :tuesday
+}
+
+test "the camera chases whoever is followed until the player moves it, and they're still followed" {
+  var world = World()
+  id = world.summer.evening.people.find_where(it => it.stage is :afloat(_)) else panic("it's empty")
+  world.pick_up(:follow)
+  world.pointer = world.camera.to_window(world.place_of(id) else panic("a swimmer is out of doors"))
+  world.click()
+  world.watch(2)
+  expect world.following.person == id and world.camera.zoom > 2.9
+
+  world.move_camera(Vec2.zero(), Vec2.zero(), 0.1)
+  world.watch(2)
+  expect world.following.person == id and world.camera.zoom == 1
 }
