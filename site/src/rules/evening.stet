@@ -89,7 +89,7 @@ spec fn is_sent_on_only_if_full(
 }
 
 // Changes the exits, channels and footpaths. Nobody moves, and every swimmer chooses again.
-pub fn Evening.follow(edit self, take guide: Guide) {
+pub fn Evening.change_guide(edit self, take guide: Guide) {
   proved require guide.day == @guide.day
   claim identical(@guide, guide) and @now == old @now and identical(@queues, old @queues)
   claim every k in 0..population { has_thought_again((old @people)[k], @people[k], @guide) }

@@ -43,7 +43,7 @@ test "shutting a channel and taking its steps away strands nobody who's in it" {
     person.stage is :afloat(swim) and swim.spot.lane == race and swim.spot.column < 20
   }) else panic("the race is empty")
 
-  evening.follow(Guide([], [], [], :monday))
+  evening.change_guide(Guide([], [], [], :monday))
   evening.run(22_000)
   expect evening.is_over() and last_column(evening.people[inside]) == 60
 }
@@ -137,7 +137,7 @@ test "walkers turn for a new footpath at the next corner, and finish one that's 
   var evening = Evening(Guide([], [], [], :monday))
   evening.run(1000)
   on_the_way = evening.people.map(person => person.stage is :to_river(_))
-  evening.follow(Guide([], [], [Footpath.between(497, 312)], :monday))
+  evening.change_guide(Guide([], [], [Footpath.between(497, 312)], :monday))
   evening.run(200)
   id = List
       .filled_by(population, k => k)
@@ -145,7 +145,7 @@ test "walkers turn for a new footpath at the next corner, and finish one that's 
     else panic("nobody turned for it")
 
   (walker, taken_at) = (copy evening.people[id], copy evening.now)
-  evening.follow(Guide([], [], [], :monday))
+  evening.change_guide(Guide([], [], [], :monday))
   while evening.now < walker.until {
     expect evening.people[id] == walker
     evening.tick()

@@ -85,7 +85,7 @@ pub fn Summer.toggle(edit self, work: Work) {
     else => @evening.guide.with_river(@works.steps(), @works.channels(), @evening.day())
   }
 
-  @evening.follow(updated)
+  @evening.change_guide(updated)
 }
 
 pub fn Summer.evening_number(self) -> Int {
