@@ -56,6 +56,7 @@ pub type AddressId = Int where 0 <= it < address_count
 
 pub const addresses = streets.corner_ids.filter_map(address_at)
 pub const address_count = addresses.size
+pub const address_ids: List<AddressId> = List.filled_by(address_count, id => id)
 pub const offices = streets.corner_ids.filter(id => 1 <= corners[id].column <= 11)
 
 // The slipways, where people wade in.

@@ -101,8 +101,7 @@ fn along_streets() -> List<Street> {
 fn cross_streets() -> List<Street> {
   var found = List<Street>()
   for column in 0..=beach_column {
-    ids = List
-      .filled_by(corners.size, id => id)
+    ids = corner_ids
       .filter(id => corners[id].column == column)
       .sorted_by(id => corners[id].at.y.to_int_clamped())
     for k in 1..ids.size {
@@ -128,8 +127,7 @@ fn surface_between(north: Corner, south: Corner) -> Surface? {
 }
 
 fn boardwalks() -> List<Street> {
-  List
-    .filled_by(corners.size, id => id)
+  corner_ids
     .filter(id => corners[id].column == beach_column and corners[id].waterside is not none)
     .map(id => Street { from: beach_corner, to: id, surface: :boardwalk })
 }

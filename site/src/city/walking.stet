@@ -5,7 +5,7 @@ import ./streets { CornerId, Street, corner_count, corners }
 // How many ticks it takes to walk one unit of the map. A footpath has no traffic to wait for.
 const street_pace: F32 = 4.4
 const footpath_pace: F32 = 1.4
-pub const longest_footpath: F32 = 400
+const longest_footpath: F32 = 400
 
 // A footpath is walked one way, and that's always back upstream.
 pub type Footpath {

@@ -1,6 +1,6 @@
 // The city's people. They keep the same habits every week, so a day's evenings can be compared.
 import random { Rng }
-import ../city/districts { AddressId, SlipwayId }
+import ../city/districts { SlipwayId, address_ids }
 import ../city/streets { CornerId, corners }
 import ./commuter { Habits }
 import ./river
@@ -9,7 +9,6 @@ import ./week { Day }
 // The offices empty in waves, and the last swim home in the dark. These are in minutes after six.
 const closing_times = [0, 0, 25, 30, 55, 60, 85, 100, 120, 125]
 
-const address_ids: List<AddressId> = List.filled_by(districts.address_count, id => id)
 const party_addresses = address_ids.filter(id => districts.addresses[id].district == :dyers_quarter)
 
 // Whether someone is staying with friends tonight.

@@ -5,7 +5,8 @@ import ./week { Day }
 
 pub const longest_wait = 4 * 60
 
-// Low water leaves a longer climb out of the river, and doesn't affect the channels.
+// The gap between one climber and the next. Low water doubles it on the river and not in a channel,
+// and leaves the climb itself as long as ever.
 pub fn ticks_per_climber(steps: Spot, day: Day) -> Size {
   if day.has_low_water() and steps.channel() is none { 60 } else { 30 }
 }

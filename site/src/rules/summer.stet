@@ -186,9 +186,7 @@ pub fn Summer.start_next_evening(edit self) {
   }
 
   // Each evening brings six coins, until 64 have been granted.
-  claim if is_over and is_first_go and old @works.granted <= 64 {
-    @works.granted == min(old @works.granted + 6, 64)
-  }
+  claim if is_over and is_first_go { @works.granted == min(old @works.granted + 6, 64) }
 
   claim if not is_first_go { @scores.size == (old @scores).size and @works == old @works }
   claim every day: Day { stars_on(day, @scores) >= stars_on(day, old @scores) }

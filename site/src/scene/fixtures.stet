@@ -85,7 +85,8 @@ fn signal(site: Site, wait: Int, day: Day, light: Light) -> List<Shape> {
   ]
 }
 
-// While people are being sent on, the lamp gives way to a square with a cross, and throbs.
+// When the queue has one place left, or none, the lamp gives way to a throbbing square with a
+// cross.
 fn full_sign(at: Vec2, radius: F32, light: Light) -> List<Shape> {
   half = vec2(radius, radius) * 1.2
   arms = [half * 0.6, half.perpendicular() * 0.6]

@@ -1,7 +1,7 @@
 // The city's lights. A house lights up as its people come home, and the offices go dark as they
 // empty.
 import shading { Vec2, rgb }
-import ../city/districts { AddressId, addresses }
+import ../city/districts { AddressId, address_ids, addresses }
 import ../city/streets { corners }
 import ../rules/commuter { Commuter }
 import ../rules/river { columns_per_block }
@@ -45,8 +45,7 @@ pub fn buildings_in(town: [Prop]) -> List<Building> {
 }
 
 fn nearest_address(at: Vec2) -> AddressId? {
-  ids: List<AddressId> = List.filled_by(addresses.size, id => id)
-  ids.min_by(id => (corners[addresses[id].corner].at - at).length().to_int_clamped())
+  address_ids.min_by(id => (corners[addresses[id].corner].at - at).length().to_int_clamped())
 }
 
 pub fn lit_windows(buildings: [Building], people: [Commuter]) -> List<Shape> {

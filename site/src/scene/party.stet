@@ -2,6 +2,7 @@
 import shading { Vec2, srgb, vec2, white }
 import ../city/districts { District }
 import ../city/streets { Street, corners }
+import ../rules/river { columns_per_block }
 import ./fixtures { ink }
 import ./shapes { Shape }
 
@@ -28,7 +29,7 @@ fn closed_streets() -> List<Street> {
 
 pub fn venues() -> List<Vec2> {
   streets.corner_ids
-    .filter(id => is_at_party(id) and corners[id].column % 3 == 0 and id % 2 == 0)
+    .filter(id => is_at_party(id) and corners[id].column % columns_per_block == 0 and id % 2 == 0)
     .map(id => corners[id].at)
 }
 

@@ -39,7 +39,7 @@ pub fn Throng.new(people: [Commuter], now: F32) -> Throng {
   throng
 }
 
-pub fn bag_color(person: Commuter) -> Rgb { bag_colors[Int(person.district())] }
+fn bag_color(person: Commuter) -> Rgb { bag_colors[Int(person.district())] }
 
 fn Throng.add_figure(edit self, pose: Pose, bag: Rgb, quirk: F32) {
   figure = Figure { at: pose.at, heading: pose.heading, wetness: pose.wetness, bag, quirk }

@@ -6,6 +6,7 @@ import ../city/streets { CornerId, corners }
 import ../city/terrain
 import ../rules/river { Channel, columns_per_block }
 import ./ground
+import ./paving { road_radius }
 import ./props { Prop }
 import ./shapes { Outline }
 
@@ -34,7 +35,7 @@ pub fn all() -> List<Prop> {
 fn clearings() -> List<(Vec2, F32)> {
   var found = List<(Vec2, F32)>()
   for street in streets.all {
-    for at in shapes.beads(street.start(), street.end(), 9) { found.push((at, 4.6)) }
+    for at in shapes.beads(street.start(), street.end(), 9) { found.push((at, road_radius)) }
   }
 
   for channel in Channel.all {
