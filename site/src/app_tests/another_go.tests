@@ -1,6 +1,8 @@
 // Another go at the last finished evening.
 import test_tabs { css, wait }
-import ../rules/helpers as rules_helpers { almost_won, site, with_scores }
+import ../rules/helpers as rules_helpers {
+  almost_won, site, three_more_flights, two_star_flights, with_scores,
+}
 import ./helpers {
   before_days, clock, expect_panels_fit, finish_evening, first_evening, first_flights, has_steps,
   load_and_pause, open_page, open_paused, plan_buttons, purse, reload_and_pause, saved_scores,
@@ -59,8 +61,7 @@ test "a new player tries Monday three times, for one score and one evening's coi
     "18 coins",
   ]
 
-  use_steps(tab, 0, [18, 33, 49])
-  use_steps(tab, 13, [20, 38, 44])
+  use_steps(tab, two_star_flights())
   finish_evening(tab)
   expect verdict(tab) == [
     "The average trip took 62 min, 37 min less than Monday's earlier best.",
@@ -72,8 +73,7 @@ test "a new player tries Monday three times, for one score and one evening's coi
   expect standing(tab) == tuesday_with_two_stars(6) and saved_scores(tab) == [3725]
 
   tab.click("Try Monday again")
-  use_steps(tab, 0, [15, 38])
-  use_steps(tab, 13, [25])
+  use_steps(tab, three_more_flights())
   finish_evening(tab)
   expect verdict(tab)[0] == "The average trip took 59 min, 3 min less than Monday's earlier best."
   watch_fireworks(tab)

@@ -119,7 +119,7 @@ test "the last coin can't open a channel, and does buy a short footpath" {
   set_time_limit(12m)
   tab = open_paused()
   use_tool(tab, "Channel", [mill_race])
-  use_steps(tab, 13, [18, 20, 34, 38])
+  use_steps(tab, [site(18, 13), site(20, 13), site(34, 13), site(38, 13)])
   expect purse(tab) == "1 coin"
   use_tool(tab, "Channel", [water_at(22, Channel.dyers_leat.lane())])
   expect tab.is_visible("That takes 3 coins. Take something away to get its coins back.")

@@ -2,7 +2,7 @@
 import test_tabs { BrowserTab, becomes_true, css, wait }
 import ../city/districts { District }
 import ../rules/commuter
-import ../rules/helpers as rules_helpers { after_evenings }
+import ../rules/helpers as rules_helpers { after_evenings, play_to_end }
 import ../rules/summer { Summer }
 import ../world/world { World }
 import ./helpers {
@@ -45,7 +45,7 @@ test "the page counts everyone, and its clock can be paused and hurried" {
 test "the evening ends with its figures and fireworks, and the next begins with more coins" {
   set_time_limit(12m)
   var same = Summer()
-  while not same.evening.is_over() { same.tick() }
+  play_to_end(edit same)
   trips = District.all.map(it => same.evening.people.filter(person => person.district() == it))
   sent_on = same.evening.people.count(person => person.times_sent_on() > 0)
   score = average_minutes(same.evening.people)

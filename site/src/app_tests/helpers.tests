@@ -1,8 +1,8 @@
 // What the page's tests share. A helper that only one subject needs is at the top of that file.
 import shading { Vec2, vec2 }
 import test_tabs { BoundingBox, BrowserTab, TestColor, becomes_true, css, open_blank_tab, wait }
+import ../city/streets { Site }
 import ../city/terrain
-import ../rules/helpers as rules_helpers { site }
 import ../rules/progress { Progress }
 import ../rules/river { Channel, Column, Lane, Spot }
 import ../rules/summer { Summer }
@@ -116,8 +116,8 @@ pub fn use_tool(tab: BrowserTab, tool: Str, places: [Vec2]) {
   for place in places { click_on(tab, place) }
 }
 
-pub fn use_steps(tab: BrowserTab, lane: Lane, columns: [Column]) {
-  use_tool(tab, "Steps", columns.map(column => site(column, lane).waterline()))
+pub fn use_steps(tab: BrowserTab, flights: [Site]) {
+  use_tool(tab, "Steps", flights.map(steps => steps.waterline()))
 }
 
 // This hurries a paused or waiting evening, and stops the clock again as the fireworks start.

@@ -151,7 +151,7 @@ test "a saved summer that's damaged or impossible is reported, and a new one sta
     expect saved_text(tab) == text
   }
 
-  use_steps(tab, 13, [20])
+  use_steps(tab, [site(20, 13)])
   reload_and_pause(tab)
   expect purse(tab) == "10 coins" and notices(tab) == 0
 }
@@ -160,12 +160,12 @@ test "with the browser's storage full, the game goes on, and says once that it i
   set_time_limit(12m)
   tab = open_paused()
   tab.set_storage_full(true)
-  use_steps(tab, 13, [20])
+  use_steps(tab, [site(20, 13)])
   expect purse(tab) == "10 coins" and notices(tab) == 1
   expect tab.is_visible("This browser won't save, so your summer isn't being saved.")
   tab.click("Dismiss")
   wait(1s)
-  use_steps(tab, 13, [18])
+  use_steps(tab, [site(18, 13)])
   expect purse(tab) == "8 coins" and notices(tab) == 0
 
   // Once there's room, the next change saves it all.
@@ -184,7 +184,7 @@ test "starting over asks first, and only a yes gives a new player's summer, whic
   wait(1s)
   expect standing(tab) == second_evening and saved_text(tab) == saved
 
-  use_tool(tab, "Steps", [site(24, 0).waterline(), site(20, 13).waterline()])
+  use_steps(tab, [site(24, 0), site(20, 13)])
   tab.click("Start over")
   tab.click("Yes, start over")
   pause(tab)

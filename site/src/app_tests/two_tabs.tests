@@ -16,7 +16,7 @@ const changed_elsewhere =
 // The first tab has built steps and saved, and the second has been told that it can't.
 fn open_rival_tabs() -> (BrowserTab, BrowserTab) {
   (first, second) = (open_paused(), open_paused())
-  use_steps(first, 13, [20])
+  use_steps(first, [site(20, 13)])
   use_tool(second, "Channel", [mill_race])
   expect purse(first) == "10 coins" and notices(first) == 0
   expect purse(second) == "9 coins" and second.is_visible(changed_elsewhere)
@@ -32,7 +32,7 @@ test "tabs play on undisturbed, and the whole summer of the first to build is ke
   expect first.is_visible("That's too far for one footpath.") and first.stored_keys(:local) == []
 
   use_tool(second, "Channel", [mill_race])
-  use_steps(first, 13, [20])
+  use_steps(first, [site(20, 13)])
   wait(1s)
   expect purse(first) == "10 coins" and purse(second) == "9 coins"
   reload_and_pause(first)
@@ -63,7 +63,7 @@ test "a tab that's behind says so once, and saves again after a reload" {
   second.click("Dismiss")
   wait(1s)
   use_tool(second, "Channel", [mill_race])
-  use_steps(first, 13, [18])
+  use_steps(first, [site(18, 13)])
   expect purse(second) == "12 coins" and notices(second) == 0 and notices(first) == 0
 
   reload_and_pause(second)
@@ -83,7 +83,7 @@ test "a tab that's behind saves again once it has started over, and then the oth
   pause(second)
   wait(500ms)
   use_tool(second, "Channel", [mill_race])
-  use_steps(first, 13, [18])
+  use_steps(first, [site(18, 13)])
   expect first.is_visible(changed_elsewhere)
 
   for tab in [first, second] {
@@ -100,12 +100,12 @@ test "a tab saves whenever nothing is saved, and is told each time that it falls
   (tab, opened) = (open_paused(summer: after_evenings(1)), after_evenings(1).to_text())
   for (column, is_dismissed) in [(18, false), (20, true), (34, false)] {
     tab.store(:local, "summer", none)
-    use_steps(tab, 13, [column])
+    use_steps(tab, [site(column, 13)])
     expect tab.stored_keys(:local) == ["summer"]
 
     // What it opened is no longer its own, once it has saved something else.
     tab.store(:local, "summer", opened, is_heard: false)
-    use_steps(tab, 13, [column])
+    use_steps(tab, [site(column, 13)])
     expect saved_text(tab) == opened
     expect tab.is_visible(changed_elsewhere) and notices(tab) == 1
     if is_dismissed { tab.click("Dismiss") }
@@ -132,7 +132,7 @@ test "a tab that's behind stays so when it says no to starting over" {
   second.click("Start over")
   second.click("No, keep playing")
   wait(1s)
-  use_steps(second, 13, [34])
+  use_steps(second, [site(34, 13)])
   expect purse(second) == "7 coins" and notices(second) == 1 and saved_text(second) == saved
 
   reload_and_pause(second)

@@ -1,9 +1,9 @@
 // The days of the week, their targets and their stars.
 import test_tabs { css, wait }
-import ../rules/helpers as rules_helpers { almost_won, site, with_scores }
+import ../rules/helpers as rules_helpers { almost_won, two_star_flights, with_scores }
 import ./helpers {
   clock, expect_panels_fit, finish_evening, is_waiting, load_and_pause, open_paused,
-  reload_and_pause, standing, use_tool, verdict, watch_fireworks, week,
+  reload_and_pause, standing, use_steps, verdict, watch_fireworks, week,
 }
 
 with test_tabs
@@ -43,8 +43,7 @@ test "after a week of building nothing, evening 6 is a Monday with a best, a tar
 test "six more flights earn Monday two stars, and Tuesday then waits, even with Hurry on" {
   set_time_limit(12m)
   tab = open_paused()
-  flights = [site(18, 0), site(33, 0), site(49, 0), site(20, 13), site(38, 13), site(44, 13)]
-  use_tool(tab, "Steps", flights.map(it => it.waterline()))
+  use_steps(tab, two_star_flights())
   reload_and_pause(tab)
   expect not is_waiting(tab)
   finish_evening(tab)

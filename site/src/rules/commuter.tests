@@ -15,6 +15,12 @@ fn commute(guide: Guide, take lines: Queues) -> Commuter {
   person
 }
 
+// Someone whose stroke has just brought them to `spot`, making for this one of the guide's
+// landings.
+fn arriving_at(spot: Spot, landing: Size, guide: Guide) -> Commuter {
+  Commuter { ..commute(guide, Queues()), stage: :afloat(Swim { spot, landing }) }
+}
+
 test "a commuter walks to the slipway, swims to the best steps and walks home" {
   guide = Guide([site(18, 0), site(26, 0)], [], [], :monday)
   person = commute(guide, Queues())
@@ -43,11 +49,7 @@ test "building something just as a swimmer is sent on doesn't count them twice" 
   guide = Guide([steps], [], [], :monday)
   var lines = Queues()
   _ = lines.join(:steps(steps.spot), 9000, :monday)
-  var person = Commuter {
-    ..commute(guide, Queues()),
-    stage: :afloat(Swim { spot: steps.spot, landing: 1 }),
-  }
-
+  var person = arriving_at(steps.spot, 1, guide)
   for now in 0..2 {
     person.move_on(now, guide, edit lines)
     person.think_again(guide)
@@ -63,11 +65,7 @@ fn after_finding(wait: Int) -> Commuter {
   guide = Guide([steps], [], [], :monday)
   var lines = Queues()
   _ = lines.join(:steps(steps.spot), 1000 + wait - 30, :monday)
-  var person = Commuter {
-    ..commute(guide, Queues()),
-    stage: :afloat(Swim { spot: steps.spot, landing: 1 }),
-  }
-
+  var person = arriving_at(steps.spot, 1, guide)
   person.move_on(1000, guide, edit lines)
   person
 }
@@ -82,11 +80,7 @@ test "a swimmer climbs free steps at once, waits up to four minutes, and is sent
 test "the beach has no queue, but its climb takes four minutes" {
   guide = Guide([], [], [], :monday)
   var lines = Queues()
-  var person = Commuter {
-    ..commute(guide, Queues()),
-    stage: :afloat(Swim { spot: Spot { column: river.beach_column, lane: 5 }, landing: 0 }),
-  }
-
+  var person = arriving_at(Spot { column: river.beach_column, lane: 5 }, 0, guide)
   person.move_on(100, guide, edit lines)
   expect person.stage == :climbing(:beach, streets.beach_corner) and person.until == 340
 }

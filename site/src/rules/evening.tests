@@ -1,8 +1,8 @@
 import ../city/walking { Footpath }
-import ./helpers { site }
+import ./helpers { leat_flights, site }
 import ./river { Channel }
 
-fn Evening.run(edit self, ticks: Int) {
+fn Evening.run_for(edit self, ticks: Int) {
   for _ in 0..ticks { @tick() }
 }
 
@@ -11,8 +11,8 @@ fn last_column(person: Commuter) -> Int? { person.trail.last()?.column }
 test "with nothing built, the beach takes everyone, and they all get home" {
   var evening = Evening(Guide([], [], [], :monday))
   expect evening.census() == Census { walking: population, swimming: 0, home: 0 }
-  evening.run(25_000)
-  expect evening.is_over() and evening.census().home == population
+  evening.run_to_end()
+  expect evening.now <= 25_000 and evening.is_over() and evening.census().home == population
   expect evening.people.all(person => last_column(person) == 60 and person.times_sent_on() == 0)
 }
 
@@ -29,8 +29,8 @@ test "on Tuesday, Dyers' Quarter counts its guests" {
 
 test "one flight of steps for the whole city sends many on" {
   var evening = Evening(Guide([site(26, 0)], [], [], :monday))
-  evening.run(25_000)
-  expect evening.is_over()
+  evening.run_to_end()
+  expect evening.now <= 25_000 and evening.is_over()
   expect 200 < evening.people.count(person => last_column(person) == 26) < 400
   expect evening.people.count(person => person.times_sent_on() == 1) > 500
 }
@@ -38,14 +38,14 @@ test "one flight of steps for the whole city sends many on" {
 test "shutting a channel and taking its steps away strands nobody who's in it" {
   race = Channel.mill_race.lane()
   var evening = Evening(Guide([site(22, race)], [:mill_race], [], :monday))
-  evening.run(3000)
+  evening.run_for(3000)
   inside = evening.people.find_where(person => {
     person.stage is :afloat(swim) and swim.spot.lane == race and swim.spot.column < 20
   }) else panic("the race is empty")
 
   evening.change_guide(Guide([], [], [], :monday))
-  evening.run(22_000)
-  expect evening.is_over() and last_column(evening.people[inside]) == 60
+  evening.run_to_end()
+  expect evening.now <= 25_000 and evening.is_over() and last_column(evening.people[inside]) == 60
 }
 
 fn crowded_evening() -> Evening { Evening(Guide([site(26, 0), site(44, 0)], [], [], :monday)) }
@@ -66,9 +66,8 @@ test "crowded steps take one climber every half minute, and never two any closer
 }
 
 test "on Wednesday, queues go up a towpath's flights 30 ticks apart, and up the river's 60 apart" {
-  leat = Channel.dyers_leat.lane()
   on_river = [site(24, 0), site(30, 13), site(35, 3), site(44, 0), site(50, 13)]
-  flights = on_river[..] + [site(22, leat), site(25, leat), site(28, leat)]
+  flights = on_river[..] + leat_flights()
   var evening = Evening(Guide(flights, [:dyers_leat], [], :wednesday))
   var last_start = Map<Spot, Int>(), has_queued = Set<Int>(), gaps = Set<(Spot, Int)>()
   while not evening.is_over() {
@@ -135,10 +134,10 @@ fn is_on_footpath(person: Commuter) -> Bool { person.stage is :to_river(leg) and
 
 test "walkers turn for a new footpath at the next corner, and finish one that's taken away" {
   var evening = Evening(Guide([], [], [], :monday))
-  evening.run(1000)
+  evening.run_for(1000)
   on_the_way = evening.people.map(person => person.stage is :to_river(_))
   evening.change_guide(Guide([], [], [Footpath.between(497, 312)], :monday))
-  evening.run(200)
+  evening.run_for(200)
   id = List
       .filled_by(population, k => k)
       .first_where(k => on_the_way[k] and is_on_footpath(evening.people[k]))

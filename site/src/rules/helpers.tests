@@ -1,12 +1,26 @@
 import ../city/districts { AddressId }
 import ../city/streets { Site }
 import ./progress { Progress }
-import ./river { Column, Lane, Spot }
+import ./river { Channel, Column, Lane, Spot }
+import ./summer { Summer }
 import ./works { Works }
 
 pub fn site(column: Column, lane: Lane) -> Site {
   streets.sites.first_where(it => it.spot == Spot { column, lane })
     else panic("there's no such site")
+}
+
+// A new player can afford these six, which earn Monday two stars with 3,725 ticks.
+pub fn two_star_flights() -> List<Site> {
+  [site(18, 0), site(33, 0), site(49, 0), site(20, 13), site(38, 13), site(44, 13)]
+}
+
+// A second evening's coins add these, for a Monday of 3,564.
+pub fn three_more_flights() -> List<Site> { [site(15, 0), site(38, 0), site(25, 13)] }
+
+// These are on the towpath of the Dyers' Leat.
+pub fn leat_flights() -> List<Site> {
+  [22, 25, 28].map(column => site(column, Channel.dyers_leat.lane()))
 }
 
 pub fn north_quay_home(column: Column) -> AddressId {
@@ -15,11 +29,7 @@ pub fn north_quay_home(column: Column) -> AddressId {
 }
 
 // A summer in which nothing has been built, and each evening took 99 minutes.
-pub fn after_evenings(count: Int) -> Progress {
-  var kept = Progress()
-  for _ in 0..count { kept.add_evening(5936) }
-  kept
-}
+pub fn after_evenings(count: Int) -> Progress { with_scores(List.filled(count, 5936)) }
 
 // A summer with the first five flights, and these scores from its first Monday on.
 pub fn with_scores(scores: [Size]) -> Progress {
@@ -47,4 +57,12 @@ pub fn almost_won() -> Progress {
   }
 
   Progress.of(built, kept.scores)
+}
+
+// This stops on the tick that the last person is home. An Evening by itself has `run_to_end`.
+pub fn play_to_end(edit played: Summer) {
+  while not played.evening.is_over() {
+    expect played.evening.now < 30_000
+    played.tick()
+  }
 }

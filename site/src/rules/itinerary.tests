@@ -1,10 +1,11 @@
+import ./helpers { play_to_end }
 import ./summer { Summer }
 
 test "a swimmer who isn't sent on swims just the way that was foreseen" {
   var summer = Summer()
   for _ in 0..2000 { summer.tick() }
   plans = summer.evening.people.map(person => Itinerary(person, summer.evening.guide))
-  while not summer.evening.is_over() { summer.tick() }
+  play_to_end(edit summer)
 
   var checked = 0
   for id, person in summer.evening.people {

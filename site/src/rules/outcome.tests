@@ -1,8 +1,8 @@
-import ./helpers { almost_won, with_scores }
+import ./helpers { almost_won, play_to_end, with_scores }
 
 fn outcome_of(take summer: Summer) -> Outcome {
   expect Outcome.of(summer) is none
-  while not summer.evening.is_over() { summer.tick() }
+  play_to_end(edit summer)
   Outcome.of(summer) else panic("everyone is home")
 }
 

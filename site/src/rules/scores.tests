@@ -1,4 +1,4 @@
-import ./helpers { after_evenings, almost_won }
+import ./helpers { after_evenings, almost_won, play_to_end }
 import ./summer { Summer }
 
 // So no score that's really made is below its day's least. A footpath only leads upstream.
@@ -10,7 +10,7 @@ test "no street and no water takes anyone down a column more quickly than the da
   }
 
   var summer = Summer.resume(after_evenings(each(0..5)))
-  while not summer.evening.is_over() { summer.tick() }
+  play_to_end(edit summer)
   expect summer.evening.people.all(it => {
     it.since - it.habits.leaves_at > least_trip(it.habits, summer.evening.day())
   })

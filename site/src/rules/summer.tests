@@ -1,23 +1,26 @@
 import random { Rng }
 import ../city/districts { District }
+import ../city/streets { Site }
 import ../city/walking { Footpath }
-import ./helpers { after_evenings, north_quay_home, site, with_scores }
-import ./river { Channel, Column, Lane }
-import ../city/streets
+import ./helpers {
+  after_evenings, leat_flights, north_quay_home, play_to_end, site, three_more_flights,
+  two_star_flights, with_scores,
+}
+import ./river { Channel }
 
-fn Summer.play_evening(edit self) {
-  while not @evening.is_over() {
-    expect @evening.now < 30_000
-    @tick()
-  }
-
+fn Summer.play_and_go_on(edit self) {
+  play_to_end(edit self)
   @start_next_evening()
+}
+
+fn Summer.toggle_steps(edit self, flights: [Site]) {
+  for steps in flights { @toggle(:steps(steps)) }
 }
 
 // The score of a Monday, with the works that stand now.
 fn Summer.monday_score(self) -> Int {
   var monday = Summer.resume(Progress.of(@works, []))
-  monday.play_evening()
+  monday.play_and_go_on()
   monday.scores[0].ticks
 }
 
@@ -26,7 +29,7 @@ fn Summer.ticks(self) -> List<Int> { @scores.map(score => score.ticks) }
 test "with nothing built, each day has its own score, and the sixth evening is a Monday again" {
   var summer = Summer(), sent_on = List<Int>()
   for _ in 0..5 {
-    while not summer.evening.is_over() { summer.tick() }
+    play_to_end(edit summer)
     sent_on.push(summer.evening.tally().sent_on)
     summer.start_next_evening()
   }
@@ -40,21 +43,17 @@ test "with nothing built, each day has its own score, and the sixth evening is a
 test "the Dyers' Leat and three flights on its towpath help each day by a different amount" {
   var summer = Summer()
   summer.toggle(:channel(:dyers_leat))
-  for column in [22, 25, 28] {
-    summer.toggle(:steps(site(column, Channel.dyers_leat.lane())))
-  }
-
-  for _ in 0..5 { summer.play_evening() }
+  summer.toggle_steps(leat_flights())
+  for _ in 0..5 { summer.play_and_go_on() }
   expect summer.ticks() == [5199, 5080, 6281, 4924, 6515]
 }
 
 test "six more flights earn two stars on Monday and none on Tuesday, and Monday keeps them" {
   var summer = Summer()
-  flights = [site(18, 0), site(33, 0), site(49, 0), site(20, 13), site(38, 13), site(44, 13)]
-  for steps in flights { summer.toggle(:steps(steps)) }
-  for _ in 0..2 { summer.play_evening() }
-  for steps in flights { summer.toggle(:steps(steps)) }
-  for _ in 0..4 { summer.play_evening() }
+  summer.toggle_steps(two_star_flights())
+  for _ in 0..2 { summer.play_and_go_on() }
+  summer.toggle_steps(two_star_flights())
+  for _ in 0..4 { summer.play_and_go_on() }
   expect summer.ticks() == [3725, 5324, 7049, 5509, 7187, 5936]
   expect Day.all.map(day => scores.stars_on(day, summer.scores)) == [2, 0, 0, 0, 0]
   expect scores.next_target(:monday, summer.scores) == 50
@@ -69,7 +68,7 @@ test "building and taking away in the rush hour leaves an evening with its own d
     summer.toggle(work)
   }
 
-  summer.play_evening()
+  summer.play_and_go_on()
   expect summer.scores.last() == Score { day: Day.all[evenings], ticks: score }
 }
 
@@ -93,7 +92,7 @@ test "each evening waits for the last to end, keeps what was built and brings co
   summer.start_next_evening()
   expect summer.scores == [] and summer.works.coins == 12
   for coins in [18, 24, 30, 36, 42, 48, 54, 54] {
-    summer.play_evening()
+    summer.play_and_go_on()
     expect summer.works.coins == coins and summer.evening.now == 0
   }
 
@@ -155,7 +154,7 @@ test "everyone gets home, whatever the player does in the rush hour of any day" 
     }
   }
 
-  summer.play_evening()
+  summer.play_and_go_on()
   expect summer.scores.size == evenings + 1
 }
 
@@ -193,25 +192,19 @@ test "an evening is kept from the tick that its last person is home, and only on
   expect summer.reloaded().ticks() == [5936] and summer.reloaded().works.coins == 15
 }
 
-fn Summer.toggle_steps(edit self, lane: Lane, columns: [Column]) {
-  for column in columns { @toggle(:steps(site(column, lane))) }
-}
-
 test "a Monday that's tried three times has one score, and brings its coins once" {
   var summer = Summer()
-  summer.play_evening()
+  summer.play_and_go_on()
   summer.switch_evening()
   expect summer.evening_number() == 1 and summer.evening.day() == :monday
   expect summer.works.coins == 18 and summer.next_grant() == 0
-  summer.toggle_steps(0, [18, 33, 49])
-  summer.toggle_steps(13, [20, 38, 44])
-  summer.play_evening()
+  summer.toggle_steps(two_star_flights())
+  summer.play_and_go_on()
   expect summer.ticks() == [3725] and summer.works.coins == 6
 
   summer.switch_evening()
-  summer.toggle_steps(0, [15, 38])
-  summer.toggle_steps(13, [25])
-  summer.play_evening()
+  summer.toggle_steps(three_more_flights())
+  summer.play_and_go_on()
   expect summer.ticks() == [3564] and summer.works.coins == 0
   expect summer.evening_number() == 2 and summer.evening.day() == :tuesday
 }
@@ -221,10 +214,10 @@ test "Thursday is tried again at high water, and Friday is still evening 5" {
   expect summer.works.coins == 36 and summer.other_day() == :thursday
   summer.switch_evening()
   summer.toggle(:channel(:dyers_leat))
-  summer.toggle_steps(Channel.dyers_leat.lane(), [22, 25, 28])
-  summer.play_evening()
+  summer.toggle_steps(leat_flights())
+  summer.play_and_go_on()
   expect summer.evening_number() == 5 and summer.works.coins == 27
-  summer.play_evening()
+  summer.play_and_go_on()
   expect summer.ticks() == [5936, 7056, 7049, 4924, 6515]
 }
 
@@ -233,7 +226,7 @@ test "another go at any day, with nothing changed, scores just what the first di
   kept = with_scores(first_week[..each(1..=5)])
   var summer = Summer.resume(kept)
   summer.switch_evening()
-  while not summer.evening.is_over() { summer.tick() }
+  play_to_end(edit summer)
   expect summer.evening.tally().average_trip() == kept.scores.last()?.ticks
   expect summer.progress() == kept
 }
@@ -242,7 +235,7 @@ test "a go that's given up, by going on or by a reload, leaves the scores and wh
   var summer = Summer.resume(with_scores([5936, 7056]))
   summer.switch_evening()
   expect summer.evening.day() == :tuesday and summer.other_day() == :wednesday
-  summer.toggle_steps(13, [20])
+  summer.toggle_steps([site(20, 13)])
   if each(true, false) {
     summer.switch_evening()
   } else {

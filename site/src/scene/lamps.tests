@@ -1,3 +1,4 @@
+import ../rules/helpers { play_to_end }
 import ../rules/summer { Summer }
 import ./townscape
 
@@ -6,6 +7,6 @@ test "the offices are lit at first, and the houses in the end" {
   town = townscape.all()
   buildings = buildings_in(town)
   expect lit_windows(buildings, summer.evening.people).size == town.count(it => it.kind == :office)
-  while not summer.evening.is_over() { summer.tick() }
+  play_to_end(edit summer)
   expect lit_windows(buildings, summer.evening.people).size == town.count(it => it.kind == :house)
 }

@@ -1,5 +1,5 @@
 import ../city/walking
-import ../rules/helpers { after_evenings, site }
+import ../rules/helpers { after_evenings, leat_flights, site }
 import ../rules/river { Channel }
 
 fn World.watch(edit self, seconds: Int) {
@@ -77,10 +77,7 @@ test "another go waits at six, even at the first evening, and can't be left once
 test "a channel that's opened while the evening waits fills with water, and has stood since six" {
   var world = World.resume(after_evenings(1))
   world.summer.toggle(:channel(:dyers_leat))
-  for column in [22, 25, 28] {
-    world.summer.toggle(:steps(site(column, Channel.dyers_leat.lane())))
-  }
-
+  for steps in leat_flights() { world.summer.toggle(:steps(steps)) }
   world.watch(2)
   expect world.levels == [0, 1, 0, 0] and world.now() == 0
 
