@@ -2,7 +2,7 @@
 import shading { vec2 }
 import test_tabs { css, wait }
 import ../city/streets { corners }
-import ../rules/helpers as rules_helpers { site }
+import ../rules/helpers as rules_helpers { north_quay, site }
 import ../rules/river { Channel }
 import ./helpers {
   click_on, color_of, hint, is_like, is_water, mill_race, notices, open_painted, open_paused, paint,
@@ -124,7 +124,7 @@ test "the last coin can't open a channel, and does buy a short footpath" {
   use_tool(tab, "Channel", [water_at(22, Channel.dyers_leat.lane())])
   expect tab.is_visible("That takes 3 coins. Take something away to get its coins back.")
 
-  (from, to) = (corners[21].at, corners[19].at)
+  (from, to) = (corners[north_quay(21)].at, corners[north_quay(19)].at)
   use_tool(tab, "Footpath", [from])
   point_to(tab, to)
   expect hint(tab) == "Build this footpath for 1 coin."

@@ -2,7 +2,7 @@
 import shading { Vec2 }
 import test_tabs { BrowserTab, css, wait }
 import ../city/streets { corners }
-import ../rules/helpers as rules_helpers { after_evenings, site }
+import ../rules/helpers as rules_helpers { after_evenings, site, street_corner }
 import ../rules/progress { Progress }
 import ../rules/river { Channel }
 import ./helpers {
@@ -42,11 +42,11 @@ fn use_each_tool(is_by_keys: Bool) -> List<Text> {
     ("1", site(34, 13).waterline()),
     ("1", site(30, 13).waterline()),
     ("2", water_at(28, Channel.dyers_leat.lane())),
-    ("3", corners[7 * 61 + 33].at),
-    ("", corners[7 * 61 + 37].at),
-    ("", corners[7 * 61 + 35].at),
-    ("", corners[7 * 61 + 33].at),
-    ("", corners[8 * 61 + 33].at),
+    ("3", corners[street_corner(:south, 2, 33)].at),
+    ("", corners[street_corner(:south, 2, 37)].at),
+    ("", corners[street_corner(:south, 2, 35)].at),
+    ("", corners[street_corner(:south, 2, 33)].at),
+    ("", corners[street_corner(:south, 3, 33)].at),
     ("4", water_at(30, 11)),
   ] {
     if key != "" { tab.press(key) }

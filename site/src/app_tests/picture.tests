@@ -5,7 +5,7 @@ import ../city/districts { District }
 import ../city/streets { corners }
 import ../city/terrain
 import ../rules/commuter { Status, status_of }
-import ../rules/helpers as rules_helpers { after_evenings, site }
+import ../rules/helpers as rules_helpers { after_evenings, office_footpath, site, street_corner }
 import ../rules/river { Channel, Lane }
 import ../scene/light { Light }
 import ../scene/party
@@ -136,7 +136,7 @@ test "people are seen to swim down an opened channel, and to walk along a new fo
   set_time_limit(12m)
   tab = open_painted()
   leat = Channel.dyers_leat.lane()
-  (from, to) = (corners[site(30, 13).corner].at, corners[7 * 61 + 21].at)
+  (from, to) = (corners[site(30, 13).corner].at, corners[street_corner(:south, 2, 21)].at)
   tab.press("2")
   click_on(tab, water_at(28, leat))
   tab.press("1")
@@ -160,7 +160,7 @@ test "people are seen to walk down to the river along a footpath" {
   tab = open_page()
   wait(40ms)
   for key in ["p", "3"] { tab.press(key) }
-  (from, to) = (corners[497].at, corners[312].at)
+  (from, to) = (corners[office_footpath().from].at, corners[office_footpath().to].at)
   click_on(tab, from)
   click_on(tab, to)
   paint(tab)
@@ -194,7 +194,7 @@ test "at night the fields are dark, and the lamps, bonfires and houses are lit" 
   hurry(tab, 32s)
   paint(tab)
   expect brightness(color_of(tab, field)) < 200
-  expect color_of(tab, corners[2 * 61 + 12].at).r > 150
+  expect color_of(tab, corners[street_corner(:north, 2, 12)].at).r > 150
   expect sights.bonfires.all(at => color_of(tab, at + 8).r > 200)
 
   houses = townscape.all().filter(prop => prop.kind == :house)[..100].map(it => it.outline.center)

@@ -1,7 +1,7 @@
 // Which presses reach the map: none through a panel, and none where one has just been.
 import test_tabs { BrowserTab, becomes_true, css, wait }
 import ../city/streets { corners }
-import ../rules/helpers as rules_helpers { after_evenings, site }
+import ../rules/helpers as rules_helpers { after_evenings, site, street_corner }
 import ./helpers {
   Input, click_on, clock, hint, is_waiting, load_and_pause, open_page, open_paused, open_untouched,
   pixel_in, pixel_of, plan_buttons, purse, reload_and_pause, saved_text, settings, standing,
@@ -99,7 +99,7 @@ test "a click on the headcount doesn't buy a footpath to a corner that's hidden 
   tab = open_page()
   wait(40ms)
   tab.click("Footpath")
-  click_on(tab, corners[3 * 61 + 18].at)
+  click_on(tab, corners[street_corner(:north, 3, 18)].at)
   click_at(tab, 200.0, 100.0)
   expect tab.bounding_box(css(".headcount")).height > 95.0
   expect purse(tab) == "12 coins"

@@ -2,7 +2,7 @@
 import test_tabs { css, wait }
 import ../city/streets { corners }
 import ../city/walking
-import ../rules/helpers as rules_helpers { after_evenings, site }
+import ../rules/helpers as rules_helpers { after_evenings, office_footpath, site }
 import ../rules/progress { Progress }
 import ../rules/river { Channel }
 import ../rules/summer { Summer }
@@ -19,7 +19,7 @@ test "what's built outlasts a reload, even steps on a channel that's been shut" 
   set_time_limit(12m)
   tab = open_paused()
   (bank, towpath) = (site(20, 13).waterline(), site(22, Channel.mill_race.lane()).waterline())
-  (from, to) = (corners[497].at, corners[312].at)
+  (from, to) = (corners[office_footpath().from].at, corners[office_footpath().to].at)
   use_tool(tab, "Steps", [bank])
   use_tool(tab, "Channel", [mill_race])
   use_tool(tab, "Steps", [towpath])

@@ -1,7 +1,7 @@
 // Two tabs that share one saved summer.
 import test_tabs { BrowserTab, wait }
 import ../city/streets { corners }
-import ../rules/helpers as rules_helpers { after_evenings, almost_won, site }
+import ../rules/helpers as rules_helpers { after_evenings, almost_won, north_quay, site }
 import ./helpers {
   finish_evening, first_evening, first_flights, has_steps, hint_at, mill_race, notices, open_paused,
   pause, purse, reload_and_pause, saved_text, second_evening, standing, use_steps, use_tool,
@@ -28,7 +28,7 @@ test "tabs play on undisturbed, and the whole summer of the first to build is ke
   (first, second) = (open_paused(), open_paused())
 
   // A click that builds nothing saves nothing.
-  use_tool(first, "Footpath", [corners[21].at, corners[8].at])
+  use_tool(first, "Footpath", [corners[north_quay(21)].at, corners[north_quay(8)].at])
   expect first.is_visible("That's too far for one footpath.") and first.stored_keys(:local) == []
 
   use_tool(second, "Channel", [mill_race])

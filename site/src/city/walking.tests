@@ -1,3 +1,5 @@
+import ../rules/helpers { north_quay, north_quay_path, street_corner }
+
 fn corner_of(choice: u16) -> CornerId { Int(choice) % corners.size }
 
 // The slow way to the same times, which goes over every leg until nothing improves.
@@ -33,17 +35,17 @@ test "signposts lead from everywhere to the goal, by the quickest walk" (
   }
 }
 
-// The first corners are those of the north quay, one for each column.
 test "a footpath shortens the walk upstream, and not the walk back" {
-  (plain, improved) = (Network([]), Network([Footpath.between(48, 56)]))
-  expect 2 * improved.signposts_to(48).ticks_from(56) < plain.signposts_to(48).ticks_from(56)
-  expect improved.signposts_to(56).ticks_from(48) == plain.signposts_to(56).ticks_from(48)
+  (up, down) = (north_quay(48), north_quay(56))
+  (plain, improved) = (Network([]), Network([Footpath.between(up, down)]))
+  expect 2 * improved.signposts_to(up).ticks_from(down) < plain.signposts_to(up).ticks_from(down)
+  expect improved.signposts_to(down).ticks_from(up) == plain.signposts_to(down).ticks_from(up)
 }
 
 test "a footpath has to gain ground upstream, and can't be too long" {
-  expect Footpath.between(20, 20 + 61) fails :not_upstream
-  expect Footpath.between(20, 40) fails :too_long
-  expect Footpath.between(20, 25) == Footpath.between(25, 20)
+  expect Footpath.between(north_quay(20), street_corner(:north, 1, 20)) fails :not_upstream
+  expect Footpath.between(north_quay(20), north_quay(40)) fails :too_long
+  expect north_quay_path(20, 25) == north_quay_path(25, 20)
 }
 
 // A footpath can only shorten a walk, so no search can fail its check on `longest_walk`.
@@ -56,7 +58,7 @@ test "the streets alone lead from every corner to every other" {
 
 // This takes its legs from the map, and not from a Network.
 test "each street is walked both ways, and a footpath one way at about three times the speed" {
-  path = Footpath.between(48, 56)
+  path = north_quay_path(48, 56)
   legs = Network([path]).legs_into.flat_map(into => into)
   expect legs.size == 2 * streets.all.size + 1
   for street in streets.all {
@@ -66,5 +68,6 @@ test "each street is walked both ways, and a footpath one way at about three tim
   }
 
   [leg] = legs.filter(it => it.is_footpath) else panic("there's one footpath")
-  expect (leg.from, leg.to) == (56, 48) and (leg.ticks - path.length * 14 / 10).abs() <= 2
+  expect (leg.from, leg.to) == (north_quay(56), north_quay(48))
+  expect (leg.ticks - path.length * 14 / 10).abs() <= 2
 }

@@ -1,5 +1,5 @@
-import ../city/walking { Footpath }
 import ../rules/evening { Evening }
+import ../rules/helpers { north_quay_path, office_footpath }
 import ../rules/summer { Summer }
 
 // The beach has no queue, so nothing holds these people up.
@@ -18,8 +18,7 @@ test "the time that a swimmer's card gives is the time at which they get home" {
 }
 
 test "a walker's card says whether they're on a footpath, and which way they're going" {
-  var evening =
-    Evening(Guide([], [], [Footpath.between(497, 312), Footpath.between(58, 48)], :monday))
+  var evening = Evening(Guide([], [], [office_footpath(), north_quay_path(58, 48)], :monday))
   for _ in 0..5000 { evening.tick() }
   var told = Set<(Bool, Bool, Text)>()
   for person in evening.people {

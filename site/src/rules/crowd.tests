@@ -1,10 +1,15 @@
+import ./helpers { site, street_corner }
+
 fn door(day: Day, person: Size) -> CornerId {
   districts.addresses[habits_on(day, person).home].corner
 }
 
 test "on Tuesday every second person takes the next of Dyers' Quarter's addresses, for one night" {
-  expect [0, 56, 2, 1].map(person => door(:tuesday, person)) == [321, 321, 324, 449]
-  expect door(:monday, 1) == 449 and door(:wednesday, 0) == 719
+  (first, second) = (street_corner(:south, 0, 16), street_corner(:south, 0, 19))
+  own = street_corner(:south, 2, 22)
+  expect [0, 56, 2, 1].map(person => door(:tuesday, person)) == [first, first, second, own]
+  expect door(:monday, 1) == own
+  expect door(:wednesday, 0) == site(46, river.Channel.ropewalk_canal.lane()).corner
   expect districts.addresses[habits_on(:wednesday, 0).home].district == :ropewalk
 
   doors = List.filled_by(28, k => door(:tuesday, 2 * k))

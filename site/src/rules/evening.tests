@@ -1,5 +1,5 @@
 import ../city/walking { Footpath }
-import ./helpers { leat_flights, site }
+import ./helpers { leat_flights, office_footpath, site, street_corner }
 import ./river { Channel }
 
 fn Evening.run_for(edit self, ticks: Int) {
@@ -117,17 +117,18 @@ fn walks_to_river(footpaths: [Footpath]) -> List<Int> {
 }
 
 test "a footpath among the offices gets 440 people to their slipways sooner, and nobody later" {
-  (before, after) = (walks_to_river([]), walks_to_river([Footpath.between(497, 312)]))
+  (before, after) = (walks_to_river([]), walks_to_river([office_footpath()]))
   everyone = List.filled_by(population, id => id)
-  at_its_start = everyone.filter(id => crowd.habits_of(id).office == 497)
+  at_its_start = everyone.filter(id => crowd.habits_of(id).office == office_footpath().from)
   expect at_its_start.map(id => (before[id], after[id])) == List.filled(19, (1277, 314))
   expect everyone.count(id => after[id] < before[id]) == 440
   expect everyone.all(id => after[id] <= before[id])
 }
 
-// The footpath leads from the slipway at 312 back to the offices at 494, whose slipway that is.
+// The footpath leads from a slipway back to some offices whose people use it.
 test "nobody takes a footpath downstream to the river" {
-  expect walks_to_river([Footpath.between(494, 312)]) == walks_to_river([])
+  (offices, slipway) = (street_corner(:south, 3, 6), street_corner(:south, 0, 7))
+  expect walks_to_river([Footpath.between(offices, slipway)]) == walks_to_river([])
 }
 
 fn is_on_footpath(person: Commuter) -> Bool { person.stage is :to_river(leg) and leg.is_footpath }
@@ -136,7 +137,7 @@ test "walkers turn for a new footpath at the next corner, and finish one that's 
   var evening = Evening(Guide([], [], [], :monday))
   evening.run_for(1000)
   on_the_way = evening.people.map(person => person.stage is :to_river(_))
-  evening.change_guide(Guide([], [], [Footpath.between(497, 312)], :monday))
+  evening.change_guide(Guide([], [], [office_footpath()], :monday))
   evening.run_for(200)
   id = List
       .filled_by(population, k => k)

@@ -1,4 +1,4 @@
-import ./helpers { north_quay_home, site }
+import ./helpers { north_quay_home, north_quay_path, site, street_corner }
 
 const start = Spot { column: 4, lane: 0 }
 
@@ -19,12 +19,13 @@ test "a swimmer who has passed all the steps, or is sent on from the last, makes
 test "a footpath back upstream makes it worth floating past home" {
   (steps, home) = ([site(22, 0), site(44, 0)], north_quay_home(34))
   expect Guide(steps, [], [], :monday).choose(start, home) == 1
-  expect Guide(steps, [], [Footpath.between(44, 34)], :monday).choose(start, home) == 2
+  expect Guide(steps, [], [north_quay_path(44, 34)], :monday).choose(start, home) == 2
 }
 
 test "steps on a side channel are used only while it's open" {
   steps = [site(22, Channel.mill_race.lane())]
-  home = districts.addresses.find_where(it => it.corner == 3 * 61 + 22) else panic("no address")
+  home = districts.addresses.find_where(it => it.corner == street_corner(:north, 3, 22))
+    else panic("no address")
   expect Guide(steps, [], [], :monday).choose(start, home) == 0
   expect Guide(steps, [:mill_race], [], :monday).choose(start, home) == 1
 }

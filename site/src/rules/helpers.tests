@@ -1,5 +1,6 @@
 import ../city/districts { AddressId }
-import ../city/streets { Site }
+import ../city/streets { CornerId, Land, Site, corners }
+import ../city/walking { Footpath }
 import ./progress { Progress }
 import ./river { Channel, Column, Lane, Spot }
 import ./summer { Summer }
@@ -23,9 +24,25 @@ pub fn leat_flights() -> List<Site> {
   [22, 25, 28].map(column => site(column, Channel.dyers_leat.lane()))
 }
 
+// A corner of one of a bank's long streets. Row 0 is the quay, and the others count inland from it.
+pub fn street_corner(bank: Land, row: Size, column: Column) -> CornerId {
+  streets.corner_ids.filter(id => corners[id].land == bank and corners[id].column == column)[row]
+}
+
+pub fn north_quay(column: Column) -> CornerId { street_corner(:north, 0, column) }
+
+pub fn north_quay_path(one: Column, other: Column) -> Footpath {
+  Footpath.between(north_quay(one), north_quay(other))
+}
+
+// This leads from some offices on the south bank to the slipway that their people use.
+pub fn office_footpath() -> Footpath {
+  Footpath.between(street_corner(:south, 3, 9), street_corner(:south, 0, 7))
+}
+
 pub fn north_quay_home(column: Column) -> AddressId {
-  // The first corners are those of the north quay, one for each column.
-  districts.addresses.find_where(it => it.corner == column) else panic("nobody lives there")
+  districts.addresses.find_where(it => it.corner == north_quay(column))
+    else panic("nobody lives there")
 }
 
 // A summer in which nothing has been built, and each evening took 99 minutes.

@@ -1,5 +1,4 @@
-import ../city/walking { Footpath }
-import ./helpers { after_evenings, site, with_scores }
+import ./helpers { after_evenings, office_footpath, site, with_scores }
 
 // Players' browsers hold text like this from before there were days, so it has to go on being read.
 const second_evening = `{"works":{"built":[{"steps":{"spot":{"column":24,"lane":0},"corner":24}},`
@@ -9,7 +8,7 @@ const second_evening = `{"works":{"built":[{"steps":{"spot":{"column":24,"lane":
 test "a saved summer is read with its works, its purse and its scores" {
   kept = Progress.from_text(second_evening) else panic("it was refused")
   expect kept.works.built
-    == [:steps(site(24, 0)), :channel(:mill_race), :footpath(Footpath.between(497, 312))]
+    == [:steps(site(24, 0)), :channel(:mill_race), :footpath(office_footpath())]
   expect kept.works.coins == 21 and kept.scores == [Score { day: :monday, ticks: 5936 }]
 }
 

@@ -3,8 +3,8 @@ import ../city/districts { District }
 import ../city/streets { Site }
 import ../city/walking { Footpath }
 import ./helpers {
-  after_evenings, leat_flights, north_quay_home, play_to_end, site, three_more_flights,
-  two_star_flights, with_scores,
+  after_evenings, leat_flights, north_quay, north_quay_home, north_quay_path, office_footpath,
+  play_to_end, site, three_more_flights, two_star_flights, with_scores,
 }
 import ./river { Channel }
 
@@ -63,7 +63,7 @@ test "building and taking away in the rush hour leaves an evening with its own d
   (evenings, score) = each((1, 7056), (2, 7049), (3, 5509), (4, 7187))
   var summer = Summer.resume(after_evenings(evenings))
   for _ in 0..2500 { summer.tick() }
-  for work in [Work.channel(:mill_race), Work.footpath(Footpath.between(44, 34))] {
+  for work in [Work.channel(:mill_race), Work.footpath(north_quay_path(44, 34))] {
     summer.toggle(work)
     summer.toggle(work)
   }
@@ -113,18 +113,18 @@ test "steps, a channel and a footpath each get the city home sooner" {
 test "a footpath among the offices takes 72 ticks off the score" {
   var summer = Summer()
   expect summer.monday_score() == 5936
-  summer.toggle(:footpath(Footpath.between(497, 312)))
+  summer.toggle(:footpath(office_footpath()))
   expect summer.monday_score() == 5864
 }
 
 test "a footpath is used until it's taken away, whatever else is built" {
   var summer = Summer()
-  (path, home) = (Work.footpath(Footpath.between(44, 34)), north_quay_home(34))
+  (path, home) = (Work.footpath(north_quay_path(44, 34)), north_quay_home(34))
   summer.toggle(path)
   summer.toggle(each(Work.steps(site(20, 13)), Work.channel(:mill_race)))
-  expect summer.evening.guide.leg_home(44, home)?.to == 34
+  expect summer.evening.guide.leg_home(north_quay(44), home)?.to == north_quay(34)
   summer.toggle(path)
-  expect summer.evening.guide.leg_home(44, home)?.to == 43
+  expect summer.evening.guide.leg_home(north_quay(44), home)?.to == north_quay(43)
 }
 
 // Something to build or to take away, if the dice come up with anything.

@@ -1,6 +1,8 @@
+import ./helpers { north_quay, north_quay_path }
+
 test "building costs coins, and taking away gives them back" {
   var works = Works(7)
-  (site, path) = (streets.sites[3], Footpath.between(50, 56))
+  (site, path) = (streets.sites[3], north_quay_path(50, 56))
   works.toggle(:steps(site))
   works.toggle(:channel(:mill_race))
   works.toggle(:footpath(path))
@@ -25,9 +27,9 @@ test "nothing is built on credit" {
 // The first two corners are 399.9 apart, and the other two 400.2.
 test "the longest footpath costs three coins, and a longer one is refused" {
   var works = Works(12)
-  works.toggle(:footpath(Footpath.between(50, 35)))
+  works.toggle(:footpath(north_quay_path(50, 35)))
   expect works.coins == 9
-  expect Footpath.between(21, 8) fails :too_long
+  expect Footpath.between(north_quay(21), north_quay(8)) fails :too_long
 }
 
 test "a footpath is sold between any two columns within 400 units, for one to three coins" {

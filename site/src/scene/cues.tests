@@ -1,4 +1,4 @@
-import ../rules/helpers { site }
+import ../rules/helpers { north_quay, site }
 import ./helpers as scene_helpers { click_with, is_in_water }
 
 test "the dots for steps below Mill Race stay out of it while it's dry" {
@@ -49,7 +49,7 @@ test "on Thursday, the dots for steps show which slipways are in reach of them" 
 // A world in which people have taken to a long footpath back from the steps at column 24.
 fn world_with_footpath() -> World {
   var world = World()
-  click_with(edit world, :footpath, [corners[24].at, corners[16].at])
+  click_with(edit world, :footpath, [corners[north_quay(24)].at, corners[north_quay(16)].at])
   world.advance(15.0)
   world
 }
@@ -67,7 +67,7 @@ test "the way ahead of someone on a footpath is dotted along it" {
     person.stage is :to_home(leg) and leg.is_footpath and person.until - now > leg.ticks / 2
   }) else panic("nobody is on the footpath's first half")
 
-  further_on = corners[24].at.mix(corners[16].at, 0.75)
+  further_on = corners[north_quay(24)].at.mix(corners[north_quay(16)].at, 0.75)
   expect dots_ahead(edit world, id).any(at => (at - further_on).length() < 10)
 }
 

@@ -1,4 +1,4 @@
-import ../rules/helpers { site }
+import ../rules/helpers { north_quay, north_quay_path, site }
 import ../rules/river { Channel }
 
 test "a click near a quay takes the nearest site, and one in midstream takes none" {
@@ -20,8 +20,9 @@ test "a channel's sites are offered while it's open, or while steps stand there"
 
 test "a click on the end of a short footpath starts another there, and leaves it standing" {
   var built = Works(9)
-  built.toggle(:footpath(Footpath.between(50, 53)))
-  expect Hand { tool: :footpath }.aim(corners[50].at, 48, built) == :anchor(50)
+  built.toggle(:footpath(north_quay_path(50, 53)))
+  expect Hand { tool: :footpath }.aim(corners[north_quay(50)].at, 48, built)
+    == :anchor(north_quay(50))
 }
 
 test "a click on the lamp of steps at an island's narrow end takes those steps away" {

@@ -1,5 +1,4 @@
-import ../city/walking
-import ../rules/helpers { after_evenings, leat_flights, site }
+import ../rules/helpers { after_evenings, leat_flights, office_footpath, site }
 import ../rules/river { Channel }
 
 fn World.watch(edit self, seconds: Int) {
@@ -34,7 +33,7 @@ test "a resumed first evening is joined at 6:50, and a later one at six, with it
   (evenings, now) = each((0, 50 * 60), (1, 0), (9, 0))
   var summer = Summer.resume(after_evenings(evenings))
   summer.toggle(:channel(:dyers_leat))
-  summer.toggle(:footpath(walking.Footpath.between(497, 312)))
+  summer.toggle(:footpath(office_footpath()))
   world = World.resume(summer.progress())
   expect world.levels == [0, 1, 0, 0] and world.dusk == F32(now) / nightfall
 
