@@ -1,9 +1,11 @@
 // The days of the week, their targets and their stars.
-import test_tabs { css, wait }
-import ../rules/helpers as rules_helpers { almost_won, two_star_flights, with_scores }
+import test_tabs { becomes_true, css, wait }
+import ../rules/helpers as rules_helpers { almost_won, site, two_star_flights, with_scores }
+import ../rules/progress { Progress }
 import ./helpers {
-  clock, expect_panels_fit, finish_evening, is_waiting, load_and_pause, open_paused,
-  reload_and_pause, standing, use_steps, verdict, watch_fireworks, week,
+  click_on, clock, expect_panels_fit, finish_evening, first_evening, hint, is_waiting,
+  load_and_pause, open_paused, open_untouched, point_to, purse, reload_and_pause, standing,
+  use_steps, verdict, watch_fireworks, week,
 }
 
 with test_tabs
@@ -100,4 +102,25 @@ test "the evening that brings the fifteenth star wins the summer, and the next d
   expect standing(tab)[1..4] == ["Monday · evening 11", "best 45 min", "15 of 15 stars"]
   finish_evening(tab)
   expect verdict(tab).size == 3 and not tab.is_visible(css(".won"))
+}
+
+// Each of these is in front of the middle of one color of roofs, or beside the steps that are
+// there.
+test "README.md's first evening goes as it says" {
+  set_time_limit(12m)
+  tab = open_untouched(Progress())
+  tab.press("p")
+  expect standing(tab) == first_evening(12)
+  for steps in [site(38, 0), site(22, 0), site(52, 0), site(22, 13), site(38, 13), site(53, 13)] {
+    point_to(tab, steps.waterline())
+    expect hint(tab) == "Build steps here for 2 coins."
+    click_on(tab, steps.waterline())
+  }
+
+  expect purse(tab) == "0 coins"
+  tab.press("h")
+  expect becomes_true(75s, () => tab.is_visible("Everyone's home"))
+  expect verdict(tab)[..2] == ["The average trip took 66 min.", "That earns 1 star."]
+  wait(13s)
+  expect is_waiting(tab) and standing(tab)[1] == "Tuesday · evening 2" and purse(tab) == "6 coins"
 }
