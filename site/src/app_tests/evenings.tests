@@ -101,7 +101,7 @@ test "no frame counts for more than a quarter of a second" {
   expect clock(tab) == "6:05 pm"
 }
 
-test "the fireworks last twelve seconds, not counting a pause, and evening 7 brings the last coins" {
+test "the fireworks last 12 seconds, apart from a pause, and evening 7 brings the last coins" {
   set_time_limit(12m)
   tab = open_paused(summer: after_evenings(6))
   expect is_waiting(tab) and standing(tab)[1] == "Tuesday · evening 7" and purse(tab) == "48 coins"

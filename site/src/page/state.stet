@@ -17,9 +17,8 @@ var keeper = Keeper()
 // What the page found when it loaded, or none if that couldn't be read.
 var opened = @keeper.known_progress()
 
-// The game's progress as of its last change, whether or not that could be saved. The panels take
-// every best and star from here, since it has tonight's score from the moment that everyone is
-// home.
+// The game's progress, whether or not that could be saved. The score and the plan read this, since
+// it has tonight's score from the moment that everyone is home.
 pub var progress = @opened else Progress()
 
 pub var game = World.resume(@progress)

@@ -28,9 +28,13 @@ pub fn Playback.start(edit self) {
 pub fn Playback.advance(edit self, seconds: F64, edit played: Summer) {
   if @phase is :waiting { return }
   @run_clock(seconds, edit played)
-  if @speed == :paused or not played.evening.is_over() { return }
+  if @speed != :paused and played.evening.is_over() { @run_fireworks(F32(seconds), edit played) }
+}
 
-  shown = @fireworks_seconds() + F32(seconds)
+fn Playback.run_fireworks(edit self, seconds: F32, edit played: Summer) {
+  proved require played.evening.is_over()
+
+  shown = @fireworks_seconds() + seconds
   if shown < fireworks_length {
     @phase = :over(shown)
   } else {
