@@ -165,7 +165,7 @@ whenever they do it. Their times are the city's.
 These parts of "Playing" are proved too.
 
 - Every coin is in the purse or in a work, nothing is bought on credit, and only an evening's six
-  add to the total. Each work costs one to three coins, and no footpath is too long.
+  add to the total, up to 64. Each work costs one to three coins, and no footpath is too long.
 - An evening starts afresh, keeps its own day's rules and habits to the end, and is scored as that
   day. The next takes the next day.
 - Each evening that should wait does, and neither time, building nor following someone starts it.
@@ -188,10 +188,12 @@ The proofs rest on three rules that are checked each time, and that panic if the
 
 ## What's only tested
 
+The proofs don't check the map, the drawing or the page's controls.
+
 - **The map** is tested for which water is fast or slow, how long streets and footpaths take to walk,
   and that each site's corner is beside its water.
-- **The week** is tested for its order, its targets and each guest's address. Two cities are scored
-  on all five days, and the example above is played.
+- **The week** is tested for its order, its targets, which is next, and each guest's address. Two
+  cities are scored on all five days, and the example above is played.
 - **Building** is tested for each price, that every footpath within the limit is for sale, and that
   random changes in the rush hour don't panic.
 - **Saving** is tested for when the page saves, what it opens or refuses, that a tab remembers which
